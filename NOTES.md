@@ -1,0 +1,29 @@
+# Notes
+
+## Open questions
+- **Does an agreement carry over to a new chain?** We say yes. If Bo passes Ann's request on and Cy then declines it, the next chain may still go through Bo. He isn't asked again, and his note goes to the next person. He's told so before he agrees. The other reading, that Bo is used up, would end a request at its first refusal whenever the asker knows only one person.
+- **Is the asker told who declined?** We say no, since people choose more freely that way. The asker sees the names of those who agreed, and blanks for the rest. In a small network they may still guess.
+- **What if someone never answers?** The spec doesn't say. After seven days we treat it as a refusal.
+
+## Rules that always hold
+Who may see and do what:
+- A **visitor** can only join, sign in or reset a password.
+- A **newcomer** can fill in their own profile, and sees nobody else until they're admitted.
+- A **member** has a profile, has been admitted, and isn't disabled. They see the directory, say whom they know, ask for advice, and decide about the requests that reach them.
+- **Staff** admit newcomers, invite people and disable accounts, and they alone see email addresses. **Admins** also give roles. Neither sees more of a request than any member would.
+
+The network:
+1. Only staff can admit someone.
+2. Only you can change your profile, or say whom you know.
+3. Two people are acquainted only while each says that they know the other.
+
+Requests:
+
+4. A request reaches someone only after everyone earlier in its chain has agreed.
+5. Nobody is asked about a request twice, and nobody is asked about their own.
+6. Nobody can agree, decline or answer for someone else, and a decision is final.
+7. Whenever a request moves, its chain is made of acquainted members, and ends at one who is willing to advise in its field.
+8. A request starts on the shortest chain. After a refusal it takes the shortest that remains, and it stops only if none is left.
+9. Only the asker and those whom a request has reached can read it.
+10. A note is read only by its writer and by those whom the request reached through them. Advice is read only by the adviser and the asker.
+11. The app never names someone who declined.
