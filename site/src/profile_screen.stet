@@ -1,0 +1,77 @@
+// Where a person says who they are, and what they can advise on.
+import editing { Draft }
+import text_search
+import widgets/combobox { MultiSelect, Option }
+import widgets/toasts
+import ../../share/career_fields { CareerField }
+import ../../src/person { OwnFields, Profile }
+import ../../src/profiles
+import ./layout { Field, Shell }
+
+view ProfileScreen() at "/" in Shell {
+  live profile = await Server.profiles.mine()
+
+  <title>"Your profile"</title>
+  <div class="stack reading">
+    <hgroup>
+      <h1>"Your profile"</h1>
+      <p>"Other members see this in the directory, and beside anything that you send."</p>
+    </hgroup>
+    <ProfileForm profile={@profile}/>
+  </div>
+}
+
+pub view ProfileForm(profile: Profile?) {
+  var draft = Draft.of(profile)
+
+  <form
+    class="card"
+    edits={edit @draft}
+    key={1}
+    on.submit={
+      await Server.profiles.save(form)
+      toasts.show("Your profile is saved.", kind: :success)
+    }
+  >
+    <div class="columns" style.--column-width="10rem">
+      <Field label="Class of" inputmode="numeric" value={edit @draft.class_year} required/>
+      <Field label="City" value={edit @draft.city}/>
+    </div>
+    <Field label="What you do" placeholder="Editor at Harbor Books" value={edit @draft.occupation}/>
+    <FieldPicker chosen={edit @draft.fields}/>
+    <label>
+      <input type="checkbox" role="switch" checked={edit @draft.is_advising}/>
+      "I'm willing to give advice in my fields"
+    </label>
+    <p class="muted">
+      "Requests only come through people you know, and you can decline any of them."
+    </p>
+    <footer><button class="primary">"Save profile"</button></footer>
+  </form>
+}
+
+view FieldPicker(edit chosen: Draft<OwnFields>) {
+  var search = ""
+  live matches = CareerField.all.filter(field => text_search.contains(field.label, @search))
+
+  fn choose(options: [Option]) {
+    match OwnFields.of(options.filter_map(option => CareerField.from_name(option.value))) {
+      some(fields) => @chosen.set(fields)
+      none => toasts.show("Choose up to five fields.", kind: :warning)
+    }
+  }
+
+  <div class="picker" form-part={edit @chosen}>
+    <label for="fields">"Your fields"</label>
+    <MultiSelect
+      id="fields"
+      placeholder="Add a field"
+      chosen={@chosen.filter_map(field => field.value()).map(option_for)}
+      options={@matches.map(option_for)}
+      on.search={@search = value}
+      on.change={choose(value)}
+    />
+  </div>
+}
+
+fn option_for(field: CareerField) -> Option { Option { value: field.name, label: field.label } }

@@ -1,0 +1,21 @@
+// What's saved about each person who has an account.
+import ../share/career_fields { CareerField }
+
+// A form shows the message that follows each `where`.
+pub type UserName = Text
+  where not it.is_blank() and it.char_count() <= 100, "Enter a name of up to 100 characters."
+
+pub type ClassYear = Int where 1900 <= it <= 2200, "Enter a year in full, such as 2015."
+pub type Caption = Text where it.char_count() <= 100, "Keep this to 100 characters."
+pub type OwnFields = List<CareerField> where it.size <= 5, "Choose up to five fields."
+
+// What a person says about themselves.
+pub data Profile {
+  class_year: ClassYear,
+  occupation: Caption = "",
+  city: Caption = "",
+  fields: OwnFields = [],
+  is_advising: Bool = false,
+}
+
+pub data Person { name: UserName, profile: Profile? = none }

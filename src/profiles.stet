@@ -1,0 +1,21 @@
+// A person's own profile, which they can fill in before they're admitted.
+import calls { Edit }
+import server/backend { Tx, User }
+import ../share/career_fields { CareerField }
+import ./access
+import ./person { Person, Profile }
+import ./state { State }
+
+export query mine(user: User, db: State) -> Profile? { access.own_person(db, user.id).profile }
+
+export mutation save(edit db: State, edit tx: Tx, change: Edit<Profile?>) -> Profile? {
+  me = access.own_person(db, tx.user_id)
+  var profile = change.over(me.profile) else fail calls.invalid("Fill in your profile first.")
+  if profile.is_advising and profile.fields.is_empty() {
+    fail calls.invalid("To give advice, choose at least one field.")
+  }
+
+  profile.fields = CareerField.all.filter(field => profile.fields.has(field))
+  db.people.put(tx.user_id, Person { ..me, profile })
+  profile
+}
