@@ -21,3 +21,7 @@
 .sign-in-again > .row { order: -1 }
 .sign-in-again::backdrop { background: var(--background) }
 fieldset[name=code] { display: contents }
+
+.person { display: flex; align-items: center; gap: .75rem; min-width: 0; overflow-wrap: anywhere }
+.person small { display: block; color: var(--muted-foreground) }
+.tags { display: flex; flex-wrap: wrap; gap: .3rem }

@@ -4,16 +4,18 @@ import server/backend { Password, Session, User }
 import ../share/joining { anyone_may_join }
 import ./access
 import ./account_mail
-import ./person { Person, UserName }
+import ./person { Person, Standing, UserName }
 import ./roles { Role }
 import ./state { database, State }
 
 // What the page's frame needs to know about the user.
-pub data Me { name: Text, is_staff: Bool, is_admin: Bool }
+pub data Me { name: Text, standing: Standing, is_staff: Bool, is_admin: Bool }
 
 export query me(user: User, db: State) -> Me {
+  myself = access.own_person(db, user.id)
   Me {
-    name: access.own_person(db, user.id).name,
+    name: myself.name,
+    standing: myself.standing(),
     is_staff: user.role >= Role.staff.rank(),
     is_admin: user.role >= Role.admin.rank(),
   }

@@ -4,11 +4,13 @@
 //
 // Nothing here sets a password or an address, since whoever can do that can sign in as anyone, and
 // read what's private to them. People choose their own passwords, by a link that's mailed to them.
+import calls
+import fields
 import server/backend { After, Staff, Tx }
 import server/members
 import server/password_reset
 import ./account_mail
-import ./person { Person, UserName }
+import ./person { Person, Standing, UserName }
 import ./roles
 import ./roles { Role }
 import ./state { database, State }
@@ -33,20 +35,27 @@ pub data Account {
   email: Text,
   role: Role,
   is_invited: Bool,
-  is_disabled: Bool,
+  standing: Standing,
   may_change: Bool,
 }
 
+pub Account is fields.Fields
+
 export query list(staff: Staff) -> List<Account> {
-  database.members().list().items.map(member => Account {
-    id: member.id,
-    name: database.state().people.get(member.id)?.name else "",
-    email: member.name,
-    role: roles.with_rank(member.role),
-    is_invited: member.invited,
-    is_disabled: member.disabled,
-    may_change: member.role < staff.role
-      or (member.role == staff.role and staff.role >= Role.admin.rank() and member.id != staff.id),
+  database.members().list().items.map(member => {
+    holder = database.state().people.get(member.id) else panic("each account has a person")
+    Account {
+      id: member.id,
+      name: holder.name,
+      email: member.name,
+      role: roles.with_rank(member.role),
+      is_invited: member.invited,
+      standing: holder.standing(),
+      may_change: member.role < staff.role
+        or (member.role == staff.role
+          and staff.role >= Role.admin.rank()
+          and member.id != staff.id),
+    }
   })
 }
 
@@ -65,13 +74,17 @@ Invitation is backend.Change {
     if @role is not :member { roles.check_at_least(staff.role, :admin) }
     member = password_reset.invite(edit tx, @email, members.as_staff(staff), database)
     members.set_role(edit tx, member.id, @role.rank(), members.as_staff(staff), database)
-    db.people.put(member.id, Person { name: @name })
+
+    // Staff have vouched for whoever they invite, so that person needn't wait to be admitted.
+    invitee = db.people.get(member.id) else Person { name: @name }
+    db.people.put(member.id, Person { ..invitee, name: @name, is_admitted: true })
   }
 }
 
 // Removes someone who hasn't accepted, which ends their link and frees their address.
 export mutation withdraw(staff: Staff, edit db: State, edit tx: Tx, id: Text) {
   members.withdraw_invitation(edit tx, id, members.as_staff(staff), database)
+  if db.people.get(id)?.profile is not none { fail calls.invalid("They've already joined.") }
   db.people.remove(id)
 }
 
@@ -83,7 +96,7 @@ export mutation set_role(staff: Staff, edit _db: State, edit tx: Tx, id: Text, r
 // For someone who has left. They're signed out and can't sign in, and their rows stay.
 export mutation set_disabled(
   staff: Staff,
-  edit _db: State,
+  edit db: State,
   edit tx: Tx,
   id: Text,
   is_disabled: Bool,
@@ -93,4 +106,6 @@ export mutation set_disabled(
   } else {
     members.enable(edit tx, id, members.as_staff(staff), database)
   }
+
+  _ = db.people.update(id, holder => { holder.is_disabled = is_disabled })
 }

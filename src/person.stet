@@ -18,4 +18,20 @@ pub data Profile {
   is_advising: Bool = false,
 }
 
-pub data Person { name: UserName, profile: Profile? = none }
+// `is_disabled` repeats what their account says, so that the rules can see it.
+pub data Person {
+  name: UserName,
+  profile: Profile? = none,
+  is_admitted: Bool = false,
+  is_disabled: Bool = false,
+}
+
+pub type Standing = needs_profile | waiting | member | disabled
+
+pub fn Person.standing(self) -> Standing {
+  claim (result == :member) == (@is_admitted and not @is_disabled and @profile is not none)
+
+  if @is_disabled { return :disabled }
+  if @profile is none { return :needs_profile }
+  if @is_admitted { :member } else { :waiting }
+}

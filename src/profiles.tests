@@ -8,7 +8,7 @@ with scenarios
 test "a profile is saved, and is there after a reload" with test_tabs {
   play(() => {
     ann = joined("ann")
-    tab = ann.open_tab("/")
+    tab = ann.open_tab("/profile")
     tab.type("Class of", "15")
     tab.type("City", "Leeds")
     tab.type("Your fields", "law")

@@ -35,10 +35,17 @@ pub State is saved_state.Stored {
   fn rules(before: State, after: State, edit tx: saved_state.Tx) {
     State { people } = after
 
+    nobody_admitted = people.all_new_values(before.people, it => it.is_admitted, is_in => not is_in)
+    tx.guard_rule("only staff can admit someone", nobody_admitted or tx.role >= Role.staff.rank())
+
     only_own_profile = people.all_changes(before.people, (id, was, now) => {
       id == tx.user_id or was?.profile == now?.profile
     })
 
     tx.guard_rule("only you can change your profile", only_own_profile)
   }
+}
+
+pub fn State.is_member(self, id: Str) -> Bool {
+  @people.get(id) is some(found) and found.standing() == :member
 }

@@ -18,3 +18,10 @@ test "only you can change your profile" {
   expect broken_by("bo", each(Role.member, Role.admin), db => db.people.put("ann", ann))
     == "only you can change your profile"
 }
+
+test "only staff can admit someone" {
+  admitted = Person { name: "Someone", is_admitted: true }
+  id = each("ann", "new")
+  expect broken_by("bo", :staff, db => db.people.put(id, admitted)) is none
+  expect broken_by(id, db => db.people.put(id, admitted)) == "only staff can admit someone"
+}

@@ -2,8 +2,9 @@
 // import that file here.
 import calls { CallError }
 import site
-import ./layout { Plain }
 import ./account_screen
+import ./home_screen
+import ./layout { Plain }
 import ./people_screen
 import ./profile_screen
 import ./reset_screens

@@ -36,7 +36,10 @@ pub view Shell(children: view()) in Layout {
     <header>
       <a class="brand" href="/"><Icon name={icons.waypoints}/>"Pass Along"</a>
       <nav>
-        <a href="/" aria-current={current([""])}><Icon name={icons.id_card}/>"Profile"</a>
+        <a href="/" aria-current={current([""])}><Icon name={icons.house}/>"Home"</a>
+        <a href="/profile" aria-current={current(["profile"])}>
+          <Icon name={icons.id_card}/>"Profile"
+        </a>
         if @me.is_staff {
           <a href="/people" aria-current={current(["people"])}>
             <Icon name={icons.stamp}/>"Office"

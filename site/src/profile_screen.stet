@@ -8,7 +8,7 @@ import ../../src/person { OwnFields, Profile }
 import ../../src/profiles
 import ./layout { Field, Shell }
 
-view ProfileScreen() at "/" in Shell {
+view ProfileScreen() at "/profile" in Shell {
   live profile = await Server.profiles.mine()
 
   <title>"Your profile"</title>

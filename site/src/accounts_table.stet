@@ -1,0 +1,67 @@
+// The staff's table of accounts.
+import icons { Icon }
+import extra/data_table { DataTable }
+import widgets/dialog
+import widgets/menus { Menu, MenuItem }
+import ../../src/people { Account }
+import ../../src/roles { Role }
+
+pub view AccountsTable(accounts: List<Account>, is_admin: Bool) {
+  live columns = [
+    data_table.column("name", "Name"),
+    data_table.column("email", "Email"),
+    data_table.column("role", "Role", filter: true),
+    data_table.column("standing", "Status", searchable: false),
+    data_table.actions_column("Manage"),
+  ]
+  live table = data_table.table(accounts, account => account.id, @columns, default_sort: "name")
+
+  <DataTable table={@table} label="Accounts">
+    view cell(account, field) {
+      match field {
+        "name" | "email" | "role" => "{@table.cell_text(account, field)}"
+        "standing" => <Status account={account}/>
+        else => if account.may_change { <AccountMenu account={account} is_admin={is_admin}/> }
+      }
+    }
+  </DataTable>
+}
+
+view Status(account: Account) {
+  match account.standing {
+    :disabled => <span class="status danger">"Disabled"</span>
+    :member => <span class="status success">"Admitted"</span>
+    :waiting => <span class="status warning">"Waiting"</span>
+    :needs_profile if account.is_invited => <span class="status">"Invited"</span>
+    :needs_profile => <span class="status">"No profile"</span>
+  }
+}
+
+view AccountMenu(account: Account, is_admin: Bool) {
+  action disable() {
+    skip if running
+
+    is_sure = await dialog.confirm(
+      "Disable {account.name}?",
+      detail: "They'll be signed out, and left out of the network until you enable them again.",
+      accept: "Disable the account",
+      is_destructive: true,
+    )
+    if is_sure { await Server.people.set_disabled(account.id, true) }
+  }
+
+  <Menu aria-label="Manage {account.email}" class="ghost icon small">
+    view label() { <Icon name={icons.ellipsis}/> }
+    for role in Role.all.filter(it => is_admin and it != account.role) key role {
+      <MenuItem on.click={Server.people.set_role(account.id, role)}>"Make {role.name}"</MenuItem>
+    }
+    if account.standing == :disabled {
+      <MenuItem on.click={Server.people.set_disabled(account.id, false)}>"Enable"</MenuItem>
+    } else {
+      <MenuItem on.click={disable()}>"Disable"</MenuItem>
+    }
+    if account.is_invited {
+      <MenuItem on.click={Server.people.withdraw(account.id)}>"Withdraw the invitation"</MenuItem>
+    }
+  </Menu>
+}

@@ -1,0 +1,31 @@
+// Staff admit each newcomer to the network.
+import calls { Seen }
+import server/backend { Staff, Tx }
+import ./person { Person, Profile }
+import ./state { database, State }
+
+// What staff decide on. If it changes before they've admitted the newcomer, they look again.
+pub data Application { key id: Text, name: Text, profile: Profile }
+pub data Applicant { application: Application, email: Text }
+
+export query waiting(_staff: Staff) -> List<Applicant> {
+  database.members().list().items.filter_map(account => {
+    newcomer = try database.state().people.get(account.id)
+    Applicant { application: try application_of(account.id, newcomer), email: account.name }
+  })
+}
+
+export mutation admit(_staff: Staff, edit db: State, seen: Seen<Application>) {
+  id = seen.value.id
+  newcomer = db.people.get(id) else fail calls.not_found("There's no such person.")
+  if newcomer.is_admitted { return }
+  application =
+    application_of(id, newcomer) else fail calls.invalid("They aren't waiting to be admitted.")
+  seen.check_unchanged(application)
+  db.people.put(id, Person { ..newcomer, is_admitted: true })
+}
+
+fn application_of(id: Str, newcomer: Person) -> Application? {
+  if newcomer.standing() != :waiting { return none }
+  Application { id, name: newcomer.name, profile: try newcomer.profile }
+}

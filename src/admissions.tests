@@ -1,0 +1,91 @@
+// Scenes get their members from `admitted`.
+import calls { Edit }
+import test_tabs { css }
+import server/scenarios { TestClient, becomes_true }
+import ../share/career_fields { CareerField }
+import ./account { joined, signed_in }
+import ./main { play }
+import ./people { invited }
+import ./profiles
+
+with scenarios
+
+pub data Graduate { id: Text, client: TestClient }
+
+// Has someone join and be admitted. With `advises`, they're willing to advise in that field.
+pub fn admitted(name: Str, advises: CareerField? = none) -> Graduate {
+  (client, admin) = (joined(name), signed_in("admin"))
+  var profile = Profile { class_year: 2015, is_advising: advises is not none }
+  if advises is some(field) { profile.fields = [field] }
+  save_profile(client, profile)
+  application = application_by(name, admin)
+  admin.send(Server.admissions.admit(Seen.of(application)))
+  Graduate { id: application.id, client }
+}
+
+pub fn save_profile(client: TestClient, profile: Profile) {
+  saved = client.send(Server.profiles.mine())
+  _ = client.send(Server.profiles.save(Edit.of(saved, some(profile))))
+}
+
+fn application_by(name: Str, staff: TestClient) -> Application {
+  applications = staff.send(Server.admissions.waiting()).map(it => it.application)
+  applications.first_where(it => it.name == name) else panic("they aren't waiting")
+}
+
+fn standing_of(client: TestClient) -> person.Standing { client.send(Server.account.me()).standing }
+
+test "a newcomer fills in a profile, waits, and is admitted" with test_tabs {
+  play(() => {
+    (tab, office) = (joined("ann").open_tab("/"), signed_in("admin").open_tab("/people"))
+    expect office.is_visible("Nobody is waiting.")
+    tab.type("Class of", "2015")
+    tab.type("City", "Leeds")
+    tab.click("Save profile")
+    expect tab.is_visible("You're on the list")
+
+    expect becomes_true(15s, () => office.is_visible("Admit ann"))
+    expect office.texts(css(".applicants small")) == ["Class of 2015 · Leeds", "ann@example.com"]
+    expect office.texts(css("td .status")) == ["No profile", "Waiting"]
+    office.click("Admit ann")
+    expect office.texts(css("td .status")) == ["No profile", "Admitted"]
+    expect becomes_true(15s, () => tab.is_visible("Hello, ann"))
+  })
+}
+
+test "neither a newcomer nor a member can admit anyone, or see who is waiting" {
+  play(() => {
+    (ann, bo) = (admitted("ann").client, joined("bo"))
+    save_profile(bo, Profile { class_year: 2015 })
+    admitting = Server.admissions.admit(Seen.of(application_by("bo", signed_in("admin"))))
+    for caller in [ann, copy bo] {
+      expect caller.send(admitting) fails e and e.kind is :forbidden
+      expect caller.send(Server.admissions.waiting()) fails e and e.kind is :forbidden
+    }
+
+    expect standing_of(bo) == :waiting
+  })
+}
+
+test "someone who has changed their profile or been disabled isn't admitted from an old screen" {
+  play(() => {
+    (admin, bo) = (signed_in("admin"), joined("bo"))
+    save_profile(bo, Profile { class_year: 2015 })
+    seen = application_by("bo", admin)
+    admitting = Server.admissions.admit(Seen.of(seen))
+    save_profile(bo, Profile { class_year: 1999 })
+    expect admin.send(admitting) fails e and e.code == "changed_elsewhere"
+    admin.send(Server.people.set_disabled(seen.id, true))
+    expect admin.send(admitting) fails e and e.message == "They aren't waiting to be admitted."
+    expect admin.send(Server.admissions.waiting()).is_empty()
+  })
+}
+
+test "someone whom staff have invited needs only a profile" {
+  play(() => {
+    (ann, _) = invited("ann")
+    expect standing_of(ann) == :needs_profile
+    save_profile(ann, Profile { class_year: 2015 })
+    expect standing_of(ann) == :member
+  })
+}
