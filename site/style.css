@@ -25,3 +25,7 @@ fieldset[name=code] { display: contents }
 .person { display: flex; align-items: center; gap: .75rem; min-width: 0; overflow-wrap: anywhere }
 .person small { display: block; color: var(--muted-foreground) }
 .tags { display: flex; flex-wrap: wrap; gap: .3rem }
+
+.contacts { display: grid; grid-template-columns: repeat(auto-fill, minmax(min(100%, 26rem), 1fr)); gap: .75rem; padding: 0; list-style: none }
+.contacts > li { display: flex; align-items: center; justify-content: space-between; gap: .75rem; margin: 0; padding: .85rem 1rem }
+.contact-buttons { flex: none; --gap: .25rem }

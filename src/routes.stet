@@ -4,6 +4,7 @@ import server/http
 import ./account
 import ./account_mail
 import ./admissions
+import ./circle
 import ./people
 import ./profiles
 import ./reset
@@ -20,6 +21,7 @@ pub fn config() -> http.Config {
 pub fn add(edit router: backend.Router) {
   account.add_routes(edit router)
   admissions.add_routes(edit router)
+  circle.add_routes(edit router)
   people.add_routes(edit router)
   profiles.add_routes(edit router)
   reset.add_routes(edit router)

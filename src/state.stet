@@ -8,9 +8,18 @@ import ./roles { Role }
 
 pub type State {
   pub people: store.Table<Text, Person> = store.Table(),  // by account id
+
+  // Whether the first person says that they know the second.
+  pub knows: store.Table<(Text, Text), Bool, store.InMemory, KnowsIndexes> = store.Table(),
 }
 
 pub State is store.Tables
+
+pub data KnowsIndexes { about: store.Index<Text> }
+
+pub KnowsIndexes is store.Indexes<(Text, Text), Bool> {
+  fn add_keys(edit self, key: (Text, Text), _is_known: Bool) { @about.add(key.1) }
+}
 
 pub const database = saved_state.Database<State>.new()
 
@@ -33,7 +42,7 @@ pub State is saved_state.Stored {
   // This runs after every change, whichever mutation, job or sign-up made it. If a rule is broken,
   // nothing is saved.
   fn rules(before: State, after: State, edit tx: saved_state.Tx) {
-    State { people } = after
+    State { people, knows } = after
 
     nobody_admitted = people.all_new_values(before.people, it => it.is_admitted, is_in => not is_in)
     tx.guard_rule("only staff can admit someone", nobody_admitted or tx.role >= Role.staff.rank())
@@ -43,6 +52,9 @@ pub State is saved_state.Stored {
     })
 
     tx.guard_rule("only you can change your profile", only_own_profile)
+
+    only_own_word = knows.all_changes(before.knows, (key, _, _) => key.0 == tx.user_id)
+    tx.guard_rule("only you can say whom you know", only_own_word)
   }
 }
 

@@ -25,3 +25,9 @@ test "only staff can admit someone" {
   expect broken_by("bo", :staff, db => db.people.put(id, admitted)) is none
   expect broken_by(id, db => db.people.put(id, admitted)) == "only staff can admit someone"
 }
+
+test "only you can say whom you know" {
+  expect broken_by("ann", db => db.knows.put(("ann", "ed"), true)) is none
+  expect broken_by("ed", each(Role.member, Role.admin), db => db.knows.put(("ann", "ed"), true))
+    == "only you can say whom you know"
+}

@@ -3,6 +3,8 @@
 import calls { CallError }
 import site
 import ./account_screen
+import ./circle_screen
+import ./directory_screen
 import ./home_screen
 import ./layout { Plain }
 import ./people_screen

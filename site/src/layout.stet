@@ -37,6 +37,14 @@ pub view Shell(children: view()) in Layout {
       <a class="brand" href="/"><Icon name={icons.waypoints}/>"Pass Along"</a>
       <nav>
         <a href="/" aria-current={current([""])}><Icon name={icons.house}/>"Home"</a>
+        if @me.standing == :member {
+          <a href="/circle" aria-current={current(["circle"])}>
+            <Icon name={icons.users}/>"Circle"
+          </a>
+          <a href="/directory" aria-current={current(["directory"])}>
+            <Icon name={icons.book_user}/>"Directory"
+          </a>
+        }
         <a href="/profile" aria-current={current(["profile"])}>
           <Icon name={icons.id_card}/>"Profile"
         </a>

@@ -1,8 +1,18 @@
 // How a person is shown, wherever they appear.
+import avatar { Avatar }
+import ../../src/cards { Card }
 import ../../src/person { Profile }
 
+pub view PersonLine(card: Card, has_class: Bool = true) {
+  <div class="person">
+    <Avatar name={card.name}/>
+    <div><strong>{card.name}</strong> <small>{describe(card.profile, has_class)}</small></div>
+  </div>
+}
+
 // Gives a line such as "Class of 2015 · Editor · Leeds".
-pub fn describe(profile: Profile) -> Text {
-  parts: List<Text> = ["Class of {profile.class_year}", profile.occupation, profile.city]
+pub fn describe(profile: Profile, has_class: Bool = true) -> Text {
+  var parts: List<Text> = [profile.occupation, profile.city]
+  if has_class { parts.insert(0, "Class of {profile.class_year}") }
   parts.filter(part => not part.is_blank()).join(" · ")
 }

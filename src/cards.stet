@@ -1,0 +1,12 @@
+// What one member is shown of another. It has no email address.
+import ./access { Member }
+import ./person { Profile }
+import ./state { State }
+
+pub data Card { key id: Text, name: Text, profile: Profile }
+
+// `id` has to be someone who is or was a member. Such a person is never removed.
+pub fn card_of(db: State, _viewer: Member, id: Str) -> Card {
+  shown = db.people.get(id) else panic("a member is never removed")
+  Card { id, name: shown.name, profile: shown.profile else panic("a member has a profile") }
+}

@@ -1,0 +1,75 @@
+// Whom a member knows, and the directory in which they find more people.
+import calls
+import fields
+import text_search
+import extra/data_table { Query, ServerPage }
+import server/backend { Tx, User }
+import ./access { Member }
+import ./cards { Card, card_of }
+import ./state { State }
+
+// How someone stands with the viewer. A "no" isn't shown to the person whom it's about, so for
+// them it stays `awaiting_them`.
+pub type Relation = acquainted | awaiting_them | awaiting_you | stranger
+
+pub data Contact { card: Card, relation: Relation }
+
+pub Contact is fields.Fields
+
+fn contact_of(db: State, me: Member, id: Str) -> Contact {
+  relation: Relation = match (db.knows.get((me.id, id)), db.knows.get((id, me.id))) {
+    (some(true), some(true)) => :acquainted
+    (some(true), _) => :awaiting_them
+    (none, some(true)) => :awaiting_you
+    else => :stranger
+  }
+
+  Contact { card: card_of(db, me, id), relation }
+}
+
+// Gives everyone who isn't a stranger, by name.
+export query mine(user: User, db: State) -> List<Contact> {
+  me = access.member(db, user.id)
+  named_by_me = db.knows.all().under(me.id).keys().map(key => key.1)
+  naming_me = db.knows.all_with_key(it => it.about, me.id).keys().map(key => key.0)
+  ids = named_by_me + naming_me.filter(id => not db.knows.has((me.id, id)))
+  contacts = ids.filter(id => db.is_member(id)).map(id => contact_of(db, me, id))
+  contacts.filter(it => it.relation != :stranger).sorted_by(it => text_search.fold(it.card.name))
+}
+
+export query directory(user: User, db: State, query: Query) -> ServerPage<Contact> {
+  me = access.member(db, user.id)
+  (words, field_names) = (query.search_words(), query.filter_values("fields"))
+  others = db.people.all().keys().filter(id => id != me.id and db.is_member(id))
+  var found = others.map(id => contact_of(db, me, id))
+  found.retain(it => words.all(word => mentions(it.card, word)))
+  if not field_names.is_empty() {
+    found.retain(it => it.card.profile.fields.any(field => field_names.has(field.name)))
+  }
+
+  order = query.order("name")
+  found.sort_by(it => text_search.fold(it.card.name))
+  if order.field == "class" { found.sort_by(it => it.card.profile.class_year) }
+  if order.is_descending { found.reverse() }
+  query.page_of(found)
+}
+
+fn mentions(card: Card, word: Str) -> Bool {
+  profile = card.profile
+  text_search.contains("{card.name} {profile.class_year} {profile.occupation} {profile.city}", word)
+}
+
+// Records whether the caller knows someone.
+export mutation set_known(edit db: State, edit tx: Tx, id: Text, is_known: Bool) {
+  me = access.member(db, tx.user_id)
+  if id == me.id { fail calls.invalid("Choose someone other than yourself.") }
+  if not db.is_member(id) { fail calls.not_found("That person isn't in the network.") }
+
+  // A "no" is only kept as an answer to their "yes". Otherwise, taking back a slip would hide a
+  // "yes" that they send later.
+  if is_known or db.knows.get((id, me.id)) == true {
+    db.knows.put((me.id, id), is_known)
+  } else {
+    db.knows.remove((me.id, id))
+  }
+}

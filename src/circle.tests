@@ -1,0 +1,101 @@
+import test_tabs { css }
+import server/scenarios { anonymous, becomes_true }
+import ./account { joined, signed_in }
+import ./admissions { Graduate, admitted, save_profile }
+import ./main { play }
+import ./people { id_of }
+import ./person { Profile }
+
+with scenarios
+
+// Has each of these people and the next confirm that they know each other.
+pub fn acquaint(line: [Graduate]) {
+  for i in 1..line.size {
+    line[i - 1].client.send(Server.circle.set_known(line[i].id, true))
+    line[i].client.send(Server.circle.set_known(line[i - 1].id, true))
+  }
+}
+
+fn relations(graduate: Graduate) -> List<Relation> {
+  graduate.client.send(Server.circle.mine()).map(contact => contact.relation)
+}
+
+test "two people are acquainted once both have said so, and until one takes it back"
+    with test_tabs {
+  play(() => {
+    (ann, bo) = (admitted("ann"), admitted("bo"))
+    (anns, bos) = (ann.client.open_tab("/directory"), bo.client.open_tab("/circle"))
+    expect bos.has_text(css("main"), "There's nobody here yet.")
+    anns.click("I know bo")
+    anns.click("Circle")
+    expect anns.texts(css(".awaiting_them strong")) == ["bo"]
+
+    expect becomes_true(15s, () => bos.texts(css(".awaiting_you strong")) == ["ann"])
+    bos.click("Confirm ann")
+    expect becomes_true(15s, () => anns.texts(css("h2")) == ["Confirmed 1"])
+
+    bos.click("Remove ann")
+    bos.click(css("dialog button", text: "Remove"))
+    expect relations(ann) == [:awaiting_them] and relations(bo).is_empty()
+  })
+}
+
+test "someone who is ignored isn't told, and can't ask again" {
+  play(() => {
+    (ann, bo) = (admitted("ann"), admitted("bo"))
+    ann.client.send(Server.circle.set_known(bo.id, true))
+    bo.client.send(Server.circle.set_known(ann.id, false))
+    expect relations(ann) == [:awaiting_them]
+    for is_known in [false, true] { ann.client.send(Server.circle.set_known(bo.id, is_known)) }
+    expect relations(bo).is_empty()
+  })
+}
+
+test "taking back a slip doesn't hide the other person's later word" {
+  play(() => {
+    (ann, bo) = (admitted("ann"), admitted("bo"))
+    for is_known in [true, false] { ann.client.send(Server.circle.set_known(bo.id, is_known)) }
+    bo.client.send(Server.circle.set_known(ann.id, true))
+    expect relations(ann) == [:awaiting_you]
+  })
+}
+
+test "only members see the directory, are in it, and know each other" {
+  play(() => {
+    (ann, bo, cy, admin) = (admitted("ann"), joined("bo"), admitted("cy"), signed_in("admin"))
+    save_profile(bo, Profile { class_year: 2015 })
+    acquaint([ann, cy])
+    admin.send(Server.people.set_disabled(cy.id, true))
+    everyone = Server.circle.directory(Query {})
+    expect ann.client.send(everyone).total == 0 and relations(ann).is_empty()
+    expect anonymous().send(everyone) fails e and e.kind is :signed_out
+    expect bo.send(everyone) fails e and e.kind is :forbidden
+    expect bo.send(Server.circle.set_known(ann.id, true)) fails e and e.kind is :forbidden
+    expect ann.client.send(Server.circle.set_known(id_of(admin, "bo"), true)) fails e
+      and e.kind is :not_found
+    expect ann.client.send(Server.circle.set_known(ann.id, true)) fails e and e.kind is :invalid
+  })
+}
+
+test "the directory is searched, filtered and sorted" with test_tabs {
+  play(() => {
+    save_profile(admitted("Cy").client, Profile {
+      class_year: 2001,
+      city: "Málaga",
+      fields: [:law],
+    })
+
+    save_profile(admitted("bo").client, Profile { class_year: 2020, fields: [:arts, :law] })
+    save_profile(admitted("di").client, Profile { class_year: 2010, city: "Malaga" })
+    tab = admitted("ann").client.open_tab("/directory")
+    names = css("td strong")
+    expect tab.texts(names) == ["bo", "Cy", "di"]
+    expect tab.texts(css("td .badge")) == ["Arts and culture", "Law", "Law"]
+    tab.visit("/directory?search=malaga")
+    expect tab.texts(names) == ["Cy", "di"]
+    tab.visit("/directory?sort=class")
+    expect tab.texts(names) == ["Cy", "di", "bo"]
+    tab.visit("/directory?filter=fields:law")
+    expect tab.texts(names) == ["bo", "Cy"]
+  })
+}
