@@ -3,6 +3,24 @@
 // `links` lists, for each person, those to whom they could pass a request.
 pub data Network { links: Map<Text, List<Text>> = Map(), advisers: Set<Text> = Set() }
 
+pub fn Network.new(pairs: [(Text, Text)], advisers: [Text]) -> Network {
+  claim every person: Text { result.advisers.has(person) == advisers.has(person) }
+  claim every from: Text {
+    every to: Text { result.has_link(from, to) == pairs.has((from, to)) }
+  }
+
+  var network = Network { advisers: Set.of(advisers) }
+  for at, pair in pairs {
+    invariant every from: Text {
+      every to: Text { network.has_link(from, to) == pairs[..at].has((from, to)) }
+    }
+
+    network.links.get_or_insert(pair.0, []).push(pair.1)
+  }
+
+  network
+}
+
 pub fn Network.has_link(self, from: Str, to: Str) -> Bool {
   @links.get(from) is some(friends) and friends.has(to)
 }

@@ -3,6 +3,7 @@
 import server/members
 import server/saved_state
 import server/store
+import ../share/career_fields { CareerField }
 import ./person { Person }
 import ./roles { Role }
 
@@ -60,4 +61,27 @@ pub State is saved_state.Stored {
 
 pub fn State.is_member(self, id: Str) -> Bool {
   @people.get(id) is some(found) and found.standing() == :member
+}
+
+pub fn State.are_acquainted(self, one: Str, other: Str) -> Bool {
+  @knows.get((one, other)) == true
+    and @knows.get((other, one)) == true
+    and @is_member(one)
+    and @is_member(other)
+}
+
+// Whether each of these people is acquainted with the next.
+pub fn State.is_line_of_friends(self, people: [Text]) -> Bool {
+  claim result == every i in 1..people.size { @are_acquainted(people[i - 1], people[i]) }
+
+  for i in 1..people.size {
+    if not @are_acquainted(people[i - 1], people[i]) { return false }
+  }
+
+  true
+}
+
+pub fn State.advises(self, id: Str, field: CareerField) -> Bool {
+  profile = @people.get(id)?.profile else return false
+  @is_member(id) and profile.is_advising and profile.fields.has(field)
 }

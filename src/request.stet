@@ -1,0 +1,49 @@
+// Where a request has been, and where it is now. Its words are saved apart from this.
+import ../share/career_fields { CareerField }
+
+// One person's being asked. `chain` is the one that the request was on at the time, from the asker
+// to the adviser, and `place` is where they are in it.
+pub data Turn { chain: List<Text>, place: Int, asked_at: Moment } where 1 <= place < chain.size
+
+pub fn Turn.is_adviser(self) -> Bool { @place == @chain.size - 1 }
+
+// The people between the asker and this person.
+pub fn Turn.via(self) -> [Text] { @chain[1..@place] }
+
+pub type Decision = agreed | declined | advised
+
+// `held` and `answered` say by whom. A request is `stuck` if no chain is left.
+pub type Stage = held(Text) | answered(Text) | stuck | withdrawn
+
+// `turns` and `decisions` are by person, and only ever grow.
+pub data Request {
+  asker: Text,
+  field: CareerField,
+  asked_at: Moment,
+  stage: Stage = :stuck,
+  turns: Map<Text, Turn> = Map(),
+  decisions: Map<Text, Decision> = Map(),
+}
+
+pub fn Request.is_held_by(self, id: Str) -> Bool { @stage is :held(holder) and holder == id }
+pub fn Request.is_open(self) -> Bool { @stage is :held(_) | :stuck }
+pub fn Request.has_agreed(self, id: Str) -> Bool { @decisions.get(id) is some(:agreed) }
+pub fn Request.can_ask(self, id: Str) -> Bool { id != @asker and not @turns.has(id) }
+
+// Someone who has agreed can be in a later chain, since they needn't be asked again.
+pub fn Request.can_go_through(self, id: Str) -> Bool { @can_ask(id) or @has_agreed(id) }
+
+// Gives the request to the first person in the chain who hasn't been asked.
+pub fn Request.send_along(edit self, chain: [Text], now: Moment) {
+  for place in 1..chain.size {
+    invariant every earlier in 1..place { not @can_ask(chain[earlier]) }
+
+    if @can_ask(chain[place]) {
+      @turns[chain[place]] = Turn { chain, place, asked_at: now }
+      @stage = :held(chain[place])
+      return
+    }
+  }
+
+  panic("a chain ends at someone who hasn't been asked")
+}

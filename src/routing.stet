@@ -1,0 +1,91 @@
+// Chooses where a request goes next, from who knows whom today.
+import ./chains { Network }
+import ./request { Request }
+import ./state { State }
+
+// Whether the request could still travel along these people, from its asker to an adviser.
+pub fn is_open_chain(db: State, request: Request, people: [Text]) -> Bool {
+  claim result == remains(db, request, people)
+
+  adviser = people.last() else return false
+  people[0] == request.asker
+    and db.is_line_of_friends(people)
+    and people[1..].all(id => request.can_go_through(id))
+    and db.advises(adviser, request.field)
+    and request.can_ask(adviser)
+}
+
+// What the spec calls a remaining chain.
+pub spec fn remains(db: State, request: Request, people: [Text]) -> Bool {
+  people.size > 0
+    and people[0] == request.asker
+    and (every i in 1..people.size {
+      db.are_acquainted(people[i - 1], people[i]) and request.can_go_through(people[i])
+    })
+    and db.advises(people[people.size - 1], request.field)
+    and request.can_ask(people[people.size - 1])
+}
+
+// Puts the request on the shortest chain that remains, or else marks it as stuck.
+pub fn take_shortest(db: State, edit request: Request, now: Moment) {
+  claim if request.stage is :held(holder) {
+    request.turns.get(holder) is some(turn)
+      and remains(db, old request, turn.chain)
+      and every other: List<Text> {
+        if remains(db, old request, other) { turn.chain.size <= other.size }
+      }
+  } else {
+    request.stage is :stuck and every other: List<Text> { not remains(db, old request, other) }
+  }
+
+  match shortest_chain(db, request) {
+    some(chain) => request.send_along(chain, now)
+    none => request.stage = :stuck
+  }
+}
+
+// Someone who agrees has been told who is next, so the request keeps to its chain even if a shorter
+// one has appeared. It only leaves one that has broken, as when two people in it have parted.
+pub fn agree(db: State, edit request: Request, holder: Str, now: Moment) {
+  planned = copy (request.turns.get(holder) else panic("a holder has a turn")).chain
+  request.decisions[holder] = :agreed
+  if is_open_chain(db, request, planned) {
+    request.send_along(planned, now)
+  } else {
+    take_shortest(db, edit request, now)
+  }
+}
+
+pub fn decline(db: State, edit request: Request, holder: Str, now: Moment) {
+  request.decisions[holder] = :declined
+  take_shortest(db, edit request, now)
+}
+
+pub fn shortest_chain(db: State, request: Request) -> List<Text>? {
+  claim if result is some(chain) { remains(db, request, chain) }
+  claim every other: List<Text> {
+    if remains(db, request, other) { result is some(chain) and chain.size <= other.size }
+  }
+
+  network_for(db, request).shortest_chain(request.asker)
+}
+
+// The part of the network that this request can still use.
+fn network_for(db: State, request: Request) -> Network {
+  claim every id: Text {
+    result.advisers.has(id) == (db.advises(id, request.field) and request.can_ask(id))
+  }
+
+  claim every from: Text {
+    every to: Text {
+      result.has_link(from, to) == (db.are_acquainted(from, to) and request.can_go_through(to))
+    }
+  }
+
+  Network(
+    db.knows.all()
+      .keys()
+      .filter(((from, to)) => db.are_acquainted(from, to) and request.can_go_through(to)),
+    db.people.all().keys().filter(id => db.advises(id, request.field) and request.can_ask(id)),
+  )
+}
