@@ -5,6 +5,8 @@ import server/saved_state
 import server/store
 import ../share/career_fields { CareerField }
 import ./person { Person }
+import ./request { Request }
+import ./request_rules
 import ./roles { Role }
 
 pub type State {
@@ -12,6 +14,8 @@ pub type State {
 
   // Whether the first person says that they know the second.
   pub knows: store.Table<(Text, Text), Bool, store.InMemory, KnowsIndexes> = store.Table(),
+
+  pub requests: store.Table<Text, Request, store.InMemory, RequestIndexes> = store.Table(),
 }
 
 pub State is store.Tables
@@ -20,6 +24,15 @@ pub data KnowsIndexes { about: store.Index<Text> }
 
 pub KnowsIndexes is store.Indexes<(Text, Text), Bool> {
   fn add_keys(edit self, key: (Text, Text), _is_known: Bool) { @about.add(key.1) }
+}
+
+pub data RequestIndexes { asker: store.Index<Text>, reached: store.Index<Text> }
+
+pub RequestIndexes is store.Indexes<Text, Request> {
+  fn add_keys(edit self, _id: Text, saved: Request) {
+    @asker.add(saved.asker)
+    for id, _ in saved.turns { @reached.add(id) }
+  }
 }
 
 pub const database = saved_state.Database<State>.new()
@@ -43,7 +56,7 @@ pub State is saved_state.Stored {
   // This runs after every change, whichever mutation, job or sign-up made it. If a rule is broken,
   // nothing is saved.
   fn rules(before: State, after: State, edit tx: saved_state.Tx) {
-    State { people, knows } = after
+    State { people, knows, requests } = after
 
     nobody_admitted = people.all_new_values(before.people, it => it.is_admitted, is_in => not is_in)
     tx.guard_rule("only staff can admit someone", nobody_admitted or tx.role >= Role.staff.rank())
@@ -56,7 +69,43 @@ pub State is saved_state.Stored {
 
     only_own_word = knows.all_changes(before.knows, (key, _, _) => key.0 == tx.user_id)
     tx.guard_rule("only you can say whom you know", only_own_word)
+
+    in_order = all_requests(before, after, request_rules.waits_for_agreement)
+    tx.guard_rule("a request reaches someone only after everyone before them has agreed", in_order)
+
+    asked_once = all_requests(before, after, request_rules.asks_nobody_twice)
+    tx.guard_rule("nobody is asked about a request twice, or about their own", asked_once)
+
+    own_decisions = all_requests(
+      before,
+      after,
+      (was, now) => request_rules.leaves_decision_to_holder(was, now, tx.user_id),
+    )
+    tx.guard_rule("only whoever has a request decides, and that's final", own_decisions)
+
+    sound_chains = all_requests(
+      before,
+      after,
+      (was, now) => request_rules.follows_acquaintances(was, now, after),
+    )
+    tx.guard_rule("a chain runs through acquaintances to a willing adviser", sound_chains)
+
+    stays_closed = all_requests(before, after, request_rules.stays_closed)
+    tx.guard_rule("an answered or withdrawn request goes no further", stays_closed)
+
+    own_requests = requests.all_changes(before.requests, (_, was, now) => {
+      now is some(saved) and request_rules.belongs_to_asker(was, saved, tx.user_id, after)
+    })
+
+    tx.guard_rule("a member makes and withdraws only their own requests", own_requests)
   }
+}
+
+// Tests each request that this change has added or edited. None may be removed.
+fn all_requests(before: State, after: State, rule: fn(Request, Request) -> Bool) -> Bool {
+  after.requests.all_changes(before.requests, (_, was, now) => {
+    now is some(saved) and rule(request_rules.blank_if_new(was, saved), saved)
+  })
 }
 
 pub fn State.is_member(self, id: Str) -> Bool {

@@ -1,0 +1,53 @@
+// How a saved request may change. `State.rules` applies each of these to every change. They're
+// written apart from routing.stet on purpose, so that one slip can't change both.
+import ./request { Request }
+import ./state { State }
+
+// `was` is none for a new request, which is judged as a change to one that has reached nobody.
+pub fn blank_if_new(was: Request?, now: Request) -> Request {
+  was else Request { asker: now.asker, field: now.field, asked_at: now.asked_at }
+}
+
+pub fn waits_for_agreement(was: Request, now: Request) -> Bool {
+  now.turns.all((id, turn) => {
+    was.turns.has(id)
+      or (turn.chain[0] == now.asker
+        and turn.chain[turn.place] == id
+        and turn.chain[1..turn.place].all(earlier => now.decisions.get(earlier) is some(:agreed)))
+  })
+}
+
+// No turn is forgotten, so a request that only moves to someone who has had none can't come back.
+pub fn asks_nobody_twice(was: Request, now: Request) -> Bool {
+  if not was.turns.all((id, turn) => now.turns.get(id) == turn) { return false }
+  :held(holder) = now.stage else return true
+  now.stage == was.stage
+    or (holder != now.asker and now.turns.has(holder) and not was.turns.has(holder))
+}
+
+pub fn leaves_decision_to_holder(was: Request, now: Request, user_id: Str) -> Bool {
+  was.decisions.all((id, decision) => now.decisions.get(id) == decision)
+    and now.decisions.all((id, _) => {
+      was.decisions.has(id) or (id == user_id and was.stage is :held(holder) and holder == id)
+    })
+}
+
+pub fn follows_acquaintances(was: Request, now: Request, db: State) -> Bool {
+  now.turns.all((id, turn) => {
+    was.turns.has(id)
+      or (db.is_line_of_friends(turn.chain)
+        and db.advises(turn.chain[turn.chain.size - 1], now.field))
+  })
+}
+
+pub fn stays_closed(was: Request, now: Request) -> Bool {
+  was.stage is :held(_) | :stuck or now == was
+}
+
+pub fn belongs_to_asker(was: Request?, now: Request, user_id: Str, db: State) -> Bool {
+  earlier = was else return now.asker == user_id and db.is_member(user_id)
+  is_being_withdrawn = now.stage is :withdrawn and earlier.stage is not :withdrawn
+  now.asker == earlier.asker
+    and now.field == earlier.field
+    and (now.asker == user_id or not is_being_withdrawn)
+}

@@ -1,0 +1,82 @@
+// These break each rule about requests on purpose, through `State.rules`. A's request is with B, on
+// the chain A, B, C, D. A also knows E, who knows C, and D and F are advisers.
+import server/saved_state
+import ./request { Decision, Stage, Turn }
+import ./routing { network_of, request_from_a }
+
+fn broken_by(user_id: Str, stage: Stage = :held("b"), change: fn(edit Request)) -> Text? {
+  var before = network_of("ab bc cd ae ec", "d f")
+  var saved = Request { ..request_from_a(before), stage }
+  before.requests.insert("1", saved)
+  change(edit saved)
+  var after = copy before, tx = saved_state.fake_tx(user_id, Moment.epoch())
+  after.requests.put("1", saved)
+  saved_state.run_rules(before, after, edit tx)
+  tx.broken_rule.map(rule => "{rule.text()}")
+}
+
+fn force_turn(edit saved: Request, people: Str, place: Int) {
+  chain = people.words().list().map(id => Text(id))
+  saved.stage = :held(chain[place])
+  saved.turns[chain[place]] = Turn { chain, place, asked_at: Moment.epoch() }
+}
+
+fn agree_and_force(edit saved: Request, people: Str, place: Int) {
+  saved.decisions["b"] = :agreed
+  force_turn(edit saved, people, place)
+}
+
+test "a request reaches someone only after everyone before them has agreed" {
+  rule = "a request reaches someone only after everyone before them has agreed"
+  expect broken_by("b", it => agree_and_force(edit it, "a b c d", 2)) is none
+  expect broken_by("b", it => force_turn(edit it, "a b c d", 2)) == rule
+  expect broken_by("b", it => agree_and_force(edit it, "a b c d", 3)) == rule
+  expect broken_by("b", it => force_turn(edit it, "c d", 1)) == rule
+  expect rule == broken_by("b", it => {
+    it.decisions["b"] = :declined
+    force_turn(edit it, "a b c d", 2)
+  })
+}
+
+test "nobody is asked about a request twice, or about their own" {
+  rule = "nobody is asked about a request twice, or about their own"
+  expect broken_by("b", it => force_turn(edit it, "a b c d", 1)) == rule
+  expect broken_by("a", stage: :stuck, it => { it.stage = :held("b") }) == rule
+  expect broken_by("a", stage: :stuck, it => { it.turns = Map() }) == rule
+  expect broken_by("b", it => agree_and_force(edit it, "a b a e c d", 2)) == rule
+}
+
+test "only whoever has a request decides, and that's final" {
+  rule = "only whoever has a request decides, and that's final"
+  expect broken_by("a", it => { it.decisions["b"] = :agreed }) == rule
+  expect broken_by("c", it => { it.decisions["c"] = :agreed }) == rule
+
+  var declined = request_from_a(network_of("ab bc", "c"))
+  var agreed = copy declined
+  declined.decisions["b"] = :declined
+  agreed.decisions["b"] = :agreed
+  expect not leaves_decision_to_holder(declined, agreed, "b")
+}
+
+test "a chain runs through acquaintances to a willing adviser" {
+  expect broken_by("b", it => agree_and_force(edit it, each("a b d", "a b c", "a b c f"), 2))
+    == "a chain runs through acquaintances to a willing adviser"
+}
+
+test "an answered or withdrawn request goes no further" {
+  closed = each(Stage.withdrawn, Stage.answered("b"))
+  expect broken_by("a", stage: closed, it => force_turn(edit it, "a e c d", 1))
+    == "an answered or withdrawn request goes no further"
+}
+
+test "a member makes and withdraws only their own requests" {
+  rule = "a member makes and withdraws only their own requests"
+  expect broken_by("a", it => { it.stage = :withdrawn }) is none
+  expect broken_by("b", it => { it.stage = :withdrawn }) == rule
+  expect broken_by("b", it => { it.asker = "b" }) == rule
+
+  db = network_of("ab", "b")
+  expect belongs_to_asker(none, request_from_a(db), "a", db)
+  expect not belongs_to_asker(none, request_from_a(db), "b", db)
+  expect not belongs_to_asker(none, request_from_a(db), "a", State {})
+}
