@@ -27,3 +27,13 @@ Requests:
 9. Only the asker and those whom a request has reached can read it.
 10. A note is read only by its writer and by those whom the request reached through them. Advice is read only by the adviser and the asker.
 11. The app never names someone who declined.
+
+## Other rules
+- A name is fixed when someone joins, since it's what staff admit and friends confirm.
+- A profile lists up to five fields. Being willing to advise covers all of them.
+- Someone whom staff invite needs no separate admission.
+- Someone who says that they know you isn't told if you ignore that, and can't ask you again.
+- A member has at most one open request in each field, and makes at most five in any seven days. A new request may reach people who were asked about an earlier one.
+- A request that has no chain stays open, and its asker can look for one again.
+- A request keeps to its chain while people agree, even if a shorter one appears. If the chain has broken, it takes the shortest that remains.
+- Nothing can be edited once it's sent.

@@ -1,8 +1,11 @@
 // Who may see and do what. Queries and mutations get their rows from these functions, and don't
 // test the user themselves.
 import calls
+import server/private_rows
 import ./person { Person }
+import ./request { Request }
 import ./state { State }
+import ./words { Question }
 
 pub fn own_person(db: State, user_id: Str) -> Person {
   db.people.get(user_id) else panic("a person is saved with each account")
@@ -23,4 +26,23 @@ pub fn member(db: State, user_id: Str) -> Member {
   }
 
   Member { id: user_id }
+}
+
+// Someone who may not see a request is told the same as if there were none.
+const no_such_request = "That request doesn't exist, or hasn't come to you."
+
+pub fn own_request(db: State, me: Member, id: Str) -> Request {
+  if db.requests.get(id) is some(saved) and saved.asker == me.id { return saved }
+  fail calls.not_found(no_such_request)
+}
+
+pub fn question(db: State, me: Member, id: Str) -> Question {
+  claim if succeeds {
+    db.requests.row(id) is some(asked) and (asked.asker == me.id or asked.turns.has(me.id))
+  }
+
+  saved = db.requests.get(id) else fail calls.not_found(no_such_request)
+  if saved.asker != me.id and not saved.turns.has(me.id) { fail calls.not_found(no_such_request) }
+  stored = db.questions.get(id) else panic("a question is saved with each request")
+  stored.read(private_rows.read_as(saved.asker)) else panic("its asker owns a question")
 }

@@ -25,6 +25,7 @@ pub data Request {
   decisions: Map<Text, Decision> = Map(),
 }
 
+pub fn Request.turn_of(self, id: Str) -> Turn { @turns.get(id) else panic("they've been asked") }
 pub fn Request.is_held_by(self, id: Str) -> Bool { @stage is :held(holder) and holder == id }
 pub fn Request.is_open(self) -> Bool { @stage is :held(_) | :stuck }
 pub fn Request.has_agreed(self, id: Str) -> Bool { @decisions.get(id) is some(:agreed) }

@@ -47,7 +47,7 @@ pub fn take_shortest(db: State, edit request: Request, now: Moment) {
 // Someone who agrees has been told who is next, so the request keeps to its chain even if a shorter
 // one has appeared. It only leaves one that has broken, as when two people in it have parted.
 pub fn agree(db: State, edit request: Request, holder: Str, now: Moment) {
-  planned = copy (request.turns.get(holder) else panic("a holder has a turn")).chain
+  planned = request.turn_of(holder).chain
   request.decisions[holder] = :agreed
   if is_open_chain(db, request, planned) {
     request.send_along(planned, now)

@@ -29,7 +29,7 @@ pub fn request_from_a(db: State) -> Request {
 // Gives the holder and the chain, as in "b of abc".
 fn position(request: Request) -> Text {
   :held(holder) = request.stage else return "stuck"
-  turn = request.turns.get(holder) else panic("a holder has a turn")
+  turn = request.turn_of(holder)
   "{holder} of {turn.chain.join("")}"
 }
 
@@ -104,7 +104,7 @@ test "a whole journey matches a search of every path" (
       return
     }
 
-    turn = copy (request.turns.get(holder) else panic("a holder has a turn"))
+    turn = request.turn_of(holder)
     expect shortest == turn.chain.size and not asked.contains(holder)
     expect turn.via().all(id => asked.contains(id) and not refusers.contains(id))
     asked.add(holder)

@@ -1,6 +1,7 @@
 // What the server saves, and the rules that it follows. Rows are held in memory, and each change is
 // synced to a log on disk before the reply is sent.
 import server/members
+import server/private_rows { Private }
 import server/saved_state
 import server/store
 import ../share/career_fields { CareerField }
@@ -8,6 +9,7 @@ import ./person { Person }
 import ./request { Request }
 import ./request_rules
 import ./roles { Role }
+import ./words { Question }
 
 pub type State {
   pub people: store.Table<Text, Person> = store.Table(),  // by account id
@@ -16,6 +18,7 @@ pub type State {
   pub knows: store.Table<(Text, Text), Bool, store.InMemory, KnowsIndexes> = store.Table(),
 
   pub requests: store.Table<Text, Request, store.InMemory, RequestIndexes> = store.Table(),
+  pub questions: store.Table<Text, Private<Question>> = store.Table(),  // by request id
 }
 
 pub State is store.Tables
@@ -56,7 +59,7 @@ pub State is saved_state.Stored {
   // This runs after every change, whichever mutation, job or sign-up made it. If a rule is broken,
   // nothing is saved.
   fn rules(before: State, after: State, edit tx: saved_state.Tx) {
-    State { people, knows, requests } = after
+    State { people, knows, requests, questions } = after
 
     nobody_admitted = people.all_new_values(before.people, it => it.is_admitted, is_in => not is_in)
     tx.guard_rule("only staff can admit someone", nobody_admitted or tx.role >= Role.staff.rank())
@@ -98,6 +101,12 @@ pub State is saved_state.Stored {
     })
 
     tx.guard_rule("a member makes and withdraws only their own requests", own_requests)
+
+    words_are_fixed = questions.all_changes(
+      before.questions,
+      (_, was, now) => was is none and now?.owner == tx.user_id,
+    )
+    tx.guard_rule("you write only in your own name, and what's sent isn't changed", words_are_fixed)
   }
 }
 

@@ -6,6 +6,7 @@ import ./person { Profile }
 fn broken_by(user_id: Str, role: Role = :member, make_edit: fn(edit State)) -> Text? {
   var before = State {}
   before.people.insert("ann", Person { name: "Ann" })
+  before.questions.insert("sent", Private("ann", Question { subject: "Law", details: "How?" }))
   var after = copy before, tx = saved_state.fake_tx(user_id, Moment.epoch(), role.rank())
   make_edit(edit after)
   saved_state.run_rules(before, after, edit tx)
@@ -30,4 +31,12 @@ test "only you can say whom you know" {
   expect broken_by("ann", db => db.knows.put(("ann", "ed"), true)) is none
   expect broken_by("ed", each(Role.member, Role.admin), db => db.knows.put(("ann", "ed"), true))
     == "only you can say whom you know"
+}
+
+test "you write only in your own name, and what's sent isn't changed" {
+  rule = "you write only in your own name, and what's sent isn't changed"
+  question = Private("ann", Question { subject: "Another", details: "Question" })
+  expect broken_by("ann", db => db.questions.put("new", question)) is none
+  expect broken_by("bo", db => db.questions.put("new", question)) == rule
+  expect broken_by("ann", db => db.questions.put("sent", question)) == rule
 }

@@ -1,0 +1,125 @@
+// A request as its asker sees it, and what they can do with it.
+import calls
+import server/backend { Now, Tx, User }
+import server/private_rows { Private }
+import ../share/career_fields { CareerField }
+import ./access { Member }
+import ./cards { Card, card_of }
+import ./request { Request }
+import ./routing
+import ./state { State }
+import ./words { Prose, Question, Subject }
+
+// Each request asks a favor of several people, so nobody may send many.
+const max_per_week = 5
+
+// This never says who has the request, since its moving on would then show that they'd declined.
+pub type Progress = traveling(people_left: Int) | answered(adviser: Card) | stuck | withdrawn
+
+// `helpers` are the people in its chain who have passed it on.
+pub data OwnRequest {
+  key id: Text,
+  field: CareerField,
+  subject: Text,
+  details: Text,
+  asked_at: Moment,
+  progress: Progress,
+  helpers: List<Card> = [],
+  is_rerouted: Bool = false,
+}
+
+fn shown(db: State, me: Member, id: Str) -> OwnRequest {
+  saved = access.own_request(db, me, id)
+  Question { subject, details } = access.question(db, me, id)
+  var own = OwnRequest {
+    id,
+    field: saved.field,
+    subject,
+    details,
+    asked_at: saved.asked_at,
+    progress: if saved.stage is :withdrawn { :withdrawn } else { :stuck },
+  }
+
+  if saved.stage is :held(latest) | :answered(latest) {
+    turn = saved.turn_of(latest)
+    own.helpers = turn.via().map(helper => card_of(db, me, helper))
+    own.is_rerouted = saved.turns.size > turn.place
+    own.progress = if saved.is_open() {
+      :traveling(turn.chain.size - turn.place)
+    } else {
+      :answered(card_of(db, me, latest))
+    }
+  }
+
+  own
+}
+
+// Gives the newest first.
+export query mine(user: User, db: State) -> List<OwnRequest> {
+  me = access.member(db, user.id)
+  db.requests.all_with_key(it => it.asker, me.id).reversed().keys().map(id => shown(db, me, id))
+}
+
+export query one(user: User, db: State, id: Text) -> OwnRequest {
+  shown(db, access.member(db, user.id), id)
+}
+
+// How many people are between the user and the nearest adviser, if there's a chain to one.
+export query distance(user: User, db: State, now: Now, field: CareerField) -> Int? {
+  trial = Request { asker: access.member(db, user.id).id, field, asked_at: now }
+  routing.shortest_chain(db, trial).map(chain => chain.size - 2)
+}
+
+// A request is saved even if it has no chain, so that its asker can look again later.
+export mutation ask(
+  edit db: State,
+  edit tx: Tx,
+  field: CareerField,
+  subject: Subject,
+  details: Prose,
+) -> Text {
+  me = access.member(db, tx.user_id)
+  check_limits(db, me, field, tx.now)
+  var asked = Request { asker: me.id, field, asked_at: tx.now }
+  routing.take_shortest(db, edit asked, tx.now)
+
+  id = tx.new_id()
+  db.requests.insert(id, asked)
+  db.questions.insert(id, Private(me.id, Question { subject, details }))
+  id
+}
+
+fn check_limits(db: State, me: Member, field: CareerField, now: Moment) {
+  earlier = db.requests.all_with_key(it => it.asker, me.id).values()
+  if earlier.any(it => it.is_open() and it.field == field) {
+    fail calls.invalid(
+      "You already have an open request in this field. Withdraw it to ask a new one."
+    )
+  }
+
+  if earlier.count(it => now < it.asked_at + 24h * 7) >= max_per_week {
+    fail calls.invalid("You've made {max_per_week} requests in the last week, which is the limit.")
+  }
+}
+
+export mutation look_again(edit db: State, edit tx: Tx, id: Text) {
+  var saved = access.own_request(db, access.member(db, tx.user_id), id)
+  if saved.stage is :held(_) { return }
+  if saved.stage is not :stuck { fail calls.invalid("This request is closed.") }
+  routing.take_shortest(db, edit saved, tx.now)
+  if saved.stage is :stuck {
+    fail calls.invalid("There's still no chain to a willing adviser.")
+  }
+
+  db.requests.put(id, saved)
+}
+
+export mutation withdraw(edit db: State, edit tx: Tx, id: Text) {
+  var saved = access.own_request(db, access.member(db, tx.user_id), id)
+  if saved.stage is :answered(_) {
+    fail calls.invalid("This request has already been answered.")
+  }
+
+  saved.stage = :withdrawn
+  db.requests.put(id, saved)
+}
