@@ -5,7 +5,7 @@ import server/private_rows
 import ./person { Person }
 import ./request { Request }
 import ./state { State }
-import ./words { Question }
+import ./words { Message, Question }
 
 pub fn own_person(db: State, user_id: Str) -> Person {
   db.people.get(user_id) else panic("a person is saved with each account")
@@ -36,6 +36,23 @@ pub fn own_request(db: State, me: Member, id: Str) -> Request {
   fail calls.not_found(no_such_request)
 }
 
+pub fn received_request(db: State, me: Member, id: Str) -> Request {
+  if db.requests.get(id) is some(saved) and saved.turns.has(me.id) { return saved }
+  fail calls.not_found(no_such_request)
+}
+
+// Returns the request if it's waiting for this member's decision.
+pub fn held_request(db: State, me: Member, id: Str) -> Request {
+  saved = received_request(db, me, id)
+  if saved.decisions.has(me.id) {
+    fail calls.invalid("You've already replied to this request.")
+  }
+
+  if saved.stage is :withdrawn { fail calls.invalid("This request has been withdrawn.") }
+  if not saved.is_held_by(me.id) { fail calls.invalid("This request has moved on without you.") }
+  saved
+}
+
 pub fn question(db: State, me: Member, id: Str) -> Question {
   claim if succeeds {
     db.requests.row(id) is some(asked) and (asked.asker == me.id or asked.turns.has(me.id))
@@ -45,4 +62,30 @@ pub fn question(db: State, me: Member, id: Str) -> Question {
   if saved.asker != me.id and not saved.turns.has(me.id) { fail calls.not_found(no_such_request) }
   stored = db.questions.get(id) else panic("a question is saved with each request")
   stored.read(private_rows.read_as(saved.asker)) else panic("its asker owns a question")
+}
+
+// Returns what `author` wrote about a request, if they did and this member may read it.
+pub fn message(db: State, me: Member, id: Str, author: Str) -> Message? {
+  claim if result is not none and author != me.id {
+    db.requests.row(id) is some(asked)
+      and if me.id == asked.asker {
+        asked.stage is :answered(adviser) and adviser == author
+      } else {
+        asked.came_through(me.id, author)
+      }
+  }
+
+  saved = try db.requests.get(id)
+  if not may_read(saved, me.id, author) { return none }
+  stored = try db.messages.get((id, author))
+  stored.read(private_rows.read_as(author))
+}
+
+fn may_read(saved: Request, reader: Str, author: Str) -> Bool {
+  if reader == author { return true }
+  if reader == saved.asker {
+    return saved.stage is :answered(adviser) and adviser == author
+  }
+
+  saved.came_through(reader, author)
 }

@@ -18,7 +18,7 @@ import ./routes
 import ./state { database }
 
 // Nothing else can look inside what people have written.
-claim never uses private_rows.read_as except [access.question]
+claim never uses private_rows.read_as except [access.question, access.message]
 
 fn main() {
   system.private_file_modes()  // so that this machine's other users can't read what it saves

@@ -31,6 +31,14 @@ pub fn Request.is_open(self) -> Bool { @stage is :held(_) | :stuck }
 pub fn Request.has_agreed(self, id: Str) -> Bool { @decisions.get(id) is some(:agreed) }
 pub fn Request.can_ask(self, id: Str) -> Bool { id != @asker and not @turns.has(id) }
 
+// Whether the request reached `id` by way of `helper`.
+pub fn Request.came_through(self, id: Str, helper: Str) -> Bool {
+  claim result
+    == (@turns.get(id) is some(turn) and any i in 1..turn.place { turn.chain[i] == helper })
+
+  @turns.has(id) and @turn_of(id).via().has(helper)
+}
+
 // Someone who has agreed can be in a later chain, since they needn't be asked again.
 pub fn Request.can_go_through(self, id: Str) -> Bool { @can_ask(id) or @has_agreed(id) }
 

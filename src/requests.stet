@@ -4,7 +4,7 @@ import server/backend { Now, Tx, User }
 import server/private_rows { Private }
 import ../share/career_fields { CareerField }
 import ./access { Member }
-import ./cards { Card, card_of }
+import ./cards { Card, Letter, card_of, letter_by }
 import ./request { Request }
 import ./routing
 import ./state { State }
@@ -14,7 +14,7 @@ import ./words { Prose, Question, Subject }
 const max_per_week = 5
 
 // This never says who has the request, since its moving on would then show that they'd declined.
-pub type Progress = traveling(people_left: Int) | answered(adviser: Card) | stuck | withdrawn
+pub type Progress = traveling(people_left: Int) | answered(advice: Letter) | stuck | withdrawn
 
 // `helpers` are the people in its chain who have passed it on.
 pub data OwnRequest {
@@ -47,7 +47,7 @@ fn shown(db: State, me: Member, id: Str) -> OwnRequest {
     own.progress = if saved.is_open() {
       :traveling(turn.chain.size - turn.place)
     } else {
-      :answered(card_of(db, me, latest))
+      :answered(letter_by(db, me, id, latest) else panic("advice is saved with each answer"))
     }
   }
 

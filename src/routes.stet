@@ -5,6 +5,7 @@ import ./account
 import ./account_mail
 import ./admissions
 import ./circle
+import ./introductions
 import ./people
 import ./profiles
 import ./requests
@@ -23,6 +24,7 @@ pub fn add(edit router: backend.Router) {
   account.add_routes(edit router)
   admissions.add_routes(edit router)
   circle.add_routes(edit router)
+  introductions.add_routes(edit router)
   people.add_routes(edit router)
   profiles.add_routes(edit router)
   requests.add_routes(edit router)

@@ -9,7 +9,7 @@ import ./person { Person }
 import ./request { Request }
 import ./request_rules
 import ./roles { Role }
-import ./words { Question }
+import ./words { Message, Question }
 
 pub type State {
   pub people: store.Table<Text, Person> = store.Table(),  // by account id
@@ -19,6 +19,9 @@ pub type State {
 
   pub requests: store.Table<Text, Request, store.InMemory, RequestIndexes> = store.Table(),
   pub questions: store.Table<Text, Private<Question>> = store.Table(),  // by request id
+
+  // By request id and author, since each person writes at most once about a request.
+  pub messages: store.Table<(Text, Text), Private<Message>> = store.Table(),
 }
 
 pub State is store.Tables
@@ -59,7 +62,7 @@ pub State is saved_state.Stored {
   // This runs after every change, whichever mutation, job or sign-up made it. If a rule is broken,
   // nothing is saved.
   fn rules(before: State, after: State, edit tx: saved_state.Tx) {
-    State { people, knows, requests, questions } = after
+    State { people, knows, requests, questions, messages } = after
 
     nobody_admitted = people.all_new_values(before.people, it => it.is_admitted, is_in => not is_in)
     tx.guard_rule("only staff can admit someone", nobody_admitted or tx.role >= Role.staff.rank())
@@ -106,6 +109,10 @@ pub State is saved_state.Stored {
       before.questions,
       (_, was, now) => was is none and now?.owner == tx.user_id,
     )
+      and messages.all_changes(
+        before.messages,
+        (key, was, _) => was is none and key.1 == tx.user_id,
+      )
     tx.guard_rule("you write only in your own name, and what's sent isn't changed", words_are_fixed)
   }
 }

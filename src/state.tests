@@ -39,4 +39,8 @@ test "you write only in your own name, and what's sent isn't changed" {
   expect broken_by("ann", db => db.questions.put("new", question)) is none
   expect broken_by("bo", db => db.questions.put("new", question)) == rule
   expect broken_by("ann", db => db.questions.put("sent", question)) == rule
+
+  note = Private("bo", Message { text: "Hello", sent_at: Moment.epoch() })
+  expect broken_by("bo", db => db.messages.put(("sent", "bo"), note)) is none
+  expect broken_by("ann", db => db.messages.put(("sent", "bo"), note)) == rule
 }

@@ -8,3 +8,6 @@ pub type Prose = Text
     "Write something, in up to 5,000 characters."
 
 pub data Question { subject: Subject, details: Prose }
+
+// A note from someone who passed a request on, or the adviser's answer.
+pub data Message { text: Prose, sent_at: Moment }

@@ -1,0 +1,134 @@
+// A request as it's seen by someone whom it has reached, and what they can decide about it.
+import calls { Seen }
+import server/backend { Tx, User }
+import server/private_rows { Private }
+import ../share/career_fields { CareerField }
+import ./access { Member }
+import ./cards { Card, Letter, card_of, letter_by }
+import ./request { Request }
+import ./routing
+import ./state { State }
+import ./words { Message, Prose }
+
+// `led_to_advice` is for someone who passed it on in the chain that was answered.
+pub type Status = waiting | passed_on | led_to_advice | advised | declined | moved_on | withdrawn
+
+// `sender` is the name of the person just before them in the chain, unless that's the asker.
+pub data Introduction {
+  key id: Text,
+  asker: Card,
+  sender: Text?,
+  field: CareerField,
+  subject: Text,
+  received_at: Moment,
+  is_adviser: Bool,
+  status: Status,
+}
+
+// `next` is whom they'd be passing it to. It's none if they've decided, or no chain goes on from
+// them.
+pub data Thread {
+  introduction: Introduction,
+  question: Letter,
+  notes: List<Letter>,
+  own_words: Letter?,
+  next: Card?,
+}
+
+// Gives the latest to arrive first.
+export query mine(user: User, db: State) -> List<Introduction> {
+  me = access.member(db, user.id)
+  ids = db.requests.all_with_key(it => it.reached, me.id).keys()
+  ids.map(id => introduction(db, me, id)).sorted_by(it => it.received_at).reversed()
+}
+
+export query one(user: User, db: State, id: Text) -> Thread {
+  me = access.member(db, user.id)
+  saved = access.received_request(db, me, id)
+  Thread {
+    introduction: introduction(db, me, id),
+    question: Letter {
+      author: card_of(db, me, saved.asker),
+      text: access.question(db, me, id).details,
+      sent_at: saved.asked_at,
+    },
+    notes: saved.turn_of(me.id).via().filter_map(helper => letter_by(db, me, id, helper)),
+    own_words: letter_by(db, me, id, me.id),
+    next: next_after(db, saved, me.id).map(next => card_of(db, me, next)),
+  }
+}
+
+fn introduction(db: State, me: Member, id: Str) -> Introduction {
+  saved = access.received_request(db, me, id)
+  turn = saved.turn_of(me.id)
+  Introduction {
+    id,
+    asker: card_of(db, me, saved.asker),
+    sender: turn.via().last().map(helper => card_of(db, me, helper).name),
+    field: saved.field,
+    subject: access.question(db, me, id).subject,
+    received_at: turn.asked_at,
+    is_adviser: turn.is_adviser(),
+    status: status_for(saved, me.id),
+  }
+}
+
+fn status_for(saved: Request, id: Str) -> Status {
+  match (saved.decisions.get(id), saved.stage) {
+    (some(:agreed), :answered(adviser)) if saved.came_through(adviser, id) => :led_to_advice
+    (some(:agreed), _) => :passed_on
+    (some(:advised), _) => :advised
+    (some(:declined), _) => :declined
+    (none, :withdrawn) => :withdrawn
+    (none, _) => if saved.is_held_by(id) { :waiting } else { :moved_on }
+  }
+}
+
+// Tries agreeing on a copy, so that the answer allows for a chain that has broken.
+fn next_after(db: State, saved: Request, id: Str) -> Text? {
+  turn = saved.turn_of(id)
+  if not saved.is_held_by(id) or turn.is_adviser() { return none }
+  var trial = copy saved
+  routing.agree(db, edit trial, id, turn.asked_at)
+  :held(holder) = trial.stage else return none
+  chain = trial.turn_of(holder).chain
+  chain[(try chain.find(id)) + 1]
+}
+
+// `next` is the id of the person whom they believe that they're passing it to.
+export mutation pass_on(edit db: State, edit tx: Tx, id: Text, next: Seen<Text?>, note: Prose) {
+  me = access.member(db, tx.user_id)
+  var saved = access.held_request(db, me, id)
+  if saved.turn_of(me.id).is_adviser() {
+    fail calls.invalid("You're at the end of this chain, so you can answer or decline.")
+  }
+
+  next.check_unchanged(
+    next_after(db, saved, me.id),
+    message: "The next person in the chain has changed. Check who it is, and send your note again.",
+  )
+
+  routing.agree(db, edit saved, me.id, tx.now)
+  db.requests.put(id, saved)
+  db.messages.insert((id, me.id), Private(me.id, Message { text: note, sent_at: tx.now }))
+}
+
+export mutation decline(edit db: State, edit tx: Tx, id: Text) {
+  me = access.member(db, tx.user_id)
+  var saved = access.held_request(db, me, id)
+  routing.decline(db, edit saved, me.id, tx.now)
+  db.requests.put(id, saved)
+}
+
+export mutation advise(edit db: State, edit tx: Tx, id: Text, advice: Prose) {
+  me = access.member(db, tx.user_id)
+  var saved = access.held_request(db, me, id)
+  if not saved.turn_of(me.id).is_adviser() {
+    fail calls.invalid("You were asked to pass this on, and not to answer it.")
+  }
+
+  saved.decisions[me.id] = :advised
+  saved.stage = :answered(me.id)
+  db.requests.put(id, saved)
+  db.messages.insert((id, me.id), Private(me.id, Message { text: advice, sent_at: tx.now }))
+}
