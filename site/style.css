@@ -29,3 +29,17 @@ fieldset[name=code] { display: contents }
 .contacts { display: grid; grid-template-columns: repeat(auto-fill, minmax(min(100%, 26rem), 1fr)); gap: .75rem; padding: 0; list-style: none }
 .contacts > li { display: flex; align-items: center; justify-content: space-between; gap: .75rem; margin: 0; padding: .85rem 1rem }
 .contact-buttons { flex: none; --gap: .25rem }
+
+.tiles { display: grid; gap: .75rem; padding: 0; list-style: none }
+.tiles:empty, .forecast:empty { display: none }
+.tiles > li { margin: 0; min-width: 0 }
+.tile { display: grid; grid-template-columns: minmax(0, 1fr); gap: .4rem; padding: 1rem 1.15rem; color: inherit; text-decoration: none }
+.tile:hover { border-color: var(--primary-text) }
+.tile h3 { margin: 0; font-size: 1.1rem }
+.tile > header, .letter > header { display: flex; align-items: start; justify-content: space-between; gap: 1rem }
+.tile > header > :last-child, .letter > header > :last-child { flex: none }
+
+h1, h3, .prose { overflow-wrap: anywhere }
+.prose { white-space: pre-wrap; font-family: var(--font-heading); font-size: 1.1rem; line-height: 1.55 }
+.letter { display: grid; gap: .85rem }
+.advice { border-inline-start: 3px solid var(--primary-text) }

@@ -3,12 +3,14 @@
 import calls { CallError }
 import site
 import ./account_screen
+import ./ask_screen
 import ./circle_screen
 import ./directory_screen
 import ./home_screen
 import ./layout { Plain }
 import ./people_screen
 import ./profile_screen
+import ./request_screen
 import ./reset_screens
 import ./sign_in { SignInForm }
 

@@ -1,8 +1,10 @@
-// The first screen, which takes a newcomer through to being admitted.
+// The first screen. It has a member's requests, and takes a newcomer through to being admitted.
 import icons { Icon }
 import ../../src/account
+import ../../src/requests
 import ./layout { Shell }
 import ./profile_screen { ProfileForm }
+import ./request_screen { RequestRow }
 
 view HomeScreen() at "/" in Shell {
   live me = await Server.account.me()
@@ -10,8 +12,31 @@ view HomeScreen() at "/" in Shell {
   match @me.standing {
     :needs_profile => <FirstProfile name={@me.name} is_staff={@me.is_staff}/>
     :waiting | :disabled => <Waiting/>
-    :member => <h1>"Hello, {@me.name}"</h1>
+    :member => <MemberHome name={@me.name}/>
   }
+}
+
+view MemberHome(name: Str) {
+  live requests = Server.requests.mine()
+
+  <header>
+    <h1>"Hello, {name}"</h1>
+    <a class="button primary" href="/ask"><Icon name={icons.pen_line}/>"Ask for advice"</a>
+  </header>
+
+  own_requests = @requests else return
+
+  <section class="asked">
+    <h2>"Your requests"</h2>
+    if own_requests.is_empty() {
+      <p class="empty">
+        "Thinking about a new field or a next step? Someone you know probably knows someone."
+      </p>
+    }
+    <ul class="tiles">
+      for request in own_requests { <RequestRow request={request} own_name={name}/> }
+    </ul>
+  </section>
 }
 
 view FirstProfile(name: Str, is_staff: Bool) {

@@ -1,6 +1,7 @@
 // How a person is shown, wherever they appear.
 import avatar { Avatar }
-import ../../src/cards { Card }
+import widgets/relative_time { RelativeTime }
+import ../../src/cards { Card, Letter }
 import ../../src/person { Profile }
 
 pub view PersonLine(card: Card, has_class: Bool = true) {
@@ -8,6 +9,16 @@ pub view PersonLine(card: Card, has_class: Bool = true) {
     <Avatar name={card.name}/>
     <div><strong>{card.name}</strong> <small>{describe(card.profile, has_class)}</small></div>
   </div>
+}
+
+pub view LetterView(letter: Letter, ...article) {
+  <article class="card letter" ...>
+    <header>
+      <PersonLine card={letter.author}/>
+      <small class="muted"><RelativeTime at={letter.sent_at} is_past={true}/></small>
+    </header>
+    <p class="prose">{letter.text}</p>
+  </article>
 }
 
 // Gives a line such as "Class of 2015 · Editor · Leeds".

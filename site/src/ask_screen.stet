@@ -1,0 +1,80 @@
+// The form that starts a request.
+import icons { Icon }
+import router
+import ../../share/career_fields { CareerField }
+import ../../src/requests
+import ./layout { Field, Shell }
+
+view AskScreen() at "/ask" in Shell {
+  live earlier = await Server.requests.mine()
+  var field: CareerField? = none
+  live already_open =
+    @earlier.first_where(it => it.field == @field and it.progress is :traveling(_) | :stuck)
+
+  <title>"Ask for advice"</title>
+  <div class="stack reading">
+    <hgroup>
+      <h1>"Ask for advice"</h1>
+      <p>
+        "We'll find the shortest chain from you to an adviser, and show your request to the first person in it."
+      </p>
+    </hgroup>
+    <form
+      class="card"
+      on.submit={
+        id = await Server.requests.ask(form)
+        router.push("/requests/{id}")
+      }
+    >
+      <label>
+        "Field"
+        <select name="field" value={edit @field} required>
+          <option value="">"Choose a field"</option>
+          for choice in CareerField.all { <option value={choice.name}>{choice.label}</option> }
+        </select>
+      </label>
+      <div role="status" class="forecast">
+        if @already_open is some(open) {
+          <p class="alert warning">
+            <span>
+              "You already have "
+              <a href="/requests/{open.id}">"an open request"</a>
+              " in this field."
+            </span>
+          </p>
+        } else if @field is some(field) {
+          <Forecast field={field}/>
+        }
+      </div>
+      <Field label="Your question in a line" name="subject" required autocomplete="off"/>
+      <label>
+        "The details"
+        <textarea
+          name="details"
+          rows="7"
+          required
+          placeholder="Where you are now, and what would help most."
+        ></textarea>
+      </label>
+      <p class="muted">"Everyone it reaches will read this, with your name and profile."</p>
+      <footer><button class="primary"><Icon name={icons.send}/>"Send request"</button></footer>
+    </form>
+  </div>
+}
+
+view Forecast(field: CareerField) {
+  live forecast = Server.requests.distance(field)
+
+  between = @forecast else return
+
+  <p class="alert" class.warning={between is none}>
+    <Icon name={icons.waypoints}/>
+    match between {
+      none => "No chain leads to an adviser in this field yet. You can save your request, and look again once your circle has grown."
+      some(0) => "Someone in your own circle advises in this field."
+      some(
+        count
+      ) => "The nearest adviser is {count.with_noun("introduction", "introductions")} away."
+    }
+  </p>
+}

@@ -1,0 +1,117 @@
+// A request as its asker follows it.
+import widgets/dialog
+import widgets/relative_time { RelativeTime }
+import ../../src/account
+import ../../src/requests { OwnRequest, Progress }
+import ./chain_view { ChainView, Stop, named_stop }
+import ./layout { Shell }
+import ./person_views { LetterView }
+
+view RequestScreen(id: Text) at "/requests/{id}" in Shell {
+  live request = await Server.requests.one(id)
+  live me = await Server.account.me()
+
+  <title>{@request.subject}</title>
+  <div class="stack reading">
+    <hgroup>
+      <h1>{@request.subject}</h1>
+      <p>
+        "{@request.field.label} · You asked " <RelativeTime at={@request.asked_at} is_past={true}/>
+      </p>
+    </hgroup>
+    <p class="prose">{@request.details}</p>
+    match @request.progress {
+      :traveling(_) => {
+        <div class="card"><ChainView stops={stops_of(@request, @me.name)}/></div>
+        <p class="muted" role="status">
+          if @request.is_rerouted { "An earlier chain didn't work out, so it's on a new one. " }
+          "You'll see each person's name once they've said yes."
+        </p>
+        <div><WithdrawButton id={id}/></div>
+      }
+      :answered(advice) => {
+        <div class="card"><ChainView stops={stops_of(@request, @me.name)}/></div>
+        <LetterView letter={advice} class="advice"/>
+      }
+      :stuck => <NoChain id={id}/>
+      :withdrawn => <p class="alert">"You withdrew this request, so it won't reach anyone else."</p>
+    }
+  </div>
+}
+
+view NoChain(id: Text) {
+  <div class="card stack">
+    <h2>"No chain is left"</h2>
+    <p>
+      "No chain of confirmed acquaintances can take this to a willing adviser. That may change as you "
+      <a href="/directory">"add people you know"</a>
+      ". Nobody who has seen it will be asked again."
+    </p>
+    <div class="row">
+      <button class="primary" on.click={await Server.requests.look_again(id)}>"Look again"</button>
+      <WithdrawButton id={id}/>
+    </div>
+  </div>
+}
+
+view WithdrawButton(id: Text) {
+  <button
+    on.click={
+      is_sure = await dialog.confirm(
+        "Withdraw this request?",
+        detail: "It won't reach anyone else, and can't be reopened.",
+        accept: "Withdraw it",
+        is_destructive: true,
+      )
+      if is_sure { await Server.requests.withdraw(id) }
+    }
+  >
+    "Withdraw"
+  </button>
+}
+
+pub view RequestRow(request: OwnRequest, own_name: Str) {
+  <li>
+    <a class="card tile" href="/requests/{request.id}">
+      <header><h3>{request.subject}</h3> <ProgressBadge progress={request.progress}/></header>
+      <small class="muted">
+        "{request.field.label} · " <RelativeTime at={request.asked_at} is_past={true}/>
+      </small>
+      if request.progress is :traveling(_) | :answered(_) {
+        <ChainView stops={stops_of(request, own_name)} is_small={true}/>
+      }
+    </a>
+  </li>
+}
+
+view ProgressBadge(progress: Progress) {
+  match progress {
+    :traveling(_) => <span class="badge primary">"On its way"</span>
+    :answered(_) => <span class="badge success">"Answered"</span>
+    :stuck => <span class="badge warning">"No chain left"</span>
+    :withdrawn => <span class="badge">"Withdrawn"</span>
+  }
+}
+
+fn stops_of(request: OwnRequest, own_name: Str) -> List<Stop> {
+  var stops: List<Stop> = [Stop { name: own_name, label: "You", caption: "asked", reach: :passed }]
+  for helper in request.helpers { stops.push(named_stop(helper.name, "passed it on")) }
+  match request.progress {
+    :answered(advice) => stops.push(named_stop(advice.author.name, "answered"))
+    :traveling(people_left) => for step in 1..=people_left {
+      stops.push(blank_stop(step, people_left))
+    }
+    :stuck | :withdrawn => {}
+  }
+
+  stops
+}
+
+fn blank_stop(step: Int, people_left: Int) -> Stop {
+  label = if step == people_left { "An adviser" } else { "Someone" }
+  if step == 1 {
+    Stop { label, caption: "has it now", reach: :here }
+  } else {
+    Stop { label, caption: "to come", reach: :ahead }
+  }
+}
