@@ -64,3 +64,68 @@ test "an asker is told that no chain is left, looks again, and withdraws" {
     expect tab.texts(css(".tile .badge")) == ["Withdrawn"] and statuses(ed) == [:withdrawn]
   })
 }
+
+test "a request is passed on, declined and answered through the page" {
+  play(() => {
+    Cast { ann, bo, cy, di, ed } = cast()
+    bos = bo.client.open_tab("/")
+    expect bos.is_visible("Nobody is waiting for you.")
+    id = ask_about_law(ann)
+    expect becomes_true(15s, () => bos.texts(css(".received .badge")) == ["Pass it on?"])
+    bos.click(css("a.tile"))
+    expect chain_on(bos) == "Ann asked, You have it now, Cy is next"
+    bos.type("Your note", " ")
+    bos.click("Pass it on")
+    expect bos.is_visible("Write something, in up to 5,000 characters.")
+    bos.type("Your note", "We rowed together.")
+    bos.click("Pass it on")
+    expect chain_on(bos) == "Ann asked, You passed it on"
+
+    cys = cy.client.open_tab("/introductions/{id}")
+    cys.click("Decline")
+    cys.click("Decline it")
+    expect chain_on(cys) == "Ann asked, Bo passed it on, You declined"
+
+    passes_on(di, id, ed, "Bo vouches for her.")
+    eds = ed.client.open_tab("/")
+    expect eds.texts(css(".received .badge")) == ["Your advice?"]
+      and eds.has_text(css("a.tile"), "Through Di")
+    eds.click(css("a.tile"))
+    expect chain_on(eds) == "Ann asked, Bo passed it on, Di passed it on, You have it now"
+    expect eds.texts(css(".prose"))
+      == ["Is it too late?", "We rowed together.", "Bo vouches for her."]
+    eds.type("Your advice", "Never too late.")
+    eds.click("Send advice")
+    expect eds.is_visible("Your advice has been sent.")
+    bos.click("Home")
+    expect becomes_true(15s, () => bos.texts(css(".received .badge")) == ["Led to advice"])
+  })
+}
+
+test "a note is sent once, whatever the network does" {
+  play(() => {
+    Cast { ann, bo, cy, .. } = cast()
+    tab = bo.client.open_tab("/introductions/{ask_about_law(ann)}")
+    tab.type("Your note", "We rowed together.")
+    tab.set_network(each(:lost_request(1), :lost_reply(1), :repeat(5s)))
+    tab.click("Pass it on")
+    wait(45s)
+    expect statuses(cy) == [:waiting] and not tab.screen().contains("already replied")
+    expect tab.is_visible("You passed this on, and won't be asked about it again.")
+  })
+}
+
+test "someone whose note is overtaken by a withdrawal is told so" {
+  play(() => {
+    Cast { ann, bo, cy, .. } = cast()
+    id = ask_about_law(ann)
+    tab = bo.client.open_tab("/introductions/{id}")
+    tab.type("Your note", "We rowed together.")
+    tab.set_network(:late_request(2s))
+    tab.click("Pass it on")
+    ann.client.send(Server.requests.withdraw(id))
+    expect becomes_true(15s, () => tab.screen().contains("This request has been withdrawn"))
+    wait(10s)
+    expect statuses(cy).is_empty() and not tab.is_visible("Pass it on")
+  })
+}

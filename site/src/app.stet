@@ -7,6 +7,7 @@ import ./ask_screen
 import ./circle_screen
 import ./directory_screen
 import ./home_screen
+import ./introduction_screen
 import ./layout { Plain }
 import ./people_screen
 import ./profile_screen

@@ -1,7 +1,11 @@
 // The first screen. It has a member's requests, and takes a newcomer through to being admitted.
 import icons { Icon }
 import ../../src/account
-import ../../src/requests
+import ../../src/circle
+import ../../src/introductions { Introduction }
+import ../../src/requests { OwnRequest }
+import ./circle_screen { ContactGroup }
+import ./introduction_screen { PastRow, WaitingRow }
 import ./layout { Shell }
 import ./profile_screen { ProfileForm }
 import ./request_screen { RequestRow }
@@ -18,15 +22,60 @@ view HomeScreen() at "/" in Shell {
 
 view MemberHome(name: Str) {
   live requests = Server.requests.mine()
+  live introductions = Server.introductions.mine()
+  live contacts = Server.circle.mine()
 
   <header>
     <h1>"Hello, {name}"</h1>
     <a class="button primary" href="/ask"><Icon name={icons.pen_line}/>"Ask for advice"</a>
   </header>
 
-  own_requests = @requests else return
+  (some(own_requests), some(received), some(known)) =
+    (@requests, @introductions, @contacts) else return
 
-  <section class="asked">
+  if not known.any(contact => contact.relation == :acquainted) {
+    <p class="alert">
+      <Icon name={icons.users}/>
+      <span>
+        "Requests travel through people you know, so begin by "
+        <a href="/directory">"finding a few"</a> "."
+      </span>
+    </p>
+  }
+  <div class="columns" style.--column-width="24rem">
+    <Received introductions={received}/>
+    <Asked own_requests={own_requests} name={name}/>
+  </div>
+  <ContactGroup title="Do you know them?" contacts={known} relation={:awaiting_you}/>
+}
+
+view Received(introductions: List<Introduction>) {
+  live waiting = introductions.filter(it => it.status == :waiting)
+  live past = introductions.filter(it => it.status != :waiting)
+  var shows_all = false
+
+  <section class="stack received">
+    <h2>"Waiting for you"</h2>
+    if @waiting.is_empty() { <p class="empty">"Nobody is waiting for you."</p> }
+    <ul class="tiles">
+      for introduction in @waiting { <WaitingRow introduction={introduction}/> }
+    </ul>
+    if not @past.is_empty() {
+      <h2>"Came to you earlier"</h2>
+      <ul class="list">
+        for i, introduction in @past if @shows_all or i < 5 {
+          <PastRow introduction={introduction}/>
+        }
+      </ul>
+      if @past.size > 5 and not @shows_all {
+        <button class="ghost" on.click={@shows_all = true}>"Show all {@past.size}"</button>
+      }
+    }
+  </section>
+}
+
+view Asked(own_requests: List<OwnRequest>, name: Str) {
+  <section class="stack asked">
     <h2>"Your requests"</h2>
     if own_requests.is_empty() {
       <p class="empty">

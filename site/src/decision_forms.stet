@@ -1,0 +1,73 @@
+// What someone can do with a request that's waiting for them.
+import calls
+import icons { Icon }
+import widgets/dialog
+import ../../src/cards { Card }
+import ../../src/introductions { Introduction }
+
+pub view PassOnForm(introduction: Introduction, next: Card?) {
+  live asker = introduction.asker.name
+  live decision = calls.deciding_on(next.map(card => Text(card.id)))
+
+  <form
+    class="card urgent"
+    on.submit={await Server.introductions.pass_on(introduction.id, @decision.seen, form)}
+  >
+    if next is some(card) {
+      <h2>"Will you pass this on to {card.name}?"</h2>
+    } else {
+      <h2>"Will you pass this on?"</h2>
+      <p>
+        "The chain through you has just broken. If you agree, your note is kept for a later one."
+      </p>
+    }
+    <label>
+      "Your note"
+      <textarea
+        name="note"
+        rows="4"
+        required
+        placeholder="How this came to you, and why it's worth their time."
+      ></textarea>
+    </label>
+    <p class="muted">
+      "The people after you will read your note, and {@asker} won't. If this chain doesn't work out, it may go to someone else you know."
+    </p>
+    <footer>
+      <DeclineButton introduction={introduction}/>
+      <button class="primary"><Icon name={icons.forward}/>"Pass it on"</button>
+    </footer>
+  </form>
+}
+
+pub view AdviceForm(introduction: Introduction) {
+  live asker = introduction.asker.name
+
+  <form class="card urgent" on.submit={await Server.introductions.advise(introduction.id, form)}>
+    <h2>"Will you advise {@asker}?"</h2>
+    <label>"Your advice" <textarea name="advice" rows="8" required></textarea></label>
+    <p class="muted">
+      "Only {@asker} will read this. If you're happy to talk more, say how to reach you."
+    </p>
+    <footer>
+      <DeclineButton introduction={introduction}/>
+      <button class="primary"><Icon name={icons.send}/>"Send advice"</button>
+    </footer>
+  </form>
+}
+
+view DeclineButton(introduction: Introduction) {
+  <button
+    type="button"
+    on.click={
+      is_sure = await dialog.confirm(
+        "Decline this request?",
+        detail: "We'll look for another chain, and won't tell {introduction.asker.name} who declined.",
+        accept: "Decline it",
+      )
+      if is_sure { await Server.introductions.decline(introduction.id) }
+    }
+  >
+    "Decline"
+  </button>
+}
