@@ -37,3 +37,4 @@ Requests:
 - A request that has no chain stays open, and its asker can look for one again.
 - A request keeps to its chain while people agree, even if a shorter one appears. If the chain has broken, it takes the shortest that remains.
 - Nothing can be edited once it's sent.
+- When someone is disabled, the requests that they hold move on at once, and their own stop.

@@ -21,6 +21,7 @@ pub data Introduction {
   field: CareerField,
   subject: Text,
   received_at: Moment,
+  deadline: Moment,
   is_adviser: Bool,
   status: Status,
 }
@@ -68,6 +69,7 @@ fn introduction(db: State, me: Member, id: Str) -> Introduction {
     field: saved.field,
     subject: access.question(db, me, id).subject,
     received_at: turn.asked_at,
+    deadline: turn.deadline(),
     is_adviser: turn.is_adviser(),
     status: status_for(saved, me.id),
   }

@@ -10,6 +10,7 @@ import server/backend { After, Staff, Tx }
 import server/members
 import server/password_reset
 import ./account_mail
+import ./moving_on
 import ./person { Person, Standing, UserName }
 import ./roles
 import ./roles { Role }
@@ -108,4 +109,5 @@ export mutation set_disabled(
   }
 
   _ = db.people.update(id, holder => { holder.is_disabled = is_disabled })
+  if is_disabled { moving_on.go_on_without(edit db, edit tx, id) }
 }

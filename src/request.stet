@@ -7,6 +7,9 @@ pub data Turn { chain: List<Text>, place: Int, asked_at: Moment } where 1 <= pla
 
 pub fn Turn.is_adviser(self) -> Bool { @place == @chain.size - 1 }
 
+// After a week of silence, a request moves on as if they'd declined.
+pub fn Turn.deadline(self) -> Moment { @asked_at + 24h * 7 }
+
 // The people between the asker and this person.
 pub fn Turn.via(self) -> [Text] { @chain[1..@place] }
 

@@ -1,11 +1,13 @@
 // The server's routes.
 import server/backend
 import server/http
+import server/jobs
 import ./account
 import ./account_mail
 import ./admissions
 import ./circle
 import ./introductions
+import ./moving_on
 import ./people
 import ./profiles
 import ./requests
@@ -32,6 +34,9 @@ pub fn add(edit router: backend.Router) {
   backend.add_sign_out(edit router, database)
   router.background(() => account_mail.send_codes(database))
   router.background(() => account_mail.send_links(database))
+  router.background(
+    () => jobs.when_due(database, db => db.requests.times(it => it.deadline), moving_on.skip_holder)
+  )
 }
 
 // Says who sent each request.

@@ -32,12 +32,17 @@ pub KnowsIndexes is store.Indexes<(Text, Text), Bool> {
   fn add_keys(edit self, key: (Text, Text), _is_known: Bool) { @about.add(key.1) }
 }
 
-pub data RequestIndexes { asker: store.Index<Text>, reached: store.Index<Text> }
+pub data RequestIndexes {
+  asker: store.Index<Text>,
+  reached: store.Index<Text>,
+  deadline: store.Due,
+}
 
 pub RequestIndexes is store.Indexes<Text, Request> {
   fn add_keys(edit self, _id: Text, saved: Request) {
     @asker.add(saved.asker)
     for id, _ in saved.turns { @reached.add(id) }
+    if saved.stage is :held(holder) { @deadline.add(saved.turns.get(holder)?.deadline()) }
   }
 }
 

@@ -1,4 +1,5 @@
 // A request as it's seen by someone whom it has reached.
+import locale
 import widgets/relative_time { RelativeTime }
 import ../../src/account
 import ../../src/introductions { Introduction, Status, Thread }
@@ -28,6 +29,11 @@ view IntroductionScreen(id: Text) at "/introductions/{id}" in Shell {
       <AdviceForm introduction={@introduction}/>
     } else {
       <PassOnForm introduction={@introduction} next={@thread.next}/>
+    }
+    if @introduction.status == :waiting {
+      <p class="muted">
+        "If you do nothing, it moves on by itself on {locale.date_time(@introduction.deadline)}."
+      </p>
     }
   </div>
 }

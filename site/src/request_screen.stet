@@ -25,7 +25,7 @@ view RequestScreen(id: Text) at "/requests/{id}" in Shell {
         <div class="card"><ChainView stops={stops_of(@request, @me.name)}/></div>
         <p class="muted" role="status">
           if @request.is_rerouted { "An earlier chain didn't work out, so it's on a new one. " }
-          "You'll see each person's name once they've said yes."
+          "Each person has a week to decide, and you'll see their name if they say yes."
         </p>
         <div><WithdrawButton id={id}/></div>
       }
