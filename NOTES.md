@@ -38,3 +38,4 @@ Requests:
 - A request keeps to its chain while people agree, even if a shorter one appears. If the chain has broken, it takes the shortest that remains.
 - Nothing can be edited once it's sent.
 - When someone is disabled, the requests that they hold move on at once, and their own stop.
+- People are mailed when they're admitted, when a request reaches them, and when theirs is answered or has no chain left. A mail has only a link.

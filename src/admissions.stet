@@ -1,6 +1,7 @@
 // Staff admit each newcomer to the network.
 import calls { Seen }
 import server/backend { Staff, Tx }
+import ./notices
 import ./person { Person, Profile }
 import ./state { database, State }
 
@@ -15,7 +16,7 @@ export query waiting(_staff: Staff) -> List<Applicant> {
   })
 }
 
-export mutation admit(_staff: Staff, edit db: State, seen: Seen<Application>) {
+export mutation admit(_staff: Staff, edit db: State, edit tx: Tx, seen: Seen<Application>) {
   id = seen.value.id
   newcomer = db.people.get(id) else fail calls.not_found("There's no such person.")
   if newcomer.is_admitted { return }
@@ -23,6 +24,7 @@ export mutation admit(_staff: Staff, edit db: State, seen: Seen<Application>) {
     application_of(id, newcomer) else fail calls.invalid("They aren't waiting to be admitted.")
   seen.check_unchanged(application)
   db.people.put(id, Person { ..newcomer, is_admitted: true })
+  notices.tell_admitted(edit tx, id)
 }
 
 fn application_of(id: Str, newcomer: Person) -> Application? {

@@ -5,6 +5,7 @@ import server/private_rows { Private }
 import ../share/career_fields { CareerField }
 import ./access { Member }
 import ./cards { Card, Letter, card_of, letter_by }
+import ./notices
 import ./request { Request }
 import ./routing
 import ./state { State }
@@ -112,6 +113,7 @@ export mutation pass_on(edit db: State, edit tx: Tx, id: Text, next: Seen<Text?>
 
   routing.agree(db, edit saved, me.id, tx.now)
   db.requests.put(id, saved)
+  notices.tell_moved(edit tx, id, saved)
   db.messages.insert((id, me.id), Private(me.id, Message { text: note, sent_at: tx.now }))
 }
 
@@ -120,6 +122,7 @@ export mutation decline(edit db: State, edit tx: Tx, id: Text) {
   var saved = access.held_request(db, me, id)
   routing.decline(db, edit saved, me.id, tx.now)
   db.requests.put(id, saved)
+  notices.tell_moved(edit tx, id, saved)
 }
 
 export mutation advise(edit db: State, edit tx: Tx, id: Text, advice: Prose) {
@@ -132,5 +135,6 @@ export mutation advise(edit db: State, edit tx: Tx, id: Text, advice: Prose) {
   saved.decisions[me.id] = :advised
   saved.stage = :answered(me.id)
   db.requests.put(id, saved)
+  notices.tell_moved(edit tx, id, saved)
   db.messages.insert((id, me.id), Private(me.id, Message { text: advice, sent_at: tx.now }))
 }

@@ -1,5 +1,6 @@
 // A request doesn't wait forever for someone who is silent, or who has left.
 import server/saved_state { Tx }
+import ./notices
 import ./routing
 import ./state { State }
 
@@ -9,6 +10,7 @@ pub fn skip_holder(edit db: State, edit tx: Tx, id: Str) {
   if saved.stage is not :held(_) { return }
   routing.take_shortest(db, edit saved, tx.now)
   db.requests.put(id, saved)
+  notices.tell_moved(edit tx, id, saved)
 }
 
 // Call this once someone has been disabled. The requests that they hold go round them, and their

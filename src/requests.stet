@@ -5,6 +5,7 @@ import server/private_rows { Private }
 import ../share/career_fields { CareerField }
 import ./access { Member }
 import ./cards { Card, Letter, card_of, letter_by }
+import ./notices
 import ./request { Request }
 import ./routing
 import ./state { State }
@@ -86,6 +87,7 @@ export mutation ask(
   id = tx.new_id()
   db.requests.insert(id, asked)
   db.questions.insert(id, Private(me.id, Question { subject, details }))
+  notices.tell_moved(edit tx, id, asked)
   id
 }
 
@@ -112,6 +114,7 @@ export mutation look_again(edit db: State, edit tx: Tx, id: Text) {
   }
 
   db.requests.put(id, saved)
+  notices.tell_moved(edit tx, id, saved)
 }
 
 export mutation withdraw(edit db: State, edit tx: Tx, id: Text) {

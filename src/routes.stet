@@ -8,6 +8,7 @@ import ./admissions
 import ./circle
 import ./introductions
 import ./moving_on
+import ./notices
 import ./people
 import ./profiles
 import ./requests
@@ -34,6 +35,7 @@ pub fn add(edit router: backend.Router) {
   backend.add_sign_out(edit router, database)
   router.background(() => account_mail.send_codes(database))
   router.background(() => account_mail.send_links(database))
+  router.background(() => notices.send_all())
   router.background(
     () => jobs.when_due(database, db => db.requests.times(it => it.deadline), moving_on.skip_holder)
   )

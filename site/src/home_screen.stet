@@ -109,7 +109,9 @@ view Waiting() {
   <div class="empty reading">
     <Icon name={icons.hourglass}/>
     <h1>"You're on the list"</h1>
-    <p>"Someone at the alumni office will check your details and admit you."</p>
+    <p>
+      "Someone at the alumni office will check your details and admit you. We'll email you then."
+    </p>
     <a href="/profile">"Look over your profile"</a>
   </div>
 }

@@ -1,0 +1,60 @@
+import server/scenarios { Checkpoint, checkpoint, set_peer, wait }
+import ./admissions { admitted }
+import ./introductions { Cast, cast, passes_on }
+import ./main { play }
+import ./requests { ask_about_law }
+
+with scenarios
+
+// Gives each mail on one line.
+fn mail_to(name: Str, since: Checkpoint) -> List<Text> {
+  wait(10s)
+  since.outgoing_calls("MAIL {name}@example.com").map(call => call.body.words().list().join(" "))
+}
+
+test "a newcomer is mailed when they're admitted" {
+  play(() => {
+    since = checkpoint()
+    _ = admitted("ann")
+    expect mail_to("ann", since).last()
+      == "You've been admitted to Pass Along. https://app.example/"
+  })
+}
+
+test "each person is mailed when a request reaches them, and its asker when it ends" {
+  play(() => {
+    Cast { ann, bo, cy, di, .. } = cast()
+    wait(10s)
+    since = checkpoint()
+    id = ask_about_law(ann)
+    waiting: Text =
+      "A request for advice is waiting for you. https://app.example/introductions/{id}"
+    expect mail_to("Bo", since) == [waiting] and mail_to("Cy", since).is_empty()
+    passes_on(bo, id, cy)
+    expect mail_to("Cy", since) == [waiting]
+
+    news = if each(true, false) {
+      cy.client.send(Server.introductions.advise(id, "Never too late."))
+      "An adviser has written back."
+    } else {
+      for holder in [cy, di] { holder.client.send(Server.introductions.decline(id)) }
+      "No chain is left for your request."
+    }
+
+    expect mail_to("Ann", since) == ["{news} https://app.example/requests/{id}"]
+    expect mail_to("Bo", since) == [waiting] and mail_to("Ed", since).is_empty()
+  })
+}
+
+test "after the relay has been down, only the mail that's still true is sent" {
+  play(() => {
+    Cast { ann, bo, cy, .. } = cast()
+    wait(10s)
+    set_peer("smtp", :down)
+    passes_on(bo, ask_about_law(ann), cy)
+    since = checkpoint()
+    set_peer("smtp", :ok)
+    wait(15m)
+    expect mail_to("Bo", since).is_empty() and mail_to("Cy", since).size == 1
+  })
+}
