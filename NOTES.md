@@ -25,7 +25,7 @@ Requests:
 7. Whenever a request moves, its chain is made of acquainted members, and ends at one who is willing to advise in its field.
 8. A request starts on the shortest chain. After a refusal it takes the shortest that remains, and it stops only if none is left.
 9. Only the asker and those whom a request has reached can read it.
-10. A note is read only by its writer and by those whom the request reached through them. Advice is read only by the adviser and the asker.
+10. A note is read only by its writer and by those whom the request reached through them. Advice is read only by the adviser and the asker, and thanks only by the chain that led to it.
 11. The app never names someone who declined.
 
 ## Other rules
@@ -38,4 +38,4 @@ Requests:
 - A request keeps to its chain while people agree, even if a shorter one appears. If the chain has broken, it takes the shortest that remains.
 - Nothing can be edited once it's sent.
 - When someone is disabled, the requests that they hold move on at once, and their own stop.
-- People are mailed when they're admitted, when a request reaches them, and when theirs is answered or has no chain left. A mail has only a link.
+- People are mailed when they're admitted, when a request reaches them, when theirs is answered or has no chain left, and when they're thanked. A mail has only a link.

@@ -42,7 +42,7 @@ fieldset[name=code] { display: contents }
 h1, h3, .prose { overflow-wrap: anywhere }
 .prose { white-space: pre-wrap; font-family: var(--font-heading); font-size: 1.1rem; line-height: 1.55 }
 .letter { display: grid; gap: .85rem }
-.advice { border-inline-start: 3px solid var(--primary-text) }
+.reply { border-inline-start: 3px solid var(--primary-text) }
 .note { margin-inline-start: clamp(.75rem, 5vw, 2.5rem); background: var(--muted); border-color: transparent; box-shadow: none }
 .urgent { border-color: color-mix(in srgb, var(--primary-text) 45%, var(--border)) }
 textarea { min-height: 7rem }

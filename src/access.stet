@@ -67,12 +67,7 @@ pub fn question(db: State, me: Member, id: Str) -> Question {
 // Returns what `author` wrote about a request, if they did and this member may read it.
 pub fn message(db: State, me: Member, id: Str, author: Str) -> Message? {
   claim if result is not none and author != me.id {
-    db.requests.row(id) is some(asked)
-      and if me.id == asked.asker {
-        asked.stage is :answered(adviser) and adviser == author
-      } else {
-        asked.came_through(me.id, author)
-      }
+    db.requests.row(id) is some(asked) and is_meant_for(asked, me.id, author)
   }
 
   saved = try db.requests.get(id)
@@ -83,9 +78,18 @@ pub fn message(db: State, me: Member, id: Str, author: Str) -> Message? {
 
 fn may_read(saved: Request, reader: Str, author: Str) -> Bool {
   if reader == author { return true }
-  if reader == saved.asker {
-    return saved.stage is :answered(adviser) and adviser == author
-  }
+  if reader != saved.asker and author != saved.asker { return saved.came_through(reader, author) }
+  :answered(adviser) = saved.stage else return false
+  if reader == saved.asker { return author == adviser }
+  reader == adviser or saved.came_through(adviser, reader)
+}
 
-  saved.came_through(reader, author)
+spec fn is_meant_for(saved: Request, reader: Str, author: Str) -> Bool {
+  is_note_to_them = reader != saved.asker and saved.came_through(reader, author)
+  is_advice_to_them =
+    reader == saved.asker and saved.stage is :answered(writer) and writer == author
+  is_thanks_to_them = author == saved.asker
+    and saved.stage is :answered(adviser)
+    and (reader == adviser or saved.came_through(adviser, reader))
+  is_note_to_them or is_advice_to_them or is_thanks_to_them
 }

@@ -34,6 +34,7 @@ pub data Thread {
   question: Letter,
   notes: List<Letter>,
   own_words: Letter?,
+  thanks: Letter?,
   next: Card?,
 }
 
@@ -56,6 +57,7 @@ export query one(user: User, db: State, id: Text) -> Thread {
     },
     notes: saved.turn_of(me.id).via().filter_map(helper => letter_by(db, me, id, helper)),
     own_words: letter_by(db, me, id, me.id),
+    thanks: letter_by(db, me, id, saved.asker),
     next: next_after(db, saved, me.id).map(next => card_of(db, me, next)),
   }
 }

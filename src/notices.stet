@@ -9,13 +9,14 @@ import ./mail_settings { Mailer }
 import ./request { Request }
 import ./state { database }
 
-type News = admitted | asked | answered | stuck
+type News = admitted | asked | answered | stuck | thanked
 
 table News.subject(self) -> Str {
   :admitted => "You've been admitted to Pass Along"
   :asked    => "A request for advice is waiting for you"
   :answered => "An adviser has written back"
   :stuck    => "No chain is left for your request"
+  :thanked  => "Someone you helped has sent their thanks"
 }
 
 data Notice { to: Text, news: News, request_id: Text = "" }
@@ -38,6 +39,13 @@ pub fn tell_moved(edit tx: Tx, request_id: Str, moved: Request) {
     :stuck if tx.user_id != moved.asker =>
       add(edit tx, Notice { to: moved.asker, news: :stuck, request_id })
     :stuck | :withdrawn => {}
+  }
+}
+
+pub fn tell_thanked(edit tx: Tx, request_id: Str, answered: Request) {
+  :answered(adviser) = answered.stage else return
+  for helper in answered.turn_of(adviser).chain[1..] {
+    add(edit tx, Notice { to: helper, news: :thanked, request_id })
   }
 }
 
@@ -69,7 +77,7 @@ fn send(mailer: Mailer, site_url: Href, job: jobs.Job<Notice>) {
 fn Notice.is_still_true(self) -> Bool {
   saved = database.state().requests.get(@request_id)
   match @news {
-    :admitted | :answered => true
+    :admitted | :answered | :thanked => true
     :asked => saved?.is_held_by(@to) == true
     :stuck => saved?.stage is some(:stuck)
   }
@@ -78,7 +86,7 @@ fn Notice.is_still_true(self) -> Bool {
 fn Notice.link(self, site_url: Href) -> Href {
   match @news {
     :admitted => "{site_url}/"
-    :asked => "{site_url}/introductions/{@request_id}"
+    :asked | :thanked => "{site_url}/introductions/{@request_id}"
     :answered | :stuck => "{site_url}/requests/{@request_id}"
   }
 }

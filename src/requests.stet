@@ -9,7 +9,7 @@ import ./notices
 import ./request { Request }
 import ./routing
 import ./state { State }
-import ./words { Prose, Question, Subject }
+import ./words { Message, Prose, Question, Subject }
 
 // Each request asks a favor of several people, so nobody may send many.
 const max_per_week = 5
@@ -27,6 +27,7 @@ pub data OwnRequest {
   progress: Progress,
   helpers: List<Card> = [],
   is_rerouted: Bool = false,
+  thanks: Letter?,
 }
 
 fn shown(db: State, me: Member, id: Str) -> OwnRequest {
@@ -39,6 +40,7 @@ fn shown(db: State, me: Member, id: Str) -> OwnRequest {
     details,
     asked_at: saved.asked_at,
     progress: if saved.stage is :withdrawn { :withdrawn } else { :stuck },
+    thanks: letter_by(db, me, id, me.id),
   }
 
   if saved.stage is :held(latest) | :answered(latest) {
@@ -125,4 +127,13 @@ export mutation withdraw(edit db: State, edit tx: Tx, id: Text) {
 
   saved.stage = :withdrawn
   db.requests.put(id, saved)
+}
+
+export mutation thank(edit db: State, edit tx: Tx, id: Text, thanks: Prose) {
+  me = access.member(db, tx.user_id)
+  saved = access.own_request(db, me, id)
+  if saved.stage is not :answered(_) { fail calls.invalid("This request hasn't been answered.") }
+  if db.messages.has((id, me.id)) { fail calls.invalid("You've already sent your thanks.") }
+  db.messages.insert((id, me.id), Private(me.id, Message { text: thanks, sent_at: tx.now }))
+  notices.tell_thanked(edit tx, id, saved)
 }

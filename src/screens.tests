@@ -129,3 +129,32 @@ test "someone whose note is overtaken by a withdrawal is told so" {
     expect statuses(cy).is_empty() and not tab.is_visible("Pass it on")
   })
 }
+
+test "thanks go once, to the chain that led to the advice" {
+  play(() => {
+    Cast { ann, bo, cy, di, ed } = cast()
+    id = ask_about_law(ann)
+    thanking = Server.requests.thank(id, "Thanks.")
+    expect ann.client.send(thanking) fails e and e.message == "This request hasn't been answered."
+    passes_on(bo, id, cy, "From Bo")
+    cy.client.send(Server.introductions.decline(id))
+    passes_on(di, id, ed, "From Di")
+    ed.client.send(Server.introductions.advise(id, "From Ed"))
+    expect bo.client.send(thanking) fails e and e.kind is :not_found
+
+    tab = ann.client.open_tab("/requests/{id}")
+    tab.type("Say thank you", "From Ann")
+    tab.click("Send thanks")
+    expect tab.texts(css(".prose"))[1..].join(", ") == "From Ed, From Ann"
+    expect ann.client.send(thanking) fails e and e.message == "You've already sent your thanks."
+    for (reader, expected) in [
+      (bo, "From Bo, From Ann"),
+      (cy, "From Bo"),
+      (di, "From Bo, From Di, From Ann"),
+      (ed, "From Bo, From Di, From Ed, From Ann"),
+    ] {
+      expect reader.client.open_tab("/introductions/{id}").texts(css(".prose"))[1..].join(", ")
+        == expected
+    }
+  })
+}

@@ -9,5 +9,5 @@ pub type Prose = Text
 
 pub data Question { subject: Subject, details: Prose }
 
-// A note from someone who passed a request on, or the adviser's answer.
+// A note from someone who passed a request on, the adviser's answer, or the asker's thanks.
 pub data Message { text: Prose, sent_at: Moment }

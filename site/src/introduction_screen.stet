@@ -23,6 +23,7 @@ view IntroductionScreen(id: Text) at "/introductions/{id}" in Shell {
     <LetterView letter={@thread.question}/>
     for note in @thread.notes key note.author.id { <LetterView letter={note} class="note"/> }
     if @thread.own_words is some(own_words) { <LetterView letter={own_words} class="note"/> }
+    if @thread.thanks is some(thanks) { <LetterView letter={thanks} class="reply"/> }
     if @introduction.status != :waiting {
       <p class="alert" role="status">{explain(@introduction.status)}</p>
     } else if @introduction.is_adviser {

@@ -31,12 +31,25 @@ view RequestScreen(id: Text) at "/requests/{id}" in Shell {
       }
       :answered(advice) => {
         <div class="card"><ChainView stops={stops_of(@request, @me.name)}/></div>
-        <LetterView letter={advice} class="advice"/>
+        <LetterView letter={advice} class="reply"/>
+        if @request.thanks is some(thanks) {
+          <LetterView letter={thanks} class="note"/>
+        } else {
+          <ThanksForm id={id}/>
+        }
       }
       :stuck => <NoChain id={id}/>
       :withdrawn => <p class="alert">"You withdrew this request, so it won't reach anyone else."</p>
     }
   </div>
+}
+
+view ThanksForm(id: Text) {
+  <form class="card" on.submit={await Server.requests.thank(id, form)}>
+    <label>"Say thank you" <textarea name="thanks" required></textarea></label>
+    <p class="muted">"Everyone in this chain will read it."</p>
+    <footer><button class="primary">"Send thanks"</button></footer>
+  </form>
 }
 
 view NoChain(id: Text) {
