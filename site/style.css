@@ -1,14 +1,14 @@
 @import "stet/look";
 
 /* The build works out the page's colors from this one. `stet doc PAGE-PARTS.look` has the other settings, and the classes. */
-@palette { color: #8c2f39; gray: warm }
+@palette { color: #274b86; gray: warm }
 
 :root {
   --font-heading: "Iowan Old Style", "Palatino Linotype", Palatino, Charter, Georgia, serif;
   --font-size: 15px;
 }
 
-.shell > main.flow { max-width: 68rem }
+main:has(> .welcome) { max-width: 72rem }
 .brand { font-family: var(--font-heading); font-size: 1.2rem }
 .own-avatar { text-decoration: none }
 .reading { width: 100%; max-width: 42rem; margin-inline: auto }
@@ -33,16 +33,17 @@ fieldset[name=code] { display: contents }
 .tiles { display: grid; gap: .75rem; padding: 0; list-style: none }
 .tiles:empty, .forecast:empty { display: none }
 .tiles > li { margin: 0; min-width: 0 }
-.tile { display: grid; grid-template-columns: minmax(0, 1fr); gap: .4rem; padding: 1rem 1.15rem; color: inherit; text-decoration: none }
+.tile { display: grid; grid-template-columns: minmax(0, 1fr); gap: .6rem; padding: 1rem 1.15rem; color: inherit; text-decoration: none }
 .tile:hover { border-color: var(--primary-text) }
-.tile h3 { margin: 0; font-size: 1.1rem }
-.tile > header, .letter > header { display: flex; align-items: start; justify-content: space-between; gap: 1rem }
-.tile > header > :last-child, .letter > header > :last-child { flex: none }
+.tile h3 { margin: 0; font-family: var(--font-heading); font-size: 1.2rem; text-wrap: pretty }
+.letter > header { display: flex; margin: 0; align-items: start; justify-content: space-between; gap: .25rem 1rem }
+.letter > header > :last-child { flex: none }
 
 h1, h3, .prose { overflow-wrap: anywhere }
-.prose { white-space: pre-wrap; font-family: var(--font-heading); font-size: 1.1rem; line-height: 1.55 }
+.prose { margin: 0; white-space: pre-wrap; font-family: var(--font-heading); font-size: 1.1rem; line-height: 1.55 }
 .letter { display: grid; gap: .85rem }
 .reply { border-inline-start: 3px solid var(--primary-text) }
 .note { margin-inline-start: clamp(.75rem, 5vw, 2.5rem); background: var(--muted); border-color: transparent; box-shadow: none }
 .urgent { border-color: color-mix(in srgb, var(--primary-text) 45%, var(--border)) }
 textarea { min-height: 7rem }
+form > p.muted { margin: 0; font-size: .9rem }

@@ -42,18 +42,18 @@ view IntroductionScreen(id: Text) at "/introductions/{id}" in Shell {
 pub view WaitingRow(introduction: Introduction) {
   <li>
     <a class="card tile urgent" href="/introductions/{introduction.id}">
-      <header>
-        <h3>{introduction.subject}</h3>
+      <h3>{introduction.subject}</h3>
+      <div class="row">
         <span class="badge primary">
           if introduction.is_adviser { "Your advice?" } else { "Pass it on?" }
         </span>
-      </header>
+        <small class="muted">
+          "{introduction.field.label} · "
+          if introduction.sender is some(sender) { "Through {sender} · " }
+          <RelativeTime at={introduction.received_at} is_past={true}/>
+        </small>
+      </div>
       <PersonLine card={introduction.asker}/>
-      <small class="muted">
-        "{introduction.field.label} · "
-        if introduction.sender is some(sender) { "Through {sender} · " }
-        <RelativeTime at={introduction.received_at} is_past={true}/>
-      </small>
     </a>
   </li>
 }

@@ -36,7 +36,9 @@ pub view Shell(children: view()) in Layout {
     <header>
       <a class="brand" href="/"><Icon name={icons.waypoints}/>"Pass Along"</a>
       <nav>
-        <a href="/" aria-current={current([""])}><Icon name={icons.house}/>"Home"</a>
+        <a href="/" aria-current={current(["", "ask", "requests", "introductions"])}>
+          <Icon name={icons.house}/>"Home"
+        </a>
         if @me.standing == :member {
           <a href="/circle" aria-current={current(["circle"])}>
             <Icon name={icons.users}/>"Circle"

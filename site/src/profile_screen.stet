@@ -34,7 +34,13 @@ pub view ProfileForm(profile: Profile?) {
     }
   >
     <div class="columns" style.--column-width="10rem">
-      <Field label="Class of" inputmode="numeric" value={edit @draft.class_year} required/>
+      <Field
+        label="Class of"
+        placeholder="The year you graduated"
+        inputmode="numeric"
+        value={edit @draft.class_year}
+        required
+      />
       <Field label="City" value={edit @draft.city}/>
     </div>
     <Field label="What you do" placeholder="Editor at Harbor Books" value={edit @draft.occupation}/>

@@ -86,10 +86,13 @@ view WithdrawButton(id: Text) {
 pub view RequestRow(request: OwnRequest, own_name: Str) {
   <li>
     <a class="card tile" href="/requests/{request.id}">
-      <header><h3>{request.subject}</h3> <ProgressBadge progress={request.progress}/></header>
-      <small class="muted">
-        "{request.field.label} · " <RelativeTime at={request.asked_at} is_past={true}/>
-      </small>
+      <h3>{request.subject}</h3>
+      <div class="row">
+        <ProgressBadge progress={request.progress}/>
+        <small class="muted">
+          "{request.field.label} · " <RelativeTime at={request.asked_at} is_past={true}/>
+        </small>
+      </div>
       if request.progress is :traveling(_) | :answered(_) {
         <ChainView stops={stops_of(request, own_name)} is_small={true}/>
       }

@@ -1,0 +1,14 @@
+.welcome {
+  display: grid;
+  align-content: center;
+  align-items: center;
+  gap: 2rem 5rem;
+  min-height: 80dvh;
+}
+
+@media (width >= 56rem) {
+  .welcome { grid-template-columns: minmax(0, 1fr) 24rem }
+}
+
+h1 { font-size: clamp(2rem, 5vw, 3.4rem); line-height: 1.08 }
+.wordmark { color: var(--primary-text); font-weight: 600; letter-spacing: .12em; text-transform: uppercase }
