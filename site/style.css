@@ -8,7 +8,6 @@
   --font-size: 15px;
 }
 
-main:has(> .welcome) { max-width: 72rem }
 .brand { font-family: var(--font-heading); font-size: 1.2rem }
 .own-avatar { text-decoration: none }
 .reading { width: 100%; max-width: 42rem; margin-inline: auto }

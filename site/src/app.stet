@@ -8,7 +8,7 @@ import ./circle_screen
 import ./directory_screen
 import ./home_screen
 import ./introduction_screen
-import ./layout { Plain }
+import ./layout { Layout }
 import ./people_screen
 import ./profile_screen
 import ./request_screen
@@ -20,12 +20,14 @@ const config = site.Config {}
 
 // This takes a screen's place if there's no such address, or if a query that the screen awaits is
 // refused.
-view ErrorPage(error: CallError) at else in Plain {
+view ErrorPage(error: CallError) at else in Layout {
   // If a session has just ended, the layout is already offering a sign-in.
   if error.kind is :signed_out and not Server.session_ended {
     <Welcome/>
   } else {
-    <h1>{error.message}</h1>
-    <a href="/">"Go to the home page"</a>
+    <main class="flow narrow">
+      <h1>{error.message}</h1>
+      <a href="/">"Go to the home page"</a>
+    </main>
   }
 }

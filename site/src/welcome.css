@@ -3,7 +3,10 @@
   align-content: center;
   align-items: center;
   gap: 2rem 5rem;
-  min-height: 80dvh;
+  max-width: 68rem;
+  min-height: 92dvh;
+  margin-inline: auto;
+  padding: 2rem 1.25rem;
 }
 
 @media (width >= 56rem) {

@@ -3,7 +3,7 @@ import ./chain_view { ChainView, named_stop }
 import ./sign_in { SignInForm }
 
 pub view Welcome() {
-  <div class="welcome">
+  <main class="welcome">
     <div class="stack">
       <p class="wordmark">"Pass Along"</p>
       <h1>"Someone you know knows someone."</h1>
@@ -20,5 +20,5 @@ pub view Welcome() {
       />
     </div>
     <SignInForm/>
-  </div>
+  </main>
 }
