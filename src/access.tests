@@ -1,9 +1,15 @@
+import calls { Seen }
 import server/access_test { Customer }
 import server/scenarios { anonymous }
 import server/two_worlds
 import ./account { joined, signed_in }
+import ./admissions { Graduate, admitted, save_profile }
+import ./circle { acquaint }
+import ./introductions { Cast, cast, passes_on }
 import ./main { play }
 import ./people { invited }
+import ./person { Profile }
+import ./requests { ask_about_law }
 
 // This fails if a user can see or change what's another's, or use what's only for staff. It finds
 // each export by itself. What the app is meant to share is listed here.
@@ -12,12 +18,13 @@ test "each route keeps users apart" with scenarios {
   access_test.run(play, set_up_users, [
     :shared("/_calls/account/join"),
     :shared("/_calls/reset/*"),
+    :shared_reply("/_calls/circle/directory"),
+    :shared_input("/_calls/circle/set_known", "id"),
   ])
 }
 
 // The test above lets a `:shared` route send anything. This one plays a scene twice, changing only
-// a secret, and fails if any route then sends an outsider something different. Copy it for each
-// thing that your app hides, such as a private title or a bid.
+// a secret, and fails if any route then sends an outsider something different.
 test "only staff can tell what a member's email address is" with scenarios {
   set_time_limit(5m)
   two_worlds.run(play, worlds => {
@@ -31,6 +38,97 @@ test "only staff can tell what a member's email address is" with scenarios {
   })
 }
 
+test "nobody can tell what a request says before it reaches them, not even an admin"
+    with scenarios {
+  set_time_limit(5m)
+  two_worlds.run(play, worlds => {
+    (Cast { ann, cy, .. }, (admin, _)) = (cast(), invited("flo", :admin))
+    save_profile(admin, Profile { class_year: 2015 })
+    _ = worlds.secretly_either(
+      owner: ann.client,
+      outsiders: [cy.client, admin],
+      () => ann.client.post_call(Server.requests.ask(:law, "Leaving", "I'm unhappy.")),
+      () => ann.client.post_call(Server.requests.ask(:law, "Staying", "I'm content.")),
+    )
+  })
+}
+
+test "an asker can't tell what a note says about them" with scenarios {
+  set_time_limit(5m)
+  two_worlds.run(play, worlds => {
+    Cast { ann, bo, cy, di, .. } = cast()
+    (id, next) = (ask_about_law(ann), Seen.of(some(cy.id)))
+    _ = worlds.secretly_either(
+      owner: bo.client,
+      outsiders: [ann.client, di.client],
+      () => bo.client.post_call(Server.introductions.pass_on(id, next, "She's brilliant.")),
+      () => bo.client.post_call(Server.introductions.pass_on(id, next, "She's difficult.")),
+    )
+  })
+}
+
+test "those who passed a request on can't tell what the advice was" with scenarios {
+  set_time_limit(5m)
+  two_worlds.run(play, worlds => {
+    Cast { ann, bo, cy, .. } = cast()
+    id = ask_about_law(ann)
+    passes_on(bo, id, cy)
+    _ = worlds.secretly_either(
+      owner: cy.client,
+      outsiders: [bo.client],
+      () => cy.client.post_call(Server.introductions.advise(id, "Leave now.")),
+      () => cy.client.post_call(Server.introductions.advise(id, "Stay there.")),
+    )
+  })
+}
+
+test "an asker can't tell which of a friend's friends declined" with scenarios {
+  set_time_limit(5m)
+  two_worlds.run(play, worlds => {
+    (ann, bo, cy, di) =
+      (admitted("ann"), admitted("bo"), admitted("cy", :law), admitted("di", :law))
+    _ = worlds.secretly_either(
+      owner: cy.client,
+      outsiders: [ann.client],
+      () => ask_and_be_declined(ann, bo, cy),
+      () => ask_and_be_declined(ann, bo, di),
+    )
+  })
+}
+
+fn ask_and_be_declined(asker: Graduate, friend: Graduate, adviser: Graduate) -> scenarios.Reply {
+  acquaint([asker, friend, adviser])
+  id = ask_about_law(asker)
+  passes_on(friend, id, adviser)
+  adviser.client.post_call(Server.introductions.decline(id))
+}
+
+// Three people who know only each other. Every kind of call is made once, and a last request is
+// left waiting for the friend.
+fn set_up_chain(name: Str) -> (Graduate, Graduate, Graduate) {
+  (asker, friend, adviser) =
+    (admitted(name), admitted("friend-{name}"), admitted("adviser-{name}", :law))
+  acquaint([asker, friend, adviser])
+  asking = Server.requests.ask(:law, "{name}'s subject", "{name}'s details")
+
+  answered = asker.client.send(asking)
+  passes_on(friend, answered, adviser, "{name}'s note")
+  adviser.client.send(Server.introductions.advise(answered, "{name}'s advice"))
+  asker.client.send(Server.requests.thank(answered, "{name}'s thanks"))
+
+  declined = asker.client.send(asking)
+  friend.client.send(Server.introductions.decline(declined))
+  asker.client.send(Server.requests.withdraw(declined))
+
+  asker.client.send(Server.requests.look_again(asker.client.send(asking)))
+  (asker, friend, adviser)
+}
+
+const only_for_members = """
+  /_calls/* except /_calls/account/* /_calls/profiles/* /_calls/reset/* /_calls/session
+  /_calls/sign_out
+  """
+
 // List what a lower role may use after `except`, so that a route that's added later is refused too.
 const only_for_admins = """
   /_calls/people/* except /_calls/people/list /_calls/people/invite /_calls/people/withdraw
@@ -40,15 +138,19 @@ const only_for_admins = """
 // This is called for each of two users, on one server. If the test can't make an export work, it
 // prints a line to add here, and a release waits for that.
 fn set_up_users(name: Str) -> Customer {
-  (user, signed_out, admin) = (joined(name), joined("old-{name}"), signed_in("admin"))
+  (newcomer, signed_out, admin) = (joined("new-{name}"), joined("old-{name}"), signed_in("admin"))
   expect signed_out.post("/_calls/sign_out", "").status() == 204
-  ((clerk, _), (leaver, leaver_id)) =
-    (invited("clerk-{name}", :staff), invited("left-{name}", :staff))
+  ((clerk, _), (asker, friend, adviser)) = (invited("clerk-{name}", :staff), set_up_chain(name))
+  save_profile(newcomer, Profile { class_year: 2015, city: "{name} town" })
   Customer {
-    people: [user],
+    people: [asker.client, friend.client, copy newcomer],
     staff: [copy admin, copy clerk],  // They may see every user's data.
-    staff_only: ["/_calls/people/*"],
-    refused: [(signed_out, "/_calls/account/me"), (clerk, only_for_admins)],
-    leavers: [(leaver, admin.new_call(Server.people.set_disabled(leaver_id, true)))],
+    staff_only: ["/_calls/people/*", "/_calls/admissions/*"],
+    refused: [
+      (signed_out, "/_calls/account/me"),
+      (newcomer, only_for_members),
+      (clerk, only_for_admins),
+    ],
+    leavers: [(adviser.client, admin.new_call(Server.people.set_disabled(adviser.id, true)))],
   }
 }

@@ -1,13 +1,13 @@
 // Staff admit each newcomer to the network.
 import calls { Seen }
 import server/backend { Staff, Tx }
+import ./cards { Card }
 import ./notices
-import ./person { Person, Profile }
+import ./person { Person }
 import ./state { database, State }
 
-// What staff decide on. If it changes before they've admitted the newcomer, they look again.
-pub data Application { key id: Text, name: Text, profile: Profile }
-pub data Applicant { application: Application, email: Text }
+// Staff decide on the `application`. If it changes before they've done so, they look again.
+pub data Applicant { application: Card, email: Text }
 
 export query waiting(_staff: Staff) -> List<Applicant> {
   database.members().list().items.filter_map(account => {
@@ -16,7 +16,7 @@ export query waiting(_staff: Staff) -> List<Applicant> {
   })
 }
 
-export mutation admit(_staff: Staff, edit db: State, edit tx: Tx, seen: Seen<Application>) {
+export mutation admit(_staff: Staff, edit db: State, edit tx: Tx, seen: Seen<Card>) {
   id = seen.value.id
   newcomer = db.people.get(id) else fail calls.not_found("There's no such person.")
   if newcomer.is_admitted { return }
@@ -27,7 +27,7 @@ export mutation admit(_staff: Staff, edit db: State, edit tx: Tx, seen: Seen<App
   notices.tell_admitted(edit tx, id)
 }
 
-fn application_of(id: Str, newcomer: Person) -> Application? {
+fn application_of(id: Str, newcomer: Person) -> Card? {
   if newcomer.standing() != :waiting { return none }
-  Application { id, name: newcomer.name, profile: try newcomer.profile }
+  cards.make_card(id, newcomer)
 }

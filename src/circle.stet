@@ -44,19 +44,18 @@ export query directory(user: User, db: State, query: Query) -> ServerPage<Contac
   var found = others.map(id => contact_of(db, me, id))
   found.retain(it => words.all(word => mentions(it.card, word)))
   if not field_names.is_empty() {
-    found.retain(it => it.card.profile.fields.any(field => field_names.has(field.name)))
+    found.retain(it => it.card.fields.any(field => field_names.has(field.name)))
   }
 
   order = query.order("name")
   found.sort_by(it => text_search.fold(it.card.name))
-  if order.field == "class" { found.sort_by(it => it.card.profile.class_year) }
+  if order.field == "class" { found.sort_by(it => it.card.class_year) }
   if order.is_descending { found.reverse() }
   query.page_of(found)
 }
 
 fn mentions(card: Card, word: Str) -> Bool {
-  profile = card.profile
-  text_search.contains("{card.name} {profile.class_year} {profile.occupation} {profile.city}", word)
+  text_search.contains("{card.name} {card.class_year} {card.occupation} {card.city}", word)
 }
 
 // Records whether the caller knows someone.

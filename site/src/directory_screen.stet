@@ -49,8 +49,8 @@ view DirectoryScreen(
     view cell(contact, field) {
       match field {
         "name" => <PersonLine card={contact.card} has_class={false}/>
-        "class" => "{contact.card.profile.class_year}"
-        "fields" => <FieldTags fields={contact.card.profile.fields}/>
+        "class" => "{contact.card.class_year}"
+        "fields" => <FieldTags fields={contact.card.fields}/>
         else => <RelationCell contact={contact}/>
       }
     }

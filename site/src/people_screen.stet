@@ -54,7 +54,7 @@ view ApplicantRow(applicant: Applicant) {
       <Avatar name={@application.name}/>
       <div>
         <strong>{@application.name}</strong>
-        <small>{describe(@application.profile)}</small>
+        <small>{describe(@application)}</small>
         <small>{applicant.email}</small>
       </div>
     </div>

@@ -2,12 +2,11 @@
 import avatar { Avatar }
 import widgets/relative_time { RelativeTime }
 import ../../src/cards { Card, Letter }
-import ../../src/person { Profile }
 
 pub view PersonLine(card: Card, has_class: Bool = true) {
   <div class="person">
     <Avatar name={card.name}/>
-    <div><strong>{card.name}</strong> <small>{describe(card.profile, has_class)}</small></div>
+    <div><strong>{card.name}</strong> <small>{describe(card, has_class)}</small></div>
   </div>
 }
 
@@ -22,8 +21,8 @@ pub view LetterView(letter: Letter, ...article) {
 }
 
 // Gives a line such as "Class of 2015 · Editor · Leeds".
-pub fn describe(profile: Profile, has_class: Bool = true) -> Text {
-  var parts: List<Text> = [profile.occupation, profile.city]
-  if has_class { parts.insert(0, "Class of {profile.class_year}") }
+pub fn describe(card: Card, has_class: Bool = true) -> Text {
+  var parts: List<Text> = [card.occupation, card.city]
+  if has_class { parts.insert(0, "Class of {card.class_year}") }
   parts.filter(part => not part.is_blank()).join(" · ")
 }
