@@ -1,6 +1,7 @@
 // A request doesn't wait forever for someone who is silent, or who has left.
 import server/saved_state { Tx }
 import ./notices
+import ./request_rules
 import ./routing
 import ./state { State }
 
@@ -16,9 +17,16 @@ pub fn skip_holder(edit db: State, edit tx: Tx, id: Str) {
 // Call this once someone has been disabled. The requests that they hold go round them, and their
 // own stop, since no chain can begin with them now.
 pub fn go_on_without(edit db: State, edit tx: Tx, leaver: Str) {
-  received = db.requests.all_with_key(it => it.reached, leaver).keys()
-  held = received.filter(id => db.requests.get(id) is some(saved) and saved.is_held_by(leaver))
-  for id in held + db.requests.all_with_key(it => it.asker, leaver).keys() {
-    skip_holder(edit db, edit tx, id)
+  for id in db.requests.all().keys() {
+    invariant identical(db.people, old db.people) and identical(db.knows, old db.knows)
+    invariant every key: Text {
+      if db.requests.row(key) is some(now) {
+        (old db.requests).row(key) is some(was)
+          and request_rules.follows_acquaintances(was, now, old db)
+      }
+    }
+
+    saved = db.requests.get(id) else continue
+    if saved.asker == leaver or saved.is_held_by(leaver) { skip_holder(edit db, edit tx, id) }
   }
 }

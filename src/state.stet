@@ -70,45 +70,63 @@ pub State is saved_state.Stored {
     State { people, knows, requests, questions, messages } = after
 
     nobody_admitted = people.all_new_values(before.people, it => it.is_admitted, is_in => not is_in)
-    tx.guard_rule("only staff can admit someone", nobody_admitted or tx.role >= Role.staff.rank())
+    kept_admissions =
+      tx.keeps_rule("only staff can admit someone", nobody_admitted or tx.role >= Role.staff.rank())
+    proved require kept_admissions
 
     only_own_profile = people.all_changes(before.people, (id, was, now) => {
       id == tx.user_id or was?.profile == now?.profile
     })
 
-    tx.guard_rule("only you can change your profile", only_own_profile)
+    kept_only_own_profile = tx.keeps_rule("only you can change your profile", only_own_profile)
+    proved require kept_only_own_profile
 
     only_own_word = knows.all_changes(before.knows, (key, _, _) => key.0 == tx.user_id)
-    tx.guard_rule("only you can say whom you know", only_own_word)
+    kept_only_own_word = tx.keeps_rule("only you can say whom you know", only_own_word)
+    proved require kept_only_own_word
 
     in_order = all_requests(before, after, request_rules.waits_for_agreement)
-    tx.guard_rule("a request reaches someone only after everyone before them has agreed", in_order)
+    kept_in_order = tx.keeps_rule(
+      "a request reaches someone only after everyone before them has agreed",
+      in_order,
+    )
+    proved require kept_in_order
 
     asked_once = all_requests(before, after, request_rules.asks_nobody_twice)
-    tx.guard_rule("nobody is asked about a request twice, or about their own", asked_once)
+    kept_asked_once =
+      tx.keeps_rule("nobody is asked about a request twice, or about their own", asked_once)
+    proved require kept_asked_once
 
     own_decisions = all_requests(
       before,
       after,
       (was, now) => request_rules.leaves_decision_to_holder(was, now, tx.user_id),
     )
-    tx.guard_rule("only whoever has a request decides, and that's final", own_decisions)
+    kept_own_decisions =
+      tx.keeps_rule("only whoever has a request decides, and that's final", own_decisions)
+    proved require kept_own_decisions
 
     sound_chains = all_requests(
       before,
       after,
       (was, now) => request_rules.follows_acquaintances(was, now, after),
     )
-    tx.guard_rule("a chain runs through acquaintances to a willing adviser", sound_chains)
+    kept_sound_chains =
+      tx.keeps_rule("a chain runs through acquaintances to a willing adviser", sound_chains)
+    proved require kept_sound_chains
 
     stays_closed = all_requests(before, after, request_rules.stays_closed)
-    tx.guard_rule("an answered or withdrawn request goes no further", stays_closed)
+    kept_stays_closed =
+      tx.keeps_rule("an answered or withdrawn request goes no further", stays_closed)
+    proved require kept_stays_closed
 
     own_requests = requests.all_changes(before.requests, (_, was, now) => {
       now is some(saved) and request_rules.belongs_to_asker(was, saved, tx.user_id, after)
     })
 
-    tx.guard_rule("a member makes and withdraws only their own requests", own_requests)
+    kept_own_requests =
+      tx.keeps_rule("a member makes and withdraws only their own requests", own_requests)
+    proved require kept_own_requests
 
     words_are_fixed = questions.all_changes(
       before.questions,
@@ -118,7 +136,11 @@ pub State is saved_state.Stored {
         before.messages,
         (key, was, _) => was is none and key.1 == tx.user_id,
       )
-    tx.guard_rule("you write only in your own name, and what's sent isn't changed", words_are_fixed)
+    kept_words_are_fixed = tx.keeps_rule(
+      "you write only in your own name, and what's sent isn't changed",
+      words_are_fixed,
+    )
+    proved require kept_words_are_fixed
   }
 }
 

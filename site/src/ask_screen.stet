@@ -22,6 +22,7 @@ view AskScreen() at "/ask" in Shell {
     <form
       class="card"
       on.submit={
+        // allow(unchecked-edit): This only adds a request, and no field starts from a saved value.
         id = await Server.requests.ask(form)
         router.push("/requests/{id}")
       }
