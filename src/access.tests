@@ -140,10 +140,12 @@ const only_for_admins = """
 fn set_up_users(name: Str) -> Customer {
   (newcomer, signed_out, admin) = (joined("new-{name}"), joined("old-{name}"), signed_in("admin"))
   expect signed_out.post("/_calls/sign_out", "").status() == 204
-  ((clerk, _), (asker, friend, adviser)) = (invited("clerk-{name}", :staff), set_up_chain(name))
+  ((clerk, _), leaver) = (invited("clerk-{name}", :staff), admitted("left-{name}"))
+  _ = ask_about_law(leaver)
   save_profile(newcomer, Profile { class_year: 2015, city: "{name} town" })
+  (asker, friend, adviser) = set_up_chain(name)
   Customer {
-    people: [asker.client, friend.client, copy newcomer],
+    people: [friend.client, asker.client, adviser.client, copy newcomer],
     staff: [copy admin, copy clerk],  // They may see every user's data.
     staff_only: ["/_calls/people/*", "/_calls/admissions/*"],
     refused: [
@@ -151,6 +153,6 @@ fn set_up_users(name: Str) -> Customer {
       (newcomer, only_for_members),
       (clerk, only_for_admins),
     ],
-    leavers: [(adviser.client, admin.new_call(Server.people.set_disabled(adviser.id, true)))],
+    leavers: [(leaver.client, admin.new_call(Server.people.set_disabled(leaver.id, true)))],
   }
 }
