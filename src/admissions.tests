@@ -90,3 +90,18 @@ test "someone whom staff have invited needs only a profile" {
     expect standing_of(ann) == :member
   })
 }
+
+test "a newcomer who is turned away is signed out, and an invitation doesn't undo that"
+    with test_tabs {
+  play(() => {
+    (admin, bo) = (signed_in("admin"), joined("bo"))
+    save_profile(bo, Profile { class_year: 2015 })
+    office = admin.open_tab("/people")
+    office.click("Turn away bo")
+    office.click("Turn them away")
+    expect office.is_visible("Nobody is waiting.")
+    expect office.texts(css("td .status")) == ["No profile", "Disabled"]
+    expect admin.send(Server.people.invite("Another", "bo@example.com", :member)) fails _
+    expect standing_of(bo) fails e and e.kind is :signed_out
+  })
+}

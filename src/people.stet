@@ -78,7 +78,12 @@ Invitation is backend.Change {
 
     // Staff have vouched for whoever they invite, so that person needn't wait to be admitted.
     invitee = db.people.get(member.id) else Person { name: @name }
-    db.people.put(member.id, Person { ..invitee, name: @name, is_admitted: true })
+    db.people.put(member.id, Person {
+      ..invitee,
+      name: @name,
+      is_admitted: true,
+      is_disabled: member.disabled,
+    })
   }
 }
 

@@ -49,6 +49,16 @@ view ApplicantRow(applicant: Applicant) {
   live application = applicant.application
   live decision = calls.deciding_on(@application)
 
+  fn turn_away() {
+    is_sure = await dialog.confirm(
+      "Turn {@application.name} away?",
+      detail: "This disables their account. You can enable it again under Accounts.",
+      accept: "Turn them away",
+      is_destructive: true,
+    )
+    if is_sure { await Server.people.set_disabled(@application.id, true) }
+  }
+
   <li>
     <div class="person">
       <Avatar name={@application.name}/>
@@ -58,6 +68,9 @@ view ApplicantRow(applicant: Applicant) {
         <small>{applicant.email}</small>
       </div>
     </div>
+    <button class="ghost" aria-label="Turn away {@application.name}" on.click={await turn_away()}>
+      "Turn away"
+    </button>
     <button
       class="primary"
       aria-label="Admit {@application.name}"
