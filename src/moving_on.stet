@@ -1,7 +1,6 @@
 // A request doesn't wait forever for someone who is silent, or who has left.
 import server/saved_state { Tx }
 import ./notices
-import ./request_rules
 import ./routing
 import ./state { State }
 
@@ -17,16 +16,14 @@ pub fn skip_holder(edit db: State, edit tx: Tx, id: Str) {
 // Call this once someone has been disabled. The requests that they hold go round them, and their
 // own stop, since no chain can begin with them now.
 pub fn go_on_without(edit db: State, edit tx: Tx, leaver: Str) {
-  for id in db.requests.all().keys() {
-    invariant identical(db.people, old db.people) and identical(db.knows, old db.knows)
-    invariant every key: Text {
-      if db.requests.row(key) is some(now) {
-        (old db.requests).row(key) is some(was)
-          and request_rules.follows_acquaintances(was, now, old db)
-      }
-    }
-
-    saved = db.requests.get(id) else continue
-    if saved.asker == leaver or saved.is_held_by(leaver) { skip_holder(edit db, edit tx, id) }
+  // Each request is routed from the same copy, so that none depends on what was done to another.
+  original = copy db
+  for id in original.requests.all().keys() {
+    var saved = original.requests.get(id) else continue
+    :held(holder) = saved.stage else continue
+    if holder != leaver and saved.asker != leaver { continue }
+    routing.take_shortest(original, edit saved, tx.now)
+    db.requests.put(id, saved)
+    notices.tell_moved(edit tx, id, saved)
   }
 }

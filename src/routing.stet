@@ -26,17 +26,22 @@ pub spec fn remains(db: State, request: Request, people: [Text]) -> Bool {
     and request.can_ask(people[people.size - 1])
 }
 
-// Puts the request on the shortest chain that remains, or else marks it as stuck.
-pub fn take_shortest(db: State, edit request: Request, now: Moment) {
-  claim if request.stage is :held(holder) {
-    request.turns.get(holder) is some(turn)
-      and remains(db, old request, turn.chain)
+// Whether `now` is on a shortest chain of those that remained for `was`, or is stuck with none.
+spec fn is_on_shortest(db: State, was: Request, now: Request) -> Bool {
+  if now.stage is :held(holder) {
+    now.turns.get(holder) is some(turn)
+      and remains(db, was, turn.chain)
       and every other: List<Text> {
-        if remains(db, old request, other) { turn.chain.size <= other.size }
+        if remains(db, was, other) { turn.chain.size <= other.size }
       }
   } else {
-    request.stage is :stuck and every other: List<Text> { not remains(db, old request, other) }
+    now.stage is :stuck and every other: List<Text> { not remains(db, was, other) }
   }
+}
+
+// Puts the request on the shortest chain that remains, or else marks it as stuck.
+pub fn take_shortest(db: State, edit request: Request, now: Moment) {
+  claim is_on_shortest(db, old request, request)
 
   match shortest_chain(db, request) {
     some(chain) => request.send_along(chain, now)
@@ -57,6 +62,18 @@ pub fn agree(db: State, edit request: Request, holder: Str, now: Moment) {
 }
 
 pub fn decline(db: State, edit request: Request, holder: Str, now: Moment) {
+  claim if not (old request.decisions).has(holder) { is_on_shortest(db, old request, request) }
+
+  // Their name is never used to introduce a request that they've turned down, nor is that of anyone
+  // who was asked earlier and didn't agree.
+  claim if request.stage is :held(next) and request.turns.get(next) is some(turn) {
+    every i in 1..turn.chain.size {
+      if (old request.turns).has(turn.chain[i]) {
+        turn.chain[i] != holder and (old request.decisions).get(turn.chain[i]) is some(:agreed)
+      }
+    }
+  }
+
   request.decisions[holder] = :declined
   take_shortest(db, edit request, now)
 }

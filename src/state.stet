@@ -151,11 +151,23 @@ fn all_requests(before: State, after: State, rule: fn(Request, Request) -> Bool)
   })
 }
 
+// ## Facts about the network
+// The rules and the routing both use these, so only their own claims would notice a slip in one.
+
 pub fn State.is_member(self, id: Str) -> Bool {
+  claim result
+    == (@people.row(id) is some(saved)
+      and saved.is_admitted
+      and not saved.is_disabled
+      and saved.profile is not none)
+
   @people.get(id) is some(found) and found.standing() == :member
 }
 
 pub fn State.are_acquainted(self, one: Str, other: Str) -> Bool {
+  spec is_mutual = @knows.row((one, other)) is some(true) and @knows.row((other, one)) is some(true)
+  claim result == (is_mutual and @is_member(one) and @is_member(other))
+
   @knows.get((one, other)) == true
     and @knows.get((other, one)) == true
     and @is_member(one)
@@ -174,6 +186,12 @@ pub fn State.is_line_of_friends(self, people: [Text]) -> Bool {
 }
 
 pub fn State.advises(self, id: Str, field: CareerField) -> Bool {
+  claim result
+    == (@is_member(id)
+      and @people.row(id)?.profile is some(saved)
+      and saved.is_advising
+      and saved.fields.has(field))
+
   profile = @people.get(id)?.profile else return false
   @is_member(id) and profile.is_advising and profile.fields.has(field)
 }
