@@ -26,16 +26,19 @@ Requests:
 8. A request starts on the shortest chain. After a refusal it takes the shortest that remains, and it stops only if none is left.
 9. Only the asker and those whom a request has reached can read it.
 10. A note is read only by its writer and by those whom the request reached through them. Advice is read only by the adviser and the asker, and thanks only by the chain that led to it.
-11. The app never names someone who declined.
+11. The app never says who declined.
 
 ## Other rules
 - A name is fixed when someone joins, since it's what staff admit and friends confirm.
-- A profile lists up to five fields. Being willing to advise covers all of them.
-- Someone whom staff invite needs no separate admission.
+- A profile lists up to five fields. Being willing to advise covers all of them, and isn't shown to others.
+- Someone whom staff invite needs no separate admission. Staff may admit themselves. Turning a newcomer away disables their account.
 - Someone who says that they know you isn't told if you ignore that, and can't ask you again.
 - A member has at most one open request in each field, and makes at most five in any seven days. A new request may reach people who were asked about an earlier one.
 - A request that has no chain stays open, and its asker can look for one again.
 - A request keeps to its chain while people agree, even if a shorter one appears. If the chain has broken, it takes the shortest that remains.
+- Among chains of the same length, the one through the older accounts is taken.
+- Someone who is asked to pass a request on is told who is next, has to write a note, and can't answer it themselves. An adviser can only answer or decline.
+- An asker can send thanks once, after the answer.
 - Nothing can be edited once it's sent.
 - When someone is disabled, the requests that they hold move on at once, and their own stop.
 - People are mailed when they're admitted, when a request reaches them, when theirs is answered or has no chain left, and when they're thanked. A mail has only a link.

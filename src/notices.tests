@@ -1,6 +1,7 @@
 import server/scenarios { Checkpoint, checkpoint, set_peer, wait }
 import ./admissions { admitted }
-import ./introductions { Cast, cast, passes_on }
+import ./circle { acquaint }
+import ./introductions { Cast, cast, passes_on, statuses }
 import ./main { play }
 import ./requests { ask_about_law }
 
@@ -56,5 +57,24 @@ test "after the relay has been down, only the mail that's still true is sent" {
     set_peer("smtp", :ok)
     wait(15m)
     expect mail_to("Bo", since).is_empty() and mail_to("Cy", since).size == 1
+  })
+}
+
+test "thanks are mailed to the chain that was answered, and not to a helper in an earlier one" {
+  play(() => {
+    Cast { ann, bo, cy, di, ed } = cast()
+    id = ask_about_law(ann)
+    passes_on(bo, id, cy)
+    acquaint([ann, di])
+    cy.client.send(Server.introductions.decline(id))
+    passes_on(di, id, ed)
+    ed.client.send(Server.introductions.advise(id, "Never too late."))
+    wait(10s)
+
+    since = checkpoint()
+    ann.client.send(Server.requests.thank(id, "Thank you."))
+    expect ["Ann", "Bo", "Cy", "Di", "Ed"].map(name => mail_to(name, since).size) == [0, 0, 0, 1, 1]
+    expect statuses(bo) == [:passed_on]
+      and bo.client.send(Server.introductions.one(id)).thanks is none
   })
 }

@@ -158,3 +158,27 @@ test "thanks go once, to the chain that led to the advice" {
     }
   })
 }
+
+test "the home screen lists the latest first, and who has yet to be confirmed" {
+  play(() => {
+    Cast { ann, bo, cy, di, .. } = cast()
+    first = ann.client.send(Server.requests.ask(:law, "From Ann", "Hello"))
+    _ = ann.client.send(Server.requests.ask(:arts, "In another field", "Hello"))
+    _ = bo.client.send(Server.requests.ask(:law, "From Bo", "Hello"))
+    wait(1m)
+    passes_on(bo, first, cy)
+    expect cy.client.open_tab("/").texts(css(".received h3")) == ["From Ann", "From Bo"]
+
+    di.client.send(Server.circle.set_known(ann.id, true))
+    ann.client.send(Server.circle.set_known(cy.id, true))
+    tab = ann.client.open_tab("/")
+    expect tab.texts(css(".asked h3")) == ["In another field", "From Ann"]
+    expect tab.texts(css(".asked .badge")) == ["No chain left", "On its way"]
+    expect tab.texts(css(".contacts strong")) == ["Di"]
+
+    tab.click("Ask for advice")
+    tab.type("Field", "Law")
+    tab.click("an open request")
+    expect tab.address() == "/requests/{first}"
+  })
+}
