@@ -22,7 +22,9 @@
 fieldset[name=code] { display: contents }
 
 .person { display: flex; align-items: center; gap: .75rem; min-width: 0; overflow-wrap: anywhere }
-.person small { display: block; color: var(--muted-foreground) }
+.applicants > li { flex-wrap: wrap; justify-content: end }
+.applicants .person { flex: 1 1 18rem }
+.person small { display: block; white-space: normal; font-weight: normal; color: var(--muted-foreground) }
 .tags { display: flex; flex-wrap: wrap; gap: .3rem }
 
 .contacts { display: grid; grid-template-columns: repeat(auto-fill, minmax(min(100%, 26rem), 1fr)); gap: .75rem; padding: 0; list-style: none }

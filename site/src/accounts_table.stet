@@ -8,8 +8,7 @@ import ../../src/roles { Role }
 
 pub view AccountsTable(accounts: List<Account>, is_admin: Bool) {
   live columns = [
-    data_table.column("name", "Name"),
-    data_table.column("email", "Email"),
+    data_table.column("name", "Name", also_shows: ["email"]),
     data_table.column("role", "Role", filter: true),
     data_table.column("standing", "Status", searchable: false),
     data_table.actions_column("Manage"),
@@ -19,7 +18,10 @@ pub view AccountsTable(accounts: List<Account>, is_admin: Bool) {
   <DataTable table={@table} label="Accounts">
     view cell(account, field) {
       match field {
-        "name" | "email" | "role" => "{@table.cell_text(account, field)}"
+        "name" => <div class="person">
+          <div><strong>{account.name}</strong> <small>{account.email}</small></div>
+        </div>
+        "role" => "{@table.cell_text(account, field)}"
         "standing" => <Status account={account}/>
         else => if account.may_change { <AccountMenu account={account} is_admin={is_admin}/> }
       }
