@@ -15,15 +15,21 @@ pub fn is_open_chain(db: State, request: Request, people: [Text]) -> Bool {
     and request.can_ask(adviser)
 }
 
-// What the spec calls a remaining chain.
+// What the spec calls a remaining chain. This doesn't use Request's own helpers, so that a slip in
+// one of those can't hide a chain from the claims too.
 pub spec fn remains(db: State, request: Request, people: [Text]) -> Bool {
   people.size > 0
     and people[0] == request.asker
     and (every i in 1..people.size {
-      db.are_acquainted(people[i - 1], people[i]) and request.can_go_through(people[i])
+      db.are_acquainted(people[i - 1], people[i])
+        and (is_new_to(request, people[i]) or request.decisions.get(people[i]) is some(:agreed))
     })
     and db.advises(people[people.size - 1], request.field)
-    and request.can_ask(people[people.size - 1])
+    and is_new_to(request, people[people.size - 1])
+}
+
+spec fn is_new_to(request: Request, id: Str) -> Bool {
+  id != request.asker and request.turns.get(id) is none
 }
 
 // Whether `now` is on a shortest chain of those that remained for `was`, or is stuck with none.
