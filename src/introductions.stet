@@ -22,7 +22,7 @@ pub data Introduction {
   field: CareerField,
   subject: Text,
   received_at: Moment,
-  deadline: Moment,
+  deadline: Moment?,
   is_adviser: Bool,
   status: Status,
 }
@@ -72,7 +72,7 @@ fn introduction(db: State, me: Member, id: Str) -> Introduction {
     field: saved.field,
     subject: access.question(db, me, id).subject,
     received_at: turn.asked_at,
-    deadline: turn.deadline(),
+    deadline: if saved.is_held_by(me.id) { saved.deadline } else { none },
     is_adviser: turn.is_adviser(),
     status: status_for(saved, me.id),
   }

@@ -1,6 +1,7 @@
 // A request doesn't wait forever for someone who is silent, or who has left.
 import server/saved_state { Tx }
 import ./notices
+import ./request { Request }
 import ./routing
 import ./state { State }
 
@@ -13,17 +14,14 @@ pub fn skip_holder(edit db: State, edit tx: Tx, id: Str) {
   notices.tell_moved(edit tx, id, saved)
 }
 
-// Call this once someone has been disabled. The requests that they hold go round them, and their
-// own stop, since no chain can begin with them now.
-pub fn go_on_without(edit db: State, edit tx: Tx, leaver: Str) {
-  // Each request is routed from the same copy, so that none depends on what was done to another.
-  original = copy db
-  for id in original.requests.all().keys() {
-    var saved = original.requests.get(id) else continue
-    :held(holder) = saved.stage else continue
-    if holder != leaver and saved.asker != leaver { continue }
-    routing.take_shortest(original, edit saved, tx.now)
-    db.requests.put(id, saved)
-    notices.tell_moved(edit tx, id, saved)
+// Call this once someone has been disabled. The requests that they hold then go round them, and
+// their own stop, since no chain can begin with them now. It only brings the deadlines forward, so
+// that each search gets a change of its own.
+pub fn go_on_without(edit db: State, leaver: Str, now: Moment) {
+  for id in db.requests.all().keys() {
+    saved = db.requests.get(id) else continue
+    if saved.stage is :held(holder) and (holder == leaver or saved.asker == leaver) {
+      db.requests.put(id, Request { ..saved, deadline: now })
+    }
   }
 }

@@ -41,8 +41,10 @@ test "a request goes round someone who is disabled, and stops if its asker is" {
 
     // The second call finds that Cy no longer holds it, and leaves it with Di.
     for _ in 0..2 { admin.send(Server.people.set_disabled(cy.id, true)) }
+    wait(2s)
     expect statuses(di) == [:waiting]
     admin.send(Server.people.set_disabled(ann.id, true))
+    wait(2s)
     expect statuses(di) == [:moved_on]
   })
 }

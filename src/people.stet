@@ -114,5 +114,5 @@ export mutation set_disabled(
   }
 
   _ = db.people.update(id, holder => { holder.is_disabled = is_disabled })
-  if is_disabled { moving_on.go_on_without(edit db, edit tx, id) }
+  if is_disabled { moving_on.go_on_without(edit db, id, tx.now) }
 }

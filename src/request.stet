@@ -1,14 +1,14 @@
 // Where a request has been, and where it is now. Its words are saved apart from this.
 import ../share/career_fields { CareerField }
 
+// After this much silence, a request moves on as if its holder had declined.
+const time_to_decide = 24h * 7
+
 // One person's being asked. `chain` is the one that the request was on at the time, from the asker
 // to the adviser, and `place` is where they are in it.
 pub data Turn { chain: List<Text>, place: Int, asked_at: Moment } where 1 <= place < chain.size
 
 pub fn Turn.is_adviser(self) -> Bool { @place == @chain.size - 1 }
-
-// After a week of silence, a request moves on as if they'd declined.
-pub fn Turn.deadline(self) -> Moment { @asked_at + 24h * 7 }
 
 // The people between the asker and this person.
 pub fn Turn.via(self) -> [Text] { @chain[1..@place] }
@@ -18,12 +18,14 @@ pub type Decision = agreed | declined | advised
 // `held` and `answered` say by whom. A request is `stuck` if no chain is left.
 pub type Stage = held(Text) | answered(Text) | stuck | withdrawn
 
-// `turns` and `decisions` are by person, and only ever grow.
+// `turns` and `decisions` are by person, and only ever grow. `deadline` only counts while the
+// request is held.
 pub data Request {
   asker: Text,
   field: CareerField,
   asked_at: Moment,
   stage: Stage = :stuck,
+  deadline: Moment? = none,
   turns: Map<Text, Turn> = Map(),
   decisions: Map<Text, Decision> = Map(),
 }
@@ -53,6 +55,7 @@ pub fn Request.send_along(edit self, chain: [Text], now: Moment) {
     if @can_ask(chain[place]) {
       @turns[chain[place]] = Turn { chain, place, asked_at: now }
       @stage = :held(chain[place])
+      @deadline = now + time_to_decide
       return
     }
   }

@@ -42,7 +42,7 @@ pub RequestIndexes is store.Indexes<Text, Request> {
   fn add_keys(edit self, _id: Text, saved: Request) {
     @asker.add(saved.asker)
     for id, _ in saved.turns { @reached.add(id) }
-    if saved.stage is :held(holder) { @deadline.add(saved.turns.get(holder)?.deadline()) }
+    if saved.stage is :held(_) { @deadline.add(saved.deadline) }
   }
 }
 

@@ -31,9 +31,9 @@ view IntroductionScreen(id: Text) at "/introductions/{id}" in Shell {
     } else {
       <PassOnForm introduction={@introduction} next={@thread.next}/>
     }
-    if @introduction.status == :waiting {
+    if @introduction.deadline is some(deadline) {
       <p class="muted">
-        "If you do nothing, it moves on by itself on {locale.date_time(@introduction.deadline)}."
+        "If you do nothing, it moves on by itself on {locale.date_time(deadline)}."
       </p>
     }
   </div>
