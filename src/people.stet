@@ -78,6 +78,7 @@ Invitation is backend.Change {
 
     // Staff have vouched for whoever they invite, so that person needn't wait to be admitted.
     invitee = db.people.get(member.id) else Person { name: @name }
+    if invitee.profile is not none { fail calls.invalid("They've already joined.") }
     db.people.put(member.id, Person {
       ..invitee,
       name: @name,

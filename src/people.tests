@@ -62,3 +62,18 @@ test "an admin can disable another, even the first, but not themselves" with sce
     expect ann.send(Server.people.set_disabled(ann_id, true)) fails e and e.kind is :forbidden
   })
 }
+
+test "an invitation can be corrected or withdrawn only until it's accepted" with scenarios {
+  play(() => {
+    (admin, (_, bo_id)) = (signed_in("admin"), invited("bo"))
+    admin.send(Server.people.invite("Ann", "ann@example.com", :member))
+    admin.send(Server.people.invite("Anne", "ann@example.com", :member))
+    expect admin.send(Server.people.invite("Bob", "bo@example.com", :member)) fails e
+      and e.code == "taken"
+    expect admin.send(Server.people.list()).map(it => it.name) == ["Admin", "bo", "Anne"]
+
+    admin.send(Server.people.withdraw(id_of(admin, "ann")))
+    expect admin.send(Server.people.withdraw(bo_id)) fails e and e.code == "in_use"
+    expect admin.send(Server.people.list()).map(it => it.name) == ["Admin", "bo"]
+  })
+}

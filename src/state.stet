@@ -68,11 +68,29 @@ pub State is saved_state.Stored {
   // nothing is saved.
   fn rules(before: State, after: State, edit tx: saved_state.Tx) {
     State { people, knows, requests, questions, messages } = after
+    is_by_staff = tx.role >= Role.staff.rank()
 
     nobody_admitted = people.all_new_values(before.people, it => it.is_admitted, is_in => not is_in)
-    kept_admissions =
-      tx.keeps_rule("only staff can admit someone", nobody_admitted or tx.role >= Role.staff.rank())
+    kept_admissions = tx.keeps_rule("only staff can admit someone", nobody_admitted or is_by_staff)
     proved require kept_admissions
+
+    nobody_switched = people.all_changes(before.people, (_, was, now) => {
+      (was?.is_disabled else false) == (now?.is_disabled else false)
+    })
+
+    kept_disabling =
+      tx.keeps_rule("only staff can disable or enable someone", nobody_switched or is_by_staff)
+    proved require kept_disabling
+
+    // Staff can correct or withdraw an invitation, whose person has no profile yet.
+    same_people = people.all_changes(before.people, (_, was, now) => {
+      earlier = was else return true
+      is_same_person(earlier, now) or (is_by_staff and earlier.profile is none)
+    })
+
+    kept_same_people =
+      tx.keeps_rule("a person keeps their name, their admission and a profile", same_people)
+    proved require kept_same_people
 
     only_own_profile = people.all_changes(before.people, (id, was, now) => {
       id == tx.user_id or was?.profile == now?.profile
@@ -142,6 +160,13 @@ pub State is saved_state.Stored {
     )
     proved require kept_words_are_fixed
   }
+}
+
+fn is_same_person(was: Person, now: Person?) -> Bool {
+  now is some(saved)
+    and saved.name == was.name
+    and (saved.is_admitted or not was.is_admitted)
+    and (saved.profile is not none or was.profile is none)
 }
 
 // Tests each request that this change has added or edited. None may be removed.

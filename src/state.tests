@@ -2,10 +2,14 @@
 // would notice if a rule were weakened or removed.
 import ./person { Profile }
 
+const cy = Person { name: "Cy", profile: Profile { class_year: 2015 }, is_admitted: true }
+
 // Returns the name of the rule that stops `user_id` from making this edit, if any does.
 fn broken_by(user_id: Str, role: Role = :member, make_edit: fn(edit State)) -> Text? {
   var before = State {}
   before.people.insert("ann", Person { name: "Ann" })
+  before.people.insert("cy", cy)
+  before.people.insert("di", Person { ..cy, is_disabled: true })
   before.questions.insert("sent", Private("ann", Question { subject: "Law", details: "How?" }))
   var after = copy before, tx = saved_state.fake_tx(user_id, Moment.epoch(), role.rank())
   make_edit(edit after)
@@ -25,6 +29,35 @@ test "only staff can admit someone" {
   id = each("ann", "new")
   expect broken_by("bo", :staff, db => db.people.put(id, admitted)) is none
   expect broken_by(id, db => db.people.put(id, admitted)) == "only staff can admit someone"
+}
+
+test "only staff can disable or enable someone" {
+  (id, is_disabled) = each(("cy", true), ("di", false))
+  switched = Person { ..cy, is_disabled }
+  expect broken_by("bo", :staff, db => db.people.put(id, switched)) is none
+  expect broken_by(each(id, "bo", ""), db => db.people.put(id, switched))
+    == "only staff can disable or enable someone"
+}
+
+test "a person keeps their name, their admission and a profile" {
+  rule = "a person keeps their name, their admission and a profile"
+  changed = each(
+    Person { ..cy, name: "The Dean" },
+    Person { ..cy, is_admitted: false },
+    Person { ..cy, profile: none },
+  )
+  role = each(Role.member, Role.admin)
+  expect broken_by("cy", role, db => db.people.put("cy", changed)) == rule
+  expect broken_by("cy", role, db => db.people.remove("cy")) == rule
+}
+
+test "only staff can rename or remove someone who has no profile yet" {
+  rule = "a person keeps their name, their admission and a profile"
+  renamed = Person { name: "Anne" }
+  expect broken_by("bo", :staff, db => db.people.put("ann", renamed)) is none
+  expect broken_by("bo", :staff, db => db.people.remove("ann")) is none
+  expect broken_by("ann", db => db.people.put("ann", renamed)) == rule
+  expect broken_by("bo", db => db.people.remove("ann")) == rule
 }
 
 test "only you can say whom you know" {
