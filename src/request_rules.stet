@@ -44,10 +44,27 @@ pub fn stays_closed(was: Request, now: Request) -> Bool {
   was.stage is :held(_) | :stuck or now == was
 }
 
+// A turn lets someone read the question, so nobody gets one without getting the request.
+pub fn shows_only_holder(was: Request, now: Request) -> Bool {
+  now.turns.all((id, _) => was.turns.has(id) or (now.stage is :held(holder) and holder == id))
+}
+
+pub fn leaves_answer_to_adviser(was: Request, now: Request, user_id: Str) -> Bool {
+  :answered(adviser) = now.stage else return true
+  now.stage == was.stage
+    or (adviser == user_id
+      and was.stage is :held(holder)
+      and holder == adviser
+      and was.turns.get(adviser) is some(turn)
+      and turn.place == turn.chain.size - 1
+      and now.decisions.get(adviser) is some(:advised))
+}
+
 pub fn belongs_to_asker(was: Request?, now: Request, user_id: Str, db: State) -> Bool {
   earlier = was else return now.asker == user_id and db.is_member(user_id)
   is_being_withdrawn = now.stage is :withdrawn and earlier.stage is not :withdrawn
   now.asker == earlier.asker
     and now.field == earlier.field
+    and now.asked_at == earlier.asked_at
     and (now.asker == user_id or not is_being_withdrawn)
 }

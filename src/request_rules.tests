@@ -4,9 +4,14 @@ import server/saved_state
 import ./request { Decision, Stage, Turn }
 import ./routing { network_of, request_from_a }
 
+fn network() -> State { network_of("ab bc cd ae ec", "d f") }
+
 fn broken_by(user_id: Str, stage: Stage = :held("b"), change: fn(edit Request)) -> Text? {
-  var before = network_of("ab bc cd ae ec", "d f")
-  var saved = Request { ..request_from_a(before), stage }
+  broken_from(Request { ..request_from_a(network()), stage }, user_id, change)
+}
+
+fn broken_from(start: Request, user_id: Str, change: fn(edit Request)) -> Text? {
+  var before = network(), saved = copy start
   before.requests.insert("1", saved)
   change(edit saved)
   var after = copy before, tx = saved_state.fake_tx(user_id, Moment.epoch())
@@ -74,9 +79,52 @@ test "a member makes and withdraws only their own requests" {
   expect broken_by("a", it => { it.stage = :withdrawn }) is none
   expect broken_by("b", it => { it.stage = :withdrawn }) == rule
   expect broken_by("b", it => { it.asker = "b" }) == rule
+  expect broken_by("a", it => { it.field = :arts }) == rule
+  expect broken_by("a", it => { it.asked_at = Moment.epoch() }) == rule
 
   db = network_of("ab", "b")
   expect belongs_to_asker(none, request_from_a(db), "a", db)
   expect not belongs_to_asker(none, request_from_a(db), "b", db)
   expect not belongs_to_asker(none, request_from_a(db), "a", State {})
+}
+
+test "only the person who gets a request gains a turn" {
+  rule = "only the person who gets a request gains a turn"
+  stage = each(Stage.held("b"), Stage.withdrawn)
+  expect rule == broken_by("a", it => {
+    force_turn(edit it, "a e c d", 1)
+    it.stage = stage
+  })
+
+  expect rule == broken_by("b", it => {
+    force_turn(edit it, "a e c d", 1)
+    agree_and_force(edit it, "a b c d", 2)
+  })
+}
+
+// The same request, once B and C have passed it on to D.
+fn with_adviser() -> Request {
+  var saved = request_from_a(network())
+  agree_and_force(edit saved, "a b c d", 2)
+  saved.decisions["c"] = :agreed
+  force_turn(edit saved, "a b c d", 3)
+  saved
+}
+
+fn answer(edit saved: Request, id: Str) {
+  saved.decisions[id] = :advised
+  saved.stage = :answered(id)
+}
+
+test "only the adviser who has a request can answer it" {
+  (rule, saved) = ("only the adviser who has a request can answer it", with_adviser())
+  expect broken_from(saved, "d", it => answer(edit it, "d")) is none
+  expect broken_by("b", it => answer(edit it, "b")) == rule
+
+  named = each("c", "d", "f")
+  expect broken_from(saved, each("a", named), it => { it.stage = :answered(named) }) == rule
+  expect rule == broken_from(saved, "d", it => {
+    answer(edit it, "d")
+    it.decisions["d"] = :declined
+  })
 }

@@ -146,6 +146,20 @@ pub State is saved_state.Stored {
       tx.keeps_rule("a member makes and withdraws only their own requests", own_requests)
     proved require kept_own_requests
 
+    one_new_reader = all_requests(before, after, request_rules.shows_only_holder)
+    kept_one_new_reader =
+      tx.keeps_rule("only the person who gets a request gains a turn", one_new_reader)
+    proved require kept_one_new_reader
+
+    own_answers = all_requests(
+      before,
+      after,
+      (was, now) => request_rules.leaves_answer_to_adviser(was, now, tx.user_id),
+    )
+    kept_own_answers =
+      tx.keeps_rule("only the adviser who has a request can answer it", own_answers)
+    proved require kept_own_answers
+
     words_are_fixed = questions.all_changes(
       before.questions,
       (_, was, now) => was is none and now?.owner == tx.user_id,
