@@ -8,7 +8,8 @@ import ./state { State }
 // This is the step for a request whose holder has run out of time.
 pub fn skip_holder(edit db: State, edit tx: Tx, id: Str) {
   var saved = db.requests.get(id) else return
-  if saved.stage is not :held(_) { return }
+  is_overdue = saved.deadline is some(deadline) and deadline <= tx.now
+  if saved.stage is not :held(_) or not is_overdue { return }
   routing.take_shortest(db, edit saved, tx.now)
   db.requests.put(id, saved)
   notices.tell_moved(edit tx, id, saved)

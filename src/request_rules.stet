@@ -60,6 +60,23 @@ pub fn leaves_answer_to_adviser(was: Request, now: Request, user_id: Str) -> Boo
       and now.decisions.get(adviser) is some(:advised))
 }
 
+// The other rules say that only the holder can decide, and only the asker can withdraw.
+pub fn stays_with_holder(was: Request, now: Request, time: Moment) -> Bool {
+  :held(holder) = was.stage else return true
+  has_decided = now.decisions.has(holder) and not was.decisions.has(holder)
+  is_overdue = was.deadline is some(deadline) and deadline <= time
+  now.stage == was.stage or now.stage is :withdrawn or has_decided or is_overdue
+}
+
+// Without this, anyone could take a request from its holder by moving the deadline first.
+pub fn gives_holder_a_week(was: Request, now: Request, time: Moment, db: State) -> Bool {
+  :held(holder) = now.stage else return true
+  has_just_arrived = now.turns.has(holder) and not was.turns.has(holder)
+  if has_just_arrived { return now.deadline == time + 168h }
+  someone_has_left = not db.is_member(holder) or not db.is_member(now.asker)
+  now.deadline == was.deadline or (someone_has_left and now.deadline == time)
+}
+
 pub fn belongs_to_asker(was: Request?, now: Request, user_id: Str, db: State) -> Bool {
   earlier = was else return now.asker == user_id and db.is_member(user_id)
   is_being_withdrawn = now.stage is :withdrawn and earlier.stage is not :withdrawn

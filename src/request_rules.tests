@@ -2,7 +2,7 @@
 // the chain A, B, C, D. A also knows E, who knows C, and D and F are advisers.
 import server/saved_state
 import ./request { Decision, Stage, Turn }
-import ./routing { network_of, request_from_a }
+import ./routing { network_of, noon, request_from_a }
 
 fn network() -> State { network_of("ab bc cd ae ec", "d f") }
 
@@ -10,11 +10,16 @@ fn broken_by(user_id: Str, stage: Stage = :held("b"), change: fn(edit Request)) 
   broken_from(Request { ..request_from_a(network()), stage }, user_id, change)
 }
 
-fn broken_from(start: Request, user_id: Str, change: fn(edit Request)) -> Text? {
+fn broken_from(
+  start: Request,
+  user_id: Str,
+  time: Moment = noon,
+  change: fn(edit Request),
+) -> Text? {
   var before = network(), saved = copy start
   before.requests.insert("1", saved)
   change(edit saved)
-  var after = copy before, tx = saved_state.fake_tx(user_id, Moment.epoch())
+  var after = copy before, tx = saved_state.fake_tx(user_id, time)
   after.requests.put("1", saved)
   saved_state.run_rules(before, after, edit tx)
   tx.broken_rule.map(rule => "{rule.text()}")
@@ -127,4 +132,37 @@ test "only the adviser who has a request can answer it" {
     answer(edit it, "d")
     it.decisions["d"] = :declined
   })
+}
+
+test "a request stays with its holder until they decide, it's withdrawn or their time is up" {
+  rule = "a request stays with its holder until they decide, it's withdrawn or their time is up"
+  user_id = each("a", "b", "e", "")
+  expect broken_by(user_id, it => { it.stage = :stuck }) == rule
+  expect broken_by_rerouting(user_id, noon + 168h - 1ms) == rule
+  expect broken_by_rerouting(user_id, noon + 168h) is none
+}
+
+fn broken_by_rerouting(user_id: Str, time: Moment) -> Text? {
+  broken_from(request_from_a(network()), user_id, time: time, it => {
+    force_turn(edit it, "a e c d", 1)
+    it.deadline = time + 168h
+  })
+}
+
+test "a holder has a week, unless they or the asker have left" {
+  rule = "a holder has a week, unless they or the asker have left"
+  deadline: Moment? = each(none, some(noon), some(noon + 167h), some(noon + 169h))
+  expect broken_by(each("a", "b"), it => { it.deadline = deadline }) == rule
+  expect rule == broken_by("b", it => {
+    agree_and_force(edit it, "a b c d", 2)
+    it.deadline = deadline
+  })
+}
+
+test "a deadline is brought forward only if the one who has left is its holder or its asker" {
+  (leaver, is_allowed) = each(("a", true), ("b", true), ("c", false))
+  var db = network()
+  saved = request_from_a(db)
+  _ = db.people.update(leaver, person => { person.is_disabled = true })
+  expect gives_holder_a_week(saved, Request { ..saved, deadline: noon }, noon, db) == is_allowed
 }

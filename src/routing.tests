@@ -18,7 +18,7 @@ fn add_member(edit db: State, id: Str, is_advising: Bool) {
   db.people.put(id, Person { name: "Someone", profile, is_admitted: true })
 }
 
-const noon = Moment.epoch() + 12h
+pub const noon = Moment.epoch() + 12h
 
 pub fn request_from_a(db: State) -> Request {
   var request = Request { asker: "a", field: :law, asked_at: noon }

@@ -160,6 +160,23 @@ pub State is saved_state.Stored {
       tx.keeps_rule("only the adviser who has a request can answer it", own_answers)
     proved require kept_own_answers
 
+    not_taken =
+      all_requests(before, after, (was, now) => request_rules.stays_with_holder(was, now, tx.now))
+    kept_not_taken = tx.keeps_rule(
+      "a request stays with its holder until they decide, it's withdrawn or their time is up",
+      not_taken,
+    )
+    proved require kept_not_taken
+
+    full_weeks = all_requests(
+      before,
+      after,
+      (was, now) => request_rules.gives_holder_a_week(was, now, tx.now, after),
+    )
+    kept_full_weeks =
+      tx.keeps_rule("a holder has a week, unless they or the asker have left", full_weeks)
+    proved require kept_full_weeks
+
     words_are_fixed = questions.all_changes(
       before.questions,
       (_, was, now) => was is none and now?.owner == tx.user_id,
