@@ -1,6 +1,7 @@
 // How a saved request may change. `State.rules` applies each of these to every change. They're
 // written apart from routing.stet on purpose, so that one slip can't change both.
 import ./request { Request }
+import ./routing { is_on_plan, is_on_shortest, remains }
 import ./state { State }
 
 // `was` is none for a new request, which is judged as a change to one that has reached nobody.
@@ -84,4 +85,44 @@ pub fn belongs_to_asker(was: Request?, now: Request, user_id: Str, db: State) ->
     and now.field == earlier.field
     and now.asked_at == earlier.asked_at
     and (now.asker == user_id or not is_being_withdrawn)
+}
+
+// This is proved and never run, since a check would repeat the search. It shares only definitions
+// with routing.stet, and none of its code.
+pub spec fn takes_shortest_chain(was: Request?, now: Request, db: State) -> Bool {
+  if now.stage is :answered(_) | :withdrawn or was?.stage == now.stage { return true }
+  earlier = blank_if_new(was, now)
+  decided = Request { ..earlier, decisions: now.decisions }
+  if earlier.stage is :held(holder)
+      and not earlier.decisions.has(holder)
+      and now.decisions.get(holder) is some(:agreed)
+      and earlier.turns.get(holder) is some(turn) {
+    is_on_plan(db, decided, now, turn.chain)
+  } else {
+    is_on_shortest(db, decided, now)
+  }
+}
+
+// No test can break a rule that's never run, so this shows that it rules out the harm. If a friend
+// of the asker's friend could still advise, a refusal neither ends the request nor sends it
+// farther.
+pub proof fn refusal_misses_no_near_adviser(
+  db: State,
+  was: Request,
+  now: Request,
+  refuser: Text,
+  friend: Text,
+  adviser: Text,
+) {
+  require takes_shortest_chain(was, now, db)
+  require was.stage == :held(refuser) and now.decisions.get(refuser) is some(:declined) | none
+  require now.stage != was.stage and now.stage is :held(_) | :stuck
+  require db.are_acquainted(was.asker, friend) and db.are_acquainted(friend, adviser)
+  require friend != was.asker
+    and (not was.turns.has(friend) or now.decisions.get(friend) is some(:agreed))
+  require adviser != was.asker and not was.turns.has(adviser) and db.advises(adviser, was.field)
+
+  claim now.stage is :held(next) and now.turns.get(next) is some(turn) and turn.chain.size <= 3
+
+  prove remains(db, Request { ..was, decisions: now.decisions }, [was.asker, friend, adviser])
 }

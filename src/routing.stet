@@ -33,7 +33,7 @@ spec fn is_new_to(request: Request, id: Str) -> Bool {
 }
 
 // Whether `now` is on a shortest chain of those that remained for `was`, or is stuck with none.
-spec fn is_on_shortest(db: State, was: Request, now: Request) -> Bool {
+pub spec fn is_on_shortest(db: State, was: Request, now: Request) -> Bool {
   if now.stage is :held(holder) {
     now.turns.get(holder) is some(turn)
       and remains(db, was, turn.chain)
@@ -42,6 +42,15 @@ spec fn is_on_shortest(db: State, was: Request, now: Request) -> Bool {
       }
   } else {
     now.stage is :stuck and every other: List<Text> { not remains(db, was, other) }
+  }
+}
+
+// Whether `now` is still on the `planned` chain if that remained, and otherwise on a shortest one.
+pub spec fn is_on_plan(db: State, was: Request, now: Request, planned: [Text]) -> Bool {
+  if remains(db, was, planned) {
+    now.stage is :held(holder) and now.turns.get(holder) is some(turn) and turn.chain == planned
+  } else {
+    is_on_shortest(db, was, now)
   }
 }
 
@@ -58,6 +67,10 @@ pub fn take_shortest(db: State, edit request: Request, now: Moment) {
 // Someone who agrees has been told who is next, so the request keeps to its chain even if a shorter
 // one has appeared. It only leaves one that has broken, as when two people in it have parted.
 pub fn agree(db: State, edit request: Request, holder: Str, now: Moment) {
+  claim request.decisions.get(holder) is some(:agreed)
+  claim (old request.turns).get(holder) is some(turn)
+    and is_on_plan(db, Request { ..old request, decisions: request.decisions }, request, turn.chain)
+
   planned = request.turn_of(holder).chain
   request.decisions[holder] = :agreed
   if is_open_chain(db, request, planned) {

@@ -190,6 +190,15 @@ pub State is saved_state.Stored {
       words_are_fixed,
     )
     proved require kept_words_are_fixed
+
+    // A request takes the shortest chain that remains, and is only stuck if none is left.
+    if not tx.skips_proof {
+      proved require every id: Text {
+        if requests.row(id) is some(saved) {
+          request_rules.takes_shortest_chain(before.requests.row(id), saved, after)
+        }
+      }
+    }
   }
 }
 
