@@ -1,5 +1,6 @@
 // Chooses where a request goes next, from who knows whom today.
 import ./chains { Network }
+import ./history
 import ./request { Request }
 import ./state { State }
 
@@ -54,9 +55,30 @@ pub spec fn is_on_plan(db: State, was: Request, now: Request, planned: [Text]) -
   }
 }
 
+// All that a move changes: the next person in a remaining chain gets the request, or else nobody
+// does. The proofs of `State.rules` are far quicker for starting from this.
+spec fn is_one_move(db: State, was: Request, now: Request, time: Moment) -> Bool {
+  is_rest_kept =
+    identical(now, Request { ..was, stage: now.stage, deadline: now.deadline, turns: now.turns })
+  is_rest_kept
+    and if now.stage is :held(holder) {
+      is_new_to(was, holder)
+        and now.deadline == time + 168h
+        and now.turns.get(holder) is some(turn)
+        and remains(db, was, turn.chain)
+        and turn.chain[turn.place] == holder
+        and (every i in 1..turn.place { was.decisions.get(turn.chain[i]) is some(:agreed) })
+        and every id: Text { id == holder or now.turns.get(id) == was.turns.get(id) }
+    } else {
+      now.stage is :stuck and identical(now.turns, was.turns)
+    }
+}
+
 // Puts the request on the shortest chain that remains, or else marks it as stuck.
 pub fn take_shortest(db: State, edit request: Request, now: Moment) {
   claim is_on_shortest(db, old request, request)
+  claim is_one_move(db, old request, request, now)
+  claim if history.is_ready_to_move(old request) { history.is_sound(request) }
 
   match shortest_chain(db, request) {
     some(chain) => request.send_along(chain, now)
@@ -70,9 +92,23 @@ pub fn agree(db: State, edit request: Request, holder: Str, now: Moment) {
   claim request.decisions.get(holder) is some(:agreed)
   claim (old request.turns).get(holder) is some(turn)
     and is_on_plan(db, Request { ..old request, decisions: request.decisions }, request, turn.chain)
+  claim if history.is_sound(old request)
+      and (old request).is_held_by(holder)
+      and (old request.turns).get(holder) is some(turn)
+      and not turn.is_adviser() {
+    history.is_sound(request)
+  }
 
   planned = request.turn_of(holder).chain
   request.decisions[holder] = :agreed
+  follow_plan(db, edit request, planned, now)
+}
+
+fn follow_plan(db: State, edit request: Request, planned: [Text], now: Moment) {
+  claim is_on_plan(db, old request, request, planned)
+  claim is_one_move(db, old request, request, now)
+  claim if history.is_ready_to_move(old request) { history.is_sound(request) }
+
   if is_open_chain(db, request, planned) {
     request.send_along(planned, now)
   } else {
@@ -82,6 +118,9 @@ pub fn agree(db: State, edit request: Request, holder: Str, now: Moment) {
 
 pub fn decline(db: State, edit request: Request, holder: Str, now: Moment) {
   claim if not (old request.decisions).has(holder) { is_on_shortest(db, old request, request) }
+  claim if history.is_sound(old request) and (old request).is_held_by(holder) {
+    history.is_sound(request)
+  }
 
   // Their name is never used to introduce a request that they've turned down, nor is that of anyone
   // who was asked earlier and didn't agree.

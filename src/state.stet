@@ -5,6 +5,7 @@ import server/private_rows { Private }
 import server/saved_state
 import server/store
 import ../share/career_fields { CareerField }
+import ./history
 import ./person { Person }
 import ./request { Request }
 import ./request_rules
@@ -191,8 +192,10 @@ pub State is saved_state.Stored {
     )
     proved require kept_words_are_fixed
 
-    // A request takes the shortest chain that remains, and is only stuck if none is left.
     if not tx.skips_proof {
+      proved require if before.has_sound_histories() { after.has_sound_histories() }
+
+      // A request takes the shortest chain that remains, and is only stuck if none is left.
       proved require every id: Text {
         if requests.row(id) is some(saved) {
           request_rules.takes_shortest_chain(before.requests.row(id), saved, after)
@@ -200,7 +203,28 @@ pub State is saved_state.Stored {
       }
     }
   }
+
+  // This also runs at a start, on the rows that another release has saved.
+  fn invariants(before: State, after: State, edit checks: saved_state.Checks) {
+    are_sound = after.requests.all_changes(before.requests, (_, _, now) => {
+      saved = now else return true
+      history.is_sound(saved)
+    })
+
+    checks.guard_rule("a request's history is sound", are_sound)
+    proved require if before.has_sound_histories() and checks.have_passed() {
+      after.has_sound_histories()
+    }
+  }
 }
+
+pub spec fn State.has_sound_histories(self) -> Bool {
+  every id: Text {
+    if @requests.row(id) is some(saved) { history.is_sound(saved) }
+  }
+}
+
+pub proof fn new_state_is_sound() { claim State {}.has_sound_histories() }
 
 fn is_same_person(was: Person, now: Person?) -> Bool {
   now is some(saved)
