@@ -87,6 +87,13 @@ pub fn belongs_to_asker(was: Request?, now: Request, user_id: Str, db: State) ->
     and (now.asker == user_id or not is_being_withdrawn)
 }
 
+pub fn comes_with_words(id: Str, was: Request?, now: Request, db: State) -> Bool {
+  earlier = was else return db.questions.has(id)
+  now.decisions.all((author, decision) => {
+    earlier.decisions.has(author) or decision is :declined or db.messages.has((id, author))
+  })
+}
+
 // This is proved and never run, since a check would repeat the search. It shares only definitions
 // with routing.stet, and none of its code.
 pub spec fn takes_shortest_chain(was: Request?, now: Request, db: State) -> Bool {

@@ -1,8 +1,10 @@
 // These break each rule about requests on purpose, through `State.rules`. A's request is with B, on
 // the chain A, B, C, D. A also knows E, who knows C, and D and F are advisers.
+import server/private_rows { Private }
 import server/saved_state
 import ./request { Decision, Stage, Turn }
 import ./routing { network_of, noon, request_from_a }
+import ./words { Message, Question }
 
 fn network() -> State { network_of("ab bc cd ae ec", "d f") }
 
@@ -19,8 +21,14 @@ fn broken_from(
   var before = network(), saved = copy start
   before.requests.insert("1", saved)
   change(edit saved)
-  var after = copy before, tx = saved_state.fake_tx(user_id, time)
+  var after = copy before
   after.requests.put("1", saved)
+  after.messages.put(("1", user_id), Private(user_id, Message { text: "Hello", sent_at: time }))
+  broken_between(before, after, user_id, time)
+}
+
+fn broken_between(before: State, after: State, user_id: Str, time: Moment = noon) -> Text? {
+  var tx = saved_state.fake_tx(user_id, time)
   saved_state.run_rules(before, after, edit tx)
   tx.broken_rule.map(rule => "{rule.text()}")
 }
@@ -165,4 +173,26 @@ test "a deadline is brought forward only if the one who has left is its holder o
   saved = request_from_a(db)
   _ = db.people.update(leaver, person => { person.is_disabled = true })
   expect gives_holder_a_week(saved, Request { ..saved, deadline: noon }, noon, db) == is_allowed
+}
+
+const needs_words = "a request has a question, an agreement has a note, and an answer has advice"
+
+test "a request has a question" {
+  before = network()
+  var after = copy before
+  after.requests.insert("1", request_from_a(before))
+  expect broken_between(before, after, "a") == needs_words
+  after.questions.insert("1", Private("a", Question { subject: "Law", details: "How?" }))
+  expect broken_between(before, after, "a") is none
+}
+
+test "an agreement has a note, and an answer has advice" {
+  holder = each("b", "d")
+  var before = network()
+  var saved = if holder == "b" { request_from_a(before) } else { with_adviser() }
+  before.requests.insert("1", saved)
+  if holder == "b" { agree_and_force(edit saved, "a b c d", 2) } else { answer(edit saved, "d") }
+  var after = copy before
+  after.requests.put("1", saved)
+  expect broken_between(before, after, holder) == needs_words
 }

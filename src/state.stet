@@ -184,13 +184,23 @@ pub State is saved_state.Stored {
     )
       and messages.all_changes(
         before.messages,
-        (key, was, _) => was is none and key.1 == tx.user_id,
+        (key, was, now) => was is none and key.1 == tx.user_id and now?.owner == tx.user_id,
       )
     kept_words_are_fixed = tx.keeps_rule(
       "you write only in your own name, and what's sent isn't changed",
       words_are_fixed,
     )
     proved require kept_words_are_fixed
+
+    have_words = requests.all_changes(before.requests, (id, was, now) => {
+      now is some(saved) and request_rules.comes_with_words(id, was, saved, after)
+    })
+
+    kept_have_words = tx.keeps_rule(
+      "a request has a question, an agreement has a note, and an answer has advice",
+      have_words,
+    )
+    proved require kept_have_words
 
     if not tx.skips_proof {
       proved require if before.has_sound_histories() { after.has_sound_histories() }

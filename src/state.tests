@@ -11,6 +11,11 @@ fn broken_by(user_id: Str, role: Role = :member, make_edit: fn(edit State)) -> T
   before.people.insert("cy", cy)
   before.people.insert("di", Person { ..cy, is_disabled: true })
   before.questions.insert("sent", Private("ann", Question { subject: "Law", details: "How?" }))
+  before.messages.insert(("sent", "cy"), Private("cy", Message {
+    text: "Hi",
+    sent_at: Moment.epoch(),
+  }))
+
   var after = copy before, tx = saved_state.fake_tx(user_id, Moment.epoch(), role.rank())
   make_edit(edit after)
   saved_state.run_rules(before, after, edit tx)
@@ -76,4 +81,9 @@ test "you write only in your own name, and what's sent isn't changed" {
   note = Private("bo", Message { text: "Hello", sent_at: Moment.epoch() })
   expect broken_by("bo", db => db.messages.put(("sent", "bo"), note)) is none
   expect broken_by("ann", db => db.messages.put(("sent", "bo"), note)) == rule
+  expect broken_by("ann", db => db.messages.put(("sent", "ann"), note)) == rule
+
+  edited = Private("cy", Message { text: "Goodbye", sent_at: Moment.epoch() })
+  expect broken_by("cy", db => db.messages.put(("sent", "cy"), edited)) == rule
+  expect broken_by("cy", db => db.messages.remove(("sent", "cy"))) == rule
 }
