@@ -1,6 +1,7 @@
 // Who may see and do what. Queries and mutations get their rows from these functions, and don't
 // test the user themselves.
 import calls
+import server/backend { Tx, User }
 import server/private_rows
 import ./person { Person }
 import ./request { Request }
@@ -12,13 +13,26 @@ pub fn own_person(db: State, user_id: Str) -> Person {
 }
 
 // A caller who belongs to the network. Only this module can make one, so a function that takes a
-// Member can't be reached by a newcomer.
+// Member can't be reached by a newcomer. Nor can an export get one for anyone but its caller, since
+// only the server's library can make a User or a Tx.
 pub check Member { pub readonly id: Text }
 
-pub fn member(db: State, user_id: Str) -> Member {
-  claim succeeds == db.is_member(user_id)
-  claim if succeeds { result.id == user_id }
+pub fn member(db: State, user: User) -> Member {
+  claim succeeds == db.is_member(user.id)
+  claim if succeeds { result.id == user.id }
 
+  member_with_id(db, user.id)
+}
+
+// This is `member` for a mutation.
+pub fn acting_member(db: State, tx: Tx) -> Member {
+  claim succeeds == db.is_member(tx.user_id)
+  claim if succeeds { result.id == tx.user_id }
+
+  member_with_id(db, tx.user_id)
+}
+
+fn member_with_id(db: State, user_id: Str) -> Member {
   if not db.is_member(user_id) {
     fail calls.forbidden(
       "This opens once you've filled in your profile and staff have admitted you."

@@ -29,7 +29,7 @@ fn contact_of(db: State, me: Member, id: Str) -> Contact {
 
 // Gives everyone who isn't a stranger, by name.
 export query mine(user: User, db: State) -> List<Contact> {
-  me = access.member(db, user.id)
+  me = access.member(db, user)
   named_by_me = db.knows.all().under(me.id).keys().map(key => key.1)
   naming_me = db.knows.all_with_key(it => it.about, me.id).keys().map(key => key.0)
   ids = named_by_me + naming_me.filter(id => not db.knows.has((me.id, id)))
@@ -38,7 +38,7 @@ export query mine(user: User, db: State) -> List<Contact> {
 }
 
 export query directory(user: User, db: State, query: Query) -> ServerPage<Contact> {
-  me = access.member(db, user.id)
+  me = access.member(db, user)
   (words, field_names) = (query.search_words(), query.filter_values("fields"))
   others = db.people.all().keys().filter(id => id != me.id and db.is_member(id))
   var found = others.map(id => contact_of(db, me, id))
@@ -60,7 +60,7 @@ fn mentions(card: Card, word: Str) -> Bool {
 
 // Records whether the caller knows someone.
 export mutation set_known(edit db: State, edit tx: Tx, id: Text, is_known: Bool) {
-  me = access.member(db, tx.user_id)
+  me = access.acting_member(db, tx)
   if id == me.id { fail calls.invalid("Choose someone other than yourself.") }
   if not db.is_member(id) { fail calls.not_found("That person isn't in the network.") }
 

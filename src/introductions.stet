@@ -40,13 +40,13 @@ pub data Thread {
 
 // Gives the latest to arrive first.
 export query mine(user: User, db: State) -> List<Introduction> {
-  me = access.member(db, user.id)
+  me = access.member(db, user)
   ids = db.requests.all_with_key(it => it.reached, me.id).keys()
   ids.map(id => introduction(db, me, id)).sorted_by(it => it.received_at).reversed()
 }
 
 export query one(user: User, db: State, id: Text) -> Thread {
-  me = access.member(db, user.id)
+  me = access.member(db, user)
   saved = access.received_request(db, me, id)
   Thread {
     introduction: introduction(db, me, id),
@@ -102,7 +102,7 @@ fn next_after(db: State, saved: Request, id: Str) -> Text? {
 
 // `next` is the id of the person whom they believe that they're passing it to.
 export mutation pass_on(edit db: State, edit tx: Tx, id: Text, next: Seen<Text?>, note: Prose) {
-  me = access.member(db, tx.user_id)
+  me = access.acting_member(db, tx)
   var saved = access.held_request(db, me, id)
   if saved.turn_of(me.id).is_adviser() {
     fail calls.invalid("You're at the end of this chain, so you can answer or decline.")
@@ -120,7 +120,7 @@ export mutation pass_on(edit db: State, edit tx: Tx, id: Text, next: Seen<Text?>
 }
 
 export mutation decline(edit db: State, edit tx: Tx, id: Text) {
-  me = access.member(db, tx.user_id)
+  me = access.acting_member(db, tx)
   var saved = access.held_request(db, me, id)
   routing.decline(db, edit saved, me.id, tx.now)
   db.requests.put(id, saved)
@@ -128,7 +128,7 @@ export mutation decline(edit db: State, edit tx: Tx, id: Text) {
 }
 
 export mutation advise(edit db: State, edit tx: Tx, id: Text, advice: Prose) {
-  me = access.member(db, tx.user_id)
+  me = access.acting_member(db, tx)
   var saved = access.held_request(db, me, id)
   if not saved.turn_of(me.id).is_adviser() {
     fail calls.invalid("You were asked to pass this on, and not to answer it.")

@@ -59,17 +59,17 @@ fn shown(db: State, me: Member, id: Str) -> OwnRequest {
 
 // Gives the newest first.
 export query mine(user: User, db: State) -> List<OwnRequest> {
-  me = access.member(db, user.id)
+  me = access.member(db, user)
   db.requests.all_with_key(it => it.asker, me.id).reversed().keys().map(id => shown(db, me, id))
 }
 
 export query one(user: User, db: State, id: Text) -> OwnRequest {
-  shown(db, access.member(db, user.id), id)
+  shown(db, access.member(db, user), id)
 }
 
 // How many people are between the user and the nearest adviser, if there's a chain to one.
 export query distance(user: User, db: State, now: Now, field: CareerField) -> Int? {
-  trial = Request { asker: access.member(db, user.id).id, field, asked_at: now }
+  trial = Request { asker: access.member(db, user).id, field, asked_at: now }
   routing.shortest_chain(db, trial).map(chain => chain.size - 2)
 }
 
@@ -81,7 +81,7 @@ export mutation ask(
   subject: Subject,
   details: Prose,
 ) -> Text {
-  me = access.member(db, tx.user_id)
+  me = access.acting_member(db, tx)
   check_limits(db, me, field, tx.now)
   var asked = Request { asker: me.id, field, asked_at: tx.now }
   routing.take_shortest(db, edit asked, tx.now)
@@ -107,7 +107,7 @@ fn check_limits(db: State, me: Member, field: CareerField, now: Moment) {
 }
 
 export mutation look_again(edit db: State, edit tx: Tx, id: Text) {
-  var saved = access.own_request(db, access.member(db, tx.user_id), id)
+  var saved = access.own_request(db, access.acting_member(db, tx), id)
   if saved.stage is :held(_) { return }
   if saved.stage is not :stuck { fail calls.invalid("This request is closed.") }
   routing.take_shortest(db, edit saved, tx.now)
@@ -120,7 +120,7 @@ export mutation look_again(edit db: State, edit tx: Tx, id: Text) {
 }
 
 export mutation withdraw(edit db: State, edit tx: Tx, id: Text) {
-  var saved = access.own_request(db, access.member(db, tx.user_id), id)
+  var saved = access.own_request(db, access.acting_member(db, tx), id)
   if saved.stage is :answered(_) {
     fail calls.invalid("This request has already been answered.")
   }
@@ -130,7 +130,7 @@ export mutation withdraw(edit db: State, edit tx: Tx, id: Text) {
 }
 
 export mutation thank(edit db: State, edit tx: Tx, id: Text, thanks: Prose) {
-  me = access.member(db, tx.user_id)
+  me = access.acting_member(db, tx)
   saved = access.own_request(db, me, id)
   if saved.stage is not :answered(_) { fail calls.invalid("This request hasn't been answered.") }
   if db.messages.has((id, me.id)) { fail calls.invalid("You've already sent your thanks.") }
