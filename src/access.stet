@@ -3,6 +3,7 @@
 import calls
 import server/backend { Tx, User }
 import server/private_rows
+import ./history
 import ./person { Person }
 import ./request { Request }
 import ./state { State }
@@ -84,6 +85,12 @@ pub fn message(db: State, me: Member, id: Str, author: Str) -> Message? {
     db.requests.row(id) is some(asked) and is_meant_for(asked, me.id, author)
   }
 
+  // It's given to all of its readers, and to nobody else.
+  claim if db.requests.row(id) is some(asked) and history.is_sound(asked) {
+    is_written = db.messages.row((id, author)) is some(row) and row.owner == author
+    (result is not none) == (is_written and is_reader(asked, me.id, author))
+  }
+
   saved = try db.requests.get(id)
   if not may_read(saved, me.id, author) { return none }
   stored = try db.messages.get((id, author))
@@ -91,6 +98,8 @@ pub fn message(db: State, me: Member, id: Str, author: Str) -> Message? {
 }
 
 fn may_read(saved: Request, reader: Str, author: Str) -> Bool {
+  claim if history.is_sound(saved) { result == is_reader(saved, reader, author) }
+
   if reader == author { return true }
   if reader != saved.asker and author != saved.asker { return saved.came_through(reader, author) }
   :answered(adviser) = saved.stage else return false
@@ -106,4 +115,21 @@ spec fn is_meant_for(saved: Request, reader: Str, author: Str) -> Bool {
     and saved.stage is :answered(adviser)
     and (reader == adviser or saved.came_through(adviser, reader))
   is_note_to_them or is_advice_to_them or is_thanks_to_them
+}
+
+// This tells a note from advice by what its author decided, and not by where the turns put them.
+pub spec fn is_reader(saved: Request, reader: Str, author: Str) -> Bool {
+  if reader == author { return true }
+  match saved.decisions.get(author) {
+    some(:agreed) => reader != saved.asker and is_earlier_in_chain(saved, author, reader)
+    some(:advised) => reader == saved.asker
+    some(:declined) => false
+    none => author == saved.asker
+      and saved.stage is :answered(adviser)
+      and (reader == adviser or is_earlier_in_chain(saved, reader, adviser))
+  }
+}
+
+spec fn is_earlier_in_chain(saved: Request, helper: Str, later: Str) -> Bool {
+  saved.turns.get(later) is some(turn) and turn.chain[1..turn.place].has(helper)
 }

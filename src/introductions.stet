@@ -40,9 +40,21 @@ pub data Thread {
 
 // Gives the latest to arrive first.
 export query mine(user: User, db: State) -> List<Introduction> {
+  claim if succeeds {
+    every item in result {
+      if one(user, db, item.id) returns opened { item == opened.introduction }
+    }
+  }
+
   me = access.member(db, user)
   ids = db.requests.all_with_key(it => it.reached, me.id).keys()
-  ids.map(id => introduction(db, me, id)).sorted_by(it => it.received_at).reversed()
+  items = ids.map(id => introduction(db, me, id))
+  prove every i in 0..items.size { items[i].id == ids[i] }
+  prove every item in items {
+    if one(user, db, item.id) returns opened { item == opened.introduction }
+  }
+
+  items.sorted_by(it => it.received_at).reversed()
 }
 
 export query one(user: User, db: State, id: Text) -> Thread {
@@ -55,7 +67,10 @@ export query one(user: User, db: State, id: Text) -> Thread {
       text: access.question(db, me, id).details,
       sent_at: saved.asked_at,
     },
-    notes: saved.turn_of(me.id).via().filter_map(helper => letter_by(db, me, id, helper)),
+    notes: saved.turn_of(me.id)
+      .via()
+      .map(helper => letter_by(db, me, id, helper))
+      .filter_map(it => it),
     own_words: letter_by(db, me, id, me.id),
     thanks: letter_by(db, me, id, saved.asker),
     next: next_after(db, saved, me.id).map(next => card_of(db, me, next)),

@@ -59,6 +59,12 @@ fn shown(db: State, me: Member, id: Str) -> OwnRequest {
 
 // Gives the newest first.
 export query mine(user: User, db: State) -> List<OwnRequest> {
+  claim if succeeds {
+    every own in result {
+      if one(user, db, own.id) returns opened { own == opened }
+    }
+  }
+
   me = access.member(db, user)
   db.requests.all_with_key(it => it.asker, me.id).reversed().keys().map(id => shown(db, me, id))
 }
