@@ -119,6 +119,7 @@ spec fn is_meant_for(saved: Request, reader: Str, author: Str) -> Bool {
 
 // This tells a note from advice by what its author decided, and not by where the turns put them.
 pub spec fn is_reader(saved: Request, reader: Str, author: Str) -> Bool {
+  opaque
   if reader == author { return true }
   match saved.decisions.get(author) {
     some(:agreed) => reader != saved.asker and is_earlier_in_chain(saved, author, reader)

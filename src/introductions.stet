@@ -5,6 +5,7 @@ import server/private_rows { Private }
 import ../share/career_fields { CareerField }
 import ./access { Member }
 import ./cards { Card, Letter, card_of, letter_by }
+import ./history
 import ./notices
 import ./request { Request }
 import ./routing
@@ -106,6 +107,13 @@ fn status_for(saved: Request, id: Str) -> Status {
 
 // Tries agreeing on a copy, so that the answer allows for a chain that has broken.
 fn next_after(db: State, saved: Request, id: Str) -> Text? {
+  // Only the holder is told, and never of someone who has declined or stayed silent.
+  claim if history.is_sound(saved) and result is some(next) {
+    saved.is_held_by(id)
+      and db.are_acquainted(id, next)
+      and (next == id or not saved.turns.has(next) or saved.decisions.get(next) is some(:agreed))
+  }
+
   turn = saved.turn_of(id)
   if not saved.is_held_by(id) or turn.is_adviser() { return none }
   var trial = copy saved

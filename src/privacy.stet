@@ -5,6 +5,7 @@ import server/private_rows { Private }
 import ./access
 import ./history
 import ./introductions { Thread }
+import ./request { Request, Turn }
 import ./requests { OwnRequest }
 import ./state { State }
 import ./words { Message, Question }
@@ -61,4 +62,115 @@ pub fn message_is_hidden(
   db.messages.put((id, author), Private(author, other))
   after = outcome(() => reply_to(db, user, query))
   proof_only(if is_outsider { identical(before, after) })
+}
+
+// ## Who declined
+// These swap a request's whole history for any other that agrees on what the user may know. So they
+// can't tell who else has declined, stayed silent, has the request now or is still to come.
+
+pub fn refusers_are_hidden_from_asker(
+  edit db: State,
+  user: User,
+  opened_id: Text,
+  id: Str,
+  other: Request,
+) -> ProofOnly<Bool> fails nothing {
+  claim result
+
+  saved = db.requests.get(id) else return proof_only(true)
+  look_alike = is_same_asking(saved, other) and (user.id != saved.asker or is_as_far(saved, other))
+  if not look_alike { return proof_only(true) }
+  before = outcome(() => reply_to(db, user, :own_request(opened_id)))
+  db.requests.put(id, other)
+  after = outcome(() => reply_to(db, user, :own_request(opened_id)))
+  proof_only(identical(before, after))
+}
+
+pub fn refusers_are_hidden_from_helpers(
+  edit db: State,
+  user: User,
+  opened_id: Text,
+  id: Str,
+  other: Request,
+) -> ProofOnly<Bool> fails nothing {
+  claim result
+
+  saved = db.requests.get(id) else return proof_only(true)
+  if not history.is_sound(saved) or not history.is_sound(other) { return proof_only(true) }
+  look_alike = is_same_asking(saved, other) and has_same_part(saved, other, user.id)
+  if not look_alike { return proof_only(true) }
+  proof same_part_reads_the_same(saved, other, user.id)
+  spec earlier = db
+  before = outcome(() => reply_to(db, user, :thread(opened_id)))
+  db.requests.put(id, other)
+  after = outcome(() => reply_to(db, user, :thread(opened_id)))
+  prove if access.member(db, user) returns me and (opened_id != id or saved.turns.has(user.id)) {
+    every author: Text {
+      identical(
+        access.message(earlier, me, opened_id, author),
+        access.message(db, me, opened_id, author),
+      )
+    }
+  }
+
+  proof_only(identical(before, after))
+}
+
+fn is_same_asking(one: Request, other: Request) -> Bool {
+  one.asker == other.asker and one.field == other.field and one.asked_at == other.asked_at
+}
+
+// What an asker may know: how far it has come, whether anyone off its chain was asked, and who
+// answered.
+fn is_as_far(one: Request, other: Request) -> Bool {
+  match (one.stage, other.stage) {
+    (:held(holder), :held(other_holder)) => is_same_progress(one, holder, other, other_holder)
+    (:answered(adviser), _) =>
+      one.stage == other.stage and is_same_progress(one, adviser, other, adviser)
+    else => one.stage == other.stage
+  }
+}
+
+fn is_same_progress(one: Request, latest: Str, other: Request, other_latest: Str) -> Bool {
+  one.turns.get(latest) is some(turn)
+    and other.turns.get(other_latest) is some(other_turn)
+    and has_same_helpers(turn, other_turn)
+    and turn.chain.size == other_turn.chain.size
+    and (one.turns.size > turn.place) == (other.turns.size > turn.place)
+}
+
+// What anyone else may know: how and when it came to them, what they did, whether it's waiting for
+// them or was withdrawn, and whether it was answered through them.
+fn has_same_part(one: Request, other: Request, id: Str) -> Bool {
+  turn = one.turns.get(id) else return not other.turns.has(id)
+  other_turn = other.turns.get(id) else return false
+  has_same_helpers(turn, other_turn)
+    and turn.asked_at == other_turn.asked_at
+    and turn.is_adviser() == other_turn.is_adviser()
+    and one.decisions.get(id) == other.decisions.get(id)
+    and one.is_held_by(id) == other.is_held_by(id)
+    and (one.deadline == other.deadline or not one.is_held_by(id))
+    and (one.stage is :withdrawn) == (other.stage is :withdrawn)
+    and (one.stage == :answered(id)) == (other.stage == :answered(id))
+    and is_answered_through(one, id) == is_answered_through(other, id)
+}
+
+fn is_answered_through(saved: Request, id: Str) -> Bool {
+  saved.stage is :answered(adviser) and saved.came_through(adviser, id)
+}
+
+// In a sound history, these people have all agreed.
+fn has_same_helpers(one: Turn, other: Turn) -> Bool {
+  one.chain[1..one.place] == other.chain[1..other.place]
+}
+
+proof fn same_part_reads_the_same(one: Request, other: Request, id: Str) {
+  require history.is_sound(one) and history.is_sound(other)
+  require is_same_asking(one, other) and has_same_part(one, other, id)
+
+  claim if one.turns.has(id) {
+    every author: Text {
+      access.is_reader(one, id, author) == access.is_reader(other, id, author)
+    }
+  }
 }
