@@ -1,13 +1,14 @@
 import calls { Seen }
 import server/access_test { Customer }
-import server/scenarios { anonymous }
+import server/scenarios { TestClient, anonymous }
 import server/two_worlds
+import ../share/career_fields { CareerField }
 import ./account { joined, signed_in }
 import ./admissions { Graduate, admitted, save_profile }
 import ./circle { acquaint }
 import ./introductions { Cast, cast, passes_on }
 import ./main { play }
-import ./people { invited }
+import ./people { id_of, invited }
 import ./person { Profile }
 import ./requests { ask_about_law }
 
@@ -35,32 +36,46 @@ test "only staff can tell what a member's email address is" with scenarios {
       () => admin.post_call(Server.people.invite("Ann", "ann@example.com", :member)),
       () => admin.post_call(Server.people.invite("Ann", "amy@example.com", :member)),
     )
+    save_profile(bo, Profile { class_year: 2015 })
   })
+}
+
+// An admin who is also a member, and so may call every route. Their set-up shows two_worlds how to
+// call those that it can't work out.
+pub fn curious_admin() -> TestClient {
+  (admin, _) = invited("flo", :admin)
+  save_profile(admin, Profile { class_year: 2015 })
+  admin.send(Server.people.invite("Gus", "gus@example.com", :member))
+  admin.send(Server.people.withdraw(id_of(admin, "gus")))
+  admin
 }
 
 test "nobody can tell what a request says before it reaches them, not even an admin"
     with scenarios {
   set_time_limit(5m)
   two_worlds.run(play, worlds => {
-    (Cast { ann, cy, .. }, (admin, _)) = (cast(), invited("flo", :admin))
-    save_profile(admin, Profile { class_year: 2015 })
-    _ = worlds.secretly_either(
+    (Cast { ann, cy, .. }, admin) = (cast(), curious_admin())
+    asked = worlds.secretly_either(
       owner: ann.client,
       outsiders: [cy.client, admin],
       () => ann.client.post_call(Server.requests.ask(:law, "Leaving", "I'm unhappy.")),
       () => ann.client.post_call(Server.requests.ask(:law, "Staying", "I'm content.")),
     )
+    thanking = Server.requests.thank(asked.text_at(""), "Thank you.")
+    for outsider in [cy.client, admin] {
+      expect outsider.send(thanking) fails e and e.kind is :not_found
+    }
   })
 }
 
 test "an asker can't tell what a note says about them" with scenarios {
   set_time_limit(5m)
   two_worlds.run(play, worlds => {
-    Cast { ann, bo, cy, di, .. } = cast()
+    (Cast { ann, bo, cy, di, .. }, admin) = (cast(), curious_admin())
     (id, next) = (ask_about_law(ann), Seen.of(some(cy.id)))
     _ = worlds.secretly_either(
       owner: bo.client,
-      outsiders: [ann.client, di.client],
+      outsiders: [ann.client, di.client, admin],
       () => bo.client.post_call(Server.introductions.pass_on(id, next, "She's brilliant.")),
       () => bo.client.post_call(Server.introductions.pass_on(id, next, "She's difficult.")),
     )
@@ -70,12 +85,12 @@ test "an asker can't tell what a note says about them" with scenarios {
 test "those who passed a request on can't tell what the advice was" with scenarios {
   set_time_limit(5m)
   two_worlds.run(play, worlds => {
-    Cast { ann, bo, cy, .. } = cast()
+    (Cast { ann, bo, cy, .. }, admin) = (cast(), curious_admin())
     id = ask_about_law(ann)
     passes_on(bo, id, cy)
     _ = worlds.secretly_either(
       owner: cy.client,
-      outsiders: [bo.client],
+      outsiders: [bo.client, admin],
       () => cy.client.post_call(Server.introductions.advise(id, "Leave now.")),
       () => cy.client.post_call(Server.introductions.advise(id, "Stay there.")),
     )
@@ -89,7 +104,7 @@ test "an asker can't tell which of a friend's friends declined" with scenarios {
       (admitted("ann"), admitted("bo"), admitted("cy", :law), admitted("di", :law))
     _ = worlds.secretly_either(
       owner: cy.client,
-      outsiders: [ann.client],
+      outsiders: [ann.client, curious_admin()],
       () => ask_and_be_declined(ann, bo, cy),
       () => ask_and_be_declined(ann, bo, di),
     )
@@ -109,6 +124,7 @@ fn set_up_chain(name: Str) -> (Graduate, Graduate, Graduate) {
   (asker, friend, adviser) =
     (admitted(name), admitted("friend-{name}"), admitted("adviser-{name}", :law))
   acquaint([asker, friend, adviser])
+  expect asker.client.send(Server.requests.distance(:law)) == 1
   asking = Server.requests.ask(:law, "{name}'s subject", "{name}'s details")
 
   answered = asker.client.send(asking)
@@ -122,6 +138,16 @@ fn set_up_chain(name: Str) -> (Graduate, Graduate, Graduate) {
 
   asker.client.send(Server.requests.look_again(asker.client.send(asking)))
   (asker, friend, adviser)
+}
+
+// The weekly limit keeps the test from trying every field by itself.
+fn ask_in_every_field(name: Str) {
+  for i, fields in CareerField.all.chunks(5) {
+    asker = admitted("asker{i}-{name}").client
+    for field in fields {
+      _ = asker.send(Server.requests.ask(field, "{name}'s subject", "{name}'s details"))
+    }
+  }
 }
 
 const only_for_members = """
@@ -138,12 +164,17 @@ const only_for_admins = """
 // This is called for each of two users, on one server. If the test can't make an export work, it
 // prints a line to add here, and a release waits for that.
 fn set_up_users(name: Str) -> Customer {
+  ask_in_every_field(name)
   (newcomer, signed_out, admin) = (joined("new-{name}"), joined("old-{name}"), signed_in("admin"))
   expect signed_out.post("/_calls/sign_out", "").status() == 204
-  ((clerk, _), leaver) = (invited("clerk-{name}", :staff), admitted("left-{name}"))
+  ((clerk, _), leaver) = (invited("clerk-{name}", :staff), admitted("left-{name}", :arts))
   _ = ask_about_law(leaver)
   save_profile(newcomer, Profile { class_year: 2015, city: "{name} town" })
   (asker, friend, adviser) = set_up_chain(name)
+
+  // The leaver has a request of the customer's to lose.
+  acquaint([asker, leaver])
+  _ = asker.client.send(Server.requests.ask(:arts, "{name}'s painting", "{name}'s doubts"))
   Customer {
     people: [friend.client, asker.client, adviser.client, copy newcomer],
     staff: [copy admin, copy clerk],  // They may see every user's data.
