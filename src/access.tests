@@ -1,4 +1,4 @@
-import calls { Seen }
+import calls { Edit, Seen }
 import server/access_test { Customer }
 import server/scenarios { TestClient, anonymous }
 import server/two_worlds
@@ -10,7 +10,8 @@ import ./introductions { Cast, cast, passes_on }
 import ./main { play }
 import ./people { id_of, invited }
 import ./person { Profile }
-import ./requests { ask_about_law }
+import ./requests { ask_about_law, progress_of }
+import ./profiles
 
 // This fails if a user can see or change what's another's, or use what's only for staff. It finds
 // each export by itself. What the app is meant to share is listed here.
@@ -116,6 +117,130 @@ fn ask_and_be_declined(asker: Graduate, friend: Graduate, adviser: Graduate) -> 
   id = ask_about_law(asker)
   passes_on(friend, id, adviser)
   adviser.client.post_call(Server.introductions.decline(id))
+}
+
+test "on a new chain, nobody can tell who declined in an earlier one" with scenarios {
+  set_time_limit(5m)
+  two_worlds.run(play, worlds => {
+    (Cast { ann, bo, cy, di, ed }, admin) = (cast(), curious_admin())
+    (hal, ivy) = (lawyer_known_to(bo, "hal"), lawyer_known_to(bo, "ivy"))
+    id = ask_about_law(ann)
+    passes_on(bo, id, cy)
+    _ = worlds.secretly_either(
+      owner: hal.client,
+      outsiders: [ann.client, bo.client, cy.client, di.client, admin],
+      () => decline_in_turn(id, cy, hal),
+      () => decline_in_turn(id, cy, ivy),
+    )
+    expect di.client.send(Server.introductions.one(id)).next?.id == ed.id
+  })
+}
+
+// They list law, and aren't yet willing to advise on it.
+fn lawyer_known_to(friend: Graduate, name: Str) -> Graduate {
+  lawyer = admitted(name)
+  save_profile(lawyer.client, unwilling)
+  acquaint([friend, lawyer])
+  lawyer
+}
+
+const unwilling = Profile { class_year: 2015, fields: [:law] }
+
+fn offer_advice(lawyer: Graduate) -> scenarios.Reply {
+  change = Edit.of(some(unwilling), some(Profile { ..unwilling, is_advising: true }))
+  lawyer.client.post_call(Server.profiles.save(change))
+}
+
+fn decline_in_turn(id: Str, holder: Graduate, lawyer: Graduate) -> scenarios.Reply {
+  _ = offer_advice(lawyer)
+  holder.client.send(Server.introductions.decline(id))
+  lawyer.client.post_call(Server.introductions.decline(id))
+}
+
+test "a helper can't tell whether the person they passed it to declined" with scenarios {
+  set_time_limit(5m)
+  two_worlds.run(play, worlds => {
+    (Cast { ann, bo, cy, ed, .. }, admin) = (cast(), curious_admin())
+    id = ask_about_law(ann)
+    passes_on(bo, id, cy)
+    _ = worlds.secretly(
+      owner: cy.client,
+      outsiders: [bo.client, ed.client, admin],
+      () => cy.client.post_call(Server.introductions.decline(id)),
+    )
+  })
+}
+
+test "nor can a helper tell that once they've been thanked" with scenarios {
+  set_time_limit(5m)
+  two_worlds.run(play, worlds => {
+    (Cast { ann, bo, cy, di, ed }, admin) = (cast(), curious_admin())
+    id = ask_about_law(ann)
+    passes_on(bo, id, cy)
+    advising = Server.introductions.advise(id, "Never too late.")
+    _ = worlds.secretly_either(
+      owner: cy.client,
+      outsiders: [bo.client, admin],
+      () => {
+        cy.client.send(Server.introductions.decline(id))
+        passes_on(di, id, ed)
+        ed.client.post_call(advising)
+      },
+      () => cy.client.post_call(advising),
+    )
+    ann.client.send(Server.requests.thank(id, "Thank you."))
+  })
+}
+
+// She can tell that one of them is, which NOTES.md has as an open question.
+test "an asker can't tell which of her friends is willing to advise" with scenarios {
+  set_time_limit(5m)
+  two_worlds.run(play, worlds => {
+    (ann, admin) = (admitted("ann"), curious_admin())
+    (hal, ivy) = (lawyer_known_to(ann, "hal"), lawyer_known_to(ann, "ivy"))
+    _ = worlds.secretly_either(
+      owner: hal.client,
+      outsiders: [ann.client, admin],
+      () => offer_advice(hal),
+      () => offer_advice(ivy),
+    )
+    expect progress_of(ann, ask_about_law(ann)) == :traveling(1)
+  })
+}
+
+test "nobody can tell that their word has been ignored, or that another's has" with scenarios {
+  set_time_limit(5m)
+  two_worlds.run(play, worlds => {
+    (Cast { ann, bo, cy, .. }, admin) = (cast(), curious_admin())
+    ann.client.send(Server.circle.set_known(cy.id, true))
+    _ = worlds.secretly(
+      owner: cy.client,
+      outsiders: [ann.client, bo.client, admin],
+      () => cy.client.post_call(Server.circle.set_known(ann.id, false)),
+    )
+    for is_known in [false, true] {
+      ann.client.send(Server.circle.set_known(cy.id, is_known))
+      _ = ann.client.send(Server.circle.mine())
+    }
+  })
+}
+
+test "those off the answered chain can't tell that thanks were sent" with scenarios {
+  set_time_limit(5m)
+  two_worlds.run(play, worlds => {
+    (Cast { ann, bo, cy, di, ed }, admin) = (cast(), curious_admin())
+    id = ask_about_law(ann)
+    passes_on(bo, id, cy)
+    acquaint([ann, di])  // so that the next chain leaves Bo out
+    cy.client.send(Server.introductions.decline(id))
+    passes_on(di, id, ed)
+    ed.client.send(Server.introductions.advise(id, "Never too late."))
+    _ = worlds.secretly(
+      owner: ann.client,
+      outsiders: [bo.client, cy.client, admin],
+      () => ann.client.post_call(Server.requests.thank(id, "Thank you.")),
+    )
+  })
 }
 
 // Three people who know only each other. Every kind of call is made once, and a last request is
