@@ -7,7 +7,7 @@ import ./access { Member }
 import ./cards { Card, Letter, card_of, letter_by }
 import ./history
 import ./notices
-import ./request { Request }
+import ./request { Decision, Request }
 import ./routing
 import ./state { State }
 import ./words { Message, Prose }
@@ -125,6 +125,8 @@ fn next_after(db: State, saved: Request, id: Str) -> Text? {
 
 // `next` is the id of the person whom they believe that they're passing it to.
 export mutation pass_on(edit db: State, edit tx: Tx, id: Text, next: Seen<Text?>, note: Prose) {
+  claim if succeeds { decision_of(db, id, old tx.user_id) is some(:agreed) }
+
   me = access.acting_member(db, tx)
   var saved = access.held_request(db, me, id)
   if saved.turn_of(me.id).is_adviser() {
@@ -143,6 +145,8 @@ export mutation pass_on(edit db: State, edit tx: Tx, id: Text, next: Seen<Text?>
 }
 
 export mutation decline(edit db: State, edit tx: Tx, id: Text) {
+  claim if succeeds { decision_of(db, id, old tx.user_id) is some(:declined) }
+
   me = access.acting_member(db, tx)
   var saved = access.held_request(db, me, id)
   routing.decline(db, edit saved, me.id, tx.now)
@@ -151,6 +155,8 @@ export mutation decline(edit db: State, edit tx: Tx, id: Text) {
 }
 
 export mutation advise(edit db: State, edit tx: Tx, id: Text, advice: Prose) {
+  claim if succeeds { decision_of(db, id, old tx.user_id) is some(:advised) }
+
   me = access.acting_member(db, tx)
   var saved = access.held_request(db, me, id)
   if not saved.turn_of(me.id).is_adviser() {
@@ -162,4 +168,8 @@ export mutation advise(edit db: State, edit tx: Tx, id: Text, advice: Prose) {
   db.requests.put(id, saved)
   notices.tell_moved(edit tx, id, saved)
   db.messages.insert((id, me.id), Private(me.id, Message { text: advice, sent_at: tx.now }))
+}
+
+spec fn decision_of(db: State, id: Str, person: Str) -> Decision? {
+  (try db.requests.row(id)).decisions.get(person)
 }
