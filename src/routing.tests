@@ -72,7 +72,7 @@ test "a request keeps to its chain if a shorter one appears, and leaves one that
   }
 }
 
-type Letter = a | b | c | d | e | f
+pub type Letter = a | b | c | d | e | f
 
 // Tries every way on from `path`, and gives the number of people in the shortest.
 fn slow_shortest(pairs: Str, ends: Str, refusers: Str, path: Str) -> Int? {

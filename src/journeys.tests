@@ -1,0 +1,95 @@
+// The proofs cover only the calls that return. This follows A's request while the network changes
+// under it, and fails if a fair call is refused or panics.
+import calls { Seen }
+import server/backend { fake_user }
+import server/saved_state { fake_tx }
+import ./introductions
+import ./moving_on
+import ./person { Profile }
+import ./requests
+import ./routing { Letter, network_of, noon }
+import ./state { State }
+
+type Upset =
+  | calm
+  | meet(Letter, Letter)
+  | part(Letter, Letter)
+  | offer(Letter, Bool)
+  | leave(Letter)
+  | come_back(Letter)
+
+type Choice = help | decline | stay_silent
+
+fn upset_network(edit db: State, upset: Upset) {
+  match upset {
+    :calm => {}
+    :meet(one, other) => {
+      db.knows.put((one.name, other.name), true)
+      db.knows.put((other.name, one.name), true)
+    }
+    :part(one, other) => db.knows.remove((one.name, other.name))
+    :offer(who, is_advising) => _ = db.people.update(who.name, it => {
+      it.profile = Profile { class_year: 2015, fields: [:law], is_advising }
+    })
+    :leave(who) => _ = db.people.update(who.name, it => { it.is_disabled = true })
+    :come_back(who) => _ = db.people.update(who.name, it => { it.is_disabled = false })
+  }
+}
+
+fn members(db: State) -> List<Text> { db.people.all().keys().filter(id => db.is_member(id)) }
+
+// Finds whom it's waiting for as they would, by opening everything in every inbox.
+fn holders(db: State) -> List<Text> {
+  members(db).filter(id => {
+    inbox = introductions.mine(fake_user(id), db)
+    inbox.any(it => introductions.one(fake_user(id), db, it.id).introduction.status == :waiting)
+  })
+}
+
+fn choose(edit db: State, id: Text, holder: Str, choice: Choice, now: Moment) {
+  thread = introductions.one(fake_user(holder), db, id)
+  next = Seen.of(thread.next.map(card => Text(card.id)))
+  var tx = fake_tx(if choice == :stay_silent { "" } else { holder }, now)
+  match choice {
+    :help if thread.introduction.is_adviser => introductions.advise(edit db, edit tx, id, "Advice")
+    :help => introductions.pass_on(edit db, edit tx, id, next, "A note")
+    :decline => introductions.decline(edit db, edit tx, id)
+    :stay_silent => moving_on.skip_holder(edit db, edit tx, id)
+  }
+}
+
+test "a request travels safely through a network that keeps changing" (
+  links: [(Letter, Letter); 3],
+  steps: [(Upset, Choice); 8],
+) {
+  extra = links.map(((one, other)) => "{one.name}{other.name}").join(" ")
+  var db = network_of("ab bc cd be ef {extra}", "d f"), now = noon, tx = fake_tx("a", noon)
+  id = requests.ask(edit db, edit tx, :law, "Law", "How?")
+  var asked: List<Text> = ["a"], helpers = List<Text>()
+  for (upset, choice) in steps {
+    upset_network(edit db, upset)
+    now += 168h
+    waiting = holders(db)
+    expect waiting.size <= 1
+    if waiting.first() is some(holder) {
+      notes = introductions.one(fake_user(holder), db, id).notes
+      expect not asked.has(holder) and notes.all(note => helpers.has(note.author.id))
+      asked.push(holder)
+      if choice == :help { helpers.push(holder) }
+      choose(edit db, id, holder, choice, now)
+      expect not holders(db).has(holder)
+    } else if db.is_member("a") and requests.one(fake_user("a"), db, id).progress is :stuck {
+      tx = fake_tx("a", now)
+      requests.look_again(edit db, edit tx, id) catch calls.CallError(refusal) {
+        expect refusal.message == "There's still no chain to a willing adviser."
+      }
+    } else {
+      tx = fake_tx("", now)
+      moving_on.skip_holder(edit db, edit tx, id)  // Its holder may have left.
+    }
+
+    if db.is_member("a") {
+      expect requests.one(fake_user("a"), db, id).helpers.all(card => helpers.has(card.id))
+    }
+  }
+}
