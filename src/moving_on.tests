@@ -1,3 +1,4 @@
+import tasks
 import test_tabs { css }
 import server/scenarios { kill, start, wait }
 import ./account { signed_in }
@@ -46,5 +47,37 @@ test "a request goes round someone who is disabled, and stops if its asker is" {
     admin.send(Server.people.set_disabled(ann.id, true))
     wait(2s)
     expect statuses(di) == [:moved_on]
+  })
+}
+
+test "someone who is enabled again is back in the chains" {
+  play(() => {
+    (Cast { ann, cy, .. }, admin) = (cast(), signed_in("admin"))
+    for (is_disabled, between) in [(true, 2), (false, 1)] {
+      admin.send(Server.people.set_disabled(cy.id, is_disabled))
+      expect ann.client.send(Server.requests.distance(:law)) == between
+    }
+  })
+}
+
+test "a request moves once if its holder answers just as they're disabled" {
+  set_time_limit(120s)
+  play(() => {
+    (Cast { ann, bo, cy, di, .. }, admin) = (cast(), signed_in("admin"))
+    id = ask_about_law(ann)
+    passes_on(bo, id, cy)
+    replies = simulate(only: [], () => tasks.map_index(2, i => match i {
+      0 => cy.client.post_call(Server.introductions.advise(id, "Never too late."))
+      else => admin.post_call(Server.people.set_disabled(cy.id, true))
+    }))
+
+    wait(2s)
+    expect replies[1].status() == 200
+    if replies[0].status() == 200 {
+      expect progress_of(ann, id) is :answered(_) and statuses(di).is_empty()
+    } else {
+      expect replies[0].status() == 401
+      expect progress_of(ann, id) == :traveling(2) and statuses(di) == [:waiting]
+    }
   })
 }

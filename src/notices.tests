@@ -47,6 +47,21 @@ test "each person is mailed when a request reaches them, and its asker when it e
   })
 }
 
+test "people are also mailed when a request reaches them after a silence, or a second look" {
+  play(() => {
+    (ann, bo, cy) = (admitted("ann"), admitted("bo", :law), admitted("cy", :law))
+    id = ask_about_law(ann)
+    acquaint([bo, ann, cy])
+    wait(10s)
+    since = checkpoint()
+    ann.client.send(Server.requests.look_again(id))
+    for expected in [[0, 1, 0], [0, 1, 1], [1, 1, 1]] {
+      expect ["ann", "bo", "cy"].map(name => mail_to(name, since).size) == expected
+      wait(168h + 1m)
+    }
+  })
+}
+
 test "after the relay has been down, only the mail that's still true is sent" {
   play(() => {
     Cast { ann, bo, cy, .. } = cast()
