@@ -1,6 +1,7 @@
 # Notes
 
 ## Open questions
+- **May a member work out which friend is willing to advise?** Today they can. The form for asking says how near the nearest adviser is, so someone can unconfirm a friend, see whether that changes, and confirm them again. Look again can show in the same way that a willing friend has already been asked, and so didn't help. Without the form's forecast, each try would need a real request. It can't be ruled out altogether, since the spec has the app say when no chain is left.
 - **Does an agreement carry over to a new chain?** We say yes. If Bo passes Ann's request on and Cy then declines it, the next chain may still go through Bo. He isn't asked again, and his note goes to the next person. He's told so before he agrees. The other reading, that Bo is used up, would end a request at its first refusal whenever the asker knows only one person.
 - **Is the asker told who declined?** We say no, since people choose more freely that way. The asker sees the names of those who agreed, and blanks for the rest. In a small network they may still guess.
 - **What if someone never answers?** The spec doesn't say. After seven days we treat it as a refusal.
@@ -13,7 +14,7 @@ Who may see and do what:
 - **Staff** admit newcomers, invite people and disable accounts, and they alone see email addresses. **Admins** also give roles. Neither sees more of a request than any member would.
 
 The network:
-1. Only staff can admit someone.
+1. Only staff can admit, disable or enable someone, and a member keeps the name that they were admitted under.
 2. Only you can change your profile, or say whom you know.
 3. Two people are acquainted only while each says that they know the other.
 
@@ -21,7 +22,7 @@ Requests:
 
 4. A request reaches someone only after everyone earlier in its chain has agreed.
 5. Nobody is asked about a request twice, and nobody is asked about their own.
-6. Nobody can agree, decline or answer for someone else, and a decision is final.
+6. Nobody can agree, decline or answer for someone else, and a decision is final. A request stays with its holder until they decide, it's withdrawn, a week has passed, or they or its asker are disabled.
 7. Whenever a request moves, its chain is made of acquainted members, and ends at one who is willing to advise in its field.
 8. A request starts on the shortest chain. After a refusal it takes the shortest that remains, and it stops only if none is left.
 9. Only the asker and those whom a request has reached can read it.
@@ -29,7 +30,7 @@ Requests:
 11. The app never says who declined.
 
 ## Other rules
-- A name is fixed when someone joins, since it's what staff admit and friends confirm.
+- A name is fixed when someone joins, since it's what staff admit and friends confirm. Until an invitation is accepted, staff can correct its name by sending it again.
 - A profile lists up to five fields. Being willing to advise covers all of them, and isn't shown to others.
 - Someone whom staff invite needs no separate admission. Staff may admit themselves. Turning a newcomer away disables their account.
 - Someone who says that they know you isn't told if you ignore that, and can't ask you again.

@@ -8,24 +8,43 @@ An alumni network in which a request for advice travels along a chain of acquain
 Open http://127.0.0.1:8081, and sign in as that admin to admit people under Office. Mail, such as the code for joining, is printed until you set up a relay. Both commands need Node 22.15 or later. Admins give roles, and can demote or disable each other.
 
 ## What's proved
-- A request is put on a shortest chain of those that remain when it starts and after each refusal, and the search says that none is left only if none is. That each mutation calls for the search and saves its answer is only tested.
-- No mutation or job can break these rules, which are also checked as each change is saved:
-  - A request reaches someone only after everyone earlier in its chain has agreed.
-  - Nobody is asked about a request twice, or about their own.
-  - Only the person who has a request can agree to it or decline it, and their decision is final.
-  - Whenever a request moves, its chain is of members who have each confirmed the next, both ways, and ends at a willing adviser in its field.
-  - Only a member makes a request, and only they withdraw it. One that's answered or withdrawn goes no further.
-  - Only staff admit people. Only you change your profile, say whom you know or write in your name, and what you've sent is never changed.
-- Only two functions can open what people have written. They give a question only to its asker and those it has reached. Apart from its writer, they give a note only to those reached through that person, advice only to the asker, and thanks only to the chain that was answered. That each query passes them the real caller is only tested.
+The proofs cover calls that return, and trust Stet's store and sign-in.
+
+**No mutation or job can break these rules,** which are also checked as each change is saved:
+- A request reaches someone only after everyone earlier in its chain has agreed. A move shows it to its new holder, and to nobody else.
+- Nobody is asked about a request twice, or about their own.
+- Only the person who has a request can decide about it, and that's final. Only the adviser at the end can answer. An agreement is saved with a note, and an answer with advice.
+- A request stays with its holder until they decide, its asker withdraws it or a week has passed. The week is cut short only if one of the two is no longer a member.
+- Whenever a request moves, its chain is of members who have each confirmed the next, both ways, and ends at a willing adviser in its field.
+- Only a member makes a request, and only they withdraw it. One that's answered or withdrawn goes no further.
+- Only staff admit, disable or enable people. Once someone has a profile, nobody can rename or remove them, or undo their admission. Before that, only staff can.
+- Only you change your profile, say whom you know or write in your name, and what you've sent is never changed.
+
+**The chain that's saved is a shortest one.** When a request starts or moves, it takes a shortest chain of those that remain, and it's marked as having none left only if none is. The exception is an agreement, after which it keeps to its chain unless that has broken. This is proved of every mutation and job, and isn't checked at run time.
+
+**Every request's history is sound:** its turns, its decisions and its stage agree with each other. That's proved of each change. Rows that another release saved are checked when the server starts.
+
+**Words reach only their readers.** Only two functions can open what people have written, and only for the signed-in caller. They give a question only to its asker and those it has reached. Apart from its writer, they give a note to just those reached through that person, advice to just the asker, and thanks to just the chain that was answered.
+
+**Opening a request gives nothing else away,** even by a refusal. The reply doesn't depend on words that the caller may not read, or on who else has declined, has stayed silent, has the request or is still to come. An asker does learn who agreed and who answered, how long the chain is, and whether anyone off it was asked. That proof stops short of two things:
+- The person whom a holder is told is next. It's proved that they're an acquaintance, and haven't declined or stayed silent.
+- The two lists of requests. Each row is proved to be what opening it would show, but which rows are listed, and in what order, is only tested.
 
 ## What's only tested
-Everything else, including the page, the mail, the week's deadline, the limits on asking, what newcomers and strangers are refused, and that an asker isn't told who declined. In a small network they may still guess, and whoever runs the server can read all that it saves.
+Everything else, including:
+- That no other route tells a member or staff who declined, or that thanks were sent. Likewise an email address, an ignored "I know them", and which of two friends is willing to advise. Each is tested by playing a scene in two worlds.
+- That fair calls succeed, that Look again finds a new chain, and that a request does move on once its week is up.
+- That disabling someone closes their account as well as their place in the network.
+- The page, the mail, the limits on asking, and that each route turns newcomers and visitors away.
+
+A member can still work out who is willing, or who declined, from whether there's a chain (see NOTES.md). Whoever runs the server can read all that it saves.
 
 Each search reads the whole network. That took about 0.1 s with 5,000 members who knew 20 people each.
 
 ## Reading the code
 - src/request.stet is a request's history, src/routing.stet moves it on, and src/chains.stet is the search.
-- src/state.stet has the tables and, with src/request_rules.stet, the rules. src/access.stet says who may see what.
+- src/state.stet has the tables and, with src/request_rules.stet and src/history.stet, the rules.
+- src/access.stet says who may see what, and src/privacy.stet proves that the queries keep to it.
 - src/requests.stet is what an asker calls, and src/introductions.stet is for the people they reach.
 - site/src/ has a file for each screen. Its tables, field picker, menus, dialogs and toasts are Stet's own parts. The chain is drawn by hand, since no part draws one.
 
