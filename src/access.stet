@@ -48,7 +48,9 @@ const no_such_request = "That request doesn't exist, or hasn't come to you."
 
 pub fn own_request(db: State, me: Member, id: Str) -> Request {
   claim succeeds == (db.requests.row(id) is some(asked) and asked.asker == me.id)
-  claim if succeeds { db.requests.row(id) is some(asked) and identical(result, asked) }
+  claim if succeeds {
+    db.requests.row(id) is some(asked) and identical(result, asked)
+  }
 
   if db.requests.get(id) is some(saved) and saved.asker == me.id { return saved }
   fail calls.not_found(no_such_request)
@@ -56,7 +58,9 @@ pub fn own_request(db: State, me: Member, id: Str) -> Request {
 
 pub fn received_request(db: State, me: Member, id: Str) -> Request {
   claim succeeds == (db.requests.row(id) is some(asked) and asked.turns.has(me.id))
-  claim if succeeds { db.requests.row(id) is some(asked) and identical(result, asked) }
+  claim if succeeds {
+    db.requests.row(id) is some(asked) and identical(result, asked)
+  }
 
   if db.requests.get(id) is some(saved) and saved.turns.has(me.id) { return saved }
   fail calls.not_found(no_such_request)
@@ -69,7 +73,9 @@ pub fn held_request(db: State, me: Member, id: Str) -> Request {
       and asked.stage == :held(me.id)
       and asked.turns.has(me.id)
       and not asked.decisions.has(me.id))
-  claim if succeeds { db.requests.row(id) is some(asked) and identical(result, asked) }
+  claim if succeeds {
+    db.requests.row(id) is some(asked) and identical(result, asked)
+  }
 
   saved = received_request(db, me, id)
   if saved.decisions.has(me.id) {

@@ -50,7 +50,6 @@ export query mine(user: User, db: State) -> List<Introduction> {
   me = access.member(db, user)
   ids = db.requests.all_with_key(it => it.reached, me.id).keys()
   items = ids.map(id => introduction(db, me, id))
-  prove every i in 0..items.size { items[i].id == ids[i] }
   prove every item in items {
     if one(user, db, item.id) returns opened { item == opened.introduction }
   }
@@ -59,8 +58,18 @@ export query mine(user: User, db: State) -> List<Introduction> {
 }
 
 export query one(user: User, db: State, id: Text) -> Thread {
+  claim if succeeds
+      and db.requests.row(id) is some(asked)
+      and history.is_sound(asked)
+      and result.next is some(card) {
+    may_be_next(db, asked, user.id, card.id)
+  }
+
   me = access.member(db, user)
   saved = access.received_request(db, me, id)
+
+  // The proofs in privacy.stet can follow a read through `map`, and not through `filter_map`.
+  notes = saved.turn_of(me.id).via().map(helper => letter_by(db, me, id, helper))
   Thread {
     introduction: introduction(db, me, id),
     question: Letter {
@@ -68,10 +77,7 @@ export query one(user: User, db: State, id: Text) -> Thread {
       text: access.question(db, me, id).details,
       sent_at: saved.asked_at,
     },
-    notes: saved.turn_of(me.id)
-      .via()
-      .map(helper => letter_by(db, me, id, helper))
-      .filter_map(it => it),
+    notes: notes.filter_map(it => it),
     own_words: letter_by(db, me, id, me.id),
     thanks: letter_by(db, me, id, saved.asker),
     next: next_after(db, saved, me.id).map(next => card_of(db, me, next)),
@@ -105,14 +111,16 @@ fn status_for(saved: Request, id: Str) -> Status {
   }
 }
 
+// Only the holder is told who is next, and that's never someone who has declined or stayed silent.
+spec fn may_be_next(db: State, saved: Request, holder: Str, next: Str) -> Bool {
+  saved.is_held_by(holder)
+    and db.are_acquainted(holder, next)
+    and (next == holder or not saved.turns.has(next) or saved.decisions.get(next) is some(:agreed))
+}
+
 // Tries agreeing on a copy, so that the answer allows for a chain that has broken.
 fn next_after(db: State, saved: Request, id: Str) -> Text? {
-  // Only the holder is told, and never of someone who has declined or stayed silent.
-  claim if history.is_sound(saved) and result is some(next) {
-    saved.is_held_by(id)
-      and db.are_acquainted(id, next)
-      and (next == id or not saved.turns.has(next) or saved.decisions.get(next) is some(:agreed))
-  }
+  claim if history.is_sound(saved) and result is some(next) { may_be_next(db, saved, id, next) }
 
   turn = saved.turn_of(id)
   if not saved.is_held_by(id) or turn.is_adviser() { return none }

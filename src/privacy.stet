@@ -16,7 +16,7 @@ pub type Read = own_request(id: Text) | thread(id: Text)
 type Reply = own_request(OwnRequest) | thread(Thread)
 type Outcome<E> = replied(Reply) | refused(E)
 
-// This leaves out who is next, since no proof can tell that two searches break a tie the same way.
+// Who is next has a claim of its own, since two searches aren't proved to break a tie the same way.
 fn reply_to(db: State, user: User, query: Read) -> Reply {
   match query {
     :own_request(id) => :own_request(requests.one(user, db, id))
@@ -58,9 +58,18 @@ pub fn message_is_hidden(
 
   saved = db.requests.get(id) else return proof_only(true)
   spec is_outsider = history.is_sound(saved) and not access.is_reader(saved, user.id, author)
+  spec earlier = db
   before = outcome(() => reply_to(db, user, query))
   db.messages.put((id, author), Private(author, other))
   after = outcome(() => reply_to(db, user, query))
+  prove if is_outsider and access.member(db, user) returns me {
+    every about: Text {
+      every writer: Text {
+        identical(access.message(earlier, me, about, writer), access.message(db, me, about, writer))
+      }
+    }
+  }
+
   proof_only(if is_outsider { identical(before, after) })
 }
 
