@@ -1,6 +1,7 @@
 // These follow requests through the page, and read back what each person is shown.
 import test_tabs { BrowserTab, css }
 import server/scenarios { becomes_true, wait }
+import ./admissions { admitted }
 import ./circle { acquaint }
 import ./introductions { Cast, cast, passes_on, statuses }
 import ./main { play }
@@ -99,6 +100,41 @@ test "a request is passed on, declined and answered through the page" {
     expect eds.is_visible("Your advice has been sent.")
     bos.click("Home")
     expect becomes_true(15s, () => bos.texts(css(".received .badge")) == ["Led to advice"])
+  })
+}
+
+test "a holder isn't told who is next if the request has to go to someone else first" {
+  play(() => {
+    (Cast { ann, bo, cy, .. }, fay) = (cast(), admitted("Fay"))
+    id = ask_about_law(ann)
+    acquaint([ann, fay, bo])
+    ann.client.send(Server.circle.set_known(bo.id, false))
+
+    tab = bo.client.open_tab("/introductions/{id}")
+    expect chain_on(tab) == "Ann asked, You have it now"
+    expect tab.screen().contains("your note is kept for a later one")
+    tab.type("Your note", "We rowed together.")
+    tab.click("Pass it on")
+    expect statuses(fay) == [:waiting] and statuses(cy).is_empty()
+  })
+}
+
+test "a holder is told if their note will go past their friend, who has already agreed" {
+  play(() => {
+    (Cast { ann, bo, cy, di, .. }, fay) = (cast(), admitted("Fay"))
+    id = ask_about_law(ann)
+    passes_on(bo, id, cy)
+    acquaint([ann, fay, bo])
+    ann.client.send(Server.circle.set_known(bo.id, false))
+    cy.client.send(Server.introductions.decline(id))
+
+    tab = fay.client.open_tab("/introductions/{id}")
+    expect chain_on(tab) == "Ann asked, You have it now, Bo has already agreed"
+    expect tab.is_visible("Will you pass this on through Bo?")
+    expect tab.screen().contains("won't see your note. It goes straight to someone further along.")
+    tab.type("Your note", "We rowed together.")
+    tab.click("Pass it on")
+    expect statuses(bo) == [:passed_on] and statuses(di) == [:waiting]
   })
 }
 
