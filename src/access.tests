@@ -132,7 +132,7 @@ test "on a new chain, nobody can tell who declined in an earlier one" with scena
       () => decline_in_turn(id, cy, hal),
       () => decline_in_turn(id, cy, ivy),
     )
-    expect di.client.send(Server.introductions.one(id)).next?.id == ed.id
+    expect di.client.send(Server.introductions.one(id)).next?.card.id == ed.id
   })
 }
 

@@ -28,15 +28,18 @@ pub data Introduction {
   status: Status,
 }
 
-// `next` is whom they'd be passing it to. It's none if they've decided, or no chain goes on from
-// them.
+// The friend whom a holder would be passing a request to. One who agreed on an earlier chain isn't
+// asked again, so it goes straight past them.
+pub data Next { card: Card, has_agreed: Bool }
+
+// `next` is none if they've decided, or if the request wouldn't go on from them.
 pub data Thread {
   introduction: Introduction,
   question: Letter,
   notes: List<Letter>,
   own_words: Letter?,
   thanks: Letter?,
-  next: Card?,
+  next: Next?,
 }
 
 // Gives the latest to arrive first.
@@ -61,8 +64,9 @@ export query one(user: User, db: State, id: Text) -> Thread {
   claim if succeeds
       and db.requests.row(id) is some(asked)
       and history.is_sound(asked)
-      and result.next is some(card) {
-    may_be_next(db, asked, user.id, card.id)
+      and result.next is some(next) {
+    may_be_next(db, asked, user.id, next.card.id)
+      and next.has_agreed == asked.turns.has(next.card.id)
   }
 
   me = access.member(db, user)
@@ -80,7 +84,7 @@ export query one(user: User, db: State, id: Text) -> Thread {
     notes: notes.filter_map(it => it),
     own_words: letter_by(db, me, id, me.id),
     thanks: letter_by(db, me, id, saved.asker),
-    next: next_after(db, saved, me.id).map(next => card_of(db, me, next)),
+    next: next_after(db, saved, me.id).map(next => Next { card: card_of(db, me, next), has_agreed: false }),
   }
 }
 
@@ -134,6 +138,9 @@ fn next_after(db: State, saved: Request, id: Str) -> Text? {
 // `next` is the id of the person whom they believe that they're passing it to.
 export mutation pass_on(edit db: State, edit tx: Tx, id: Text, next: Seen<Text?>, note: Prose) {
   claim if succeeds { decision_of(db, id, old tx.user_id) is some(:agreed) }
+  claim if succeeds {
+    db.requests.row(id) is some(moved) and went_as_told(moved, old tx.user_id, next.value)
+  }
 
   me = access.acting_member(db, tx)
   var saved = access.held_request(db, me, id)
@@ -150,6 +157,18 @@ export mutation pass_on(edit db: State, edit tx: Tx, id: Text, next: Seen<Text?>
   db.requests.put(id, saved)
   notices.tell_moved(edit tx, id, saved)
   db.messages.insert((id, me.id), Private(me.id, Message { text: note, sent_at: tx.now }))
+}
+
+// Whoever has the request now can read the helper's note just if the helper was told of someone
+// next, and it came to them by way of that person.
+spec fn went_as_told(moved: Request, helper: Str, next: Text?) -> Bool {
+  if moved.stage is :held(holder)
+      and moved.turns.get(holder) is some(turn)
+      and moved.came_through(holder, helper) {
+    any i in 1..turn.place { turn.chain[i] == helper and next == turn.chain[i + 1] }
+  } else {
+    next is none
+  }
 }
 
 export mutation decline(edit db: State, edit tx: Tx, id: Text) {

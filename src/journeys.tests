@@ -48,13 +48,38 @@ fn holders(db: State) -> List<Text> {
 
 fn choose(edit db: State, id: Text, holder: Str, choice: Choice, now: Moment) {
   thread = introductions.one(fake_user(holder), db, id)
-  next = Seen.of(thread.next.map(card => Text(card.id)))
+  next = Seen.of(thread.next.map(it => Text(it.card.id)))
   var tx = fake_tx(if choice == :stay_silent { "" } else { holder }, now)
   match choice {
     :help if thread.introduction.is_adviser => introductions.advise(edit db, edit tx, id, "Advice")
     :help => introductions.pass_on(edit db, edit tx, id, next, "A note")
     :decline => introductions.decline(edit db, edit tx, id)
     :stay_silent => moving_on.skip_holder(edit db, edit tx, id)
+  }
+}
+
+// Replaces everyone's acquaintances, so that a new chain often crosses an old one.
+fn rewire(edit db: State, links: [(Letter, Letter)]) {
+  for key in db.knows.all().keys() { db.knows.remove(key) }
+  for (one, other) in links { upset_network(edit db, :meet(one, other)) }
+}
+
+test "a note goes where its writer was told that it would" (networks: [[(Letter, Letter); 7]; 4]) {
+  var db = network_of("ab bc cd de ef", "f"), tx = fake_tx("a", noon)
+  id = requests.ask(edit db, edit tx, :law, "Law", "How?")
+  for links in networks {
+    rewire(edit db, links)
+    writer = holders(db).first() else return
+    told = introductions.one(fake_user(writer), db, id).next
+    choose(edit db, id, writer, :help, noon)
+
+    var line = List<Text>()
+    for reader in holders(db) {
+      line = introductions.one(fake_user(reader), db, id).notes.map(it => it.author.id) + [reader]
+    }
+
+    onward = line.find(writer).map(place => (line[place + 1], place + 2 < line.size))
+    expect told.map(it => (it.card.id, it.has_agreed)) == onward
   }
 }
 

@@ -2,18 +2,17 @@
 import calls
 import icons { Icon }
 import widgets/dialog
-import ../../src/cards { Card }
-import ../../src/introductions { Introduction }
+import ../../src/introductions { Introduction, Next }
 
-pub view PassOnForm(introduction: Introduction, next: Card?) {
+pub view PassOnForm(introduction: Introduction, next: Next?) {
   live asker = introduction.asker.name
-  live decision = calls.deciding_on(next.map(card => Text(card.id)))
+  live decision = calls.deciding_on(next.map(it => Text(it.card.id)))
 
   <form
     class="card urgent"
     on.submit={await Server.introductions.pass_on(introduction.id, @decision.seen, form)}
   >
-    if next is some(card) {
+    if next?.card is some(card) {
       <h2>"Will you pass this on to {card.name}?"</h2>
     } else {
       <h2>"Will you pass this on?"</h2>

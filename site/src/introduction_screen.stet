@@ -106,7 +106,7 @@ fn stops_of(thread: Thread, own_name: Str) -> List<Stop> {
     reach: if status == :waiting { :here } else { :passed },
   })
 
-  if thread.next is some(next) { stops.push(named_stop(next.name, "is next", reach: :ahead)) }
+  if thread.next is some(next) { stops.push(named_stop(next.card.name, "is next", reach: :ahead)) }
   stops
 }
 
