@@ -22,12 +22,14 @@ The proofs cover calls that return, and trust Stet's store and sign-in.
 
 **The chain that's saved is a shortest one.** When a request starts or moves, it takes a shortest chain of those that remain, and it's marked as having none left only if none is. The exception is an agreement, after which it keeps to its chain unless that has broken. This is proved of every mutation and job, and isn't checked at run time.
 
+**An agreement sends a request where its holder was told.** It goes on by way of the person who was named as next. If nobody was, the note isn't shown to whoever gets it then.
+
 **Every request's history is sound:** its turns, its decisions and its stage agree with each other. That's proved of each change. Rows that another release saved are checked when the server starts.
 
 **Words reach only their readers.** Only two functions can open what people have written, and only for the signed-in caller. They give a question only to its asker and those it has reached. Apart from its writer, they give a note to just those reached through that person, advice to just the asker, and thanks to just the chain that was answered.
 
 **Opening a request gives nothing else away,** even by a refusal. The reply doesn't depend on words that the caller may not read, or on who else has declined, has stayed silent, has the request or is still to come. An asker does learn who agreed and who answered, how long the chain is, and whether anyone off it was asked. That proof stops short of two things:
-- The person whom a holder is told is next. It's proved that they're an acquaintance, and haven't declined or stayed silent.
+- The person whom a holder is told is next. It's proved that they're an acquaintance who hasn't declined or stayed silent, and that the holder is told if they've already agreed.
 - The two lists of requests. Each row is proved to be what opening it would show, but which rows are listed, and in what order, is only tested.
 
 ## What's only tested

@@ -84,7 +84,8 @@ export query one(user: User, db: State, id: Text) -> Thread {
     notes: notes.filter_map(it => it),
     own_words: letter_by(db, me, id, me.id),
     thanks: letter_by(db, me, id, saved.asker),
-    next: next_after(db, saved, me.id).map(next => Next { card: card_of(db, me, next), has_agreed: false }),
+    next: next_if_agreed(db, saved, me.id)
+      .map(next => Next { card: card_of(db, me, next), has_agreed: saved.has_agreed(next) }),
   }
 }
 
@@ -119,20 +120,27 @@ fn status_for(saved: Request, id: Str) -> Status {
 spec fn may_be_next(db: State, saved: Request, holder: Str, next: Str) -> Bool {
   saved.is_held_by(holder)
     and db.are_acquainted(holder, next)
-    and (next == holder or not saved.turns.has(next) or saved.decisions.get(next) is some(:agreed))
+    and (not saved.turns.has(next) or saved.decisions.get(next) is some(:agreed))
 }
 
 // Tries agreeing on a copy, so that the answer allows for a chain that has broken.
-fn next_after(db: State, saved: Request, id: Str) -> Text? {
+fn next_if_agreed(db: State, saved: Request, id: Str) -> Text? {
   claim if history.is_sound(saved) and result is some(next) { may_be_next(db, saved, id, next) }
 
   turn = saved.turn_of(id)
   if not saved.is_held_by(id) or turn.is_adviser() { return none }
   var trial = copy saved
   routing.agree(db, edit trial, id, turn.asked_at)
-  :held(holder) = trial.stage else return none
-  chain = trial.turn_of(holder).chain
-  chain[(try chain.find(id)) + 1]
+  next_after(trial, id)
+}
+
+// Who follows `helper` on the way to the request's holder. It's none if the request has gone round
+// them, or to someone who comes before them in a new chain.
+fn next_after(moved: Request, helper: Str) -> Text? {
+  :held(holder) = moved.stage else return none
+  turn = moved.turn_of(holder)
+  place = 1 + try turn.via().find_last_where(id => id == helper)
+  turn.chain[place + 1]
 }
 
 // `next` is the id of the person whom they believe that they're passing it to.
@@ -148,12 +156,12 @@ export mutation pass_on(edit db: State, edit tx: Tx, id: Text, next: Seen<Text?>
     fail calls.invalid("You're at the end of this chain, so you can answer or decline.")
   }
 
+  routing.agree(db, edit saved, me.id, tx.now)
   next.check_unchanged(
-    next_after(db, saved, me.id),
+    next_after(saved, me.id),
     message: "The next person in the chain has changed. Check who it is, and send your note again.",
   )
 
-  routing.agree(db, edit saved, me.id, tx.now)
   db.requests.put(id, saved)
   notices.tell_moved(edit tx, id, saved)
   db.messages.insert((id, me.id), Private(me.id, Message { text: note, sent_at: tx.now }))

@@ -12,8 +12,13 @@ pub view PassOnForm(introduction: Introduction, next: Next?) {
     class="card urgent"
     on.submit={await Server.introductions.pass_on(introduction.id, @decision.seen, form)}
   >
-    if next?.card is some(card) {
-      <h2>"Will you pass this on to {card.name}?"</h2>
+    if next is some(friend) and friend.has_agreed {
+      <h2>"Will you pass this on through {friend.card.name}?"</h2>
+      <p>
+        "{friend.card.name} has already agreed, so won't see your note. It goes straight to someone further along."
+      </p>
+    } else if next is some(friend) {
+      <h2>"Will you pass this on to {friend.card.name}?"</h2>
     } else {
       <h2>"Will you pass this on?"</h2>
       <p>

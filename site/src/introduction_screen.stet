@@ -106,7 +106,11 @@ fn stops_of(thread: Thread, own_name: Str) -> List<Stop> {
     reach: if status == :waiting { :here } else { :passed },
   })
 
-  if thread.next is some(next) { stops.push(named_stop(next.card.name, "is next", reach: :ahead)) }
+  if thread.next is some(next) {
+    caption = if next.has_agreed { "has already agreed" } else { "is next" }
+    stops.push(named_stop(next.card.name, caption, reach: :ahead))
+  }
+
   stops
 }
 
