@@ -1,7 +1,7 @@
 // Scenes get their members from `admitted`.
 import calls { Edit }
 import test_tabs { css }
-import server/scenarios { TestClient, becomes_true }
+import server/scenarios { TestClient, becomes_true, wait }
 import ../share/career_fields { CareerField }
 import ./account { joined, signed_in }
 import ./main { play }
@@ -103,5 +103,20 @@ test "a newcomer who is turned away is signed out, and an invitation doesn't und
     expect office.texts(css("td .status")) == ["No profile", "Disabled"]
     expect admin.send(Server.people.invite("Another", "bo@example.com", :member)) fails _
     expect standing_of(bo) fails e and e.kind is :signed_out
+  })
+}
+
+test "a late Turn away doesn't disable someone whom a colleague has admitted" with test_tabs {
+  play(() => {
+    ((clerk, _), bo) = (invited("clerk", :staff), joined("bo"))
+    save_profile(bo, Profile { class_year: 2015 })
+    office = signed_in("admin").open_tab("/people")
+    office.click("Turn away bo")
+    office.set_network(:late_request(5s))
+    office.click("Turn them away")
+    clerk.send(Server.admissions.admit(Seen.of(application_by("bo", clerk))))
+    wait(10s)
+    expect standing_of(bo) == :member
+    expect office.screen().contains("They aren't waiting to be admitted.")
   })
 }
