@@ -120,3 +120,27 @@ test "a late Turn away doesn't disable someone whom a colleague has admitted" wi
     expect office.screen().contains("They aren't waiting to be admitted.")
   })
 }
+
+// Every button in an applicant's row is tried, including any that's added later.
+test "no decision about an application counts once it has changed" with test_tabs {
+  play(() => {
+    ((clerk, _), bo) = (invited("clerk", :staff), joined("bo"))
+    save_profile(bo, Profile { class_year: 2015 })
+    (seen, office) = (application_by("bo", clerk), signed_in("admin").open_tab("/people"))
+    buttons = office.texts(css(".applicants button"))
+    office.set_network(:late_request(5s))
+    office.click(css(".applicants button", text: buttons[each(0..buttons.size)]))
+    if office.texts(css("dialog button")).last() is some(accept) { office.click(accept) }
+
+    expected = each(person.Standing.waiting, person.Standing.member, person.Standing.disabled)
+    match expected {
+      :member => clerk.send(Server.admissions.admit(Seen.of(seen)))
+      :disabled => clerk.send(Server.people.set_disabled(seen.id, true))
+      else => save_profile(bo, Profile { class_year: 1999 })
+    }
+
+    wait(10s)
+    expect clerk.send(Server.people.list()).first_where(it => it.id == seen.id)?.standing
+      == expected
+  })
+}
