@@ -4,7 +4,7 @@ import server/scenarios { TestClient, anonymous }
 import server/two_worlds
 import ../share/career_fields { CareerField }
 import ./account { joined, signed_in }
-import ./admissions { Graduate, admitted, save_profile }
+import ./admissions { Graduate, admitted, application_by, save_profile }
 import ./circle { acquaint }
 import ./introductions { Cast, cast, passes_on }
 import ./main { play }
@@ -48,6 +48,8 @@ pub fn curious_admin() -> TestClient {
   save_profile(admin, Profile { class_year: 2015 })
   admin.send(Server.people.invite("Gus", "gus@example.com", :member))
   admin.send(Server.people.withdraw(id_of(admin, "gus")))
+  save_profile(joined("jo"), Profile { class_year: 2015 })
+  admin.send(Server.admissions.turn_away(Seen.of(application_by("jo", admin))))
   admin
 }
 

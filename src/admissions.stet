@@ -3,6 +3,7 @@ import calls { Seen }
 import server/backend { Staff, Tx }
 import ./cards { Card }
 import ./notices
+import ./people
 import ./person { Person }
 import ./state { database, State }
 
@@ -18,13 +19,24 @@ export query waiting(_staff: Staff) -> List<Applicant> {
 
 export mutation admit(_staff: Staff, edit db: State, edit tx: Tx, seen: Seen<Card>) {
   id = seen.value.id
+  if db.people.get(id)?.is_admitted == true { return }
+  db.people.put(id, Person { ..still_waiting(db, seen), is_admitted: true })
+  notices.tell_admitted(edit tx, id)
+}
+
+export mutation turn_away(staff: Staff, edit db: State, edit tx: Tx, seen: Seen<Card>) {
+  _ = still_waiting(db, seen)
+  people.set_disabled(staff, edit db, edit tx, seen.value.id, true)
+}
+
+// Refuses a decision unless the application is as it was seen, and nobody else has decided it.
+fn still_waiting(db: State, seen: Seen<Card>) -> Person {
+  id = seen.value.id
   newcomer = db.people.get(id) else fail calls.not_found("There's no such person.")
-  if newcomer.is_admitted { return }
   application =
     application_of(id, newcomer) else fail calls.invalid("They aren't waiting to be admitted.")
   seen.check_unchanged(application)
-  db.people.put(id, Person { ..newcomer, is_admitted: true })
-  notices.tell_admitted(edit tx, id)
+  newcomer
 }
 
 fn application_of(id: Str, newcomer: Person) -> Card? {

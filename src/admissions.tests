@@ -29,7 +29,7 @@ pub fn save_profile(client: TestClient, profile: Profile) {
   _ = client.send(Server.profiles.save(Edit.of(saved, some(profile))))
 }
 
-fn application_by(name: Str, staff: TestClient) -> Card {
+pub fn application_by(name: Str, staff: TestClient) -> Card {
   applications = staff.send(Server.admissions.waiting()).map(it => it.application)
   applications.first_where(it => it.name == name) else panic("they aren't waiting")
 }

@@ -56,7 +56,7 @@ view ApplicantRow(applicant: Applicant) {
       accept: "Turn them away",
       is_destructive: true,
     )
-    if is_sure { await Server.people.set_disabled(@application.id, true) }
+    if is_sure { await Server.admissions.turn_away(@decision.seen) }
   }
 
   <li>
