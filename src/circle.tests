@@ -51,6 +51,19 @@ test "someone who is ignored isn't told, and can't ask again" {
   })
 }
 
+test "ignoring someone a second time, as from another tab, doesn't let them ask again" {
+  play(() => {
+    (ann, bo) = (admitted("ann"), admitted("bo"))
+    for is_known in [true, false] {
+      ann.client.send(Server.circle.set_known(bo.id, is_known))
+      bo.client.send(Server.circle.set_known(ann.id, false))
+    }
+
+    ann.client.send(Server.circle.set_known(bo.id, true))
+    expect relations(bo) == []
+  })
+}
+
 test "taking back a slip doesn't hide the other person's later word" {
   play(() => {
     (ann, bo) = (admitted("ann"), admitted("bo"))
