@@ -104,6 +104,11 @@ pub State is saved_state.Stored {
     kept_only_own_word = tx.keeps_rule("only you can say whom you know", only_own_word)
     proved require kept_only_own_word
 
+    noes_stand = knows.all_changes(before.knows, (_, was, now) => was != false or now is not none)
+    kept_noes_stand =
+      tx.keeps_rule("someone stays ignored until you say that you know them", noes_stand)
+    proved require kept_noes_stand
+
     in_order = all_requests(before, after, request_rules.waits_for_agreement)
     kept_in_order = tx.keeps_rule(
       "a request reaches someone only after everyone before them has agreed",

@@ -10,6 +10,7 @@ fn broken_by(user_id: Str, role: Role = :member, make_edit: fn(edit State)) -> T
   before.people.insert("ann", Person { name: "Ann" })
   before.people.insert("cy", cy)
   before.people.insert("di", Person { ..cy, is_disabled: true })
+  before.knows.insert(("cy", "di"), false)
   before.questions.insert("sent", Private("ann", Question { subject: "Law", details: "How?" }))
   before.messages.insert(("sent", "cy"), Private("cy", Message {
     text: "Hi",
@@ -69,6 +70,12 @@ test "only you can say whom you know" {
   expect broken_by("ann", db => db.knows.put(("ann", "ed"), true)) is none
   expect broken_by("ed", each(Role.member, Role.admin), db => db.knows.put(("ann", "ed"), true))
     == "only you can say whom you know"
+}
+
+test "someone stays ignored until you say that you know them" {
+  expect broken_by("cy", db => db.knows.put(("cy", "di"), true)) is none
+  expect broken_by("cy", db => db.knows.remove(("cy", "di")))
+    == "someone stays ignored until you say that you know them"
 }
 
 test "you write only in your own name, and what's sent isn't changed" {
