@@ -19,6 +19,7 @@ The proofs cover calls that return, and trust Stet's store and sign-in.
 - Only a member makes a request, and only they withdraw it. One that's answered or withdrawn goes no further.
 - Only staff admit, disable or enable people. Once someone has a profile, nobody can rename or remove them, or undo their admission. Before that, only staff can.
 - Only you change your profile, say whom you know or write in your name, and what you've sent is never changed.
+- A saved "no" to someone who says that they know you stays until you say that you do.
 
 **The chain that's saved is a shortest one.** When a request starts or moves, it takes a shortest chain of those that remain, and it's marked as having none left only if none is. The exception is an agreement, after which it keeps to its chain unless that has broken. This is proved of every mutation and job, and isn't checked at run time.
 

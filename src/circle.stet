@@ -68,7 +68,7 @@ export mutation set_known(edit db: State, edit tx: Tx, id: Text, is_known: Bool)
   // "yes" that they send later.
   if is_known or db.knows.get((id, me.id)) == true {
     db.knows.put((me.id, id), is_known)
-  } else {
+  } else if db.knows.get((me.id, id)) == true {
     db.knows.remove((me.id, id))
   }
 }
