@@ -1,10 +1,13 @@
+import tasks
 import test_tabs { css }
+import server/backend { fake_user }
 import server/scenarios { anonymous, becomes_true }
 import ./account { joined, signed_in }
 import ./admissions { Graduate, admitted, save_profile }
 import ./main { play }
 import ./people { id_of }
 import ./person { Profile }
+import ./routing { network_of }
 
 with scenarios
 
@@ -111,4 +114,22 @@ test "the directory is searched, filtered and sorted" with test_tabs {
     tab.visit("/directory?filter=fields:law")
     expect tab.texts(names) == ["bo", "Cy"]
   })
+}
+
+// Fails the test unless the directory soon answers or refuses.
+fn expect_quick(query: Query) {
+  db = network_of("ab", "b")
+  tasks.isolated(limits: tasks.Limits { cpu: :total(250ms) }, () => {
+    _ = directory(fake_user("a"), db, query) catch calls.CallError(refusal) {
+      if refusal.kind is not :invalid { fail refusal }
+    }
+  })
+}
+
+fn numbered(prefix: Str, count: Size, separator: Str) -> Text {
+  List.filled_by(count, i => Text("{prefix}{i}")).join(separator)
+}
+
+test "a search for 30,000 different words doesn't keep the server busy" {
+  expect_quick(Query { search: numbered("x", 30_000, " ") })
 }
