@@ -2,11 +2,12 @@ import tasks
 import test_tabs { css }
 import server/backend { fake_user }
 import server/scenarios { anonymous, becomes_true }
+import ../share/career_fields { CareerField }
 import ./account { joined, signed_in }
 import ./admissions { Graduate, admitted, save_profile }
 import ./main { play }
 import ./people { id_of }
-import ./person { Profile }
+import ./person { Person, Profile }
 import ./routing { network_of }
 
 with scenarios
@@ -132,4 +133,24 @@ fn numbered(prefix: Str, count: Size, separator: Str) -> Text {
 
 test "a search for 30,000 different words doesn't keep the server busy" {
   expect_quick(Query { search: numbered("x", 30_000, " ") })
+}
+
+test "no part of the directory's query keeps the server busy, whatever its size" {
+  count = each(100, 500, 3_000, 100_000)
+  text = numbered(each("", "fields:", "-"), count, each(" ", ","))
+  expect_quick(each(Query { search: text }, Query { filter: text }, Query { sort: text }))
+}
+
+test "the longest profile can be found by all its words, with every field checked" {
+  var db = network_of("ab", "b")
+  caption = "𠮷".repeat(100)
+  profile = Profile { class_year: 2015, occupation: caption, city: caption, fields: [:law] }
+  db.people.put("b", Person { name: caption, profile, is_admitted: true })
+  query = Query {
+    search: "{caption} 2015 {caption} {caption}",
+    filter: CareerField.all.map(field => Text("fields:{field.name}")).join(","),
+    sort: "-class",
+  }
+
+  expect directory(fake_user("a"), db, query).rows.map(it => it.card.id) == ["b"]
 }
