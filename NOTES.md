@@ -33,6 +33,7 @@ Requests:
 - A name is fixed when someone joins, since it's what staff admit and friends confirm. Until an invitation is accepted, staff can correct its name by sending it again.
 - A profile lists up to five fields. Being willing to advise covers all of them, and isn't shown to others.
 - Someone whom staff invite needs no separate admission. Staff may admit themselves. Turning a newcomer away disables their account. If two staff decide about the same newcomer, the first decision stands, and neither counts if the profile has changed since they saw it.
+- The directory refuses a search of over 4,000 bytes, counting its filters.
 - Someone who says that they know you isn't told if you ignore that, and can't ask you again.
 - A member has at most one open request in each field, and makes at most five in any seven days. A new request may reach people who were asked about an earlier one.
 - A request that has no chain stays open, and its asker can look for one again.

@@ -37,8 +37,15 @@ export query mine(user: User, db: State) -> List<Contact> {
   contacts.filter(it => it.relation != :stranger).sorted_by(it => text_search.fold(it.card.name))
 }
 
+// The time to read a Query grows with the square of its size.
+const max_query_bytes = 4_000
+
 export query directory(user: User, db: State, query: Query) -> ServerPage<Contact> {
   me = access.member(db, user)
+  if query.search.size + query.filter.size + query.sort.size > max_query_bytes {
+    fail calls.invalid("That search is too long.")
+  }
+
   (words, field_names) = (query.search_words(), query.filter_values("fields"))
   others = db.people.all().keys().filter(id => id != me.id and db.is_member(id))
   var found = others.map(id => contact_of(db, me, id))
