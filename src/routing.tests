@@ -1,3 +1,4 @@
+import tasks
 import ./person { Person, Profile }
 
 // Each person is one letter, and each word of `pairs` is two who know each other. Everyone works in
@@ -117,4 +118,24 @@ test "a whole journey matches a search of every path" (
       decline(db, edit request, holder, noon)
     }
   }
+}
+
+// Adds 2,000 members who know 20 of each other. `friend` knows one of them.
+pub fn add_crowd(edit db: State, friend: Str) {
+  for i in 0..2_000 {
+    id: Text = "m{i}"
+    add_member(edit db, id, false)
+    for step in 1..=10 {
+      other: Text = if i == 0 and step == 1 { friend } else { "m{(i + step) % 2_000}" }
+      db.knows.put((id, other), true)
+      db.knows.put((other, id), true)
+    }
+  }
+}
+
+test "finding a friend who advises doesn't take longer for all the other members" {
+  var db = network_of("ab", "b")
+  add_crowd(edit db, "b")
+  request = tasks.isolated(limits: tasks.Limits { cpu: :total(5ms) }, () => request_from_a(db))
+  expect position(request) == "b of ab"
 }
