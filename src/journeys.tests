@@ -1,13 +1,14 @@
 // The proofs cover only the calls that return. This follows A's request while the network changes
 // under it, and fails if a fair call is refused or panics.
 import calls { Seen }
+import tasks
 import server/backend { fake_user }
 import server/saved_state { fake_tx }
 import ./introductions
 import ./moving_on
 import ./person { Profile }
 import ./requests
-import ./routing { Letter, network_of, noon }
+import ./routing { Letter, add_crowd, network_of, noon }
 import ./state { State }
 
 type Upset =
@@ -117,4 +118,30 @@ test "a request travels safely through a network that keeps changing" (
       expect requests.one(fake_user("a"), db, id).helpers.all(card => helpers.has(card.id))
     }
   }
+}
+
+// Each kind of call is made, and each way of moving a request. The crowd is just past the last
+// adviser, so no search has a reason to enter it.
+test "a request's whole journey takes no longer for members who are farther than its advisers" {
+  var crowded = network_of("ab bc bd be ef", "c d f")
+  add_crowd(edit crowded, "f")
+  refusal = each(Choice.decline, Choice.stay_silent)
+  progress = tasks.isolated(limits: tasks.Limits { cpu: :total(5ms) }, () => {
+    var db = copy crowded, tx = fake_tx("a", noon)
+    upset_network(edit db, :part(:a, :b))
+    id = requests.ask(edit db, edit tx, :law, "Law", "How?")
+    upset_network(edit db, :meet(:a, :b))
+    expect requests.distance(fake_user("a"), db, noon, :law) == 1
+    requests.look_again(edit db, edit tx, id)
+
+    upset_network(edit db, :part(:c, :b))
+    for week, choice in [:help, refusal, :help, :help] {
+      some(:held(holder)) = db.requests.get(id)?.stage else panic("a chain is left")
+      choose(edit db, id, holder, choice, noon + 168h * week)
+    }
+
+    requests.mine(fake_user("a"), db)[0].progress
+  })
+
+  expect progress is :answered(advice) and advice.author.id == "f"
 }
