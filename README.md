@@ -42,7 +42,7 @@ Everything else, including:
 
 A member can still work out who is willing, or who declined, from whether there's a chain (see NOTES.md). Whoever runs the server can read all that it saves.
 
-Each search reads the whole network. That took about 0.1 s with 5,000 members who knew 20 people each.
+A search reads the network only as far out as the nearest adviser. With 30,000 members who knew 20 people each, finding one who was two introductions away took 5 ms. Finding that there was none took 0.3 s, and other changes wait for a search that's part of a change.
 
 ## Reading the code
 - src/request.stet is a request's history, src/routing.stet moves it on, and src/chains.stet is the search.

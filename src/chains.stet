@@ -1,90 +1,79 @@
 // The search for a shortest chain. It knows nothing about requests or the store.
 
-// `links` lists, for each person, those to whom they could pass a request.
-pub data Network { links: Map<Text, List<Text>> = Map(), advisers: Set<Text> = Set() }
+// A search only asks about the people whom it reaches, so a near adviser is found quickly however
+// large the network is.
+pub trait Network {
+  // Whether one person could pass a request to the other.
+  has_link(self, from: Str, to: Str) -> Bool
+  is_adviser(self, person: Str) -> Bool
 
-pub fn Network.new(pairs: [(Text, Text)], advisers: [Text]) -> Network {
-  claim every person: Text { result.advisers.has(person) == advisers.has(person) }
-  claim every from: Text {
-    every to: Text { result.has_link(from, to) == pairs.has((from, to)) }
-  }
-
-  var network = Network { advisers: Set.of(advisers) }
-  for at, pair in pairs {
-    invariant every from: Text {
-      every to: Text { network.has_link(from, to) == pairs[..at].has((from, to)) }
+  // Those to whom a person may have a link. That's slower to test, so it's left until it matters.
+  contacts_of(self, person: Str) -> List<Text>
+    claim every friend: Text {
+      if @has_link(person, friend) { result.has(friend) }
     }
-
-    network.links.get_or_insert(pair.0, []).push(pair.1)
-  }
-
-  network
-}
-
-pub fn Network.has_link(self, from: Str, to: Str) -> Bool {
-  @links.get(from) is some(friends) and friends.has(to)
 }
 
 // A path begins with the asker, and has a link from each person to the next.
-pub spec fn Network.is_path(self, asker: Str, people: [Text]) -> Bool {
+pub spec fn is_path<N: Network>(network: N, asker: Str, people: [Text]) -> Bool {
   people.size > 0
     and people[0] == asker
-    and every i in 1..people.size { @has_link(people[i - 1], people[i]) }
+    and every i in 1..people.size { network.has_link(people[i - 1], people[i]) }
 }
 
 // A chain is a path that ends at an adviser.
-pub spec fn Network.is_chain(self, asker: Str, people: [Text]) -> Bool {
-  @is_path(asker, people) and @advisers.has(people[people.size - 1])
+pub spec fn is_chain<N: Network>(network: N, asker: Str, people: [Text]) -> Bool {
+  is_path(network, asker, people) and network.is_adviser(people[people.size - 1])
 }
 
 // A ring is the people who are equally far from the asker, each with a path to them.
 type Ring = Map<Text, List<Text>>
 
-spec fn Network.is_ring(self, asker: Str, ring: Ring, length: Int) -> Bool {
+spec fn is_ring<N: Network>(network: N, asker: Str, ring: Ring, length: Int) -> Bool {
   every last, path in ring {
-    @is_path(asker, path) and path.size == length and path[length - 1] == last
+    is_path(network, asker, path) and path.size == length and path[length - 1] == last
   }
 }
 
 // Whether each of a person's links leads to someone who has been searched or is in the ring.
-spec fn Network.is_covered(self, person: Str, searched: Set<Text>, ring: Ring) -> Bool {
+spec fn is_covered<N: Network>(network: N, person: Str, searched: Set<Text>, ring: Ring) -> Bool {
   every friend: Text {
-    if @has_link(person, friend) { searched.has(friend) or ring.has(friend) }
+    if network.has_link(person, friend) { searched.has(friend) or ring.has(friend) }
   }
 }
 
 // Searches outward from the asker, a ring at a time. Among chains of the same length, it takes the
 // one whose links are listed first.
-pub fn Network.shortest_chain(self, asker: Str) -> List<Text>? {
-  claim if result is some(chain) { @is_chain(asker, chain) }
+pub fn shortest_chain<N: Network>(network: N, asker: Str) -> List<Text>? {
+  claim if result is some(chain) { is_chain(network, asker, chain) }
   claim every other: List<Text> {
-    if @is_chain(asker, other) { result is some(chain) and chain.size <= other.size }
+    if is_chain(network, asker, other) { result is some(chain) and chain.size <= other.size }
   }
 
   var ring = Ring(), searched = Set<Text>(), length = 1
   ring[asker] = [asker]
   while not ring.is_empty() {
-    invariant length >= 1 and @is_ring(asker, ring, length)
+    invariant length >= 1 and is_ring(network, asker, ring, length)
     invariant searched.has(asker) or ring.has(asker)
-    invariant every person in searched { not @advisers.has(person) }
-    invariant every person in searched { @is_covered(person, searched, ring) }
+    invariant every person in searched { not network.is_adviser(person) }
+    invariant every person in searched { is_covered(network, person, searched, ring) }
     invariant every path: List<Text> {
-      if @is_path(asker, path) {
+      if is_path(network, asker, path) {
         every i in 0..min(path.size, length - 1) { searched.has(path[i]) }
       }
     }
 
     for person, path in ring {
-      if @advisers.has(person) { return path }
+      if network.is_adviser(person) { return path }
     }
 
     add_ring(edit searched, ring)
-    ring = @next_ring(ring, searched)
+    ring = next_ring(network, ring, searched)
     length += 1
   }
 
-  prove every path: List<Text> { not @is_chain(asker, path) } by {
-    if @is_path(asker, path) { stays_inside(self, searched, asker, path, path.size - 1) }
+  prove every path: List<Text> { not is_chain(network, asker, path) } by {
+    if is_path(network, asker, path) { stays_inside(network, searched, asker, path, path.size - 1) }
   }
 
   none
@@ -98,24 +87,29 @@ fn add_ring(edit searched: Set<Text>, ring: Ring) {
   for person, _ in ring { searched.add(person) }
 }
 
-fn Network.next_ring(self, ring: Ring, searched: Set<Text>) -> Ring {
+fn next_ring<N: Network>(network: N, ring: Ring, searched: Set<Text>) -> Ring {
   claim every friend, longer in result {
-    any person, path in ring { @has_link(person, friend) and longer == path + [friend] }
+    any person, path in ring {
+      network.has_link(person, friend) and longer == path + [friend]
+    }
   }
 
-  claim every person, _ in ring { @is_covered(person, searched, result) }
+  claim every person, _ in ring { is_covered(network, person, searched, result) }
 
   var next = Ring()
   for person, path in ring {
-    invariant every done, _ in ring { _rest.has(done) or @is_covered(done, searched, next) }
+    invariant every done, _ in ring { _rest.has(done) or is_covered(network, done, searched, next) }
 
-    friends = @links.get(person) else continue
+    friends = network.contacts_of(person)
     spec earlier = next
     for at, friend in friends {
       invariant every kept, _ in earlier { next.has(kept) }
-      invariant every i in 0..at { searched.has(friends[i]) or next.has(friends[i]) }
+      invariant every i in 0..at {
+        if network.has_link(person, friends[i]) { searched.has(friends[i]) or next.has(friends[i]) }
+      }
 
-      if not searched.has(friend) and not next.has(friend) { next[friend] = path + [friend] }
+      if searched.has(friend) or next.has(friend) { continue }
+      if network.has_link(person, friend) { next[friend] = path + [friend] }
     }
   }
 
@@ -123,8 +117,8 @@ fn Network.next_ring(self, ring: Ring, searched: Set<Text>) -> Ring {
 }
 
 // A path can't leave a group that has no link out of it.
-proof fn stays_inside(network: Network, group: Set<Text>, asker: Str, path: [Text], at: Int) {
-  require network.is_path(asker, path) and group.has(asker) and 0 <= at < path.size
+proof fn stays_inside<N: Network>(network: N, group: Set<Text>, asker: Str, path: [Text], at: Int) {
+  require is_path(network, asker, path) and group.has(asker) and 0 <= at < path.size
   require every person in group {
     every friend: Text {
       if network.has_link(person, friend) { group.has(friend) }

@@ -1,13 +1,20 @@
 // Each word of `pairs` is two people who know each other, and each person is one letter.
-fn chain_in(pairs: Str, advisers: Str) -> Text? {
-  var network = Network {}
-  for adviser in advisers.words() { network.advisers.add(adviser) }
-  for pair in pairs.words() {
-    network.links.get_or_insert(pair[..1], []).push(pair[1..])
-    network.links.get_or_insert(pair[1..], []).push(pair[..1])
-  }
+type Letters { pairs: Str, advisers: Str }
 
-  network.shortest_chain("a").map(chain => chain.join(""))
+Letters is Network {
+  fn has_link(self, from: Str, to: Str) -> Bool { @contacts_of(from).has(to) }
+  fn is_adviser(self, person: Str) -> Bool { @advisers.contains(person) }
+
+  fn contacts_of(self, person: Str) -> List<Text> {
+    @pairs.words()
+      .list()
+      .filter(pair => pair.contains(person))
+      .map(pair => pair.replace(person, ""))
+  }
+}
+
+fn chain_in(pairs: Str, advisers: Str) -> Text? {
+  shortest_chain(Letters { pairs, advisers }, "a").map(chain => chain.join(""))
 }
 
 test "the nearest adviser is found, even if a farther one is listed first" {

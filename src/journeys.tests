@@ -131,7 +131,7 @@ test "a request's whole journey takes no longer for members who are farther than
     upset_network(edit db, :part(:a, :b))
     id = requests.ask(edit db, edit tx, :law, "Law", "How?")
     upset_network(edit db, :meet(:a, :b))
-    expect requests.distance(fake_user("a"), db, noon, :law) == 1
+    expect requests.distance(fake_user("a"), db, :law) == 1
     requests.look_again(edit db, edit tx, id)
 
     upset_network(edit db, :part(:c, :b))

@@ -1,6 +1,6 @@
 // A request as its asker sees it, and what they can do with it.
 import calls
-import server/backend { Now, Tx, User }
+import server/backend { Tx, User }
 import server/private_rows { Private }
 import ../share/career_fields { CareerField }
 import ./access { Member }
@@ -73,9 +73,10 @@ export query one(user: User, db: State, id: Text) -> OwnRequest {
   shown(db, access.member(db, user), id)
 }
 
-// How many people are between the user and the nearest adviser, if there's a chain to one.
-export query distance(user: User, db: State, now: Now, field: CareerField) -> Int? {
-  trial = Request { asker: access.member(db, user).id, field, asked_at: now }
+// How many people are between the user and the nearest adviser, if there's a chain to one. This
+// doesn't take the time, or an open page would run it every two seconds.
+export query distance(user: User, db: State, field: CareerField) -> Int? {
+  trial = Request { asker: access.member(db, user).id, field, asked_at: Moment.epoch() }
   routing.shortest_chain(db, trial).map(chain => chain.size - 2)
 }
 

@@ -142,25 +142,22 @@ pub fn shortest_chain(db: State, request: Request) -> List<Text>? {
     if remains(db, request, other) { result is some(chain) and chain.size <= other.size }
   }
 
-  network_for(db, request).shortest_chain(request.asker)
+  chains.shortest_chain(Remaining { db, request }, request.asker)
 }
 
-// The part of the network that this request can still use.
-fn network_for(db: State, request: Request) -> Network {
-  claim every id: Text {
-    result.advisers.has(id) == (db.advises(id, request.field) and request.can_ask(id))
+// The part of the network that a request can still use.
+type Remaining { db: read State, request: read Request }
+
+Remaining is Network {
+  fn has_link(self, from: Str, to: Str) -> Bool {
+    @db.are_acquainted(from, to) and @request.can_go_through(to)
   }
 
-  claim every from: Text {
-    every to: Text {
-      result.has_link(from, to) == (db.are_acquainted(from, to) and request.can_go_through(to))
-    }
+  fn is_adviser(self, person: Str) -> Bool {
+    @db.advises(person, @request.field) and @request.can_ask(person)
   }
 
-  Network(
-    db.knows.all()
-      .keys()
-      .filter(((from, to)) => db.are_acquainted(from, to) and request.can_go_through(to)),
-    db.people.all().keys().filter(id => db.advises(id, request.field) and request.can_ask(id)),
-  )
+  fn contacts_of(self, person: Str) -> List<Text> {
+    @db.knows.all().under(person).keys().map(key => key.1)
+  }
 }
