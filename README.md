@@ -31,7 +31,7 @@ The proofs cover calls that return, and trust Stet's store and sign-in.
 
 **Opening a request gives nothing else away,** even by a refusal. The reply doesn't depend on words that the caller may not read, or on who else has declined, has stayed silent, has the request or is still to come. An asker does learn who agreed and who answered, how long the chain is, and whether anyone off it was asked. That proof stops short of two things:
 - The person whom a holder is told is next. It's proved that they're an acquaintance who hasn't declined or stayed silent, and that the holder is told if they've already agreed.
-- The two lists of requests. Each row is proved to be what opening it would show, but which rows are listed, and in what order, is only tested.
+- The two lists of requests. Each row is proved to be a request that the caller may open, and to show just what opening it would. That none is left out, and their order, are only tested.
 
 ## What's only tested
 Everything else, including:

@@ -45,6 +45,12 @@ pub data Thread {
 // Gives the latest to arrive first.
 export query mine(user: User, db: State) -> List<Introduction> {
   claim if succeeds {
+    db.is_member(user.id) and every item in result {
+      db.requests.row(item.id) is some(asked) and asked.turns.has(user.id)
+    }
+  }
+
+  claim if succeeds {
     every item in result {
       if one(user, db, item.id) returns opened { item == opened.introduction }
     }

@@ -60,6 +60,12 @@ fn shown(db: State, me: Member, id: Str) -> OwnRequest {
 // Gives the newest first.
 export query mine(user: User, db: State) -> List<OwnRequest> {
   claim if succeeds {
+    db.is_member(user.id) and every own in result {
+      db.requests.row(own.id) is some(asked) and asked.asker == user.id
+    }
+  }
+
+  claim if succeeds {
     every own in result {
       if one(user, db, own.id) returns opened { own == opened }
     }
