@@ -21,7 +21,7 @@ The proofs cover calls that return, and trust Stet's store and sign-in.
 - Only you change your profile, say whom you know or write in your name, and what you've sent is never changed.
 - A saved "no" to someone who says that they know you stays until you say that you do.
 
-**The chain that's saved is a shortest one.** When a request starts or moves, it takes a shortest chain of those that remain, and it's marked as having none left only if none is. The exception is an agreement, after which it keeps to its chain unless that has broken. This is proved of every mutation and job, and isn't checked at run time.
+**The chain that's saved is a shortest one.** When a request starts or moves, it takes a shortest chain of those that remain, and it's marked as having none left only if none is. The exception is an agreement, after which it keeps to its chain unless that has broken. This is proved of every mutation and job, and isn't checked at run time. An asker's request is reported as having no chain just when it's marked so, and Look again refuses them only if there's still none.
 
 **An agreement sends a request where its holder was told.** It goes on by way of the person who was named as next. If nobody was, the note isn't shown to whoever gets it then.
 
@@ -36,7 +36,7 @@ The proofs cover calls that return, and trust Stet's store and sign-in.
 ## What's only tested
 Everything else, including:
 - That no other route tells a member or staff who declined, or that thanks were sent. Likewise an email address, an ignored "I know them", and which of two friends is willing to advise. Each is tested by playing a scene in two worlds.
-- That fair calls succeed, that Look again finds a new chain, and that a request does move on once its week is up.
+- That fair calls succeed, and that a request does move on once its week is up.
 - That disabling someone closes their account as well as their place in the network.
 - The page, the mail, the limits on asking, and that each route turns newcomers and visitors away.
 

@@ -76,6 +76,10 @@ export query mine(user: User, db: State) -> List<OwnRequest> {
 }
 
 export query one(user: User, db: State, id: Text) -> OwnRequest {
+  claim if succeeds {
+    db.requests.row(id) is some(asked) and (result.progress is :stuck) == (asked.stage is :stuck)
+  }
+
   shown(db, access.member(db, user), id)
 }
 
@@ -120,6 +124,18 @@ fn check_limits(db: State, me: Member, field: CareerField, now: Moment) {
 }
 
 export mutation look_again(edit db: State, edit tx: Tx, id: Text) {
+  // Its asker is refused only if there's still no chain.
+  claim if (old db).requests.row(id) is some(asked)
+      and asked.stage is :stuck
+      and asked.asker == old tx.user_id
+      and (old db).is_member(asked.asker) {
+    if succeeds {
+      db.requests.row(id) is some(moved) and moved.stage is :held(_)
+    } else {
+      every chain: List<Text> { not routing.remains(old db, asked, chain) }
+    }
+  }
+
   var saved = access.own_request(db, access.acting_member(db, tx), id)
   if saved.stage is :held(_) { return }
   if saved.stage is not :stuck { fail calls.invalid("This request is closed.") }
