@@ -138,6 +138,18 @@ test "a holder is told if their note will go past their friend, who has already 
   })
 }
 
+// NOTES.md says how, under its open questions.
+test "people are warned that a refusal, or being willing to advise, can be worked out" {
+  play(() => {
+    Cast { ann, bo, .. } = cast()
+    tab = bo.client.open_tab("/profile")
+    expect tab.screen().contains("though people you know may be able to work it out")
+    tab.visit("/introductions/{ask_about_law(ann)}")
+    tab.click("Decline")
+    expect tab.has_text(css("dialog"), "though they may be able to work it out")
+  })
+}
+
 test "a note is sent once, whatever the network does" {
   play(() => {
     Cast { ann, bo, cy, .. } = cast()
