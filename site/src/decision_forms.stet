@@ -66,7 +66,7 @@ view DeclineButton(introduction: Introduction) {
     on.click={
       is_sure = await dialog.confirm(
         "Decline this request?",
-        detail: "We'll look for another chain, and won't tell {introduction.asker.name} who declined.",
+        detail: "We'll look for another chain. We won't tell {introduction.asker.name} who declined, though they may be able to work it out.",
         accept: "Decline it",
       )
       if is_sure { await Server.introductions.decline(introduction.id) }

@@ -50,7 +50,7 @@ pub view ProfileForm(profile: Profile?) {
       "I'm willing to give advice in my fields"
     </label>
     <p class="muted">
-      "This choice isn't shown to others. Requests only come through people you know, and you can decline any of them."
+      "This choice isn't shown to others, though people you know may be able to work it out. Requests only come through people you know, and you can decline any of them."
     </p>
     <footer><button class="primary">"Save profile"</button></footer>
   </form>
