@@ -1,9 +1,11 @@
 # Notes
 
 ## Open questions
-- **May a member work out which friend is willing to advise?** Today they can. The form for asking says how near the nearest adviser is, so someone can unconfirm a friend, see whether that changes, and confirm them again. Look again can show in the same way that a willing friend has already been asked, and so didn't help. Without the form's forecast, each try would need a real request. It can't be ruled out altogether, since the spec has the app say when no chain is left.
-- **Does an agreement carry over to a new chain?** We say yes. If Bo passes Ann's request on and Cy then declines it, the next chain may still go through Bo. He isn't asked again, and his note goes to the next person. He's told so before he agrees. The other reading, that Bo is used up, would end a request at its first refusal whenever the asker knows only one person.
-- **Is the asker told who declined?** We say no, since people choose more freely that way. The asker sees the names of those who agreed, and blanks for the rest. In a small network they may still guess.
+- **May a member work out which friend is willing to advise, or declined?** Today they can, for certain. They unconfirm each friend in turn, and watch the forecast on the form for asking. If that finds a willing friend and Look again doesn't, that friend was asked and didn't help. Someone who holds a request can learn the same from who is named as next. The page warns people that both can be worked out. Dropping the forecast, or making someone confirm again after they've been removed, would make it slower and easier to notice. It can't be ruled out altogether, since the spec has the app say when no chain is left.
+- **May a new request reach someone who declined the last one?** Today it does. An asker can withdraw a request and send the same words again, so one person can be asked five times in a week. If "nobody is asked about it twice" should cover that, we could leave out whoever has lately declined this asker in this field. That would keep a different question from them too.
+- **Does an agreement carry over to a new chain?** We say yes. If Bo passes Ann's request on and Cy then declines it, the next chain may still go through Bo. He isn't asked again, and his note goes to the next person. He's told so before he agrees. He can't take it back, and even if he removes Ann from his circle, a chain may come to him through someone else. The other reading, that Bo is used up, would end a request at its first refusal whenever the asker knows only one person.
+- **Is the asker told who declined?** We say no, since people choose more freely that way. The asker sees the names of those who agreed, and blanks for the rest.
+- **What should admission fix?** Today it's just the name. A member can change the class year that staff checked, and nobody can correct a member's name. The first admin is called "Admin" for good, even as a member. The alternative is to have staff approve changes to both.
 - **What if someone never answers?** The spec doesn't say. After seven days we treat it as a refusal.
 
 ## Rules that always hold
@@ -16,7 +18,7 @@ Who may see and do what:
 The network:
 1. Only staff can admit, disable or enable someone, and a member keeps the name that they were admitted under.
 2. Only you can change your profile, or say whom you know.
-3. Two people are acquainted only while each says that they know the other.
+3. Two people are acquainted only while each says that they know the other. Someone you've ignored stays so until you say that you know them.
 
 Requests:
 
@@ -43,5 +45,5 @@ Requests:
 - If the next person agreed on an earlier chain, the holder is told that, and that their note goes past that person. If a new chain leaves the holder out, or has someone to ask before them, they're told that their note is kept for later.
 - An asker can send thanks once, after the answer.
 - Nothing can be edited once it's sent.
-- When someone is disabled, the requests that they hold move on at once, and their own stop.
+- When someone is disabled, the requests that they hold move on at once, and their own stop. If they're enabled again they can look for a new chain, but whoever had the request isn't asked again.
 - People are mailed when they're admitted, when a request reaches them, when theirs is answered or has no chain left, and when they're thanked. A mail has only a link.
