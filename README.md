@@ -38,6 +38,8 @@ Everything else, including:
 - That no other route tells a member or staff who declined, or that thanks were sent. Likewise an email address, an ignored "I know them", and which of two friends is willing to advise. Each is tested by playing a scene in two worlds.
 - That fair calls succeed, and that a request does move on once its week is up.
 - That disabling someone closes their account as well as their place in the network.
+- That a decision about a newcomer counts only while their application is as it was seen.
+- That a long directory search is refused, and that finding a near adviser doesn't read the whole network.
 - The page, the mail, the limits on asking, and that each route turns newcomers and visitors away.
 
 A member can still work out who is willing, or who declined, from whether there's a chain (see NOTES.md). Whoever runs the server can read all that it saves.

@@ -7,7 +7,8 @@ pub trait Network {
   has_link(self, from: Str, to: Str) -> Bool
   is_adviser(self, person: Str) -> Bool
 
-  // Those to whom a person may have a link. That's slower to test, so it's left until it matters.
+  // Everyone to whom a person may have a link. A search skips those it has already reached, which
+  // is quicker than testing each link.
   contacts_of(self, person: Str) -> List<Text>
     claim every friend: Text {
       if @has_link(person, friend) { result.has(friend) }
