@@ -8,7 +8,7 @@ import ./requests { ask_about_law }
 with scenarios
 
 // Gives each mail on one line.
-fn mail_to(name: Str, since: Checkpoint) -> List<Text> {
+pub fn mail_to(name: Str, since: Checkpoint) -> List<Text> {
   wait(10s)
   since.outgoing_calls("MAIL {name}@example.com").map(call => call.body.words().list().join(" "))
 }
