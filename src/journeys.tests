@@ -6,9 +6,10 @@ import server/backend { fake_user }
 import server/saved_state { fake_tx }
 import ./introductions
 import ./moving_on
+import ../share/career_fields { CareerField }
 import ./person { Profile }
 import ./requests
-import ./routing { Letter, add_crowd, network_of, noon }
+import ./routing { Letter, add_crowd, network_of, noon, slow_shortest }
 import ./state { State }
 
 type Upset =
@@ -117,6 +118,63 @@ test "a request travels safely through a network that keeps changing" (
     if db.is_member("a") {
       expect requests.one(fake_user("a"), db, id).helpers.all(card => helpers.has(card.id))
     }
+  }
+}
+
+// One request of a series. It's made after a pause, and withdrawn if its holders' choices run out.
+type Round { is_by_b: Bool, is_in_arts: Bool, pause: Pause, choices: [Choice; 3] }
+
+table Pause | length: Duration {
+  short     | 48h
+  near      | 720h - 1ms
+  enough    | 720h
+}
+
+data Refusal { asker: Text, field: CareerField, person: Text, reached_at: Moment }
+
+test "each of a series of requests takes the shortest chain without those who lately declined" (
+  links: [(Letter, Letter); 3],
+  rounds: [Round; 6],
+) {
+  extra = links.map(((one, other)) => "{one.name}{other.name}").join(" ")
+  pairs: Text = "ab bc ad de ef {extra}"
+  var db = network_of(pairs, ""), now = noon, refusals = List<Refusal>()
+  for adviser in ["c", "f"] {
+    profile = Profile { class_year: 2015, fields: [:arts, :law], is_advising: true }
+    _ = db.people.update(adviser, it => { it.profile = profile })
+  }
+
+  for round in rounds {
+    now += round.pause.length
+    asker: Text = if round.is_by_b { "b" } else { "a" }
+    field: CareerField = if round.is_in_arts { :arts } else { :law }
+    var unwilling = refusals
+      .filter(it => it.asker == asker and it.field == field and now - it.reached_at < 24h * 30)
+      .map(it => it.person)
+      .join("")
+
+    var tx = fake_tx(asker, now)
+    id = requests.ask(edit db, edit tx, field, "Hello", "How?")
+    for choice in round.choices {
+      saved = db.requests.get(id) else panic("it was saved")
+      shortest = slow_shortest(pairs, "cf", unwilling, asker)
+      :held(holder) = saved.stage else {
+        expect saved.stage is :answered(_) or shortest is none
+        break
+      }
+
+      chain = saved.turn_of(holder).chain
+      expect shortest == chain.size and not chain.any(person => unwilling.contains(person))
+      if choice == :decline {
+        refusals.push(Refusal { asker, field, person: holder, reached_at: now })
+      }
+
+      if choice == :stay_silent { now += 168h }
+      if choice != :help { unwilling.add(holder) }
+      choose(edit db, id, holder, choice, now)
+    }
+
+    if db.requests.get(id)?.is_open() == true { requests.withdraw(edit db, edit tx, id) }
   }
 }
 

@@ -19,7 +19,7 @@ pub type Decision = agreed | declined | advised
 pub type Stage = held(Text) | answered(Text) | stuck | withdrawn
 
 // `turns` and `decisions` are by person, and only ever grow. `deadline` only counts while the
-// request is held.
+// request is held. `left_out` is who had lately declined its asker in its field when it was made.
 pub data Request {
   asker: Text,
   field: CareerField,
@@ -28,6 +28,7 @@ pub data Request {
   deadline: Moment? = none,
   turns: Map<Text, Turn> = Map(),
   decisions: Map<Text, Decision> = Map(),
+  left_out: Set<Text> = Set(),
 }
 
 pub fn Request.turn_of(self, id: Str) -> Turn { @turns.get(id) else panic("they've been asked") }

@@ -6,7 +6,12 @@ import ./state { State }
 
 // `was` is none for a new request, which is judged as a change to one that has reached nobody.
 pub fn blank_if_new(was: Request?, now: Request) -> Request {
-  was else Request { asker: now.asker, field: now.field, asked_at: now.asked_at }
+  was else Request {
+    asker: now.asker,
+    field: now.field,
+    asked_at: now.asked_at,
+    left_out: now.left_out,
+  }
 }
 
 pub fn waits_for_agreement(was: Request, now: Request) -> Bool {
@@ -24,6 +29,27 @@ pub fn asks_nobody_twice(was: Request, now: Request) -> Bool {
   :held(holder) = now.stage else return true
   now.stage == was.stage
     or (holder != now.asker and now.turns.has(holder) and not was.turns.has(holder))
+}
+
+pub fn avoids_those_left_out(was: Request, now: Request) -> Bool {
+  now.left_out == was.left_out and now.turns.all((id, turn) => {
+    was.turns.has(id) or turn.chain[1..].all(person => not now.left_out.has(person))
+  })
+}
+
+// Whether a request that's made at `time` leaves out those who have lately declined, and nobody
+// else. This is proved and never run, since a check would repeat the code that finds them.
+pub spec fn leaves_out_refusers(made: Request, time: Moment, db: State) -> Bool {
+  every person: Text {
+    made.left_out.has(person) == any id: Text {
+      db.requests.row(id) is some(earlier)
+        and earlier.asker == made.asker
+        and earlier.field == made.field
+        and earlier.decisions.get(person) is some(:declined)
+        and earlier.turns.get(person) is some(turn)
+        and time < turn.asked_at + 720h
+    }
+  }
 }
 
 pub fn leaves_decision_to_holder(was: Request, now: Request, user_id: Str) -> Bool {

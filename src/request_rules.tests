@@ -64,6 +64,15 @@ test "nobody is asked about a request twice, or about their own" {
   expect broken_by("b", it => agree_and_force(edit it, "a b a e c d", 2)) == rule
 }
 
+test "a request never reaches, or goes through, someone whom it leaves out" {
+  rule = "a request never reaches, or goes through, someone whom it leaves out"
+  (left_out, expected) = each(("c", some(rule)), ("d", some(rule)), ("e", none))
+  start = Request { ..request_from_a(network()), left_out: Set.of([Text(left_out)]) }
+  expect broken_from(start, "b", it => agree_and_force(edit it, "a b c d", 2)) == expected
+  expect broken_from(start, "a", it => { it.left_out = Set() }) == rule
+  expect broken_from(start, "a", it => it.left_out.add("f")) == rule
+}
+
 test "only whoever has a request decides, and that's final" {
   rule = "only whoever has a request decides, and that's final"
   expect broken_by("a", it => { it.decisions["b"] = :agreed }) == rule

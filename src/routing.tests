@@ -76,7 +76,7 @@ test "a request keeps to its chain if a shorter one appears, and leaves one that
 pub type Letter = a | b | c | d | e | f
 
 // Tries every way on from `path`, and gives the number of people in the shortest.
-fn slow_shortest(pairs: Str, ends: Str, refusers: Str, path: Str) -> Int? {
+pub fn slow_shortest(pairs: Str, ends: Str, refusers: Str, path: Str) -> Int? {
   last = path[path.size - 1..]
   if ends.contains(last) { return path.size }
   onward = Letter.all.map(it => Text(it.name)).filter(next => {

@@ -121,6 +121,11 @@ pub State is saved_state.Stored {
       tx.keeps_rule("nobody is asked about a request twice, or about their own", asked_once)
     proved require kept_asked_once
 
+    stay_out = all_requests(before, after, request_rules.avoids_those_left_out)
+    kept_stay_out =
+      tx.keeps_rule("a request never reaches, or goes through, someone whom it leaves out", stay_out)
+    proved require kept_stay_out
+
     own_decisions = all_requests(
       before,
       after,
@@ -209,6 +214,13 @@ pub State is saved_state.Stored {
 
     if not tx.skips_proof {
       proved require if before.has_sound_histories() { after.has_sound_histories() }
+
+      // A new request leaves out whoever has lately declined its asker in its field.
+      proved require every id: Text {
+        if requests.row(id) is some(made) and before.requests.row(id) is none {
+          request_rules.leaves_out_refusers(made, tx.now, before)
+        }
+      }
 
       // A request takes the shortest chain that remains, and is only stuck if none is left.
       proved require every id: Text {
