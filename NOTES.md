@@ -2,7 +2,6 @@
 
 ## Open questions
 - **May a member work out which friend is willing to advise, or declined?** Today they can, for certain. They unconfirm each friend in turn, and watch the forecast on the form for asking. If that finds a willing friend and Look again doesn't, that friend was asked and didn't help. Someone who holds a request can learn the same from who is named as next. The page warns people that both can be worked out. Dropping the forecast, or making someone confirm again after they've been removed, would make it slower and easier to notice. It can't be ruled out altogether, since the spec has the app say when no chain is left.
-- **May a new request reach someone who declined the last one?** Today it does. An asker can withdraw a request and send the same words again, so one person can be asked five times in a week. If "nobody is asked about it twice" should cover that, we could leave out whoever has lately declined this asker in this field. That would keep a different question from them too.
 - **Does an agreement carry over to a new chain?** We say yes. If Bo passes Ann's request on and Cy then declines it, the next chain may still go through Bo. He isn't asked again, and his note goes to the next person. He's told so before he agrees. He can't take it back, and even if he removes Ann from his circle, a chain may come to him through someone else. The other reading, that Bo is used up, would end a request at its first refusal whenever the asker knows only one person.
 - **Is the asker told who declined?** We say no, since people choose more freely that way. The asker sees the names of those who agreed, and blanks for the rest.
 - **What should admission fix?** Today it's just the name. A member can change the class year that staff checked, and nobody can correct a member's name. The first admin is called "Admin" for good, even as a member. The alternative is to have staff approve changes to both.
@@ -29,7 +28,8 @@ Requests:
 8. A request starts on the shortest chain. After a refusal it takes the shortest that remains, and it stops only if none is left.
 9. Only the asker and those whom a request has reached can read it.
 10. A note is read only by its writer and by those whom the request reached through them. Advice is read only by the adviser and the asker, and thanks only by the chain that led to it.
-11. The app never says who declined.
+11. The app never says who declined, who was left out, or whether anyone was.
+12. A new request leaves out everyone who declined an earlier one by the same asker in the same field, if that reached them less than 30 days before. It never reaches them or goes through them, and rule 8's chains are those without them.
 
 ## Other rules
 - A name is fixed when someone joins, since it's what staff admit and friends confirm. Until an invitation is accepted, staff can correct its name by sending it again.
@@ -37,7 +37,7 @@ Requests:
 - Someone whom staff invite needs no separate admission. Staff may admit themselves. Turning a newcomer away disables their account. If two staff decide about the same newcomer, the first decision stands, and neither counts if the profile has changed since they saw it.
 - The directory refuses a search of over 4,000 bytes, counting its filters.
 - Someone who says that they know you isn't told if you ignore that, and can't ask you again.
-- A member has at most one open request in each field, and makes at most five in any seven days. A new request may reach people who were asked about an earlier one.
+- A member has at most one open request in each field, and makes at most five in any seven days.
 - A request that has no chain stays open, and its asker can look for one again.
 - A request keeps to its chain while people agree, even if a shorter one appears. If the chain has broken, it takes the shortest that remains.
 - Among chains of the same length, the one through the older accounts is taken.

@@ -7,12 +7,21 @@ An alumni network in which a request for advice travels along a chain of acquain
 
 Open http://127.0.0.1:8081, and sign in as that admin to admit people under Office. Mail, such as the code for joining, is printed until you set up a relay. Both commands need Node 22.15 or later. Admins give roles, and can demote or disable each other.
 
+## How long a refusal lasts
+Nobody can tell whether two questions are the same. So a new request leaves out everyone who declined an earlier one by the same asker in the same field, if that one reached them less than 30 days before. The rule has limits:
+- It ignores the words. A different question in that field doesn't reach them, and the same one can in another field, from another asker, or once the 30 days are over.
+- The days count from when the request reached them, and not from when they declined. Being left out doesn't start them again.
+- Only declining counts. Someone who agreed, answered, stayed silent or had the request when it was withdrawn may be asked about the next.
+- It's settled when a request is made. They're left out for its whole life, so to reach them later, its asker has to withdraw it and ask again.
+- Refusals that were saved before the rule count, but requests that were made before it leave nobody out.
+
 ## What's proved
 The proofs cover calls that return, and trust Stet's store and sign-in.
 
 **No mutation or job can break these rules,** which are also checked as each change is saved:
 - A request reaches someone only after everyone earlier in its chain has agreed. A move shows it to its new holder, and to nobody else.
 - Nobody is asked about a request twice, or about their own.
+- A request never reaches, or goes through, someone whom it leaves out, and who that is never changes.
 - Only the person who has a request can decide about it, and that's final. Only the adviser at the end can answer. An agreement is saved with a note, and an answer with advice.
 - A request stays with its holder until they decide, its asker withdraws it or a week has passed. The week is cut short only if one of the two is no longer a member.
 - Whenever a request moves, its chain is of members who have each confirmed the next, both ways, and ends at a willing adviser in its field.
@@ -20,6 +29,8 @@ The proofs cover calls that return, and trust Stet's store and sign-in.
 - Only staff admit, disable or enable people. Once someone has a profile, nobody can rename or remove them, or undo their admission. Before that, only staff can.
 - Only you change your profile, say whom you know or write in your name, and what you've sent is never changed.
 - A saved "no" to someone who says that they know you stays until you say that you do.
+
+**A new request leaves out just those who have lately declined,** as the rule above says. This is proved of every mutation and job, and isn't checked at run time.
 
 **The chain that's saved is a shortest one.** When a request starts or moves, it takes a shortest chain of those that remain, and it's marked as having none left only if none is. The exception is an agreement, after which it keeps to its chain unless that has broken. This is proved of every mutation and job, and isn't checked at run time. An asker's request is reported as having no chain just when it's marked so, and Look again refuses them only if there's still none.
 
@@ -30,7 +41,7 @@ The proofs cover calls that return, and trust Stet's store and sign-in.
 **Words reach only their readers.** Only two functions can open what people have written, and only for the signed-in caller. They give a question only to its asker and those it has reached. Apart from its writer, they give a note to just those reached through that person, advice to just the asker, and thanks to just the chain that was answered.
 
 **Opening a request gives nothing else away,** even by a refusal. The reply doesn't depend on words that the caller may not read, or on who else has declined, has stayed silent, has the request or is still to come. An asker does learn who agreed and who answered, how long the chain is, and whether anyone off it was asked. That proof stops short of two things:
-- The person whom a holder is told is next. It's proved that they're an acquaintance who hasn't declined or stayed silent, and that the holder is told if they've already agreed.
+- The person whom a holder is told is next. It's proved that they're an acquaintance who hasn't declined, stayed silent or been left out, and that the holder is told if they've already agreed.
 - The two lists of requests. Each row is proved to be a request that the caller may open, and to show just what opening it would. That none is left out, and their order, are only tested.
 
 ## What's only tested
@@ -47,7 +58,7 @@ A member can still work out who is willing, or who declined, from whether there'
 A search reads the network only as far out as the nearest adviser. With 30,000 members who knew 20 people each, finding one who was two introductions away took 5 ms. Finding that there was none took 0.3 s, and other changes wait for a search that's part of a change.
 
 ## Reading the code
-- src/request.stet is a request's history, src/routing.stet moves it on, and src/chains.stet is the search.
+- src/request.stet is a request's history, src/refusals.stet finds whom it leaves out, src/routing.stet moves it on, and src/chains.stet is the search.
 - src/state.stet has the tables and, with src/request_rules.stet and src/history.stet, the rules.
 - src/access.stet says who may see what, and src/privacy.stet proves that the queries keep to it.
 - src/requests.stet is what an asker calls, and src/introductions.stet is for the people they reach.

@@ -248,8 +248,9 @@ test "those off the answered chain can't tell that thanks were sent" with scenar
 // Three people who know only each other. Every kind of call is made once, and a last request is
 // left waiting for the friend.
 fn set_up_chain(name: Str) -> (Graduate, Graduate, Graduate) {
-  (asker, friend, adviser) =
-    (admitted(name), admitted("friend-{name}"), admitted("adviser-{name}", :law))
+  (asker, friend, adviser) = (admitted(name), admitted("friend-{name}"), admitted("adviser-{name}"))
+  both_fields = Profile { class_year: 2015, fields: [:finance, :law], is_advising: true }
+  save_profile(adviser.client, both_fields)
   acquaint([asker, friend, adviser])
   expect asker.client.send(Server.requests.distance(:law)) == 1
   asking = Server.requests.ask(:law, "{name}'s subject", "{name}'s details")
@@ -259,7 +260,8 @@ fn set_up_chain(name: Str) -> (Graduate, Graduate, Graduate) {
   adviser.client.send(Server.introductions.advise(answered, "{name}'s advice"))
   asker.client.send(Server.requests.thank(answered, "{name}'s thanks"))
 
-  declined = asker.client.send(asking)
+  // This is in another field, or the last request would leave the friend out.
+  declined = asker.client.send(Server.requests.ask(:finance, "{name}'s debts", "{name}'s worries"))
   friend.client.send(Server.introductions.decline(declined))
   asker.client.send(Server.requests.withdraw(declined))
 

@@ -122,10 +122,12 @@ fn status_for(saved: Request, id: Str) -> Status {
   }
 }
 
-// Only the holder is told who is next, and that's never someone who has declined or stayed silent.
+// Only the holder is told who is next, and that's never someone who has declined, stayed silent or
+// been left out.
 spec fn may_be_next(db: State, saved: Request, holder: Str, next: Str) -> Bool {
   saved.is_held_by(holder)
     and db.are_acquainted(holder, next)
+    and not saved.left_out.has(next)
     and (not saved.turns.has(next) or saved.decisions.get(next) is some(:agreed))
 }
 

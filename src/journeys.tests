@@ -20,7 +20,7 @@ type Upset =
   | leave(Letter)
   | come_back(Letter)
 
-type Choice = help | decline | stay_silent
+pub type Choice = help | decline | stay_silent
 
 fn upset_network(edit db: State, upset: Upset) {
   match upset {
@@ -48,7 +48,7 @@ fn holders(db: State) -> List<Text> {
   })
 }
 
-fn choose(edit db: State, id: Text, holder: Str, choice: Choice, now: Moment) {
+pub fn choose(edit db: State, id: Text, holder: Str, choice: Choice, now: Moment) {
   thread = introductions.one(fake_user(holder), db, id)
   next = Seen.of(thread.next.map(it => Text(it.card.id)))
   var tx = fake_tx(if choice == :stay_silent { "" } else { holder }, now)

@@ -1,12 +1,19 @@
-// A refusal lasts: the asker's next requests in that field leave its maker out.
+import calls
+import test_tabs { css }
+import time
+import server/backend { Now }
+import server/saved_state { fake_tx }
 import server/scenarios { checkpoint, wait }
 import ./admissions { Graduate, admitted, save_profile }
 import ./circle { acquaint }
 import ./introductions { passes_on, statuses }
+import ./journeys { choose }
 import ./main { play }
 import ./notices { mail_to }
 import ./person { Profile }
+import ./request { Stage }
 import ./requests { ask_about_law, progress_of }
+import ./routing { network_of }
 
 // Ann knows Bo, and Bo knows Cy, who advises in law and finance.
 fn ann_bo_and_cy() -> (Graduate, Graduate, Graduate) {
@@ -46,4 +53,92 @@ test "someone who declined isn't reached by the asker's next request in that fie
       expect other.client.send(Server.introductions.one(id)) fails e and e.kind is :not_found
     }
   })
+}
+
+test "a refusal doesn't cover another field, or another asker" with scenarios {
+  play(() => {
+    (ann, bo, cy) = ann_bo_and_cy()
+    ask_be_declined_and_withdraw(ann, bo, cy)
+    passes_on(bo, ann.client.send(Server.requests.ask(:finance, "Debts", "How?")), cy)
+    _ = ask_about_law(bo)
+    expect statuses(cy) == [:waiting, :waiting, :declined]
+  })
+}
+
+test "a new request goes round a helper who declined, without a word of it"
+    with scenarios, test_tabs {
+  play(() => {
+    (ann, bo, _) = ann_bo_and_cy()
+    di = admitted("Di")
+    acquaint([ann, di, admitted("Flo"), admitted("Ed", :law)])
+    first = ask_about_law(ann)
+    bo.client.send(Server.introductions.decline(first))
+    ann.client.send(Server.requests.withdraw(first))
+
+    id = ask_about_law(ann)
+    expect statuses(di) == [:waiting, :withdrawn] and progress_of(ann, id) == :traveling(3)
+    tab = ann.client.open_tab("/requests/{id}")
+    expect tab.texts(css("p[role=status]"))
+      == ["Each person has a week to decide, and you'll see their name if they say yes."]
+    tab.close()
+
+    // Bo stays out whichever way it moves on.
+    if each(true, false) { di.client.send(Server.introductions.decline(id)) } else { wait(169h) }
+    expect progress_of(ann, id) is :stuck and statuses(bo) == [:declined]
+  })
+}
+
+test "someone who let their week run out is asked about the next request" with scenarios {
+  play(() => {
+    (ann, bo, _) = ann_bo_and_cy()
+    first = ask_about_law(ann)
+    wait(169h)
+    ann.client.send(Server.requests.withdraw(first))
+    _ = ask_about_law(ann)
+    expect statuses(bo) == [:waiting, :withdrawn]
+  })
+}
+
+// ## The end of the 30 days
+// These call the exports directly, so that each call has an exact time.
+
+fn at(when: Str) -> Now { time.parse("2027-{when}:00Z") else panic("that's a time") }
+
+fn a_asks(edit db: State, when: Str) -> Text {
+  var tx = fake_tx("a", at(when))
+  requests.ask(edit db, edit tx, :law, "Law", "How?")
+}
+
+fn a_withdraws(edit db: State, id: Text, when: Str) {
+  var tx = fake_tx("a", at(when))
+  requests.withdraw(edit db, edit tx, id)
+}
+
+// A's request reaches C at noon on 1 March, and C declines it on 3 March.
+fn declined_in_march() -> State {
+  var db = network_of("ab bc", "c")
+  id = a_asks(edit db, "02-27T12:00")
+  choose(edit db, id, "b", :help, at("03-01T12:00"))
+  choose(edit db, id, "c", :decline, at("03-03T12:00"))
+  a_withdraws(edit db, id, "03-03T13:00")
+  db
+}
+
+test "someone is left out until 30 days after the request that they declined reached them" {
+  var db = declined_in_march()
+  (when, expected) = each(("03-31T11:59", Stage.stuck), ("03-31T12:00", Stage.held("b")))
+  id = a_asks(edit db, when)
+  expect db.requests.get(id)?.stage == expected
+}
+
+test "they're left out for a request's whole life, which doesn't start another 30 days" {
+  var db = declined_in_march(), tx = fake_tx("a", at("04-02T12:00"))
+  early = a_asks(edit db, "03-31T11:59")
+  expect requests.look_again(edit db, edit tx, early) fails calls.CallError(e)
+    and e.message == "There's still no chain to a willing adviser."
+
+  a_withdraws(edit db, early, "04-02T12:00")
+  id = a_asks(edit db, "04-02T12:00")
+  choose(edit db, id, "b", :help, at("04-02T13:00"))
+  expect db.requests.get(id)?.stage == Stage.held("c")
 }

@@ -35,7 +35,10 @@ pub fn Request.turn_of(self, id: Str) -> Turn { @turns.get(id) else panic("they'
 pub fn Request.is_held_by(self, id: Str) -> Bool { @stage is :held(holder) and holder == id }
 pub fn Request.is_open(self) -> Bool { @stage is :held(_) | :stuck }
 pub fn Request.has_agreed(self, id: Str) -> Bool { @decisions.get(id) is some(:agreed) }
-pub fn Request.can_ask(self, id: Str) -> Bool { id != @asker and not @turns.has(id) }
+
+pub fn Request.can_ask(self, id: Str) -> Bool {
+  id != @asker and not @turns.has(id) and not @left_out.has(id)
+}
 
 // Whether the request reached `id` by way of `helper`.
 pub fn Request.came_through(self, id: Str, helper: Str) -> Bool {
@@ -46,7 +49,9 @@ pub fn Request.came_through(self, id: Str, helper: Str) -> Bool {
 }
 
 // Someone who has agreed can be in a later chain, since they needn't be asked again.
-pub fn Request.can_go_through(self, id: Str) -> Bool { @can_ask(id) or @has_agreed(id) }
+pub fn Request.can_go_through(self, id: Str) -> Bool {
+  @can_ask(id) or (@has_agreed(id) and not @left_out.has(id))
+}
 
 // Gives the request to the first person in the chain who hasn't been asked.
 pub fn Request.send_along(edit self, chain: [Text], now: Moment) {

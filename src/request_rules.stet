@@ -154,6 +154,7 @@ pub proof fn refusal_misses_no_near_adviser(
   require friend != was.asker
     and (not was.turns.has(friend) or now.decisions.get(friend) is some(:agreed))
   require adviser != was.asker and not was.turns.has(adviser) and db.advises(adviser, was.field)
+  require not was.left_out.has(friend) and not was.left_out.has(adviser)
 
   claim now.stage is :held(next) and now.turns.get(next) is some(turn) and turn.chain.size <= 3
 

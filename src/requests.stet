@@ -6,6 +6,7 @@ import ../share/career_fields { CareerField }
 import ./access { Member }
 import ./cards { Card, Letter, card_of, letter_by }
 import ./notices
+import ./refusals
 import ./request { Request }
 import ./routing
 import ./state { State }
@@ -100,7 +101,7 @@ export mutation ask(
 ) -> Text {
   me = access.acting_member(db, tx)
   check_limits(db, me, field, tx.now)
-  var asked = Request { asker: me.id, field, asked_at: tx.now }
+  var asked = refusals.new_request(db, me.id, field, tx.now)
   routing.take_shortest(db, edit asked, tx.now)
 
   id = tx.new_id()

@@ -23,6 +23,7 @@ pub spec fn remains(db: State, request: Request, people: [Text]) -> Bool {
     and people[0] == request.asker
     and (every i in 1..people.size {
       db.are_acquainted(people[i - 1], people[i])
+        and not request.left_out.has(people[i])
         and (is_new_to(request, people[i]) or request.decisions.get(people[i]) is some(:agreed))
     })
     and db.advises(people[people.size - 1], request.field)

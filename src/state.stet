@@ -41,6 +41,10 @@ pub data RequestIndexes {
 
 pub RequestIndexes is store.Indexes<Text, Request> {
   fn add_keys(edit self, _id: Text, saved: Request) {
+    claim every id: Text {
+      @asker.has(id) == (id == saved.asker or (old @asker).has(id))
+    }
+
     @asker.add(saved.asker)
     for id, _ in saved.turns { @reached.add(id) }
     if saved.stage is :held(_) { @deadline.add(saved.deadline) }
@@ -122,8 +126,10 @@ pub State is saved_state.Stored {
     proved require kept_asked_once
 
     stay_out = all_requests(before, after, request_rules.avoids_those_left_out)
-    kept_stay_out =
-      tx.keeps_rule("a request never reaches, or goes through, someone whom it leaves out", stay_out)
+    kept_stay_out = tx.keeps_rule(
+      "a request never reaches, or goes through, someone whom it leaves out",
+      stay_out,
+    )
     proved require kept_stay_out
 
     own_decisions = all_requests(

@@ -1,0 +1,34 @@
+// A refusal lasts. Nobody can tell whether two questions are the same, so for a while it covers all
+// that its asker asks in that field.
+import ../share/career_fields { CareerField }
+import ./request { Request }
+import ./request_rules
+import ./state { State }
+
+// This counts from when the request reached the person, and not from when they declined it.
+const time_left_out = 24h * 30
+
+// Gives a request that has reached nobody yet. Whom it leaves out is settled now, for its whole
+// life.
+pub fn new_request(db: State, asker: Str, field: CareerField, now: Moment) -> Request {
+  claim identical(result, Request { asker, field, asked_at: now, left_out: result.left_out })
+  claim request_rules.leaves_out_refusers(result, now, db)
+
+  earlier = db.requests.all_with_key(it => it.asker, asker).values()
+  refusers = earlier.filter(it => it.field == field).flat_map(it => recent_refusers(it, now))
+  Request { asker, field, asked_at: now, left_out: Set.of(refusers) }
+}
+
+fn recent_refusers(earlier: Request, now: Moment) -> List<Text> {
+  claim every id: Text {
+    result.has(id)
+      == (earlier.decisions.get(id) is some(:declined)
+        and earlier.turns.get(id) is some(turn)
+        and now < turn.asked_at + time_left_out)
+  }
+
+  earlier.turns.keys().filter(id => {
+    earlier.decisions.get(id) is some(:declined)
+      and now < earlier.turn_of(id).asked_at + time_left_out
+  })
+}
