@@ -38,6 +38,7 @@ Requests:
 - The directory refuses a search of over 4,000 bytes, counting its filters.
 - Someone who says that they know you isn't told if you ignore that, and can't ask you again.
 - A member has at most one open request in each field, and makes at most five in any seven days.
+- The forecast on the form for asking leaves out the same people as a request would. An open form works it out again when its member's circle changes, and otherwise every 30 seconds. The form states rule 12 in the same words to everyone.
 - A request that has no chain stays open, and its asker can look for one again.
 - A request keeps to its chain while people agree, even if a shorter one appears. If the chain has broken, it takes the shortest that remains.
 - Among chains of the same length, the one through the older accounts is taken.

@@ -40,13 +40,14 @@ The proofs cover calls that return, and trust Stet's store and sign-in.
 
 **Words reach only their readers.** Only two functions can open what people have written, and only for the signed-in caller. They give a question only to its asker and those it has reached. Apart from its writer, they give a note to just those reached through that person, advice to just the asker, and thanks to just the chain that was answered.
 
-**Opening a request gives nothing else away,** even by a refusal. The reply doesn't depend on words that the caller may not read, or on who else has declined, has stayed silent, has the request or is still to come. An asker does learn who agreed and who answered, how long the chain is, and whether anyone off it was asked. That proof stops short of two things:
+**Opening a request gives nothing else away,** even by a refusal. The reply doesn't depend on words that the caller may not read, or on who else has declined, has stayed silent, was left out, has the request or is still to come. An asker does learn who agreed and who answered, how long the chain is, and whether anyone off it was asked. That proof stops short of two things:
 - The person whom a holder is told is next. It's proved that they're an acquaintance who hasn't declined, stayed silent or been left out, and that the holder is told if they've already agreed.
 - The two lists of requests. Each row is proved to be a request that the caller may open, and to show just what opening it would. That none is left out, and their order, are only tested.
 
 ## What's only tested
 Everything else, including:
-- That no other route tells a member or staff who declined, or that thanks were sent. Likewise an email address, an ignored "I know them", and which of two friends is willing to advise. Each is tested by playing a scene in two worlds.
+- That no other route tells a member or staff who declined or was left out, or that thanks were sent. Likewise an email address, an ignored "I know them", and which of two friends is willing to advise. Each is tested by playing a scene in two worlds.
+- That the forecast on the form for asking matches the chain that a request would take.
 - That fair calls succeed, and that a request does move on once its week is up.
 - That disabling someone closes their account as well as their place in the network.
 - That a decision about a newcomer counts only while their application is as it was seen.

@@ -159,6 +159,24 @@ fn decline_in_turn(id: Str, holder: Graduate, lawyer: Graduate) -> scenarios.Rep
   lawyer.client.post_call(Server.introductions.decline(id))
 }
 
+test "nobody can tell who has been left out of a new request" with scenarios {
+  set_time_limit(5m)
+  two_worlds.run(play, worlds => {
+    (Cast { ann, bo, cy, di, .. }, admin) = (cast(), curious_admin())
+    (hal, ivy) = (lawyer_known_to(bo, "hal"), lawyer_known_to(bo, "ivy"))
+    first = ask_about_law(ann)
+    passes_on(bo, first, cy)
+    _ = worlds.secretly_either(
+      owner: hal.client,
+      outsiders: [ann.client, bo.client, admin],
+      () => decline_in_turn(first, cy, hal),
+      () => decline_in_turn(first, cy, ivy),
+    )
+    ann.client.send(Server.requests.withdraw(first))
+    passes_on(bo, ask_about_law(ann), di)
+  })
+}
+
 test "a helper can't tell whether the person they passed it to declined" with scenarios {
   set_time_limit(5m)
   two_worlds.run(play, worlds => {

@@ -153,6 +153,9 @@ test "each of a series of requests takes the shortest chain without those who la
       .map(it => it.person)
       .join("")
 
+    forecast = requests.distance(fake_user(asker), db, now, field)
+    expect forecast.map(between => between + 2) == slow_shortest(pairs, "cf", unwilling, asker)
+
     var tx = fake_tx(asker, now)
     id = requests.ask(edit db, edit tx, field, "Hello", "How?")
     for choice in round.choices {
@@ -189,7 +192,7 @@ test "a request's whole journey takes no longer for members who are farther than
     upset_network(edit db, :part(:a, :b))
     id = requests.ask(edit db, edit tx, :law, "Law", "How?")
     upset_network(edit db, :meet(:a, :b))
-    expect requests.distance(fake_user("a"), db, :law) == 1
+    expect requests.distance(fake_user("a"), db, noon, :law) == 1
     requests.look_again(edit db, edit tx, id)
 
     upset_network(edit db, :part(:c, :b))

@@ -75,7 +75,8 @@ pub fn message_is_hidden(
 
 // ## Who declined
 // These swap a request's whole history for any other that agrees on what the user may know. So they
-// can't tell who else has declined, stayed silent, has the request now or is still to come.
+// can't tell who else has declined, stayed silent, been left out, has the request now or is still
+// to come.
 
 pub fn refusers_are_hidden_from_asker(
   edit db: State,

@@ -28,3 +28,10 @@ test "histories that differ in who has the request are covered by the proofs" {
     (request_from_a(network_of("ab bc", "c")), request_from_a(network_of("ad de", "e")))
   expect is_as_far(one, other) and has_same_part(one, other, "c")
 }
+
+test "histories that differ in whether anyone was left out are covered by the proofs" {
+  one = turned_down_by("c")
+  other = Request { ..one, left_out: Set.of([Text("f")]) }
+  expect history.is_sound(other) and is_same_asking(one, other) and is_as_far(one, other)
+  expect "a b c d e f".words().list().all(id => has_same_part(one, other, id))
+}

@@ -1,9 +1,10 @@
 import calls
-import test_tabs { css }
+import test_tabs { BrowserTab, css }
 import time
-import server/backend { Now }
+import server/backend { Now, fake_user }
 import server/saved_state { fake_tx }
-import server/scenarios { checkpoint, wait }
+import server/scenarios { becomes_true, checkpoint, wait }
+import ./account { signed_in }
 import ./admissions { Graduate, admitted, save_profile }
 import ./circle { acquaint }
 import ./introductions { passes_on, statuses }
@@ -44,6 +45,7 @@ test "someone who declined isn't reached by the asker's next request in that fie
     ask_be_declined_and_withdraw(ann, bo, cy)
     wait(10s)
 
+    expect ann.client.send(Server.requests.distance(:law)) is none
     since = checkpoint()
     id = ann.client.send(Server.requests.ask(:law, "The bar", "In other words"))
     expect progress_of(ann, id) is :stuck and is_refused_another_look(ann, id)
@@ -75,6 +77,7 @@ test "a new request goes round a helper who declined, without a word of it"
     bo.client.send(Server.introductions.decline(first))
     ann.client.send(Server.requests.withdraw(first))
 
+    expect ann.client.send(Server.requests.distance(:law)) == 2
     id = ask_about_law(ann)
     expect statuses(di) == [:waiting, :withdrawn] and progress_of(ann, id) == :traveling(3)
     tab = ann.client.open_tab("/requests/{id}")
@@ -96,6 +99,65 @@ test "someone who let their week run out is asked about the next request" with s
     ann.client.send(Server.requests.withdraw(first))
     _ = ask_about_law(ann)
     expect statuses(bo) == [:waiting, :withdrawn]
+  })
+}
+
+// ## The form for asking
+
+const no_chain = "No chain leads to an adviser in this field yet."
+
+fn forecast_on(tab: BrowserTab) -> Text { tab.texts(css(".forecast")).join("") }
+
+fn form_for_law(asker: Graduate) -> BrowserTab {
+  tab = asker.client.open_tab("/ask")
+  tab.type("Field", "Law")
+  tab
+}
+
+test "the form gives everyone the rule, and its forecast follows it" with scenarios, test_tabs {
+  play(() => {
+    (ann, bo, cy) = ann_bo_and_cy()
+    ask_be_declined_and_withdraw(ann, bo, cy)
+    (anns, bos) = (form_for_law(ann), form_for_law(bo))
+    for tab in [anns, bos] {
+      expect tab.is_visible(
+        "Anyone who declined a request of yours in the same field is left out of this one, if that request reached them less than 30 days ago."
+      )
+    }
+
+    expect forecast_on(anns).starts_with(no_chain)
+    expect forecast_on(bos) == "Someone in your own circle advises in this field."
+    anns.type("Field", "Finance")
+    expect forecast_on(anns) == "The nearest adviser is 1 introduction away."
+    for tab in [anns, bos] { tab.close() }
+
+    wait(719h)
+    expect ann.client.send(Server.requests.distance(:law)) is none
+    wait(1h)  // Her session ends too.
+    expect forecast_on(form_for_law(Graduate { ..ann, client: signed_in("Ann") }))
+      == "The nearest adviser is 1 introduction away."
+  })
+}
+
+test "an open form keeps up with the network, even after an outage" with scenarios, test_tabs {
+  play(() => {
+    (ann, _, cy) = ann_bo_and_cy()
+    tab = form_for_law(ann)
+    expect forecast_on(tab) == "The nearest adviser is 1 introduction away."
+    acquaint([ann, cy])
+    expect becomes_true(
+      2s,
+      () => forecast_on(tab) == "Someone in your own circle advises in this field.",
+    )
+
+    if each(false, true) {
+      tab.set_network(:offline)
+      wait(2m)
+      tab.set_network(:ok)
+    }
+
+    save_profile(cy.client, Profile { class_year: 2015 })
+    expect becomes_true(31s, () => forecast_on(tab).starts_with(no_chain))
   })
 }
 
@@ -127,7 +189,9 @@ fn declined_in_march() -> State {
 test "someone is left out until 30 days after the request that they declined reached them" {
   var db = declined_in_march()
   (when, expected) = each(("03-31T11:59", Stage.stuck), ("03-31T12:00", Stage.held("b")))
+  forecast = requests.distance(fake_user("a"), db, at(when), :law)
   id = a_asks(edit db, when)
+  expect (forecast is none) == (expected is :stuck)
   expect db.requests.get(id)?.stage == expected
 }
 

@@ -1,13 +1,12 @@
 // A request as its asker sees it, and what they can do with it.
 import calls
-import server/backend { Tx, User }
+import server/backend { Now, Tx, User }
 import server/private_rows { Private }
 import ../share/career_fields { CareerField }
 import ./access { Member }
 import ./cards { Card, Letter, card_of, letter_by }
 import ./notices
 import ./refusals
-import ./request { Request }
 import ./routing
 import ./state { State }
 import ./words { Message, Prose, Question, Subject }
@@ -84,10 +83,10 @@ export query one(user: User, db: State, id: Text) -> OwnRequest {
   shown(db, access.member(db, user), id)
 }
 
-// How many people are between the user and the nearest adviser, if there's a chain to one. This
-// doesn't take the time, or an open page would run it every two seconds.
-export query distance(user: User, db: State, field: CareerField) -> Int? {
-  trial = Request { asker: access.member(db, user).id, field, asked_at: Moment.epoch() }
+// How many people would be between the user and the adviser if they asked now, if there's a chain.
+// The time is the server's, since a caller who could choose it could see past those left out.
+export query distance(user: User, db: State, now: Now, field: CareerField) -> Int? {
+  trial = refusals.new_request(db, access.member(db, user).id, field, now)
   routing.shortest_chain(db, trial).map(chain => chain.size - 2)
 }
 

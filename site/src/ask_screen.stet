@@ -1,7 +1,9 @@
 // The form that starts a request.
 import icons { Icon }
 import router
+import tab
 import ../../share/career_fields { CareerField }
+import ../../src/circle
 import ../../src/requests
 import ./layout { Field, Shell }
 
@@ -44,9 +46,12 @@ view AskScreen() at "/ask" in Shell {
             </span>
           </p>
         } else if @field is some(field) {
-          <Forecast field={field}/>
+          <Forecast key={field} field={field}/>
         }
       </div>
+      <p class="muted">
+        "Anyone who declined a request of yours in the same field is left out of this one, if that request reached them less than 30 days ago."
+      </p>
       <Field label="Your question in a line" name="subject" required autocomplete="off"/>
       <label>
         "The details"
@@ -64,7 +69,20 @@ view AskScreen() at "/ask" in Shell {
 }
 
 view Forecast(field: CareerField) {
-  live forecast = Server.requests.distance(field)
+  live circle = Server.circle.mine()
+  var forecast: Int?? = none
+
+  // The query takes the time, so as a live value it would search the network every two seconds.
+  task refresh {
+    run while tab.visible and @circle is not none
+    restart on @circle
+
+    loop {
+      // The layout reports an outage, and the next round tries again.
+      @forecast = some(await Server.requests.distance(field)) catch _ { none }
+      await sleep(30s)
+    }
+  }
 
   between = @forecast else return
 
