@@ -1,6 +1,8 @@
+import calls { Seen }
 import test_tabs { css }
 import server/scenarios
-import ./account { joined }
+import ./account { joined, signed_in }
+import ./admissions { application_by, save_profile }
 import ./main { play }
 
 with scenarios
@@ -35,5 +37,18 @@ test "an adviser needs a field, and a field is listed once" {
     repeated = Profile { class_year: 2015, fields: [:law, :arts, :law] }
     saved = ann.send(Server.profiles.save(Edit.of(none, some(repeated))))
     expect saved == Profile { class_year: 2015, fields: [:arts, :law] }
+  })
+}
+
+test "a class year can be changed while someone waits, and not once they're admitted" {
+  play(() => {
+    (ann, admin) = (joined("ann"), signed_in("admin"))
+    for class_year in [2014, 2015] { save_profile(ann, Profile { class_year }) }
+    admin.send(Server.admissions.admit(Seen.of(application_by("ann", admin))))
+    expect save_profile(ann, Profile { class_year: 1980 }) fails e
+      and e.message == "To change your class year, ask the alumni office."
+
+    save_profile(ann, Profile { class_year: 2015, city: "Leeds" })
+    expect ann.send(Server.profiles.mine()) == Profile { class_year: 2015, city: "Leeds" }
   })
 }
