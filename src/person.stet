@@ -26,6 +26,8 @@ pub data Person {
   is_disabled: Bool = false,
 }
 
+pub fn Person.class_year(self) -> ClassYear? { @profile?.class_year }
+
 pub type Standing = needs_profile | waiting | member | disabled
 
 pub fn Person.standing(self) -> Standing {

@@ -9,6 +9,13 @@ import ./state { State }
 export query mine(user: User, db: State) -> Profile? { access.own_person(db, user.id).profile }
 
 export mutation save(edit db: State, edit tx: Tx, change: Edit<Profile?>) -> Profile? {
+  // Not even an admin changes their year this way, so an old form can't undo a correction.
+  claim if (old db).people.row(old tx.user_id) is some(was)
+      and was.is_admitted
+      and was.profile is some(checked) {
+    db.people.row(old tx.user_id)?.profile?.class_year == checked.class_year
+  }
+
   me = access.own_person(db, tx.user_id)
   var profile = change.over(me.profile) else fail calls.invalid("Fill in your profile first.")
   if profile.is_advising and profile.fields.is_empty() {

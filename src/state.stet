@@ -97,6 +97,16 @@ pub State is saved_state.Stored {
       tx.keeps_rule("a person keeps their name, their admission and a profile", same_people)
     proved require kept_same_people
 
+    years_stand = people.all_changes(before.people, (id, was, now) => {
+      earlier = was else return true
+      is_fixed = earlier.is_admitted and earlier.profile is not none
+      not is_fixed or now?.class_year() == earlier.class_year() or is_by_office(tx, id)
+    })
+
+    kept_years_stand =
+      tx.keeps_rule("only the office can change a class year after admission", years_stand)
+    proved require kept_years_stand
+
     only_own_profile = people.all_changes(before.people, (id, was, now) => {
       id == tx.user_id or was?.profile == now?.profile
     })
@@ -258,6 +268,11 @@ pub spec fn State.has_sound_histories(self) -> Bool {
 }
 
 pub proof fn new_state_is_sound() { claim State {}.has_sound_histories() }
+
+// Staff can't act as the office for themselves, unless they're an admin.
+fn is_by_office(tx: saved_state.Tx, about: Str) -> Bool {
+  tx.role >= if about == tx.user_id { Role.admin.rank() } else { Role.staff.rank() }
+}
 
 fn is_same_person(was: Person, now: Person?) -> Bool {
   now is some(saved)

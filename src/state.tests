@@ -30,6 +30,13 @@ test "only you can change your profile" {
     == "only you can change your profile"
 }
 
+test "only the office can change a class year after admission" {
+  older = Person { ..cy, profile: Profile { class_year: 1980 } }
+  expect broken_by("cy", each(Role.member, Role.staff), db => db.people.put("cy", older))
+    == "only the office can change a class year after admission"
+  expect broken_by("cy", :admin, db => db.people.put("cy", older)) is none
+}
+
 test "only staff can admit someone" {
   admitted = Person { name: "Someone", is_admitted: true }
   id = each("ann", "new")
