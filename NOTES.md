@@ -4,7 +4,6 @@
 - **May a member work out which friend is willing to advise, or declined?** Today they can, for certain. They unconfirm each friend in turn, and watch the forecast on the form for asking. If that finds a willing friend and Look again doesn't, that friend was asked and didn't help. Someone who holds a request can learn the same from who is named as next. The page warns people that both can be worked out. Dropping the forecast, or making someone confirm again after they've been removed, would make it slower and easier to notice. It can't be ruled out altogether, since the spec has the app say when no chain is left.
 - **Does an agreement carry over to a new chain?** We say yes. If Bo passes Ann's request on and Cy then declines it, the next chain may still go through Bo. He isn't asked again, and his note goes to the next person. He's told so before he agrees. He can't take it back, and even if he removes Ann from his circle, a chain may come to him through someone else. The other reading, that Bo is used up, would end a request at its first refusal whenever the asker knows only one person.
 - **Is the asker told who declined?** We say no, since people choose more freely that way. The asker sees the names of those who agreed, and blanks for the rest.
-- **What should admission fix?** Today it's just the name. A member can change the class year that staff checked, and nobody can correct a member's name. The first admin is called "Admin" for good, even as a member. The alternative is to have staff approve changes to both.
 - **What if someone never answers?** The spec doesn't say. After seven days we treat it as a refusal.
 
 ## Rules that always hold
@@ -15,7 +14,7 @@ Who may see and do what:
 - **Staff** admit newcomers, invite people and disable accounts, and they alone see email addresses. **Admins** also give roles. Neither sees more of a request than any member would.
 
 The network:
-1. Only staff can admit, disable or enable someone, and a member keeps the name that they were admitted under.
+1. Only staff can admit, disable or enable someone. A member can't change their name or their class year.
 2. Only you can change your profile, or say whom you know.
 3. Two people are acquainted only while each says that they know the other. Someone you've ignored stays so until you say that you know them.
 
@@ -33,6 +32,7 @@ Requests:
 
 ## Other rules
 - A name is fixed when someone joins, since it's what staff admit and friends confirm. Until an invitation is accepted, staff can correct its name by sending it again.
+- Someone can change their class year until they've been admitted and have a profile, so an invited person enters it once. Their profile then shows it, and says to ask the office.
 - A profile lists up to five fields. Being willing to advise covers all of them, and isn't shown to others.
 - Someone whom staff invite needs no separate admission. Staff may admit themselves. Turning a newcomer away disables their account. If two staff decide about the same newcomer, the first decision stands, and neither counts if the profile has changed since they saw it.
 - The directory refuses a search of over 4,000 bytes, counting its filters.

@@ -15,9 +15,13 @@ pub data Graduate { id: Text, client: TestClient }
 
 // Has someone join and be admitted. With `advises`, they're willing to advise in that field.
 pub fn admitted(name: Str, advises: CareerField? = none) -> Graduate {
-  (client, admin) = (joined(name), signed_in("admin"))
   var profile = Profile { class_year: 2015, is_advising: advises is not none }
   if advises is some(field) { profile.fields = [field] }
+  admitted_with(name, profile)
+}
+
+pub fn admitted_with(name: Str, profile: Profile) -> Graduate {
+  (client, admin) = (joined(name), signed_in("admin"))
   save_profile(client, profile)
   application = application_by(name, admin)
   admin.send(Server.admissions.admit(Seen.of(application)))

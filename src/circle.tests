@@ -4,7 +4,7 @@ import server/backend { fake_user }
 import server/scenarios { anonymous, becomes_true }
 import ../share/career_fields { CareerField }
 import ./account { joined, signed_in }
-import ./admissions { Graduate, admitted, save_profile }
+import ./admissions { Graduate, admitted, admitted_with, save_profile }
 import ./main { play }
 import ./people { id_of }
 import ./person { Person, Profile }
@@ -96,14 +96,10 @@ test "only members see the directory, are in it, and know each other" {
 
 test "the directory is searched, filtered and sorted" with test_tabs {
   play(() => {
-    save_profile(admitted("Cy").client, Profile {
-      class_year: 2001,
-      city: "Málaga",
-      fields: [:law],
-    })
+    _ = admitted_with("Cy", Profile { class_year: 2001, city: "Málaga", fields: [:law] })
 
-    save_profile(admitted("bo").client, Profile { class_year: 2020, fields: [:arts, :law] })
-    save_profile(admitted("di").client, Profile { class_year: 2010, city: "Malaga" })
+    _ = admitted_with("bo", Profile { class_year: 2020, fields: [:arts, :law] })
+    _ = admitted_with("di", Profile { class_year: 2010, city: "Malaga" })
     tab = admitted("ann").client.open_tab("/directory")
     names = css("td strong")
     expect tab.texts(names) == ["bo", "Cy", "di"]

@@ -18,6 +18,12 @@ export mutation save(edit db: State, edit tx: Tx, change: Edit<Profile?>) -> Pro
 
   me = access.own_person(db, tx.user_id)
   var profile = change.over(me.profile) else fail calls.invalid("Fill in your profile first.")
+  if me.is_admitted
+      and me.class_year() is some(checked_year)
+      and profile.class_year != checked_year {
+    fail calls.invalid("To change your class year, ask the alumni office.")
+  }
+
   if profile.is_advising and profile.fields.is_empty() {
     fail calls.invalid("To give advice, choose at least one field.")
   }

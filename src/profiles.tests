@@ -1,9 +1,10 @@
 import calls { Seen }
 import test_tabs { css }
-import server/scenarios
+import server/scenarios { becomes_true, wait }
 import ./account { joined, signed_in }
 import ./admissions { application_by, save_profile }
 import ./main { play }
+import ./people { invited }
 
 with scenarios
 
@@ -49,6 +50,33 @@ test "a class year can be changed while someone waits, and not once they're admi
       and e.message == "To change your class year, ask the alumni office."
 
     save_profile(ann, Profile { class_year: 2015, city: "Leeds" })
+    expect ann.send(Server.profiles.mine()) == Profile { class_year: 2015, city: "Leeds" }
+  })
+}
+
+test "someone who is invited enters their class year once, whatever their role" {
+  play(() => {
+    (ann, _) = invited("ann", each(:member, :staff, :admin))
+    save_profile(ann, Profile { class_year: 2015 })
+    expect save_profile(ann, Profile { class_year: 2016 }) fails e and e.kind is :invalid
+  })
+}
+
+test "an open profile fixes the year on admission, and the rest can still be saved" with test_tabs {
+  play(() => {
+    (ann, admin) = (joined("ann"), signed_in("admin"))
+    save_profile(ann, Profile { class_year: 2015 })
+    (tab, advice) = (ann.open_tab("/profile"), "To change your class year, ask the alumni office.")
+    tab.type("Class of", each("1980", "19"))
+    expect not tab.is_visible(advice)
+
+    admin.send(Server.admissions.admit(Seen.of(application_by("ann", admin))))
+    expect becomes_true(15s, () => tab.is_visible(advice))
+    wait(2s)  // Until then, the page drops keys that may be meant for the field that has gone.
+    if each(false, true) { tab.reload() }
+    expect tab.value("Class of") == "2015" and tab.attribute("Class of", "readonly") is not none
+    tab.type("City", "Leeds")
+    tab.click("Save profile")
     expect ann.send(Server.profiles.mine()) == Profile { class_year: 2015, city: "Leeds" }
   })
 }

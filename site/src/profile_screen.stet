@@ -4,12 +4,14 @@ import text_search
 import widgets/combobox { MultiSelect, Option }
 import widgets/toasts
 import ../../share/career_fields { CareerField }
+import ../../src/account
 import ../../src/person { OwnFields, Profile }
 import ../../src/profiles
 import ./layout { Field, Shell }
 
 view ProfileScreen() at "/profile" in Shell {
   live profile = await Server.profiles.mine()
+  live me = await Server.account.me()
 
   <title>"Your profile"</title>
   <div class="stack reading">
@@ -17,12 +19,20 @@ view ProfileScreen() at "/profile" in Shell {
       <h1>"Your profile"</h1>
       <p>"Other members see this in the directory, and beside anything that you send."</p>
     </hgroup>
-    <ProfileForm profile={@profile}/>
+    <ProfileForm profile={@profile} is_member={@me.standing == :member}/>
   </div>
 }
 
-pub view ProfileForm(profile: Profile?) {
+pub view ProfileForm(profile: Profile?, is_member: Bool = false) {
   var draft = Draft.of(profile)
+  live fixed_year = if is_member { profile?.class_year } else { none }
+
+  // A year that was typed just before they were admitted would have every save refused.
+  task restore_year {
+    restart on @fixed_year
+
+    if @fixed_year is some(year) { @draft.class_year.set(year) }
+  }
 
   <form
     class="card"
@@ -34,15 +44,22 @@ pub view ProfileForm(profile: Profile?) {
     }
   >
     <div class="columns" style.--column-width="10rem">
-      <Field
-        label="Class of"
-        placeholder="The year you graduated"
-        inputmode="numeric"
-        value={edit @draft.class_year}
-        required
-      />
+      if @fixed_year is some(year) {
+        <Field label="Class of" value="{year}" readonly/>
+      } else {
+        <Field
+          label="Class of"
+          placeholder="The year you graduated"
+          inputmode="numeric"
+          value={edit @draft.class_year}
+          required
+        />
+      }
       <Field label="City" value={edit @draft.city}/>
     </div>
+    if @fixed_year is not none {
+      <p class="muted">"To change your class year, ask the alumni office."</p>
+    }
     <Field label="What you do" placeholder="Editor at Harbor Books" value={edit @draft.occupation}/>
     <FieldPicker chosen={edit @draft.fields}/>
     <label>
