@@ -11,11 +11,11 @@ Who may see and do what:
 - A **visitor** can only join, sign in or reset a password.
 - A **newcomer** can fill in their own profile, and sees nobody else until they're admitted.
 - A **member** has a profile, has been admitted, and isn't disabled. They see the directory, say whom they know, ask for advice, and decide about the requests that reach them.
-- **Staff** admit newcomers, invite people and disable accounts, and they alone see email addresses. **Admins** also give roles. Neither sees more of a request than any member would.
+- **Staff** admit newcomers, invite people, correct names and class years and disable accounts, and they alone see email addresses. **Admins** also give roles. Neither sees more of a request than any member would.
 
 The network:
-1. Only staff can admit, disable or enable someone. A member can't change their name or their class year.
-2. Only you can change your profile, or say whom you know.
+1. Only staff can admit, disable or enable someone. Only staff can change a member's name or class year.
+2. Only you can change the rest of your profile, or say whom you know.
 3. Two people are acquainted only while each says that they know the other. Someone you've ignored stays so until you say that you know them.
 
 Requests:
@@ -31,7 +31,7 @@ Requests:
 12. A new request leaves out everyone who declined an earlier one by the same asker in the same field, if that reached them less than 30 days before. It never reaches them or goes through them, and rule 8's chains are those without them.
 
 ## Other rules
-- A name is fixed when someone joins, since it's what staff admit and friends confirm. Until an invitation is accepted, staff can correct its name by sending it again.
+- A name is the office's to change, since it's what staff admit and friends confirm. Staff correct the name, and the class year if there is one, of anyone whose account they may change, and an admin can correct their own. That changes nothing else, and is refused if either has changed since they saw it. Until an invitation is accepted, staff can correct its name by sending it again.
 - Someone can change their class year until they've been admitted and have a profile, so an invited person enters it once. Their profile then shows it, and says to ask the office.
 - A profile lists up to five fields. Being willing to advise covers all of them, and isn't shown to others.
 - Someone whom staff invite needs no separate admission. Staff may admit themselves. Turning a newcomer away disables their account. If two staff decide about the same newcomer, the first decision stands, and neither counts if the profile has changed since they saw it.

@@ -8,7 +8,7 @@ import ./admissions { Graduate, admitted, application_by, save_profile }
 import ./circle { acquaint }
 import ./introductions { Cast, cast, passes_on }
 import ./main { play }
-import ./people { id_of, invited }
+import ./people { corrects, id_of, invited }
 import ./person { Profile }
 import ./requests { ask_about_law, progress_of }
 import ./profiles
@@ -30,7 +30,7 @@ test "each route keeps users apart" with scenarios {
 test "only staff can tell what a member's email address is" with scenarios {
   set_time_limit(5m)
   two_worlds.run(play, worlds => {
-    (admin, (bo, _)) = (signed_in("admin"), invited("bo"))
+    (admin, (bo, _)) = (curious_admin(), invited("bo"))
     _ = worlds.secretly_either(
       owner: admin,
       outsiders: [bo, anonymous()],
@@ -38,6 +38,7 @@ test "only staff can tell what a member's email address is" with scenarios {
       () => admin.post_call(Server.people.invite("Ann", "amy@example.com", :member)),
     )
     save_profile(bo, Profile { class_year: 2015 })
+    bo.send(Server.circle.set_known(id_of(admin, "flo"), true))
   })
 }
 
@@ -47,6 +48,7 @@ pub fn curious_admin() -> TestClient {
   (admin, _) = invited("flo", :admin)
   save_profile(admin, Profile { class_year: 2015 })
   admin.send(Server.people.invite("Gus", "gus@example.com", :member))
+  corrects(admin, id_of(admin, "gus"), "Gustav", none)
   admin.send(Server.people.withdraw(id_of(admin, "gus")))
   save_profile(joined("jo"), Profile { class_year: 2015 })
   admin.send(Server.admissions.turn_away(Seen.of(application_by("jo", admin))))
@@ -305,7 +307,7 @@ const only_for_members = """
 // List what a lower role may use after `except`, so that a route that's added later is refused too.
 const only_for_admins = """
   /_calls/people/* except /_calls/people/list /_calls/people/invite /_calls/people/withdraw
-  /_calls/people/set_disabled
+  /_calls/people/set_disabled /_calls/people/correct
   """
 
 // This is called for each of two users, on one server. If the test can't make an export work, it

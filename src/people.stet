@@ -1,17 +1,17 @@
 // What staff and admins do to other people's accounts. Each can change those of a lower rank, and
 // admins can also demote or disable each other. Nobody can change their own, so an admin is always
-// left.
+// left, though an admin can correct their own name and class year.
 //
 // Nothing here sets a password or an address, since whoever can do that can sign in as anyone, and
 // read what's private to them. People choose their own passwords, by a link that's mailed to them.
-import calls
+import calls { Edit }
 import fields
 import server/backend { After, Staff, Tx }
 import server/members
 import server/password_reset
 import ./account_mail
 import ./moving_on
-import ./person { Person, Standing, UserName }
+import ./person { ClassYear, Person, Standing, UserName }
 import ./roles
 import ./roles { Role }
 import ./state { database, State }
@@ -32,12 +32,14 @@ pub fn add_first_admin() {
 
 pub data Account {
   key id: Text,
-  name: Text,
+  name: UserName,
+  class_year: ClassYear?,
   email: Text,
   role: Role,
   is_invited: Bool,
   standing: Standing,
   may_change: Bool,
+  may_correct: Bool,
 }
 
 pub Account is fields.Fields
@@ -48,16 +50,67 @@ export query list(staff: Staff) -> List<Account> {
     Account {
       id: member.id,
       name: holder.name,
+      class_year: holder.class_year(),
       email: member.name,
       role: roles.with_rank(member.role),
       is_invited: member.invited,
       standing: holder.standing(),
-      may_change: member.role < staff.role
-        or (member.role == staff.role
-          and staff.role >= Role.admin.rank()
-          and member.id != staff.id),
+      may_change: member.id != staff.id and has_say_over(staff.role, member.role),
+      may_correct: may_correct(staff.role, member.role, is_own: member.id == staff.id),
     }
   })
+}
+
+fn has_say_over(rank: Int, their_rank: Int) -> Bool {
+  their_rank < rank or (their_rank == rank and rank >= Role.admin.rank())
+}
+
+fn may_correct(rank: Int, their_rank: Int, is_own: Bool) -> Bool {
+  if is_own { rank >= Role.admin.rank() } else { has_say_over(rank, their_rank) }
+}
+
+// What the office checks against its records. Someone who has no profile has no class year.
+pub data Particulars { name: UserName, class_year: ClassYear? }
+
+export mutation correct(
+  _staff: Staff,
+  edit db: State,
+  edit tx: Tx,
+  id: Text,
+  change: Edit<Particulars>,
+) -> Particulars {
+  claim if succeeds {
+    (old tx).members.get(id) is some(account)
+      and (account.role < old tx.role or old tx.role >= Role.admin.rank())
+  }
+
+  // It changes their name and their year, and nothing else.
+  claim identical(db, State { ..old db, people: db.people })
+    and db.people.differs_only_at((old db).people, id)
+  claim if succeeds {
+    (old db).people.row(id) is some(was)
+      and db.people.row(id) is some(now)
+      and now == Person { ..was, name: result.name, profile: now.profile }
+      and now.class_year() == result.class_year
+      and person.is_same_but_for_year(was.profile, now.profile)
+  }
+
+  account = tx.members.get(id) else fail calls.not_found("There's no such person.")
+  if not may_correct(tx.role, account.role, is_own: id == tx.user_id) {
+    fail calls.forbidden("You aren't allowed to do that.")
+  }
+
+  var holder = db.people.get(id) else panic("each account has a person")
+  corrected = change.over(Particulars { name: holder.name, class_year: holder.class_year() })
+  holder.name = corrected.name
+  if edit holder.profile is some(profile) {
+    profile.class_year = corrected.class_year else fail calls.invalid("Enter their class year.")
+  } else if corrected.class_year is not none {
+    fail calls.invalid("They have no class year until they've filled in their profile.")
+  }
+
+  db.people.put(id, holder)
+  corrected
 }
 
 // Adds a member, and mails them a link. Until they've used it, inviting them again sends a new one.

@@ -1,10 +1,17 @@
+import tasks
 import test_tabs { open_tab }
 import server/scenarios { TestClient, anonymous, checkpoint }
-import ./account { mailed_code, signed_in }
+import ./account { joined, mailed_code, signed_in }
+import ./admissions { admitted, save_profile }
+import ./circle { Contact }
+import ./introductions { Cast, Thread, cast, passes_on }
 import ./main { play }
 import ./people
+import ./person { Profile }
+import ./requests { ask_about_law }
 import ./reset
 import ./roles { Role }
+import ./profiles
 
 // Returns someone whom the admin has invited, and their account's id.
 pub fn invited(name: Str, role: Role = :member) -> (TestClient, Text) {
@@ -75,5 +82,117 @@ test "an invitation can be corrected or withdrawn only until it's accepted" with
     admin.send(Server.people.withdraw(id_of(admin, "ann")))
     expect admin.send(Server.people.withdraw(bo_id)) fails e and e.code == "in_use"
     expect admin.send(Server.people.list()).map(it => it.name) == ["Admin", "bo"]
+  })
+}
+
+// ## Corrections
+
+fn particulars_of(id: Str) -> Particulars {
+  everyone = signed_in("admin").send(Server.people.list())
+  account = everyone.first_where(it => it.id == id) else panic("not listed")
+  Particulars { name: account.name, class_year: account.class_year }
+}
+
+pub fn corrects(staff: TestClient, id: Str, name: UserName, class_year: ClassYear?) {
+  change = Edit.of(particulars_of(id), Particulars { name, class_year })
+  _ = staff.send(Server.people.correct(id, change))
+}
+
+test "staff correct members, and admins correct anyone, themselves included" with scenarios {
+  play(() => {
+    role = each(Role.member, Role.staff, Role.admin)
+    (caller, own_id) = invited("caller", role)
+    ids = Role.all.map(other => invited("a-{other.name}", other).1) + [own_id]
+    allowed = match role {
+      :member => [false, false, false, false]
+      :staff => [true, false, false, false]
+      :admin => [true, true, true, true]
+    }
+
+    for i, id in ids {
+      if allowed[i] {
+        corrects(caller, id, "Ruth Adler", none)
+      } else {
+        expect corrects(caller, id, "Ruth Adler", none) fails e and e.kind is :forbidden
+      }
+
+      expect (particulars_of(id).name == "Ruth Adler") == allowed[i]
+      if role != :member {
+        expect caller.send(Server.people.list()).first_where(it => it.id == id)?.may_correct
+          == allowed[i]
+      }
+    }
+  })
+}
+
+test "a correction shows wherever its person does, and changes nothing else" with scenarios {
+  play(() => {
+    (Cast { ann, bo, cy, .. }, (clerk, _)) = (cast(), invited("clerk", :staff))
+    save_profile(ann.client, Profile {
+      class_year: 2015,
+      city: "Leeds",
+      fields: [:arts],
+      is_advising: true,
+    })
+
+    id = ask_about_law(ann)
+    passes_on(bo, id, cy)
+    corrects(clerk, ann.id, "Ann Okafor", 2016)
+
+    Thread { introduction, question, .. } = cy.client.send(Server.introductions.one(id))
+    expect introduction.status == :waiting and introduction.asker == question.author
+    expect (question.author.name, question.author.class_year) == ("Ann Okafor", 2016)
+    expect bo.client.send(Server.circle.mine())[0]
+      == Contact { card: question.author, relation: :acquainted }
+    expect ann.client.send(Server.account.me()).name == "Ann Okafor"
+    expect ann.client.send(Server.profiles.mine())
+      == Profile { class_year: 2016, city: "Leeds", fields: [:arts], is_advising: true }
+  })
+}
+
+test "a correction neither admits nor enables anyone, and neither adds nor removes a year"
+    with scenarios {
+  play(() => {
+    (admin, bo) = (signed_in("admin"), joined("bo"))
+    id = id_of(admin, "bo")
+    expect corrects(admin, id, "Bo", 2015) fails e and e.message.contains("no class year until")
+    save_profile(bo, Profile { class_year: 2015 })
+    expect corrects(admin, id, "Bo", none) fails e and e.message == "Enter their class year."
+
+    standing = each(Standing.waiting, Standing.disabled)
+    admin.send(Server.people.set_disabled(id, standing == :disabled))
+    corrects(admin, id, "Bo", 2016)
+    expect particulars_of(id) == Particulars { name: "Bo", class_year: 2016 }
+    expect admin.send(Server.people.list())[1].standing == standing
+  })
+}
+
+test "of two corrections and a save at once, none undoes another" with scenarios {
+  play(() => {
+    (ann, admin, (clerk, _)) = (admitted("Ann"), signed_in("admin"), invited("clerk", :staff))
+    (seen, profile) = (particulars_of(ann.id), Profile { class_year: 2015 })
+    replies = simulate(only: [], () => tasks.map_index(3, i => match i {
+      0 => admin.post_call(Server.people.correct(ann.id, Edit.of(seen, Particulars {
+        ..seen,
+        name: "Ann Okafor",
+      })))
+      1 => clerk.post_call(Server.people.correct(ann.id, Edit.of(seen, Particulars {
+        ..seen,
+        class_year: 2016,
+      })))
+      else => ann.client.post_call(
+        Server.profiles.save(Edit.of(some(profile), some(Profile { ..profile, city: "Leeds" })))
+      )
+    }))
+
+    saved = ann.client.send(Server.profiles.mine()) else panic("she has a profile")
+    were_saved = [
+      particulars_of(ann.id).name == "Ann Okafor",
+      saved.class_year == 2016,
+      saved.city == "Leeds",
+    ]
+    expect replies.map(it => it.status() == 200) == were_saved
+    expect replies.all(it => it.status() == 200 or it.contains("changed_elsewhere"))
+    expect were_saved[0] != were_saved[1]
   })
 }

@@ -18,6 +18,11 @@ pub data Profile {
   is_advising: Bool = false,
 }
 
+pub fn is_same_but_for_year(one: Profile?, other: Profile?) -> Bool {
+  (some(first), some(second)) = (one, other) else return one == other
+  second == Profile { ..first, class_year: second.class_year }
+}
+
 // `is_disabled` repeats what their account says, so that the rules can see it.
 pub data Person {
   name: UserName,

@@ -90,12 +90,19 @@ pub State is saved_state.Stored {
     // Staff can correct or withdraw an invitation, whose person has no profile yet.
     same_people = people.all_changes(before.people, (_, was, now) => {
       earlier = was else return true
-      is_same_person(earlier, now) or (is_by_staff and earlier.profile is none)
+      keeps_place(earlier, now) or (is_by_staff and earlier.profile is none)
     })
 
-    kept_same_people =
-      tx.keeps_rule("a person keeps their name, their admission and a profile", same_people)
+    kept_same_people = tx.keeps_rule("a person keeps their admission and a profile", same_people)
     proved require kept_same_people
+
+    names_stand = people.all_changes(before.people, (id, was, now) => {
+      earlier = was else return true
+      now?.name == earlier.name or is_by_office(tx, id) or (is_by_staff and earlier.profile is none)
+    })
+
+    kept_names_stand = tx.keeps_rule("only the office can change a name", names_stand)
+    proved require kept_names_stand
 
     years_stand = people.all_changes(before.people, (id, was, now) => {
       earlier = was else return true
@@ -108,10 +115,13 @@ pub State is saved_state.Stored {
     proved require kept_years_stand
 
     only_own_profile = people.all_changes(before.people, (id, was, now) => {
-      id == tx.user_id or was?.profile == now?.profile
+      id == tx.user_id
+        or was?.profile == now?.profile
+        or (is_by_staff and person.is_same_but_for_year(was?.profile, now?.profile))
     })
 
-    kept_only_own_profile = tx.keeps_rule("only you can change your profile", only_own_profile)
+    kept_only_own_profile =
+      tx.keeps_rule("only you can change the rest of your profile", only_own_profile)
     proved require kept_only_own_profile
 
     only_own_word = knows.all_changes(before.knows, (key, _, _) => key.0 == tx.user_id)
@@ -274,9 +284,8 @@ fn is_by_office(tx: saved_state.Tx, about: Str) -> Bool {
   tx.role >= if about == tx.user_id { Role.admin.rank() } else { Role.staff.rank() }
 }
 
-fn is_same_person(was: Person, now: Person?) -> Bool {
+fn keeps_place(was: Person, now: Person?) -> Bool {
   now is some(saved)
-    and saved.name == was.name
     and (saved.is_admitted or not was.is_admitted)
     and (saved.profile is not none or was.profile is none)
 }

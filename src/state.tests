@@ -23,18 +23,38 @@ fn broken_by(user_id: Str, role: Role = :member, make_edit: fn(edit State)) -> T
   tx.broken_rule.map(rule => "{rule.text()}")
 }
 
-test "only you can change your profile" {
+test "only you can change the rest of your profile" {
   ann = Person { name: "Ann", profile: Profile { class_year: 2015 } }
   expect broken_by("ann", db => db.people.put("ann", ann)) is none
   expect broken_by("bo", each(Role.member, Role.admin), db => db.people.put("ann", ann))
-    == "only you can change your profile"
+    == "only you can change the rest of your profile"
 }
 
-test "only the office can change a class year after admission" {
-  older = Person { ..cy, profile: Profile { class_year: 1980 } }
-  expect broken_by("cy", each(Role.member, Role.staff), db => db.people.put("cy", older))
-    == "only the office can change a class year after admission"
-  expect broken_by("cy", :admin, db => db.people.put("cy", older)) is none
+test "staff can change nothing in a profile but its year" {
+  profile = each(
+    Profile { class_year: 2016, occupation: "Judge" },
+    Profile { class_year: 2016, city: "Leeds" },
+    Profile { class_year: 2015, fields: [:law] },
+    Profile { class_year: 2015, is_advising: true },
+  )
+  expect broken_by("bo", each(Role.staff, Role.admin), db => db.people.put("cy", Person {
+    ..cy,
+    profile,
+  })) == "only you can change the rest of your profile"
+}
+
+test "only the office can change a member's name or class year" {
+  (changed, rule) = each(
+    (Person { ..cy, name: "The Dean" }, "only the office can change a name"),
+    (
+      Person { ..cy, profile: Profile { class_year: 1980 } },
+      "only the office can change a class year after admission",
+    ),
+  )
+  expect broken_by("cy", each(Role.member, Role.staff), db => db.people.put("cy", changed)) == rule
+  expect broken_by("bo", db => db.people.put("cy", changed)) == rule
+  expect broken_by("bo", :staff, db => db.people.put("cy", changed)) is none
+  expect broken_by("cy", :admin, db => db.people.put("cy", changed)) is none
 }
 
 test "only staff can admit someone" {
@@ -52,25 +72,22 @@ test "only staff can disable or enable someone" {
     == "only staff can disable or enable someone"
 }
 
-test "a person keeps their name, their admission and a profile" {
-  rule = "a person keeps their name, their admission and a profile"
-  changed = each(
-    Person { ..cy, name: "The Dean" },
-    Person { ..cy, is_admitted: false },
-    Person { ..cy, profile: none },
-  )
+test "a person keeps their admission and a profile" {
+  rule = "a person keeps their admission and a profile"
+  changed = each(Person { ..cy, is_admitted: false }, Person { ..cy, profile: none })
   role = each(Role.member, Role.admin)
   expect broken_by("cy", role, db => db.people.put("cy", changed)) == rule
   expect broken_by("cy", role, db => db.people.remove("cy")) == rule
 }
 
 test "only staff can rename or remove someone who has no profile yet" {
-  rule = "a person keeps their name, their admission and a profile"
   renamed = Person { name: "Anne" }
   expect broken_by("bo", :staff, db => db.people.put("ann", renamed)) is none
   expect broken_by("bo", :staff, db => db.people.remove("ann")) is none
-  expect broken_by("ann", db => db.people.put("ann", renamed)) == rule
-  expect broken_by("bo", db => db.people.remove("ann")) == rule
+  expect broken_by("ann", db => db.people.put("ann", renamed))
+    == "only the office can change a name"
+  expect broken_by("bo", db => db.people.remove("ann"))
+    == "a person keeps their admission and a profile"
 }
 
 test "only you can say whom you know" {
