@@ -5,7 +5,7 @@ An alumni network in which a request for advice travels along a chain of acquain
     ADMIN_EMAIL=you@example.com ADMIN_PASSWORD=a-long-password stet run --watch
     stet prove && stet test
 
-Open http://127.0.0.1:8081, and sign in as that admin to admit people under Office. Mail, such as the code for joining, is printed until you set up a relay. Both commands need Node 22.15 or later. Admins give roles, and can demote or disable each other.
+Open http://127.0.0.1:8081, and sign in as that admin to admit people under Office. Mail, such as the code for joining, is printed until you set up a relay. Both commands need Node 22.15 or later. Staff correct names and class years there too, and the first admin, who starts as "Admin", can correct their own. Admins give roles, and can demote or disable each other.
 
 ## How long a refusal lasts
 Nobody can tell whether two questions are the same. So a new request leaves out everyone who declined an earlier one by the same asker in the same field, if that one reached them less than 30 days before. The rule has limits:
@@ -26,8 +26,9 @@ The proofs cover calls that return, and trust Stet's store and sign-in.
 - A request stays with its holder until they decide, its asker withdraws it or a week has passed. The week is cut short only if one of the two is no longer a member.
 - Whenever a request moves, its chain is of members who have each confirmed the next, both ways, and ends at a willing adviser in its field.
 - Only a member makes a request, and only they withdraw it. One that's answered or withdrawn goes no further.
-- Only staff admit, disable or enable people. Once someone has a profile, nobody can rename or remove them, or undo their admission. Before that, only staff can.
-- Only you change your profile, say whom you know or write in your name, and what you've sent is never changed.
+- Only staff admit, disable or enable people. Once someone has a profile, nobody can remove them, or undo their admission. Before that, only staff can.
+- Only staff change a name, or the class year of someone who has been admitted. Once they have a profile, staff can't do that for themselves unless they're an admin.
+- Only you change the rest of your profile, say whom you know or write in your name, and what you've sent is never changed.
 - A saved "no" to someone who says that they know you stays until you say that you do.
 
 **A new request leaves out just those who have lately declined,** as the rule above says. This is proved of every mutation and job, and isn't checked at run time.
@@ -35,6 +36,8 @@ The proofs cover calls that return, and trust Stet's store and sign-in.
 **The chain that's saved is a shortest one.** When a request starts or moves, it takes a shortest chain of those that remain, and it's marked as having none left only if none is. The exception is an agreement, after which it keeps to its chain unless that has broken. This is proved of every mutation and job, and isn't checked at run time. An asker's request is reported as having no chain just when it's marked so, and Look again refuses them only if there's still none.
 
 **An agreement sends a request where its holder was told.** It goes on by way of the person who was named as next. If nobody was, the note isn't shown to whoever gets it then.
+
+**A correction changes one person's name and class year, and nothing else in the tables.** Only an admin can correct someone of their own rank or higher. Saving a profile never changes a member's year, even an admin's.
 
 **Every request's history is sound:** its turns, its decisions and its stage agree with each other. That's proved of each change. Rows that another release saved are checked when the server starts.
 
@@ -50,6 +53,7 @@ Everything else, including:
 - That the forecast on the form for asking matches the chain that a request would take.
 - That fair calls succeed, and that a request does move on once its week is up.
 - That disabling someone closes their account as well as their place in the network.
+- That staff can make the corrections that they should, that one shows wherever its person does, and that it's refused if the name or year has changed since it was seen.
 - That a decision about a newcomer counts only while their application is as it was seen.
 - That a long directory search is refused, and that finding a near adviser doesn't read the whole network.
 - The page, the mail, the limits on asking, and that each route turns newcomers and visitors away.

@@ -39,7 +39,7 @@ pub data Account {
   is_invited: Bool,
   standing: Standing,
   may_change: Bool,
-  may_correct: Bool,
+  may_correct: Bool,  // This is true whenever `may_change` is, and for an admin's own account.
 }
 
 pub Account is fields.Fields

@@ -1,5 +1,5 @@
 import tasks
-import test_tabs { open_tab }
+import test_tabs { css, open_tab }
 import server/scenarios { TestClient, anonymous, checkpoint }
 import ./account { joined, mailed_code, signed_in }
 import ./admissions { admitted, save_profile }
@@ -194,5 +194,56 @@ test "of two corrections and a save at once, none undoes another" with scenarios
     expect replies.map(it => it.status() == 200) == were_saved
     expect replies.all(it => it.status() == 200 or it.contains("changed_elsewhere"))
     expect were_saved[0] != were_saved[1]
+  })
+}
+
+test "staff correct a member under Office, within the usual limits" with scenarios, test_tabs {
+  play(() => {
+    (ann, (clerk, _)) = (admitted("Ann"), invited("clerk", :staff))
+    office = clerk.open_tab("/people")
+    expect office.count(css("td button")) == 1
+    office.click("Manage Ann@example.com")
+    office.click("Correct the record")
+    expect (office.value("Their name"), office.value("Class of")) == ("Ann", "2015")
+
+    office.type("Their name", " ")
+    office.type("Class of", "1899")
+    office.click("Save correction")
+    expect office.texts(css(".field-error"))
+      == ["Enter a name of up to 100 characters.", "Enter a year in full, such as 2015."]
+
+    office.type("Their name", "Ann Okafor")
+    office.type("Class of", "2016")
+    office.click("Save correction")
+    expect office.texts(css("td strong")) == ["Admin", "Ann Okafor", "clerk"]
+    expect particulars_of(ann.id) == Particulars { name: "Ann Okafor", class_year: 2016 }
+  })
+}
+
+test "the server refuses a blank name and the year 1899 too" with scenarios {
+  play(() => {
+    (ann, admin) = (admitted("Ann"), signed_in("admin"))
+    (name, year, status) = each(("Anne", 1900, 200), (" ", 2015, 400), ("Anne", 1899, 400))
+    was = `{"name":"Ann","class_year":2015}`
+    now: Text = "\{\"name\":\"{name}\",\"class_year\":{year}}"
+    body: Text = "\{\"id\":\"{ann.id}\",\"change\":\{\"was\":{was},\"now\":{now}}}"
+    expect admin.post("/_calls/people/correct", body).status() == status
+  })
+}
+
+test "the first admin corrects their own name, with or without a profile"
+    with scenarios, test_tabs {
+  play(() => {
+    (admin, has_profile) = (signed_in("admin"), each(false, true))
+    if has_profile { save_profile(admin, Profile { class_year: 1990 }) }
+    office = admin.open_tab("/people")
+    office.click("Manage admin@example.com")
+    expect office.texts(css("[role=menuitem]")) == ["Correct the record"]
+    office.click("Correct the record")
+    expect office.is_visible("Class of") == has_profile
+    office.type("Their name", "Ruth Adler")
+    office.click("Save correction")
+    expect office.texts(css("td strong")) == ["Ruth Adler"]
+    expect admin.send(Server.profiles.mine())?.class_year == if has_profile { 1990 } else { none }
   })
 }

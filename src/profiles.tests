@@ -2,9 +2,9 @@ import calls { Seen }
 import test_tabs { css }
 import server/scenarios { becomes_true, wait }
 import ./account { joined, signed_in }
-import ./admissions { application_by, save_profile }
+import ./admissions { admitted, application_by, save_profile }
 import ./main { play }
-import ./people { invited }
+import ./people { corrects, invited }
 
 with scenarios
 
@@ -78,5 +78,31 @@ test "an open profile fixes the year on admission, and the rest can still be sav
     tab.type("City", "Leeds")
     tab.click("Save profile")
     expect ann.send(Server.profiles.mine()) == Profile { class_year: 2015, city: "Leeds" }
+  })
+}
+
+test "nothing that's saved from an open profile undoes a corrected year" with test_tabs {
+  play(() => {
+    ann = admitted("ann")
+    tab = ann.client.open_tab("/profile")
+    tab.type("City", "Leeds")
+
+    // The tab hears of the correction before it saves, or only when that's refused.
+    if each(false, true) {
+      tab.set_network(:late_request(5s))
+      tab.click("Save profile")
+    }
+
+    corrects(signed_in("admin"), ann.id, "ann", 2016)
+    wait(15s)
+    tab.set_network(:ok)
+    for _ in 0..2 {
+      tab.click("Save profile")
+      wait(10s)
+      expect ann.client.send(Server.profiles.mine())?.class_year == 2016
+    }
+
+    expect ann.client.send(Server.profiles.mine()) == Profile { class_year: 2016, city: "Leeds" }
+    expect tab.value("Class of") == "2016"
   })
 }

@@ -1,12 +1,16 @@
 // The staff's table of accounts.
+import editing { Draft }
 import icons { Icon }
 import extra/data_table { DataTable }
 import widgets/dialog
 import widgets/menus { Menu, MenuItem }
-import ../../src/people { Account }
+import widgets/toasts
+import ../../src/people { Account, Particulars }
 import ../../src/roles { Role }
+import ./layout { Field }
 
 pub view AccountsTable(accounts: List<Account>, is_admin: Bool) {
+  var correcting_id: Text? = none
   live columns = [
     data_table.column("name", "Name", also_shows: ["email"]),
     data_table.column("role", "Role", filter: true),
@@ -23,10 +27,19 @@ pub view AccountsTable(accounts: List<Account>, is_admin: Bool) {
         </div>
         "role" => "{@table.cell_text(account, field)}"
         "standing" => <Status account={account}/>
-        else => if account.may_change { <AccountMenu account={account} is_admin={is_admin}/> }
+        else => if account.may_correct {
+          <AccountMenu
+            account={account}
+            is_admin={is_admin}
+            on.correct={@correcting_id = account.id}
+          />
+        }
       }
     }
   </DataTable>
+  if accounts.first_where(it => it.id == @correcting_id) is some(account) {
+    <CorrectionDialog account={account} on.close={@correcting_id = none}/>
+  }
 }
 
 view Status(account: Account) {
@@ -39,7 +52,7 @@ view Status(account: Account) {
   }
 }
 
-view AccountMenu(account: Account, is_admin: Bool) {
+view AccountMenu(account: Account, is_admin: Bool, on.correct) {
   action disable() {
     skip if running
 
@@ -54,16 +67,46 @@ view AccountMenu(account: Account, is_admin: Bool) {
 
   <Menu aria-label="Manage {account.email}" class="ghost icon small">
     view label() { <Icon name={icons.ellipsis}/> }
-    for role in Role.all.filter(it => is_admin and it != account.role) key role {
-      <MenuItem on.click={Server.people.set_role(account.id, role)}>"Make {role.name}"</MenuItem>
-    }
-    if account.standing == :disabled {
-      <MenuItem on.click={Server.people.set_disabled(account.id, false)}>"Enable"</MenuItem>
-    } else {
-      <MenuItem on.click={disable()}>"Disable"</MenuItem>
-    }
-    if account.is_invited {
-      <MenuItem on.click={Server.people.withdraw(account.id)}>"Withdraw the invitation"</MenuItem>
+    <MenuItem on.click={on.correct()}>"Correct the record"</MenuItem>
+    if account.may_change {
+      for role in Role.all.filter(it => is_admin and it != account.role) key role {
+        <MenuItem on.click={Server.people.set_role(account.id, role)}>"Make {role.name}"</MenuItem>
+      }
+      if account.standing == :disabled {
+        <MenuItem on.click={Server.people.set_disabled(account.id, false)}>"Enable"</MenuItem>
+      } else {
+        <MenuItem on.click={disable()}>"Disable"</MenuItem>
+      }
+      if account.is_invited {
+        <MenuItem on.click={Server.people.withdraw(account.id)}>"Withdraw the invitation"</MenuItem>
+      }
     }
   </Menu>
+}
+
+view CorrectionDialog(account: Account, on.close) {
+  var draft = Draft.of(Particulars { name: account.name, class_year: account.class_year })
+
+  <dialog.Dialog aria-label="Correction" on.close={on.close()}>
+    <form
+      edits={edit @draft}
+      key={account.id}
+      on.submit={
+        await Server.people.correct(account.id, form)
+        toasts.show("The record is corrected.", kind: :success)
+        on.close()
+      }
+    >
+      <h2>"Correct the record"</h2>
+      <p class="muted">"This is how {account.email} is shown to everyone."</p>
+      <Field label="Their name" value={edit @draft.name} required autocomplete="off"/>
+      if account.class_year is not none {
+        <Field label="Class of" inputmode="numeric" value={edit @draft.class_year} required/>
+      }
+      <footer>
+        <button type="button" on.click={on.close()}>"Cancel"</button>
+        <button class="primary">"Save correction"</button>
+      </footer>
+    </form>
+  </dialog.Dialog>
 }
