@@ -43,6 +43,7 @@ Requests:
 - A request keeps to its chain while people agree, even if a shorter one appears. If the chain has broken, it takes the shortest that remains.
 - Among chains of the same length, the one through the older accounts is taken.
 - Someone who is asked to pass a request on is told who is next, has to write a note, and can't answer it themselves. An adviser can only answer or decline.
+- Above the box for a note, its writer is told that others may read it instead, so it should address nobody by name, and that they can't take back agreeing, even by removing the asker from their circle.
 - If the next person agreed on an earlier chain, the holder is told that, and that their note goes past that person. If a new chain leaves the holder out, or has someone to ask before them, they're told that their note is kept for later.
 - An asker can send thanks once, after the answer.
 - Nothing can be edited once it's sent.

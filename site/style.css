@@ -48,3 +48,4 @@ h1, h3, .prose { overflow-wrap: anywhere }
 .urgent { border-color: color-mix(in srgb, var(--primary-text) 45%, var(--border)) }
 textarea { min-height: 7rem }
 form > p.muted { margin: 0; font-size: .9rem }
+form.urgent > p { margin: 0 }

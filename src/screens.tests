@@ -103,6 +103,23 @@ test "a request is passed on, declined and answered through the page" {
   })
 }
 
+// Whether both warnings are above the box for the note, and in ordinary type.
+fn warns_above_note(tab: BrowserTab) -> Bool {
+  tab.texts(css("form > p:not([class]):has(~ label textarea)"))
+    .join(" ")
+    .ends_with(
+      "Others may read your note instead, so don't address anyone by name. Once you agree, you can't take it back, even by removing Ann from your circle."
+    )
+}
+
+test "a holder is warned that others may read their note, and that agreeing is final" {
+  play(() => {
+    Cast { ann, bo, .. } = cast()
+    tab = bo.client.open_tab("/introductions/{ask_about_law(ann)}")
+    expect tab.is_visible("Will you pass this on to Cy?") and warns_above_note(tab)
+  })
+}
+
 test "a holder isn't told who is next if the request has to go to someone else first" {
   play(() => {
     (Cast { ann, bo, cy, .. }, fay) = (cast(), admitted("Fay"))
@@ -112,7 +129,7 @@ test "a holder isn't told who is next if the request has to go to someone else f
 
     tab = bo.client.open_tab("/introductions/{id}")
     expect chain_on(tab) == "Ann asked, You have it now"
-    expect tab.screen().contains("your note is kept for a later one")
+    expect tab.screen().contains("your note is kept for a later one") and warns_above_note(tab)
     tab.type("Your note", "We rowed together.")
     tab.click("Pass it on")
     expect statuses(fay) == [:waiting] and statuses(cy).is_empty()
@@ -130,7 +147,7 @@ test "a holder is told if their note will go past their friend, who has already 
 
     tab = fay.client.open_tab("/introductions/{id}")
     expect chain_on(tab) == "Ann asked, You have it now, Bo has already agreed"
-    expect tab.is_visible("Will you pass this on through Bo?")
+    expect tab.is_visible("Will you pass this on through Bo?") and warns_above_note(tab)
     expect tab.screen().contains("won't see your note. It goes straight to someone further along.")
     tab.type("Your note", "We rowed together.")
     tab.click("Pass it on")

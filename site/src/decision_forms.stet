@@ -25,6 +25,8 @@ pub view PassOnForm(introduction: Introduction, next: Next?) {
         "The chain through you has just broken. If you agree, your note is kept for a later one."
       </p>
     }
+    <p>"Others may read your note instead, so don't address anyone by name."</p>
+    <p>"Once you agree, you can't take it back, even by removing {@asker} from your circle."</p>
     <label>
       "Your note"
       <textarea
