@@ -1,10 +1,7 @@
 # Notes
 
 ## Open questions
-- **May a member work out which friend is willing to advise, or declined?** Today they can, for certain. They unconfirm each friend in turn, and watch the forecast on the form for asking. If that finds a willing friend and Look again doesn't, that friend was asked and didn't help. Someone who holds a request can learn the same from who is named as next. The page warns people that both can be worked out. Dropping the forecast, or making someone confirm again after they've been removed, would make it slower and easier to notice. It can't be ruled out altogether, since the spec has the app say when no chain is left.
-- **Does an agreement carry over to a new chain?** We say yes. If Bo passes Ann's request on and Cy then declines it, the next chain may still go through Bo. He isn't asked again, and his note goes to the next person. He's told so before he agrees. He can't take it back, and even if he removes Ann from his circle, a chain may come to him through someone else. The other reading, that Bo is used up, would end a request at its first refusal whenever the asker knows only one person.
-- **Is the asker told who declined?** We say no, since people choose more freely that way. The asker sees the names of those who agreed, and blanks for the rest.
-- **What if someone never answers?** The spec doesn't say. After seven days we treat it as a refusal.
+None.
 
 ## Rules that always hold
 Who may see and do what:
@@ -27,8 +24,11 @@ Requests:
 8. A request starts on the shortest chain. After a refusal it takes the shortest that remains, and it stops only if none is left.
 9. Only the asker and those whom a request has reached can read it.
 10. A note is read only by its writer and by those whom the request reached through them. Advice is read only by the adviser and the asker, and thanks only by the chain that led to it.
-11. The app never says who declined, who was left out, or whether anyone was.
+11. The app never says who declined, who was left out, or whether anyone was. An asker sees the names of those who agreed, and blanks for the rest.
 12. A new request leaves out everyone who declined an earlier one by the same asker in the same field, if that reached them less than 30 days before. It never reaches them or goes through them, and rule 8's chains are those without them.
+13. An agreement carries over to a new chain. Its maker isn't asked again, and their note goes to whoever is next then. They can't take it back, and even if they remove the asker from their circle, a chain may come to them through someone else.
+14. After a week of silence, a request moves on. That isn't declining, so rule 12 doesn't count it.
+15. The page warns people that a member may be able to work out who is willing to advise, or who declined. With that warning, it's accepted that they can, as by unconfirming each friend in turn and watching the forecast.
 
 ## Other rules
 - A name is the office's to change, since it's what staff admit and friends confirm. Staff correct the name, and the class year if there is one, of anyone whose account they may change, and an admin can correct their own. That changes nothing else, and is refused if either has changed since they saw it. Until an invitation is accepted, staff can correct its name by sending it again.
@@ -39,7 +39,7 @@ Requests:
 - Someone who says that they know you isn't told if you ignore that, and can't ask you again.
 - A member has at most one open request in each field, and makes at most five in any seven days.
 - The forecast on the form for asking leaves out the same people as a request would. An open form works it out again when its member's circle changes, and otherwise every 30 seconds. The form states rule 12 in the same words to everyone.
-- A request that has no chain stays open, and its asker can look for one again.
+- A request that has no chain stays open, and its asker can look for one again, as often as they like.
 - A request keeps to its chain while people agree, even if a shorter one appears. If the chain has broken, it takes the shortest that remains.
 - Among chains of the same length, the one through the older accounts is taken.
 - Someone who is asked to pass a request on is told who is next, has to write a note, and can't answer it themselves. An adviser can only answer or decline.

@@ -1,6 +1,6 @@
 # Pass Along
 
-An alumni network in which a request for advice travels along a chain of acquaintances. Once staff have admitted you, you confirm whom you know and ask for advice in a field. The app finds the shortest chain to a willing adviser. Each person in it passes your request on with a note or declines it, and the adviser writes back. NOTES.md has the rules, and the questions that the spec left open.
+An alumni network in which a request for advice travels along a chain of acquaintances. Once staff have admitted you, you confirm whom you know and ask for advice in a field. The app finds the shortest chain to a willing adviser. Each person in it passes your request on with a note or declines it, and the adviser writes back. NOTES.md has the rules.
 
     ADMIN_EMAIL=you@example.com ADMIN_PASSWORD=a-long-password stet run --watch
     stet prove && stet test

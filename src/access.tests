@@ -214,7 +214,7 @@ test "nor can a helper tell that once they've been thanked" with scenarios {
   })
 }
 
-// She can tell that one of them is, which NOTES.md has as an open question.
+// She can tell that one of them is, which NOTES.md accepts.
 test "an asker can't tell which of her friends is willing to advise" with scenarios {
   set_time_limit(5m)
   two_worlds.run(play, worlds => {
