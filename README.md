@@ -27,7 +27,7 @@ The proofs cover calls that return, and trust Stet's store and sign-in.
 - Whenever a request moves, its chain is of members who have each confirmed the next, both ways, and ends at a willing adviser in its field.
 - Only a member makes a request, and only they withdraw it. One that's answered or withdrawn goes no further.
 - Only staff admit, disable or enable people. Once someone has a profile, nobody can remove them, or undo their admission. Before that, only staff can.
-- Only staff change a name, or the class year of someone who has been admitted. Once they have a profile, staff can't do that for themselves unless they're an admin.
+- Only staff change a name, or the class year in an admitted person's profile. Staff who have a profile can't do that for themselves, unless they're an admin.
 - Only you change the rest of your profile, say whom you know or write in your name, and what you've sent is never changed.
 - A saved "no" to someone who says that they know you stays until you say that you do.
 

@@ -31,7 +31,12 @@ pub data Person {
   is_disabled: Bool = false,
 }
 
-pub fn Person.class_year(self) -> ClassYear? { @profile?.class_year }
+// The rules and the mutations both use this, so only its own claim would notice a slip in it.
+pub fn Person.class_year(self) -> ClassYear? {
+  claim if @profile is some(saved) { result == saved.class_year } else { result is none }
+
+  @profile?.class_year
+}
 
 pub type Standing = needs_profile | waiting | member | disabled
 
