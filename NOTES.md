@@ -21,7 +21,7 @@ Requests:
 5. Nobody is asked about a request twice, and nobody is asked about their own.
 6. Nobody can agree, decline or answer for someone else, and a decision is final. A request stays with its holder until they decide, it's withdrawn, a week has passed, or they or its asker are disabled.
 7. Whenever a request moves, its chain is made of acquainted members, and ends at one who is willing to advise in its field.
-8. A request starts on the shortest chain. After a refusal it takes the shortest that remains, and it stops only if none is left.
+8. A request starts on the shortest chain that remains. After a refusal it takes the shortest that remains then, and it's left with none only if none does.
 9. Only the asker and those whom a request has reached can read it.
 10. A note is read only by its writer and by those whom the request reached through them. Advice is read only by the adviser and the asker, and thanks only by the chain that led to it.
 11. The app never says who declined, who was left out, or whether anyone was. An asker sees the names of those who agreed, and blanks for the rest.
@@ -29,6 +29,12 @@ Requests:
 13. An agreement carries over to a new chain. Its maker isn't asked again, and their note goes to whoever is next then. They can't take it back, and even if they remove the asker from their circle, a chain may come to them through someone else.
 14. After a week of silence, a request moves on. That isn't declining, so rule 12 doesn't count it.
 15. The page warns people that a member may be able to work out who is willing to advise, or who declined. With that warning, it's accepted that they can, as by unconfirming each friend in turn and watching the forecast.
+
+Room:
+
+16. A request never reaches someone who has no room, even when several move at once. Someone has room while fewer requests than their limit have reached them in the last 30 days, whatever became of those.
+17. A chain remains only while everyone in it who is still to be asked has room. Someone who has agreed to that request needs none. Having no room isn't declining, so rule 12 doesn't count it.
+18. Only you see or change your limit, and only you see your count. Nobody is told that a chain went round anyone for lack of room. The profile warns that others may be able to work these out, and with that warning it's accepted that they can.
 
 ## Other rules
 - A name is the office's to change, since it's what staff admit and friends confirm. Staff correct the name, and the class year if there is one, of anyone whose account they may change, and an admin can correct their own. That changes nothing else, and is refused if either has changed since they saw it. Until an invitation is accepted, staff can correct its name by sending it again.
@@ -38,14 +44,16 @@ Requests:
 - The directory refuses a search of over 4,000 bytes, counting its filters.
 - Someone who says that they know you isn't told if you ignore that, and can't ask you again.
 - A member has at most one open request in each field, and makes at most five in any seven days.
-- The forecast on the form for asking leaves out the same people as a request would. An open form works it out again when its member's circle changes, and otherwise every 30 seconds. The form states rule 12 in the same words to everyone.
-- A request that has no chain stays open, and its asker can look for one again, as often as they like.
+- The forecast on the form for asking leaves out the same people as a request would. An open form works it out again when its member's circle changes, and otherwise every 30 seconds, which is an accepted lag. The form states rule 12 in the same words to everyone.
+- A request that has no chain stays open, and its asker can look for one again, as often as they like. The app also looks every 24 hours for 30 days, as README.md says.
+- If the server is down when looks are due, it makes one when it starts, even if the 30 days have ended meanwhile. The later looks keep their times.
+- A request that had no chain before the app began looking has the same words on its page as one for which it has stopped.
 - A request keeps to its chain while people agree, even if a shorter one appears. If the chain has broken, it takes the shortest that remains.
-- Among chains of the same length, the one through the older accounts is taken.
+- Among the shortest chains, the one with the lowest sum of the counts of those still to be asked is taken. If that ties, it's the one through the older accounts, comparing from the asker's end.
 - Someone who is asked to pass a request on is told who is next, has to write a note, and can't answer it themselves. An adviser can only answer or decline.
 - Above the box for a note, its writer is told that others may read it instead, so it should address nobody by name, and that they can't take back agreeing, even by removing the asker from their circle.
 - If the next person agreed on an earlier chain, the holder is told that, and that their note goes past that person. If a new chain leaves the holder out, or has someone to ask before them, they're told that their note is kept for later.
 - An asker can send thanks once, after the answer.
 - Nothing can be edited once it's sent.
-- When someone is disabled, the requests that they hold move on at once, and their own stop. If they're enabled again they can look for a new chain, but whoever had the request isn't asked again.
-- People are mailed when they're admitted, when a request reaches them, when theirs is answered or has no chain left, and when they're thanked. A mail has only a link.
+- When someone is disabled, the requests that they hold move on at once, and their own stop. If they're enabled again, they or the app's daily look can find a new chain, but whoever had the request isn't asked again.
+- People are mailed when they're admitted, when a request reaches them, when theirs is answered or has no chain left, and when they're thanked. A look that finds no chain mails nobody, even if it's the last. A mail has only a link.
