@@ -46,6 +46,39 @@ test "an asker watches their request go round a refusal, and reads the answer" {
   })
 }
 
+test "a blank subject and a long one are each refused in their own words" {
+  play(() => {
+    ann = admitted("Ann").client
+    tab = ann.open_tab("/ask")
+    tab.type("Field", "Law")
+    tab.type("The details", "Is it too late?")
+    for (subject, refusal) in [
+      (" ".repeat(3), "Enter your question."),
+      ("?".repeat(121), "Sum it up in 120 characters or fewer."),
+    ] {
+      tab.type("Your question in a line", subject)
+      tab.click("Send request")
+      expect tab.is_visible(refusal) and ann.send(Server.requests.mine()).is_empty()
+    }
+  })
+}
+
+test "a request was asked just now until it's a minute old" {
+  play(() => {
+    ann = admitted("Ann")
+    id = ask_about_law(ann)
+    wait(each(0s, 25s))
+    tab = ann.client.open_tab("/requests/{id}")
+    var shown = Set<Text>()
+    for _ in 0..75 {
+      shown.add(tab.texts(css("hgroup p")).join(""))
+      wait(1s)
+    }
+
+    expect shown.keys() == ["Law · You asked just now", "Law · You asked 1 minute ago"]
+  })
+}
+
 test "an asker is told that no chain is left, looks again, and withdraws" {
   play(() => {
     Cast { ann, bo, ed, .. } = cast()

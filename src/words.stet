@@ -1,7 +1,8 @@
 // What people write to each other.
 
 pub type Subject = Text
-  where not it.is_blank() and it.char_count() <= 120, "Sum it up in 120 characters or fewer."
+  where not it.is_blank(), "Enter your question.",
+    it.char_count() <= 120, "Sum it up in 120 characters or fewer."
 
 pub type Prose = Text
   where not it.is_blank() and it.char_count() <= 5_000,

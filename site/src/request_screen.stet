@@ -15,9 +15,7 @@ view RequestScreen(id: Text) at "/requests/{id}" in Shell {
   <div class="stack reading">
     <hgroup>
       <h1>{@request.subject}</h1>
-      <p>
-        "{@request.field.label} · You asked " <RelativeTime at={@request.asked_at} is_past={true}/>
-      </p>
+      <p>"{@request.field.label} · You asked " <TimeSince at={@request.asked_at}/></p>
     </hgroup>
     <p class="prose">{@request.details}</p>
     match @request.progress {
@@ -42,6 +40,20 @@ view RequestScreen(id: Text) at "/requests/{id}" in Shell {
       :withdrawn => <p class="alert">"You withdrew this request, so it won't reach anyone else."</p>
     }
   </div>
+}
+
+// For its first minute RelativeTime says "now", which reads badly after a verb.
+view TimeSince(at: Moment) {
+  var is_recent = Clock.now() < at + 1m
+
+  task grow_old {
+    run while @is_recent
+
+    await sleep(at + 1m - Clock.now())
+    @is_recent = false
+  }
+
+  if @is_recent { "just now" } else { <RelativeTime at={at} is_past={true}/> }
 }
 
 view ThanksForm(id: Text) {
