@@ -47,5 +47,6 @@ h1, h3, .prose { overflow-wrap: anywhere }
 .note { margin-inline-start: clamp(.75rem, 5vw, 2.5rem); background: var(--muted); border-color: transparent; box-shadow: none }
 .urgent { border-color: color-mix(in srgb, var(--primary-text) 45%, var(--border)) }
 textarea { min-height: 7rem }
+form > p.count { margin: 0 }
 form > p.muted { margin: 0; font-size: .9rem }
 form.urgent > p { margin: 0 }

@@ -8,14 +8,16 @@ pub type UserName = Text
 pub type ClassYear = Int where 1900 <= it <= 2200, "Enter a year in full, such as 2015."
 pub type Caption = Text where it.char_count() <= 100, "Keep this to 100 characters."
 pub type OwnFields = List<CareerField> where it.size <= 5, "Choose up to five fields."
+pub type RequestLimit = Int where 0 <= it <= 50, "Enter a whole number from 0 to 50."
 
-// What a person says about themselves.
+// What a person says about themselves. `limit` is the most requests that may reach them in 30 days.
 pub data Profile {
   class_year: ClassYear,
   occupation: Caption = "",
   city: Caption = "",
   fields: OwnFields = [],
   is_advising: Bool = false,
+  limit: RequestLimit = 5,
 }
 
 pub fn is_same_but_for_year(one: Profile?, other: Profile?) -> Bool {

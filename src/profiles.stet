@@ -1,12 +1,19 @@
 // A person's own profile, which they can fill in before they're admitted.
 import calls { Edit }
-import server/backend { Tx, User }
+import server/backend { Now, Tx, User }
 import ../share/career_fields { CareerField }
 import ./access
 import ./person { Person, Profile }
 import ./state { State }
 
 export query mine(user: User, db: State) -> Profile? { access.own_person(db, user.id).profile }
+
+// `count` is how many requests have reached someone in the last 30 days.
+pub data Load { count: Int, has_room: Bool }
+
+export query load(user: User, db: State, now: Now) -> Load {
+  Load { count: db.count_of(user.id, now), has_room: db.has_room(user.id, now) }
+}
 
 export mutation save(edit db: State, edit tx: Tx, change: Edit<Profile?>) -> Profile? {
   // Not even an admin changes their year this way, so an old form can't undo a correction.

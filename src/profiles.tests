@@ -2,9 +2,12 @@ import calls { Seen }
 import test_tabs { css }
 import server/scenarios { becomes_true, wait }
 import ./account { joined, signed_in }
-import ./admissions { admitted, application_by, save_profile }
+import ./admissions { Graduate, admitted, application_by, save_profile }
+import ./introductions { passes_on }
 import ./main { play }
 import ./people { corrects, invited }
+import ./refusals { ann_bo_and_cy }
+import ./requests { ask_about_law }
 
 with scenarios
 
@@ -104,5 +107,90 @@ test "nothing that's saved from an open profile undoes a corrected year" with te
 
     expect ann.client.send(Server.profiles.mine()) == Profile { class_year: 2016, city: "Leeds" }
     expect tab.value("Class of") == "2016"
+  })
+}
+
+// ## A limit of one's own
+
+pub fn sets_limit(graduate: Graduate, limit: person.RequestLimit) {
+  saved = graduate.client.send(Server.profiles.mine()) else panic("a member has a profile")
+  save_profile(graduate.client, Profile { ..saved, limit })
+}
+
+pub fn count_of(graduate: Graduate) -> Int { graduate.client.send(Server.profiles.load()).count }
+
+const limit_label = "The most requests that may reach you in 30 days"
+
+test "a limit starts at 5, and is a whole number from 0 to 50" with test_tabs {
+  play(() => {
+    ann = joined("ann")
+    tab = ann.open_tab("/")
+    expect tab.value(limit_label) == "5"
+    expect tab.screen().contains("though others may be able to work them out")
+    tab.type("Class of", "2015")
+    tab.click("Save profile")
+    expect ann.send(Server.profiles.mine())?.limit == 5
+
+    tab.visit("/profile")
+    for limit in [50, 0] {
+      tab.type(limit_label, "{limit}")
+      tab.click("Save profile")
+      expect ann.send(Server.profiles.mine())?.limit == limit
+    }
+
+    for typed in ["-1", "51", "2.5", "", " "] {
+      tab.type(limit_label, typed)
+      tab.click("Save profile")
+      expect tab.attribute(limit_label, "aria-invalid") == "true"
+      expect ann.send(Server.profiles.mine())?.limit == 0
+    }
+  })
+}
+
+test "the server refuses a bad limit, whatever the page does" {
+  play(() => {
+    ann = admitted("ann").client
+    (sent, status, saved) = each(("7", 200, 7), (each("-1", "51", "2.5", `""`, "null"), 400, 5))
+    change = `{"change":{"was":{"class_year":2015},"now":{"class_year":2015,"limit":SENT}}}`
+    expect ann.post("/_calls/profiles/save", change.replace("SENT", sent)).status() == status
+    expect ann.send(Server.profiles.mine())?.limit == saved
+  })
+}
+
+test "a count has each request that reached someone, whatever became of it" {
+  play(() => {
+    (ann, bo, cy) = ann_bo_and_cy()
+    id = ask_about_law(ann)
+    expect [ann, bo, cy].map(count_of) == [0, 1, 0]
+    passes_on(bo, id, cy)
+    match each("answered", "declined", "withdrawn", "ignored") {
+      "answered" => cy.client.send(Server.introductions.advise(id, "Never too late."))
+      "declined" => cy.client.send(Server.introductions.decline(id))
+      "withdrawn" => ann.client.send(Server.requests.withdraw(id))
+      else => wait(169h)
+    }
+
+    _ = ask_about_law(bo)
+    expect [ann, bo, cy].map(count_of) == [0, 1, 2]
+  })
+}
+
+test "a profile shows its count, and the home page says when there's no room" with test_tabs {
+  play(() => {
+    (_, bo, cy) = ann_bo_and_cy()
+    sets_limit(cy, 1)
+    tab = cy.client.open_tab("/")
+    expect tab.is_visible("Nobody is waiting for you.") and tab.count(css(".no-room")) == 0
+    cy.client.send(Server.introductions.advise(ask_about_law(bo), "Never too late."))
+    expect becomes_true(5s, () => tab.screen().contains("You have no room for more requests"))
+
+    wait(1s)
+    tab.click("change your limit")
+    expect tab.address() == "/profile#limit" and tab.value(css("#limit")) == "1"
+    expect tab.is_visible("1 request has reached you in the last 30 days.")
+    tab.type(limit_label, "2")
+    tab.click("Save profile")
+    tab.click("Home")
+    expect tab.is_visible("Nobody is waiting for you.") and tab.count(css(".no-room")) == 0
   })
 }

@@ -17,7 +17,7 @@ import ./requests { ask_about_law, progress_of }
 import ./routing { network_of }
 
 // Ann knows Bo, and Bo knows Cy, who advises in law and finance.
-fn ann_bo_and_cy() -> (Graduate, Graduate, Graduate) {
+pub fn ann_bo_and_cy() -> (Graduate, Graduate, Graduate) {
   (ann, bo, cy) = (admitted("Ann"), admitted("Bo"), admitted("Cy"))
   save_profile(cy.client, Profile { class_year: 2015, fields: [:finance, :law], is_advising: true })
   acquaint([ann, bo, cy])

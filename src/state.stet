@@ -36,6 +36,7 @@ pub KnowsIndexes is store.Indexes<(Text, Text), Bool> {
 pub data RequestIndexes {
   asker: store.Index<Text>,
   reached: store.Index<Text>,
+  reached_at: store.Index<(Text, Moment)>,
   deadline: store.Due,
 }
 
@@ -46,7 +47,11 @@ pub RequestIndexes is store.Indexes<Text, Request> {
     }
 
     @asker.add(saved.asker)
-    for id, _ in saved.turns { @reached.add(id) }
+    for id, turn in saved.turns {
+      @reached.add(id)
+      @reached_at.add((id, turn.asked_at))
+    }
+
     if saved.stage is :held(_) { @deadline.add(saved.deadline) }
   }
 }
@@ -340,4 +345,17 @@ pub fn State.advises(self, id: Str, field: CareerField) -> Bool {
 
   profile = @people.get(id)?.profile else return false
   @is_member(id) and profile.is_advising and profile.fields.has(field)
+}
+
+// A person's count: how many requests reached them less than 30 days ago, whatever became of those.
+// A search needs it for everyone whom it reaches, so it reads none of their requests.
+pub fn State.count_of(self, id: Str, now: Moment) -> Size {
+  @requests.all_by(it => it.reached_at).under(id).after((id, now - 24h * 30)).count()
+}
+
+pub fn State.has_room(self, id: Str, now: Moment) -> Bool {
+  claim result == (@people.row(id)?.profile is some(saved) and @count_of(id, now) < saved.limit)
+
+  profile = @people.get(id)?.profile else return false
+  @count_of(id, now) < profile.limit
 }

@@ -36,6 +36,7 @@ test "staff can change nothing in a profile but its year" {
     Profile { class_year: 2016, city: "Leeds" },
     Profile { class_year: 2015, fields: [:law] },
     Profile { class_year: 2015, is_advising: true },
+    Profile { class_year: 2015, limit: 6 },
   )
   expect broken_by("bo", each(Role.staff, Role.admin), db => db.people.put("cy", Person {
     ..cy,

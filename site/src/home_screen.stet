@@ -3,6 +3,7 @@ import icons { Icon }
 import ../../src/account
 import ../../src/circle
 import ../../src/introductions { Introduction }
+import ../../src/profiles
 import ../../src/requests { OwnRequest }
 import ./circle_screen { ContactGroup }
 import ./introduction_screen { PastRow, WaitingRow }
@@ -24,15 +25,25 @@ view MemberHome(name: Str) {
   live requests = Server.requests.mine()
   live introductions = Server.introductions.mine()
   live contacts = Server.circle.mine()
+  live load = Server.profiles.load()
 
   <header>
     <h1>"Hello, {name}"</h1>
     <a class="button primary" href="/ask"><Icon name={icons.pen_line}/>"Ask for advice"</a>
   </header>
 
-  (some(own_requests), some(received), some(known)) =
-    (@requests, @introductions, @contacts) else return
+  (some(own_requests), some(received), some(known), some(own_load)) =
+    (@requests, @introductions, @contacts, @load) else return
 
+  if not own_load.has_room {
+    <p class="alert no-room">
+      <Icon name={icons.circle_pause}/>
+      <span>
+        "You have no room for more requests just now, so no new one will reach you. You can "
+        <a href="/profile#limit">"change your limit"</a> "."
+      </span>
+    </p>
+  }
   if not known.any(contact => contact.relation == :acquainted) {
     <p class="alert">
       <Icon name={icons.users}/>

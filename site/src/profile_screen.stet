@@ -5,7 +5,7 @@ import widgets/combobox { MultiSelect, Option }
 import widgets/toasts
 import ../../share/career_fields { CareerField }
 import ../../src/account
-import ../../src/person { OwnFields, Profile }
+import ../../src/person { OwnFields, Profile, RequestLimit }
 import ../../src/profiles
 import ./layout { Field, Shell }
 
@@ -69,8 +69,27 @@ pub view ProfileForm(profile: Profile?, is_member: Bool = false) {
     <p class="muted">
       "This choice isn't shown to others, though people you know may be able to work it out. Requests only come through people you know, and you can decline any of them."
     </p>
+    <LimitField limit={edit @draft.limit}/>
     <footer><button class="primary">"Save profile"</button></footer>
   </form>
+}
+
+view LimitField(edit limit: Draft<RequestLimit>) {
+  live load = Server.profiles.load()
+
+  <Field
+    id="limit"
+    label="The most requests that may reach you in 30 days"
+    inputmode="numeric"
+    value={edit @limit}
+    required
+  />
+  if @load is some(load) {
+    <p class="count">"{load.count.with_noun("request has", "requests have")} reached you in the last 30 days."</p>
+  }
+  <p class="muted">
+    "Choose from 0 to 50, where 0 is a break. You keep any request that you have, and can still ask for advice. Nobody else is shown your limit or your count, though others may be able to work them out."
+  </p>
 }
 
 view FieldPicker(edit chosen: Draft<OwnFields>) {
