@@ -1,6 +1,6 @@
 // A request as it's seen by someone whom it has reached, and what they can decide about it.
 import calls { Seen }
-import server/backend { Tx, User }
+import server/backend { Now, Tx, User }
 import server/private_rows { Private }
 import ../share/career_fields { CareerField }
 import ./access { Member }
@@ -52,7 +52,9 @@ export query mine(user: User, db: State) -> List<Introduction> {
 
   claim if succeeds {
     every item in result {
-      if one(user, db, item.id) returns opened { item == opened.introduction }
+      every now: Now {
+        if one(user, db, now, item.id) returns opened { item == opened.introduction }
+      }
     }
   }
 
@@ -60,18 +62,20 @@ export query mine(user: User, db: State) -> List<Introduction> {
   ids = db.requests.all_with_key(it => it.reached, me.id).keys()
   items = ids.map(id => introduction(db, me, id))
   prove every item in items {
-    if one(user, db, item.id) returns opened { item == opened.introduction }
+    every now: Now {
+      if one(user, db, now, item.id) returns opened { item == opened.introduction }
+    }
   }
 
   items.sorted_by(it => it.received_at).reversed()
 }
 
-export query one(user: User, db: State, id: Text) -> Thread {
+export query one(user: User, db: State, now: Now, id: Text) -> Thread {
   claim if succeeds
       and db.requests.row(id) is some(asked)
       and history.is_sound(asked)
       and result.next is some(next) {
-    may_be_next(db, asked, user.id, next.card.id)
+    may_be_next(db, asked, user.id, next.card.id, now)
       and next.has_agreed == asked.turns.has(next.card.id)
   }
 
@@ -90,7 +94,7 @@ export query one(user: User, db: State, id: Text) -> Thread {
     notes: notes.filter_map(it => it),
     own_words: letter_by(db, me, id, me.id),
     thanks: letter_by(db, me, id, saved.asker),
-    next: next_if_agreed(db, saved, me.id)
+    next: next_if_agreed(db, saved, me.id, now)
       .map(next => Next { card: card_of(db, me, next), has_agreed: saved.has_agreed(next) }),
   }
 }
@@ -123,22 +127,28 @@ fn status_for(saved: Request, id: Str) -> Status {
 }
 
 // Only the holder is told who is next, and that's never someone who has declined, stayed silent or
-// been left out.
-spec fn may_be_next(db: State, saved: Request, holder: Str, next: Str) -> Bool {
+// been left out, or who would be asked without room.
+spec fn may_be_next(db: State, saved: Request, holder: Str, next: Str, now: Moment) -> Bool {
   saved.is_held_by(holder)
     and db.are_acquainted(holder, next)
     and not saved.left_out.has(next)
-    and (not saved.turns.has(next) or saved.decisions.get(next) is some(:agreed))
+    and if saved.turns.has(next) {
+      saved.decisions.get(next) is some(:agreed)
+    } else {
+      db.has_room(next, now)
+    }
 }
 
 // Tries agreeing on a copy, so that the answer allows for a chain that has broken.
-fn next_if_agreed(db: State, saved: Request, id: Str) -> Text? {
-  claim if history.is_sound(saved) and result is some(next) { may_be_next(db, saved, id, next) }
+fn next_if_agreed(db: State, saved: Request, id: Str, now: Moment) -> Text? {
+  claim if history.is_sound(saved) and result is some(next) {
+    may_be_next(db, saved, id, next, now)
+  }
 
   turn = saved.turn_of(id)
   if not saved.is_held_by(id) or turn.is_adviser() { return none }
   var trial = copy saved
-  routing.agree(db, edit trial, id, turn.asked_at)
+  routing.agree(db, edit trial, id, now)
   next_after(trial, id)
 }
 

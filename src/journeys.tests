@@ -2,15 +2,16 @@
 // under it, and fails if a fair call is refused or panics.
 import calls { Seen }
 import tasks
-import server/backend { fake_user }
+import server/backend { Now, fake_user }
 import server/saved_state { fake_tx }
 import ./introductions
 import ./moving_on
 import ../share/career_fields { CareerField }
 import ./person { Profile }
 import ./requests
-import ./routing { Letter, add_crowd, network_of, noon, slow_shortest }
+import ./routing { Letter, add_crowd, network_of, noon, set_limit, slow_shortest }
 import ./state { State }
+import ./profiles
 
 type Upset =
   | calm
@@ -41,15 +42,17 @@ fn upset_network(edit db: State, upset: Upset) {
 fn members(db: State) -> List<Text> { db.people.all().keys().filter(id => db.is_member(id)) }
 
 // Finds whom it's waiting for as they would, by opening everything in every inbox.
-fn holders(db: State) -> List<Text> {
+fn holders(db: State, now: Now) -> List<Text> {
   members(db).filter(id => {
     inbox = introductions.mine(fake_user(id), db)
-    inbox.any(it => introductions.one(fake_user(id), db, it.id).introduction.status == :waiting)
+    inbox.any(
+      it => introductions.one(fake_user(id), db, now, it.id).introduction.status == :waiting
+    )
   })
 }
 
 pub fn choose(edit db: State, id: Text, holder: Str, choice: Choice, now: Moment) {
-  thread = introductions.one(fake_user(holder), db, id)
+  thread = introductions.one(fake_user(holder), db, now, id)
   next = Seen.of(thread.next.map(it => Text(it.card.id)))
   var tx = fake_tx(if choice == :stay_silent { "" } else { holder }, now)
   match choice {
@@ -71,13 +74,14 @@ test "a note goes where its writer was told that it would" (networks: [[(Letter,
   id = requests.ask(edit db, edit tx, :law, "Law", "How?")
   for links in networks {
     rewire(edit db, links)
-    writer = holders(db).first() else return
-    told = introductions.one(fake_user(writer), db, id).next
+    writer = holders(db, noon).first() else return
+    told = introductions.one(fake_user(writer), db, noon, id).next
     choose(edit db, id, writer, :help, noon)
 
     var line = List<Text>()
-    for reader in holders(db) {
-      line = introductions.one(fake_user(reader), db, id).notes.map(it => it.author.id) + [reader]
+    for reader in holders(db, noon) {
+      line =
+        introductions.one(fake_user(reader), db, noon, id).notes.map(it => it.author.id) + [reader]
     }
 
     onward = line.find(writer).map(place => (line[place + 1], place + 2 < line.size))
@@ -96,15 +100,15 @@ test "a request travels safely through a network that keeps changing" (
   for (upset, choice) in steps {
     upset_network(edit db, upset)
     now += 168h
-    waiting = holders(db)
+    waiting = holders(db, now)
     expect waiting.size <= 1
     if waiting.first() is some(holder) {
-      notes = introductions.one(fake_user(holder), db, id).notes
+      notes = introductions.one(fake_user(holder), db, now, id).notes
       expect not asked.has(holder) and notes.all(note => helpers.has(note.author.id))
       asked.push(holder)
       if choice == :help { helpers.push(holder) }
       choose(edit db, id, holder, choice, now)
-      expect not holders(db).has(holder)
+      expect not holders(db, now).has(holder)
     } else if db.is_member("a") and requests.one(fake_user("a"), db, id).progress is :stuck {
       tx = fake_tx("a", now)
       requests.look_again(edit db, edit tx, id) catch calls.CallError(refusal) {
@@ -132,8 +136,26 @@ table Pause | length: Duration {
 
 data Refusal { asker: Text, field: CareerField, person: Text, reached_at: Moment }
 
-test "each of a series of requests takes the shortest chain without those who lately declined" (
+// Everyone's limit, and each time that a request has reached someone.
+data Tally { limits: Map<Text, Int>, arrivals: List<(Text, Moment)> = [] }
+
+fn Tally.count(self, person: Str, now: Moment) -> Int {
+  @arrivals.count(((reached, time)) => reached == person and now - time < 24h * 30)
+}
+
+// Those who have no room, apart from any who have agreed.
+fn Tally.full(self, helpers: Str, now: Moment) -> Text {
+  @limits
+    .filter((id, limit) => @count(id, now) >= limit and not helpers.contains(id))
+    .keys()
+    .join("")
+}
+
+type SmallLimit = Int where 0 <= it <= 3
+
+test "each of a series of requests goes round those who lately declined, or have no room" (
   links: [(Letter, Letter); 3],
+  lowered: [(Letter, SmallLimit)?; 2],
   rounds: [Round; 6],
 ) {
   extra = links.map(((one, other)) => "{one.name}{other.name}").join(" ")
@@ -142,6 +164,12 @@ test "each of a series of requests takes the shortest chain without those who la
   for adviser in ["c", "f"] {
     profile = Profile { class_year: 2015, fields: [:arts, :law], is_advising: true }
     _ = db.people.update(adviser, it => { it.profile = profile })
+  }
+
+  var tally = Tally { limits: Map.of(Letter.all, it => (Text(it.name), 5)) }
+  for (who, limit) in lowered.filter_map(it => it) {
+    set_limit(edit db, who.name, limit)
+    tally.limits[who.name] = limit
   }
 
   for round in rounds {
@@ -154,26 +182,32 @@ test "each of a series of requests takes the shortest chain without those who la
       .join("")
 
     forecast = requests.distance(fake_user(asker), db, now, field)
-    expect forecast.map(between => between + 2) == slow_shortest(pairs, "cf", unwilling, asker)
+    expect forecast.map(between => between + 2)
+      == slow_shortest(pairs, "cf", unwilling + tally.full("", now), asker)
 
-    var tx = fake_tx(asker, now)
+    var tx = fake_tx(asker, now), helpers = ""
     id = requests.ask(edit db, edit tx, field, "Hello", "How?")
-    for choice in round.choices {
+    for step in 0..=round.choices.size {
       saved = db.requests.get(id) else panic("it was saved")
-      shortest = slow_shortest(pairs, "cf", unwilling, asker)
+      avoided = unwilling + tally.full(helpers, now)
+      shortest = slow_shortest(pairs, "cf", avoided, asker)
       :held(holder) = saved.stage else {
         expect saved.stage is :answered(_) or shortest is none
         break
       }
 
       chain = saved.turn_of(holder).chain
-      expect shortest == chain.size and not chain.any(person => unwilling.contains(person))
+      expect shortest == chain.size and not chain[1..].any(person => avoided.contains(person))
+      tally.arrivals.push((holder, now))
+      expect profiles.load(fake_user(holder), db, now).count == tally.count(holder, now)
+
+      choice = round.choices.get(step) else break
       if choice == :decline {
         refusals.push(Refusal { asker, field, person: holder, reached_at: now })
       }
 
       if choice == :stay_silent { now += 168h }
-      if choice != :help { unwilling.add(holder) }
+      if choice == :help { helpers.add(holder) } else { unwilling.add(holder) }
       choose(edit db, id, holder, choice, now)
     }
 

@@ -1,6 +1,6 @@
 // Proves that the queries about requests give nothing away, even by a refusal. Each proof makes a
 // reply, changes a secret, and makes the reply again. Nothing calls this code.
-import server/backend { User }
+import server/backend { Now, User }
 import server/private_rows { Private }
 import ./access
 import ./history
@@ -11,7 +11,7 @@ import ./state { State }
 import ./words { Message, Question }
 
 // Each query that opens a request. The two lists claim to hold nothing but what these give.
-pub type Read = own_request(id: Text) | thread(id: Text)
+pub type Read = own_request(id: Text) | thread(id: Text, now: Now)
 
 type Reply = own_request(OwnRequest) | thread(Thread)
 type Outcome<E> = replied(Reply) | refused(E)
@@ -20,7 +20,7 @@ type Outcome<E> = replied(Reply) | refused(E)
 fn reply_to(db: State, user: User, query: Read) -> Reply {
   match query {
     :own_request(id) => :own_request(requests.one(user, db, id))
-    :thread(id) => :thread(Thread { ..introductions.one(user, db, id), next: none })
+    :thread(id, now) => :thread(Thread { ..introductions.one(user, db, now, id), next: none })
   }
 }
 
@@ -99,6 +99,7 @@ pub fn refusers_are_hidden_from_asker(
 pub fn refusers_are_hidden_from_helpers(
   edit db: State,
   user: User,
+  now: Now,
   opened_id: Text,
   id: Str,
   other: Request,
@@ -111,9 +112,9 @@ pub fn refusers_are_hidden_from_helpers(
   if not look_alike { return proof_only(true) }
   proof same_part_reads_the_same(saved, other, user.id)
   spec earlier = db
-  before = outcome(() => reply_to(db, user, :thread(opened_id)))
+  before = outcome(() => reply_to(db, user, :thread(opened_id, now)))
   db.requests.put(id, other)
-  after = outcome(() => reply_to(db, user, :thread(opened_id)))
+  after = outcome(() => reply_to(db, user, :thread(opened_id, now)))
   prove if access.member(db, user) returns me and (opened_id != id or saved.turns.has(user.id)) {
     every author: Text {
       identical(

@@ -31,7 +31,7 @@ fn ask_be_declined_and_withdraw(asker: Graduate, friend: Graduate, adviser: Grad
   asker.client.send(Server.requests.withdraw(id))
 }
 
-fn is_refused_another_look(asker: Graduate, id: Str) -> Bool {
+pub fn is_refused_another_look(asker: Graduate, id: Str) -> Bool {
   asker.client.send(Server.requests.look_again(id)) catch refusal {
     return refusal.message == "There's still no chain to a willing adviser."
   }
@@ -104,11 +104,11 @@ test "someone who let their week run out is asked about the next request" with s
 
 // ## The form for asking
 
-const no_chain = "No chain leads to an adviser in this field yet."
+pub const no_chain = "No chain leads to an adviser in this field yet."
 
-fn forecast_on(tab: BrowserTab) -> Text { tab.texts(css(".forecast")).join("") }
+pub fn forecast_on(tab: BrowserTab) -> Text { tab.texts(css(".forecast")).join("") }
 
-fn form_for_law(asker: Graduate) -> BrowserTab {
+pub fn form_for_law(asker: Graduate) -> BrowserTab {
   tab = asker.client.open_tab("/ask")
   tab.type("Field", "Law")
   tab
@@ -164,9 +164,9 @@ test "an open form keeps up with the network, even after an outage" with scenari
 // ## The end of the 30 days
 // These call the exports directly, so that each call has an exact time.
 
-fn at(when: Str) -> Now { time.parse("2027-{when}:00Z") else panic("that's a time") }
+pub fn at(when: Str) -> Now { time.parse("2027-{when}:00Z") else panic("that's a time") }
 
-fn a_asks(edit db: State, when: Str) -> Text {
+pub fn a_asks(edit db: State, when: Str) -> Text {
   var tx = fake_tx("a", at(when))
   requests.ask(edit db, edit tx, :law, "Law", "How?")
 }

@@ -52,6 +52,18 @@ pub spec fn leaves_out_refusers(made: Request, time: Moment, db: State) -> Bool 
   }
 }
 
+// Whoever has just got the request is within their limit now that they have it. This counts their
+// requests one by one, so it would notice a slip in `State.count_of`, or several that came
+// together.
+pub fn keeps_within_limit(was: Request, now: Request, time: Moment, db: State) -> Bool {
+  now.turns.all((id, _) => {
+    if was.turns.has(id) { return true }
+    profile = db.people.get(id)?.profile else return false
+    received = db.requests.all_with_key(it => it.reached, id).values()
+    received.count(it => time < it.turn_of(id).asked_at + 720h) <= profile.limit
+  })
+}
+
 pub fn leaves_decision_to_holder(was: Request, now: Request, user_id: Str) -> Bool {
   was.decisions.all((id, decision) => now.decisions.get(id) == decision)
     and now.decisions.all((id, _) => {
@@ -122,7 +134,7 @@ pub fn comes_with_words(id: Str, was: Request?, now: Request, db: State) -> Bool
 
 // This is proved and never run, since a check would repeat the search. It shares only definitions
 // with routing.stet, and none of its code.
-pub spec fn takes_shortest_chain(was: Request?, now: Request, db: State) -> Bool {
+pub spec fn takes_shortest_chain(was: Request?, now: Request, time: Moment, db: State) -> Bool {
   if now.stage is :answered(_) | :withdrawn or was?.stage == now.stage { return true }
   earlier = blank_if_new(was, now)
   decided = Request { ..earlier, decisions: now.decisions }
@@ -130,9 +142,9 @@ pub spec fn takes_shortest_chain(was: Request?, now: Request, db: State) -> Bool
       and not earlier.decisions.has(holder)
       and now.decisions.get(holder) is some(:agreed)
       and earlier.turns.get(holder) is some(turn) {
-    is_on_plan(db, decided, now, turn.chain)
+    is_on_plan(db, decided, now, turn.chain, time)
   } else {
-    is_on_shortest(db, decided, now)
+    is_on_shortest(db, decided, now, time)
   }
 }
 
@@ -143,20 +155,27 @@ pub proof fn refusal_misses_no_near_adviser(
   db: State,
   was: Request,
   now: Request,
+  time: Moment,
   refuser: Text,
   friend: Text,
   adviser: Text,
 ) {
-  require takes_shortest_chain(was, now, db)
+  require takes_shortest_chain(was, now, time, db)
   require was.stage == :held(refuser) and now.decisions.get(refuser) is some(:declined) | none
   require now.stage != was.stage and now.stage is :held(_) | :stuck
   require db.are_acquainted(was.asker, friend) and db.are_acquainted(friend, adviser)
   require friend != was.asker
-    and (not was.turns.has(friend) or now.decisions.get(friend) is some(:agreed))
+    and if was.turns.has(friend) {
+      now.decisions.get(friend) is some(:agreed)
+    } else {
+      db.has_room(friend, time)
+    }
+
+  require db.has_room(adviser, time)
   require adviser != was.asker and not was.turns.has(adviser) and db.advises(adviser, was.field)
   require not was.left_out.has(friend) and not was.left_out.has(adviser)
 
   claim now.stage is :held(next) and now.turns.get(next) is some(turn) and turn.chain.size <= 3
 
-  prove remains(db, Request { ..was, decisions: now.decisions }, [was.asker, friend, adviser])
+  prove remains(db, Request { ..was, decisions: now.decisions }, [was.asker, friend, adviser], time)
 }

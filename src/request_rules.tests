@@ -3,7 +3,7 @@
 import server/private_rows { Private }
 import server/saved_state
 import ./request { Decision, Stage, Turn }
-import ./routing { network_of, noon, request_from_a }
+import ./routing { network_of, noon, request_from_a, set_limit }
 import ./words { Message, Question }
 
 fn network() -> State { network_of("ab bc cd ae ec", "d f") }
@@ -204,4 +204,28 @@ test "an agreement has a note, and an answer has advice" {
   var after = copy before
   after.requests.put("1", saved)
   expect broken_between(before, after, holder) == needs_words
+}
+
+// Adds a request of A's that has just reached B.
+fn add_request(edit db: State, id: Text) {
+  db.requests.insert(id, request_from_a(network()))
+  db.questions.insert(id, Private("a", Question { subject: "Law", details: "How?" }))
+}
+
+test "a request never reaches someone who has no room, even if one change moves several" {
+  (limit, earlier, added, is_allowed) = each(
+    (0, 0, 1, false),
+    (2, 1, 1, true),
+    (2, 2, 1, false),
+    (2, 0, 2, true),
+    (2, 1, 2, false),
+    (1, 6, 0, true),
+  )
+  var before = network()
+  set_limit(edit before, "b", limit)
+  for i in 0..earlier { add_request(edit before, "earlier {i}") }
+  var after = copy before
+  for i in 0..added { add_request(edit after, "new {i}") }
+  expect broken_between(before, after, "a")
+    == if is_allowed { none } else { some("a request never reaches someone who has no room") }
 }

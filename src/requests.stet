@@ -87,7 +87,7 @@ export query one(user: User, db: State, id: Text) -> OwnRequest {
 // The time is the server's, since a caller who could choose it could see past those left out.
 export query distance(user: User, db: State, now: Now, field: CareerField) -> Int? {
   trial = refusals.new_request(db, access.member(db, user).id, field, now)
-  routing.shortest_chain(db, trial).map(chain => chain.size - 2)
+  routing.shortest_chain(db, trial, now).map(chain => chain.size - 2)
 }
 
 // A request is saved even if it has no chain, so that its asker can look again later.
@@ -132,7 +132,7 @@ export mutation look_again(edit db: State, edit tx: Tx, id: Text) {
     if succeeds {
       db.requests.row(id) is some(moved) and moved.stage is :held(_)
     } else {
-      every chain: List<Text> { not routing.remains(old db, asked, chain) }
+      every chain: List<Text> { not routing.remains(old db, asked, chain, old tx.now) }
     }
   }
 

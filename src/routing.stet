@@ -1,30 +1,39 @@
-// Chooses where a request goes next, from who knows whom today.
+// Chooses where a request goes next, from who knows whom and who has room today.
 import ./chains { Network }
 import ./history
 import ./request { Request }
 import ./state { State }
 
 // Whether the request could still travel along these people, from its asker to an adviser.
-pub fn is_open_chain(db: State, request: Request, people: [Text]) -> Bool {
-  claim result == remains(db, request, people)
+pub fn is_open_chain(db: State, request: Request, people: [Text], now: Moment) -> Bool {
+  claim result == remains(db, request, people, now)
 
   adviser = people.last() else return false
   people[0] == request.asker
     and db.is_line_of_friends(people)
-    and people[1..].all(id => request.can_go_through(id))
+    and people[1..].all(id => can_include(db, request, id, now))
     and db.advises(adviser, request.field)
     and request.can_ask(adviser)
 }
 
+// Someone who has agreed isn't asked again, so they need no room.
+fn can_include(db: State, request: Request, id: Str, now: Moment) -> Bool {
+  if request.can_ask(id) { db.has_room(id, now) } else { request.can_go_through(id) }
+}
+
 // What the spec calls a remaining chain. This doesn't use Request's own helpers, so that a slip in
 // one of those can't hide a chain from the claims too.
-pub spec fn remains(db: State, request: Request, people: [Text]) -> Bool {
+pub spec fn remains(db: State, request: Request, people: [Text], time: Moment) -> Bool {
   people.size > 0
     and people[0] == request.asker
     and (every i in 1..people.size {
       db.are_acquainted(people[i - 1], people[i])
         and not request.left_out.has(people[i])
-        and (is_new_to(request, people[i]) or request.decisions.get(people[i]) is some(:agreed))
+        and if is_new_to(request, people[i]) {
+          db.has_room(people[i], time)
+        } else {
+          request.decisions.get(people[i]) is some(:agreed)
+        }
     })
     and db.advises(people[people.size - 1], request.field)
     and is_new_to(request, people[people.size - 1])
@@ -35,24 +44,30 @@ spec fn is_new_to(request: Request, id: Str) -> Bool {
 }
 
 // Whether `now` is on a shortest chain of those that remained for `was`, or is stuck with none.
-pub spec fn is_on_shortest(db: State, was: Request, now: Request) -> Bool {
+pub spec fn is_on_shortest(db: State, was: Request, now: Request, time: Moment) -> Bool {
   if now.stage is :held(holder) {
     now.turns.get(holder) is some(turn)
-      and remains(db, was, turn.chain)
+      and remains(db, was, turn.chain, time)
       and every other: List<Text> {
-        if remains(db, was, other) { turn.chain.size <= other.size }
+        if remains(db, was, other, time) { turn.chain.size <= other.size }
       }
   } else {
-    now.stage is :stuck and every other: List<Text> { not remains(db, was, other) }
+    now.stage is :stuck and every other: List<Text> { not remains(db, was, other, time) }
   }
 }
 
 // Whether `now` is still on the `planned` chain if that remained, and otherwise on a shortest one.
-pub spec fn is_on_plan(db: State, was: Request, now: Request, planned: [Text]) -> Bool {
-  if remains(db, was, planned) {
+pub spec fn is_on_plan(
+  db: State,
+  was: Request,
+  now: Request,
+  planned: [Text],
+  time: Moment,
+) -> Bool {
+  if remains(db, was, planned, time) {
     now.stage is :held(holder) and now.turns.get(holder) is some(turn) and turn.chain == planned
   } else {
-    is_on_shortest(db, was, now)
+    is_on_shortest(db, was, now, time)
   }
 }
 
@@ -66,7 +81,7 @@ spec fn is_one_move(db: State, was: Request, now: Request, time: Moment) -> Bool
       is_new_to(was, holder)
         and now.deadline == time + 168h
         and now.turns.get(holder) is some(turn)
-        and remains(db, was, turn.chain)
+        and remains(db, was, turn.chain, time)
         and turn.chain[turn.place] == holder
         and (every i in 1..turn.place { was.decisions.get(turn.chain[i]) is some(:agreed) })
         and every id: Text { id == holder or now.turns.get(id) == was.turns.get(id) }
@@ -77,22 +92,29 @@ spec fn is_one_move(db: State, was: Request, now: Request, time: Moment) -> Bool
 
 // Puts the request on the shortest chain that remains, or else marks it as stuck.
 pub fn take_shortest(db: State, edit request: Request, now: Moment) {
-  claim is_on_shortest(db, old request, request)
+  claim is_on_shortest(db, old request, request, now)
   claim is_one_move(db, old request, request, now)
   claim if history.is_ready_to_move(old request) { history.is_sound(request) }
 
-  match shortest_chain(db, request) {
+  match shortest_chain(db, request, now) {
     some(chain) => request.send_along(chain, now)
     none => request.stage = :stuck
   }
 }
 
 // Someone who agrees has been told who is next, so the request keeps to its chain even if a shorter
-// one has appeared. It only leaves one that has broken, as when two people in it have parted.
+// one has appeared. It only leaves one that has broken, as when two people in it have parted, or
+// someone in it has run out of room.
 pub fn agree(db: State, edit request: Request, holder: Str, now: Moment) {
   claim request.decisions.get(holder) is some(:agreed)
   claim (old request.turns).get(holder) is some(turn)
-    and is_on_plan(db, Request { ..old request, decisions: request.decisions }, request, turn.chain)
+    and is_on_plan(
+      db,
+      Request { ..old request, decisions: request.decisions },
+      request,
+      turn.chain,
+      now,
+    )
   claim if history.is_sound(old request)
       and (old request).is_held_by(holder)
       and (old request.turns).get(holder) is some(turn)
@@ -106,11 +128,11 @@ pub fn agree(db: State, edit request: Request, holder: Str, now: Moment) {
 }
 
 fn follow_plan(db: State, edit request: Request, planned: [Text], now: Moment) {
-  claim is_on_plan(db, old request, request, planned)
+  claim is_on_plan(db, old request, request, planned, now)
   claim is_one_move(db, old request, request, now)
   claim if history.is_ready_to_move(old request) { history.is_sound(request) }
 
-  if is_open_chain(db, request, planned) {
+  if is_open_chain(db, request, planned, now) {
     request.send_along(planned, now)
   } else {
     take_shortest(db, edit request, now)
@@ -118,7 +140,7 @@ fn follow_plan(db: State, edit request: Request, planned: [Text], now: Moment) {
 }
 
 pub fn decline(db: State, edit request: Request, holder: Str, now: Moment) {
-  claim if not (old request.decisions).has(holder) { is_on_shortest(db, old request, request) }
+  claim if not (old request.decisions).has(holder) { is_on_shortest(db, old request, request, now) }
   claim if history.is_sound(old request) and (old request).is_held_by(holder) {
     history.is_sound(request)
   }
@@ -137,21 +159,21 @@ pub fn decline(db: State, edit request: Request, holder: Str, now: Moment) {
   take_shortest(db, edit request, now)
 }
 
-pub fn shortest_chain(db: State, request: Request) -> List<Text>? {
-  claim if result is some(chain) { remains(db, request, chain) }
+pub fn shortest_chain(db: State, request: Request, now: Moment) -> List<Text>? {
+  claim if result is some(chain) { remains(db, request, chain, now) }
   claim every other: List<Text> {
-    if remains(db, request, other) { result is some(chain) and chain.size <= other.size }
+    if remains(db, request, other, now) { result is some(chain) and chain.size <= other.size }
   }
 
-  chains.shortest_chain(Remaining { db, request }, request.asker)
+  chains.shortest_chain(Remaining { db, request, now }, request.asker)
 }
 
 // The part of the network that a request can still use.
-type Remaining { db: read State, request: read Request }
+type Remaining { db: read State, request: read Request, now: Moment }
 
 Remaining is Network {
   fn has_link(self, from: Str, to: Str) -> Bool {
-    @db.are_acquainted(from, to) and @request.can_go_through(to)
+    @db.are_acquainted(from, to) and can_include(@db, @request, to, @now)
   }
 
   fn is_adviser(self, person: Str) -> Bool {

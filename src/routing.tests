@@ -1,5 +1,5 @@
 import tasks
-import ./person { Person, Profile }
+import ./person { Person, Profile, RequestLimit }
 
 // Each person is one letter, and each word of `pairs` is two who know each other. Everyone works in
 // law, and the `advisers` are willing to advise on it.
@@ -17,6 +17,12 @@ pub fn network_of(pairs: Str, advisers: Str) -> State {
 fn add_member(edit db: State, id: Str, is_advising: Bool) {
   profile = Profile { class_year: 2015, fields: [:law], is_advising }
   db.people.put(id, Person { name: "Someone", profile, is_admitted: true })
+}
+
+pub fn set_limit(edit db: State, id: Str, limit: RequestLimit) {
+  _ = db.people.update(id, it => {
+    if edit it.profile is some(profile) { profile.limit = limit }
+  })
 }
 
 pub const noon = Moment.epoch() + 12h
@@ -49,7 +55,7 @@ test "after a refusal, someone who has agreed is passed through without being as
 test "nobody advises themselves, or in a field that isn't theirs" {
   db = network_of("ab bc", "a c")
   expect position(request_from_a(db)) == "b of abc"
-  expect shortest_chain(db, Request { asker: "a", field: :arts, asked_at: noon }) is none
+  expect shortest_chain(db, Request { asker: "a", field: :arts, asked_at: noon }, noon) is none
 }
 
 test "one person's word doesn't make a link" {

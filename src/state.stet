@@ -243,6 +243,13 @@ pub State is saved_state.Stored {
     )
     proved require kept_have_words
 
+    within_limits = all_requests(
+      before,
+      after,
+      (was, now) => request_rules.keeps_within_limit(was, now, tx.now, after),
+    )
+    tx.guard_rule("a request never reaches someone who has no room", within_limits)
+
     if not tx.skips_proof {
       proved require if before.has_sound_histories() { after.has_sound_histories() }
 
@@ -253,10 +260,11 @@ pub State is saved_state.Stored {
         }
       }
 
-      // A request takes the shortest chain that remains, and is only stuck if none is left.
+      // A request takes the shortest chain that remains, and is only stuck if none is left. The
+      // counts are those from before it moved.
       proved require every id: Text {
         if requests.row(id) is some(saved) {
-          request_rules.takes_shortest_chain(before.requests.row(id), saved, after)
+          request_rules.takes_shortest_chain(before.requests.row(id), saved, tx.now, State { ..after, requests: before.requests })
         }
       }
     }
