@@ -7,6 +7,9 @@ pub trait Network {
   has_link(self, from: Str, to: Str) -> Bool
   is_adviser(self, person: Str) -> Bool
 
+  // How much a person counts against a chain, among chains of the same length.
+  load_of(self, person: Str) -> Size
+
   // Everyone to whom a person may have a link. A search skips those it has already reached, which
   // is quicker than testing each link.
   contacts_of(self, person: Str) -> List<Text>
@@ -27,12 +30,20 @@ pub spec fn is_chain<N: Network>(network: N, asker: Str, people: [Text]) -> Bool
   is_path(network, asker, people) and network.is_adviser(people[people.size - 1])
 }
 
-// A ring is the people who are equally far from the asker, each with a path to them.
-type Ring = Map<Text, List<Text>>
+// A path, and the sum of its people's loads. Of two that are equally long the lesser is the better,
+// so if their loads tie, it's the one whose people sort first.
+data Route { load: Int, people: List<Text> }
+
+Route is Ordered
+
+// A ring is the people who are equally far from the asker, each with the best route to them.
+type Ring = Map<Text, Route>
 
 spec fn is_ring<N: Network>(network: N, asker: Str, ring: Ring, length: Int) -> Bool {
-  every last, path in ring {
-    is_path(network, asker, path) and path.size == length and path[length - 1] == last
+  every last, route in ring {
+    is_path(network, asker, route.people)
+      and route.people.size == length
+      and route.people[length - 1] == last
   }
 }
 
@@ -44,7 +55,7 @@ spec fn is_covered<N: Network>(network: N, person: Str, searched: Set<Text>, rin
 }
 
 // Searches outward from the asker, a ring at a time. Among chains of the same length, it takes the
-// one whose links are listed first.
+// one whose loads add up to least, and then the one whose people sort first.
 pub fn shortest_chain<N: Network>(network: N, asker: Str) -> List<Text>? {
   claim if result is some(chain) { is_chain(network, asker, chain) }
   claim every other: List<Text> {
@@ -52,7 +63,7 @@ pub fn shortest_chain<N: Network>(network: N, asker: Str) -> List<Text>? {
   }
 
   var ring = Ring(), searched = Set<Text>(), length = 1
-  ring[asker] = [asker]
+  ring[asker] = Route { load: network.load_of(asker), people: [asker] }
   while not ring.is_empty() {
     invariant length >= 1 and is_ring(network, asker, ring, length)
     invariant searched.has(asker) or ring.has(asker)
@@ -64,10 +75,7 @@ pub fn shortest_chain<N: Network>(network: N, asker: Str) -> List<Text>? {
       }
     }
 
-    for person, path in ring {
-      if network.is_adviser(person) { return path }
-    }
-
+    if best_to_adviser(network, ring) is some(route) { return route.people }
     add_ring(edit searched, ring)
     ring = next_ring(network, ring, searched)
     length += 1
@@ -88,29 +96,43 @@ fn add_ring(edit searched: Set<Text>, ring: Ring) {
   for person, _ in ring { searched.add(person) }
 }
 
+fn best_to_adviser<N: Network>(network: N, ring: Ring) -> Route? {
+  var best: Route? = none
+  for person, route in ring {
+    if best is some(rival) and rival <= route { continue }
+    if network.is_adviser(person) { best = route }
+  }
+
+  best
+}
+
+// Gives each person in the next ring, with the best route to someone who has a link to them.
+fn approaches<N: Network>(network: N, ring: Ring, searched: Set<Text>) -> Map<Text, Route> {
+  var best = Map<Text, Route>()
+  for person, route in ring {
+    for friend in network.contacts_of(person) {
+      if searched.has(friend) or (best.get(friend) is some(rival) and rival <= route) { continue }
+      if network.has_link(person, friend) { best[friend] = route }
+    }
+  }
+
+  best
+}
+
 fn next_ring<N: Network>(network: N, ring: Ring, searched: Set<Text>) -> Ring {
   claim every friend, longer in result {
-    any person, path in ring {
-      network.has_link(person, friend) and longer == path + [friend]
+    any person, route in ring {
+      network.has_link(person, friend) and longer.people == route.people + [friend]
     }
   }
 
   claim every person, _ in ring { is_covered(network, person, searched, result) }
 
   var next = Ring()
-  for person, path in ring {
-    invariant every done, _ in ring { _rest.has(done) or is_covered(network, done, searched, next) }
-
-    friends = network.contacts_of(person)
-    spec earlier = next
-    for at, friend in friends {
-      invariant every kept, _ in earlier { next.has(kept) }
-      invariant every i in 0..at {
-        if network.has_link(person, friends[i]) { searched.has(friends[i]) or next.has(friends[i]) }
-      }
-
-      if searched.has(friend) or next.has(friend) { continue }
-      if network.has_link(person, friend) { next[friend] = path + [friend] }
+  for friend, route in approaches(network, ring, searched) {
+    next[friend] = Route {
+      load: route.load + network.load_of(friend),
+      people: route.people + [friend],
     }
   }
 

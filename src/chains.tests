@@ -1,9 +1,11 @@
-// Each word of `pairs` is two people who know each other, and each person is one letter.
-type Letters { pairs: Str, advisers: Str }
+// Each word of `pairs` is two people who know each other, and each person is one letter. Their
+// load is how often they're in `loads`.
+type Letters { pairs: Str, advisers: Str, loads: Str }
 
 Letters is Network {
   fn has_link(self, from: Str, to: Str) -> Bool { @contacts_of(from).has(to) }
   fn is_adviser(self, person: Str) -> Bool { @advisers.contains(person) }
+  fn load_of(self, person: Str) -> Size { @loads.bytes.count(letter => letter == person[0]) }
 
   fn contacts_of(self, person: Str) -> List<Text> {
     @pairs.words()
@@ -13,8 +15,8 @@ Letters is Network {
   }
 }
 
-fn chain_in(pairs: Str, advisers: Str) -> Text? {
-  shortest_chain(Letters { pairs, advisers }, "a").map(chain => chain.join(""))
+fn chain_in(pairs: Str, advisers: Str, loads: Str = "") -> Text? {
+  shortest_chain(Letters { pairs, advisers, loads }, "a").map(chain => chain.join(""))
 }
 
 test "the nearest adviser is found, even if a farther one is listed first" {
@@ -22,7 +24,19 @@ test "the nearest adviser is found, even if a farther one is listed first" {
   expect chain_in("ab bc cd ad", "d") == "ad"
 }
 
-test "a tie goes to the link that's listed first" { expect chain_in("ac ab bd cd", "d") == "acd" }
+test "length comes first, and then the lowest sum of loads" {
+  expect chain_in("ab bc ad", "c d", loads: "dddd") == "ad"
+  expect chain_in("ab bd ac cd", "d", loads: "b") == "acd"
+  expect chain_in("ab bc ad de", "c e", loads: "bbe") == "ade"
+  expect chain_in("ab bc ad de", "c e", loads: "beee") == "abc"
+  expect chain_in("ab bc ad de", "c e", loads: "bbccddd") == "ade"
+}
+
+test "a tie goes to the people who sort first, starting from the asker's end" {
+  expect chain_in("ac ab bd cd", "d") == "abd"
+  expect chain_in("ac cd ab be", "d e") == "abe"
+  expect chain_in("ac cd ab be", "d e", loads: "bd") == "abe"
+}
 
 test "a search ends, with no chain, in a circle of friends that has no adviser" {
   expect chain_in("ab bc ca de", "e") is none

@@ -9,7 +9,7 @@ import ./moving_on
 import ../share/career_fields { CareerField }
 import ./person { Profile }
 import ./requests
-import ./routing { Letter, add_crowd, network_of, noon, set_limit, slow_shortest }
+import ./routing { Letter, add_crowd, every_chain, network_of, noon, set_limit, slow_shortest }
 import ./state { State }
 import ./profiles
 
@@ -151,9 +151,16 @@ fn Tally.full(self, helpers: Str, now: Moment) -> Text {
     .join("")
 }
 
+// The sum of the counts of those in a chain who are still to be asked.
+fn Tally.load(self, chain: Str, helpers: Str, now: Moment) -> Int {
+  @limits.keys()
+    .filter(id => chain[1..].contains(id) and not helpers.contains(id))
+    .sum(id => @count(id, now))
+}
+
 type SmallLimit = Int where 0 <= it <= 3
 
-test "each of a series of requests goes round those who lately declined, or have no room" (
+test "each of a series of requests takes the best chain of those that refusals and limits leave" (
   links: [(Letter, Letter); 3],
   lowered: [(Letter, SmallLimit)?; 2],
   rounds: [Round; 6],
@@ -190,14 +197,14 @@ test "each of a series of requests goes round those who lately declined, or have
     for step in 0..=round.choices.size {
       saved = db.requests.get(id) else panic("it was saved")
       avoided = unwilling + tally.full(helpers, now)
-      shortest = slow_shortest(pairs, "cf", avoided, asker)
+      best = every_chain(pairs, "cf", avoided, asker)
+        .min_by(chain => (chain.size, tally.load(chain, helpers, now), copy chain))
       :held(holder) = saved.stage else {
-        expect saved.stage is :answered(_) or shortest is none
+        expect saved.stage is :answered(_) or best is none
         break
       }
 
-      chain = saved.turn_of(holder).chain
-      expect shortest == chain.size and not chain[1..].any(person => avoided.contains(person))
+      expect best == saved.turn_of(holder).chain.join("")
       tally.arrivals.push((holder, now))
       expect profiles.load(fake_user(holder), db, now).count == tally.count(holder, now)
 

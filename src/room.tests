@@ -4,7 +4,7 @@ import test_tabs { css }
 import server/backend { fake_user }
 import server/saved_state { fake_tx }
 import server/scenarios { becomes_true, checkpoint, wait }
-import ./admissions { admitted }
+import ./admissions { Graduate, admitted }
 import ./circle { acquaint }
 import ./introductions { passes_on, statuses }
 import ./journeys { choose }
@@ -112,6 +112,37 @@ test "lowering a limit takes away no request" with scenarios {
     wait(144h)
     cy.client.send(Server.introductions.advise(id, "Never too late."))
     expect progress_of(bo, id) is :answered(_)
+  })
+}
+
+// Has this many requests reach someone, from a friend who then leaves their circle.
+fn raise_count(graduate: Graduate, count: Int, name: Str) {
+  friend = admitted(name)
+  acquaint([friend, graduate])
+  for _ in 0..count {
+    friend.client.send(Server.requests.withdraw(ask_about_law(friend)))
+  }
+
+  friend.client.send(Server.circle.set_known(graduate.id, false))
+  expect count_of(graduate) == count
+}
+
+test "length comes first, then the lowest sum of counts, and then the older accounts"
+    with scenarios {
+  (bos_count, knows_flo, expected) = each((2, false, "Di"), (1, false, "Bo"), (1, true, "Flo"))
+  play(() => {
+    (ann, bo, _) = ann_bo_and_cy()
+    (di, ed, flo) = (admitted("Di"), admitted("Ed", :law), admitted("Flo", :law))
+    raise_count(bo, bos_count, "Gus")
+    raise_count(ed, 1, "Hal")
+    raise_count(flo, 4, "Ivy")
+    acquaint([ann, di, ed])
+    if knows_flo { acquaint([ann, flo]) }
+
+    _ = ask_about_law(ann)
+    for (name, friend) in [("Bo", bo), ("Di", di), ("Flo", flo)] {
+      expect statuses(friend).has(:waiting) == (name == expected)
+    }
   })
 }
 

@@ -159,6 +159,8 @@ pub fn decline(db: State, edit request: Request, holder: Str, now: Moment) {
   take_shortest(db, edit request, now)
 }
 
+// A tie goes to the chain whose people are least busy, and then to the older accounts, since ids
+// sort by age.
 pub fn shortest_chain(db: State, request: Request, now: Moment) -> List<Text>? {
   claim if result is some(chain) { remains(db, request, chain, now) }
   claim every other: List<Text> {
@@ -178,6 +180,10 @@ Remaining is Network {
 
   fn is_adviser(self, person: Str) -> Bool {
     @db.advises(person, @request.field) and @request.can_ask(person)
+  }
+
+  fn load_of(self, person: Str) -> Size {
+    if @request.can_ask(person) { @db.count_of(person, @now) } else { 0 }
   }
 
   fn contacts_of(self, person: Str) -> List<Text> {

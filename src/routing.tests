@@ -81,17 +81,22 @@ test "a request keeps to its chain if a shorter one appears, and leaves one that
 
 pub type Letter = a | b | c | d | e | f
 
-// Tries every way on from `path`, and gives the number of people in the shortest.
-pub fn slow_shortest(pairs: Str, ends: Str, refusers: Str, path: Str) -> Int? {
+// Gives the number of people in the shortest chain.
+pub fn slow_shortest(pairs: Str, ends: Str, refusers: Str, asker: Str) -> Int? {
+  every_chain(pairs, ends, refusers, asker).map(chain => chain.size).min()
+}
+
+// Tries every way on from `path`.
+pub fn every_chain(pairs: Str, ends: Str, refusers: Str, path: Str) -> List<Text> {
   last = path[path.size - 1..]
-  if ends.contains(last) { return path.size }
+  if ends.contains(last) { return [path] }
   onward = Letter.all.map(it => Text(it.name)).filter(next => {
     (pairs.contains("{last}{next}") or pairs.contains("{next}{last}"))
       and not path.contains(next)
       and not refusers.contains(next)
   })
 
-  onward.filter_map(next => slow_shortest(pairs, ends, refusers, "{path}{next}")).min()
+  onward.flat_map(next => every_chain(pairs, ends, refusers, "{path}{next}"))
 }
 
 test "a whole journey matches a search of every path" (
