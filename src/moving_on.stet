@@ -1,4 +1,4 @@
-// A request doesn't wait forever for someone who is silent, or who has left.
+// A request doesn't wait forever for someone who is silent, or who has left, or for its asker to look again.
 import server/saved_state { Tx }
 import ./notices
 import ./request { Request }
@@ -13,6 +13,21 @@ pub fn skip_holder(edit db: State, edit tx: Tx, id: Str) {
   routing.take_shortest(db, edit saved, tx.now)
   db.requests.put(id, saved)
   notices.tell_moved(edit tx, id, saved)
+}
+
+// This is the step for a request that has no chain, and is due another look.
+pub fn keep_looking(edit db: State, edit tx: Tx, id: Str) {
+  saved = db.requests.get(id) else return
+  look = saved.next_look else return
+  if saved.stage is not :stuck or tx.now < look.time() { return }
+  var moved = copy saved
+  routing.take_shortest(db, edit moved, tx.now)
+  if moved.stage is :stuck {
+    db.requests.put(id, Request { ..saved, next_look: look.next_after(tx.now) })
+  } else {
+    db.requests.put(id, moved)
+    notices.tell_moved(edit tx, id, moved)
+  }
 }
 
 // Call this once someone has been disabled. The requests that they hold then go round them, and

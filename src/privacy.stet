@@ -131,14 +131,13 @@ fn is_same_asking(one: Request, other: Request) -> Bool {
   one.asker == other.asker and one.field == other.field and one.asked_at == other.asked_at
 }
 
-// What an asker may know: how far it has come, whether anyone off its chain was asked, and who
-// answered.
+// What an asker may know: how far it has come, whether anyone off its chain was asked, who answered, and whether the app is still looking.
 fn is_as_far(one: Request, other: Request) -> Bool {
   match (one.stage, other.stage) {
     (:held(holder), :held(other_holder)) => is_same_progress(one, holder, other, other_holder)
     (:answered(adviser), _) =>
       one.stage == other.stage and is_same_progress(one, adviser, other, adviser)
-    else => one.stage == other.stage
+    else => one.stage == other.stage and one.is_looking() == other.is_looking()
   }
 }
 

@@ -1,5 +1,6 @@
 // Where a request has been, and where it is now. Its words are saved apart from this.
 import ../share/career_fields { CareerField }
+import ./looks { Look }
 
 // After this much silence, a request moves on as if its holder had declined.
 const time_to_decide = 24h * 7
@@ -19,7 +20,8 @@ pub type Decision = agreed | declined | advised
 pub type Stage = held(Text) | answered(Text) | stuck | withdrawn
 
 // `turns` and `decisions` are by person, and only ever grow. `deadline` only counts while the
-// request is held. `left_out` is who had lately declined its asker in its field when it was made.
+// request is held, and `next_look` while it's stuck. `left_out` is who had lately declined its asker
+// in its field when it was made.
 pub data Request {
   asker: Text,
   field: CareerField,
@@ -29,11 +31,13 @@ pub data Request {
   turns: Map<Text, Turn> = Map(),
   decisions: Map<Text, Decision> = Map(),
   left_out: Set<Text> = Set(),
+  next_look: Look? = none,
 }
 
 pub fn Request.turn_of(self, id: Str) -> Turn { @turns.get(id) else panic("they've been asked") }
 pub fn Request.is_held_by(self, id: Str) -> Bool { @stage is :held(holder) and holder == id }
 pub fn Request.is_open(self) -> Bool { @stage is :held(_) | :stuck }
+pub fn Request.is_looking(self) -> Bool { @stage is :stuck and @next_look is not none }
 pub fn Request.has_agreed(self, id: Str) -> Bool { @decisions.get(id) is some(:agreed) }
 
 pub fn Request.can_ask(self, id: Str) -> Bool {

@@ -17,7 +17,8 @@ const max_per_week = 5
 // This never says who has the request, since its moving on would then show that they'd declined.
 pub type Progress = traveling(people_left: Int) | answered(advice: Letter) | stuck | withdrawn
 
-// `helpers` are the people in its chain who have passed it on.
+// `helpers` are the people in its chain who have passed it on. `is_looking` says whether the app
+// will look again by itself.
 pub data OwnRequest {
   key id: Text,
   field: CareerField,
@@ -27,6 +28,7 @@ pub data OwnRequest {
   progress: Progress,
   helpers: List<Card> = [],
   is_rerouted: Bool = false,
+  is_looking: Bool,
   thanks: Letter?,
 }
 
@@ -40,6 +42,7 @@ fn shown(db: State, me: Member, id: Str) -> OwnRequest {
     details,
     asked_at: saved.asked_at,
     progress: if saved.stage is :withdrawn { :withdrawn } else { :stuck },
+    is_looking: saved.is_looking(),
     thanks: letter_by(db, me, id, me.id),
   }
 
@@ -90,7 +93,7 @@ export query distance(user: User, db: State, now: Now, field: CareerField) -> In
   routing.shortest_chain(db, trial, now).map(chain => chain.size - 2)
 }
 
-// A request is saved even if it has no chain, so that its asker can look again later.
+// A request is saved even if it has no chain, since there may be one later.
 export mutation ask(
   edit db: State,
   edit tx: Tx,

@@ -66,7 +66,7 @@ test "room isn't reserved, and running out of it isn't declining" with scenarios
     expect progress_of(ann, id) is :stuck
 
     sets_limit(cy, 2)
-    ann.client.send(Server.requests.look_again(id))
+    wait(24h + 1m)
     expect cy.client.send(Server.introductions.one(id)).notes.map(it => it.text) == ["From Bo"]
     expect statuses(bo) == [:passed_on] and statuses(cy) == [:waiting, :waiting]
   })

@@ -1,6 +1,7 @@
 // Chooses where a request goes next, from who knows whom and who has room today.
 import ./chains { Network }
 import ./history
+import ./looks { Look }
 import ./request { Request }
 import ./state { State }
 
@@ -75,7 +76,7 @@ pub spec fn is_on_plan(
 // does. The proofs of `State.rules` are far quicker for starting from this.
 spec fn is_one_move(db: State, was: Request, now: Request, time: Moment) -> Bool {
   is_rest_kept =
-    identical(now, Request { ..was, stage: now.stage, deadline: now.deadline, turns: now.turns })
+    identical(now, Request { ..was, stage: now.stage, deadline: now.deadline, turns: now.turns, next_look: now.next_look })
   is_rest_kept
     and if now.stage is :held(holder) {
       is_new_to(was, holder)
@@ -86,11 +87,11 @@ spec fn is_one_move(db: State, was: Request, now: Request, time: Moment) -> Bool
         and (every i in 1..turn.place { was.decisions.get(turn.chain[i]) is some(:agreed) })
         and every id: Text { id == holder or now.turns.get(id) == was.turns.get(id) }
     } else {
-      now.stage is :stuck and identical(now.turns, was.turns)
+      now.stage is :stuck and identical(now.turns, was.turns) and now.next_look == Look { since: time }
     }
 }
 
-// Puts the request on the shortest chain that remains, or else marks it as stuck.
+// Puts the request on the shortest chain that remains, or else marks it as stuck and begins its 30 days of looks.
 pub fn take_shortest(db: State, edit request: Request, now: Moment) {
   claim is_on_shortest(db, old request, request, now)
   claim is_one_move(db, old request, request, now)
@@ -98,7 +99,10 @@ pub fn take_shortest(db: State, edit request: Request, now: Moment) {
 
   match shortest_chain(db, request, now) {
     some(chain) => request.send_along(chain, now)
-    none => request.stage = :stuck
+    none => {
+      request.stage = :stuck
+      request.next_look = Look { since: now }
+    }
   }
 }
 

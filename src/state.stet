@@ -33,11 +33,14 @@ pub KnowsIndexes is store.Indexes<(Text, Text), Bool> {
   fn add_keys(edit self, key: (Text, Text), _is_known: Bool) { @about.add(key.1) }
 }
 
+pub data Looking {}
+
 pub data RequestIndexes {
   asker: store.Index<Text>,
   reached: store.Index<Text>,
   reached_at: store.Index<(Text, Moment)>,
   deadline: store.Due,
+  next_look: store.Due<Looking>,
 }
 
 pub RequestIndexes is store.Indexes<Text, Request> {
@@ -53,6 +56,7 @@ pub RequestIndexes is store.Indexes<Text, Request> {
     }
 
     if saved.stage is :held(_) { @deadline.add(saved.deadline) }
+    if saved.stage is :stuck { @next_look.add(saved.next_look.map(look => look.time())) }
   }
 }
 

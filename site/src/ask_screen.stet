@@ -89,7 +89,7 @@ view Forecast(field: CareerField) {
   <p class="alert" class.warning={between is none}>
     <Icon name={icons.waypoints}/>
     match between {
-      none => "No chain leads to an adviser in this field yet. You can save your request, and look again once your circle has grown."
+      none => "No chain leads to an adviser in this field yet. You can save your request, and the app will keep looking for 30 days."
       some(0) => "Someone in your own circle advises in this field."
       some(
         count

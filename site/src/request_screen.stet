@@ -36,7 +36,7 @@ view RequestScreen(id: Text) at "/requests/{id}" in Shell {
           <ThanksForm id={id}/>
         }
       }
-      :stuck => <NoChain id={id}/>
+      :stuck => <NoChain id={id} is_looking={@request.is_looking}/>
       :withdrawn => <p class="alert">"You withdrew this request, so it won't reach anyone else."</p>
     }
   </div>
@@ -64,13 +64,21 @@ view ThanksForm(id: Text) {
   </form>
 }
 
-view NoChain(id: Text) {
+// These words never depend on why there's no chain.
+view NoChain(id: Text, is_looking: Bool) {
   <div class="card stack">
     <h2>"No chain is left"</h2>
     <p>
-      "No chain of confirmed acquaintances can take this to a willing adviser. That may change as you "
+      "No chain of confirmed acquaintances can take this to a willing adviser just now. People may only be busy, and more chains open as you "
       <a href="/directory">"add people you know"</a>
       ". Nobody who has seen it will be asked again."
+    </p>
+    <p role="status">
+      if is_looking {
+        "The app is still looking. It tries once a day for 30 days, and sends your request on if it finds a chain."
+      } else {
+        "The app has stopped looking, but you can look again at any time."
+      }
     </p>
     <div class="row">
       <button class="primary" on.click={await Server.requests.look_again(id)}>"Look again"</button>
