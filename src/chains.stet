@@ -8,7 +8,7 @@ pub trait Network {
   is_adviser(self, person: Str) -> Bool
 
   // How much a person counts against a chain, among chains of the same length.
-  load_of(self, person: Str) -> Size
+  load_of(self, person: Str) -> Int
 
   // Everyone to whom a person may have a link. A search skips those it has already reached, which
   // is quicker than testing each link.
@@ -30,6 +30,16 @@ pub spec fn is_chain<N: Network>(network: N, asker: Str, people: [Text]) -> Bool
   is_path(network, asker, people) and network.is_adviser(people[people.size - 1])
 }
 
+pub spec fn total_load<N: Network>(network: N, people: [Text]) -> Int {
+  people.sum(person => network.load_of(person))
+}
+
+// Of two paths that are equally long, whether the first is at least as good.
+pub spec fn is_as_good<N: Network>(network: N, one: [Text], other: [Text]) -> Bool {
+  (load, other_load) = (total_load(network, one), total_load(network, other))
+  load < other_load or (load == other_load and one <= other)
+}
+
 // A path, and the sum of its people's loads. Of two that are equally long the lesser is the better,
 // so if their loads tie, it's the one whose people sort first.
 data Route { load: Int, people: List<Text> }
@@ -44,6 +54,24 @@ spec fn is_ring<N: Network>(network: N, asker: Str, ring: Ring, length: Int) -> 
     is_path(network, asker, route.people)
       and route.people.size == length
       and route.people[length - 1] == last
+      and route.load == total_load(network, route.people)
+  }
+}
+
+// Whether the ring has the best of this length's paths to everyone who hasn't been searched.
+spec fn has_best_routes<N: Network>(
+  network: N,
+  asker: Str,
+  ring: Ring,
+  searched: Set<Text>,
+  length: Int,
+) -> Bool {
+  every path: List<Text> {
+    if is_path(network, asker, path)
+        and path.size == length
+        and not searched.has(path[length - 1]) {
+      ring.get(path[length - 1]) is some(route) and is_as_good(network, route.people, path)
+    }
   }
 }
 
@@ -62,10 +90,17 @@ pub fn shortest_chain<N: Network>(network: N, asker: Str) -> List<Text>? {
     if is_chain(network, asker, other) { result is some(chain) and chain.size <= other.size }
   }
 
+  claim every other: List<Text> {
+    if is_chain(network, asker, other) and result is some(chain) and chain.size == other.size {
+      is_as_good(network, chain, other)
+    }
+  }
+
   var ring = Ring(), searched = Set<Text>(), length = 1
   ring[asker] = Route { load: network.load_of(asker), people: [asker] }
   while not ring.is_empty() {
     invariant length >= 1 and is_ring(network, asker, ring, length)
+    invariant has_best_routes(network, asker, ring, searched, length)
     invariant searched.has(asker) or ring.has(asker)
     invariant every person in searched { not network.is_adviser(person) }
     invariant every person in searched { is_covered(network, person, searched, ring) }
@@ -75,9 +110,39 @@ pub fn shortest_chain<N: Network>(network: N, asker: Str) -> List<Text>? {
       }
     }
 
-    if best_to_adviser(network, ring) is some(route) { return route.people }
+    if best_to_adviser(network, ring) is some(found) {
+      prove every other: List<Text> {
+        if is_chain(network, asker, other) and other.size == length {
+          is_as_good(network, found.people, other)
+        }
+      } by {
+        prove not searched.has(other[length - 1])
+        prove ring.has(other[length - 1])
+        if ring.get(other[length - 1]) is some(route) {
+          prove found <= route
+          prove found.load == total_load(network, found.people)
+          is_transitive(network, found.people, route.people, other)
+        }
+      }
+
+      return found.people
+    }
+
+    spec inner = searched
     add_ring(edit searched, ring)
-    ring = next_ring(network, ring, searched)
+    best = approaches(network, ring, searched)
+    next = next_ring(network, best)
+    prove every path: List<Text> {
+      if is_path(network, asker, path)
+          and path.size == length + 1
+          and not searched.has(path[length]) {
+        next.get(path[length]) is some(route) and is_as_good(network, route.people, path)
+      }
+    } by {
+      is_outdone(network, asker, ring, inner, searched, best, next, path, length)
+    }
+
+    ring = next
     length += 1
   }
 
@@ -97,6 +162,14 @@ fn add_ring(edit searched: Set<Text>, ring: Ring) {
 }
 
 fn best_to_adviser<N: Network>(network: N, ring: Ring) -> Route? {
+  claim if result is some(best) {
+    any person, route in ring { network.is_adviser(person) and route == best }
+  }
+
+  claim every person, route in ring {
+    if network.is_adviser(person) { result is some(best) and best <= route }
+  }
+
   var best: Route? = none
   for person, route in ring {
     if best is some(rival) and rival <= route { continue }
@@ -106,11 +179,45 @@ fn best_to_adviser<N: Network>(network: N, ring: Ring) -> Route? {
   best
 }
 
+// Whether `best` has an approach as good as this route to each new friend of the person at its end.
+spec fn is_matched<N: Network>(
+  network: N,
+  person: Str,
+  route: Route,
+  searched: Set<Text>,
+  best: Map<Text, Route>,
+) -> Bool {
+  every friend: Text {
+    if network.has_link(person, friend) and not searched.has(friend) {
+      best.get(friend) is some(approach) and approach <= route
+    }
+  }
+}
+
 // Gives each person in the next ring, with the best route to someone who has a link to them.
 fn approaches<N: Network>(network: N, ring: Ring, searched: Set<Text>) -> Map<Text, Route> {
+  claim every friend, approach in result {
+    any person, route in ring { network.has_link(person, friend) and approach == route }
+  }
+
+  claim every person, route in ring { is_matched(network, person, route, searched, result) }
+
   var best = Map<Text, Route>()
   for person, route in ring {
-    for friend in network.contacts_of(person) {
+    invariant every done, its_route in ring {
+      _rest.has(done) or is_matched(network, done, its_route, searched, best)
+    }
+
+    friends = network.contacts_of(person)
+    spec earlier = best
+    for at, friend in friends {
+      invariant every kept, was in earlier { best.get(kept) is some(now) and now <= was }
+      invariant every i in 0..at {
+        if network.has_link(person, friends[i]) and not searched.has(friends[i]) {
+          best.get(friends[i]) is some(approach) and approach <= route
+        }
+      }
+
       if searched.has(friend) or (best.get(friend) is some(rival) and rival <= route) { continue }
       if network.has_link(person, friend) { best[friend] = route }
     }
@@ -119,17 +226,17 @@ fn approaches<N: Network>(network: N, ring: Ring, searched: Set<Text>) -> Map<Te
   best
 }
 
-fn next_ring<N: Network>(network: N, ring: Ring, searched: Set<Text>) -> Ring {
-  claim every friend, longer in result {
-    any person, route in ring {
-      network.has_link(person, friend) and longer.people == route.people + [friend]
-    }
-  }
-
-  claim every person, _ in ring { is_covered(network, person, searched, result) }
+fn next_ring<N: Network>(network: N, best: Map<Text, Route>) -> Ring {
+  claim is_one_step_on(network, best, result)
 
   var next = Ring()
-  for friend, route in approaches(network, ring, searched) {
+  for friend, route in best {
+    invariant every done, longer in next {
+      best.get(done) is some(approach) and is_extension(network, approach, done, longer)
+    }
+
+    invariant every done, _ in best { _rest.has(done) or next.has(done) }
+
     next[friend] = Route {
       load: route.load + network.load_of(friend),
       people: route.people + [friend],
@@ -137,6 +244,78 @@ fn next_ring<N: Network>(network: N, ring: Ring, searched: Set<Text>) -> Ring {
   }
 
   next
+}
+
+spec fn is_one_step_on<N: Network>(network: N, best: Map<Text, Route>, next: Ring) -> Bool {
+  (every friend, _ in best { next.has(friend) }) and every friend, longer in next {
+    best.get(friend) is some(approach) and is_extension(network, approach, friend, longer)
+  }
+}
+
+spec fn is_extension<N: Network>(network: N, route: Route, friend: Text, longer: Route) -> Bool {
+  longer.load == route.load + network.load_of(friend) and longer.people == route.people + [friend]
+}
+
+// Adding the same person to two paths leaves the better one better.
+proof fn stays_as_good<N: Network>(network: N, one: [Text], other: [Text], friend: Text) {
+  require one.size == other.size and is_as_good(network, one, other)
+
+  claim is_as_good(network, one + [friend], other + [friend])
+}
+
+// A path to someone new comes through the ring, so the best approach to them is at least as good.
+proof fn is_outdone<N: Network>(
+  network: N,
+  asker: Str,
+  ring: Ring,
+  inner: Set<Text>,
+  searched: Set<Text>,
+  best: Map<Text, Route>,
+  next: Ring,
+  path: [Text],
+  length: Int,
+) {
+  require length >= 1 and is_ring(network, asker, ring, length)
+  require has_best_routes(network, asker, ring, inner, length)
+  require every person in inner { is_covered(network, person, inner, ring) }
+  require every person: Text {
+    searched.has(person) == (inner.has(person) or ring.has(person))
+  }
+
+  require every _, approach in best {
+    any _, route in ring { approach == route }
+  }
+
+  require every person, route in ring { is_matched(network, person, route, searched, best) }
+  require is_one_step_on(network, best, next)
+  require is_path(network, asker, path)
+    and path.size == length + 1
+    and not searched.has(path[length])
+
+  claim next.get(path[length]) is some(route) and is_as_good(network, route.people, path)
+
+  start: List<Text> = path[..length]
+  (person, friend) = (path[length - 1], path[length])
+  prove network.has_link(person, friend) and not inner.has(person)
+  prove is_path(network, asker, start) and start.size == length and start[length - 1] == person
+  prove ring.has(person)
+  prove best.has(friend)
+  if ring.get(person) is some(route) and best.get(friend) is some(approach) {
+    prove is_as_good(network, route.people, start)
+    prove approach.people.size == length and approach.load == total_load(network, approach.people)
+    prove approach <= route
+    prove is_as_good(network, approach.people, route.people)
+    is_transitive(network, approach.people, route.people, start)
+    stays_as_good(network, approach.people, start, friend)
+  }
+
+  prove start + [friend] == path
+}
+
+proof fn is_transitive<N: Network>(network: N, one: [Text], two: [Text], three: [Text]) {
+  require is_as_good(network, one, two) and is_as_good(network, two, three)
+
+  claim is_as_good(network, one, three)
 }
 
 // A path can't leave a group that has no link out of it.

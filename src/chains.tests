@@ -5,7 +5,7 @@ type Letters { pairs: Str, advisers: Str, loads: Str }
 Letters is Network {
   fn has_link(self, from: Str, to: Str) -> Bool { @contacts_of(from).has(to) }
   fn is_adviser(self, person: Str) -> Bool { @advisers.contains(person) }
-  fn load_of(self, person: Str) -> Size { @loads.bytes.count(letter => letter == person[0]) }
+  fn load_of(self, person: Str) -> Int { @loads.bytes.count(letter => letter == person[0]) }
 
   fn contacts_of(self, person: Str) -> List<Text> {
     @pairs.words()

@@ -135,7 +135,7 @@ spec fn may_be_next(db: State, saved: Request, holder: Str, next: Str, now: Mome
     and if saved.turns.has(next) {
       saved.decisions.get(next) is some(:agreed)
     } else {
-      db.has_room(next, now)
+      db.is_known_to_have_room(next, now)
     }
 }
 

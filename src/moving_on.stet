@@ -1,4 +1,5 @@
-// A request doesn't wait forever for someone who is silent, or who has left, or for its asker to look again.
+// A request doesn't wait forever for someone who is silent, or who has left, or for its asker to
+// look again.
 import server/saved_state { Tx }
 import ./notices
 import ./request { Request }

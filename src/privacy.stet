@@ -5,6 +5,7 @@ import server/private_rows { Private }
 import ./access
 import ./history
 import ./introductions { Thread }
+import ./person { Person, Profile, RequestLimit }
 import ./request { Request, Turn }
 import ./requests { OwnRequest }
 import ./state { State }
@@ -73,6 +74,23 @@ pub fn message_is_hidden(
   proof_only(if is_outsider { identical(before, after) })
 }
 
+pub fn limit_is_hidden(
+  edit db: State,
+  user: User,
+  query: Read,
+  id: Str,
+  limit: RequestLimit,
+) -> ProofOnly<Bool> fails nothing {
+  claim result
+
+  saved = db.people.get(id) else return proof_only(true)
+  profile = saved.profile else return proof_only(true)
+  before = outcome(() => reply_to(db, user, query))
+  db.people.put(id, Person { ..saved, profile: Profile { ..profile, limit } })
+  after = outcome(() => reply_to(db, user, query))
+  proof_only(identical(before, after))
+}
+
 // ## Who declined
 // These swap a request's whole history for any other that agrees on what the user may know. So they
 // can't tell who else has declined, stayed silent, been left out, has the request now or is still
@@ -131,7 +149,8 @@ fn is_same_asking(one: Request, other: Request) -> Bool {
   one.asker == other.asker and one.field == other.field and one.asked_at == other.asked_at
 }
 
-// What an asker may know: how far it has come, whether anyone off its chain was asked, who answered, and whether the app is still looking.
+// What an asker may know: how far it has come, whether anyone off its chain was asked, who
+// answered, and whether the app is still looking.
 fn is_as_far(one: Request, other: Request) -> Bool {
   match (one.stage, other.stage) {
     (:held(holder), :held(other_holder)) => is_same_progress(one, holder, other, other_holder)

@@ -14,9 +14,24 @@ pub fn new_request(db: State, asker: Str, field: CareerField, now: Moment) -> Re
   claim identical(result, Request { asker, field, asked_at: now, left_out: result.left_out })
   claim request_rules.leaves_out_refusers(result, now, db)
 
-  earlier = db.requests.all_with_key(it => it.asker, asker).values()
-  refusers = earlier.filter(it => it.field == field).flat_map(it => recent_refusers(it, now))
+  refusers = earlier_requests(db, asker, field).flat_map(it => recent_refusers(it, now))
   Request { asker, field, asked_at: now, left_out: Set.of(refusers) }
+}
+
+fn earlier_requests(db: State, asker: Str, field: CareerField) -> List<Request> {
+  claim every found in result {
+    found.asker == asker and found.field == field and any id: Text {
+      db.requests.row(id) is some(saved) and identical(saved, found)
+    }
+  }
+
+  claim every id: Text {
+    if db.requests.row(id) is some(saved) and saved.asker == asker and saved.field == field {
+      any found in result { identical(saved, found) }
+    }
+  }
+
+  db.requests.all_with_key(it => it.asker, asker).values().filter(it => it.field == field)
 }
 
 fn recent_refusers(earlier: Request, now: Moment) -> List<Text> {

@@ -20,8 +20,8 @@ pub type Decision = agreed | declined | advised
 pub type Stage = held(Text) | answered(Text) | stuck | withdrawn
 
 // `turns` and `decisions` are by person, and only ever grow. `deadline` only counts while the
-// request is held, and `next_look` while it's stuck. `left_out` is who had lately declined its asker
-// in its field when it was made.
+// request is held, and `next_look` while it's stuck. `left_out` is who had lately declined its
+// asker in its field when it was made.
 pub data Request {
   asker: Text,
   field: CareerField,

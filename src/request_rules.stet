@@ -1,5 +1,6 @@
 // How a saved request may change. `State.rules` applies each of these to every change. They're
 // written apart from routing.stet on purpose, so that one slip can't change both.
+import ./looks { Look }
 import ./request { Request }
 import ./routing { is_on_plan, is_on_shortest, remains }
 import ./state { State }
@@ -11,6 +12,7 @@ pub fn blank_if_new(was: Request?, now: Request) -> Request {
     field: now.field,
     asked_at: now.asked_at,
     left_out: now.left_out,
+    next_look: none,
   }
 }
 
@@ -62,6 +64,13 @@ pub fn keeps_within_limit(was: Request, now: Request, time: Moment, db: State) -
     received = db.requests.all_with_key(it => it.reached, id).values()
     received.count(it => time < it.turn_of(id).asked_at + 720h) <= profile.limit
   })
+}
+
+// Whether the request with this id has just reached this person.
+pub spec fn has_arrived(before: State, after: State, id: Text, person: Text) -> Bool {
+  after.requests.row(id) is some(now)
+    and now.turns.has(person)
+    and not (before.requests.row(id) is some(was) and was.turns.has(person))
 }
 
 pub fn leaves_decision_to_holder(was: Request, now: Request, user_id: Str) -> Bool {
@@ -132,6 +141,15 @@ pub fn comes_with_words(id: Str, was: Request?, now: Request, db: State) -> Bool
   })
 }
 
+// A move is judged from `before`, since it takes some of its new holder's room.
+pub spec fn all_take_shortest_chains(before: State, after: State, time: Moment) -> Bool {
+  every id: Text {
+    if after.requests.row(id) is some(saved) {
+      takes_shortest_chain(before.requests.row(id), saved, time, before)
+    }
+  }
+}
+
 // This is proved and never run, since a check would repeat the search. It shares only definitions
 // with routing.stet, and none of its code.
 pub spec fn takes_shortest_chain(was: Request?, now: Request, time: Moment, db: State) -> Bool {
@@ -146,6 +164,35 @@ pub spec fn takes_shortest_chain(was: Request?, now: Request, time: Moment, db: 
   } else {
     is_on_shortest(db, decided, now, time)
   }
+}
+
+// Like the rule above, this is proved and never run.
+pub spec fn keeps_looking(
+  was: Request?,
+  now: Request,
+  time: Moment,
+  user_id: Str,
+  db: State,
+) -> Bool {
+  if was is some(earlier) and earlier.stage is :stuck {
+    is_due = earlier.next_look is some(look) and look.since + 24h * look.number <= time
+    if now.stage is not :stuck { return is_due or user_id == now.asker }
+    now.next_look == earlier.next_look
+      or (is_due
+        and (every chain: List<Text> { not remains(db, earlier, chain, time) })
+        and earlier.next_look is some(made)
+        and is_first_look_after(now.next_look, made.since, time))
+  } else {
+    now.stage is not :stuck or is_first_look_after(now.next_look, time, time)
+  }
+}
+
+// The looks come every 24 hours from `since`, and the last is after exactly 30 days.
+pub spec fn is_first_look_after(next: Look?, since: Moment, time: Moment) -> Bool {
+  look = next else return since + 720h <= time
+  look.since == since
+    and look.number <= 30
+    and since + 24h * (look.number - 1) <= time < since + 24h * look.number
 }
 
 // No test can break a rule that's never run, so this shows that it rules out the harm. If a friend

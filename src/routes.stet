@@ -40,7 +40,11 @@ pub fn add(edit router: backend.Router) {
     () => jobs.when_due(database, db => db.requests.times(it => it.deadline), moving_on.skip_holder)
   )
   router.background(
-    () => jobs.when_due(database, db => db.requests.times(it => it.next_look), moving_on.keep_looking)
+    () => jobs.when_due(
+      database,
+      db => db.requests.times(it => it.next_look),
+      moving_on.keep_looking,
+    )
   )
 }
 

@@ -31,7 +31,7 @@ pub spec fn remains(db: State, request: Request, people: [Text], time: Moment) -
       db.are_acquainted(people[i - 1], people[i])
         and not request.left_out.has(people[i])
         and if is_new_to(request, people[i]) {
-          db.has_room(people[i], time)
+          db.is_known_to_have_room(people[i], time)
         } else {
           request.decisions.get(people[i]) is some(:agreed)
         }
@@ -75,8 +75,14 @@ pub spec fn is_on_plan(
 // All that a move changes: the next person in a remaining chain gets the request, or else nobody
 // does. The proofs of `State.rules` are far quicker for starting from this.
 spec fn is_one_move(db: State, was: Request, now: Request, time: Moment) -> Bool {
-  is_rest_kept =
-    identical(now, Request { ..was, stage: now.stage, deadline: now.deadline, turns: now.turns, next_look: now.next_look })
+  is_rest_kept = identical(now, Request {
+    ..was,
+    stage: now.stage,
+    deadline: now.deadline,
+    turns: now.turns,
+    next_look: now.next_look,
+  })
+
   is_rest_kept
     and if now.stage is :held(holder) {
       is_new_to(was, holder)
@@ -84,14 +90,18 @@ spec fn is_one_move(db: State, was: Request, now: Request, time: Moment) -> Bool
         and now.turns.get(holder) is some(turn)
         and remains(db, was, turn.chain, time)
         and turn.chain[turn.place] == holder
+        and turn.asked_at == time
         and (every i in 1..turn.place { was.decisions.get(turn.chain[i]) is some(:agreed) })
         and every id: Text { id == holder or now.turns.get(id) == was.turns.get(id) }
     } else {
-      now.stage is :stuck and identical(now.turns, was.turns) and now.next_look == Look { since: time }
+      now.stage is :stuck
+        and identical(now.turns, was.turns)
+        and now.next_look == Look { since: time }
     }
 }
 
-// Puts the request on the shortest chain that remains, or else marks it as stuck and begins its 30 days of looks.
+// Puts the request on the shortest chain that remains, or else marks it as stuck and begins its 30
+// days of looks.
 pub fn take_shortest(db: State, edit request: Request, now: Moment) {
   claim is_on_shortest(db, old request, request, now)
   claim is_one_move(db, old request, request, now)
@@ -163,15 +173,39 @@ pub fn decline(db: State, edit request: Request, holder: Str, now: Moment) {
   take_shortest(db, edit request, now)
 }
 
-// A tie goes to the chain whose people are least busy, and then to the older accounts, since ids
-// sort by age.
+// The sum of the counts of those in a chain who are still to be asked.
+spec fn load(db: State, request: Request, people: [Text], time: Moment) -> Int {
+  people.sum(id => if is_new_to(request, id) { db.count_of(id, time) } else { 0 })
+}
+
 pub fn shortest_chain(db: State, request: Request, now: Moment) -> List<Text>? {
   claim if result is some(chain) { remains(db, request, chain, now) }
   claim every other: List<Text> {
     if remains(db, request, other, now) { result is some(chain) and chain.size <= other.size }
   }
 
-  chains.shortest_chain(Remaining { db, request, now }, request.asker)
+  // A tie goes to the lowest load, and then to the ids that sort first, which are the oldest.
+  claim every other: List<Text> {
+    if remains(db, request, other, now) and result is some(chain) and chain.size == other.size {
+      (own_load, other_load) = (load(db, request, chain, now), load(db, request, other, now))
+      own_load < other_load or (own_load == other_load and chain <= other)
+    }
+  }
+
+  network = Remaining { db, request, now }
+  prove every people: List<Text> {
+    if remains(db, request, people, now) {
+      chains.total_load(network, people) == load(db, request, people, now)
+    }
+  } by {
+    sum_same(
+      people,
+      id => network.load_of(id),
+      id => if is_new_to(request, id) { db.count_of(id, now) } else { 0 },
+    )
+  }
+
+  chains.shortest_chain(network, request.asker)
 }
 
 // The part of the network that a request can still use.
@@ -186,7 +220,7 @@ Remaining is Network {
     @db.advises(person, @request.field) and @request.can_ask(person)
   }
 
-  fn load_of(self, person: Str) -> Size {
+  fn load_of(self, person: Str) -> Int {
     if @request.can_ask(person) { @db.count_of(person, @now) } else { 0 }
   }
 

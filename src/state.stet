@@ -247,13 +247,6 @@ pub State is saved_state.Stored {
     )
     proved require kept_have_words
 
-    within_limits = all_requests(
-      before,
-      after,
-      (was, now) => request_rules.keeps_within_limit(was, now, tx.now, after),
-    )
-    tx.guard_rule("a request never reaches someone who has no room", within_limits)
-
     if not tx.skips_proof {
       proved require if before.has_sound_histories() { after.has_sound_histories() }
 
@@ -264,14 +257,37 @@ pub State is saved_state.Stored {
         }
       }
 
-      // A request takes the shortest chain that remains, and is only stuck if none is left. The
-      // counts are those from before it moved.
+      // A request takes the shortest chain that remains, and is only stuck if none is left.
+      proved require request_rules.all_take_shortest_chains(before, after, tx.now)
+
+      // One that's stuck is looked at again each day, for 30 days.
       proved require every id: Text {
         if requests.row(id) is some(saved) {
-          request_rules.takes_shortest_chain(before.requests.row(id), saved, tx.now, State { ..after, requests: before.requests })
+          request_rules.keeps_looking(before.requests.row(id), saved, tx.now, tx.user_id, before)
+        }
+      }
+
+      // A request reaches only someone who has room, and is the only one to reach them in its
+      // change.
+      proved require every id: Text {
+        every reached: Text {
+          if request_rules.has_arrived(before, after, id, reached) {
+            before.is_known_to_have_room(reached, tx.now)
+              and requests.row(id)?.turns.get(reached)?.asked_at == tx.now
+              and every other: Text {
+                other == id or not request_rules.has_arrived(before, after, other, reached)
+              }
+          }
         }
       }
     }
+
+    within_limits = all_requests(
+      before,
+      after,
+      (was, now) => request_rules.keeps_within_limit(was, now, tx.now, after),
+    )
+    tx.guard_rule("a request never reaches someone who has no room", within_limits)
   }
 
   // This also runs at a start, on the rows that another release has saved.
@@ -361,7 +377,7 @@ pub fn State.advises(self, id: Str, field: CareerField) -> Bool {
 
 // A person's count: how many requests reached them less than 30 days ago, whatever became of those.
 // A search needs it for everyone whom it reaches, so it reads none of their requests.
-pub fn State.count_of(self, id: Str, now: Moment) -> Size {
+pub fn State.count_of(self, id: Str, now: Moment) -> Int {
   @requests.all_by(it => it.reached_at).under(id).after((id, now - 24h * 30)).count()
 }
 
@@ -370,4 +386,10 @@ pub fn State.has_room(self, id: Str, now: Moment) -> Bool {
 
   profile = @people.get(id)?.profile else return false
   @count_of(id, now) < profile.limit
+}
+
+// This is `has_room` for the rules' proofs. They'd otherwise have to show that the store's count
+// can't panic.
+pub spec fn State.is_known_to_have_room(self, id: Str, now: Moment) -> Bool {
+  @has_room(id, now) returns _ and @has_room(id, now)
 }

@@ -85,7 +85,9 @@ view LimitField(edit limit: Draft<RequestLimit>) {
     required
   />
   if @load is some(load) {
-    <p class="count">"{load.count.with_noun("request has", "requests have")} reached you in the last 30 days."</p>
+    <p class="count">
+      "{load.count.with_noun("request has", "requests have")} reached you in the last 30 days."
+    </p>
   }
   <p class="muted">
     "Choose from 0 to 50, where 0 is a break. You keep any request that you have, and can still ask for advice. Nobody else is shown your limit or your count, though others may be able to work them out."
