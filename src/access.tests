@@ -11,7 +11,7 @@ import ./main { play }
 import ./people { corrects, id_of, invited }
 import ./person { Profile }
 import ./requests { ask_about_law, progress_of }
-import ./profiles
+import ./profiles { sets_limit }
 
 // This fails if a user can see or change what's another's, or use what's only for staff. It finds
 // each export by itself. What the app is meant to share is listed here.
@@ -227,6 +227,48 @@ test "an asker can't tell which of her friends is willing to advise" with scenar
       () => offer_advice(ivy),
     )
     expect progress_of(ann, ask_about_law(ann)) == :traveling(1)
+  })
+}
+
+fn post_profile(graduate: Graduate, change: fn(edit Profile)) -> scenarios.Reply {
+  saved = graduate.client.send(Server.profiles.mine()) else panic("a member has a profile")
+  var changed = copy saved
+  change(edit changed)
+  graduate.client.post_call(Server.profiles.save(Edit.of(some(saved), some(changed))))
+}
+
+test "nobody else can tell what a limit is while there's room, not even an admin" with scenarios {
+  set_time_limit(5m)
+  two_worlds.run(play, worlds => {
+    (Cast { ann, bo, cy, .. }, admin) = (cast(), curious_admin())
+    _ = worlds.secretly_either(
+      owner: cy.client,
+      outsiders: [ann.client, bo.client, admin],
+      () => post_profile(cy, it => { it.limit = 17 }),
+      () => post_profile(cy, it => { it.limit = 43 }),
+    )
+    _ = ask_about_law(ann)
+  })
+}
+
+// Cy's count differs too, since Hal's request reaches her in just one of the worlds.
+test "nobody can tell that a chain went round someone for lack of room" with scenarios {
+  set_time_limit(5m)
+  two_worlds.run(play, worlds => {
+    (Cast { ann, bo, cy, di, .. }, admin, hal) = (cast(), curious_admin(), admitted("hal"))
+    acquaint([hal, cy])
+    sets_limit(cy, 1)
+    id = ask_about_law(ann)
+    _ = worlds.secretly_either(
+      owner: cy.client,
+      outsiders: [ann.client, bo.client, admin],
+      () => {
+        _ = ask_about_law(hal)
+        post_profile(cy, it => { it.is_advising = true })
+      },
+      () => post_profile(cy, it => { it.is_advising = false }),
+    )
+    passes_on(bo, id, di)
   })
 }
 
