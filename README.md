@@ -15,8 +15,25 @@ Nobody can tell whether two questions are the same. So a new request leaves out 
 - It's settled when a request is made. They're left out for its whole life, so to reach them later, its asker has to withdraw it and ask again.
 - Refusals that were saved before the rule count, but requests that were made before it leave nobody out.
 
+## Sharing the load
+On their profile, each person sets a **limit**: the most requests that may reach them in 30 days. It's from 0 to 50, starts at 5, and 0 is a break. Their **count** is how many reached them less than 30 days ago, as helper or adviser, whatever became of those, and including any from before there were limits. They have **room** while their count is below their limit. Their profile shows their count, and their home page says when they have no room.
+- A chain remains only while everyone in it who is still to be asked has room. That applies whenever a request starts or moves, and to the forecast and the person whom a holder is told is next.
+- Someone who has already agreed to a request isn't asked again, so it can go through them with no room, and their count doesn't rise.
+- Room isn't reserved. If someone farther along runs out, the chain has broken, and the request takes the shortest that remains when it next moves.
+- Having no room isn't declining. The same request may reach them later, and they aren't left out of the next.
+- Length comes first. Among the shortest chains, a request takes the one with the lowest sum of the counts of those still to be asked, and then the one through the older accounts.
+- Lowering a limit takes away no request, and never stops its owner asking for advice.
+- Nobody else, staff included, is shown a limit or a count, or told that a chain went round anyone for lack of room. They may be able to work it out, as the profile warns.
+
+## When there's no chain
+When a request is made with no chain, or is left with none, the app looks again every 24 hours from then, and the last look is after exactly 30 days. A restart doesn't end that.
+- A look that finds a chain does what Look again does, and one that finds none mails nobody. If the request loses its chain again, a new 30 days begin.
+- Look again works at any time, and a refused one doesn't shift the looks.
+- The request's page says whether the app is still looking, and that people may only be busy, in the same words whatever the cause.
+- Requests that had no chain before the app began looking wait for Look again.
+
 ## What's proved
-The proofs cover calls that return, and trust Stet's store and sign-in.
+The proofs cover calls that return, and trust Stet's store and sign-in. They take each person's count as it's worked out, and that it's the right number is only tested.
 
 **No mutation or job can break these rules,** which are also checked as each change is saved:
 - A request reaches someone only after everyone earlier in its chain has agreed. A move shows it to its new holder, and to nobody else.
@@ -28,12 +45,18 @@ The proofs cover calls that return, and trust Stet's store and sign-in.
 - Only a member makes a request, and only they withdraw it. One that's answered or withdrawn goes no further.
 - Only staff admit, disable or enable people. Once someone has a profile, nobody can remove them, or undo their admission. Before that, only staff can.
 - Only staff change a name, or the class year in an admitted person's profile. Staff who have a profile can't do that for themselves, unless they're an admin.
-- Only you change the rest of your profile, say whom you know or write in your name, and what you've sent is never changed.
+- Only you change the rest of your profile, including your limit, say whom you know or write in your name, and what you've sent is never changed.
 - A saved "no" to someone who says that they know you stays until you say that you do.
 
 **A new request leaves out just those who have lately declined,** as the rule above says. This is proved of every mutation and job, and isn't checked at run time.
 
+**A request reaches only someone whose count was below their limit,** and no change gives one person two. This is proved of every mutation and job. As each change is saved, its new holder's requests are also counted one by one, and it's refused if they're over the limit.
+
 **The chain that's saved is a shortest one.** When a request starts or moves, it takes a shortest chain of those that remain, and it's marked as having none left only if none is. The exception is an agreement, after which it keeps to its chain unless that has broken. This is proved of every mutation and job, and isn't checked at run time. An asker's request is reported as having no chain just when it's marked so, and Look again refuses them only if there's still none.
+
+**The search breaks a tie as "Sharing the load" says:** by the lowest sum of counts, and then by the order of the accounts' ids. That each move saves this very chain among the shortest, and that older accounts' ids come first, are only tested.
+
+**A request that has no chain keeps to its schedule.** Its first look is set for 24 hours after it's left with none. That changes only once it's due and there's still no chain, and then to the first daily look that's still to come, or to none once the 30 days are over. Until a look is due, only its asker can move it. This is proved of every mutation and job, and isn't checked at run time. That the server makes each look when it's due is only tested.
 
 **An agreement sends a request where its holder was told.** It goes on by way of the person who was named as next. If nobody was, the note isn't shown to whoever gets it then.
 
@@ -43,13 +66,14 @@ The proofs cover calls that return, and trust Stet's store and sign-in.
 
 **Words reach only their readers.** Only two functions can open what people have written, and only for the signed-in caller. They give a question only to its asker and those it has reached. Apart from its writer, they give a note to just those reached through that person, advice to just the asker, and thanks to just the chain that was answered.
 
-**Opening a request gives nothing else away,** even by a refusal. The reply doesn't depend on words that the caller may not read, or on who else has declined, has stayed silent, was left out, has the request or is still to come. An asker does learn who agreed and who answered, how long the chain is, and whether anyone off it was asked. That proof stops short of two things:
-- The person whom a holder is told is next. It's proved that they're an acquaintance who hasn't declined, stayed silent or been left out, and that the holder is told if they've already agreed.
+**Opening a request gives nothing else away,** even by a refusal. The reply doesn't depend on words that the caller may not read, on anyone's limit, or on who else has declined, has stayed silent, was left out, has the request or is still to come. An asker does learn who agreed and who answered, how long the chain is, whether anyone off it was asked, and whether the app is still looking. That proof stops short of two things:
+- The person whom a holder is told is next. It's proved that they're an acquaintance who hasn't declined, stayed silent or been left out, that they have room unless they've already agreed, and that the holder is told if they have.
 - The two lists of requests. Each row is proved to be a request that the caller may open, and to show just what opening it would. That none is left out, and their order, are only tested.
 
 ## What's only tested
 Everything else, including:
-- That no other route tells a member or staff who declined or was left out, or that thanks were sent. Likewise an email address, an ignored "I know them", and which of two friends is willing to advise. Each is tested by playing a scene in two worlds.
+- That no other route tells a member or staff who declined or was left out, or that thanks were sent. Likewise a limit, a count, that a chain went round someone for lack of room, an email address, an ignored "I know them", and which of two friends is willing to advise. Each is tested by playing a scene in two worlds.
+- That a count is the number of requests that reached someone in the last 30 days, which is compared with a slow model.
 - That the forecast on the form for asking matches the chain that a request would take.
 - That fair calls succeed, and that a request does move on once its week is up.
 - That disabling someone closes their account as well as their place in the network.
@@ -58,12 +82,12 @@ Everything else, including:
 - That a long directory search is refused, and that finding a near adviser doesn't read the whole network.
 - The page, the mail, the limits on asking, and that each route turns newcomers and visitors away.
 
-A member can still work out who is willing, or who declined, from whether there's a chain (see NOTES.md). Whoever runs the server can read all that it saves.
+A member can still work out who is willing, who declined or who has no room, from whether there's a chain (see NOTES.md). Whoever runs the server can read all that it saves.
 
-A search reads the network only as far out as the nearest adviser. With 30,000 members who knew 20 people each, finding one who was two introductions away took 5 ms. Finding that there was none took 0.3 s, and other changes wait for a search that's part of a change.
+A search reads the network only as far out as the nearest adviser. With 30,000 members who knew 20 people each, and 100,000 requests, finding one who was one introduction away took 10 ms. Finding that there was none took 0.8 s, and other changes wait for a search that's part of a change. Each daily look is such a search. A holder's open page also repeats one every two seconds while their chain is broken, since who is next depends on the time.
 
 ## Reading the code
-- src/request.stet is a request's history, src/refusals.stet finds whom it leaves out, src/routing.stet moves it on, and src/chains.stet is the search.
+- src/request.stet is a request's history, src/refusals.stet finds whom it leaves out, src/routing.stet moves it on, and src/chains.stet is the search. src/moving_on.stet has what happens as time passes, and src/looks.stet times the daily looks.
 - src/state.stet has the tables and, with src/request_rules.stet and src/history.stet, the rules.
 - src/access.stet says who may see what, and src/privacy.stet proves that the queries keep to it.
 - src/requests.stet is what an asker calls, and src/introductions.stet is for the people they reach.
