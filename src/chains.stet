@@ -117,10 +117,8 @@ pub fn shortest_chain<N: Network>(network: N, asker: Str) -> List<Text>? {
         }
       } by {
         prove not searched.has(other[length - 1])
-        prove ring.has(other[length - 1])
         if ring.get(other[length - 1]) is some(route) {
           prove found <= route
-          prove found.load == total_load(network, found.people)
           is_transitive(network, found.people, route.people, other)
         }
       }
@@ -235,8 +233,6 @@ fn next_ring<N: Network>(network: N, best: Map<Text, Route>) -> Ring {
       best.get(done) is some(approach) and is_extension(network, approach, done, longer)
     }
 
-    invariant every done, _ in best { _rest.has(done) or next.has(done) }
-
     next[friend] = Route {
       load: route.load + network.load_of(friend),
       people: route.people + [friend],
@@ -301,7 +297,6 @@ proof fn is_outdone<N: Network>(
   prove ring.has(person)
   prove best.has(friend)
   if ring.get(person) is some(route) and best.get(friend) is some(approach) {
-    prove is_as_good(network, route.people, start)
     prove approach.people.size == length and approach.load == total_load(network, approach.people)
     prove approach <= route
     prove is_as_good(network, approach.people, route.people)
