@@ -28,13 +28,19 @@ Requests:
 12. A new request leaves out everyone who declined an earlier one by the same asker in the same field, if that reached them less than 30 days before. It never reaches them or goes through them, and rule 8's chains are those without them.
 13. An agreement carries over to a new chain. Its maker isn't asked again, and their note goes to whoever is next then. They can't take it back, and even if they remove the asker from their circle, a chain may come to them through someone else.
 14. After a week of silence, a request moves on. That isn't declining, so rule 12 doesn't count it.
-15. The page warns people that a member may be able to work out who is willing to advise, or who declined. With that warning, it's accepted that they can, as by unconfirming each friend in turn and watching the forecast.
+15. The page warns people that a member may be able to work out who is willing to advise, or who declined. With that warning, it's accepted that they can, as by unconfirming each friend in turn, or picking names to keep a request from, and watching the forecast. That works on strangers too, so the warning isn't only about people whom you know.
 
 Room:
 
 16. A request never reaches someone who has no room, even when several move at once. Someone has room while fewer requests than their limit have reached them in the last 30 days, whatever became of those.
 17. A chain remains only while everyone in it who is still to be asked has room. Someone who has agreed to that request needs none. Having no room isn't declining, so rule 12 doesn't count it.
 18. Only you see or change your limit, and only you see your count. Nobody is told that a chain went round anyone for lack of room. The profile warns that others may be able to work these out, and with that warning it's accepted that they can.
+
+Keeping a request from someone:
+
+19. A request never reaches someone while they're on its list. Chains go round them as under rule 17, so one can still go through them if they've already agreed, and being listed isn't declining.
+20. Only its asker sees or changes a request's list, and nobody else is told that there is one. A change to it moves nothing, mails nobody and shifts no look. It's fixed once the request is answered or withdrawn.
+21. An asker who adds a name is warned that it may be too late. The words are the same whoever it is, and whether or not the request has reached them, or else they'd break rule 11.
 
 ## Other rules
 - A name is the office's to change, since it's what staff admit and friends confirm. Staff correct the name, and the class year if there is one, of anyone whose account they may change, and an admin can correct their own. That changes nothing else, and is refused if either has changed since they saw it. Until an invitation is accepted, staff can correct its name by sending it again.
@@ -44,7 +50,9 @@ Room:
 - The directory refuses a search of over 4,000 bytes, counting its filters.
 - Someone who says that they know you isn't told if you ignore that, and can't ask you again.
 - A member has at most one open request in each field, and makes at most five in any seven days.
-- The forecast on the form for asking leaves out the same people as a request would. An open form works it out again when its member's circle changes, and otherwise every 30 seconds, which is an accepted lag. The form states rule 12 in the same words to everyone.
+- The forecast on the form for asking leaves out the same people as a request would, and refuses the same names. An open form works it out again when its member's circle or the picked names change, and otherwise every 30 seconds, which is an accepted lag. The form states rule 12 in the same words to everyone.
+- Names for a request's list are found by the directory's search, and are offered with their class, work and city, since two members may share a name.
+- Someone who is disabled while on a list still takes one of its five places, and can be taken off. Adding them again changes nothing.
 - A request that has no chain stays open, and its asker can look for one again, as often as they like. The app also looks every 24 hours for 30 days, as README.md says.
 - If the server is down when looks are due, it makes one when it starts, even if the 30 days have ended meanwhile. The later looks keep their times.
 - A request that had no chain before the app began looking has the same words on its page as one for which it has stopped.
