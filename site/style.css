@@ -11,7 +11,7 @@
 .brand { font-family: var(--font-heading); font-size: 1.2rem }
 .own-avatar { text-decoration: none }
 .reading { width: 100%; max-width: 42rem; margin-inline: auto }
-.picker { display: grid; gap: .4rem }
+.picker, .hinted { display: grid; gap: .4rem }
 
 .sign-in { width: 100%; max-width: 24rem; margin-inline: auto }
 .signed-out { visibility: hidden }

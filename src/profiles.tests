@@ -84,6 +84,14 @@ test "an open profile fixes the year on admission, and the rest can still be sav
   })
 }
 
+test "the hint about the class year is in its column, and so before the city" with test_tabs {
+  play(() => {
+    tab = admitted("ann").client.open_tab("/profile")
+    expect tab.texts(css(".columns > :first-child small"))
+      == ["To change your class year, ask the alumni office."]
+  })
+}
+
 test "nothing that's saved from an open profile undoes a corrected year" with test_tabs {
   play(() => {
     ann = admitted("ann")

@@ -45,7 +45,10 @@ pub view ProfileForm(profile: Profile?, is_member: Bool = false) {
   >
     <div class="columns" style.--column-width="10rem">
       if @fixed_year is some(year) {
-        <Field label="Class of" value="{year}" readonly/>
+        <div class="hinted">
+          <Field label="Class of" value="{year}" readonly aria-describedby="year-hint"/>
+          <small id="year-hint" class="muted">"To change your class year, ask the alumni office."</small>
+        </div>
       } else {
         <Field
           label="Class of"
@@ -57,9 +60,6 @@ pub view ProfileForm(profile: Profile?, is_member: Bool = false) {
       }
       <Field label="City" value={edit @draft.city}/>
     </div>
-    if @fixed_year is not none {
-      <p class="muted">"To change your class year, ask the alumni office."</p>
-    }
     <Field label="What you do" placeholder="Editor at Harbor Books" value={edit @draft.occupation}/>
     <FieldPicker chosen={edit @draft.fields}/>
     <label>
