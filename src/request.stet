@@ -21,7 +21,8 @@ pub type Stage = held(Text) | answered(Text) | stuck | withdrawn
 
 // `turns` and `decisions` are by person, and only ever grow. `deadline` only counts while the
 // request is held, and `next_look` while it's stuck. `left_out` is who had lately declined its
-// asker in its field when it was made.
+// asker in its field when it was made, and `kept_from` is its asker's own list of people whom it
+// mustn't reach.
 pub data Request {
   asker: Text,
   field: CareerField,
@@ -32,6 +33,7 @@ pub data Request {
   decisions: Map<Text, Decision> = Map(),
   left_out: Set<Text> = Set(),
   next_look: Look? = none,
+  kept_from: Set<Text> = Set(),
 }
 
 pub fn Request.turn_of(self, id: Str) -> Turn { @turns.get(id) else panic("they've been asked") }

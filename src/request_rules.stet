@@ -13,6 +13,7 @@ pub fn blank_if_new(was: Request?, now: Request) -> Request {
     asked_at: now.asked_at,
     left_out: now.left_out,
     next_look: none,
+    kept_from: now.kept_from,
   }
 }
 
@@ -37,6 +38,13 @@ pub fn avoids_those_left_out(was: Request, now: Request) -> Bool {
   now.left_out == was.left_out and now.turns.all((id, turn) => {
     was.turns.has(id) or turn.chain[1..].all(person => not now.left_out.has(person))
   })
+}
+
+// Both lists count, so that no change can take a name off or put it on while it reaches them.
+pub fn avoids_those_listed(was: Request, now: Request) -> Bool {
+  now.turns.all(
+    (id, _) => was.turns.has(id) or not (was.kept_from.has(id) or now.kept_from.has(id))
+  )
 }
 
 // Whether a request that's made at `time` leaves out those who have lately declined, and nobody
@@ -215,10 +223,10 @@ pub proof fn refusal_misses_no_near_adviser(
     and if was.turns.has(friend) {
       now.decisions.get(friend) is some(:agreed)
     } else {
-      db.has_room(friend, time)
+      db.has_room(friend, time) and not was.kept_from.has(friend)
     }
 
-  require db.has_room(adviser, time)
+  require db.has_room(adviser, time) and not was.kept_from.has(adviser)
   require adviser != was.asker and not was.turns.has(adviser) and db.advises(adviser, was.field)
   require not was.left_out.has(friend) and not was.left_out.has(adviser)
 

@@ -73,6 +73,22 @@ test "a request never reaches, or goes through, someone whom it leaves out" {
   expect broken_from(start, "a", it => it.left_out.add("f")) == rule
 }
 
+test "a request never reaches someone while it's kept from them" {
+  rule = "a request never reaches someone while it's kept from them"
+  (listed, expected) = each(("c", some(rule)), ("b", none), ("d", none))
+  start = Request { ..request_from_a(network()), kept_from: Set.of([Text(listed)]) }
+  expect broken_from(start, "b", it => agree_and_force(edit it, "a b c d", 2)) == expected
+}
+
+test "nor can the change that reaches them put them on its list, or take them off" {
+  start = request_from_a(network())
+  var moved = copy start
+  agree_and_force(edit moved, "a b c d", 2)
+  kept_from = Set.of([Text("c")])
+  expect not avoids_those_listed(Request { ..start, kept_from }, moved)
+  expect not avoids_those_listed(start, Request { ..moved, kept_from })
+}
+
 test "only whoever has a request decides, and that's final" {
   rule = "only whoever has a request decides, and that's final"
   expect broken_by("a", it => { it.decisions["b"] = :agreed }) == rule

@@ -5,6 +5,7 @@ import server/private_rows { Private }
 import ../share/career_fields { CareerField }
 import ./access { Member }
 import ./cards { Card, Letter, card_of, letter_by }
+import ./keeping
 import ./notices
 import ./refusals
 import ./routing
@@ -88,8 +89,9 @@ export query one(user: User, db: State, id: Text) -> OwnRequest {
 
 // How many people would be between the user and the adviser if they asked now, if there's a chain.
 // The time is the server's, since a caller who could choose it could see past those left out.
-export query distance(user: User, db: State, now: Now, field: CareerField) -> Int? {
-  trial = refusals.new_request(db, access.member(db, user).id, field, now)
+export query distance(user: User, db: State, now: Now, field: CareerField, kept_from: List<Text> = []) -> Int? {
+  me = access.member(db, user)
+  trial = refusals.new_request(db, me.id, field, keeping.list_of(db, me.id, kept_from), now)
   routing.shortest_chain(db, trial, now).map(chain => chain.size - 2)
 }
 
@@ -100,10 +102,11 @@ export mutation ask(
   field: CareerField,
   subject: Subject,
   details: Prose,
+  kept_from: List<Text> = [],
 ) -> Text {
   me = access.acting_member(db, tx)
   check_limits(db, me, field, tx.now)
-  var asked = refusals.new_request(db, me.id, field, tx.now)
+  var asked = refusals.new_request(db, me.id, field, keeping.list_of(db, me.id, kept_from), tx.now)
   routing.take_shortest(db, edit asked, tx.now)
 
   id = tx.new_id()

@@ -17,9 +17,10 @@ pub fn is_open_chain(db: State, request: Request, people: [Text], now: Moment) -
     and request.can_ask(adviser)
 }
 
-// Someone who has agreed isn't asked again, so they need no room.
+// Someone who has agreed isn't asked again, so they need no room, and may be on the asker's list.
 fn can_include(db: State, request: Request, id: Str, now: Moment) -> Bool {
-  if request.can_ask(id) { db.has_room(id, now) } else { request.can_go_through(id) }
+  if not request.can_ask(id) { return request.can_go_through(id) }
+  not request.kept_from.has(id) and db.has_room(id, now)
 }
 
 // What the spec calls a remaining chain. This doesn't use Request's own helpers, so that a slip in
@@ -31,7 +32,7 @@ pub spec fn remains(db: State, request: Request, people: [Text], time: Moment) -
       db.are_acquainted(people[i - 1], people[i])
         and not request.left_out.has(people[i])
         and if is_new_to(request, people[i]) {
-          db.is_known_to_have_room(people[i], time)
+          not request.kept_from.has(people[i]) and db.is_known_to_have_room(people[i], time)
         } else {
           request.decisions.get(people[i]) is some(:agreed)
         }
@@ -118,7 +119,7 @@ pub fn take_shortest(db: State, edit request: Request, now: Moment) {
 
 // Someone who agrees has been told who is next, so the request keeps to its chain even if a shorter
 // one has appeared. It only leaves one that has broken, as when two people in it have parted, or
-// someone in it has run out of room.
+// someone in it has run out of room or been put on the asker's list.
 pub fn agree(db: State, edit request: Request, holder: Str, now: Moment) {
   claim request.decisions.get(holder) is some(:agreed)
   claim (old request.turns).get(holder) is some(turn)

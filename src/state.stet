@@ -161,6 +161,11 @@ pub State is saved_state.Stored {
     )
     proved require kept_stay_out
 
+    stay_away = all_requests(before, after, request_rules.avoids_those_listed)
+    kept_stay_away =
+      tx.keeps_rule("a request never reaches someone while it's kept from them", stay_away)
+    proved require kept_stay_away
+
     own_decisions = all_requests(
       before,
       after,
