@@ -22,6 +22,9 @@ test "each route keeps users apart" with scenarios {
     :shared("/_calls/reset/*"),
     :shared_reply("/_calls/circle/directory"),
     :shared_input("/_calls/circle/set_known", "id"),
+    :shared_input("/_calls/requests/ask", "kept_from"),
+    :shared_input("/_calls/requests/distance", "kept_from"),
+    :shared_input("/_calls/requests/set_kept_from", "person"),
   ])
 }
 
@@ -317,6 +320,10 @@ fn set_up_chain(name: Str) -> (Graduate, Graduate, Graduate) {
   expect asker.client.send(Server.requests.distance(:law)) == 1
   asking = Server.requests.ask(:law, "{name}'s subject", "{name}'s details")
 
+  both: List<Text> = [friend.id, adviser.id]
+  expect asker.client.send(Server.requests.distance(:law, both)) is none
+  _ = asker.client.send(Server.requests.ask(:design, "{name}'s boss", "{name}'s plans", both))
+
   answered = asker.client.send(asking)
   passes_on(friend, answered, adviser, "{name}'s note")
   adviser.client.send(Server.introductions.advise(answered, "{name}'s advice"))
@@ -327,7 +334,12 @@ fn set_up_chain(name: Str) -> (Graduate, Graduate, Graduate) {
   friend.client.send(Server.introductions.decline(declined))
   asker.client.send(Server.requests.withdraw(declined))
 
-  asker.client.send(Server.requests.look_again(asker.client.send(asking)))
+  waiting = asker.client.send(asking)
+  asker.client.send(Server.requests.look_again(waiting))
+  for is_kept in [true, false] {
+    asker.client.send(Server.requests.set_kept_from(waiting, adviser.id, is_kept))
+  }
+
   (asker, friend, adviser)
 }
 

@@ -1,5 +1,6 @@
 // An asker keeps a request from the people on its list.
-import server/scenarios { checkpoint, wait }
+import tasks
+import server/scenarios { checkpoint, kill, start, wait }
 import ./account { joined, signed_in }
 import ./admissions { Graduate, admitted, application_by, save_profile }
 import ./circle { acquaint }
@@ -8,8 +9,9 @@ import ./main { play }
 import ./notices { mail_to }
 import ./person { Profile }
 import ./profiles { count_of }
-import ./requests { progress_of }
-import ./people
+import ./refusals { is_refused_another_look }
+import ./requests { ask_about_law, progress_of }
+import ./people { invited }
 
 with scenarios
 
@@ -87,5 +89,196 @@ test "asking and its forecast refuse the asker's own name, a sixth, and anyone w
 
     expect ann.client.send(Server.requests.mine()).is_empty() and statuses(bo).is_empty()
     expect progress_of(ann, asks_without(ann, [bo, cy, di, ed, flo, bo])) is :stuck
+  })
+}
+
+// ## Changing the list
+
+pub fn adds(asker: Graduate, id: Str, person: Graduate) {
+  asker.client.send(Server.requests.set_kept_from(id, person.id, true))
+}
+
+fn removes(asker: Graduate, id: Str, person: Graduate) {
+  asker.client.send(Server.requests.set_kept_from(id, person.id, false))
+}
+
+pub fn names_on(asker: Graduate, id: Str) -> List<Text> {
+  asker.client.send(Server.requests.one(id)).kept_from.map(card => card.name)
+}
+
+// Gus advises in law.
+pub fn gus_known_to(friend: Graduate) -> Graduate {
+  gus = admitted("Gus", :law)
+  acquaint([friend, gus])
+  gus
+}
+
+test "taking a name off moves nothing until the next daily look, or Look again" {
+  set_time_limit(120s)
+  play(() => {
+    Six { ann, bo, di, flo, .. } = six()
+    wait(10s)
+    since = checkpoint()
+    expect forecast_without(ann, [bo, flo]) is none
+    id = asks_without(ann, [bo, flo])
+    kill()
+    start([])
+    expect names_on(ann, id) == ["Bo", "Flo"] and is_refused_another_look(ann, id)
+
+    wait(60h)
+    removes(ann, id, bo)
+    wait(11h + 58m)
+    expect progress_of(ann, id) is :stuck and names_on(ann, id) == ["Flo"]
+    expect ["Ann", "Bo", "Flo"].all(name => mail_to(name, since).is_empty())
+    if each(true, false) { wait(2m) } else { ann.client.send(Server.requests.look_again(id)) }
+    expect statuses(bo) == [:waiting] and statuses(di).is_empty()
+  })
+}
+
+test "adding the person who is next breaks the chain, and its holder is told of another" {
+  play(() => {
+    Six { ann, bo, cy, .. } = six()
+    (gus, id) = (gus_known_to(bo), ask_about_law(ann))
+    expect bo.client.send(Server.introductions.one(id)).next?.card.id == cy.id
+    adds(ann, id, cy)
+    expect passes_on(bo, id, cy) fails e
+      and e.message.contains("next person in the chain has changed")
+    expect bo.client.send(Server.introductions.one(id)).next?.card.id == gus.id
+    passes_on(bo, id, gus)
+    expect statuses(gus) == [:waiting] and statuses(cy).is_empty()
+  })
+}
+
+test "someone who is added after they've agreed can still open it, and it still goes through them" {
+  set_time_limit(120s)
+  play(() => {
+    Six { ann, bo, cy, .. } = six()
+    (gus, id) = (gus_known_to(bo), ask_about_law(ann))
+    passes_on(bo, id, cy, "From Bo")
+    adds(ann, id, bo)
+    expect bo.client.send(Server.introductions.one(id)).introduction.status == :passed_on
+    wait(168h + 1m)
+    expect gus.client.send(Server.introductions.one(id)).notes.map(it => it.text) == ["From Bo"]
+  })
+}
+
+test "someone who is added while they have a request keeps it, and can pass it on" {
+  play(() => {
+    Six { ann, bo, cy, .. } = six()
+    id = ask_about_law(ann)
+    before = bo.client.send(Server.introductions.one(id))
+    adds(ann, id, bo)
+    expect bo.client.send(Server.introductions.one(id)) == before
+    passes_on(bo, id, cy)
+    expect statuses(cy) == [:waiting]
+  })
+}
+
+test "a closed request's list is fixed, and the next request's starts empty" {
+  play(() => {
+    Six { ann, bo, cy, di, ed, flo } = six()
+    id = asks_without(ann, [bo])
+    if each(true, false) {
+      ann.client.send(Server.requests.withdraw(id))
+    } else {
+      passes_on(di, id, ed)
+      passes_on(ed, id, flo)
+      flo.client.send(Server.introductions.advise(id, "Leave."))
+    }
+
+    expect adds(ann, id, cy) fails e and e.message == "This request is closed."
+    expect removes(ann, id, bo) fails e and e.message == "This request is closed."
+    expect names_on(ann, id) == ["Bo"]
+    expect names_on(ann, ask_about_law(ann)).is_empty() and statuses(bo) == [:waiting]
+  })
+}
+
+test "a list has up to five other members, each once" {
+  play(() => {
+    Six { ann, bo, cy, di, ed, flo } = six()
+    id = asks_without(ann, [bo, flo])
+    adds(ann, id, bo)
+    removes(ann, id, ed)
+    expect adds(ann, id, ann) fails e and e.message == yourself
+    expect adds(ann, id, newcomer()) fails e and e.message == not_a_member
+    expect names_on(ann, id) == ["Bo", "Flo"]
+
+    for person in [cy, di, ed, bo] { adds(ann, id, person) }
+    expect adds(ann, id, admitted("Gus")) fails e and e.message == too_many
+    removes(ann, id, flo)
+    expect names_on(ann, id) == ["Bo", "Cy", "Di", "Ed"]
+  })
+}
+
+test "nobody else can change a list, not even its request's holder or an admin" {
+  play(() => {
+    Six { ann, bo, di, flo, .. } = six()
+    (id, admin) = (asks_without(ann, [bo]), Graduate { id: "", client: invited("hal", :admin).0 })
+    expect statuses(di) == [:waiting] and removes(admin, id, bo) fails e and e.kind is :forbidden
+    save_profile(admin.client, Profile { class_year: 2015 })
+    for other in [bo, di, admin] {
+      expect removes(other, id, bo) fails e and e.kind is :not_found
+      expect adds(other, id, flo) fails e and e.kind is :not_found
+    }
+
+    expect names_on(ann, id) == ["Bo"]
+  })
+}
+
+test "someone stays on a list while they're disabled, and once they're enabled again" {
+  play(() => {
+    (Six { ann, bo, flo, .. }, admin) = (six(), signed_in("admin"))
+    id = asks_without(ann, [bo, flo])
+    admin.send(Server.people.set_disabled(bo.id, true))
+    adds(ann, id, bo)
+    expect names_on(ann, id) == ["Bo", "Flo"]
+    admin.send(Server.people.set_disabled(bo.id, false))
+    expect names_on(ann, id) == ["Bo", "Flo"] and is_refused_another_look(ann, id)
+
+    admin.send(Server.people.set_disabled(flo.id, true))
+    removes(ann, id, flo)
+    expect names_on(ann, id) == ["Bo"]
+  })
+}
+
+test "if a name is added as the request is passed to them, it's kept, and counts from then" {
+  set_time_limit(120s)
+  play(() => {
+    Six { ann, bo, cy, .. } = six()
+    id = ask_about_law(ann)
+    has_reached = simulate(only: [], () => tasks.map_index(2, i => {
+      if i == 0 {
+        adds(ann, id, cy)
+      } else {
+        passes_on(bo, id, cy) catch refusal {
+          expect refusal.message.contains("next person in the chain has changed")
+        }
+      }
+
+      not statuses(cy).is_empty()
+    }))
+
+    // Whatever was true once the name had been added is still true.
+    expect names_on(ann, id) == ["Cy"] and has_reached[0] == has_reached[1]
+    expect statuses(bo) == [if has_reached[0] { :passed_on } else { :waiting }]
+  })
+}
+
+test "of two names that are added at once, just one takes the last place" {
+  set_time_limit(120s)
+  play(() => {
+    Six { ann, bo, cy, di, ed, flo } = six()
+    (id, rivals) = (asks_without(ann, [bo, cy, di, ed]), [flo, admitted("Gus")])
+    were_added = simulate(only: [], () => tasks.map_index(2, i => {
+      adds(ann, id, rivals[i]) catch refusal {
+        expect refusal.message == too_many
+        return false
+      }
+
+      true
+    }))
+
+    expect were_added[0] != were_added[1]
+    expect names_on(ann, id) == ["Bo", "Cy", "Di", "Ed", if were_added[0] { "Flo" } else { "Gus" }]
   })
 }

@@ -106,7 +106,8 @@ pub fn refusers_are_hidden_from_asker(
   claim result
 
   saved = db.requests.get(id) else return proof_only(true)
-  look_alike = is_same_asking(saved, other) and (user.id != saved.asker or is_as_far(saved, other))
+  look_alike = is_same_asking(saved, other)
+    and (user.id != saved.asker or (is_as_far(saved, other) and has_same_list(saved, other)))
   if not look_alike { return proof_only(true) }
   before = outcome(() => reply_to(db, user, :own_request(opened_id)))
   db.requests.put(id, other)
@@ -149,7 +150,11 @@ fn is_same_asking(one: Request, other: Request) -> Bool {
   one.asker == other.asker and one.field == other.field and one.asked_at == other.asked_at
 }
 
-// What an asker may know: how far it has come, whether anyone off its chain was asked, who
+fn has_same_list(one: Request, other: Request) -> Bool {
+  one.kept_from.keys() == other.kept_from.keys()
+}
+
+// What else an asker may know: how far it has come, whether anyone off its chain was asked, who
 // answered, and whether the app is still looking.
 fn is_as_far(one: Request, other: Request) -> Bool {
   match (one.stage, other.stage) {

@@ -47,6 +47,11 @@ pub fn avoids_those_listed(was: Request, now: Request) -> Bool {
   )
 }
 
+pub fn leaves_list_to_asker(was: Request, now: Request, user_id: Str) -> Bool {
+  now.kept_from == was.kept_from
+    or (user_id == was.asker and now == Request { ..was, kept_from: now.kept_from })
+}
+
 // Whether a request that's made at `time` leaves out those who have lately declined, and nobody
 // else. This is proved and never run, since a check would repeat the code that finds them.
 pub spec fn leaves_out_refusers(made: Request, time: Moment, db: State) -> Bool {

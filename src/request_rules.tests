@@ -89,6 +89,23 @@ test "nor can the change that reaches them put them on its list, or take them of
   expect not avoids_those_listed(start, Request { ..moved, kept_from })
 }
 
+test "only its asker changes a request's list, and that doesn't move it" {
+  rule = "only its asker changes a request's list, and that doesn't move it"
+  start = Request { ..request_from_a(network()), stage: :stuck, kept_from: Set.of([Text("f")]) }
+  kept_from = each(Set<Text>(), Set.of([Text("f"), Text("d")]))
+  expect broken_from(start, "a", it => { it.kept_from = kept_from }) is none
+  expect broken_from(start, each("b", "f", ""), it => { it.kept_from = kept_from }) == rule
+  expect rule == broken_from(start, "a", it => {
+    it.kept_from = kept_from
+    force_turn(edit it, "a e c d", 1)
+  })
+
+  expect rule == broken_from(start, "a", it => {
+    it.kept_from = kept_from
+    it.next_look = Look { since: noon }
+  })
+}
+
 test "only whoever has a request decides, and that's final" {
   rule = "only whoever has a request decides, and that's final"
   expect broken_by("a", it => { it.decisions["b"] = :agreed }) == rule
@@ -109,6 +126,8 @@ test "a chain runs through acquaintances to a willing adviser" {
 test "an answered or withdrawn request goes no further" {
   closed = each(Stage.withdrawn, Stage.answered("b"))
   expect broken_by("a", stage: closed, it => force_turn(edit it, "a e c d", 1))
+    == "an answered or withdrawn request goes no further"
+  expect broken_by("a", stage: closed, it => it.kept_from.add("f"))
     == "an answered or withdrawn request goes no further"
 }
 

@@ -19,7 +19,7 @@ const max_per_week = 5
 pub type Progress = traveling(people_left: Int) | answered(advice: Letter) | stuck | withdrawn
 
 // `helpers` are the people in its chain who have passed it on. `is_looking` says whether the app
-// will look again by itself.
+// will look again by itself. `kept_from` is its list, in the order that they were added.
 pub data OwnRequest {
   key id: Text,
   field: CareerField,
@@ -31,6 +31,7 @@ pub data OwnRequest {
   is_rerouted: Bool = false,
   is_looking: Bool,
   thanks: Letter?,
+  kept_from: List<Card>,
 }
 
 fn shown(db: State, me: Member, id: Str) -> OwnRequest {
@@ -45,6 +46,7 @@ fn shown(db: State, me: Member, id: Str) -> OwnRequest {
     progress: if saved.stage is :withdrawn { :withdrawn } else { :stuck },
     is_looking: saved.is_looking(),
     thanks: letter_by(db, me, id, me.id),
+    kept_from: saved.kept_from.keys().map(person => card_of(db, me, person)),
   }
 
   if saved.stage is :held(latest) | :answered(latest) {
@@ -152,6 +154,20 @@ export mutation look_again(edit db: State, edit tx: Tx, id: Text) {
 
   db.requests.put(id, saved)
   notices.tell_moved(edit tx, id, saved)
+}
+
+// Puts someone on a request's list, or takes them off. That counts from the request's next move.
+export mutation set_kept_from(edit db: State, edit tx: Tx, id: Text, person: Text, is_kept: Bool) {
+  me = access.acting_member(db, tx)
+  var saved = access.own_request(db, me, id)
+  if not saved.is_open() { fail calls.invalid("This request is closed.") }
+  if is_kept {
+    keeping.add(db, me.id, edit saved.kept_from, person)
+  } else {
+    saved.kept_from.retain(other => other != person)
+  }
+
+  db.requests.put(id, saved)
 }
 
 export mutation withdraw(edit db: State, edit tx: Tx, id: Text) {
