@@ -126,7 +126,15 @@ test "a request travels safely through a network that keeps changing" (
 }
 
 // One request of a series. It's made after a pause, and withdrawn if its holders' choices run out.
-type Round { is_by_b: Bool, is_in_arts: Bool, pause: Pause, choices: [Choice; 3] }
+// Before each choice, its asker may put a name on its list or take one off.
+type Round {
+  is_by_b: Bool,
+  is_in_arts: Bool,
+  pause: Pause,
+  picked: Letter?,
+  list_changes: [(Letter, Bool)?; 3],
+  choices: [Choice; 3],
+}
 
 table Pause | length: Duration {
   short     | 48h
@@ -160,7 +168,7 @@ fn Tally.load(self, chain: Str, helpers: Str, now: Moment) -> Int {
 
 type SmallLimit = Int where 0 <= it <= 3
 
-test "each of a series of requests takes the best chain of those that refusals and limits leave" (
+test "each of a series of requests takes the best chain of those that refusals, limits and lists leave" (
   links: [(Letter, Letter); 3],
   lowered: [(Letter, SmallLimit)?; 2],
   rounds: [Round; 6],
@@ -188,15 +196,20 @@ test "each of a series of requests takes the best chain of those that refusals a
       .map(it => it.person)
       .join("")
 
-    forecast = requests.distance(fake_user(asker), db, now, field)
-    expect forecast.map(between => between + 2)
-      == slow_shortest(pairs, "cf", unwilling + tally.full("", now), asker)
+    var listed = List<Text>()
+    if round.picked is some(who) and who.name != asker { listed.push(who.name) }
 
-    var tx = fake_tx(asker, now), helpers = ""
-    id = requests.ask(edit db, edit tx, field, "Hello", "How?")
+    forecast = requests.distance(fake_user(asker), db, now, field, listed)
+    expect forecast.map(between => between + 2)
+      == slow_shortest(pairs, "cf", unwilling + tally.full("", now) + listed.join(""), asker)
+
+    var tx = fake_tx(asker, now), helpers = "", has_unlisted = false, plan: Text? = none
+    id = requests.ask(edit db, edit tx, field, "Hello", "How?", listed)
     for step in 0..=round.choices.size {
       saved = db.requests.get(id) else panic("it was saved")
-      avoided = unwilling + tally.full(helpers, now)
+      avoided = unwilling
+        + tally.full(helpers, now)
+        + listed.filter(it => not helpers.contains(it)).join("")
       best = every_chain(pairs, "cf", avoided, asker)
         .min_by(chain => (chain.size, tally.load(chain, helpers, now), copy chain))
       :held(holder) = saved.stage else {
@@ -204,11 +217,23 @@ test "each of a series of requests takes the best chain of those that refusals a
         break
       }
 
-      expect best == saved.turn_of(holder).chain.join("")
+      // Taking a name off may open a better chain, which an agreement doesn't switch to.
+      taken = saved.turn_of(holder).chain.join("")
+      is_plan_whole =
+        plan is some(planned) and not planned[1..].bytes.any(it => avoided.bytes.has(it))
+      expect taken == if is_plan_whole { plan } else { best }
       tally.arrivals.push((holder, now))
       expect profiles.load(fake_user(holder), db, now).count == tally.count(holder, now)
 
       choice = round.choices.get(step) else break
+      if round.list_changes[step] is some((who, is_kept)) and who.name != asker {
+        requests.set_kept_from(edit db, edit tx, id, who.name, is_kept)
+        if listed.has(who.name) and not is_kept { has_unlisted = true }
+        listed.retain(it => it != who.name)
+        if is_kept { listed.push(who.name) }
+      }
+
+      plan = if has_unlisted and choice == :help { some(taken) } else { none }
       if choice == :decline {
         refusals.push(Refusal { asker, field, person: holder, reached_at: now })
       }
