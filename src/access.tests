@@ -7,6 +7,7 @@ import ./account { joined, signed_in }
 import ./admissions { Graduate, admitted, application_by, save_profile }
 import ./circle { acquaint }
 import ./introductions { Cast, cast, passes_on }
+import ./keeping { adds }
 import ./main { play }
 import ./people { corrects, id_of, invited }
 import ./person { Profile }
@@ -178,7 +179,9 @@ test "nobody can tell who has been left out of a new request" with scenarios {
       () => decline_in_turn(first, cy, ivy),
     )
     ann.client.send(Server.requests.withdraw(first))
-    passes_on(bo, ask_about_law(ann), di)
+    second = ask_about_law(ann)
+    passes_on(bo, second, di)
+    adds(ann, second, hal)
   })
 }
 
@@ -275,6 +278,80 @@ test "nobody can tell that a chain went round someone for lack of room" with sce
   })
 }
 
+// The list doesn't touch this chain, so everyone else is sent just what they would be without it.
+test "nobody else can tell that a request was made with a list, not even those on it"
+    with scenarios {
+  set_time_limit(5m)
+  two_worlds.run(play, worlds => {
+    (Cast { ann, bo, cy, di, .. }, admin) = (cast(), curious_admin())
+    asked = worlds.secretly_either(
+      owner: ann.client,
+      outsiders: [bo.client, cy.client, di.client, admin],
+      () => ann.client.post_call(Server.requests.ask(:law, "Leaving", "How?", [di.id])),
+      () => ann.client.post_call(Server.requests.ask(:law, "Leaving", "How?")),
+    )
+    passes_on(bo, asked.text_at(""), cy)
+    try_as_its_asker([bo.client, cy.client, di.client, admin], asked.text_at(""), di)
+  })
+}
+
+test "nobody can tell that a chain went round someone because they were added to a list"
+    with scenarios {
+  set_time_limit(5m)
+  two_worlds.run(play, worlds => {
+    (Cast { ann, bo, cy, .. }, admin) = (cast(), curious_admin())
+    hal = admitted("hal", :law)
+
+    // Ivy keeps Hal's own forecast from depending on Cy.
+    acquaint([bo, hal, admitted("ivy", :law)])
+    id = ask_about_law(ann)
+    _ = worlds.secretly_either(
+      owner: ann.client,
+      outsiders: [bo.client, hal.client, admin],
+      () => ann.client.post_call(Server.requests.set_kept_from(id, cy.id, true)),
+      () => post_profile(cy, it => { it.limit = 0 }),
+    )
+    expect passes_on(bo, id, cy) fails e
+      and e.message.contains("next person in the chain has changed")
+    passes_on(bo, id, hal)
+    try_as_its_asker([bo.client, hal.client, admin], id, cy)
+  })
+}
+
+test "someone who is added can't tell, whether they have the request, had it or never get it"
+    with scenarios {
+  set_time_limit(5m)
+  two_worlds.run(play, worlds => {
+    (Cast { ann, bo, cy, ed, .. }, admin) = (cast(), curious_admin())
+    id = ask_about_law(ann)
+    passes_on(bo, id, cy)
+    _ = worlds.secretly(
+      owner: ann.client,
+      outsiders: [bo.client, cy.client, ed.client, admin],
+      () => {
+        for person in [bo, cy] { adds(ann, id, person) }
+        ann.client.post_call(Server.requests.set_kept_from(id, ed.id, true))
+      },
+    )
+    try_as_its_asker([bo.client, cy.client, ed.client, admin], id, ed)
+  })
+}
+
+test "adding a name doesn't tell an asker whether that person declined" with scenarios {
+  set_time_limit(5m)
+  two_worlds.run(play, worlds => {
+    (ann, bo, cy, di) =
+      (admitted("ann"), admitted("bo"), admitted("cy", :law), admitted("di", :law))
+    _ = worlds.secretly_either(
+      owner: cy.client,
+      outsiders: [ann.client, curious_admin()],
+      () => ask_and_be_declined(ann, bo, cy),
+      () => ask_and_be_declined(ann, bo, di),
+    )
+    adds(ann, ann.client.send(Server.requests.mine())[0].id, cy)
+  })
+}
+
 test "nobody can tell that their word has been ignored, or that another's has" with scenarios {
   set_time_limit(5m)
   two_worlds.run(play, worlds => {
@@ -307,7 +384,17 @@ test "those off the answered chain can't tell that thanks were sent" with scenar
       outsiders: [bo.client, cy.client, admin],
       () => ann.client.post_call(Server.requests.thank(id, "Thank you.")),
     )
+    try_as_its_asker([bo.client, cy.client, admin], id, ed)
   })
+}
+
+// These are the calls that two_worlds can't always work out by itself.
+fn try_as_its_asker(outsiders: [TestClient], id: Str, person: Graduate) {
+  for outsider in outsiders {
+    expect outsider.send(Server.requests.thank(id, "Thank you.")) fails e and e.kind is :not_found
+    expect outsider.send(Server.requests.set_kept_from(id, person.id, false)) fails e
+      and e.kind is :not_found
+  }
 }
 
 // Three people who know only each other. Every kind of call is made once, and a last request is
