@@ -10,8 +10,21 @@ const time_left_out = 24h * 30
 
 // Gives a request that has reached nobody yet. Whom it leaves out is settled now, for its whole
 // life.
-pub fn new_request(db: State, asker: Str, field: CareerField, kept_from: Set<Text>, now: Moment) -> Request {
-  claim identical(result, Request { asker, field, asked_at: now, left_out: result.left_out, kept_from })
+pub fn new_request(
+  db: State,
+  asker: Str,
+  field: CareerField,
+  kept_from: Set<Text>,
+  now: Moment,
+) -> Request {
+  claim identical(result, Request {
+    asker,
+    field,
+    asked_at: now,
+    left_out: result.left_out,
+    kept_from,
+  })
+
   claim request_rules.leaves_out_refusers(result, now, db)
 
   refusers = earlier_requests(db, asker, field).flat_map(it => recent_refusers(it, now))

@@ -91,7 +91,13 @@ export query one(user: User, db: State, id: Text) -> OwnRequest {
 
 // How many people would be between the user and the adviser if they asked now, if there's a chain.
 // The time is the server's, since a caller who could choose it could see past those left out.
-export query distance(user: User, db: State, now: Now, field: CareerField, kept_from: List<Text> = []) -> Int? {
+export query distance(
+  user: User,
+  db: State,
+  now: Now,
+  field: CareerField,
+  kept_from: List<Text> = [],
+) -> Int? {
   me = access.member(db, user)
   trial = refusals.new_request(db, me.id, field, keeping.list_of(db, me.id, kept_from), now)
   routing.shortest_chain(db, trial, now).map(chain => chain.size - 2)

@@ -1,10 +1,13 @@
 // These follow requests through the page, and read back what each person is shown.
 import test_tabs { BrowserTab, css }
 import server/scenarios { becomes_true, wait }
-import ./admissions { admitted }
+import ./account { joined }
+import ./admissions { Graduate, admitted, admitted_with, save_profile }
 import ./circle { acquaint }
 import ./introductions { Cast, cast, passes_on, statuses }
+import ./keeping { Six, names_on, six }
 import ./main { play }
+import ./person { Profile }
 import ./requests { ask_about_law }
 
 with scenarios, test_tabs
@@ -278,5 +281,84 @@ test "the home screen lists the latest first, and who has yet to be confirmed" {
     tab.type("Field", "Law")
     tab.click("an open request")
     expect tab.address() == "/requests/{first}"
+  })
+}
+
+// ## Keeping a request from someone
+
+fn picks(tab: BrowserTab, box: Str, name: Str) {
+  tab.type(box, name)
+  wait(1s)
+  tab.click("{name} · Class of 2015")
+}
+
+fn filled_form(asker: Graduate) -> BrowserTab {
+  tab = asker.client.open_tab("/ask")
+  tab.type("Field", "Law")
+  tab.type("Your question in a line", "Leaving?")
+  tab.type("The details", "I'm unhappy.")
+  tab
+}
+
+fn sends(tab: BrowserTab) -> Text {
+  tab.click("Send request")
+  tab.address().strip_prefix("/requests/") else panic("it was sent")
+}
+
+test "the forecast follows the names that are picked, and the request is kept from them" {
+  play(() => {
+    Six { ann, bo, di, .. } = six()
+    (tab, name) = (filled_form(ann), each("Bo", "Cy"))
+    expect tab.texts(css(".forecast")) == ["The nearest adviser is 1 introduction away."]
+    picks(tab, "Keep it from", name)
+    expect tab.texts(css(".forecast")) == ["The nearest adviser is 2 introductions away."]
+    picks(tab, "Keep it from", "Flo")
+    expect tab.has_text(css(".forecast"), "No chain leads to an adviser")
+    tab.click("Remove: Flo · Class of 2015")
+    expect tab.texts(css(".forecast")) == ["The nearest adviser is 2 introductions away."]
+
+    id = sends(tab)
+    expect names_on(ann, id) == [name] and statuses(bo).is_empty() and statuses(di) == [:waiting]
+    ann.client.send(Server.requests.withdraw(id))
+    expect names_on(ann, sends(filled_form(ann))).is_empty() and statuses(bo) == [:waiting]
+  })
+}
+
+test "a request isn't sent while a name is typed and not picked" {
+  play(() => {
+    Six { ann, bo, .. } = six()
+    tab = filled_form(ann)
+    tab.type("Keep it from", "Bo")
+    if each(true, false) { tab.press("enter") } else { tab.click("Send request") }
+    expect tab.is_visible("Pick them from the suggestions, or clear this box.")
+    expect statuses(bo).is_empty()
+    tab.type("Keep it from", "")
+    expect names_on(ann, sends(tab)).is_empty()
+  })
+}
+
+test "after a reload, a form doesn't come back ready to send without its list" {
+  play(() => {
+    tab = filled_form(six().ann)
+    picks(tab, "Keep it from", "Bo")
+    wait(2s)
+    tab.reload()
+    expect tab.value("The details") == "" and tab.screen().contains("I'm unhappy.")
+  })
+}
+
+test "the form offers only other members, says who each is, and refuses a sixth" {
+  play(() => {
+    ann = six().ann
+    _ = admitted_with("Anna", Profile { class_year: 1999, occupation: "Editor", city: "York" })
+    save_profile(joined("Annie"), Profile { class_year: 2015 })
+    tab = filled_form(ann)
+    for name in ["Bo", "Cy", "Di", "Ed", "Flo"] { picks(tab, "Keep it from", name) }
+    tab.type("Keep it from", "ann")
+    wait(1s)
+    expect tab.texts(css("[role=option]")) == ["Anna · Class of 1999 · Editor · York"]
+    tab.press("enter")
+    expect tab.screen().contains("You can keep a request from up to 5 people.")
+    expect names_on(ann, sends(tab)) == ["Bo", "Cy", "Di", "Ed", "Flo"]
   })
 }

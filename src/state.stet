@@ -189,7 +189,11 @@ pub State is saved_state.Stored {
       tx.keeps_rule("an answered or withdrawn request goes no further", stays_closed)
     proved require kept_stays_closed
 
-    own_lists = all_requests(before, after, (was, now) => request_rules.leaves_list_to_asker(was, now, tx.user_id))
+    own_lists = all_requests(
+      before,
+      after,
+      (was, now) => request_rules.leaves_list_to_asker(was, now, tx.user_id),
+    )
     kept_own_lists =
       tx.keeps_rule("only its asker changes a request's list, and that doesn't move it", own_lists)
     proved require kept_own_lists

@@ -2,14 +2,17 @@
 import icons { Icon }
 import router
 import tab
+import widgets/combobox { Option }
 import ../../share/career_fields { CareerField }
 import ../../src/circle
 import ../../src/requests
+import ./kept_from { KeptFromPicker }
 import ./layout { Field, Shell }
 
 view AskScreen() at "/ask" in Shell {
   live earlier = await Server.requests.mine()
   var field: CareerField? = none
+  var picked = List<Option>()
   live already_open =
     @earlier.first_where(it => it.field == @field and it.progress is :traveling(_) | :stuck)
 
@@ -36,6 +39,7 @@ view AskScreen() at "/ask" in Shell {
           for choice in CareerField.all { <option value={choice.name}>{choice.label}</option> }
         </select>
       </label>
+      <KeptFromPicker picked={edit @picked}/>
       <div role="status" class="forecast">
         if @already_open is some(open) {
           <p class="alert warning">
@@ -46,7 +50,8 @@ view AskScreen() at "/ask" in Shell {
             </span>
           </p>
         } else if @field is some(field) {
-          <Forecast key={field} field={field}/>
+          kept_from = @picked.map(it => it.value)
+          <Forecast key={(field, copy kept_from)} field={field} kept_from={kept_from}/>
         }
       </div>
       <p class="muted">
@@ -68,7 +73,7 @@ view AskScreen() at "/ask" in Shell {
   </div>
 }
 
-view Forecast(field: CareerField) {
+view Forecast(field: CareerField, kept_from: List<Text>) {
   live circle = Server.circle.mine()
   var forecast: Int?? = none
 
@@ -79,7 +84,7 @@ view Forecast(field: CareerField) {
 
     loop {
       // The layout reports an outage, and the next round tries again.
-      @forecast = some(await Server.requests.distance(field)) catch _ { none }
+      @forecast = some(await Server.requests.distance(field, kept_from)) catch _ { none }
       await sleep(30s)
     }
   }

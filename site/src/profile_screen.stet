@@ -47,7 +47,9 @@ pub view ProfileForm(profile: Profile?, is_member: Bool = false) {
       if @fixed_year is some(year) {
         <div class="hinted">
           <Field label="Class of" value="{year}" readonly aria-describedby="year-hint"/>
-          <small id="year-hint" class="muted">"To change your class year, ask the alumni office."</small>
+          <small id="year-hint" class="muted">
+            "To change your class year, ask the alumni office."
+          </small>
         </div>
       } else {
         <Field
