@@ -11,7 +11,9 @@
 .brand { font-family: var(--font-heading); font-size: 1.2rem }
 .own-avatar { text-decoration: none }
 .reading { width: 100%; max-width: 42rem; margin-inline: auto }
-.picker, .hinted { display: grid; gap: .4rem }
+.picker, .hinted { display: grid; grid-template-columns: minmax(0, 1fr); gap: .4rem }
+.picker [role=option] { white-space: normal; overflow-wrap: anywhere }
+.kept-from input { width: 100% }
 
 .sign-in { width: 100%; max-width: 24rem; margin-inline: auto }
 .signed-out { visibility: hidden }

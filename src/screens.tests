@@ -1,12 +1,13 @@
 // These follow requests through the page, and read back what each person is shown.
 import test_tabs { BrowserTab, css }
 import server/scenarios { becomes_true, wait }
-import ./account { joined }
+import ./account { joined, signed_in }
 import ./admissions { Graduate, admitted, admitted_with, save_profile }
 import ./circle { acquaint }
 import ./introductions { Cast, cast, passes_on, statuses }
-import ./keeping { Six, names_on, six }
+import ./keeping { Six, asks_without, names_on, six }
 import ./main { play }
+import ./people { corrects }
 import ./person { Profile }
 import ./requests { ask_about_law }
 
@@ -360,5 +361,75 @@ test "the form offers only other members, says who each is, and refuses a sixth"
     tab.press("enter")
     expect tab.screen().contains("You can keep a request from up to 5 people.")
     expect names_on(ann, sends(tab)) == ["Bo", "Cy", "Di", "Ed", "Flo"]
+  })
+}
+
+fn names_shown(tab: BrowserTab) -> List<Text> { tab.texts(css(".kept-from li strong")) }
+
+fn adds_on(tab: BrowserTab, name: Str) {
+  picks(tab, "Add someone", name)
+  wait(1s)
+  tab.click("Add to the list")
+}
+
+test "an asker adds and removes names on a request's page, until it's withdrawn" {
+  play(() => {
+    Six { ann, bo, flo, .. } = six()
+    id = asks_without(ann, [bo, flo])
+    tab = ann.client.open_tab("/requests/{id}")
+    expect names_shown(tab) == ["Bo", "Flo"]
+    for name in ["Cy", "Bo", "Di", "Ed"] { adds_on(tab, name) }
+    expect names_shown(tab) == ["Bo", "Flo", "Cy", "Di", "Ed"] and tab.value("Add someone") == ""
+    _ = admitted("Gus")
+    adds_on(tab, "Gus")
+    expect tab.is_visible("You can keep a request from up to 5 people.")
+
+    for name in ["Flo", "Cy", "Di", "Ed"] { tab.click("Take {name} off the list") }
+    expect names_shown(tab) == ["Bo"] and names_on(ann, id) == ["Bo"]
+    tab.click("Withdraw")
+    tab.click("Withdraw it")
+    expect names_shown(tab) == ["Bo"] and tab.count(css(".kept-from :is(button, input)")) == 0
+    expect tab.has_text(css(".kept-from"), "it may be too late")
+  })
+}
+
+// When each is added, Bo has agreed, Cy has declined, Di has it, and it hasn't reached Ed.
+test "an asker who adds a name is warned in the same words, whomever the request has reached" {
+  play(() => {
+    Six { ann, bo, cy, .. } = six()
+    id = ask_about_law(ann)
+    passes_on(bo, id, cy)
+    tab = ann.client.open_tab("/requests/{id}")
+    expect chain_on(tab) == "You asked, Bo passed it on, An adviser has it now"
+    expect tab.is_visible("Nobody is on the list.")
+    name = each("Bo", "Cy", "Di", "Ed")
+    if name != "Bo" { cy.client.send(Server.introductions.decline(id)) }
+    adds_on(tab, name)
+    expect tab.is_visible(
+      "They're on the list, but it may be too late. The request may already have reached them."
+    )
+
+    tab.reload()
+    expect names_shown(tab) == [name]
+    expect tab.texts(css(".kept-from > p")) == [
+      "This request won't be sent to anyone while they're on this list. Only you see it.",
+      "For a name that's added after asking, it may be too late. Anyone whom the request has already reached can still read it, and it can still go on through them. You're told this whether or not it has reached them.",
+    ]
+  })
+}
+
+test "of two members who look the same, the one who is picked is added" {
+  play(() => {
+    Six { ann, bo, cy, .. } = six()
+    corrects(signed_in("admin"), cy.id, "Bo", 2015)
+    (id, place) = (ask_about_law(ann), each(0, 1))
+    tab = ann.client.open_tab("/requests/{id}")
+    tab.type("Add someone", "Bo")
+    wait(1s)
+    for _ in 0..=place { tab.press("down") }
+    tab.press("enter")
+    tab.click("Add to the list")
+    expect ann.client.send(Server.requests.one(id)).kept_from.map(it => it.id)
+      == [[bo, cy][place].id]
   })
 }

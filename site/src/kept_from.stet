@@ -1,10 +1,11 @@
 // The list of people whom a request is kept from.
 import extra/data_table { Query }
-import widgets/combobox { MultiSelect, Option }
+import widgets/combobox { MultiSelect, Option, SearchableSelect }
 import widgets/toasts
 import ../../share/list_size { max_kept_from }
 import ../../src/circle
-import ./person_views { describe }
+import ../../src/requests { OwnRequest }
+import ./person_views { PersonLine, describe }
 
 // Finds members as the directory does. That reads every member, so it waits for a pause in the
 // typing, and isn't a live query, which would run again after each change that anyone makes.
@@ -31,8 +32,6 @@ helper member_search() {
     })
   }
 }
-
-const pick_or_clear = "Pick them from the suggestions, or clear this box."
 
 // This is part of the form for asking. A name that's typed and not picked stops the form, since
 // the request could otherwise go straight to that person.
@@ -61,10 +60,82 @@ pub view KeptFromPicker(edit picked: List<Option>) {
       on.change={choose(value)}
     />
     if @search.is_under_way {
-      <input type="hidden" name="kept_from" form-problem={pick_or_clear}/>
+      <input type="hidden" name="kept_from" form-problem="Pick them from the suggestions, or clear this box."/>
     }
     <small id="kept-from-hint" class="muted">
       "Optional. Pick up to {max_kept_from} members whom this mustn't reach, such as your boss. You needn't know them, and nobody else is shown the list."
     </small>
   </div>
+}
+
+// This is part of a request's page. Its warnings never depend on whom the request has reached, or
+// an asker could add names to learn who had it or had declined.
+pub view KeptFromList(request: OwnRequest) {
+  live is_open = request.progress is :traveling(_) | :stuck
+
+  if not @is_open and request.kept_from.is_empty() { return }
+  <div class="card stack kept-from">
+    <h2>"Kept from"</h2>
+    <p>
+      if @is_open {
+        "This request won't be sent to anyone while they're on this list. Only you see it."
+      } else {
+        "This request is closed, so its list is fixed. Only you see it."
+      }
+    </p>
+    if request.kept_from.is_empty() {
+      <p class="muted">"Nobody is on the list."</p>
+    } else {
+      <ul class="list">
+        for card in request.kept_from {
+          <li>
+            <PersonLine card={card}/>
+            if @is_open {
+              <button
+                class="small"
+                aria-label="Take {card.name} off the list"
+                on.click={await Server.requests.set_kept_from(request.id, card.id, false)}
+              >
+                "Take off"
+              </button>
+            }
+          </li>
+        }
+      </ul>
+    }
+    if @is_open { <AddNameForm id={request.id}/> }
+    <p class="muted">
+      "For a name that's added after asking, it may be too late. Anyone whom the request has already reached can still read it, and it can still go on through them. You're told this whether or not it has reached them."
+    </p>
+  </div>
+}
+
+view AddNameForm(id: Text) {
+  live search = member_search()
+
+  fn add(person: Text) {
+    await Server.requests.set_kept_from(id, person, true)
+    toasts.show("They're on the list, but it may be too late. The request may already have reached them.", kind: :warning)
+  }
+
+  <form
+    on.submit={
+      await add(form)
+      form.reset()
+    }
+  >
+    <div class="picker">
+      <label for="person">"Add someone"</label>
+      <SearchableSelect
+        id="person"
+        name="person"
+        placeholder="Search by name"
+        options={@search.options}
+        no_options="No member matches that."
+        on.search={@search.look_for(value)}
+        required
+      />
+    </div>
+    <div><button>"Add to the list"</button></div>
+  </form>
 }

@@ -4,6 +4,7 @@ import widgets/relative_time { RelativeTime }
 import ../../src/account
 import ../../src/requests { OwnRequest, Progress }
 import ./chain_view { ChainView, Stop, named_stop }
+import ./kept_from { KeptFromList }
 import ./layout { Shell }
 import ./person_views { LetterView }
 
@@ -39,6 +40,7 @@ view RequestScreen(id: Text) at "/requests/{id}" in Shell {
       :stuck => <NoChain id={id} is_looking={@request.is_looking}/>
       :withdrawn => <p class="alert">"You withdrew this request, so it won't reach anyone else."</p>
     }
+    <KeptFromList request={@request}/>
   </div>
 }
 
