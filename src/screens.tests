@@ -197,7 +197,7 @@ test "people are warned that a refusal, or being willing to advise, can be worke
   play(() => {
     Cast { ann, bo, .. } = cast()
     tab = bo.client.open_tab("/profile")
-    expect tab.screen().contains("though people you know may be able to work it out")
+    expect tab.screen().contains("though any member may be able to work it out")
     tab.visit("/introductions/{ask_about_law(ann)}")
     tab.click("Decline")
     expect tab.has_text(css("dialog"), "though they may be able to work it out")

@@ -69,7 +69,7 @@ pub view ProfileForm(profile: Profile?, is_member: Bool = false) {
       "I'm willing to give advice in my fields"
     </label>
     <p class="muted">
-      "This choice isn't shown to others, though people you know may be able to work it out. Requests only come through people you know, and you can decline any of them."
+      "This choice isn't shown to others, though any member may be able to work it out. Requests only come through people you know, and you can decline any of them."
     </p>
     <LimitField limit={edit @draft.limit}/>
     <footer><button class="primary">"Save profile"</button></footer>
