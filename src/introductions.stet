@@ -127,7 +127,7 @@ fn status_for(saved: Request, id: Str) -> Status {
 }
 
 // Only the holder is told who is next, and that's never someone who has declined, stayed silent or
-// been left out, or who would be asked without room.
+// been left out, or who would be asked without room or while they're on its list.
 spec fn may_be_next(db: State, saved: Request, holder: Str, next: Str, now: Moment) -> Bool {
   saved.is_held_by(holder)
     and db.are_acquainted(holder, next)
@@ -135,7 +135,7 @@ spec fn may_be_next(db: State, saved: Request, holder: Str, next: Str, now: Mome
     and if saved.turns.has(next) {
       saved.decisions.get(next) is some(:agreed)
     } else {
-      db.is_known_to_have_room(next, now)
+      not saved.kept_from.has(next) and db.is_known_to_have_room(next, now)
     }
 }
 

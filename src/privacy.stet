@@ -91,6 +91,33 @@ pub fn limit_is_hidden(
   proof_only(identical(before, after))
 }
 
+// Nobody but its asker can tell who is on a request's list, or whether anyone is.
+pub fn list_is_hidden(
+  edit db: State,
+  user: User,
+  query: Read,
+  id: Str,
+  kept_from: Set<Text>,
+) -> ProofOnly<Bool> fails nothing {
+  claim result
+
+  saved = db.requests.get(id) else return proof_only(true)
+  if saved.asker == user.id { return proof_only(true) }
+  spec earlier = db
+  before = outcome(() => reply_to(db, user, query))
+  db.requests.put(id, Request { ..saved, kept_from })
+  after = outcome(() => reply_to(db, user, query))
+  prove if access.member(db, user) returns me {
+    every about: Text {
+      every writer: Text {
+        identical(access.message(earlier, me, about, writer), access.message(db, me, about, writer))
+      }
+    }
+  }
+
+  proof_only(identical(before, after))
+}
+
 // ## Who declined
 // These swap a request's whole history for any other that agrees on what the user may know. So they
 // can't tell who else has declined, stayed silent, been left out, has the request now or is still

@@ -8,6 +8,7 @@ import ./cards { Card, Letter, card_of, letter_by }
 import ./keeping
 import ./notices
 import ./refusals
+import ./request { Request }
 import ./routing
 import ./state { State }
 import ./words { Message, Prose, Question, Subject }
@@ -86,6 +87,12 @@ export query one(user: User, db: State, id: Text) -> OwnRequest {
     db.requests.row(id) is some(asked) and (result.progress is :stuck) == (asked.stage is :stuck)
   }
 
+  claim if succeeds {
+    db.requests.row(id) is some(asked)
+      and asked.asker == user.id
+      and result.kept_from.map(card => card.id) == asked.kept_from.keys()
+  }
+
   shown(db, access.member(db, user), id)
 }
 
@@ -112,6 +119,13 @@ export mutation ask(
   details: Prose,
   kept_from: List<Text> = [],
 ) -> Text {
+  // Its list is just those who were picked, and it hasn't gone to any of them.
+  claim if succeeds {
+    db.requests.row(result) is some(made)
+      and (every person: Text { made.kept_from.has(person) == kept_from.has(person) })
+      and every person in kept_from { not made.turns.has(person) }
+  }
+
   me = access.acting_member(db, tx)
   check_limits(db, me, field, tx.now)
   var asked = refusals.new_request(db, me.id, field, keeping.list_of(db, me.id, kept_from), tx.now)
@@ -164,6 +178,23 @@ export mutation look_again(edit db: State, edit tx: Tx, id: Text) {
 
 // Puts someone on a request's list, or takes them off. That counts from the request's next move.
 export mutation set_kept_from(edit db: State, edit tx: Tx, id: Text, person: Text, is_kept: Bool) {
+  // Whom the request has reached makes no difference to whether this is refused.
+  claim succeeds
+    == ((old db).requests.row(id) is some(asked)
+      and asked.asker == old tx.user_id
+      and (old db).is_member(asked.asker)
+      and asked.stage is :held(_) | :stuck
+      and (not is_kept or keeping.may_add(old db, asked.asker, asked.kept_from, person)))
+  claim if succeeds {
+    (old db).requests.row(id) is some(asked)
+      and db.requests.row(id) is some(changed)
+      and identical(changed, Request { ..asked, kept_from: changed.kept_from })
+      and every other: Text {
+        changed.kept_from.has(other)
+          == if other == person { is_kept } else { asked.kept_from.has(other) }
+      }
+  }
+
   me = access.acting_member(db, tx)
   var saved = access.own_request(db, me, id)
   if not saved.is_open() { fail calls.invalid("This request is closed.") }

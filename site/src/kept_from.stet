@@ -60,7 +60,11 @@ pub view KeptFromPicker(edit picked: List<Option>) {
       on.change={choose(value)}
     />
     if @search.is_under_way {
-      <input type="hidden" name="kept_from" form-problem="Pick them from the suggestions, or clear this box."/>
+      <input
+        type="hidden"
+        name="kept_from"
+        form-problem="Pick them from the suggestions, or clear this box."
+      />
     }
     <small id="kept-from-hint" class="muted">
       "Optional. Pick up to {max_kept_from} members whom this mustn't reach, such as your boss. You needn't know them, and nobody else is shown the list."
@@ -115,11 +119,15 @@ view AddNameForm(id: Text) {
 
   fn add(person: Text) {
     await Server.requests.set_kept_from(id, person, true)
-    toasts.show("They're on the list, but it may be too late. The request may already have reached them.", kind: :warning)
+    toasts.show(
+      "They're on the list, but it may be too late. The request may already have reached them.",
+      kind: :warning,
+    )
   }
 
   <form
     on.submit={
+      // allow(unchecked-edit): This only adds a name, and the field starts blank.
       await add(form)
       form.reset()
     }
