@@ -126,6 +126,12 @@ export mutation ask(
       and every person in kept_from { not made.turns.has(person) }
   }
 
+  claim if succeeds {
+    db.requests.row(result) is some(made)
+      and made.kept_from.size <= 5
+      and every person in kept_from { person != made.asker and (old db).is_member(person) }
+  }
+
   me = access.acting_member(db, tx)
   check_limits(db, me, field, tx.now)
   var asked = refusals.new_request(db, me.id, field, keeping.list_of(db, me.id, kept_from), tx.now)
