@@ -52,6 +52,7 @@ Keeping a request from someone:
 - A member has at most one open request in each field, and makes at most five in any seven days.
 - The forecast on the form for asking leaves out the same people as a request would, and refuses the same names. An open form works it out again when its member's circle or the picked names change, and otherwise every 30 seconds, which is an accepted lag. The form states rule 12 in the same words to everyone.
 - Names for a request's list are found by the directory's search, and are offered with their class, work and city, since two members may share a name.
+- The form for asking isn't sent while a name is typed and not picked. If it's left or reloaded with names picked, its words are only quoted back and not filled in, so that it can't be sent without its list by mistake.
 - Someone who is disabled while on a list still takes one of its five places, and can be taken off. Adding them again changes nothing.
 - A request that has no chain stays open, and its asker can look for one again, as often as they like. The app also looks every 24 hours for 30 days, as README.md says.
 - If the server is down when looks are due, it makes one when it starts, even if the 30 days have ended meanwhile. The later looks keep their times.

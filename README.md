@@ -25,6 +25,16 @@ On their profile, each person sets a **limit**: the most requests that may reach
 - Lowering a limit takes away no request, and never stops its owner asking for advice.
 - Nobody else, staff included, is shown a limit or a count, or told that a chain went round anyone for lack of room. They may be able to work it out, as the profile warns.
 
+## Keeping a request from someone
+On the form for asking, an asker can pick up to five members to keep the request from, and needn't know them. That's the request's **list**. It starts empty for every request, including those from before there were lists.
+- A request doesn't reach anyone while they're on its list. Chains go round them just as they go round someone with no room, and the forecast allows for the names that are picked. Being on a list isn't declining.
+- The request's page shows its asker the list. They can add and remove names while it's open, and the list is fixed once it's answered or withdrawn.
+- Adding someone takes nothing back. If the request has reached them they can still read it, if they have it they can still decide, and if they've agreed it can still go through them, with their note.
+- So an asker who adds a name is warned that it may be too late. The warning is the same for every name, since it would otherwise show who has the request or has declined it.
+- Taking a name off lets the request reach that person at its next move, daily look or Look again. A change to the list doesn't itself move the request, mail anyone or shift the looks.
+- The asker's own name, a sixth name and someone who isn't a member are refused. Adding a name twice, or removing one that isn't there, changes nothing. Someone who is disabled stays on a list.
+- Nobody else, staff included, is shown the list or told that there is one. A holder whose next person is added is only told who is next now.
+
 ## When there's no chain
 When a request is made with no chain, or is left with none, the app looks again every 24 hours from then, and the last look is after exactly 30 days. A restart doesn't end that.
 - A look that finds a chain does what Look again does, and one that finds none mails nobody. If the request loses its chain again, a new 30 days begin.
@@ -39,6 +49,8 @@ The proofs cover calls that return, and trust Stet's store and sign-in. They tak
 - A request reaches someone only after everyone earlier in its chain has agreed. A move shows it to its new holder, and to nobody else.
 - Nobody is asked about a request twice, or about their own.
 - A request never reaches, or goes through, someone whom it leaves out, and who that is never changes.
+- A request never reaches someone while they're on its list.
+- Only its asker changes a request's list, only while it's open, and never along with anything else in the request, such as who has it or when its next look is.
 - Only the person who has a request can decide about it, and that's final. Only the adviser at the end can answer. An agreement is saved with a note, and an answer with advice.
 - A request stays with its holder until they decide, its asker withdraws it or a week has passed. The week is cut short only if one of the two is no longer a member.
 - Whenever a request moves, its chain is of members who have each confirmed the next, both ways, and ends at a willing adviser in its field.
@@ -51,6 +63,8 @@ The proofs cover calls that return, and trust Stet's store and sign-in. They tak
 **A new request leaves out just those who have lately declined,** as the rule above says. This is proved of every mutation and job, and isn't checked at run time.
 
 **A request reaches only someone whose count was below their limit,** and no change gives one person two. This is proved of every mutation and job. As each change is saved, its new holder's requests are also counted one by one, and it's refused if they're over the limit.
+
+**A request's list is what its asker chose.** It's made with just the names that were picked, which are at most five other members. Adding or removing a name changes just that name, and is refused just as "Keeping a request from someone" says, whomever the request has reached. Opening the request gives its asker just the people on it.
 
 **The chain that's saved is a shortest one.** When a request starts or moves, it takes a shortest chain of those that remain, and it's marked as having none left only if none is. The exception is an agreement, after which it keeps to its chain unless that has broken. This is proved of every mutation and job, and isn't checked at run time. An asker's request is reported as having no chain just when it's marked so, and Look again refuses them only if there's still none.
 
@@ -66,15 +80,16 @@ The proofs cover calls that return, and trust Stet's store and sign-in. They tak
 
 **Words reach only their readers.** Only two functions can open what people have written, and only for the signed-in caller. They give a question only to its asker and those it has reached. Apart from its writer, they give a note to just those reached through that person, advice to just the asker, and thanks to just the chain that was answered.
 
-**Opening a request gives nothing else away,** even by a refusal. The reply doesn't depend on words that the caller may not read, on anyone's limit, or on who else has declined, has stayed silent, was left out, has the request or is still to come. An asker does learn who agreed and who answered, how long the chain is, whether anyone off it was asked, and whether the app is still looking. That proof stops short of two things:
-- The person whom a holder is told is next. It's proved that they're an acquaintance who hasn't declined, stayed silent or been left out, that they have room unless they've already agreed, and that the holder is told if they have.
+**Opening a request gives nothing else away,** even by a refusal. The reply doesn't depend on words that the caller may not read, on anyone's limit, on the list of a request that isn't theirs, or on who else has declined, has stayed silent, was left out, has the request or is still to come. An asker does learn who agreed and who answered, how long the chain is, whether anyone off it was asked, and whether the app is still looking. That proof stops short of two things:
+- The person whom a holder is told is next. It's proved that they're an acquaintance who hasn't declined, stayed silent or been left out, that they have room and aren't on its list unless they've already agreed, and that the holder is told if they have.
 - The two lists of requests. Each row is proved to be a request that the caller may open, and to show just what opening it would. That none is left out, and their order, are only tested.
 
 ## What's only tested
 Everything else, including:
-- That no other route tells a member or staff who declined or was left out, or that thanks were sent. Likewise a limit, a count, that a chain went round someone for lack of room, an email address, an ignored "I know them", and which of two friends is willing to advise. Each is tested by playing a scene in two worlds.
+- That no other route tells a member or staff who declined or was left out, or that thanks were sent. Likewise a limit, a count, that a chain went round someone for lack of room, that a request has a list, an email address, an ignored "I know them", and which of two friends is willing to advise. Each is tested by playing a scene in two worlds.
 - That a count is the number of requests that reached someone in the last 30 days, which is compared with a slow model.
 - That the forecast on the form for asking matches the chain that a request would take.
+- That a change to a list mails nobody, that the form sends the names that were picked, and that the page warns whoever adds one.
 - That fair calls succeed, and that a request does move on once its week is up.
 - That disabling someone closes their account as well as their place in the network.
 - That staff can make the corrections that they should, that one shows wherever its person does, and that it's refused if the name or year has changed since it was seen.
@@ -82,16 +97,16 @@ Everything else, including:
 - That a long directory search is refused, and that finding a near adviser doesn't read the whole network.
 - The page, the mail, the limits on asking, and that each route turns newcomers and visitors away.
 
-A member can still work out who is willing, who declined or who has no room, from whether there's a chain (see NOTES.md). Whoever runs the server can read all that it saves.
+A member can still work out who is willing, who declined or who has no room, from whether there's a chain, and picking names for a list lets them try that on strangers (see NOTES.md). Whoever runs the server can read all that it saves, and its log shows who changed a list, though not the names.
 
 A search reads the network only as far out as the nearest adviser. With 30,000 members who knew 20 people each, and 100,000 requests, finding one who was one introduction away took 10 ms. Finding that there was none took 0.8 s, and other changes wait for a search that's part of a change. Each daily look is such a search. A holder's open page also repeats one every two seconds while their chain is broken, since who is next depends on the time.
 
 ## Reading the code
-- src/request.stet is a request's history, src/refusals.stet finds whom it leaves out, src/routing.stet moves it on, and src/chains.stet is the search. src/moving_on.stet has what happens as time passes, and src/looks.stet times the daily looks.
+- src/request.stet is a request's history, src/refusals.stet finds whom it leaves out, src/keeping.stet says who can be on its list, src/routing.stet moves it on, and src/chains.stet is the search. src/moving_on.stet has what happens as time passes, and src/looks.stet times the daily looks.
 - src/state.stet has the tables and, with src/request_rules.stet and src/history.stet, the rules.
 - src/access.stet says who may see what, and src/privacy.stet proves that the queries keep to it.
 - src/requests.stet is what an asker calls, and src/introductions.stet is for the people they reach.
-- site/src/ has a file for each screen. Its tables, field picker, menus, dialogs and toasts are Stet's own parts. The chain is drawn by hand, since no part draws one.
+- site/src/ has a file for each screen. Its tables, pickers, menus, dialogs and toasts are Stet's own parts. The chain is drawn by hand, since no part draws one.
 
 ## Putting it online
 Stet's pages are experimental, and `stet doc KNOWN.pages` lists their known bugs.
