@@ -17,6 +17,7 @@ import ./refusals { a_asks, ann_bo_and_cy, at, is_refused_another_look }
 import ./request { Request, Stage }
 import ./requests { ask_about_law, progress_of }
 import ./routing { network_of, set_limit }
+import ./screens { about_list, too_late }
 import ./state { State }
 
 // A scene starts just after 9:00 on 1 March.
@@ -109,6 +110,9 @@ test "the page has the same words, whatever left a request with no chain"
     expect ann.client.open_tab("/requests/{id}").texts(css(".card p")) == [
       "No chain of confirmed acquaintances can take this to a willing adviser just now. People may only be busy, and more chains open as you add people you know. Nobody who has seen it will be asked again.",
       still_looking,
+      about_list,
+      "Nobody is on the list.",
+      too_late,
     ]
   })
 }

@@ -393,6 +393,11 @@ test "an asker adds and removes names on a request's page, until it's withdrawn"
   })
 }
 
+pub const about_list =
+  "This request won't be sent to anyone while they're on this list. Only you see it."
+
+pub const too_late = "For a name that's added after asking, it may be too late. Anyone whom the request has already reached can still read it, and it can still go on through them. You're told this whether or not it has reached them."
+
 // When each is added, Bo has agreed, Cy has declined, Di has it, and it hasn't reached Ed.
 test "an asker who adds a name is warned in the same words, whomever the request has reached" {
   play(() => {
@@ -411,10 +416,7 @@ test "an asker who adds a name is warned in the same words, whomever the request
 
     tab.reload()
     expect names_shown(tab) == [name]
-    expect tab.texts(css(".kept-from > p")) == [
-      "This request won't be sent to anyone while they're on this list. Only you see it.",
-      "For a name that's added after asking, it may be too late. Anyone whom the request has already reached can still read it, and it can still go on through them. You're told this whether or not it has reached them.",
-    ]
+    expect tab.texts(css(".kept-from > p")) == [about_list, too_late]
   })
 }
 
