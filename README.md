@@ -43,50 +43,55 @@ When a request is made with no chain, or is left with none, the app looks again 
 - Requests that had no chain before the app began looking wait for Look again.
 
 ## What's proved
-The proofs cover calls that return, and trust Stet's store and sign-in. They take each person's count as it's worked out, and that it's the right number is only tested.
+The proofs are about the server, and trust Stet's store and sign-in. They don't cover the page or the mail, and most don't show that a fair call succeeds. They take each person's count and role as given. So it isn't proved that a count is right, or that only an admin gives roles.
 
-**No mutation or job can break these rules,** which are also checked as each change is saved:
+**No change to the saved data can break these rules,** whether a person or a timer makes it. They're also checked as each change is saved:
 - A request reaches someone only after everyone earlier in its chain has agreed. A move shows it to its new holder, and to nobody else.
 - Nobody is asked about a request twice, or about their own.
-- A request never reaches, or goes through, someone whom it leaves out, and who that is never changes.
-- A request never reaches someone while they're on its list.
+- A request never reaches, or goes through, someone whom it left out for an earlier refusal. Who that is never changes.
+- A request is never sent to someone while they're on its list. If it reached them before they were added, they can still read it.
 - Only its asker changes a request's list, only while it's open, and never along with anything else in the request, such as who has it or when its next look is.
 - Only the person who has a request can decide about it, and that's final. Only the adviser at the end can answer. An agreement is saved with a note, and an answer with advice.
 - A request stays with its holder until they decide, its asker withdraws it or a week has passed. The week is cut short only if one of the two is no longer a member.
 - Whenever a request moves, its chain is of members who have each confirmed the next, both ways, and ends at a willing adviser in its field.
-- Only a member makes a request, and only they withdraw it. One that's answered or withdrawn goes no further.
+- Only a member makes a request, and only its asker withdraws it. One that's answered or withdrawn goes no further.
 - Only staff admit, disable or enable people. Once someone has a profile, nobody can remove them, or undo their admission. Before that, only staff can.
 - Only staff change a name, or the class year in an admitted person's profile. Staff who have a profile can't do that for themselves, unless they're an admin.
 - Only you change the rest of your profile, including your limit, say whom you know or write in your name, and what you've sent is never changed.
-- A saved "no" to someone who says that they know you stays until you say that you do.
+- Once it's saved that you've ignored someone, that stays until you say that you know them.
 
-**A new request leaves out just those who have lately declined,** as the rule above says. This is proved of every mutation and job, and isn't checked at run time.
+**A new request leaves out just those who have lately declined,** as "How long a refusal lasts" says.
 
-**A request reaches only someone whose count was below their limit,** and no change gives one person two. This is proved of every mutation and job. As each change is saved, its new holder's requests are also counted one by one, and it's refused if they're over the limit.
+**A request reaches only someone whose count was below their limit,** and two can't both take their last place. As a second check, their requests are counted one by one at each save, which is refused if they're over the limit.
 
-**A request's list is what its asker chose.** It's made with just the names that were picked, which are at most five other members. Adding or removing a name changes just that name, and is refused just as "Keeping a request from someone" says, whomever the request has reached. Opening the request gives its asker just the people on it.
+**A request's list starts with just the names that the form sent,** which are at most five other members. Adding or removing a name changes just that name on it. That's refused just as "Keeping a request from someone" says, whomever the request has reached. Opening the request shows its asker just the people on the list. Two things aren't proved: that the picker finds the person whose name was typed (REVIEWS.md has a bug in it), and that the asker's other actions leave their lists alone.
 
-**The chain that's saved is a shortest one.** When a request starts or moves, it takes a shortest chain of those that remain, and it's marked as having none left only if none is. The exception is an agreement, after which it keeps to its chain unless that has broken. This is proved of every mutation and job, and isn't checked at run time. An asker's request is reported as having no chain just when it's marked so, and Look again refuses them only if there's still none.
+**The chain that's saved is a shortest one.** When a request starts or moves, it takes a shortest chain of those that remain, and it's marked as having none left only if none is. The exception is an agreement, after which it keeps to its chain unless that has broken. An asker is told that there's no chain just when it's marked so, and Look again then refuses them only if there's still none.
 
 **The search breaks a tie as "Sharing the load" says:** by the lowest sum of counts, and then by the order of the accounts' ids. That each move saves this very chain among the shortest, and that older accounts' ids come first, are only tested.
 
-**A request that has no chain keeps to its schedule.** Its first look is set for 24 hours after it's left with none. That changes only once it's due and there's still no chain, and then to the first daily look that's still to come, or to none once the 30 days are over. Until a look is due, only its asker can move it. This is proved of every mutation and job, and isn't checked at run time. That the server makes each look when it's due is only tested.
+**A request that has no chain keeps to its schedule.** Its first look is set for 24 hours after it's left with none. A look is never put off before it's due. If it finds no chain, the next is the first daily one that's still to come, until the 30 days are over. Between looks, only its asker can move the request. That the server makes each look when it's due is only tested.
 
-**An agreement sends a request where its holder was told.** It goes on by way of the person who was named as next. If nobody was, the note isn't shown to whoever gets it then.
+**An agreement sends a request where its holder was told.** It goes on by way of the person who was named as next. If nobody was, the note isn't shown to whoever gets it then. Either way, a later chain may take the note to others.
 
 **A correction changes one person's name and class year, and nothing else in the tables.** Only an admin can correct someone of their own rank or higher. Saving a profile never changes a member's year, even an admin's.
 
-**Every request's history is sound:** its turns, its decisions and its stage agree with each other. That's proved of each change. Rows that another release saved are checked when the server starts.
+**A request's record never contradicts itself** about whom it has reached, what they decided and where it is now. Requests that another release saved are checked when the server starts.
 
-**Words reach only their readers.** Only two functions can open what people have written, and only for the signed-in caller. They give a question only to its asker and those it has reached. Apart from its writer, they give a note to just those reached through that person, advice to just the asker, and thanks to just the chain that was answered.
+**Saved words are opened only for their readers,** who have to be signed in. A question is for its asker and those it has reached. Apart from its writer, a note is for just those reached through that person, advice for just the asker, and thanks for just the chain that was answered. That a mail has no copy of them is only tested.
 
-**Opening a request gives nothing else away,** even by a refusal. The reply doesn't depend on words that the caller may not read, on anyone's limit, on the list of a request that isn't theirs, or on who else has declined, has stayed silent, was left out, has the request or is still to come. An asker does learn who agreed and who answered, how long the chain is, whether anyone off it was asked, and whether the app is still looking. That proof stops short of two things:
-- The person whom a holder is told is next. It's proved that they're an acquaintance who hasn't declined, stayed silent or been left out, that they have room and aren't on its list unless they've already agreed, and that the holder is told if they have.
-- The two lists of requests. Each row is proved to be a request that the caller may open, and to show just what opening it would. That none is left out, and their order, are only tested.
+**Opening a request doesn't give these away,** even by an error:
+- Words that you may not read, anyone's limit, or the list of a request that isn't yours.
+- Who else has declined, has stayed silent, was left out, has the request or is still to come.
+
+An asker does learn who agreed and who answered, how long the chain is, whether anyone off it was asked, and whether the app is still looking. A helper learns whether it was withdrawn, or answered through them. That proof leaves out two things:
+- **Who a holder is told is next.** That does depend on refusals, limits and the list, so a holder may guess at those when it changes. It's proved that the next person is their acquaintance, and hasn't declined, stayed silent or been left out. Either that person has room and isn't on the list, or they've already agreed and the holder is told so.
+- **The requests on the home page.** Each is proved to be one that you may open, and to show nothing that opening it wouldn't. That none is missing, and their order, are only tested.
 
 ## What's only tested
 Everything else, including:
-- That no other route tells a member or staff who declined or was left out, or that thanks were sent. Likewise a limit, a count, that a chain went round someone for lack of room, that a request has a list, an email address, an ignored "I know them", and which of two friends is willing to advise. Each is tested by playing a scene in two worlds.
+- That no other route tells a member or staff who declined or was left out, or that thanks were sent. The same goes for a limit, a count, that a chain went round someone for lack of room, and that a request has a list. Each is tested by playing a scene twice, with the secret changed.
+- That no route, including opening a request, shows a member someone's email address, an ignored "I know them", or which of two friends is willing to advise. These are tested in the same way.
 - That a count is the number of requests that reached someone in the last 30 days, which is compared with a slow model.
 - That the forecast on the form for asking matches the chain that a request would take.
 - That a change to a list mails nobody, that the form sends the names that were picked, and that the page warns whoever adds one.
