@@ -1,5 +1,29 @@
 # Reviews
 
+## 2027-01-08, second review, at 48cafbc
+**I found no new bug.** The picker's bug in the review below is still open. That review was mostly about lists, so this one looked at the office, accounts, mail, profiles, the circle and upgrades.
+
+### For the owner to decide
+An owner could have wanted these, but they could hurt someone. I saw each.
+- **One asker can use up a friend's whole month at once.** Ann asked in Law and withdrew, five times running. Each reached Bo, so he had no room, though he had nothing to decide. Fay, whose only chain was through Bo, then had none for 30 days, unless he raised his limit. Sending a request again is also the only way to mend a typo, and each time costs him a place.
+- **A disabled admin's invitations still work.** An admin invited a spare address as an admin, and another admin then disabled them. The link still set a password, and the spare account was an admin. The invitation is listed under Accounts, but Disable doesn't mention it, and nothing says who sent it.
+- **Mail is dropped once the relay has been down for three days.** After 70 hours, Bo was mailed when it came back. After 73 he never was, though the request was still waiting for him. If his week then runs out, it can never go to him again. NOTES.md says that he's mailed, and gives no limit.
+- **An asker may never see who said yes.** Bo passed Ann's request on, and those after him declined. Her page then said "No chain is left", and didn't name Bo. It names only those in the current chain, though it had said "you'll see their name if they say yes", and rule 11 says the same.
+- **Sending an invitation again can take away its role.** NOTES.md gives this as a way to correct a name. An admin did that for a staff invitation and left "Their role" as it came up, and the invitation became a member's. The page said only that it was on its way.
+- **A friend who is disabled can't be removed from a circle.** Ann was told "That person isn't in the network." Once Bo was enabled, they were acquainted again.
+- **Someone who has answered can be asked the same question at once.** Ann repeated her words after Cy's advice, and they went through Bo to Cy again. README.md accepts this.
+
+Two small things: the directory finds nobody for `Class of 2015`, which is how cards put it, and names of 100 letters with no space make the page for passing on a request wider than a phone.
+
+### What I tried, and found sound
+- **Mail, through a real relay:** addresses with an apostrophe, a plus, capitals or accents; one address refused and one put off among good ones, with a `kill -9` before the retry; and a SITE_URL that ends in a slash.
+- **The office:** 30,000 invited accounts in Chromium, where it loaded in 2 s; a double click on Admit; two corrections at once; an admin turning themselves away; joining with an expired invitation; disabling someone who is invited; and names of emoji, Chinese, direction marks or a lone accent.
+- **Members' pages:** double clicks on Confirm and Ignore; Back while Decline is asking; the week ending while advice is typed; a profile saved from two places, and with a lost reply; signing out and in as someone else, in the same tab and another; a deadline in another time zone; typing over a picked name; and a few runs of random steps.
+- **The directory:** bad pages, sorts and filters in its address, and paging through 3,000 members of one class with none missed or repeated.
+- **The built server:** twelve agreements at once, and answers racing withdrawals; data from the first release (dcbb59f) with a request on its way; a second server on the same folder, and a journal cut short, which both refuse to start; and 600 overdue looks at a start with 3,000 members, which held up a save by 60 ms at most. A copy that backdated its looks saved those 600, and the committed server ran them.
+
+I couldn't try out/backup or the Dockerfile, since this copy of Stet lacks the tool that `stet deploy` needs.
+
 ## 2027-01-08, at 85f471e
 ### Bug
 **Typing someone's exact name may not offer them for a request's list, and Enter picks someone else.** Ann's shortest chain in Law begins with her boss, Ian Lee. She fills in the form for asking, and types `Ian Lee` under "Keep it from".
