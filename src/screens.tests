@@ -1,5 +1,6 @@
 // These follow requests through the page, and read back what each person is shown.
 import test_tabs { BrowserTab, css }
+import extra/data_table { Query }
 import server/scenarios { becomes_true, wait }
 import ./account { joined, signed_in }
 import ./admissions { Graduate, admitted, admitted_with, save_profile }
@@ -433,5 +434,77 @@ test "of two members who look the same, the one who is picked is added" {
     tab.click("Add to the list")
     expect ann.client.send(Server.requests.one(id)).kept_from.map(it => it.id)
       == [[bo, cy][place].id]
+  })
+}
+
+// ## Finding a name for the list
+
+fn offered_for(tab: BrowserTab, box: Str, typed: Str) -> List<Text> {
+  tab.type(box, typed)
+  wait(1s)
+  tab.texts(css("[role=option]"))
+}
+
+// Scenes make an address from a name, so this one joins as `handle`, and the office renames them.
+fn admitted_as(name: Str, handle: Str, profile: Profile) -> Graduate {
+  graduate = admitted_with(handle, profile)
+  corrects(signed_in("admin"), graduate.id, name, profile.class_year)
+  graduate
+}
+
+const more_match = "More members match than are shown. Try adding their class year."
+
+test "typing a boss's name and pressing Enter keeps the request from him, and nobody else" {
+  play(() => {
+    Six { ann, bo, .. } = six()
+    _ = admitted_with("Abe", Profile { class_year: 2015, occupation: "Physician", city: "Leeds" })
+    _ = admitted_as("Brian Leeson", "brian", Profile { class_year: 2015 })
+    lawyer = Profile { class_year: 2015, fields: [:law], is_advising: true }
+    ian = admitted_as("Ian Lee", "ian", lawyer)
+    acquaint([ann, ian])
+
+    tab = filled_form(ann)
+    expect offered_for(tab, "Keep it from", "ian lee")
+      == ["Ian Lee · Class of 2015", "Brian Leeson · Class of 2015"]
+    tab.press("enter")
+    expect names_on(ann, sends(tab)) == ["Ian Lee"]
+    expect statuses(bo) == [:waiting] and statuses(ian).is_empty()
+
+    found = ann.client.send(Server.circle.directory(Query { search: "physician Leeds" }))
+    expect found.rows.map(it => it.card.name) == ["Abe"]
+  })
+}
+
+test "both boxes offer a whole name ahead of a crowd, say that more match, and take a year" {
+  set_time_limit(120s)
+  play(() => {
+    ann = admitted("Ann")
+    for i in 0..30 {
+      _ = admitted_as("Brian Leeson", "brian{i}", Profile { class_year: 2015 })
+    }
+
+    for year in [1999, 2015] {
+      _ = admitted_as("Ian Lee", "ian{year}", Profile { class_year: year })
+    }
+
+    on_page = ann.client.open_tab("/requests/{ask_about_law(ann)}")
+    for (tab, box) in [(on_page, "Add someone"), (filled_form(ann), "Keep it from")] {
+      offered = offered_for(tab, box, "Ian Lee")
+      expect offered[..2].join(", ") == "Ian Lee · Class of 1999, Ian Lee · Class of 2015"
+      expect offered.size == 25 and tab.is_visible(more_match)
+      expect offered_for(tab, box, "Ian Lee 1999") == ["Ian Lee · Class of 1999"]
+      expect not tab.is_visible(more_match)
+    }
+  })
+}
+
+test "Enter takes the first suggestion under Add someone too" {
+  play(() => {
+    (ann, _, _) = (admitted("Ann"), admitted("Brian"), admitted("Ian"))
+    tab = ann.client.open_tab("/requests/{ask_about_law(ann)}")
+    _ = offered_for(tab, "Add someone", "ian")
+    tab.press("enter")
+    tab.click("Add to the list")
+    expect names_shown(tab) == ["Ian"]
   })
 }
