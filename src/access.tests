@@ -22,6 +22,7 @@ test "each route keeps users apart" with scenarios {
     :shared("/_calls/account/join"),
     :shared("/_calls/reset/*"),
     :shared_reply("/_calls/circle/directory"),
+    :shared_reply("/_calls/name_search/suggest"),
     :shared_input("/_calls/circle/set_known", "id"),
     :shared_input("/_calls/requests/ask", "kept_from"),
     :shared_input("/_calls/requests/distance", "kept_from"),

@@ -8,6 +8,7 @@ import ./admissions
 import ./circle
 import ./introductions
 import ./moving_on
+import ./name_search
 import ./notices
 import ./people
 import ./profiles
@@ -28,6 +29,7 @@ pub fn add(edit router: backend.Router) {
   admissions.add_routes(edit router)
   circle.add_routes(edit router)
   introductions.add_routes(edit router)
+  name_search.add_routes(edit router)
   people.add_routes(edit router)
   profiles.add_routes(edit router)
   requests.add_routes(edit router)

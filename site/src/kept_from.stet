@@ -1,9 +1,8 @@
 // The list of people whom a request is kept from.
-import extra/data_table { Query }
 import widgets/combobox { MultiSelect, Option, SearchableSelect }
 import widgets/toasts
 import ../../share/list_size { max_kept_from }
-import ../../src/circle
+import ../../src/name_search
 import ../../src/requests { OwnRequest }
 import ./person_views { PersonLine, describe }
 
@@ -23,12 +22,12 @@ helper member_search() {
     @found = none
     if @words.is_blank() { return }
     await sleep(200ms)
-    page = await Server.circle.directory(Query { search: @words })
+    suggestions = await Server.name_search.suggest(@words)
 
     // Two members may share a name.
-    @found = page.rows.map(it => Option {
-      value: it.card.id,
-      label: "{it.card.name} · {describe(it.card)}",
+    @found = suggestions.cards.map(card => Option {
+      value: card.id,
+      label: "{card.name} · {describe(card)}",
     })
   }
 }

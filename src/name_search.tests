@@ -1,0 +1,101 @@
+import server/backend { fake_user }
+import ./person { Person, Profile }
+import ./routing { network_of }
+
+// These are parts of one another, of the class years, and of everyone's work and city. `plain` has
+// no capitals or accents.
+table Word | written: Str | plain: Str {
+  ian      | "Ian"        | "ian"
+  brian    | "Brian"      | "brian"
+  lee      | "Lee"        | "lee"
+  accented | "LÉE"        | "lee"
+  leeson   | "Leeson"     | "leeson"
+  year     | "1999"       | "1999"
+  century  | "19"         | "19"
+}
+
+type Words = List<Word> where 1 <= it.size <= 3
+
+table Gap  | written: Str {
+  space    | " "
+  spaces   | "  "
+  no_break | "\u{a0}"
+}
+
+table Crowd | size: Int {
+  one       | 1
+  two       | 2
+  page      | 25
+  more      | 26
+}
+
+// Members who have the same name and class year.
+data Namesakes { name: Words, gap: Gap, is_of_1999: Bool, crowd: Crowd }
+
+fn Namesakes.year(self) -> Int {
+  if @is_of_1999 { 1999 } else { 2015 }
+}
+
+fn written(words: [Word], gap: Gap) -> Text { words.map(it => it.written).join(gap.written) }
+fn plain(words: [Word]) -> Text { words.map(it => it.plain).join(" ") }
+
+// A member's id begins with their group's place in the list.
+fn network_with(groups: [Namesakes]) -> State {
+  var db = network_of("", "")
+  for place, group in groups {
+    profile = Profile { class_year: group.year(), occupation: "Physician", city: "Leeds" }
+    member = Person { name: written(group.name, group.gap), profile, is_admitted: true }
+    for i in 0..group.crowd.size { db.people.put("{place}-{i}", member) }
+  }
+
+  db
+}
+
+fn group_of(card: Card, groups: [Namesakes]) -> Namesakes {
+  groups[card.id[..1].to_int() else panic("no word is in anyone else's name")]
+}
+
+fn Namesakes.match_each(self, typed: [Word]) -> Bool {
+  typed.all(word => plain(@name).contains(word.plain) or word.plain == "{@year()}")
+}
+
+fn Namesakes.are_named_by(self, typed: [Word]) -> Bool {
+  (name, year, text) = (plain(@name), @year(), plain(typed))
+  text == name or text == "{name} {year}" or text == "{year} {name}"
+}
+
+test "just those who match each word are offered, or else it's said that more do" (
+  groups: [Namesakes; 4],
+  typed: Words,
+  gap: Gap,
+) {
+  found = suggest(fake_user("a"), network_with(groups), written(typed, gap))
+  matching = groups.filter(it => it.match_each(typed)).sum(it => it.crowd.size)
+  expect found.cards.all(card => group_of(card, groups).match_each(typed))
+  expect found.cards.size >= min(matching, 25) and found.has_more == (found.cards.size < matching)
+}
+
+test "a whole name offers all who have it, ahead of anyone who has another" (
+  groups: [Namesakes; 4],
+) {
+  wanted = groups[each(0, 3)]
+  found = suggest(fake_user("a"), network_with(groups), written(wanted.name, :space))
+  offered = found.cards.map(card => group_of(card, groups))
+
+  // This holds whether or not an accent makes it another name.
+  same = groups.filter(it => plain(it.name) == plain(wanted.name)).sum(it => it.crowd.size)
+  expect offered.size >= same and offered[..same].all(it => plain(it.name) == plain(wanted.name))
+  exact = groups.filter(it => it.name == wanted.name).sum(it => it.crowd.size)
+  expect offered[..exact].all(it => it.name == wanted.name)
+}
+
+test "a whole name and a year offer all who have both, ahead of those who only match" (
+  groups: [Namesakes; 4],
+) {
+  (name, year) = (groups[3].name, List<Word>.filled(1, :year))
+  typed = each(name + year, year + name)
+  found = suggest(fake_user("a"), network_with(groups), written(typed, :space))
+  named = groups.filter(it => it.are_named_by(typed)).sum(it => it.crowd.size)
+  expect found.cards.size >= named
+  expect found.cards[..named].all(card => group_of(card, groups).are_named_by(typed))
+}
