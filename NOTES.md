@@ -41,17 +41,18 @@ Keeping a request from someone:
 19. A request never reaches someone while they're on its list. Chains go round them as under rule 17, so one can still go through them if they've already agreed, and being listed isn't declining.
 20. Only its asker sees or changes a request's list, and nobody else is told that there is one. A change to it moves nothing, mails nobody and shifts no look. It's fixed once the request is answered or withdrawn.
 21. An asker who adds a name is warned that it may be too late. The words are the same whoever it is, and whether or not the request has reached them, or else they'd break rule 11.
+22. Typing a member's whole name offers them ahead of anyone who has another name.
 
 ## Other rules
 - A name is the office's to change, since it's what staff admit and friends confirm. Staff correct the name, and the class year if there is one, of anyone whose account they may change, and an admin can correct their own. That changes nothing else, and is refused if either has changed since they saw it. Until an invitation is accepted, staff can correct its name by sending it again.
 - Someone can change their class year until they've been admitted and have a profile, so an invited person enters it once. Their profile then shows it, and says to ask the office.
 - A profile lists up to five fields. Being willing to advise covers all of them, and isn't shown to others.
 - Someone whom staff invite needs no separate admission. Staff may admit themselves. Turning a newcomer away disables their account. If two staff decide about the same newcomer, the first decision stands, and neither counts if the profile has changed since they saw it.
-- The directory refuses a search of over 4,000 bytes, counting its filters.
+- The directory refuses a search of over 4,000 bytes, counting its filters, and so does the search for names for a list.
 - Someone who says that they know you isn't told if you ignore that, and can't ask you again.
 - A member has at most one open request in each field, and makes at most five in any seven days.
 - The forecast on the form for asking leaves out the same people as a request would, and refuses the same names. An open form works it out again when its member's circle or the picked names change, and otherwise every 30 seconds, which is an accepted lag. The form states rule 12 in the same words to everyone.
-- Names for a request's list are found by the directory's search, and are offered with their class, work and city, since two members may share a name.
+- Among the names offered for a request's list, one that has just the accents that were typed comes before one that differs only in its accents. The year can be typed before the name or after it. Other ties go by name, and then to the older account.
 - The form for asking isn't sent while a name is typed and not picked. If it's left or reloaded with names picked, its words are only quoted back and not filled in, so that it can't be sent without its list by mistake.
 - Someone who is disabled while on a list still takes one of its five places, and can be taken off. Adding them again changes nothing.
 - A request that has no chain stays open, and its asker can look for one again, as often as they like. The app also looks every 24 hours for 30 days, as README.md says.

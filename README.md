@@ -35,6 +35,12 @@ On the form for asking, an asker can pick up to five members to keep the request
 - The asker's own name, a sixth name and someone who isn't a member are refused. Adding a name twice, or removing one that isn't there, changes nothing. Someone who is disabled stays on a list.
 - Nobody else, staff included, is shown the list or told that there is one. A holder whose next person is added is only told who is next now.
 
+Names are found in the same way under "Keep it from" on the form, and "Add someone" on the request's page:
+- A member is offered only if each typed word is in their name, or is their class year. Capitals and accents don't matter.
+- Those whose whole name was typed, with or without their year, come first, and are all offered. Others follow, until 25 are shown.
+- If more match than are shown, the page says so, and suggests adding the year.
+- Enter takes the first suggestion, so it can't tell namesakes apart. Add the year, or pick by the class, work and city that are shown.
+
 ## When there's no chain
 When a request is made with no chain, or is left with none, the app looks again every 24 hours from then, and the last look is after exactly 30 days. A restart doesn't end that.
 - A look that finds a chain does what Look again does, and one that finds none mails nobody. If the request loses its chain again, a new 30 days begin.
@@ -64,7 +70,7 @@ The proofs are about the server, and trust Stet's store and sign-in. They don't 
 
 **A request reaches only someone whose count was below their limit,** and two can't both take their last place. As a second check, their requests are counted one by one at each save, which is refused if they're over the limit.
 
-**A request's list starts with just the names that the form sent,** which are at most five other members. Adding or removing a name changes just that name on it. That's refused just as "Keeping a request from someone" says, whomever the request has reached. Opening the request shows its asker just the people on the list. Two things aren't proved: that the picker finds the person whose name was typed (REVIEWS.md has a bug in it), and that the asker's other actions leave their lists alone.
+**A request's list starts with just the names that the form sent,** which are at most five other members. Adding or removing a name changes just that name on it. That's refused just as "Keeping a request from someone" says, whomever the request has reached. Opening the request shows its asker just the people on the list. Two things aren't proved: that the picker finds the person whose name was typed, and that the asker's other actions leave their lists alone.
 
 **The chain that's saved is a shortest one.** When a request starts or moves, it takes a shortest chain of those that remain, and it's marked as having none left only if none is. The exception is an agreement, after which it keeps to its chain unless that has broken. An asker is told that there's no chain just when it's marked so, and Look again then refuses them only if there's still none.
 
@@ -94,6 +100,7 @@ Everything else, including:
 - That no route, including opening a request, shows a member someone's email address, an ignored "I know them", or which of two friends is willing to advise. These are tested in the same way.
 - That a count is the number of requests that reached someone in the last 30 days, which is compared with a slow model.
 - That the forecast on the form for asking matches the chain that a request would take.
+- Whom the list's picker offers, and in what order, on drawn names, years and crowds.
 - That a change to a list mails nobody, that the form sends the names that were picked, and that the page warns whoever adds one.
 - That fair calls succeed, and that a request does move on once its week is up.
 - That disabling someone closes their account as well as their place in the network.
@@ -107,7 +114,7 @@ A member can still work out who is willing, who declined or who has no room, fro
 A search reads the network only as far out as the nearest adviser. With 30,000 members who knew 20 people each, and 100,000 requests, finding one who was one introduction away took 10 ms. Finding that there was none took 0.8 s, and other changes wait for a search that's part of a change. Each daily look is such a search. A holder's open page also repeats one every two seconds while their chain is broken, since who is next depends on the time.
 
 ## Reading the code
-- src/request.stet is a request's history, src/refusals.stet finds whom it leaves out, src/keeping.stet says who can be on its list, src/routing.stet moves it on, and src/chains.stet is the search. src/moving_on.stet has what happens as time passes, and src/looks.stet times the daily looks.
+- src/request.stet is a request's history, src/refusals.stet finds whom it leaves out, src/keeping.stet says who can be on its list, src/name_search.stet finds names for that, src/routing.stet moves it on, and src/chains.stet is the search. src/moving_on.stet has what happens as time passes, and src/looks.stet times the daily looks.
 - src/state.stet has the tables and, with src/request_rules.stet and src/history.stet, the rules.
 - src/access.stet says who may see what, and src/privacy.stet proves that the queries keep to it.
 - src/requests.stet is what an asker calls, and src/introductions.stet is for the people they reach.

@@ -38,7 +38,7 @@ export query mine(user: User, db: State) -> List<Contact> {
 }
 
 // The time to read a Query grows with the square of its size.
-const max_query_bytes = 4_000
+pub const max_query_bytes = 4_000
 
 export query directory(user: User, db: State, query: Query) -> ServerPage<Contact> {
   me = access.member(db, user)

@@ -99,3 +99,14 @@ test "a whole name and a year offer all who have both, ahead of those who only m
   expect found.cards.size >= named
   expect found.cards[..named].all(card => group_of(card, groups).are_named_by(typed))
 }
+
+test "nobody is offered to a newcomer, or for a search of over 4,000 bytes" {
+  var db = network_of("", "")
+  db.people.put("new", Person { name: "Someone", profile: Profile { class_year: 2015 } })
+  _ = db.people.update("f", it => { it.is_disabled = true })
+  expect suggest(fake_user("new"), db, "some") fails calls.CallError(e) and e.kind is :forbidden
+  expect suggest(fake_user("a"), db, "o ".repeat(2_000)).cards.map(it => it.id)
+    == ["b", "c", "d", "e"]
+  expect suggest(fake_user("a"), db, "o".repeat(4_001)) fails calls.CallError(e)
+    and e.kind is :invalid
+}

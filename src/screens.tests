@@ -429,7 +429,7 @@ test "of two members who look the same, the one who is picked is added" {
     tab = ann.client.open_tab("/requests/{id}")
     tab.type("Add someone", "Bo")
     wait(1s)
-    for _ in 0..=place { tab.press("down") }
+    for _ in 0..place { tab.press("down") }
     tab.press("enter")
     tab.click("Add to the list")
     expect ann.client.send(Server.requests.one(id)).kept_from.map(it => it.id)

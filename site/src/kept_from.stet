@@ -2,16 +2,23 @@
 import widgets/combobox { MultiSelect, Option, SearchableSelect }
 import widgets/toasts
 import ../../share/list_size { max_kept_from }
-import ../../src/name_search
+import ../../src/name_search { Suggestions }
 import ../../src/requests { OwnRequest }
 import ./person_views { PersonLine, describe }
 
-// Finds members as the directory does. That reads every member, so it waits for a pause in the
+// Finds members by name. That reads every member, so it waits for a pause in the
 // typing, and isn't a live query, which would run again after each change that anyone makes.
 helper member_search() {
   var words = ""
-  var found: List<Option>? = none
-  pub live options = @found
+  var found: Suggestions? = none
+
+  // Two members may share a name.
+  pub live options = @found.map(it => it.cards.map(card => Option {
+    value: card.id,
+    label: "{card.name} · {describe(card)}",
+  }))
+
+  pub live has_more = @found?.has_more == true
   pub live is_under_way = not @words.is_blank()
 
   pub fn look_for(typed: Str) { @words = typed }
@@ -22,14 +29,16 @@ helper member_search() {
     @found = none
     if @words.is_blank() { return }
     await sleep(200ms)
-    suggestions = await Server.name_search.suggest(@words)
-
-    // Two members may share a name.
-    @found = suggestions.cards.map(card => Option {
-      value: card.id,
-      label: "{card.name} · {describe(card)}",
-    })
+    @found = await Server.name_search.suggest(@words)
   }
+}
+
+// This is for screen readers. The suggestions can cover either side of their box, so style.css
+// shows the same words at the top of them.
+view MoreMatch(has_more: Bool) {
+  <small class="more-match sr-only" role="status">
+    if has_more { "More members match than are shown. Try adding their class year." }
+  </small>
 }
 
 // This is part of the form for asking. A name that's typed and not picked stops the form, since
@@ -58,6 +67,7 @@ pub view KeptFromPicker(edit picked: List<Option>) {
       on.search={@search.look_for(value)}
       on.change={choose(value)}
     />
+    <MoreMatch has_more={@search.has_more}/>
     if @search.is_under_way {
       <input
         type="hidden"
@@ -140,8 +150,10 @@ view AddNameForm(id: Text) {
         options={@search.options}
         no_options="No member matches that."
         on.search={@search.look_for(value)}
+        mode={:auto_highlight}
         required
       />
+      <MoreMatch has_more={@search.has_more}/>
     </div>
     <div><button>"Add to the list"</button></div>
   </form>
