@@ -1,4 +1,5 @@
 // An invitation lasts only while whoever sent it could still send it.
+import tasks
 import test_tabs { css }
 import server/scenarios { TestClient, anonymous, checkpoint, kill, start }
 import ./account { mailed_code, signed_in }
@@ -68,5 +69,126 @@ test "lowering a role withdraws the invitations that its holder could no longer 
     expect still_invited(admin) == ["uma"]
     admin.send(Server.people.set_role(rex_id, :admin))
     expect not is_accepted(sam) and not is_accepted(tia) and is_accepted(uma)
+  })
+}
+
+// ## Any order of events
+
+type Sender = rex | sue
+type Guest = sam | tia | uma
+
+// The first admin does all but `invite` and `accept`.
+type Event =
+  | invite(Sender, Guest, Role)
+  | accept(Guest)
+  | disable(Sender)
+  | enable(Sender)
+  | set_role(Sender, Role)
+  | set_guest_role(Guest, Role)
+  | disable_guest(Guest)
+
+data Sent { sender: Sender, role: Role, code: Text, is_disabled: Bool = false }
+
+fn could_send(sender: Role, role: Role) -> Bool {
+  sender == :admin or (sender == :staff and role == :member)
+}
+
+test "an invitation works until its last sender is disabled, or lowered too far to send it" (
+  first: [(Sender, Role); 3],
+  events: [Event; 6],
+) {
+  set_time_limit(120s)
+  play(() => {
+    admin = signed_in("admin")
+    ids = Map.of(Sender.all, it => (it, invited(it.name, :admin).1))
+    var ranks = Map.of(Sender.all, it => (it, Role.admin)), disabled = Set<Sender>()
+    var open = Map<Guest, Sent>(), joined = Set<Guest>(), codes = List<Text>()
+    opening = Guest.all.map(guest => Event.invite(first[Int(guest)].0, guest, first[Int(guest)].1))
+    for event in opening + events {
+      match event {
+        :invite(sender, guest, role) => {
+          earlier = open.get(guest)
+          is_allowed = could_send(ranks[sender], role)
+            and could_send(ranks[sender], earlier?.role else :member)
+          is_free = not joined.has(guest) and earlier?.is_disabled != true
+          if disabled.has(sender) or not is_allowed or not is_free { continue }
+          code = invites(signed_in(sender.name), guest.name, role)
+          open[guest] = Sent { sender, role, code }
+          codes.push(code)
+        }
+        :accept(guest) => if open.get(guest) is some(sent) and not sent.is_disabled {
+          expect is_accepted(sent.code)
+          _ = open.swap_remove(guest)
+          joined.add(guest)
+        }
+        :disable(sender) => {
+          admin.send(Server.people.set_disabled(ids[sender], true))
+          disabled.add(sender)
+          open.retain((_, sent) => sent.sender != sender)
+        }
+        :enable(sender) => {
+          admin.send(Server.people.set_disabled(ids[sender], false))
+          disabled.swap_remove(sender)
+        }
+        :set_role(sender, role) => {
+          admin.send(Server.people.set_role(ids[sender], role))
+          if role.rank() < ranks[sender].rank() {
+            open.retain((_, sent) => sent.sender != sender or could_send(role, sent.role))
+          }
+
+          ranks[sender] = role
+        }
+        :set_guest_role(guest, role) => if edit open.get(guest) is some(sent) {
+          admin.send(Server.people.set_role(id_of(admin, guest.name), role))
+          sent.role = role
+        }
+        :disable_guest(guest) => if edit open.get(guest) is some(sent) {
+          admin.send(Server.people.set_disabled(id_of(admin, guest.name), true))
+          sent.is_disabled = true
+        }
+      }
+
+      expect still_invited(admin).sorted() == open.keys().map(it => Text(it.name)).sorted()
+    }
+
+    for code in codes {
+      expect is_accepted(code) == open.any((_, sent) => sent.code == code and not sent.is_disabled)
+    }
+
+    for guest in joined {
+      expect signed_in(guest.name).send(Server.account.me()).name == guest.name
+    }
+  })
+}
+
+test "an invitation that's sent as its sender is disabled or demoted is refused or withdrawn" {
+  set_time_limit(120s)
+  play(() => {
+    (admin, (rex, rex_id)) = (signed_in("admin"), invited("rex", :admin))
+    is_disabling = each(true, false)
+    replies = simulate(only: [], () => tasks.map_index(2, i => match i {
+      0 => rex.post_call(Server.people.invite("sam", "sam@example.com", :admin))
+      _ if is_disabling => admin.post_call(Server.people.set_disabled(rex_id, true))
+      else => admin.post_call(Server.people.set_role(rex_id, :staff))
+    }))
+
+    expect replies[0].status() is 200 | 401 | 403 and replies[1].status() == 200
+    expect still_invited(admin).is_empty()
+  })
+}
+
+test "an invitation that's accepted as its sender is disabled either counts in full or not at all" {
+  set_time_limit(120s)
+  play(() => {
+    (admin, (rex, rex_id)) = (signed_in("admin"), invited("rex", :admin))
+    code = invites(rex, "sam")
+    were_accepted = simulate(only: [], () => tasks.map_index(2, i => {
+      if i == 0 { return is_accepted(code) }
+      admin.send(Server.people.set_disabled(rex_id, true))
+      false
+    }))
+
+    expect admin.send(Server.people.list()).any(it => it.name == "sam") == were_accepted[0]
+    expect still_invited(admin).is_empty()
   })
 }

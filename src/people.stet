@@ -138,6 +138,8 @@ Invitation is backend.Change {
       is_admitted: true,
       is_disabled: member.disabled,
     })
+
+    db.inviters.put(member.id, tx.user_id)
   }
 }
 
@@ -146,6 +148,7 @@ export mutation withdraw(staff: Staff, edit db: State, edit tx: Tx, id: Text) {
   members.withdraw_invitation(edit tx, id, members.as_staff(staff), database)
   if db.people.get(id)?.profile is not none { fail calls.invalid("They've already joined.") }
   db.people.remove(id)
+  db.inviters.remove(id)
 }
 
 export mutation set_role(staff: Staff, edit _db: State, edit tx: Tx, id: Text, role: Role) {

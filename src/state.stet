@@ -15,6 +15,10 @@ import ./words { Message, Question }
 pub type State {
   pub people: store.Table<Text, Person> = store.Table(),  // by account id
 
+  // Who last sent each invitation, by the invited account's id. That account says whether it has
+  // been accepted.
+  pub inviters: store.Table<Text, Text, store.InMemory, InviterIndexes> = store.Table(),
+
   // Whether the first person says that they know the second.
   pub knows: store.Table<(Text, Text), Bool, store.InMemory, KnowsIndexes> = store.Table(),
 
@@ -26,6 +30,12 @@ pub type State {
 }
 
 pub State is store.Tables
+
+pub data InviterIndexes { sender: store.Index<Text> }
+
+pub InviterIndexes is store.Indexes<Text, Text> {
+  fn add_keys(edit self, _invitee: Text, sender: Text) { @sender.add(sender) }
+}
 
 pub data KnowsIndexes { about: store.Index<Text> }
 
@@ -81,7 +91,7 @@ pub State is saved_state.Stored {
   // This runs after every change, whichever mutation, job or sign-up made it. If a rule is broken,
   // nothing is saved.
   fn rules(before: State, after: State, edit tx: saved_state.Tx) {
-    State { people, knows, requests, questions, messages } = after
+    State { people, inviters, knows, requests, questions, messages } = after
     is_by_staff = tx.role >= Role.staff.rank()
 
     nobody_admitted = people.all_new_values(before.people, it => it.is_admitted, is_in => not is_in)
@@ -95,6 +105,22 @@ pub State is saved_state.Stored {
     kept_disabling =
       tx.keeps_rule("only staff can disable or enable someone", nobody_switched or is_by_staff)
     proved require kept_disabling
+
+    // This is only checked, since a proof can't follow what Stet's sign-in does to the accounts.
+    // It reads `before` too, so that forgetting who sent an invitation doesn't count as ending it.
+    leavers_have_none = people.all_changes(before.people, (id, _, now) => {
+      now?.is_disabled != true or before.open_invitations(tx.members, id).is_empty()
+    })
+
+    senders_are_in = inviters.all_changes(before.inviters, (_, _, now) => {
+      sender = now else return true
+      people.get(sender)?.is_disabled == false
+    })
+
+    tx.guard_rule(
+      "someone who is disabled has no invitation out",
+      leavers_have_none and senders_are_in,
+    )
 
     // Staff can correct or withdraw an invitation, whose person has no profile yet.
     same_people = people.all_changes(before.people, (_, was, now) => {
@@ -342,6 +368,16 @@ fn all_requests(before: State, after: State, rule: fn(Request, Request) -> Bool)
   after.requests.all_changes(before.requests, (_, was, now) => {
     now is some(saved) and rule(request_rules.blank_if_new(was, saved), saved)
   })
+}
+
+// The accounts that `sender` was the last to invite, and whose invitations haven't been accepted.
+pub fn State.open_invitations(
+  self,
+  accounts: members.Members,
+  sender: Str,
+) -> List<members.Member> {
+  invitees = @inviters.all_with_key(it => it.sender, sender).keys()
+  invitees.filter_map(id => accounts.get(id)).filter(account => account.invited)
 }
 
 // ## Facts about the network

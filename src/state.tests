@@ -1,5 +1,6 @@
 // These tests break each rule in `State.rules` on purpose. The mutations never do, so nothing else
 // would notice if a rule were weakened or removed.
+import server/password_reset
 import ./person { Profile }
 
 const cy = Person { name: "Cy", profile: Profile { class_year: 2015 }, is_admitted: true }
@@ -71,6 +72,22 @@ test "only staff can disable or enable someone" {
   expect broken_by("bo", :staff, db => db.people.put(id, switched)) is none
   expect broken_by(each(id, "bo", ""), db => db.people.put(id, switched))
     == "only staff can disable or enable someone"
+}
+
+test "someone who is disabled has no invitation out" {
+  rule = "someone who is disabled has no invitation out"
+  expect broken_by("cy", :staff, db => db.inviters.put("ann", "cy")) is none
+  expect broken_by("di", :staff, db => db.inviters.put("ann", "di")) == rule
+
+  var before = State {}, tx = saved_state.fake_tx("bo", Moment.epoch(), Role.admin.rank())
+  sam = password_reset.invite(edit tx, "sam@example.com", members.allowed_by_app(), database)
+  before.people.insert("cy", cy)
+  before.inviters.insert(sam.id, "cy")
+  var after = copy before
+  after.people.put("cy", Person { ..cy, is_disabled: true })
+  if each(false, true) { after.inviters.remove(sam.id) }
+  saved_state.run_rules(before, after, edit tx)
+  expect tx.broken_rule.map(broken => "{broken.text()}") == rule
 }
 
 test "a person keeps their admission and a profile" {
