@@ -43,11 +43,17 @@ Keeping a request from someone:
 21. An asker who adds a name is warned that it may be too late. The words are the same whoever it is, and whether or not the request has reached them, or else they'd break rule 11.
 22. Typing a member's whole name offers them ahead of anyone who has another name.
 
+Invitations:
+
+23. Once someone is disabled, no invitation that's recorded as theirs lets anyone in.
+
 ## Other rules
 - A name is the office's to change, since it's what staff admit and friends confirm. Staff correct the name, and the class year if there is one, of anyone whose account they may change, and an admin can correct their own. That changes nothing else, and is refused if either has changed since they saw it. Until an invitation is accepted, staff can correct its name by sending it again.
 - Someone can change their class year until they've been admitted and have a profile, so an invited person enters it once. Their profile then shows it, and says to ask the office.
 - A profile lists up to five fields. Being willing to advise covers all of them, and isn't shown to others.
 - Someone whom staff invite needs no separate admission. Staff may admit themselves. Turning a newcomer away disables their account. If two staff decide about the same newcomer, the first decision stands, and neither counts if the profile has changed since they saw it.
+- An invitation is judged by the role that it gives now. Changing that under Accounts isn't sending it, so it stays its last sender's.
+- Turn away withdraws invitations as Disable does, and its question lists them too. One that's sent while either question is open is withdrawn without being listed, so that sending more can't hold off being disabled.
 - The directory refuses a search of over 4,000 bytes, counting its filters, and so does the search for names for a list.
 - Someone who says that they know you isn't told if you ignore that, and can't ask you again.
 - A member has at most one open request in each field, and makes at most five in any seven days.

@@ -7,6 +7,11 @@ An alumni network in which a request for advice travels along a chain of acquain
 
 Open http://127.0.0.1:8081, and sign in as that admin to admit people under Office. Mail, such as the code for joining, is printed until you set up a relay. Both commands need Node 22.15 or later. Staff correct names and class years there too, and the first admin, who starts as "Admin", can correct their own. Admins give roles, and can demote or disable each other.
 
+## Invitations
+An invitation belongs to whoever sent it last. Disabling them withdraws each of theirs that nobody has accepted, and the question before Disable lists those addresses, so that the office can invite them again. Lowering their role withdraws those that they could no longer send. Enabling them, or giving the role back, restores none. This has two limits, so look over Accounts when an admin leaves:
+- An accepted invitation is left alone. If they've already made a spare account, disable that too.
+- So is one that was sent before the app recorded senders, unless it has been sent again since. Withdraw it by hand.
+
 ## How long a refusal lasts
 Nobody can tell whether two questions are the same. So a new request leaves out everyone who declined an earlier one by the same asker in the same field, if that one reached them less than 30 days before. The rule has limits:
 - It ignores the words. A different question in that field doesn't reach them, and the same one can in another field, from another asker, or once the 30 days are over.
@@ -104,6 +109,7 @@ Everything else, including:
 - That a change to a list mails nobody, that the form sends the names that were picked, and that the page warns whoever adds one.
 - That fair calls succeed, and that a request does move on once its week is up.
 - That disabling someone closes their account as well as their place in the network.
+- That disabling or demoting someone withdraws just the invitations that it should, which is compared with a model on drawn events. That no disabled sender's is left open is also checked as each change is saved.
 - That staff can make the corrections that they should, that one shows wherever its person does, and that it's refused if the name or year has changed since it was seen.
 - That a decision about a newcomer counts only while their application is as it was seen.
 - That a long directory search is refused, and that finding a near adviser doesn't read the whole network.

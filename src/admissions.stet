@@ -8,12 +8,17 @@ import ./person { Person }
 import ./state { database, State }
 
 // Staff decide on the `application`. If it changes before they've done so, they look again.
-pub data Applicant { application: Card, email: Text }
+// Only one who is already staff can have `invitations_sent`, which turning them away withdraws.
+pub data Applicant { application: Card, email: Text, invitations_sent: List<Text> }
 
 export query waiting(_staff: Staff) -> List<Applicant> {
   database.members().list().items.filter_map(account => {
     newcomer = try database.state().people.get(account.id)
-    Applicant { application: try application_of(account.id, newcomer), email: account.name }
+    Applicant {
+      application: try application_of(account.id, newcomer),
+      email: account.name,
+      invitations_sent: people.addresses_invited_by(account.id),
+    }
   })
 }
 

@@ -1,10 +1,12 @@
 // An invitation lasts only while whoever sent it could still send it.
 import tasks
 import test_tabs { css }
-import server/scenarios { TestClient, anonymous, checkpoint, kill, start }
-import ./account { mailed_code, signed_in }
+import server/scenarios { TestClient, anonymous, checkpoint, kill, set_peer, start, wait }
+import ./account { joined, mailed_code, signed_in }
+import ./admissions { save_profile }
 import ./main { play }
 import ./people { id_of, invited }
+import ./person { Profile }
 import ./reset
 import ./roles { Role }
 
@@ -19,7 +21,7 @@ fn invites(sender: TestClient, name: Str, role: Role = :member) -> Text {
 
 fn is_accepted(code: Str) -> Bool {
   anonymous().send(Server.reset.set_password(code, "a-password")) catch refusal {
-    expect refusal.code == "bad_code"
+    expect refusal.code == "bad-link"
     return false
   }
 
@@ -72,6 +74,35 @@ test "lowering a role withdraws the invitations that its holder could no longer 
   })
 }
 
+test "turning away a newcomer who is already staff withdraws their invitations too" with test_tabs {
+  play(() => {
+    (admin, rex) = (signed_in("admin"), joined("rex"))
+    save_profile(rex, Profile { class_year: 2015 })
+    admin.send(Server.people.set_role(id_of(admin, "rex"), :staff))
+    sam = invites(rex, "sam")
+    office = admin.open_tab("/people")
+    office.click("Turn away rex")
+    expect office.has_text(css("dialog"), "withdraws their invitations to sam@example.com.")
+    office.click("Turn them away")
+    expect not is_accepted(sam)
+  })
+}
+
+test "an invitation that's still waiting for the relay is withdrawn too, and never mailed" {
+  play(() => {
+    (admin, (rex, rex_id)) = (signed_in("admin"), invited("rex", :admin))
+    set_peer("smtp", :down)
+    rex.send(Server.people.invite("sam", "sam@example.com", :admin))
+    wait(10s)
+    admin.send(Server.people.set_disabled(rex_id, true))
+    since = checkpoint()
+    set_peer("smtp", :ok)
+    anonymous().send(Server.reset.send_link("sam@example.com"))
+    wait(2h)
+    expect since.outgoing_calls("MAIL sam@example.com").is_empty()
+  })
+}
+
 // ## Any order of events
 
 type Sender = rex | sue
@@ -102,7 +133,7 @@ test "an invitation works until its last sender is disabled, or lowered too far 
     admin = signed_in("admin")
     ids = Map.of(Sender.all, it => (it, invited(it.name, :admin).1))
     var ranks = Map.of(Sender.all, it => (it, Role.admin)), disabled = Set<Sender>()
-    var open = Map<Guest, Sent>(), joined = Set<Guest>(), codes = List<Text>()
+    var open = Map<Guest, Sent>(), accepted = Set<Guest>(), codes = List<Text>()
     opening = Guest.all.map(guest => Event.invite(first[Int(guest)].0, guest, first[Int(guest)].1))
     for event in opening + events {
       match event {
@@ -110,7 +141,7 @@ test "an invitation works until its last sender is disabled, or lowered too far 
           earlier = open.get(guest)
           is_allowed = could_send(ranks[sender], role)
             and could_send(ranks[sender], earlier?.role else :member)
-          is_free = not joined.has(guest) and earlier?.is_disabled != true
+          is_free = not accepted.has(guest) and earlier?.is_disabled != true
           if disabled.has(sender) or not is_allowed or not is_free { continue }
           code = invites(signed_in(sender.name), guest.name, role)
           open[guest] = Sent { sender, role, code }
@@ -119,7 +150,7 @@ test "an invitation works until its last sender is disabled, or lowered too far 
         :accept(guest) => if open.get(guest) is some(sent) and not sent.is_disabled {
           expect is_accepted(sent.code)
           _ = open.swap_remove(guest)
-          joined.add(guest)
+          accepted.add(guest)
         }
         :disable(sender) => {
           admin.send(Server.people.set_disabled(ids[sender], true))
@@ -155,7 +186,7 @@ test "an invitation works until its last sender is disabled, or lowered too far 
       expect is_accepted(code) == open.any((_, sent) => sent.code == code and not sent.is_disabled)
     }
 
-    for guest in joined {
+    for guest in accepted {
       expect signed_in(guest.name).send(Server.account.me()).name == guest.name
     }
   })

@@ -37,6 +37,7 @@ pub data Account {
   email: Text,
   role: Role,
   is_invited: Bool,
+  invitations_sent: List<Text>,  // by address, and only those that are still open
   standing: Standing,
   may_change: Bool,
   may_correct: Bool,  // This is true whenever `may_change` is, and for an admin's own account.
@@ -54,11 +55,17 @@ export query list(staff: Staff) -> List<Account> {
       email: member.name,
       role: roles.with_rank(member.role),
       is_invited: member.invited,
+      invitations_sent: addresses_invited_by(member.id),
       standing: holder.standing(),
       may_change: member.id != staff.id and has_say_over(staff.role, member.role),
       may_correct: may_correct(staff.role, member.role, is_own: member.id == staff.id),
     }
   })
+}
+
+// This leaves out the invitations that have been accepted.
+pub fn addresses_invited_by(id: Str) -> List<Text> {
+  database.state().open_invitations(database.members(), id).map(invitee => invitee.name)
 }
 
 fn has_say_over(rank: Int, their_rank: Int) -> Bool {
@@ -67,6 +74,10 @@ fn has_say_over(rank: Int, their_rank: Int) -> Bool {
 
 fn may_correct(rank: Int, their_rank: Int, is_own: Bool) -> Bool {
   if is_own { rank >= Role.admin.rank() } else { has_say_over(rank, their_rank) }
+}
+
+fn may_invite(rank: Int, their_rank: Int) -> Bool {
+  rank >= if their_rank == Role.member.rank() { Role.staff.rank() } else { Role.admin.rank() }
 }
 
 // What the office checks against its records. Someone who has no profile has no class year.
@@ -125,7 +136,10 @@ data Invitation { name: UserName, email: Text, role: Role }
 
 Invitation is backend.Change {
   fn save(self, staff: Staff, edit db: State, edit tx: Tx) {
-    if @role is not :member { roles.check_at_least(staff.role, :admin) }
+    if not may_invite(staff.role, @role.rank()) {
+      fail calls.forbidden("You aren't allowed to do that.")
+    }
+
     member = password_reset.invite(edit tx, @email, members.as_staff(staff), database)
     members.set_role(edit tx, member.id, @role.rank(), members.as_staff(staff), database)
 
@@ -151,12 +165,19 @@ export mutation withdraw(staff: Staff, edit db: State, edit tx: Tx, id: Text) {
   db.inviters.remove(id)
 }
 
-export mutation set_role(staff: Staff, edit _db: State, edit tx: Tx, id: Text, role: Role) {
+// Lowering a role withdraws the invitations that its holder could no longer send.
+export mutation set_role(staff: Staff, edit db: State, edit tx: Tx, id: Text, role: Role) {
   roles.check_at_least(staff.role, :admin)
+  is_lowered = tx.members.get(id) is some(account) and role.rank() < account.role
   members.set_role(edit tx, id, role.rank(), members.as_staff(staff), database)
+  if not is_lowered { return }
+  for invitee in db.open_invitations(tx.members, id) {
+    if not may_invite(role.rank(), invitee.role) { withdraw(staff, edit db, edit tx, invitee.id) }
+  }
 }
 
-// For someone who has left. They're signed out and can't sign in, and their rows stay.
+// For someone who has left. They're signed out and can't sign in, and their rows stay. Their
+// invitations are withdrawn, since one may be to an address of their own.
 export mutation set_disabled(
   staff: Staff,
   edit db: State,
@@ -166,6 +187,9 @@ export mutation set_disabled(
 ) {
   if is_disabled {
     members.disable(edit tx, id, members.as_staff(staff), database)
+    for invitee in db.open_invitations(tx.members, id) {
+      withdraw(staff, edit db, edit tx, invitee.id)
+    }
   } else {
     members.enable(edit tx, id, members.as_staff(staff), database)
   }

@@ -52,13 +52,19 @@ view Status(account: Account) {
   }
 }
 
+// This ends each question that's asked before an account is disabled.
+pub fn invitations_warning(addresses: [Text]) -> Text {
+  if addresses.is_empty() { return "" }
+  " This also withdraws their invitations to {addresses.join(", ")}. You can invite those people again."
+}
+
 view AccountMenu(account: Account, is_admin: Bool, on.correct) {
   action disable() {
     skip if running
 
     is_sure = await dialog.confirm(
       "Disable {account.name}?",
-      detail: "They'll be signed out, and left out of the network until you enable them again.",
+      detail: "They'll be signed out, and left out of the network until you enable them again.{invitations_warning(account.invitations_sent)}",
       accept: "Disable the account",
       is_destructive: true,
     )

@@ -9,7 +9,7 @@ import ../../src/account
 import ../../src/admissions { Applicant }
 import ../../src/people
 import ../../src/roles { Role }
-import ./accounts_table { AccountsTable }
+import ./accounts_table { AccountsTable, invitations_warning }
 import ./layout { Field, Shell }
 import ./person_views { describe }
 
@@ -52,7 +52,7 @@ view ApplicantRow(applicant: Applicant) {
   fn turn_away() {
     is_sure = await dialog.confirm(
       "Turn {@application.name} away?",
-      detail: "This disables their account. You can enable it again under Accounts.",
+      detail: "This disables their account. You can enable it again under Accounts.{invitations_warning(applicant.invitations_sent)}",
       accept: "Turn them away",
       is_destructive: true,
     )
