@@ -1,7 +1,7 @@
 // These follow requests through the page, and read back what each person is shown.
 import test_tabs { BrowserTab, css }
 import extra/data_table { Query }
-import server/scenarios { becomes_true, wait }
+import server/scenarios { becomes_true, kill, start, wait }
 import ./account { joined, signed_in }
 import ./admissions { Graduate, admitted, admitted_with, save_profile }
 import ./circle { acquaint }
@@ -506,5 +506,65 @@ test "Enter takes the first suggestion under Add someone too" {
     tab.press("enter")
     tab.click("Add to the list")
     expect names_shown(tab) == ["Ian"]
+  })
+}
+
+// ## Who passed it on
+
+fn helpers_on(tab: BrowserTab) -> List<Text> {
+  tab.reload()
+  tab.texts(css(".passed-on strong"))
+}
+
+test "an asker is shown everyone who passed a request on, after their chains have ended" {
+  set_time_limit(120s)
+  play(() => {
+    Six { ann, bo, cy, di, ed, .. } = six()
+    (id, is_silent) = (ask_about_law(ann), each(false, true))
+    for (helper, refuser, names, chain) in [
+      (bo, cy, "Bo", "You asked, Someone has it now, Someone to come, An adviser to come"),
+      (di, ed, "Bo, Di", ""),
+    ] {
+      passes_on(helper, id, refuser)
+      if is_silent {
+        wait(168h + 1m)
+      } else {
+        refuser.client.send(Server.introductions.decline(id))
+      }
+
+      tab = ann.client.open_tab("/requests/{id}")
+      expect helpers_on(tab).join(", ") == names and chain_on(tab) == chain
+      expect not tab.screen().contains("Cy") and not tab.screen().contains("Ed")
+      tab.close()
+      dis = di.client.open_tab("/introductions/{id}")
+      expect dis.screen().contains("Is it too late?") and not dis.screen().contains("Bo")
+      dis.close()
+    }
+
+    kill()
+    start([])
+    tab = ann.client.open_tab("/requests/{id}")
+    expect tab.is_visible("No chain is left")
+    ann.client.send(Server.requests.withdraw(id))
+    expect helpers_on(tab) == ["Bo", "Di"] and tab.screen().contains("You withdrew this request")
+  })
+}
+
+// Di agrees before Bo, though his name and his account both come before hers.
+test "an answered request names its helpers in the order that they agreed, even a disabled one" {
+  play(() => {
+    Six { ann, bo, cy, di, ed, .. } = six()
+    id = asks_without(ann, [bo])
+    passes_on(di, id, ed)
+    ann.client.send(Server.requests.set_kept_from(id, bo.id, false))
+    ed.client.send(Server.introductions.decline(id))
+    passes_on(bo, id, cy)
+    cy.client.send(Server.introductions.advise(id, "Leave."))
+    signed_in("admin").send(Server.people.set_disabled(di.id, true))
+    kill()
+    start([])
+    tab = ann.client.open_tab("/requests/{id}")
+    expect helpers_on(tab) == ["Di", "Bo"]
+    expect chain_on(tab) == "You asked, Bo passed it on, Cy answered"
   })
 }
