@@ -19,8 +19,9 @@ const max_per_week = 5
 // This never says who has the request, since its moving on would then show that they'd declined.
 pub type Progress = traveling(people_left: Int) | answered(advice: Letter) | stuck | withdrawn
 
-// `helpers` are the people in its chain who have passed it on. `is_looking` says whether the app
-// will look again by itself. `kept_from` is its list, in the order that they were added.
+// `passed_on_by` is everyone who has passed it on, in the order that they did, and `helpers` are
+// those in its current chain. `is_looking` says whether the app will look again by itself.
+// `kept_from` is its list, in the order that they were added.
 pub data OwnRequest {
   key id: Text,
   field: CareerField,
@@ -28,6 +29,7 @@ pub data OwnRequest {
   details: Text,
   asked_at: Moment,
   progress: Progress,
+  passed_on_by: List<Card> = [],
   helpers: List<Card> = [],
   is_rerouted: Bool = false,
   is_looking: Bool,
@@ -53,6 +55,7 @@ fn shown(db: State, me: Member, id: Str) -> OwnRequest {
   if saved.stage is :held(latest) | :answered(latest) {
     turn = saved.turn_of(latest)
     own.helpers = turn.via().map(helper => card_of(db, me, helper))
+    own.passed_on_by = own.helpers
     own.is_rerouted = saved.turns.size > turn.place
     own.progress = if saved.is_open() {
       :traveling(turn.chain.size - turn.place)
@@ -91,6 +94,14 @@ export query one(user: User, db: State, id: Text) -> OwnRequest {
     db.requests.row(id) is some(asked)
       and asked.asker == user.id
       and result.kept_from.map(card => card.id) == asked.kept_from.keys()
+  }
+
+  // Whatever has become of it, it names everyone who agreed, once each, and nobody else.
+  claim if succeeds {
+    names = result.passed_on_by.map(card => card.id)
+    db.requests.row(id) is some(asked)
+      and (every person: Text { names.has(person) == (asked.decisions.get(person) is some(:agreed)) })
+      and every i in 0..names.size { every j in 0..i { names[i] != names[j] } }
   }
 
   shown(db, access.member(db, user), id)
