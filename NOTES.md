@@ -24,7 +24,7 @@ Requests:
 8. A request starts on the shortest chain that remains. After a refusal it takes the shortest that remains then, and it's left with none only if none does.
 9. Only the asker and those whom a request has reached can read it.
 10. A note is read only by its writer and by those whom the request reached through them. Advice is read only by the adviser and the asker, and thanks only by the chain that led to it.
-11. The app never says who declined, who was left out, or whether anyone was. An asker sees the names of those who agreed, and blanks for the rest.
+11. The app never says who declined, who was left out, or whether anyone was. An asker sees everyone who agreed, once each and in that order, whatever has become of the request or their chain. The drawing shows only the current chain, with blanks for those who haven't agreed.
 12. A new request leaves out everyone who declined an earlier one by the same asker in the same field, if that reached them less than 30 days before. It never reaches them or goes through them, and rule 8's chains are those without them.
 13. An agreement carries over to a new chain. Its maker isn't asked again, and their note goes to whoever is next then. They can't take it back, and even if they remove the asker from their circle, a chain may come to them through someone else.
 14. After a week of silence, a request moves on. That isn't declining, so rule 12 doesn't count it.

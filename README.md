@@ -91,11 +91,13 @@ The proofs are about the server, and trust Stet's store and sign-in. They don't 
 
 **Saved words are opened only for their readers,** who have to be signed in. A question is for its asker and those it has reached. Apart from its writer, a note is for just those reached through that person, advice for just the asker, and thanks for just the chain that was answered. That a mail has no copy of them is only tested.
 
+**Opening a request shows its asker everyone who has passed it on,** once each, and lists nobody else as having done so. That holds on a new chain, with none, and once it's answered or withdrawn. That they're in the order that they agreed is only tested.
+
 **Opening a request doesn't give these away,** even by an error:
 - Words that you may not read, anyone's limit, or the list of a request that isn't yours.
 - Who else has declined, has stayed silent, was left out, has the request or is still to come.
 
-An asker does learn who agreed and who answered, how long the chain is, whether anyone off it was asked, and whether the app is still looking. A helper learns whether it was withdrawn, or answered through them. That proof leaves out two things:
+An asker does learn who agreed and in what order, who answered, how long the chain is, whether anyone off it was asked, and whether the app is still looking. A helper learns whether it was withdrawn, or answered through them. That proof leaves out two things:
 - **Who a holder is told is next.** That does depend on refusals, limits and the list, so a holder may guess at those when it changes. It's proved that the next person is their acquaintance, and hasn't declined, stayed silent or been left out. Either that person has room and isn't on the list, or they've already agreed and the holder is told so.
 - **The requests on the home page.** Each is proved to be one that you may open, and to show nothing that opening it wouldn't. That none is missing, and their order, are only tested.
 

@@ -181,9 +181,10 @@ fn has_same_list(one: Request, other: Request) -> Bool {
   one.kept_from.keys() == other.kept_from.keys()
 }
 
-// What else an asker may know: how far it has come, whether anyone off its chain was asked, who
-// answered, and whether the app is still looking.
+// What else an asker may know: who agreed, how far it has come, whether anyone off its chain was
+// asked, who answered, and whether the app is still looking.
 fn is_as_far(one: Request, other: Request) -> Bool {
+  if one.agreed() != other.agreed() { return false }
   match (one.stage, other.stage) {
     (:held(holder), :held(other_holder)) => is_same_progress(one, holder, other, other_holder)
     (:answered(adviser), _) =>

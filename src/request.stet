@@ -42,6 +42,9 @@ pub fn Request.is_open(self) -> Bool { @stage is :held(_) | :stuck }
 pub fn Request.is_looking(self) -> Bool { @stage is :stuck and @next_look is not none }
 pub fn Request.has_agreed(self, id: Str) -> Bool { @decisions.get(id) is some(:agreed) }
 
+// Everyone who has agreed, on any chain. A Map keeps its order, so the first to agree comes first.
+pub fn Request.agreed(self) -> List<Text> { @decisions.keys().filter(id => @has_agreed(id)) }
+
 pub fn Request.can_ask(self, id: Str) -> Bool {
   id != @asker and not @turns.has(id) and not @left_out.has(id)
 }

@@ -29,7 +29,7 @@ pub data OwnRequest {
   details: Text,
   asked_at: Moment,
   progress: Progress,
-  passed_on_by: List<Card> = [],
+  passed_on_by: List<Card>,
   helpers: List<Card> = [],
   is_rerouted: Bool = false,
   is_looking: Bool,
@@ -47,6 +47,7 @@ fn shown(db: State, me: Member, id: Str) -> OwnRequest {
     details,
     asked_at: saved.asked_at,
     progress: if saved.stage is :withdrawn { :withdrawn } else { :stuck },
+    passed_on_by: saved.agreed().map(helper => card_of(db, me, helper)),
     is_looking: saved.is_looking(),
     thanks: letter_by(db, me, id, me.id),
     kept_from: saved.kept_from.keys().map(person => card_of(db, me, person)),
@@ -55,7 +56,6 @@ fn shown(db: State, me: Member, id: Str) -> OwnRequest {
   if saved.stage is :held(latest) | :answered(latest) {
     turn = saved.turn_of(latest)
     own.helpers = turn.via().map(helper => card_of(db, me, helper))
-    own.passed_on_by = own.helpers
     own.is_rerouted = saved.turns.size > turn.place
     own.progress = if saved.is_open() {
       :traveling(turn.chain.size - turn.place)

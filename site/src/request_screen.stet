@@ -2,11 +2,12 @@
 import widgets/dialog
 import widgets/relative_time { RelativeTime }
 import ../../src/account
+import ../../src/cards { Card }
 import ../../src/requests { OwnRequest, Progress }
 import ./chain_view { ChainView, Stop, named_stop }
 import ./kept_from { KeptFromList }
 import ./layout { Shell }
-import ./person_views { LetterView }
+import ./person_views { LetterView, PersonLine }
 
 view RequestScreen(id: Text) at "/requests/{id}" in Shell {
   live request = await Server.requests.one(id)
@@ -40,7 +41,19 @@ view RequestScreen(id: Text) at "/requests/{id}" in Shell {
       :stuck => <NoChain id={id} is_looking={@request.is_looking}/>
       :withdrawn => <p class="alert">"You withdrew this request, so it won't reach anyone else."</p>
     }
+    <PassedOnBy cards={@request.passed_on_by}/>
     <KeptFromList request={@request}/>
+  </div>
+}
+
+// The drawing has only the current chain, and this has those in earlier ones too.
+view PassedOnBy(cards: List<Card>) {
+  if cards.is_empty() { return }
+  <div class="card stack passed-on">
+    <h2>"Passed on by"</h2>
+    <ol class="list">
+      for card in cards { <li><PersonLine card={card}/></li> }
+    </ol>
   </div>
 }
 
