@@ -2,6 +2,7 @@ import server/scenarios { Checkpoint, checkpoint, set_peer, wait }
 import ./admissions { admitted }
 import ./circle { acquaint }
 import ./introductions { Cast, cast, passes_on, statuses }
+import ./keeping { six }
 import ./main { play }
 import ./requests { ask_about_law }
 
@@ -91,5 +92,29 @@ test "thanks are mailed to the chain that was answered, and not to a helper in a
     expect ["Ann", "Bo", "Cy", "Di", "Ed"].map(name => mail_to(name, since).size) == [0, 0, 0, 1, 1]
     expect statuses(bo) == [:passed_on]
       and bo.client.send(Server.introductions.one(id)).thanks is none
+  })
+}
+
+// ## A long outage
+
+// Brings the relay back after this long, and gives the mail 12 hours to go out.
+fn comes_back_after(outage: Duration) -> Checkpoint {
+  wait(outage)
+  since = checkpoint()
+  set_peer("smtp", :ok)
+  wait(12h)
+  since
+}
+
+test "after an outage of days, a request's holder is mailed, and not someone who had it earlier" {
+  set_time_limit(120s)
+  play(() => {
+    ann = six().ann
+    wait(10s)
+    set_peer("smtp", :down)
+    _ = ask_about_law(ann)
+    (outage, expected) = each((100h, [1, 0]), (24h * 8, [0, 1]))
+    since = comes_back_after(outage)
+    expect ["Bo", "Di"].map(name => mail_to(name, since).size) == expected
   })
 }
