@@ -1,9 +1,13 @@
-import server/scenarios { Checkpoint, checkpoint, set_peer, wait }
-import ./admissions { admitted }
+import calls { Seen }
+import server/scenarios { Checkpoint, checkpoint, set_peer, start, wait }
+import ./account { joined, signed_in }
+import ./admissions { admitted, application_by, save_profile }
 import ./circle { acquaint }
 import ./introductions { Cast, cast, passes_on, statuses }
 import ./keeping { six }
 import ./main { play }
+import ./people
+import ./person { Profile }
 import ./requests { ask_about_law }
 
 with scenarios
@@ -116,5 +120,68 @@ test "after an outage of days, a request's holder is mailed, and not someone who
     (outage, expected) = each((100h, [1, 0]), (24h * 8, [0, 1]))
     since = comes_back_after(outage)
     expect ["Bo", "Di"].map(name => mail_to(name, since).size) == expected
+  })
+}
+
+type Mishap = nothing | restart | disabled_for_an_hour
+
+test "each kind of mail that's still true goes out once, after an outage of up to 30 days" {
+  set_time_limit(5m)
+  play(() => {
+    (Cast { ann, bo, cy, .. }, admin) = (cast(), signed_in("admin"))
+    (hal, ivy) = (admitted("Hal"), admitted("Ivy", :law))
+    (jo, kim) = (admitted("Jo"), admitted("Kim", :law))
+    for pair in [[hal, ivy], [jo, kim]] { acquaint(pair) }
+    gus = joined("Gus")
+    save_profile(gus, Profile { class_year: 2015 })
+    wait(10s)
+
+    set_peer("smtp", :down)
+    application = application_by("Gus", admin)
+    admin.send(Server.admissions.admit(Seen.of(application)))
+    id = ask_about_law(ann)
+    passes_on(bo, id, cy)
+    cy.client.send(Server.introductions.advise(id, "Never too late."))
+    ann.client.send(Server.requests.thank(id, "Thank you."))
+    ivy.client.send(Server.introductions.decline(ask_about_law(hal)))
+    _ = ask_about_law(jo)
+
+    mishap = each(Mishap.nothing, Mishap.restart, Mishap.disabled_for_an_hour)
+    for is_disabled in [true, false] {
+      wait(1h)
+      if mishap == :restart { start([]) }
+      if mishap != :disabled_for_an_hour { continue }
+      for reader in [application.id, ann.id, bo.id, hal.id] {
+        admin.send(Server.people.set_disabled(reader, is_disabled))
+      }
+    }
+
+    outage = each(3h, 73h, 167h, 24h * 30)
+    since = comes_back_after(outage - 2h)
+    for (name, subject) in [
+      ("Gus", some(News.admitted)),
+      ("Ann", some(News.answered)),
+      ("Bo", some(News.thanked)),
+      ("Cy", some(News.thanked)),
+      ("Hal", some(News.stuck)),
+      ("Ivy", none),
+      ("Kim", if outage < 168h { some(News.asked) } else { none }),
+    ] {
+      sent = mail_to(name, since).map(line => Text(line.cut('.').0))
+      expect sent == if subject is some(news) { [Text(news.subject())] } else { [] }
+    }
+  })
+}
+
+test "nobody is mailed while they're disabled, even about what happened before" {
+  play(() => {
+    (ann, bo) = (admitted("Ann"), admitted("Bo", :law))
+    acquaint([ann, bo])
+    wait(10s)
+    set_peer("smtp", :down)
+    bo.client.send(Server.introductions.advise(ask_about_law(ann), "Never too late."))
+    wait(1h)
+    signed_in("admin").send(Server.people.set_disabled(ann.id, true))
+    expect mail_to("Ann", comes_back_after(1h)).is_empty()
   })
 }
