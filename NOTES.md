@@ -73,3 +73,4 @@ Invitations:
 - Nothing can be edited once it's sent.
 - When someone is disabled, the requests that they hold move on at once, and their own stop. If they're enabled again, they or the app's daily look can find a new chain, but whoever had the request isn't asked again.
 - People are mailed when they're admitted, when a request reaches them, when theirs is answered or has no chain left, and when they're thanked. A look that finds no chain mails nobody, even if it's the last. A mail has only a link.
+- Nobody is mailed while they're disabled. A mail that the relay was already holding up waits for them to be enabled, until it's 31 days old.

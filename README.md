@@ -115,6 +115,7 @@ Everything else, including:
 - That staff can make the corrections that they should, that one shows wherever its person does, and that it's refused if the name or year has changed since it was seen.
 - That a decision about a newcomer counts only while their application is as it was seen.
 - That a long directory search is refused, and that finding a near adviser doesn't read the whole network.
+- That each kind of mail about a request or an admission outlasts an outage of 30 days.
 - The page, the mail, the limits on asking, and that each route turns newcomers and visitors away.
 
 A member can still work out who is willing, who declined or who has no room, from whether there's a chain, and picking names for a list lets them try that on strangers (see NOTES.md). Whoever runs the server can read all that it saves, and its log shows who changed a list, though not the names.
@@ -137,3 +138,5 @@ For a hosting service, run `stet accept` if the saved types have changed, then `
 - DATA is the folder that it saves in, which has to be on a disk that lasts. After the first start, set DATA_THERE=1, so that it won't start empty if that disk is missing. Back it up with `out/backup --from FOLDER --to NEW_FOLDER`, and never with cp.
 - ADMIN_EMAIL and ADMIN_PASSWORD add an admin. Use an address that's yours, since its mail can reset the password. If no admin can sign in, a new address adds another.
 - SMTP is the mail relay's HOST:PORT, and SMTP_LOGIN is user:password@HOST if it needs a login. MAIL_FROM is the sender's address, and SITE_URL is where a mail's links lead.
+
+Mail about a request or an admission goes out once the relay is back, if it's still true, after an outage of up to 30 days. After a longer one it may be lost. Codes and links for passwords and joining aren't kept that long, so people may have to ask for those again.

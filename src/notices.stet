@@ -51,16 +51,27 @@ pub fn tell_thanked(edit tx: Tx, request_id: Str, answered: Request) {
 
 fn add(edit tx: Tx, notice: Notice) { Notices {}.add(edit tx, notice.to, notice) }
 
+// A notice has to outlast an outage of 30 days, and then wait for its next try.
+const time_to_keep_trying = 24h * 31
+
 // Sends notices until the server stops. account_mail.stet logs what's wrong with the settings.
 pub fn send_all() {
   (mailer, site_url) = (mail_settings.mailer(), mail_settings.site_url()) catch _ { return }
-  Notices {}.run_calls(database, :one_peer, job => send(mailer, site_url, job))
+  options = jobs.Options { give_up: :after(time_to_keep_trying) }
+  Notices {}.run_calls(database, :one_peer, job => send(mailer, site_url, job), options: options)
 }
 
 fn send(mailer: Mailer, site_url: Href, job: jobs.Job<Notice>) {
   notice = job.value
   account = database.members().get(notice.to) else return
-  if account.disabled or not notice.is_still_true() { return }
+  if not notice.is_still_true() { return }
+  if account.disabled {
+    // If the relay has held this up, they may be enabled again by the time that it's back.
+    is_held_up = not job.last_error.is_empty() and Clock.now() < job.added_at + time_to_keep_trying
+    if is_held_up { fail jobs.again_in(10m) }
+    return
+  }
+
   address = smtp.Address.parse_international(account.name)
     else fail jobs.give_up(error.other("bad address"))
   email = smtp.Mail {
