@@ -5,9 +5,12 @@ import server/scenarios { anonymous, becomes_true }
 import ../share/career_fields { CareerField }
 import ./account { joined, signed_in }
 import ./admissions { Graduate, admitted, admitted_with, save_profile }
+import ./introductions { statuses }
+import ./keeping { Six, six }
 import ./main { play }
 import ./people { id_of }
 import ./person { Person, Profile }
+import ./requests { ask_about_law }
 import ./routing { network_of }
 
 with scenarios
@@ -149,4 +152,33 @@ test "the longest profile can be found by all its words, with every field checke
   }
 
   expect directory(fake_user("a"), db, query).rows.map(it => it.card.id) == ["b"]
+}
+
+// ## Someone who is disabled
+
+test "a disabled friend stays in a circle, and once removed isn't back in it when he's enabled"
+    with test_tabs {
+  play(() => {
+    (Six { ann, bo, cy, di, ed, .. }, admin) = (six(), signed_in("admin"))
+    admin.send(Server.people.set_disabled(bo.id, true))
+    tab = ann.client.open_tab("/circle")
+    expect tab.texts(css("h2")) == ["Confirmed 1", "Not in the network just now 1"]
+    expect tab.texts(css("section strong")) == ["Di", "Bo"]
+    tab.click("Remove Bo")
+    tab.click(css("dialog button", text: "Remove"))
+    expect tab.texts(css("section strong")) == ["Di"]
+
+    expect ed.client.open_tab("/circle").texts(css("section strong")) == ["Di", "Flo"]
+    for viewer in [ann, ed] {
+      expect viewer.client.send(Server.circle.directory(Query { search: "Bo" })).total == 0
+      expect viewer.client.send(Server.circle.set_known(bo.id, true)) fails e
+        and e.message == "That person isn't in the network."
+    }
+
+    admin.send(Server.people.set_disabled(bo.id, false))
+    _ = ask_about_law(ann)
+    expect relations(ann) == [:acquainted] and statuses(di) == [:waiting]
+    expect cy.client.send(Server.circle.mine()).map(it => (it.card.id, it.relation))
+      == [(bo.id, :acquainted)]
+  })
 }
