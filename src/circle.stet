@@ -29,6 +29,21 @@ fn contact_of(db: State, me: Member, id: Str) -> Contact {
 
 // Gives everyone who isn't a stranger, by name.
 export query mine(user: User, db: State) -> List<Contact> {
+  // A member sees everyone whom they've said that they know, and nobody else who isn't a member.
+  claim if succeeds {
+    every id: Text {
+      if db.knows.row((user.id, id)) is some(true) {
+        any it in result { it.card.id == id }
+      }
+    }
+  }
+
+  claim if succeeds {
+    every it in result {
+      db.is_member(it.card.id) or db.knows.row((user.id, it.card.id)) is some(true)
+    }
+  }
+
   me = access.member(db, user)
   named_by_me = db.knows.all().under(me.id).keys().map(key => key.1)
   naming_me = db.knows.all_with_key(it => it.about, me.id).keys().map(key => key.0)
@@ -67,6 +82,17 @@ fn mentions(card: Card, word: Str) -> Bool {
 
 // Records whether the caller knows someone.
 export mutation set_known(edit db: State, edit tx: Tx, id: Text, is_known: Bool) {
+  // A member can always take their word back, whatever has become of the other person.
+  spec key = (old tx.user_id, id)
+  claim if not is_known
+      and (old db).is_member(key.0)
+      and id != key.0
+      and (old db).knows.row(key) is some(true) {
+    succeeds and db.knows.row(key) is not some(true)
+  }
+
+  claim if succeeds and is_known { (old db).is_member(id) }
+
   me = access.acting_member(db, tx)
   if id == me.id { fail calls.invalid("Choose someone other than yourself.") }
   if not db.is_member(id) { fail calls.not_found("That person isn't in the network.") }
