@@ -13,7 +13,7 @@ Who may see and do what:
 The network:
 1. Only staff can admit, disable or enable someone. Only staff can change a member's name or class year.
 2. Only you can change the rest of your profile, or say whom you know.
-3. Two people are acquainted only while each says that they know the other. Someone you've ignored stays so until you say that you know them.
+3. Two people are acquainted only while each says that they know the other. Someone you've ignored stays so until you say that you know them. You can always take back saying that you know someone, even while they're disabled, and it stays taken back.
 
 Requests:
 
@@ -55,6 +55,7 @@ Invitations:
 - An invitation is judged by the role that it gives now. Changing that under Accounts isn't sending it, so it stays its last sender's.
 - Turn away withdraws invitations as Disable does, and its question lists them too. One that's sent while either question is open is withdrawn without being listed, so that sending more can't hold off being disabled.
 - The directory refuses a search of over 4,000 bytes, counting its filters, and so does the search for names for a list.
+- A circle lists each disabled person whom its member has said that they know, confirmed or not, as not in the network just now. Nobody can newly say that they know someone who is disabled.
 - Someone who says that they know you isn't told if you ignore that, and can't ask you again.
 - A member has at most one open request in each field, and makes at most five in any seven days.
 - The forecast on the form for asking leaves out the same people as a request would, and refuses the same names. An open form works it out again when its member's circle or the picked names change, and otherwise every 30 seconds, which is an accepted lag. The form states rule 12 in the same words to everyone.

@@ -85,6 +85,8 @@ The proofs are about the server, and trust Stet's store and sign-in. They don't 
 
 **An agreement sends a request where its holder was told.** It goes on by way of the person who was named as next. If nobody was, the note isn't shown to whoever gets it then. Either way, a later chain may take the note to others.
 
+**A member can always take back saying that they know someone,** even someone who is disabled. Their circle lists everyone whom they've said that of, and nobody else who isn't a member. Nobody can say it of someone who isn't a member. That a disabled person is marked as such there is only tested.
+
 **A correction changes one person's name and class year, and nothing else in the tables.** Only an admin can correct someone of their own rank or higher. Saving a profile never changes a member's year, even an admin's.
 
 **A request's record never contradicts itself** about whom it has reached, what they decided and where it is now. Requests that another release saved are checked when the server starts.

@@ -9,8 +9,8 @@ import ./cards { Card, card_of }
 import ./state { State }
 
 // How someone stands with the viewer. A "no" isn't shown to the person whom it's about, so for
-// them it stays `awaiting_them`.
-pub type Relation = acquainted | awaiting_them | awaiting_you | stranger
+// them it stays `awaiting_them`. Someone is `away` if the viewer knows them, and they're disabled.
+pub type Relation = acquainted | awaiting_them | awaiting_you | away | stranger
 
 pub data Contact { card: Card, relation: Relation }
 
@@ -18,6 +18,7 @@ pub Contact is fields.Fields
 
 fn contact_of(db: State, me: Member, id: Str) -> Contact {
   relation: Relation = match (db.knows.get((me.id, id)), db.knows.get((id, me.id))) {
+    (some(true), _) if not db.is_member(id) => :away
     (some(true), some(true)) => :acquainted
     (some(true), _) => :awaiting_them
     (none, some(true)) => :awaiting_you
@@ -48,7 +49,8 @@ export query mine(user: User, db: State) -> List<Contact> {
   named_by_me = db.knows.all().under(me.id).keys().map(key => key.1)
   naming_me = db.knows.all_with_key(it => it.about, me.id).keys().map(key => key.0)
   ids = named_by_me + naming_me.filter(id => not db.knows.has((me.id, id)))
-  contacts = ids.filter(id => db.is_member(id)).map(id => contact_of(db, me, id))
+  shown = ids.filter(id => db.is_member(id) or db.knows.get((me.id, id)) == true)
+  contacts = shown.map(id => contact_of(db, me, id))
   contacts.filter(it => it.relation != :stranger).sorted_by(it => text_search.fold(it.card.name))
 }
 
@@ -95,7 +97,10 @@ export mutation set_known(edit db: State, edit tx: Tx, id: Text, is_known: Bool)
 
   me = access.acting_member(db, tx)
   if id == me.id { fail calls.invalid("Choose someone other than yourself.") }
-  if not db.is_member(id) { fail calls.not_found("That person isn't in the network.") }
+  is_taking_back = not is_known and db.knows.has((me.id, id))
+  if not db.is_member(id) and not is_taking_back {
+    fail calls.not_found("That person isn't in the network.")
+  }
 
   // A "no" is only kept as an answer to their "yes". Otherwise, taking back a slip would hide a
   // "yes" that they send later.

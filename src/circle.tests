@@ -87,7 +87,7 @@ test "only members see the directory, are in it, and know each other" {
     acquaint([ann, cy])
     admin.send(Server.people.set_disabled(cy.id, true))
     everyone = Server.circle.directory(Query {})
-    expect ann.client.send(everyone).total == 0 and relations(ann).is_empty()
+    expect ann.client.send(everyone).total == 0 and relations(ann) == [:away]
     expect anonymous().send(everyone) fails e and e.kind is :signed_out
     expect bo.send(everyone) fails e and e.kind is :forbidden
     expect bo.send(Server.circle.set_known(ann.id, true)) fails e and e.kind is :forbidden
@@ -180,5 +180,22 @@ test "a disabled friend stays in a circle, and once removed isn't back in it whe
     expect relations(ann) == [:acquainted] and statuses(di) == [:waiting]
     expect cy.client.send(Server.circle.mine()).map(it => (it.card.id, it.relation))
       == [(bo.id, :acquainted)]
+  })
+}
+
+test "a disabled person is listed only for those who have said that they know them" {
+  play(() => {
+    (ann, bo, admin) = (admitted("ann"), admitted("bo"), signed_in("admin"))
+    (anns_word, bos_word) = (each(true, false), each(true, false))
+    bo.client.send(Server.circle.set_known(ann.id, bos_word))
+    if anns_word { ann.client.send(Server.circle.set_known(bo.id, true)) }
+    admin.send(Server.people.set_disabled(bo.id, true))
+    expect relations(ann) == if anns_word { [:away] } else { [] }
+    if not anns_word { return }
+
+    ann.client.send(Server.circle.set_known(bo.id, false))
+    expect relations(ann).is_empty()
+    admin.send(Server.people.set_disabled(bo.id, false))
+    expect relations(ann).is_empty()
   })
 }

@@ -24,6 +24,7 @@ view CircleScreen() at "/circle" in Shell {
   <ContactGroup title="Do you know them?" contacts={@contacts} relation={:awaiting_you}/>
   <ContactGroup title="Confirmed" contacts={@contacts} relation={:acquainted}/>
   <ContactGroup title="Not confirmed yet" contacts={@contacts} relation={:awaiting_them}/>
+  <ContactGroup title="Not in the network just now" contacts={@contacts} relation={:away}/>
 }
 
 // Draws those of `contacts` who have this relation, if any do.
@@ -80,7 +81,7 @@ pub view ContactButtons(contact: Contact) {
           "Take back"
         </button>
       }
-      :acquainted => {
+      :acquainted | :away => {
         <button class="small ghost" aria-label="Remove {@name}" on.click={await remove()}>
           "Remove"
         </button>

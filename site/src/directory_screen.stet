@@ -77,6 +77,6 @@ view RelationCell(contact: Contact) {
   match contact.relation {
     :acquainted => <span class="status success">"Confirmed"</span>
     :awaiting_them => <span class="status">"Not confirmed yet"</span>
-    :awaiting_you | :stranger => <ContactButtons contact={contact}/>
+    :awaiting_you | :away | :stranger => <ContactButtons contact={contact}/>
   }
 }
