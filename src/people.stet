@@ -165,15 +165,33 @@ export mutation withdraw(staff: Staff, edit db: State, edit tx: Tx, id: Text) {
   db.inviters.remove(id)
 }
 
+fn withdraw_all(staff: Staff, edit db: State, edit tx: Tx, invitees: [members.Member]) {
+  claim if succeeds { has_only_lost_invitees(old db, db) }
+
+  for invitee in invitees {
+    invariant has_only_lost_invitees(old db, db)
+
+    withdraw(staff, edit db, edit tx, invitee.id)
+  }
+}
+
+// Nobody who has a profile is touched, and nor is anything that they've saved.
+spec fn has_only_lost_invitees(before: State, after: State) -> Bool {
+  identical(after, State { ..before, people: after.people, inviters: after.inviters })
+    and every id: Text {
+      after.people.row(id) == before.people.row(id)
+        or (after.people.row(id) is none and before.people.row(id)?.profile is none)
+    }
+}
+
 // Lowering a role withdraws the invitations that its holder could no longer send.
 export mutation set_role(staff: Staff, edit db: State, edit tx: Tx, id: Text, role: Role) {
   roles.check_at_least(staff.role, :admin)
   is_lowered = tx.members.get(id) is some(account) and role.rank() < account.role
   members.set_role(edit tx, id, role.rank(), members.as_staff(staff), database)
   if not is_lowered { return }
-  for invitee in db.open_invitations(tx.members, id) {
-    if not may_invite(role.rank(), invitee.role) { withdraw(staff, edit db, edit tx, invitee.id) }
-  }
+  too_high = db.open_invitations(tx.members, id).filter(it => not may_invite(role.rank(), it.role))
+  withdraw_all(staff, edit db, edit tx, too_high)
 }
 
 // For someone who has left. They're signed out and can't sign in, and their rows stay. Their
@@ -187,13 +205,13 @@ export mutation set_disabled(
 ) {
   if is_disabled {
     members.disable(edit tx, id, members.as_staff(staff), database)
-    for invitee in db.open_invitations(tx.members, id) {
-      withdraw(staff, edit db, edit tx, invitee.id)
-    }
   } else {
     members.enable(edit tx, id, members.as_staff(staff), database)
   }
 
   _ = db.people.update(id, holder => { holder.is_disabled = is_disabled })
-  if is_disabled { moving_on.go_on_without(edit db, id, tx.now) }
+  if is_disabled {
+    moving_on.go_on_without(edit db, id, tx.now)
+    withdraw_all(staff, edit db, edit tx, db.open_invitations(tx.members, id))
+  }
 }

@@ -100,8 +100,12 @@ export query one(user: User, db: State, id: Text) -> OwnRequest {
   claim if succeeds {
     names = result.passed_on_by.map(card => card.id)
     db.requests.row(id) is some(asked)
-      and (every person: Text { names.has(person) == (asked.decisions.get(person) is some(:agreed)) })
-      and every i in 0..names.size { every j in 0..i { names[i] != names[j] } }
+      and (every person: Text {
+        names.has(person) == (asked.decisions.get(person) is some(:agreed))
+      })
+      and every i in 0..names.size {
+        every j in 0..i { names[i] != names[j] }
+      }
   }
 
   shown(db, access.member(db, user), id)

@@ -37,7 +37,9 @@ helper member_search() {
 // shows the same words at the top of them.
 view MoreMatch(has_more: Bool) {
   <small class="more-match sr-only" role="status">
-    if has_more { "More members match than are shown. Try adding their class year." }
+    if has_more {
+      "More members match than are shown. Try adding their class year."
+    }
   </small>
 }
 
