@@ -47,10 +47,6 @@ export query mine(user: User, db: State) -> List<Contact> {
 
   me = access.member(db, user)
   named_by_me = db.knows.all().under(me.id).keys().map(key => key.1)
-  prove every id: Text {
-    if db.knows.row((me.id, id)) is some(true) { named_by_me.has(id) }
-  }
-
   naming_me = db.knows.all_with_key(it => it.about, me.id).keys().map(key => key.0)
   ids = named_by_me + naming_me.filter(id => not db.knows.has((me.id, id)))
   shown = ids.filter(id => db.is_member(id) or db.knows.get((me.id, id)) == true)

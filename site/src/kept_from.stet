@@ -6,8 +6,8 @@ import ../../src/name_search { Suggestions }
 import ../../src/requests { OwnRequest }
 import ./person_views { PersonLine, describe }
 
-// Finds members by name. That reads every member, so it waits for a pause in the
-// typing, and isn't a live query, which would run again after each change that anyone makes.
+// Finds members by name. That reads every member, so it waits for a pause in the typing, and isn't
+// a live query, which would run again after each change that anyone makes.
 helper member_search() {
   var words = ""
   var found: Suggestions? = none
