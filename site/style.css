@@ -50,8 +50,7 @@ fieldset[name=code] { display: contents }
 .letter > header { display: flex; margin: 0; align-items: start; justify-content: space-between; gap: .25rem 1rem }
 .letter > header > :last-child { flex: none }
 
-h1, h3, .prose { overflow-wrap: anywhere }
-dialog p { max-height: 50dvh; overflow-y: auto; overflow-wrap: anywhere }
+h1, h3, .prose, dialog p { overflow-wrap: anywhere }
 .prose { margin: 0; white-space: pre-wrap; font-family: var(--font-heading); font-size: 1.1rem; line-height: 1.55 }
 .letter { display: grid; gap: .85rem }
 .reply { border-inline-start: 3px solid var(--primary-text) }
