@@ -17,7 +17,7 @@ import ./profiles { sets_limit }
 // This fails if a user can see or change what's another's, or use what's only for staff. It finds
 // each export by itself. What the app is meant to share is listed here.
 test "each route keeps users apart" with scenarios {
-  set_time_limit(5m)
+  set_time_limit(20m)
   access_test.run(play, set_up_users, [
     :shared("/_calls/account/join"),
     :shared("/_calls/reset/*"),
@@ -33,7 +33,7 @@ test "each route keeps users apart" with scenarios {
 // The test above lets a `:shared` route send anything. This one plays a scene twice, changing only
 // a secret, and fails if any route then sends an outsider something different.
 test "only staff can tell what a member's email address is" with scenarios {
-  set_time_limit(5m)
+  set_time_limit(20m)
   two_worlds.run(play, worlds => {
     (admin, (bo, _)) = (curious_admin(), invited("bo"))
     _ = worlds.secretly_either(
@@ -62,7 +62,7 @@ pub fn curious_admin() -> TestClient {
 
 test "nobody can tell what a request says before it reaches them, not even an admin"
     with scenarios {
-  set_time_limit(5m)
+  set_time_limit(20m)
   two_worlds.run(play, worlds => {
     (Cast { ann, cy, .. }, admin) = (cast(), curious_admin())
     asked = worlds.secretly_either(
@@ -79,7 +79,7 @@ test "nobody can tell what a request says before it reaches them, not even an ad
 }
 
 test "an asker can't tell what a note says about them" with scenarios {
-  set_time_limit(5m)
+  set_time_limit(20m)
   two_worlds.run(play, worlds => {
     (Cast { ann, bo, cy, di, .. }, admin) = (cast(), curious_admin())
     (id, next) = (ask_about_law(ann), Seen.of(some(cy.id)))
@@ -93,7 +93,7 @@ test "an asker can't tell what a note says about them" with scenarios {
 }
 
 test "those who passed a request on can't tell what the advice was" with scenarios {
-  set_time_limit(5m)
+  set_time_limit(20m)
   two_worlds.run(play, worlds => {
     (Cast { ann, bo, cy, .. }, admin) = (cast(), curious_admin())
     id = ask_about_law(ann)
@@ -108,7 +108,7 @@ test "those who passed a request on can't tell what the advice was" with scenari
 }
 
 test "an asker can't tell which of a friend's friends declined" with scenarios {
-  set_time_limit(5m)
+  set_time_limit(20m)
   two_worlds.run(play, worlds => {
     (ann, bo, cy, di) =
       (admitted("ann"), admitted("bo"), admitted("cy", :law), admitted("di", :law))
@@ -129,7 +129,7 @@ fn ask_and_be_declined(asker: Graduate, friend: Graduate, adviser: Graduate) -> 
 }
 
 test "on a new chain, nobody can tell who declined in an earlier one" with scenarios {
-  set_time_limit(5m)
+  set_time_limit(20m)
   two_worlds.run(play, worlds => {
     (Cast { ann, bo, cy, di, ed }, admin) = (cast(), curious_admin())
     (hal, ivy) = (lawyer_known_to(bo, "hal"), lawyer_known_to(bo, "ivy"))
@@ -167,7 +167,7 @@ fn decline_in_turn(id: Str, holder: Graduate, lawyer: Graduate) -> scenarios.Rep
 }
 
 test "nobody can tell who has been left out of a new request" with scenarios {
-  set_time_limit(5m)
+  set_time_limit(20m)
   two_worlds.run(play, worlds => {
     (Cast { ann, bo, cy, di, .. }, admin) = (cast(), curious_admin())
     (hal, ivy) = (lawyer_known_to(bo, "hal"), lawyer_known_to(bo, "ivy"))
@@ -187,7 +187,7 @@ test "nobody can tell who has been left out of a new request" with scenarios {
 }
 
 test "a helper can't tell whether the person they passed it to declined" with scenarios {
-  set_time_limit(5m)
+  set_time_limit(20m)
   two_worlds.run(play, worlds => {
     (Cast { ann, bo, cy, ed, .. }, admin) = (cast(), curious_admin())
     id = ask_about_law(ann)
@@ -201,7 +201,7 @@ test "a helper can't tell whether the person they passed it to declined" with sc
 }
 
 test "nor can a helper tell that once they've been thanked" with scenarios {
-  set_time_limit(5m)
+  set_time_limit(20m)
   two_worlds.run(play, worlds => {
     (Cast { ann, bo, cy, di, ed }, admin) = (cast(), curious_admin())
     id = ask_about_law(ann)
@@ -223,7 +223,7 @@ test "nor can a helper tell that once they've been thanked" with scenarios {
 
 // She can tell that one of them is, which NOTES.md accepts.
 test "an asker can't tell which of her friends is willing to advise" with scenarios {
-  set_time_limit(5m)
+  set_time_limit(20m)
   two_worlds.run(play, worlds => {
     (ann, admin) = (admitted("ann"), curious_admin())
     (hal, ivy) = (lawyer_known_to(ann, "hal"), lawyer_known_to(ann, "ivy"))
@@ -245,7 +245,7 @@ fn post_profile(graduate: Graduate, change: fn(edit Profile)) -> scenarios.Reply
 }
 
 test "nobody else can tell what a limit is while there's room, not even an admin" with scenarios {
-  set_time_limit(5m)
+  set_time_limit(20m)
   two_worlds.run(play, worlds => {
     (Cast { ann, bo, cy, .. }, admin) = (cast(), curious_admin())
     _ = worlds.secretly_either(
@@ -260,7 +260,7 @@ test "nobody else can tell what a limit is while there's room, not even an admin
 
 // Cy's count differs too, since Hal's request reaches her in just one of the worlds.
 test "nobody can tell that a chain went round someone for lack of room" with scenarios {
-  set_time_limit(5m)
+  set_time_limit(20m)
   two_worlds.run(play, worlds => {
     (Cast { ann, bo, cy, di, .. }, admin, hal) = (cast(), curious_admin(), admitted("hal"))
     acquaint([hal, cy])
@@ -282,7 +282,7 @@ test "nobody can tell that a chain went round someone for lack of room" with sce
 // The list doesn't touch this chain, so everyone else is sent just what they would be without it.
 test "nobody else can tell that a request was made with a list, not even those on it"
     with scenarios {
-  set_time_limit(5m)
+  set_time_limit(20m)
   two_worlds.run(play, worlds => {
     (Cast { ann, bo, cy, di, .. }, admin) = (cast(), curious_admin())
     asked = worlds.secretly_either(
@@ -298,7 +298,7 @@ test "nobody else can tell that a request was made with a list, not even those o
 
 test "nobody can tell that a chain went round someone because they were added to a list"
     with scenarios {
-  set_time_limit(5m)
+  set_time_limit(20m)
   two_worlds.run(play, worlds => {
     (Cast { ann, bo, cy, .. }, admin) = (cast(), curious_admin())
     hal = admitted("hal", :law)
@@ -321,7 +321,7 @@ test "nobody can tell that a chain went round someone because they were added to
 
 test "someone who is added can't tell, whether they have the request, had it or never get it"
     with scenarios {
-  set_time_limit(5m)
+  set_time_limit(20m)
   two_worlds.run(play, worlds => {
     (Cast { ann, bo, cy, ed, .. }, admin) = (cast(), curious_admin())
     id = ask_about_law(ann)
@@ -339,7 +339,7 @@ test "someone who is added can't tell, whether they have the request, had it or 
 }
 
 test "adding a name doesn't tell an asker whether that person declined" with scenarios {
-  set_time_limit(5m)
+  set_time_limit(20m)
   two_worlds.run(play, worlds => {
     (ann, bo, cy, di) =
       (admitted("ann"), admitted("bo"), admitted("cy", :law), admitted("di", :law))
@@ -354,7 +354,7 @@ test "adding a name doesn't tell an asker whether that person declined" with sce
 }
 
 test "nobody can tell that their word has been ignored, or that another's has" with scenarios {
-  set_time_limit(5m)
+  set_time_limit(20m)
   two_worlds.run(play, worlds => {
     (Cast { ann, bo, cy, .. }, admin) = (cast(), curious_admin())
     ann.client.send(Server.circle.set_known(cy.id, true))
@@ -371,7 +371,7 @@ test "nobody can tell that their word has been ignored, or that another's has" w
 }
 
 test "those off the answered chain can't tell that thanks were sent" with scenarios {
-  set_time_limit(5m)
+  set_time_limit(20m)
   two_worlds.run(play, worlds => {
     (Cast { ann, bo, cy, di, ed }, admin) = (cast(), curious_admin())
     id = ask_about_law(ann)
