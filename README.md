@@ -7,52 +7,6 @@ An alumni network in which a request for advice travels along a chain of acquain
 
 Open http://127.0.0.1:8081, and sign in as that admin to admit people under Office. Mail, such as the code for joining, is printed until you set up a relay. Both commands need Node 22.15 or later. Staff correct names and class years there too, and the first admin, who starts as "Admin", can correct their own. Admins give roles, and can demote or disable each other.
 
-## Invitations
-An invitation belongs to whoever sent it last. Disabling them withdraws each of theirs that nobody has accepted, and the question before Disable lists those addresses, so that the office can invite them again. Lowering their role withdraws those that they could no longer send. Enabling them, or giving the role back, restores none. This has two limits, so look over Accounts when an admin leaves:
-- An accepted invitation is left alone. If they've already made a spare account, disable that too.
-- So is one that was sent before the app recorded senders, unless it has been sent again since. Withdraw it by hand.
-
-## How long a refusal lasts
-Nobody can tell whether two questions are the same. So a new request leaves out everyone who declined an earlier one by the same asker in the same field, if that one reached them less than 30 days before. The rule has limits:
-- It ignores the words. A different question in that field doesn't reach them, and the same one can in another field, from another asker, or once the 30 days are over.
-- The days count from when the request reached them, and not from when they declined. Being left out doesn't start them again.
-- Only declining counts. Someone who agreed, answered, stayed silent or had the request when it was withdrawn may be asked about the next.
-- It's settled when a request is made. They're left out for its whole life, so to reach them later, its asker has to withdraw it and ask again.
-- Refusals that were saved before the rule count, but requests that were made before it leave nobody out.
-
-## Sharing the load
-On their profile, each person sets a **limit**: the most requests that may reach them in 30 days. It's from 0 to 50, starts at 5, and 0 is a break. Their **count** is how many reached them less than 30 days ago, as helper or adviser, whatever became of those, and including any from before there were limits. They have **room** while their count is below their limit. Their profile shows their count, and their home page says when they have no room.
-- A chain remains only while everyone in it who is still to be asked has room. That applies whenever a request starts or moves, and to the forecast and the person whom a holder is told is next.
-- Someone who has already agreed to a request isn't asked again, so it can go through them with no room, and their count doesn't rise.
-- Room isn't reserved. If someone farther along runs out, the chain has broken, and the request takes the shortest that remains when it next moves.
-- Having no room isn't declining. The same request may reach them later, and they aren't left out of the next.
-- Length comes first. Among the shortest chains, a request takes the one with the lowest sum of the counts of those still to be asked, and then the one through the older accounts.
-- Lowering a limit takes away no request, and never stops its owner asking for advice.
-- Nobody else, staff included, is shown a limit or a count, or told that a chain went round anyone for lack of room. They may be able to work it out, as the profile warns.
-
-## Keeping a request from someone
-On the form for asking, an asker can pick up to five members to keep the request from, and needn't know them. That's the request's **list**. It starts empty for every request, including those from before there were lists.
-- A request doesn't reach anyone while they're on its list. Chains go round them just as they go round someone with no room, and the forecast allows for the names that are picked. Being on a list isn't declining.
-- The request's page shows its asker the list. They can add and remove names while it's open, and the list is fixed once it's answered or withdrawn.
-- Adding someone takes nothing back. If the request has reached them they can still read it, if they have it they can still decide, and if they've agreed it can still go through them, with their note.
-- So an asker who adds a name is warned that it may be too late. The warning is the same for every name, since it would otherwise show who has the request or has declined it.
-- Taking a name off lets the request reach that person at its next move, daily look or Look again. A change to the list doesn't itself move the request, mail anyone or shift the looks.
-- The asker's own name, a sixth name and someone who isn't a member are refused. Adding a name twice, or removing one that isn't there, changes nothing. Someone who is disabled stays on a list.
-- Nobody else, staff included, is shown the list or told that there is one. A holder whose next person is added is only told who is next now.
-
-Names are found in the same way under "Keep it from" on the form, and "Add someone" on the request's page:
-- A member is offered only if each typed word is in their name, or is their class year. Capitals and accents don't matter.
-- Those whose whole name was typed, with or without their year, come first, and are all offered. Others follow, until 25 are shown.
-- If more match than are shown, the page says so, and suggests adding the year.
-- Enter takes the first suggestion, so it can't tell namesakes apart. Add the year, or pick by the class, work and city that are shown.
-
-## When there's no chain
-When a request is made with no chain, or is left with none, the app looks again every 24 hours from then, and the last look is after exactly 30 days. A restart doesn't end that.
-- A look that finds a chain does what Look again does, and one that finds none mails nobody. If the request loses its chain again, a new 30 days begin.
-- Look again works at any time, and a refused one doesn't shift the looks.
-- The request's page says whether the app is still looking, and that people may only be busy, in the same words whatever the cause.
-- Requests that had no chain before the app began looking wait for Look again.
-
 ## What's proved
 The proofs are about the server, and trust Stet's store and sign-in. They don't cover the page or the mail, and most don't show that a fair call succeeds. They take each person's count and role as given. So it isn't proved that a count is right, or that only an admin gives roles.
 
@@ -71,15 +25,15 @@ The proofs are about the server, and trust Stet's store and sign-in. They don't 
 - Only you change the rest of your profile, including your limit, say whom you know or write in your name, and what you've sent is never changed.
 - Once it's saved that you've ignored someone, that stays until you say that you know them.
 
-**A new request leaves out just those who have lately declined,** as "How long a refusal lasts" says.
+**A new request leaves out just those who have lately declined,** as rule 7 in NOTES.md says.
 
 **A request reaches only someone whose count was below their limit,** and two can't both take their last place. As a second check, their requests are counted one by one at each save, which is refused if they're over the limit.
 
-**A request's list starts with just the names that the form sent,** which are at most five other members. Adding or removing a name changes just that name on it. That's refused just as "Keeping a request from someone" says, whomever the request has reached. Opening the request shows its asker just the people on the list. Two things aren't proved: that the picker finds the person whose name was typed, and that the asker's other actions leave their lists alone.
+**A request's list starts with just the names that the form sent,** which are at most five other members. Adding or removing a name changes just that name on it. That's refused just as NOTES.md says, whomever the request has reached. Opening the request shows its asker just the people on the list. Two things aren't proved: that the picker finds the person whose name was typed, and that the asker's other actions leave their lists alone.
 
 **The chain that's saved is a shortest one.** When a request starts or moves, it takes a shortest chain of those that remain, and it's marked as having none left only if none is. The exception is an agreement, after which it keeps to its chain unless that has broken. An asker is told that there's no chain just when it's marked so, and Look again then refuses them only if there's still none.
 
-**The search breaks a tie as "Sharing the load" says:** by the lowest sum of counts, and then by the order of the accounts' ids. That each move saves this very chain among the shortest, and that older accounts' ids come first, are only tested.
+**The search breaks a tie as NOTES.md says:** by the lowest sum of counts, and then by the order of the accounts' ids. That each move saves this very chain among the shortest, and that older accounts' ids come first, are only tested.
 
 **A request that has no chain keeps to its schedule.** Its first look is set for 24 hours after it's left with none. A look is never put off before it's due. If it finds no chain, the next is the first daily one that's still to come, until the 30 days are over. Between looks, only its asker can move the request. That the server makes each look when it's due is only tested.
 
@@ -142,3 +96,11 @@ For a hosting service, run `stet accept` if the saved types have changed, then `
 - SMTP is the mail relay's HOST:PORT, and SMTP_LOGIN is user:password@HOST if it needs a login. MAIL_FROM is the sender's address, and SITE_URL is where a mail's links lead.
 
 Mail about a request or an admission goes out once the relay is back, if it's still true, after an outage of up to 30 days. After a longer one it may be lost. Codes and links for passwords and joining aren't kept that long, so people may have to ask for those again.
+
+## Data from earlier releases
+This release opens the data of every earlier one. Take a backup before you upgrade, since an earlier release may refuse data that a later one has saved. A few rules came later than the data, and treat it as follows:
+- An invitation that was sent before the app recorded senders isn't withdrawn when its sender is disabled or demoted, unless it has been sent again since. When an admin leaves, look over Accounts, and withdraw theirs by hand.
+- An old refusal leaves its maker out of new requests, but a request that was made before that rule leaves nobody out.
+- A request that reached someone before there were limits is in their count.
+- A request from before there were lists has an empty one.
+- A request that had no chain before the app began its daily looks waits for Look again, and its page says that the app has stopped looking.
