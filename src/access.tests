@@ -3,16 +3,20 @@ import server/access_test { Customer }
 import server/scenarios { TestClient, anonymous }
 import server/two_worlds
 import ../share/career_fields { CareerField }
-import ./account { joined, signed_in }
-import ./admissions { Graduate, admitted, application_by, save_profile }
-import ./circle { acquaint }
-import ./introductions { Cast, cast, passes_on }
-import ./keeping { adds }
+import ./admissions
+import ./circle
+import ./introductions
 import ./main { play }
-import ./people { corrects, id_of, invited }
+import ./people
 import ./person { Profile }
-import ./requests { ask_about_law, progress_of }
-import ./profiles { sets_limit }
+import ./requests
+import ./profiles
+import ./testing/casts { Cast, cast }
+import ./testing/steps { adds, ask_about_law, passes_on, progress_of }
+import ./testing/users {
+  Graduate, acquaint, admitted, application_by, corrects, id_of, invited, joined, save_profile,
+  sets_limit, signed_in,
+}
 
 // This fails if a user can see or change what's another's, or use what's only for staff. It finds
 // each export by itself. What the app is meant to share is listed here.
@@ -49,7 +53,7 @@ test "only staff can tell what a member's email address is" with scenarios {
 
 // An admin who is also a member, and so may call every route. Their set-up shows two_worlds how to
 // call those that it can't work out.
-pub fn curious_admin() -> TestClient {
+fn curious_admin() -> TestClient {
   (admin, _) = invited("flo", :admin)
   save_profile(admin, Profile { class_year: 2015 })
   admin.send(Server.people.invite("Gus", "gus@example.com", :member))

@@ -1,42 +1,13 @@
-// Scenes get their members from `admitted`.
 import calls { Edit }
 import test_tabs { css }
 import server/scenarios { TestClient, becomes_true, wait }
-import ../share/career_fields { CareerField }
-import ./account { joined, signed_in }
+import ./account
 import ./main { play }
-import ./people { invited }
+import ./people
 import ./person { Profile }
-import ./profiles
+import ./testing/users { admitted, application_by, invited, joined, save_profile, signed_in }
 
 with scenarios
-
-pub data Graduate { id: Text, client: TestClient }
-
-// Has someone join and be admitted. With `advises`, they're willing to advise in that field.
-pub fn admitted(name: Str, advises: CareerField? = none) -> Graduate {
-  var profile = Profile { class_year: 2015, is_advising: advises is not none }
-  if advises is some(field) { profile.fields = [field] }
-  admitted_with(name, profile)
-}
-
-pub fn admitted_with(name: Str, profile: Profile) -> Graduate {
-  (client, admin) = (joined(name), signed_in("admin"))
-  save_profile(client, profile)
-  application = application_by(name, admin)
-  admin.send(Server.admissions.admit(Seen.of(application)))
-  Graduate { id: application.id, client }
-}
-
-pub fn save_profile(client: TestClient, profile: Profile) {
-  saved = client.send(Server.profiles.mine())
-  _ = client.send(Server.profiles.save(Edit.of(saved, some(profile))))
-}
-
-pub fn application_by(name: Str, staff: TestClient) -> Card {
-  applications = staff.send(Server.admissions.waiting()).map(it => it.application)
-  applications.first_where(it => it.name == name) else panic("they aren't waiting")
-}
 
 fn standing_of(client: TestClient) -> person.Standing { client.send(Server.account.me()).standing }
 

@@ -3,25 +3,17 @@ import test_tabs { css }
 import server/backend { fake_user }
 import server/scenarios { anonymous, becomes_true }
 import ../share/career_fields { CareerField }
-import ./account { joined, signed_in }
-import ./admissions { Graduate, admitted, admitted_with, save_profile }
-import ./introductions { statuses }
-import ./keeping { Six, six }
 import ./main { play }
-import ./people { id_of }
+import ./people
 import ./person { Person, Profile }
-import ./requests { ask_about_law }
-import ./routing { network_of }
+import ./testing/casts { Six, six }
+import ./testing/steps { ask_about_law, statuses }
+import ./testing/tables { network_of }
+import ./testing/users {
+  Graduate, acquaint, admitted, admitted_with, id_of, joined, save_profile, signed_in,
+}
 
 with scenarios
-
-// Has each of these people and the next confirm that they know each other.
-pub fn acquaint(line: [Graduate]) {
-  for i in 1..line.size {
-    line[i - 1].client.send(Server.circle.set_known(line[i].id, true))
-    line[i].client.send(Server.circle.set_known(line[i - 1].id, true))
-  }
-}
 
 fn relations(graduate: Graduate) -> List<Relation> {
   graduate.client.send(Server.circle.mine()).map(contact => contact.relation)

@@ -1,7 +1,8 @@
 // A's request has been passed on by B and declined by C. It's now with D, on the chain A, B, D, E.
 import server/saved_state
 import ./request { Decision, Stage, Turn }
-import ./routing { network_of, noon, request_from_a }
+import ./routing
+import ./testing/tables { network_of, noon, request_from_a }
 
 fn rerouted() -> Request {
   db = network_of("ab bc bd de", "c e")

@@ -1,30 +1,13 @@
 import tasks
 import server/scenarios
-import ./admissions { Graduate, admitted }
-import ./circle { acquaint }
+import ./circle
 import ./main { play }
-import ./requests { ask_about_law, progress_of }
+import ./requests
+import ./testing/casts { Cast, cast }
+import ./testing/steps { ask_about_law, passes_on, progress_of, statuses }
+import ./testing/users { Graduate }
 
 with scenarios
-
-// Ann's shortest chain is through Bo to Cy. The next is through Bo and Di to Ed.
-pub data Cast { ann: Graduate, bo: Graduate, cy: Graduate, di: Graduate, ed: Graduate }
-
-pub fn cast() -> Cast {
-  (ann, bo, di) = (admitted("Ann"), admitted("Bo"), admitted("Di"))
-  (cy, ed) = (admitted("Cy", :law), admitted("Ed", :law))
-  acquaint([ann, bo, di, ed])
-  acquaint([bo, cy])
-  Cast { ann, bo, cy, di, ed }
-}
-
-pub fn passes_on(holder: Graduate, id: Str, to: Graduate, note: Prose = "A good friend.") {
-  holder.client.send(Server.introductions.pass_on(id, Seen.of(some(to.id)), note))
-}
-
-pub fn statuses(graduate: Graduate) -> List<Status> {
-  graduate.client.send(Server.introductions.mine()).map(it => it.status)
-}
 
 fn notes_read_by(graduate: Graduate, id: Str) -> List<Text> {
   graduate.client.send(Server.introductions.one(id)).notes.map(note => note.text)

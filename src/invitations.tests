@@ -2,31 +2,15 @@
 import tasks
 import test_tabs { css }
 import server/scenarios { TestClient, anonymous, checkpoint, kill, set_peer, start, wait }
-import ./account { joined, mailed_code, signed_in }
-import ./admissions { save_profile }
+import ./account
 import ./main { play }
-import ./people { id_of, invited }
+import ./people
 import ./person { Profile }
 import ./reset
 import ./roles { Role }
+import ./testing/users { id_of, invited, invites, is_accepted, joined, save_profile, signed_in }
 
 with scenarios
-
-// Returns the code in their link.
-fn invites(sender: TestClient, name: Str, role: Role = :member) -> Text {
-  since = checkpoint()
-  sender.send(Server.people.invite(name, "{name}@example.com", role))
-  mailed_code(name, since)
-}
-
-fn is_accepted(code: Str) -> Bool {
-  anonymous().send(Server.reset.set_password(code, "a-password")) catch refusal {
-    expect refusal.code == "bad-link"
-    return false
-  }
-
-  true
-}
 
 fn still_invited(admin: TestClient) -> List<Text> {
   admin.send(Server.people.list()).filter(it => it.is_invited).map(it => Text(it.name))

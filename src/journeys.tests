@@ -9,9 +9,10 @@ import ./moving_on
 import ../share/career_fields { CareerField }
 import ./person { Profile }
 import ./requests
-import ./routing { Letter, add_crowd, every_chain, network_of, noon, set_limit, slow_shortest }
 import ./state { State }
 import ./profiles
+import ./testing/slow_search { every_chain, slow_shortest }
+import ./testing/tables { Choice, Letter, add_crowd, choose, network_of, noon, set_limit }
 
 type Upset =
   | calm
@@ -20,8 +21,6 @@ type Upset =
   | offer(Letter, Bool)
   | leave(Letter)
   | come_back(Letter)
-
-pub type Choice = help | decline | stay_silent
 
 fn upset_network(edit db: State, upset: Upset) {
   match upset {
@@ -49,18 +48,6 @@ fn holders(db: State, now: Now) -> List<Text> {
       it => introductions.one(fake_user(id), db, now, it.id).introduction.status == :waiting
     )
   })
-}
-
-pub fn choose(edit db: State, id: Text, holder: Str, choice: Choice, now: Moment) {
-  thread = introductions.one(fake_user(holder), db, now, id)
-  next = Seen.of(thread.next.map(it => Text(it.card.id)))
-  var tx = fake_tx(if choice == :stay_silent { "" } else { holder }, now)
-  match choice {
-    :help if thread.introduction.is_adviser => introductions.advise(edit db, edit tx, id, "Advice")
-    :help => introductions.pass_on(edit db, edit tx, id, next, "A note")
-    :decline => introductions.decline(edit db, edit tx, id)
-    :stay_silent => moving_on.skip_holder(edit db, edit tx, id)
-  }
 }
 
 // Replaces everyone's acquaintances, so that a new chain often crosses an old one.

@@ -1,40 +1,22 @@
 // An asker keeps a request from the people on its list.
 import tasks
 import server/scenarios { checkpoint, kill, start, wait }
-import ./account { joined, signed_in }
-import ./admissions { Graduate, admitted, application_by, save_profile }
-import ./circle { acquaint }
-import ./introductions { passes_on, statuses }
+import ./introductions
 import ./main { play }
-import ./notices { mail_to }
 import ./person { Profile }
-import ./profiles { count_of }
-import ./refusals { is_refused_another_look }
-import ./requests { ask_about_law, progress_of }
-import ./people { invited }
+import ./requests
+import ./people
+import ./testing/casts { Six, six }
+import ./testing/steps {
+  adds, ask_about_law, asks_without, is_refused_another_look, names_on, passes_on, progress_of,
+  statuses,
+}
+import ./testing/users {
+  Graduate, acquaint, admitted, application_by, count_of, invited, joined, mail_to, save_profile,
+  signed_in,
+}
 
 with scenarios
-
-// Ann's shortest chain is through Bo to Cy. The next is through Di and Ed to Flo.
-pub data Six {
-  ann: Graduate,
-  bo: Graduate,
-  cy: Graduate,
-  di: Graduate,
-  ed: Graduate,
-  flo: Graduate,
-}
-
-pub fn six() -> Six {
-  (ann, bo, cy) = (admitted("Ann"), admitted("Bo"), admitted("Cy", :law))
-  (di, ed, flo) = (admitted("Di"), admitted("Ed"), admitted("Flo", :law))
-  acquaint([cy, bo, ann, di, ed, flo])
-  Six { ann, bo, cy, di, ed, flo }
-}
-
-pub fn asks_without(asker: Graduate, people: [Graduate]) -> Text {
-  asker.client.send(Server.requests.ask(:law, "Leaving?", "I'm unhappy.", people.map(it => it.id)))
-}
 
 fn forecast_without(asker: Graduate, people: [Graduate]) -> Int? {
   asker.client.send(Server.requests.distance(:law, people.map(it => it.id)))
@@ -94,20 +76,12 @@ test "asking and its forecast refuse the asker's own name, a sixth, and anyone w
 
 // ## Changing the list
 
-pub fn adds(asker: Graduate, id: Str, person: Graduate) {
-  asker.client.send(Server.requests.set_kept_from(id, person.id, true))
-}
-
 fn removes(asker: Graduate, id: Str, person: Graduate) {
   asker.client.send(Server.requests.set_kept_from(id, person.id, false))
 }
 
-pub fn names_on(asker: Graduate, id: Str) -> List<Text> {
-  asker.client.send(Server.requests.one(id)).kept_from.map(card => card.name)
-}
-
 // Gus advises in law.
-pub fn gus_known_to(friend: Graduate) -> Graduate {
+fn gus_known_to(friend: Graduate) -> Graduate {
   gus = admitted("Gus", :law)
   acquaint([friend, gus])
   gus

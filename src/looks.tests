@@ -3,22 +3,20 @@ import test_tabs { css }
 import server/backend { fake_user }
 import server/saved_state { fake_tx }
 import server/scenarios { checkpoint, kill, start, wait }
-import ./account { signed_in }
-import ./admissions { Graduate, admitted }
-import ./circle { acquaint }
-import ./introductions { statuses }
-import ./journeys { choose }
+import ./circle
+import ./introductions
 import ./main { play }
 import ./moving_on
-import ./notices { mail_to }
 import ./people
-import ./profiles { sets_limit }
-import ./refusals { a_asks, ann_bo_and_cy, at, is_refused_another_look }
+import ./profiles
 import ./request { Request, Stage }
-import ./requests { ask_about_law, progress_of }
-import ./routing { network_of, set_limit }
-import ./screens { about_list, too_late }
+import ./requests
 import ./state { State }
+import ./testing/casts { ann_bo_and_cy }
+import ./testing/pages { about_list, too_late }
+import ./testing/steps { ask_about_law, is_refused_another_look, statuses }
+import ./testing/tables { a_asks, at, choose, network_of, set_limit }
+import ./testing/users { Graduate, acquaint, admitted, mail_to, sets_limit, signed_in }
 
 // A scene starts just after 9:00 on 1 March.
 fn wait_until(when: Str) { wait(Duration.from_ms(at(when).ms() - checkpoint().at)) }

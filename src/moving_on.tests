@@ -1,11 +1,13 @@
 import tasks
 import test_tabs { css }
 import server/scenarios { kill, start, wait }
-import ./account { signed_in }
-import ./introductions { Cast, cast, passes_on, statuses }
+import ./introductions
 import ./main { play }
 import ./people
-import ./requests { ask_about_law, progress_of }
+import ./requests
+import ./testing/casts { Cast, cast }
+import ./testing/steps { ask_about_law, passes_on, progress_of, statuses }
+import ./testing/users { signed_in }
 
 with scenarios
 

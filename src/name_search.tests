@@ -1,6 +1,6 @@
 import server/backend { fake_user }
 import ./person { Person, Profile }
-import ./routing { network_of }
+import ./testing/tables { network_of }
 
 // These are parts of one another, of the class years, and of everyone's work and city. `plain` has
 // no capitals or accents.

@@ -1,22 +1,18 @@
 import calls { Seen }
 import server/scenarios { Checkpoint, checkpoint, set_peer, start, wait }
-import ./account { joined, signed_in }
-import ./admissions { admitted, application_by, save_profile }
-import ./circle { acquaint }
-import ./introductions { Cast, cast, passes_on, statuses }
-import ./keeping { six }
+import ./admissions
+import ./introductions
 import ./main { play }
 import ./people
 import ./person { Profile }
-import ./requests { ask_about_law }
+import ./requests
+import ./testing/casts { Cast, cast, six }
+import ./testing/steps { ask_about_law, passes_on, statuses }
+import ./testing/users {
+  acquaint, admitted, application_by, joined, mail_to, save_profile, signed_in,
+}
 
 with scenarios
-
-// Gives each mail on one line.
-pub fn mail_to(name: Str, since: Checkpoint) -> List<Text> {
-  wait(10s)
-  since.outgoing_calls("MAIL {name}@example.com").map(call => call.body.words().list().join(" "))
-}
 
 test "a newcomer is mailed when they're admitted" {
   play(() => {

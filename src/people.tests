@@ -1,29 +1,19 @@
 import tasks
 import test_tabs { css, open_tab }
 import server/scenarios { TestClient, anonymous, checkpoint }
-import ./account { joined, mailed_code, signed_in }
-import ./admissions { admitted, save_profile }
+import ./account
 import ./circle { Contact }
-import ./introductions { Cast, Thread, cast, passes_on }
+import ./introductions { Thread }
 import ./main { play }
 import ./people
 import ./person { Profile }
-import ./requests { ask_about_law }
 import ./reset
 import ./roles { Role }
 import ./profiles
-
-// Returns someone whom the admin has invited, and their account's id.
-pub fn invited(name: Str, role: Role = :member) -> (TestClient, Text) {
-  (admin, since) = (signed_in("admin"), checkpoint())
-  admin.send(Server.people.invite(name, "{name}@example.com", role))
-  anonymous().send(Server.reset.set_password(mailed_code(name, since), "a-password"))
-  (signed_in(name), id_of(admin, name))
-}
-
-pub fn id_of(staff: TestClient, name: Str) -> Text {
-  everyone = staff.send(Server.people.list())
-  copy (everyone.first_where(it => it.email == "{name}@example.com") else panic("not listed")).id
+import ./testing/casts { Cast, cast }
+import ./testing/steps { ask_about_law, passes_on }
+import ./testing/users {
+  admitted, corrects, id_of, invited, joined, mailed_code, particulars_of, save_profile, signed_in,
 }
 
 test "an admin invites someone as staff, demotes them, and disables them"
@@ -86,17 +76,6 @@ test "an invitation can be corrected or withdrawn only until it's accepted" with
 }
 
 // ## Corrections
-
-fn particulars_of(id: Str) -> Particulars {
-  everyone = signed_in("admin").send(Server.people.list())
-  account = everyone.first_where(it => it.id == id) else panic("not listed")
-  Particulars { name: account.name, class_year: account.class_year }
-}
-
-pub fn corrects(staff: TestClient, id: Str, name: UserName, class_year: ClassYear?) {
-  change = Edit.of(particulars_of(id), Particulars { name, class_year })
-  _ = staff.send(Server.people.correct(id, change))
-}
 
 test "staff correct members, and admins correct anyone, themselves included" with scenarios {
   play(() => {

@@ -1,6 +1,7 @@
 // The proofs would say little if only equal histories counted as alike. These show that real ones
 // with different refusers do.
-import ./routing { network_of, noon, request_from_a }
+import ./routing
+import ./testing/tables { network_of, noon, request_from_a }
 
 // B passes A's request on, and the adviser whom B knows doesn't take it. It then goes to D.
 fn turned_down_by(refuser: Str, is_silent: Bool = false) -> Request {

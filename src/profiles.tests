@@ -1,13 +1,16 @@
 import calls { Seen }
 import test_tabs { css }
 import server/scenarios { becomes_true, wait }
-import ./account { joined, signed_in }
-import ./admissions { Graduate, admitted, application_by, save_profile }
-import ./introductions { passes_on }
+import ./admissions
+import ./introductions
 import ./main { play }
-import ./people { corrects, invited }
-import ./refusals { ann_bo_and_cy }
-import ./requests { ask_about_law }
+import ./requests
+import ./testing/casts { ann_bo_and_cy }
+import ./testing/steps { ask_about_law, passes_on }
+import ./testing/users {
+  admitted, application_by, corrects, count_of, invited, joined, save_profile, sets_limit,
+  signed_in,
+}
 
 with scenarios
 
@@ -119,13 +122,6 @@ test "nothing that's saved from an open profile undoes a corrected year" with te
 }
 
 // ## A limit of one's own
-
-pub fn sets_limit(graduate: Graduate, limit: person.RequestLimit) {
-  saved = graduate.client.send(Server.profiles.mine()) else panic("a member has a profile")
-  save_profile(graduate.client, Profile { ..saved, limit })
-}
-
-pub fn count_of(graduate: Graduate) -> Int { graduate.client.send(Server.profiles.load()).count }
 
 const limit_label = "The most requests that may reach you in 30 days"
 

@@ -1,42 +1,23 @@
 import calls
 import test_tabs { BrowserTab, css }
-import time
 import server/backend { Now, fake_user }
 import server/saved_state { fake_tx }
 import server/scenarios { becomes_true, checkpoint, wait }
-import ./account { signed_in }
-import ./admissions { Graduate, admitted, save_profile }
-import ./circle { acquaint }
-import ./introductions { passes_on, statuses }
-import ./journeys { choose }
+import ./introductions
 import ./main { play }
-import ./notices { mail_to }
 import ./person { Profile }
 import ./request { Stage }
-import ./requests { ask_about_law, progress_of }
-import ./routing { network_of }
-
-// Ann knows Bo, and Bo knows Cy, who advises in law and finance.
-pub fn ann_bo_and_cy() -> (Graduate, Graduate, Graduate) {
-  (ann, bo, cy) = (admitted("Ann"), admitted("Bo"), admitted("Cy"))
-  save_profile(cy.client, Profile { class_year: 2015, fields: [:finance, :law], is_advising: true })
-  acquaint([ann, bo, cy])
-  (ann, bo, cy)
-}
+import ./requests
+import ./testing/casts { ann_bo_and_cy }
+import ./testing/steps { ask_about_law, is_refused_another_look, passes_on, progress_of, statuses }
+import ./testing/tables { a_asks, at, choose, network_of }
+import ./testing/users { Graduate, acquaint, admitted, mail_to, save_profile, signed_in }
 
 fn ask_be_declined_and_withdraw(asker: Graduate, friend: Graduate, adviser: Graduate) {
   id = ask_about_law(asker)
   passes_on(friend, id, adviser)
   adviser.client.send(Server.introductions.decline(id))
   asker.client.send(Server.requests.withdraw(id))
-}
-
-pub fn is_refused_another_look(asker: Graduate, id: Str) -> Bool {
-  asker.client.send(Server.requests.look_again(id)) catch refusal {
-    return refusal.message == "There's still no chain to a willing adviser."
-  }
-
-  false
 }
 
 test "someone who declined isn't reached by the asker's next request in that field" with scenarios {
@@ -104,11 +85,11 @@ test "someone who let their week run out is asked about the next request" with s
 
 // ## The form for asking
 
-pub const no_chain = "No chain leads to an adviser in this field yet."
+const no_chain = "No chain leads to an adviser in this field yet."
 
-pub fn forecast_on(tab: BrowserTab) -> Text { tab.texts(css(".forecast")).join("") }
+fn forecast_on(tab: BrowserTab) -> Text { tab.texts(css(".forecast")).join("") }
 
-pub fn form_for_law(asker: Graduate) -> BrowserTab {
+fn form_for_law(asker: Graduate) -> BrowserTab {
   tab = asker.client.open_tab("/ask")
   tab.type("Field", "Law")
   tab
@@ -163,13 +144,6 @@ test "an open form keeps up with the network, even after an outage" with scenari
 
 // ## The end of the 30 days
 // These call the exports directly, so that each call has an exact time.
-
-pub fn at(when: Str) -> Now { time.parse("2027-{when}:00Z") else panic("that's a time") }
-
-pub fn a_asks(edit db: State, when: Str) -> Text {
-  var tx = fake_tx("a", at(when))
-  requests.ask(edit db, edit tx, :law, "Law", "How?")
-}
 
 fn a_withdraws(edit db: State, id: Text, when: Str) {
   var tx = fake_tx("a", at(when))

@@ -3,8 +3,8 @@
 import server/private_rows { Private }
 import server/saved_state
 import ./request { Decision, Stage, Turn }
-import ./routing { network_of, noon, request_from_a, set_limit }
 import ./words { Message, Question }
+import ./testing/tables { network_of, noon, request_from_a, set_limit }
 
 fn network() -> State { network_of("ab bc cd ae ec", "d f") }
 

@@ -1,18 +1,9 @@
 import server/scenarios { anonymous, kill, start, wait }
-import ./account { joined, signed_in }
-import ./admissions { Graduate, admitted }
-import ./circle { acquaint }
 import ./main { play }
+import ./testing/steps { ask_about_law, progress_of }
+import ./testing/users { Graduate, acquaint, admitted, joined, signed_in }
 
 with scenarios
-
-pub fn ask_about_law(asker: Graduate) -> Text {
-  asker.client.send(Server.requests.ask(:law, "Law at forty?", "Is it too late?"))
-}
-
-pub fn progress_of(asker: Graduate, id: Str) -> Progress {
-  asker.client.send(Server.requests.one(id)).progress
-}
 
 test "a request that has no chain can be sent once there is one" {
   play(() => {

@@ -4,18 +4,17 @@ import test_tabs { css }
 import server/backend { fake_user }
 import server/saved_state { fake_tx }
 import server/scenarios { becomes_true, checkpoint, wait }
-import ./admissions { Graduate, admitted }
-import ./circle { acquaint }
-import ./introductions { passes_on, statuses }
-import ./journeys { choose }
+import ./circle
+import ./introductions
 import ./main { play }
-import ./notices { mail_to }
-import ./profiles { count_of, sets_limit }
-import ./refusals { a_asks, ann_bo_and_cy, at, is_refused_another_look }
+import ./profiles
 import ./request { Stage }
-import ./requests { ask_about_law, progress_of }
-import ./routing { network_of, set_limit }
+import ./requests
 import ./state
+import ./testing/casts { ann_bo_and_cy }
+import ./testing/steps { ask_about_law, is_refused_another_look, passes_on, progress_of, statuses }
+import ./testing/tables { a_asks, at, choose, network_of, set_limit }
+import ./testing/users { Graduate, acquaint, admitted, count_of, mail_to, sets_limit }
 
 test "a request has no chain while its only adviser has no room" with scenarios {
   play(() => {

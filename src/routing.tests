@@ -1,37 +1,6 @@
 import tasks
-import ./person { Person, Profile, RequestLimit }
-
-// Each person is one letter, and each word of `pairs` is two who know each other. Everyone works in
-// law, and the `advisers` are willing to advise on it.
-pub fn network_of(pairs: Str, advisers: Str) -> State {
-  var db = State {}
-  for id in "a b c d e f".words() { add_member(edit db, id, advisers.contains(id)) }
-  for pair in pairs.words() {
-    db.knows.put((pair[..1], pair[1..]), true)
-    db.knows.put((pair[1..], pair[..1]), true)
-  }
-
-  db
-}
-
-fn add_member(edit db: State, id: Str, is_advising: Bool) {
-  profile = Profile { class_year: 2015, fields: [:law], is_advising }
-  db.people.put(id, Person { name: "Someone", profile, is_admitted: true })
-}
-
-pub fn set_limit(edit db: State, id: Str, limit: RequestLimit) {
-  _ = db.people.update(id, it => {
-    if edit it.profile is some(profile) { profile.limit = limit }
-  })
-}
-
-pub const noon = Moment.epoch() + 12h
-
-pub fn request_from_a(db: State) -> Request {
-  var request = Request { asker: "a", field: :law, asked_at: noon }
-  take_shortest(db, edit request, noon)
-  request
-}
+import ./testing/slow_search { slow_shortest }
+import ./testing/tables { Letter, add_crowd, network_of, noon, request_from_a }
 
 // Gives the holder and the chain, as in "b of abc".
 fn position(request: Request) -> Text {
@@ -79,26 +48,6 @@ test "a request keeps to its chain if a shorter one appears, and leaves one that
   }
 }
 
-pub type Letter = a | b | c | d | e | f
-
-// Gives the number of people in the shortest chain.
-pub fn slow_shortest(pairs: Str, ends: Str, refusers: Str, asker: Str) -> Int? {
-  every_chain(pairs, ends, refusers, asker).map(chain => chain.size).min()
-}
-
-// Tries every way on from `path`.
-pub fn every_chain(pairs: Str, ends: Str, refusers: Str, path: Str) -> List<Text> {
-  last = path[path.size - 1..]
-  if ends.contains(last) { return [path] }
-  onward = Letter.all.map(it => Text(it.name)).filter(next => {
-    (pairs.contains("{last}{next}") or pairs.contains("{next}{last}"))
-      and not path.contains(next)
-      and not refusers.contains(next)
-  })
-
-  onward.flat_map(next => every_chain(pairs, ends, refusers, "{path}{next}"))
-}
-
 test "a whole journey matches a search of every path" (
   links: [(Letter, Letter); 9],
   willing: [Letter; 2],
@@ -127,19 +76,6 @@ test "a whole journey matches a search of every path" (
     } else {
       refusers.add(holder)
       decline(db, edit request, holder, noon)
-    }
-  }
-}
-
-// Adds 2,000 members who know 20 of each other. `friend` knows one of them.
-pub fn add_crowd(edit db: State, friend: Str) {
-  for i in 0..2_000 {
-    id: Text = "m{i}"
-    add_member(edit db, id, false)
-    for step in 1..=10 {
-      other: Text = if i == 0 and step == 1 { friend } else { "m{(i + step) % 2_000}" }
-      db.knows.put((id, other), true)
-      db.knows.put((other, id), true)
     }
   }
 }

@@ -2,15 +2,18 @@
 import test_tabs { BrowserTab, css }
 import extra/data_table { Query }
 import server/scenarios { becomes_true, kill, start, wait }
-import ./account { joined, signed_in }
-import ./admissions { Graduate, admitted, admitted_with, save_profile }
-import ./circle { acquaint }
-import ./introductions { Cast, cast, passes_on, statuses }
-import ./keeping { Six, asks_without, names_on, six }
+import ./circle
+import ./introductions
 import ./main { play }
-import ./people { corrects }
+import ./people
 import ./person { Profile }
-import ./requests { ask_about_law }
+import ./requests
+import ./testing/casts { Cast, Six, cast, six }
+import ./testing/pages { about_list, too_late }
+import ./testing/steps { ask_about_law, asks_without, names_on, passes_on, statuses }
+import ./testing/users {
+  Graduate, acquaint, admitted, admitted_with, corrects, joined, save_profile, signed_in,
+}
 
 with scenarios, test_tabs
 
@@ -393,11 +396,6 @@ test "an asker adds and removes names on a request's page, until it's withdrawn"
     expect tab.has_text(css(".kept-from"), "it may be too late")
   })
 }
-
-pub const about_list =
-  "This request won't be sent to anyone while they're on this list. Only you see it."
-
-pub const too_late = "For a name that's added after asking, it may be too late. Anyone whom the request has already reached can still read it, and it can still go on through them. You're told this whether or not it has reached them."
 
 // When each is added, Bo has agreed, Cy has declined, Di has it, and it hasn't reached Ed.
 test "an asker who adds a name is warned in the same words, whomever the request has reached" {
