@@ -11,11 +11,11 @@ import ./people
 import ./person { Profile }
 import ./requests
 import ./profiles
-import ./testing/casts { Cast, cast }
+import ./testing/casts { ForkAtBo, fork_at_bo }
 import ./testing/steps { adds, ask_about_law, passes_on, progress_of }
 import ./testing/users {
-  Graduate, acquaint, admitted, application_by, corrects, id_of, invited, joined, save_profile,
-  sets_limit, signed_in,
+  Graduate, acquaint, admitted, advises_in, application_by, corrects, id_of, invited, joined,
+  save_profile, sets_limit, signed_in,
 }
 
 // This fails if a user can see or change what's another's, or use what's only for staff. It finds
@@ -47,14 +47,14 @@ test "only staff can tell what a member's email address is" with scenarios {
       () => admin.post_call(Server.people.invite("Ann", "amy@example.com", :member)),
     )
     save_profile(bo, Profile { class_year: 2015 })
-    bo.send(Server.circle.set_known(id_of(admin, "flo"), true))
+    bo.send(Server.circle.set_known(id_of(admin, "pat"), true))
   })
 }
 
 // An admin who is also a member, and so may call every route. Their set-up shows two_worlds how to
 // call those that it can't work out.
 fn curious_admin() -> TestClient {
-  (admin, _) = invited("flo", :admin)
+  (admin, _) = invited("pat", :admin)
   save_profile(admin, Profile { class_year: 2015 })
   admin.send(Server.people.invite("Gus", "gus@example.com", :member))
   corrects(admin, id_of(admin, "gus"), "Gustav", none)
@@ -68,7 +68,7 @@ test "nobody can tell what a request says before it reaches them, not even an ad
     with scenarios {
   set_time_limit(20m)
   two_worlds.run(play, worlds => {
-    (Cast { ann, cy, .. }, admin) = (cast(), curious_admin())
+    (ForkAtBo { ann, cy, .. }, admin) = (fork_at_bo(), curious_admin())
     asked = worlds.secretly_either(
       owner: ann.client,
       outsiders: [cy.client, admin],
@@ -85,7 +85,7 @@ test "nobody can tell what a request says before it reaches them, not even an ad
 test "an asker can't tell what a note says about them" with scenarios {
   set_time_limit(20m)
   two_worlds.run(play, worlds => {
-    (Cast { ann, bo, cy, di, .. }, admin) = (cast(), curious_admin())
+    (ForkAtBo { ann, bo, cy, di, .. }, admin) = (fork_at_bo(), curious_admin())
     (id, next) = (ask_about_law(ann), Seen.of(some(cy.id)))
     _ = worlds.secretly_either(
       owner: bo.client,
@@ -99,7 +99,7 @@ test "an asker can't tell what a note says about them" with scenarios {
 test "those who passed a request on can't tell what the advice was" with scenarios {
   set_time_limit(20m)
   two_worlds.run(play, worlds => {
-    (Cast { ann, bo, cy, .. }, admin) = (cast(), curious_admin())
+    (ForkAtBo { ann, bo, cy, .. }, admin) = (fork_at_bo(), curious_admin())
     id = ask_about_law(ann)
     passes_on(bo, id, cy)
     _ = worlds.secretly_either(
@@ -114,13 +114,13 @@ test "those who passed a request on can't tell what the advice was" with scenari
 test "an asker can't tell which of a friend's friends declined" with scenarios {
   set_time_limit(20m)
   two_worlds.run(play, worlds => {
-    (ann, bo, cy, di) =
-      (admitted("ann"), admitted("bo"), admitted("cy", :law), admitted("di", :law))
+    (ann, bo, cy, flo) =
+      (admitted("ann"), admitted("bo"), admitted("cy", :law), admitted("flo", :law))
     _ = worlds.secretly_either(
       owner: cy.client,
       outsiders: [ann.client, curious_admin()],
       () => ask_and_be_declined(ann, bo, cy),
-      () => ask_and_be_declined(ann, bo, di),
+      () => ask_and_be_declined(ann, bo, flo),
     )
   })
 }
@@ -135,7 +135,7 @@ fn ask_and_be_declined(asker: Graduate, friend: Graduate, adviser: Graduate) -> 
 test "on a new chain, nobody can tell who declined in an earlier one" with scenarios {
   set_time_limit(20m)
   two_worlds.run(play, worlds => {
-    (Cast { ann, bo, cy, di, ed }, admin) = (cast(), curious_admin())
+    (ForkAtBo { ann, bo, cy, di, flo }, admin) = (fork_at_bo(), curious_admin())
     (hal, ivy) = (lawyer_known_to(bo, "hal"), lawyer_known_to(bo, "ivy"))
     id = ask_about_law(ann)
     passes_on(bo, id, cy)
@@ -145,7 +145,7 @@ test "on a new chain, nobody can tell who declined in an earlier one" with scena
       () => decline_in_turn(id, cy, hal),
       () => decline_in_turn(id, cy, ivy),
     )
-    expect di.client.send(Server.introductions.one(id)).next?.card.id == ed.id
+    expect di.client.send(Server.introductions.one(id)).next?.card.id == flo.id
   })
 }
 
@@ -173,7 +173,7 @@ fn decline_in_turn(id: Str, holder: Graduate, lawyer: Graduate) -> scenarios.Rep
 test "nobody can tell who has been left out of a new request" with scenarios {
   set_time_limit(20m)
   two_worlds.run(play, worlds => {
-    (Cast { ann, bo, cy, di, .. }, admin) = (cast(), curious_admin())
+    (ForkAtBo { ann, bo, cy, di, .. }, admin) = (fork_at_bo(), curious_admin())
     (hal, ivy) = (lawyer_known_to(bo, "hal"), lawyer_known_to(bo, "ivy"))
     first = ask_about_law(ann)
     passes_on(bo, first, cy)
@@ -193,12 +193,12 @@ test "nobody can tell who has been left out of a new request" with scenarios {
 test "a helper can't tell whether the person they passed it to declined" with scenarios {
   set_time_limit(20m)
   two_worlds.run(play, worlds => {
-    (Cast { ann, bo, cy, ed, .. }, admin) = (cast(), curious_admin())
+    (ForkAtBo { ann, bo, cy, flo, .. }, admin) = (fork_at_bo(), curious_admin())
     id = ask_about_law(ann)
     passes_on(bo, id, cy)
     _ = worlds.secretly(
       owner: cy.client,
-      outsiders: [bo.client, ed.client, admin],
+      outsiders: [bo.client, flo.client, admin],
       () => cy.client.post_call(Server.introductions.decline(id)),
     )
   })
@@ -207,7 +207,7 @@ test "a helper can't tell whether the person they passed it to declined" with sc
 test "nor can a helper tell that once they've been thanked" with scenarios {
   set_time_limit(20m)
   two_worlds.run(play, worlds => {
-    (Cast { ann, bo, cy, di, ed }, admin) = (cast(), curious_admin())
+    (ForkAtBo { ann, bo, cy, di, flo }, admin) = (fork_at_bo(), curious_admin())
     id = ask_about_law(ann)
     passes_on(bo, id, cy)
     advising = Server.introductions.advise(id, "Never too late.")
@@ -216,8 +216,8 @@ test "nor can a helper tell that once they've been thanked" with scenarios {
       outsiders: [bo.client, admin],
       () => {
         cy.client.send(Server.introductions.decline(id))
-        passes_on(di, id, ed)
-        ed.client.post_call(advising)
+        passes_on(di, id, flo)
+        flo.client.post_call(advising)
       },
       () => cy.client.post_call(advising),
     )
@@ -251,7 +251,7 @@ fn post_profile(graduate: Graduate, change: fn(edit Profile)) -> scenarios.Reply
 test "nobody else can tell what a limit is while there's room, not even an admin" with scenarios {
   set_time_limit(20m)
   two_worlds.run(play, worlds => {
-    (Cast { ann, bo, cy, .. }, admin) = (cast(), curious_admin())
+    (ForkAtBo { ann, bo, cy, .. }, admin) = (fork_at_bo(), curious_admin())
     _ = worlds.secretly_either(
       owner: cy.client,
       outsiders: [ann.client, bo.client, admin],
@@ -266,7 +266,8 @@ test "nobody else can tell what a limit is while there's room, not even an admin
 test "nobody can tell that a chain went round someone for lack of room" with scenarios {
   set_time_limit(20m)
   two_worlds.run(play, worlds => {
-    (Cast { ann, bo, cy, di, .. }, admin, hal) = (cast(), curious_admin(), admitted("hal"))
+    (ForkAtBo { ann, bo, cy, di, .. }, admin, hal) =
+      (fork_at_bo(), curious_admin(), admitted("hal"))
     acquaint([hal, cy])
     sets_limit(cy, 1)
     id = ask_about_law(ann)
@@ -288,7 +289,7 @@ test "nobody else can tell that a request was made with a list, not even those o
     with scenarios {
   set_time_limit(20m)
   two_worlds.run(play, worlds => {
-    (Cast { ann, bo, cy, di, .. }, admin) = (cast(), curious_admin())
+    (ForkAtBo { ann, bo, cy, di, .. }, admin) = (fork_at_bo(), curious_admin())
     asked = worlds.secretly_either(
       owner: ann.client,
       outsiders: [bo.client, cy.client, di.client, admin],
@@ -304,7 +305,7 @@ test "nobody can tell that a chain went round someone because they were added to
     with scenarios {
   set_time_limit(20m)
   two_worlds.run(play, worlds => {
-    (Cast { ann, bo, cy, .. }, admin) = (cast(), curious_admin())
+    (ForkAtBo { ann, bo, cy, .. }, admin) = (fork_at_bo(), curious_admin())
     hal = admitted("hal", :law)
 
     // Ivy keeps Hal's own forecast from depending on Cy.
@@ -327,31 +328,31 @@ test "someone who is added can't tell, whether they have the request, had it or 
     with scenarios {
   set_time_limit(20m)
   two_worlds.run(play, worlds => {
-    (Cast { ann, bo, cy, ed, .. }, admin) = (cast(), curious_admin())
+    (ForkAtBo { ann, bo, cy, flo, .. }, admin) = (fork_at_bo(), curious_admin())
     id = ask_about_law(ann)
     passes_on(bo, id, cy)
     _ = worlds.secretly(
       owner: ann.client,
-      outsiders: [bo.client, cy.client, ed.client, admin],
+      outsiders: [bo.client, cy.client, flo.client, admin],
       () => {
         for person in [bo, cy] { adds(ann, id, person) }
-        ann.client.post_call(Server.requests.set_kept_from(id, ed.id, true))
+        ann.client.post_call(Server.requests.set_kept_from(id, flo.id, true))
       },
     )
-    try_as_its_asker([bo.client, cy.client, ed.client, admin], id, ed)
+    try_as_its_asker([bo.client, cy.client, flo.client, admin], id, flo)
   })
 }
 
 test "adding a name doesn't tell an asker whether that person declined" with scenarios {
   set_time_limit(20m)
   two_worlds.run(play, worlds => {
-    (ann, bo, cy, di) =
-      (admitted("ann"), admitted("bo"), admitted("cy", :law), admitted("di", :law))
+    (ann, bo, cy, flo) =
+      (admitted("ann"), admitted("bo"), admitted("cy", :law), admitted("flo", :law))
     _ = worlds.secretly_either(
       owner: cy.client,
       outsiders: [ann.client, curious_admin()],
       () => ask_and_be_declined(ann, bo, cy),
-      () => ask_and_be_declined(ann, bo, di),
+      () => ask_and_be_declined(ann, bo, flo),
     )
     adds(ann, ann.client.send(Server.requests.mine())[0].id, cy)
   })
@@ -360,7 +361,7 @@ test "adding a name doesn't tell an asker whether that person declined" with sce
 test "nobody can tell that their word has been ignored, or that another's has" with scenarios {
   set_time_limit(20m)
   two_worlds.run(play, worlds => {
-    (Cast { ann, bo, cy, .. }, admin) = (cast(), curious_admin())
+    (ForkAtBo { ann, bo, cy, .. }, admin) = (fork_at_bo(), curious_admin())
     ann.client.send(Server.circle.set_known(cy.id, true))
     _ = worlds.secretly(
       owner: cy.client,
@@ -377,19 +378,19 @@ test "nobody can tell that their word has been ignored, or that another's has" w
 test "those off the answered chain can't tell that thanks were sent" with scenarios {
   set_time_limit(20m)
   two_worlds.run(play, worlds => {
-    (Cast { ann, bo, cy, di, ed }, admin) = (cast(), curious_admin())
+    (ForkAtBo { ann, bo, cy, di, flo }, admin) = (fork_at_bo(), curious_admin())
     id = ask_about_law(ann)
     passes_on(bo, id, cy)
     acquaint([ann, di])  // so that the next chain leaves Bo out
     cy.client.send(Server.introductions.decline(id))
-    passes_on(di, id, ed)
-    ed.client.send(Server.introductions.advise(id, "Never too late."))
+    passes_on(di, id, flo)
+    flo.client.send(Server.introductions.advise(id, "Never too late."))
     _ = worlds.secretly(
       owner: ann.client,
       outsiders: [bo.client, cy.client, admin],
       () => ann.client.post_call(Server.requests.thank(id, "Thank you.")),
     )
-    try_as_its_asker([bo.client, cy.client, admin], id, ed)
+    try_as_its_asker([bo.client, cy.client, admin], id, flo)
   })
 }
 
@@ -406,8 +407,7 @@ fn try_as_its_asker(outsiders: [TestClient], id: Str, person: Graduate) {
 // left waiting for the friend.
 fn set_up_chain(name: Str) -> (Graduate, Graduate, Graduate) {
   (asker, friend, adviser) = (admitted(name), admitted("friend-{name}"), admitted("adviser-{name}"))
-  both_fields = Profile { class_year: 2015, fields: [:finance, :law], is_advising: true }
-  save_profile(adviser.client, both_fields)
+  advises_in(adviser, [:finance, :law])
   acquaint([asker, friend, adviser])
   expect asker.client.send(Server.requests.distance(:law)) == 1
   asking = Server.requests.ask(:law, "{name}'s subject", "{name}'s details")

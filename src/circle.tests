@@ -6,7 +6,7 @@ import ../share/career_fields { CareerField }
 import ./main { play }
 import ./people
 import ./person { Person, Profile }
-import ./testing/casts { Six, six }
+import ./testing/casts { ForkAtAnn, fork_at_ann }
 import ./testing/steps { ask_about_law, statuses }
 import ./testing/tables { network_of }
 import ./testing/users {
@@ -151,7 +151,7 @@ test "the longest profile can be found by all its words, with every field checke
 test "a disabled friend stays in a circle, and once removed isn't back in it when he's enabled"
     with test_tabs {
   play(() => {
-    (Six { ann, bo, cy, di, ed, .. }, admin) = (six(), signed_in("admin"))
+    (ForkAtAnn { ann, bo, cy, di, ed, .. }, admin) = (fork_at_ann(), signed_in("admin"))
     admin.send(Server.people.set_disabled(bo.id, true))
     tab = ann.client.open_tab("/circle")
     expect tab.texts(css("h2")) == ["Confirmed 1", "Not in the network just now 1"]

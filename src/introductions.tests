@@ -3,7 +3,7 @@ import server/scenarios
 import ./circle
 import ./main { play }
 import ./requests
-import ./testing/casts { Cast, cast }
+import ./testing/casts { ForkAtBo, fork_at_bo }
 import ./testing/steps { ask_about_law, passes_on, progress_of, statuses }
 import ./testing/users { Graduate }
 
@@ -15,27 +15,27 @@ fn notes_read_by(graduate: Graduate, id: Str) -> List<Text> {
 
 test "a request goes round a refusal, gathers notes, and is answered" {
   play(() => {
-    Cast { ann, bo, cy, di, ed } = cast()
+    ForkAtBo { ann, bo, cy, di, flo } = fork_at_bo()
     id = ask_about_law(ann)
     expect statuses(bo) == [:waiting] and statuses(cy).is_empty()
     passes_on(bo, id, cy, "From Bo")
     cy.client.send(Server.introductions.decline(id))
-    expect statuses(bo) == [:passed_on] and statuses(ed).is_empty()
-    passes_on(di, id, ed, "From Di")
-    ed.client.send(Server.introductions.advise(id, "Never too late."))
+    expect statuses(bo) == [:passed_on] and statuses(flo).is_empty()
+    passes_on(di, id, flo, "From Di")
+    flo.client.send(Server.introductions.advise(id, "Never too late."))
 
     answered = ann.client.send(Server.requests.one(id))
     expect answered.progress is :answered(advice) and advice.text == "Never too late."
     expect answered.helpers.map(it => it.name) == ["Bo", "Di"]
-    expect notes_read_by(ed, id) == ["From Bo", "From Di"] and notes_read_by(cy, id) == ["From Bo"]
-    expect [bo, cy, di, ed].flat_map(statuses)
+    expect notes_read_by(flo, id) == ["From Bo", "From Di"] and notes_read_by(cy, id) == ["From Bo"]
+    expect [bo, cy, di, flo].flat_map(statuses)
       == [:led_to_advice, :declined, :led_to_advice, :advised]
   })
 }
 
 test "nobody can see or decide a request before it reaches them, or decide twice" {
   play(() => {
-    Cast { ann, bo, cy, .. } = cast()
+    ForkAtBo { ann, bo, cy, .. } = fork_at_bo()
     id = ask_about_law(ann)
     for early in [ann, cy] {
       expect early.client.send(Server.introductions.one(id)) fails e and e.kind is :not_found
@@ -55,7 +55,7 @@ test "nobody can see or decide a request before it reaches them, or decide twice
 
 test "only the adviser answers, and an answered request can't be withdrawn" {
   play(() => {
-    Cast { ann, bo, cy, .. } = cast()
+    ForkAtBo { ann, bo, cy, .. } = fork_at_bo()
     id = ask_about_law(ann)
     advising = Server.introductions.advise(id, "Yes")
     expect bo.client.send(advising) fails e and e.message.contains("asked to pass this on")
@@ -69,7 +69,7 @@ test "only the adviser answers, and an answered request can't be withdrawn" {
 
 test "a note that was written for one person isn't sent straight to another" {
   play(() => {
-    Cast { ann, bo, cy, di, .. } = cast()
+    ForkAtBo { ann, bo, cy, di, .. } = fork_at_bo()
     id = ask_about_law(ann)
     cy.client.send(Server.circle.set_known(bo.id, false))
     expect passes_on(bo, id, cy) fails e
@@ -81,7 +81,7 @@ test "a note that was written for one person isn't sent straight to another" {
 
 test "of an agreement, a refusal and a withdrawal at once, at most one decision counts" {
   play(() => {
-    Cast { ann, bo, cy, .. } = cast()
+    ForkAtBo { ann, bo, cy, .. } = fork_at_bo()
     id = ask_about_law(ann)
     replies = simulate(only: [], () => tasks.map_index(3, i => match i {
       0 => bo.client.post_call(Server.introductions.pass_on(id, Seen.of(some(cy.id)), "Hello"))
@@ -103,7 +103,7 @@ test "of an agreement, a refusal and a withdrawal at once, at most one decision 
 test "a request is passed on once, even if the server crashes or its disk fails" {
   set_time_limit(120s)
   play(() => {
-    Cast { ann, bo, cy, .. } = cast()
+    ForkAtBo { ann, bo, cy, .. } = fork_at_bo()
     id = ask_about_law(ann)
     passing = Server.introductions.pass_on(id, Seen.of(some(cy.id)), "From Bo")
     same_call = bo.client.with_header("idempotency-key", "k1")

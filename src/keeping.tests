@@ -6,7 +6,7 @@ import ./main { play }
 import ./person { Profile }
 import ./requests
 import ./people
-import ./testing/casts { Six, six }
+import ./testing/casts { ForkAtAnn, fork_at_ann }
 import ./testing/steps {
   adds, ask_about_law, asks_without, is_refused_another_look, names_on, passes_on, progress_of,
   statuses,
@@ -30,7 +30,7 @@ fn newcomer() -> Graduate {
 
 test "a request goes round someone on its list, whether or not its asker knows them" {
   play(() => {
-    Six { ann, bo, cy, di, ed, flo } = six()
+    ForkAtAnn { ann, bo, cy, di, ed, flo } = fork_at_ann()
     boss = if each(true, false) { bo } else { cy }
     wait(10s)
     since = checkpoint()
@@ -54,7 +54,8 @@ const too_many = "You can keep a request from up to 5 people."
 
 test "asking and its forecast refuse the asker's own name, a sixth, and anyone who isn't a member" {
   play(() => {
-    (Six { ann, bo, cy, di, ed, flo }, gus, hal) = (six(), admitted("Gus"), admitted("Hal"))
+    (ForkAtAnn { ann, bo, cy, di, ed, flo }, gus, hal) =
+      (fork_at_ann(), admitted("Gus"), admitted("Hal"))
     signed_in("admin").send(Server.people.set_disabled(hal.id, true))
     refused: List<(List<Graduate>, Str)> = [
       ([bo, ann], yourself),
@@ -90,7 +91,7 @@ fn gus_known_to(friend: Graduate) -> Graduate {
 test "taking a name off moves nothing until the next daily look, or Look again" {
   set_time_limit(120s)
   play(() => {
-    Six { ann, bo, di, flo, .. } = six()
+    ForkAtAnn { ann, bo, di, flo, .. } = fork_at_ann()
     wait(10s)
     since = checkpoint()
     expect forecast_without(ann, [bo, flo]) is none
@@ -111,7 +112,7 @@ test "taking a name off moves nothing until the next daily look, or Look again" 
 
 test "adding the person who is next breaks the chain, and its holder is told of another" {
   play(() => {
-    Six { ann, bo, cy, .. } = six()
+    ForkAtAnn { ann, bo, cy, .. } = fork_at_ann()
     (gus, id) = (gus_known_to(bo), ask_about_law(ann))
     expect bo.client.send(Server.introductions.one(id)).next?.card.id == cy.id
     adds(ann, id, cy)
@@ -126,7 +127,7 @@ test "adding the person who is next breaks the chain, and its holder is told of 
 test "someone who is added after they've agreed can still open it, and it still goes through them" {
   set_time_limit(120s)
   play(() => {
-    Six { ann, bo, cy, .. } = six()
+    ForkAtAnn { ann, bo, cy, .. } = fork_at_ann()
     (gus, id) = (gus_known_to(bo), ask_about_law(ann))
     passes_on(bo, id, cy, "From Bo")
     adds(ann, id, bo)
@@ -138,7 +139,7 @@ test "someone who is added after they've agreed can still open it, and it still 
 
 test "someone who is added while they have a request keeps it, and can pass it on" {
   play(() => {
-    Six { ann, bo, cy, .. } = six()
+    ForkAtAnn { ann, bo, cy, .. } = fork_at_ann()
     id = ask_about_law(ann)
     before = bo.client.send(Server.introductions.one(id))
     adds(ann, id, bo)
@@ -150,7 +151,7 @@ test "someone who is added while they have a request keeps it, and can pass it o
 
 test "a closed request's list is fixed, and the next request's starts empty" {
   play(() => {
-    Six { ann, bo, cy, di, ed, flo } = six()
+    ForkAtAnn { ann, bo, cy, di, ed, flo } = fork_at_ann()
     id = asks_without(ann, [bo])
     if each(true, false) {
       ann.client.send(Server.requests.withdraw(id))
@@ -169,7 +170,7 @@ test "a closed request's list is fixed, and the next request's starts empty" {
 
 test "a list has up to five other members, each once" {
   play(() => {
-    Six { ann, bo, cy, di, ed, flo } = six()
+    ForkAtAnn { ann, bo, cy, di, ed, flo } = fork_at_ann()
     id = asks_without(ann, [bo, flo])
     adds(ann, id, bo)
     removes(ann, id, ed)
@@ -186,7 +187,7 @@ test "a list has up to five other members, each once" {
 
 test "nobody else can change a list, not even its request's holder or an admin" {
   play(() => {
-    Six { ann, bo, di, flo, .. } = six()
+    ForkAtAnn { ann, bo, di, flo, .. } = fork_at_ann()
     (id, admin) = (asks_without(ann, [bo]), Graduate { id: "", client: invited("hal", :admin).0 })
     expect statuses(di) == [:waiting] and removes(admin, id, bo) fails e and e.kind is :forbidden
     save_profile(admin.client, Profile { class_year: 2015 })
@@ -201,7 +202,7 @@ test "nobody else can change a list, not even its request's holder or an admin" 
 
 test "someone stays on a list while they're disabled, and once they're enabled again" {
   play(() => {
-    (Six { ann, bo, flo, .. }, admin) = (six(), signed_in("admin"))
+    (ForkAtAnn { ann, bo, flo, .. }, admin) = (fork_at_ann(), signed_in("admin"))
     id = asks_without(ann, [bo, flo])
     admin.send(Server.people.set_disabled(bo.id, true))
     adds(ann, id, bo)
@@ -218,7 +219,7 @@ test "someone stays on a list while they're disabled, and once they're enabled a
 test "if a name is added as the request is passed to them, it's kept, and counts from then" {
   set_time_limit(120s)
   play(() => {
-    Six { ann, bo, cy, .. } = six()
+    ForkAtAnn { ann, bo, cy, .. } = fork_at_ann()
     id = ask_about_law(ann)
     has_reached = simulate(only: [], () => tasks.map_index(2, i => {
       if i == 0 {
@@ -241,7 +242,7 @@ test "if a name is added as the request is passed to them, it's kept, and counts
 test "of two names that are added at once, just one takes the last place" {
   set_time_limit(120s)
   play(() => {
-    Six { ann, bo, cy, di, ed, flo } = six()
+    ForkAtAnn { ann, bo, cy, di, ed, flo } = fork_at_ann()
     (id, rivals) = (asks_without(ann, [bo, cy, di, ed]), [flo, admitted("Gus")])
     were_added = simulate(only: [], () => tasks.map_index(2, i => {
       adds(ann, id, rivals[i]) catch refusal {

@@ -5,7 +5,7 @@ import ./introductions
 import ./main { play }
 import ./people
 import ./requests
-import ./testing/casts { Cast, cast }
+import ./testing/casts { ForkAtBo, fork_at_bo }
 import ./testing/steps { ask_about_law, passes_on, progress_of, statuses }
 import ./testing/users { signed_in }
 
@@ -13,7 +13,7 @@ with scenarios
 
 test "each person has a week of their own, even across a restart" with test_tabs {
   play(() => {
-    Cast { ann, bo, cy, di, .. } = cast()
+    ForkAtBo { ann, bo, cy, di, .. } = fork_at_bo()
     id = ask_about_law(ann)
     wait(72h)
     passes_on(bo, id, cy)
@@ -39,7 +39,7 @@ test "each person has a week of their own, even across a restart" with test_tabs
 
 test "a request goes round someone who is disabled, and stops if its asker is" {
   play(() => {
-    (Cast { ann, bo, cy, di, .. }, admin) = (cast(), signed_in("admin"))
+    (ForkAtBo { ann, bo, cy, di, .. }, admin) = (fork_at_bo(), signed_in("admin"))
     passes_on(bo, ask_about_law(ann), cy)
 
     // The second call finds that Cy no longer holds it, and leaves it with Di.
@@ -54,7 +54,7 @@ test "a request goes round someone who is disabled, and stops if its asker is" {
 
 test "someone who is enabled again is back in the chains" {
   play(() => {
-    (Cast { ann, cy, .. }, admin) = (cast(), signed_in("admin"))
+    (ForkAtBo { ann, cy, .. }, admin) = (fork_at_bo(), signed_in("admin"))
     for (is_disabled, between) in [(true, 2), (false, 1)] {
       admin.send(Server.people.set_disabled(cy.id, is_disabled))
       expect ann.client.send(Server.requests.distance(:law)) == between
@@ -65,7 +65,7 @@ test "someone who is enabled again is back in the chains" {
 test "a request moves once if its holder answers just as they're disabled" {
   set_time_limit(120s)
   play(() => {
-    (Cast { ann, bo, cy, di, .. }, admin) = (cast(), signed_in("admin"))
+    (ForkAtBo { ann, bo, cy, di, .. }, admin) = (fork_at_bo(), signed_in("admin"))
     id = ask_about_law(ann)
     passes_on(bo, id, cy)
     replies = simulate(only: [], () => tasks.map_index(2, i => match i {

@@ -6,7 +6,7 @@ import ./main { play }
 import ./people
 import ./person { Profile }
 import ./requests
-import ./testing/casts { Cast, cast, six }
+import ./testing/casts { ForkAtBo, fork_at_ann, fork_at_bo }
 import ./testing/steps { ask_about_law, passes_on, statuses }
 import ./testing/users {
   acquaint, admitted, application_by, joined, mail_to, save_profile, signed_in,
@@ -25,7 +25,7 @@ test "a newcomer is mailed when they're admitted" {
 
 test "each person is mailed when a request reaches them, and its asker when it ends" {
   play(() => {
-    Cast { ann, bo, cy, di, .. } = cast()
+    ForkAtBo { ann, bo, cy, di, .. } = fork_at_bo()
     wait(10s)
     since = checkpoint()
     id = ask_about_law(ann)
@@ -44,7 +44,7 @@ test "each person is mailed when a request reaches them, and its asker when it e
     }
 
     expect mail_to("Ann", since) == ["{news} https://app.example/requests/{id}"]
-    expect mail_to("Bo", since) == [waiting] and mail_to("Ed", since).is_empty()
+    expect mail_to("Bo", since) == [waiting] and mail_to("Flo", since).is_empty()
   })
 }
 
@@ -65,7 +65,7 @@ test "people are also mailed when a request reaches them after a silence, or a s
 
 test "after the relay has been down, only the mail that's still true is sent" {
   play(() => {
-    Cast { ann, bo, cy, .. } = cast()
+    ForkAtBo { ann, bo, cy, .. } = fork_at_bo()
     wait(10s)
     set_peer("smtp", :down)
     passes_on(bo, ask_about_law(ann), cy)
@@ -78,18 +78,19 @@ test "after the relay has been down, only the mail that's still true is sent" {
 
 test "thanks are mailed to the chain that was answered, and not to a helper in an earlier one" {
   play(() => {
-    Cast { ann, bo, cy, di, ed } = cast()
+    ForkAtBo { ann, bo, cy, di, flo } = fork_at_bo()
     id = ask_about_law(ann)
     passes_on(bo, id, cy)
     acquaint([ann, di])
     cy.client.send(Server.introductions.decline(id))
-    passes_on(di, id, ed)
-    ed.client.send(Server.introductions.advise(id, "Never too late."))
+    passes_on(di, id, flo)
+    flo.client.send(Server.introductions.advise(id, "Never too late."))
     wait(10s)
 
     since = checkpoint()
     ann.client.send(Server.requests.thank(id, "Thank you."))
-    expect ["Ann", "Bo", "Cy", "Di", "Ed"].map(name => mail_to(name, since).size) == [0, 0, 0, 1, 1]
+    expect ["Ann", "Bo", "Cy", "Di", "Flo"].map(name => mail_to(name, since).size)
+      == [0, 0, 0, 1, 1]
     expect statuses(bo) == [:passed_on]
       and bo.client.send(Server.introductions.one(id)).thanks is none
   })
@@ -109,7 +110,7 @@ fn comes_back_after(outage: Duration) -> Checkpoint {
 test "after an outage of days, a request's holder is mailed, and not someone who had it earlier" {
   set_time_limit(120s)
   play(() => {
-    ann = six().ann
+    ann = fork_at_ann().ann
     wait(10s)
     set_peer("smtp", :down)
     _ = ask_about_law(ann)
@@ -124,7 +125,7 @@ type Mishap = nothing | restart | disabled_for_an_hour
 test "each kind of mail that's still true goes out once, after an outage of up to 30 days" {
   set_time_limit(5m)
   play(() => {
-    (Cast { ann, bo, cy, .. }, admin) = (cast(), signed_in("admin"))
+    (ForkAtBo { ann, bo, cy, .. }, admin) = (fork_at_bo(), signed_in("admin"))
     (hal, ivy) = (admitted("Hal"), admitted("Ivy", :law))
     (jo, kim) = (admitted("Jo"), admitted("Kim", :law))
     for pair in [[hal, ivy], [jo, kim]] { acquaint(pair) }

@@ -10,7 +10,7 @@ import ./person { Profile }
 import ./reset
 import ./roles { Role }
 import ./profiles
-import ./testing/casts { Cast, cast }
+import ./testing/casts { ForkAtBo, fork_at_bo }
 import ./testing/steps { ask_about_law, passes_on }
 import ./testing/users {
   admitted, corrects, id_of, invited, joined, mailed_code, particulars_of, save_profile, signed_in,
@@ -106,7 +106,7 @@ test "staff correct members, and admins correct anyone, themselves included" wit
 
 test "a correction shows wherever its person does, and changes nothing else" with scenarios {
   play(() => {
-    (Cast { ann, bo, cy, .. }, (clerk, _)) = (cast(), invited("clerk", :staff))
+    (ForkAtBo { ann, bo, cy, .. }, (clerk, _)) = (fork_at_bo(), invited("clerk", :staff))
     save_profile(ann.client, Profile {
       class_year: 2015,
       city: "Leeds",

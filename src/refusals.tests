@@ -11,7 +11,9 @@ import ./requests
 import ./testing/casts { ann_bo_and_cy }
 import ./testing/steps { ask_about_law, is_refused_another_look, passes_on, progress_of, statuses }
 import ./testing/tables { a_asks, at, choose, network_of }
-import ./testing/users { Graduate, acquaint, admitted, mail_to, save_profile, signed_in }
+import ./testing/users {
+  Graduate, acquaint, admitted, advises_in, mail_to, save_profile, signed_in,
+}
 
 fn ask_be_declined_and_withdraw(asker: Graduate, friend: Graduate, adviser: Graduate) {
   id = ask_about_law(asker)
@@ -41,6 +43,7 @@ test "someone who declined isn't reached by the asker's next request in that fie
 test "a refusal doesn't cover another field, or another asker" with scenarios {
   play(() => {
     (ann, bo, cy) = ann_bo_and_cy()
+    advises_in(cy, [:finance, :law])
     ask_be_declined_and_withdraw(ann, bo, cy)
     passes_on(bo, ann.client.send(Server.requests.ask(:finance, "Debts", "How?")), cy)
     _ = ask_about_law(bo)
@@ -53,7 +56,7 @@ test "a new request goes round a helper who declined, without a word of it"
   play(() => {
     (ann, bo, _) = ann_bo_and_cy()
     di = admitted("Di")
-    acquaint([ann, di, admitted("Flo"), admitted("Ed", :law)])
+    acquaint([ann, di, admitted("Ed"), admitted("Flo", :law)])
     first = ask_about_law(ann)
     bo.client.send(Server.introductions.decline(first))
     ann.client.send(Server.requests.withdraw(first))
@@ -98,6 +101,7 @@ fn form_for_law(asker: Graduate) -> BrowserTab {
 test "the form gives everyone the rule, and its forecast follows it" with scenarios, test_tabs {
   play(() => {
     (ann, bo, cy) = ann_bo_and_cy()
+    advises_in(cy, [:finance, :law])
     ask_be_declined_and_withdraw(ann, bo, cy)
     (anns, bos) = (form_for_law(ann), form_for_law(bo))
     for tab in [anns, bos] {

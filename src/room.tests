@@ -14,7 +14,7 @@ import ./state
 import ./testing/casts { ann_bo_and_cy }
 import ./testing/steps { ask_about_law, is_refused_another_look, passes_on, progress_of, statuses }
 import ./testing/tables { a_asks, at, choose, network_of, set_limit }
-import ./testing/users { Graduate, acquaint, admitted, count_of, mail_to, sets_limit }
+import ./testing/users { Graduate, acquaint, admitted, advises_in, count_of, mail_to, sets_limit }
 
 test "a request has no chain while its only adviser has no room" with scenarios {
   play(() => {
@@ -75,13 +75,14 @@ test "someone who has no room is still gone through if they've agreed, and can s
     with scenarios {
   play(() => {
     (ann, bo, cy) = ann_bo_and_cy()
-    di = admitted("Di", :law)
-    acquaint([bo, di])
+    advises_in(cy, [:finance, :law])
+    flo = admitted("Flo", :law)
+    acquaint([bo, flo])
     sets_limit(bo, 1)
     id = ask_about_law(ann)
     passes_on(bo, id, cy)
     cy.client.send(Server.introductions.decline(id))
-    expect statuses(di) == [:waiting] and count_of(bo) == 1
+    expect statuses(flo) == [:waiting] and count_of(bo) == 1
 
     in_finance = Server.requests.ask(:finance, "Debts", "How?")
     expect progress_of(ann, ann.client.send(in_finance)) is :stuck
@@ -131,11 +132,11 @@ test "length comes first, then the lowest sum of counts, and then the older acco
   (bos_count, knows_flo, expected) = each((2, false, "Di"), (1, false, "Bo"), (1, true, "Flo"))
   play(() => {
     (ann, bo, _) = ann_bo_and_cy()
-    (di, ed, flo) = (admitted("Di"), admitted("Ed", :law), admitted("Flo", :law))
+    (di, jo, flo) = (admitted("Di"), admitted("Jo", :law), admitted("Flo", :law))
     raise_count(bo, bos_count, "Gus")
-    raise_count(ed, 1, "Hal")
+    raise_count(jo, 1, "Hal")
     raise_count(flo, 4, "Ivy")
-    acquaint([ann, di, ed])
+    acquaint([ann, di, jo])
     if knows_flo { acquaint([ann, flo]) }
 
     _ = ask_about_law(ann)

@@ -8,7 +8,7 @@ import ./main { play }
 import ./people
 import ./person { Profile }
 import ./requests
-import ./testing/casts { Cast, Six, cast, six }
+import ./testing/casts { ForkAtAnn, ForkAtBo, fork_at_ann, fork_at_bo }
 import ./testing/pages { about_list, too_late }
 import ./testing/steps { ask_about_law, asks_without, names_on, passes_on, statuses }
 import ./testing/users {
@@ -28,7 +28,7 @@ fn comes_to_show(tab: BrowserTab, chain: Str) -> Bool {
 
 test "an asker watches their request go round a refusal, and reads the answer" {
   play(() => {
-    Cast { ann, bo, cy, di, ed } = cast()
+    ForkAtBo { ann, bo, cy, di, flo } = fork_at_bo()
     tab = ann.client.open_tab("/")
     tab.click("Ask for advice")
     tab.type("Field", "Design")
@@ -47,9 +47,9 @@ test "an asker watches their request go round a refusal, and reads the answer" {
     cy.client.send(Server.introductions.decline(id))
     expect comes_to_show(tab, "You asked, Bo passed it on, Someone has it now, An adviser to come")
     expect tab.screen().contains("An earlier chain didn't work out")
-    passes_on(di, id, ed)
-    ed.client.send(Server.introductions.advise(id, "Never too late."))
-    expect comes_to_show(tab, "You asked, Bo passed it on, Di passed it on, Ed answered")
+    passes_on(di, id, flo)
+    flo.client.send(Server.introductions.advise(id, "Never too late."))
+    expect comes_to_show(tab, "You asked, Bo passed it on, Di passed it on, Flo answered")
     expect tab.texts(css(".prose")) == ["Is it too late?", "Never too late."]
   })
 }
@@ -89,7 +89,7 @@ test "a request was asked just now until it's a minute old" {
 
 test "an asker is told that no chain is left, looks again, and withdraws" {
   play(() => {
-    Cast { ann, bo, ed, .. } = cast()
+    ForkAtBo { ann, bo, flo, .. } = fork_at_bo()
     bo.client.send(Server.introductions.decline(ask_about_law(ann)))
     tab = ann.client.open_tab("/")
     expect tab.texts(css(".tile .badge")) == ["No chain left"]
@@ -97,19 +97,19 @@ test "an asker is told that no chain is left, looks again, and withdraws" {
     tab.click("Look again")
     expect tab.is_visible("There's still no chain to a willing adviser.")
 
-    acquaint([ann, ed])
+    acquaint([ann, flo])
     tab.click("Look again")
     expect chain_on(tab) == "You asked, An adviser has it now"
     tab.click("Withdraw")
     tab.click("Withdraw it")
     tab.click("Home")
-    expect tab.texts(css(".tile .badge")) == ["Withdrawn"] and statuses(ed) == [:withdrawn]
+    expect tab.texts(css(".tile .badge")) == ["Withdrawn"] and statuses(flo) == [:withdrawn]
   })
 }
 
 test "a request is passed on, declined and answered through the page" {
   play(() => {
-    Cast { ann, bo, cy, di, ed } = cast()
+    ForkAtBo { ann, bo, cy, di, flo } = fork_at_bo()
     bos = bo.client.open_tab("/")
     expect bos.is_visible("Nobody is waiting for you.")
     id = ask_about_law(ann)
@@ -128,17 +128,17 @@ test "a request is passed on, declined and answered through the page" {
     cys.click("Decline it")
     expect chain_on(cys) == "Ann asked, Bo passed it on, You declined"
 
-    passes_on(di, id, ed, "Bo vouches for her.")
-    eds = ed.client.open_tab("/")
-    expect eds.texts(css(".received .badge")) == ["Your advice?"]
-      and eds.has_text(css("a.tile"), "Through Di")
-    eds.click(css("a.tile"))
-    expect chain_on(eds) == "Ann asked, Bo passed it on, Di passed it on, You have it now"
-    expect eds.texts(css(".prose"))
+    passes_on(di, id, flo, "Bo vouches for her.")
+    flos = flo.client.open_tab("/")
+    expect flos.texts(css(".received .badge")) == ["Your advice?"]
+      and flos.has_text(css("a.tile"), "Through Di")
+    flos.click(css("a.tile"))
+    expect chain_on(flos) == "Ann asked, Bo passed it on, Di passed it on, You have it now"
+    expect flos.texts(css(".prose"))
       == ["Is it too late?", "We rowed together.", "Bo vouches for her."]
-    eds.type("Your advice", "Never too late.")
-    eds.click("Send advice")
-    expect eds.is_visible("Your advice has been sent.")
+    flos.type("Your advice", "Never too late.")
+    flos.click("Send advice")
+    expect flos.is_visible("Your advice has been sent.")
     bos.click("Home")
     expect becomes_true(15s, () => bos.texts(css(".received .badge")) == ["Led to advice"])
   })
@@ -155,7 +155,7 @@ fn warns_above_note(tab: BrowserTab) -> Bool {
 
 test "a holder is warned that others may read their note, and that agreeing is final" {
   play(() => {
-    Cast { ann, bo, .. } = cast()
+    ForkAtBo { ann, bo, .. } = fork_at_bo()
     tab = bo.client.open_tab("/introductions/{ask_about_law(ann)}")
     expect tab.is_visible("Will you pass this on to Cy?") and warns_above_note(tab)
   })
@@ -163,7 +163,7 @@ test "a holder is warned that others may read their note, and that agreeing is f
 
 test "a holder isn't told who is next if the request has to go to someone else first" {
   play(() => {
-    (Cast { ann, bo, cy, .. }, fay) = (cast(), admitted("Fay"))
+    (ForkAtBo { ann, bo, cy, .. }, fay) = (fork_at_bo(), admitted("Fay"))
     id = ask_about_law(ann)
     acquaint([ann, fay, bo])
     ann.client.send(Server.circle.set_known(bo.id, false))
@@ -179,7 +179,7 @@ test "a holder isn't told who is next if the request has to go to someone else f
 
 test "a holder is told if their note will go past their friend, who has already agreed" {
   play(() => {
-    (Cast { ann, bo, cy, di, .. }, fay) = (cast(), admitted("Fay"))
+    (ForkAtBo { ann, bo, cy, di, .. }, fay) = (fork_at_bo(), admitted("Fay"))
     id = ask_about_law(ann)
     passes_on(bo, id, cy)
     acquaint([ann, fay, bo])
@@ -199,7 +199,7 @@ test "a holder is told if their note will go past their friend, who has already 
 // NOTES.md accepts that they can, so long as the page says so.
 test "people are warned that a refusal, or being willing to advise, can be worked out" {
   play(() => {
-    Cast { ann, bo, .. } = cast()
+    ForkAtBo { ann, bo, .. } = fork_at_bo()
     tab = bo.client.open_tab("/profile")
     expect tab.screen().contains("though any member may be able to work it out")
     tab.visit("/introductions/{ask_about_law(ann)}")
@@ -210,7 +210,7 @@ test "people are warned that a refusal, or being willing to advise, can be worke
 
 test "a note is sent once, whatever the network does" {
   play(() => {
-    Cast { ann, bo, cy, .. } = cast()
+    ForkAtBo { ann, bo, cy, .. } = fork_at_bo()
     tab = bo.client.open_tab("/introductions/{ask_about_law(ann)}")
     tab.type("Your note", "We rowed together.")
     tab.set_network(each(:lost_request(1), :lost_reply(1), :repeat(5s)))
@@ -223,7 +223,7 @@ test "a note is sent once, whatever the network does" {
 
 test "someone whose note is overtaken by a withdrawal is told so" {
   play(() => {
-    Cast { ann, bo, cy, .. } = cast()
+    ForkAtBo { ann, bo, cy, .. } = fork_at_bo()
     id = ask_about_law(ann)
     tab = bo.client.open_tab("/introductions/{id}")
     tab.type("Your note", "We rowed together.")
@@ -238,26 +238,26 @@ test "someone whose note is overtaken by a withdrawal is told so" {
 
 test "thanks go once, to the chain that led to the advice" {
   play(() => {
-    Cast { ann, bo, cy, di, ed } = cast()
+    ForkAtBo { ann, bo, cy, di, flo } = fork_at_bo()
     id = ask_about_law(ann)
     thanking = Server.requests.thank(id, "Thanks.")
     expect ann.client.send(thanking) fails e and e.message == "This request hasn't been answered."
     passes_on(bo, id, cy, "From Bo")
     cy.client.send(Server.introductions.decline(id))
-    passes_on(di, id, ed, "From Di")
-    ed.client.send(Server.introductions.advise(id, "From Ed"))
+    passes_on(di, id, flo, "From Di")
+    flo.client.send(Server.introductions.advise(id, "From Flo"))
     expect bo.client.send(thanking) fails e and e.kind is :not_found
 
     tab = ann.client.open_tab("/requests/{id}")
     tab.type("Say thank you", "From Ann")
     tab.click("Send thanks")
-    expect tab.texts(css(".prose"))[1..].join(", ") == "From Ed, From Ann"
+    expect tab.texts(css(".prose"))[1..].join(", ") == "From Flo, From Ann"
     expect ann.client.send(thanking) fails e and e.message == "You've already sent your thanks."
     for (reader, expected) in [
       (bo, "From Bo, From Ann"),
       (cy, "From Bo"),
       (di, "From Bo, From Di, From Ann"),
-      (ed, "From Bo, From Di, From Ed, From Ann"),
+      (flo, "From Bo, From Di, From Flo, From Ann"),
     ] {
       expect reader.client.open_tab("/introductions/{id}").texts(css(".prose"))[1..].join(", ")
         == expected
@@ -267,7 +267,7 @@ test "thanks go once, to the chain that led to the advice" {
 
 test "the home screen lists the latest first, and who has yet to be confirmed" {
   play(() => {
-    Cast { ann, bo, cy, di, .. } = cast()
+    ForkAtBo { ann, bo, cy, di, .. } = fork_at_bo()
     first = ann.client.send(Server.requests.ask(:law, "From Ann", "Hello"))
     _ = ann.client.send(Server.requests.ask(:arts, "In another field", "Hello"))
     _ = bo.client.send(Server.requests.ask(:law, "From Bo", "Hello"))
@@ -312,7 +312,7 @@ fn sends(tab: BrowserTab) -> Text {
 
 test "the forecast follows the names that are picked, and the request is kept from them" {
   play(() => {
-    Six { ann, bo, di, .. } = six()
+    ForkAtAnn { ann, bo, di, .. } = fork_at_ann()
     (tab, name) = (filled_form(ann), each("Bo", "Cy"))
     expect tab.texts(css(".forecast")) == ["The nearest adviser is 1 introduction away."]
     picks(tab, "Keep it from", name)
@@ -331,7 +331,7 @@ test "the forecast follows the names that are picked, and the request is kept fr
 
 test "a request isn't sent while a name is typed and not picked" {
   play(() => {
-    Six { ann, bo, .. } = six()
+    ForkAtAnn { ann, bo, .. } = fork_at_ann()
     tab = filled_form(ann)
     tab.type("Keep it from", "Bo")
     if each(true, false) { tab.press("enter") } else { tab.click("Send request") }
@@ -344,7 +344,7 @@ test "a request isn't sent while a name is typed and not picked" {
 
 test "after a reload, a form doesn't come back ready to send without its list" {
   play(() => {
-    tab = filled_form(six().ann)
+    tab = filled_form(fork_at_ann().ann)
     picks(tab, "Keep it from", "Bo")
     wait(2s)
     tab.reload()
@@ -354,7 +354,7 @@ test "after a reload, a form doesn't come back ready to send without its list" {
 
 test "the form offers only other members, says who each is, and refuses a sixth" {
   play(() => {
-    ann = six().ann
+    ann = fork_at_ann().ann
     _ = admitted_with("Anna", Profile { class_year: 1999, occupation: "Editor", city: "York" })
     save_profile(joined("Annie"), Profile { class_year: 2015 })
     tab = filled_form(ann)
@@ -378,7 +378,7 @@ fn adds_on(tab: BrowserTab, name: Str) {
 
 test "an asker adds and removes names on a request's page, until it's withdrawn" {
   play(() => {
-    Six { ann, bo, flo, .. } = six()
+    ForkAtAnn { ann, bo, flo, .. } = fork_at_ann()
     id = asks_without(ann, [bo, flo])
     tab = ann.client.open_tab("/requests/{id}")
     expect names_shown(tab) == ["Bo", "Flo"]
@@ -400,7 +400,7 @@ test "an asker adds and removes names on a request's page, until it's withdrawn"
 // When each is added, Bo has agreed, Cy has declined, Di has it, and it hasn't reached Ed.
 test "an asker who adds a name is warned in the same words, whomever the request has reached" {
   play(() => {
-    Six { ann, bo, cy, .. } = six()
+    ForkAtAnn { ann, bo, cy, .. } = fork_at_ann()
     id = ask_about_law(ann)
     passes_on(bo, id, cy)
     tab = ann.client.open_tab("/requests/{id}")
@@ -421,7 +421,7 @@ test "an asker who adds a name is warned in the same words, whomever the request
 
 test "of two members who look the same, the one who is picked is added" {
   play(() => {
-    Six { ann, bo, cy, .. } = six()
+    ForkAtAnn { ann, bo, cy, .. } = fork_at_ann()
     corrects(signed_in("admin"), cy.id, "Bo", 2015)
     (id, place) = (ask_about_law(ann), each(0, 1))
     tab = ann.client.open_tab("/requests/{id}")
@@ -454,7 +454,7 @@ const more_match = "More members match than are shown. Try adding their class ye
 
 test "typing a boss's name and pressing Enter keeps the request from him, and nobody else" {
   play(() => {
-    Six { ann, bo, .. } = six()
+    ForkAtAnn { ann, bo, .. } = fork_at_ann()
     _ = admitted_with("Abe", Profile { class_year: 2015, occupation: "Physician", city: "Leeds" })
     _ = admitted_as("Brian Leeson", "brian", Profile { class_year: 2015 })
     lawyer = Profile { class_year: 2015, fields: [:law], is_advising: true }
@@ -517,7 +517,7 @@ fn helpers_on(tab: BrowserTab) -> List<Text> {
 test "an asker is shown everyone who passed a request on, after their chains have ended" {
   set_time_limit(120s)
   play(() => {
-    Six { ann, bo, cy, di, ed, .. } = six()
+    ForkAtAnn { ann, bo, cy, di, ed, .. } = fork_at_ann()
     (id, is_silent) = (ask_about_law(ann), each(false, true))
     for (helper, refuser, names, chain) in [
       (bo, cy, "Bo", "You asked, Someone has it now, Someone to come, An adviser to come"),
@@ -551,7 +551,7 @@ test "an asker is shown everyone who passed a request on, after their chains hav
 // Di agrees before Bo, though his name and his account both come before hers.
 test "an answered request names its helpers in the order that they agreed, even a disabled one" {
   play(() => {
-    Six { ann, bo, cy, di, ed, .. } = six()
+    ForkAtAnn { ann, bo, cy, di, ed, .. } = fork_at_ann()
     id = asks_without(ann, [bo])
     passes_on(di, id, ed)
     ann.client.send(Server.requests.set_kept_from(id, bo.id, false))

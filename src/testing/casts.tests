@@ -1,28 +1,26 @@
-// The networks that most scenes begin with.
-import ../person { Profile }
-import ./users { Graduate, acquaint, admitted, save_profile }
+// The networks that most scenes begin with. Each is built on Ann, Bo and Cy, and a name has the
+// same part in all of them: Cy and Flo advise in law, and the others don't.
+import ./users { Graduate, acquaint, admitted }
 
-// Ann knows Bo, and Bo knows Cy, who advises in law and finance.
+// Ann ── Bo ── Cy
 pub fn ann_bo_and_cy() -> (Graduate, Graduate, Graduate) {
-  (ann, bo, cy) = (admitted("Ann"), admitted("Bo"), admitted("Cy"))
-  save_profile(cy.client, Profile { class_year: 2015, fields: [:finance, :law], is_advising: true })
+  (ann, bo, cy) = (admitted("Ann"), admitted("Bo"), admitted("Cy", :law))
   acquaint([ann, bo, cy])
   (ann, bo, cy)
 }
 
-// Ann's shortest chain is through Bo to Cy. The next is through Bo and Di to Ed.
-pub data Cast { ann: Graduate, bo: Graduate, cy: Graduate, di: Graduate, ed: Graduate }
+pub data ForkAtBo { ann: Graduate, bo: Graduate, cy: Graduate, di: Graduate, flo: Graduate }
 
-pub fn cast() -> Cast {
-  (ann, bo, di) = (admitted("Ann"), admitted("Bo"), admitted("Di"))
-  (cy, ed) = (admitted("Cy", :law), admitted("Ed", :law))
-  acquaint([ann, bo, di, ed])
-  acquaint([bo, cy])
-  Cast { ann, bo, cy, di, ed }
+// Ann ── Bo ── Cy
+//        └──── Di ── Flo
+pub fn fork_at_bo() -> ForkAtBo {
+  (ann, bo, cy) = ann_bo_and_cy()
+  (di, flo) = (admitted("Di"), admitted("Flo", :law))
+  acquaint([bo, di, flo])
+  ForkAtBo { ann, bo, cy, di, flo }
 }
 
-// Ann's shortest chain is through Bo to Cy. The next is through Di and Ed to Flo.
-pub data Six {
+pub data ForkAtAnn {
   ann: Graduate,
   bo: Graduate,
   cy: Graduate,
@@ -31,9 +29,11 @@ pub data Six {
   flo: Graduate,
 }
 
-pub fn six() -> Six {
-  (ann, bo, cy) = (admitted("Ann"), admitted("Bo"), admitted("Cy", :law))
+// Ann ── Bo ── Cy
+// └───── Di ── Ed ── Flo
+pub fn fork_at_ann() -> ForkAtAnn {
+  (ann, bo, cy) = ann_bo_and_cy()
   (di, ed, flo) = (admitted("Di"), admitted("Ed"), admitted("Flo", :law))
-  acquaint([cy, bo, ann, di, ed, flo])
-  Six { ann, bo, cy, di, ed, flo }
+  acquaint([ann, di, ed, flo])
+  ForkAtAnn { ann, bo, cy, di, ed, flo }
 }

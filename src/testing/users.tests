@@ -11,7 +11,7 @@ import ../admissions
 import ../cards { Card }
 import ../circle
 import ../people { Particulars }
-import ../person { ClassYear, Profile, RequestLimit, UserName }
+import ../person { ClassYear, OwnFields, Profile, RequestLimit, UserName }
 import ../profiles
 import ../reset
 import ../roles { Role }
@@ -104,6 +104,10 @@ pub fn application_by(name: Str, staff: TestClient) -> Card {
 pub fn save_profile(client: TestClient, profile: Profile) {
   saved = client.send(Server.profiles.mine())
   _ = client.send(Server.profiles.save(Edit.of(saved, some(profile))))
+}
+
+pub fn advises_in(graduate: Graduate, fields: OwnFields) {
+  save_profile(graduate.client, Profile { class_year: 2015, fields, is_advising: true })
 }
 
 pub fn sets_limit(graduate: Graduate, limit: RequestLimit) {
