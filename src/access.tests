@@ -1,3 +1,6 @@
+// Each test here tries every route as each of its people, so it's slow. One has taken 287 seconds
+// on a busy machine, and they all get 20 minutes to leave room for a slower one. Stet only takes
+// that limit as a literal in a test's own block, so each test has to repeat it.
 import calls { Edit, Seen }
 import server/access_test { Customer }
 import server/scenarios { TestClient, anonymous }
@@ -12,7 +15,9 @@ import ./person { Profile }
 import ./requests
 import ./profiles
 import ./testing/casts { ForkAtBo, fork_at_bo }
-import ./testing/steps { adds, ask_about_law, passes_on, progress_of }
+import ./testing/steps {
+  adds, ask_about_law, ask_and_be_declined, latest_request, passes_on, progress_of,
+}
 import ./testing/users {
   Graduate, acquaint, admitted, advises_in, application_by, corrects, id_of, invited, joined,
   save_profile, sets_limit, signed_in,
@@ -21,7 +26,7 @@ import ./testing/users {
 // This fails if a user can see or change what's another's, or use what's only for staff. It finds
 // each export by itself. What the app is meant to share is listed here.
 test "each route keeps users apart" with scenarios {
-  set_time_limit(20m)
+  set_time_limit(20m)  // The top of this file says why.
   access_test.run(play, set_up_users, [
     :shared("/_calls/account/join"),
     :shared("/_calls/reset/*"),
@@ -123,13 +128,6 @@ test "an asker can't tell which of a friend's friends declined" with scenarios {
       () => ask_and_be_declined(ann, bo, flo),
     )
   })
-}
-
-fn ask_and_be_declined(asker: Graduate, friend: Graduate, adviser: Graduate) -> scenarios.Reply {
-  acquaint([asker, friend, adviser])
-  id = ask_about_law(asker)
-  passes_on(friend, id, adviser)
-  adviser.client.post_call(Server.introductions.decline(id))
 }
 
 test "on a new chain, nobody can tell who declined in an earlier one" with scenarios {
@@ -354,7 +352,7 @@ test "adding a name doesn't tell an asker whether that person declined" with sce
       () => ask_and_be_declined(ann, bo, cy),
       () => ask_and_be_declined(ann, bo, flo),
     )
-    adds(ann, ann.client.send(Server.requests.mine())[0].id, cy)
+    adds(ann, latest_request(ann), cy)
   })
 }
 

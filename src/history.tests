@@ -1,8 +1,8 @@
 // A's request has been passed on by B and declined by C. It's now with D, on the chain A, B, D, E.
-import server/saved_state
+import server/saved_state { fake_tx }
 import ./request { Decision, Stage, Turn }
 import ./routing
-import ./testing/tables { network_of, noon, request_from_a }
+import ./testing/tables { broken_rule, network_of, noon, request_from_a }
 
 fn rerouted() -> Request {
   db = network_of("ab bc bd de", "c e")
@@ -52,8 +52,7 @@ test "the store refuses a refusal that leaves the request where it was" {
   var before = network_of("ab bc bd de", "c e"), saved = rerouted()
   before.requests.insert("1", saved)
   saved.decisions["d"] = :declined
-  var after = copy before, tx = saved_state.fake_tx("d", noon)
+  var after = copy before
   after.requests.put("1", saved)
-  saved_state.run_rules(before, after, edit tx)
-  expect tx.broken_rule.map(rule => "{rule.text()}") == "a request's history is sound"
+  expect broken_rule(before, after, fake_tx("d", noon)) == "a request's history is sound"
 }

@@ -8,7 +8,9 @@ import ./people
 import ./person { Profile }
 import ./reset
 import ./roles { Role }
-import ./testing/users { id_of, invited, invites, is_accepted, joined, save_profile, signed_in }
+import ./testing/users {
+  id_of, invited, is_accepted, joined, save_profile, sends_invitation, signed_in,
+}
 
 with scenarios
 
@@ -22,9 +24,9 @@ test "disabling an admin withdraws their invitations for good, and the question 
     with test_tabs {
   play(() => {
     (admin, (rex, rex_id)) = (signed_in("admin"), invited("rex", :admin))
-    (sam, tia) = (invites(rex, "sam", :admin), invites(rex, "tia"))
-    expect is_accepted(invites(rex, "uma"))
-    vic = invites(admin, "vic")
+    (sam, tia) = (sends_invitation(rex, "sam", :admin), sends_invitation(rex, "tia"))
+    expect is_accepted(sends_invitation(rex, "uma"))
+    vic = sends_invitation(admin, "vic")
     kill()
     start([])
 
@@ -39,7 +41,8 @@ test "disabling an admin withdraws their invitations for good, and the question 
       "{signed_out} This also withdraws their invitations to sam@example.com, tia@example.com. You can invite those people again.",
     ]
 
-    expect is_accepted(invites(admin, "sam")) and is_accepted(invites(admin, "tia"))
+    expect is_accepted(sends_invitation(admin, "sam"))
+      and is_accepted(sends_invitation(admin, "tia"))
     expect signed_in("uma").send(Server.account.me()).name == "uma" and is_accepted(vic)
   })
 }
@@ -47,8 +50,12 @@ test "disabling an admin withdraws their invitations for good, and the question 
 test "lowering a role withdraws the invitations that its holder could no longer send" {
   play(() => {
     (admin, (rex, rex_id)) = (signed_in("admin"), invited("rex", :admin))
-    (sam, tia, _) = (invites(rex, "sam", :staff), invites(rex, "tia"), invites(rex, "uma"))
-    uma = invites(admin, "uma")
+    (sam, tia, _) = (
+      sends_invitation(rex, "sam", :staff),
+      sends_invitation(rex, "tia"),
+      sends_invitation(rex, "uma"),
+    )
+    uma = sends_invitation(admin, "uma")
     admin.send(Server.people.set_role(rex_id, :staff))
     expect still_invited(admin) == ["tia", "uma"]
     admin.send(Server.people.set_role(rex_id, :member))
@@ -63,7 +70,7 @@ test "turning away a newcomer who is already staff withdraws their invitations t
     (admin, rex) = (signed_in("admin"), joined("rex"))
     save_profile(rex, Profile { class_year: 2015 })
     admin.send(Server.people.set_role(id_of(admin, "rex"), :staff))
-    sam = invites(rex, "sam")
+    sam = sends_invitation(rex, "sam")
     office = admin.open_tab("/people")
     office.click("Turn away rex")
     expect office.has_text(css("dialog"), "withdraws their invitations to sam@example.com.")
@@ -127,7 +134,7 @@ test "an invitation works until its last sender is disabled, or lowered too far 
             and could_send(ranks[sender], earlier?.role else :member)
           is_free = not accepted.has(guest) and earlier?.is_disabled != true
           if disabled.has(sender) or not is_allowed or not is_free { continue }
-          code = invites(signed_in(sender.name), guest.name, role)
+          code = sends_invitation(signed_in(sender.name), guest.name, role)
           open[guest] = Sent { sender, role, code }
           codes.push(code)
         }
@@ -196,7 +203,7 @@ test "an invitation that's accepted as its sender is disabled either counts in f
   set_time_limit(120s)
   play(() => {
     (admin, (rex, rex_id)) = (signed_in("admin"), invited("rex", :admin))
-    code = invites(rex, "sam")
+    code = sends_invitation(rex, "sam")
     were_accepted = simulate(only: [], () => tasks.map_index(2, i => {
       if i == 0 { return is_accepted(code) }
       admin.send(Server.people.set_disabled(rex_id, true))

@@ -9,23 +9,21 @@ import ./person { Profile }
 import ./request { Stage }
 import ./requests
 import ./testing/casts { ann_bo_and_cy }
-import ./testing/steps { ask_about_law, is_refused_another_look, passes_on, progress_of, statuses }
+import ./testing/pages { filled_form }
+import ./testing/steps {
+  ask_about_law, ask_and_be_declined, is_refused_another_look, latest_request, passes_on,
+  progress_of, statuses,
+}
 import ./testing/tables { a_asks, at, choose, network_of }
 import ./testing/users {
   Graduate, acquaint, admitted, advises_in, mail_to, save_profile, signed_in,
 }
 
-fn ask_be_declined_and_withdraw(asker: Graduate, friend: Graduate, adviser: Graduate) {
-  id = ask_about_law(asker)
-  passes_on(friend, id, adviser)
-  adviser.client.send(Server.introductions.decline(id))
-  asker.client.send(Server.requests.withdraw(id))
-}
-
 test "someone who declined isn't reached by the asker's next request in that field" with scenarios {
   play(() => {
     (ann, bo, cy) = ann_bo_and_cy()
-    ask_be_declined_and_withdraw(ann, bo, cy)
+    _ = ask_and_be_declined(ann, bo, cy)
+    ann.client.send(Server.requests.withdraw(latest_request(ann)))
     wait(10s)
 
     expect ann.client.send(Server.requests.distance(:law)) is none
@@ -44,7 +42,8 @@ test "a refusal doesn't cover another field, or another asker" with scenarios {
   play(() => {
     (ann, bo, cy) = ann_bo_and_cy()
     advises_in(cy, [:finance, :law])
-    ask_be_declined_and_withdraw(ann, bo, cy)
+    _ = ask_and_be_declined(ann, bo, cy)
+    ann.client.send(Server.requests.withdraw(latest_request(ann)))
     passes_on(bo, ann.client.send(Server.requests.ask(:finance, "Debts", "How?")), cy)
     _ = ask_about_law(bo)
     expect statuses(cy) == [:waiting, :waiting, :declined]
@@ -92,18 +91,13 @@ const no_chain = "No chain leads to an adviser in this field yet."
 
 fn forecast_on(tab: BrowserTab) -> Text { tab.texts(css(".forecast")).join("") }
 
-fn form_for_law(asker: Graduate) -> BrowserTab {
-  tab = asker.client.open_tab("/ask")
-  tab.type("Field", "Law")
-  tab
-}
-
 test "the form gives everyone the rule, and its forecast follows it" with scenarios, test_tabs {
   play(() => {
     (ann, bo, cy) = ann_bo_and_cy()
     advises_in(cy, [:finance, :law])
-    ask_be_declined_and_withdraw(ann, bo, cy)
-    (anns, bos) = (form_for_law(ann), form_for_law(bo))
+    _ = ask_and_be_declined(ann, bo, cy)
+    ann.client.send(Server.requests.withdraw(latest_request(ann)))
+    (anns, bos) = (filled_form(ann), filled_form(bo))
     for tab in [anns, bos] {
       expect tab.is_visible(
         "Anyone who declined a request of yours in the same field is left out of this one, if that request reached them less than 30 days ago."
@@ -119,7 +113,7 @@ test "the form gives everyone the rule, and its forecast follows it" with scenar
     wait(719h)
     expect ann.client.send(Server.requests.distance(:law)) is none
     wait(1h)  // Her session ends too.
-    expect forecast_on(form_for_law(Graduate { ..ann, client: signed_in("Ann") }))
+    expect forecast_on(filled_form(Graduate { ..ann, client: signed_in("Ann") }))
       == "The nearest adviser is 1 introduction away."
   })
 }
@@ -127,7 +121,7 @@ test "the form gives everyone the rule, and its forecast follows it" with scenar
 test "an open form keeps up with the network, even after an outage" with scenarios, test_tabs {
   play(() => {
     (ann, _, cy) = ann_bo_and_cy()
-    tab = form_for_law(ann)
+    tab = filled_form(ann)
     expect forecast_on(tab) == "The nearest adviser is 1 introduction away."
     acquaint([ann, cy])
     expect becomes_true(

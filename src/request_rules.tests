@@ -1,10 +1,10 @@
 // These break each rule about requests on purpose, through `State.rules`. A's request is with B, on
 // the chain A, B, C, D. A also knows E, who knows C, and D and F are advisers.
 import server/private_rows { Private }
-import server/saved_state
+import server/saved_state { fake_tx }
 import ./request { Decision, Stage, Turn }
 import ./words { Message, Question }
-import ./testing/tables { network_of, noon, request_from_a, set_limit }
+import ./testing/tables { broken_rule, network_of, noon, request_from_a, set_limit }
 
 fn network() -> State { network_of("ab bc cd ae ec", "d f") }
 
@@ -24,13 +24,7 @@ fn broken_from(
   var after = copy before
   after.requests.put("1", saved)
   after.messages.put(("1", user_id), Private(user_id, Message { text: "Hello", sent_at: time }))
-  broken_between(before, after, user_id, time)
-}
-
-fn broken_between(before: State, after: State, user_id: Str, time: Moment = noon) -> Text? {
-  var tx = saved_state.fake_tx(user_id, time)
-  saved_state.run_rules(before, after, edit tx)
-  tx.broken_rule.map(rule => "{rule.text()}")
+  broken_rule(before, after, fake_tx(user_id, time))
 }
 
 fn force_turn(edit saved: Request, people: Str, place: Int) {
@@ -225,9 +219,9 @@ test "a request has a question" {
   before = network()
   var after = copy before
   after.requests.insert("1", request_from_a(before))
-  expect broken_between(before, after, "a") == needs_words
+  expect broken_rule(before, after, fake_tx("a", noon)) == needs_words
   after.questions.insert("1", Private("a", Question { subject: "Law", details: "How?" }))
-  expect broken_between(before, after, "a") is none
+  expect broken_rule(before, after, fake_tx("a", noon)) is none
 }
 
 test "an agreement has a note, and an answer has advice" {
@@ -238,7 +232,7 @@ test "an agreement has a note, and an answer has advice" {
   if holder == "b" { agree_and_force(edit saved, "a b c d", 2) } else { answer(edit saved, "d") }
   var after = copy before
   after.requests.put("1", saved)
-  expect broken_between(before, after, holder) == needs_words
+  expect broken_rule(before, after, fake_tx(holder, noon)) == needs_words
 }
 
 // Adds a request of A's that has just reached B.
@@ -261,6 +255,6 @@ test "a request never reaches someone who has no room, even if one change moves 
   for i in 0..earlier { add_request(edit before, "earlier {i}") }
   var after = copy before
   for i in 0..added { add_request(edit after, "new {i}") }
-  expect broken_between(before, after, "a")
+  expect broken_rule(before, after, fake_tx("a", noon))
     == if is_allowed { none } else { some("a request never reaches someone who has no room") }
 }

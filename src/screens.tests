@@ -9,8 +9,10 @@ import ./people
 import ./person { Profile }
 import ./requests
 import ./testing/casts { ForkAtAnn, ForkAtBo, fork_at_ann, fork_at_bo }
-import ./testing/pages { about_list, too_late }
-import ./testing/steps { ask_about_law, asks_without, names_on, passes_on, statuses }
+import ./testing/pages { about_list, filled_form, too_late }
+import ./testing/steps {
+  ask_about_law, asks_without, latest_request, names_on, passes_on, statuses,
+}
 import ./testing/users {
   Graduate, acquaint, admitted, admitted_with, corrects, joined, save_profile, signed_in,
 }
@@ -40,7 +42,7 @@ test "an asker watches their request go round a refusal, and reads the answer" {
     tab.click("Send request")
     expect chain_on(tab) == "You asked, Someone has it now, An adviser to come"
 
-    id = ann.client.send(Server.requests.mine())[0].id
+    id = latest_request(ann)
     passes_on(bo, id, cy)
     expect comes_to_show(tab, "You asked, Bo passed it on, An adviser has it now")
     expect not tab.screen().contains("An earlier chain")
@@ -295,14 +297,6 @@ fn picks(tab: BrowserTab, box: Str, name: Str) {
   tab.type(box, name)
   wait(1s)
   tab.click("{name} · Class of 2015")
-}
-
-fn filled_form(asker: Graduate) -> BrowserTab {
-  tab = asker.client.open_tab("/ask")
-  tab.type("Field", "Law")
-  tab.type("Your question in a line", "Leaving?")
-  tab.type("The details", "I'm unhappy.")
-  tab
 }
 
 fn sends(tab: BrowserTab) -> Text {

@@ -2,6 +2,7 @@
 // would notice if a rule were weakened or removed.
 import server/password_reset
 import ./person { Profile }
+import ./testing/tables { broken_rule }
 
 const cy = Person { name: "Cy", profile: Profile { class_year: 2015 }, is_admitted: true }
 
@@ -18,10 +19,9 @@ fn broken_by(user_id: Str, role: Role = :member, make_edit: fn(edit State)) -> T
     sent_at: Moment.epoch(),
   }))
 
-  var after = copy before, tx = saved_state.fake_tx(user_id, Moment.epoch(), role.rank())
+  var after = copy before
   make_edit(edit after)
-  saved_state.run_rules(before, after, edit tx)
-  tx.broken_rule.map(rule => "{rule.text()}")
+  broken_rule(before, after, saved_state.fake_tx(user_id, Moment.epoch(), role.rank()))
 }
 
 test "only you can change the rest of your profile" {
@@ -86,8 +86,7 @@ test "someone who is disabled has no invitation out" {
   var after = copy before
   after.people.put("cy", Person { ..cy, is_disabled: true })
   if each(false, true) { after.inviters.remove(sam.id) }
-  saved_state.run_rules(before, after, edit tx)
-  expect tx.broken_rule.map(broken => "{broken.text()}") == rule
+  expect broken_rule(before, after, tx) == rule
 }
 
 test "a person keeps their admission and a profile" {

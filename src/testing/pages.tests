@@ -1,10 +1,20 @@
 // Steps on the page, and words on it, that several files' scenes use.
 import test_tabs { BrowserTab }
+import ./users { Graduate }
 
 pub fn sign_in_by_form(tab: BrowserTab, name: Str, password: Str) {
   tab.type("Email", "{name}@example.com")
   tab.type("Password", password)
   tab.click("Sign in")
+}
+
+// Opens the form for asking, and fills it in for a request in law.
+pub fn filled_form(asker: Graduate) -> BrowserTab {
+  tab = asker.client.open_tab("/ask")
+  tab.type("Field", "Law")
+  tab.type("Your question in a line", "Leaving?")
+  tab.type("The details", "I'm unhappy.")
+  tab
 }
 
 pub const about_list =

@@ -3,7 +3,7 @@
 import calls { Seen }
 import time
 import server/backend { Now, fake_user }
-import server/saved_state { fake_tx }
+import server/saved_state { Tx, fake_tx }
 import ../introductions
 import ../moving_on
 import ../person { Person, Profile, RequestLimit }
@@ -84,4 +84,12 @@ pub fn choose(edit db: State, id: Text, holder: Str, choice: Choice, now: Moment
     :decline => introductions.decline(edit db, edit tx, id)
     :stay_silent => moving_on.skip_holder(edit db, edit tx, id)
   }
+}
+
+// ## The rules
+
+// The name of the first rule that refuses this change, if any does.
+pub fn broken_rule(before: State, after: State, take tx: Tx) -> Text? {
+  saved_state.run_rules(before, after, edit tx)
+  tx.broken_rule.map(rule => "{rule.text()}")
 }

@@ -38,7 +38,7 @@ pub fn signed_in(name: Str) -> TestClient {
 }
 
 // Returns the code in their link.
-pub fn invites(sender: TestClient, name: Str, role: Role = :member) -> Text {
+pub fn sends_invitation(sender: TestClient, name: Str, role: Role = :member) -> Text {
   since = checkpoint()
   sender.send(Server.people.invite(name, "{name}@example.com", role))
   mailed_code(name, since)
@@ -53,11 +53,10 @@ pub fn is_accepted(code: Str) -> Bool {
   true
 }
 
-// Returns someone whom the admin has invited, and their account's id.
+// Has someone accept an invitation from the admin, and returns them with their account's id.
 pub fn invited(name: Str, role: Role = :member) -> (TestClient, Text) {
-  (admin, since) = (signed_in("admin"), checkpoint())
-  admin.send(Server.people.invite(name, "{name}@example.com", role))
-  anonymous().send(Server.reset.set_password(mailed_code(name, since), "a-password"))
+  admin = signed_in("admin")
+  expect is_accepted(sends_invitation(admin, name, role))
   (signed_in(name), id_of(admin, name))
 }
 
