@@ -1,11 +1,13 @@
 import tasks
-import server/scenarios
+import test_tabs { BrowserTab, css }
+import server/scenarios { becomes_true, wait }
 import ./circle
 import ./main { play }
 import ./requests
 import ./testing/casts { ForkAtBo, fork_at_bo }
+import ./testing/pages { chain_on }
 import ./testing/steps { ask_about_law, passes_on, progress_of, statuses }
-import ./testing/users { Graduate }
+import ./testing/users { Graduate, acquaint, admitted }
 
 with scenarios
 
@@ -110,5 +112,140 @@ test "a request is passed on once, even if the server crashes or its disk fails"
     _ = simulate(() => same_call.post_call(passing))
     same_call.send(passing)
     expect statuses(cy) == [:waiting] and notes_read_by(cy, id) == ["From Bo"]
+  })
+}
+
+// ## The holder's page
+
+test "a request is passed on, declined and answered through the page" with test_tabs {
+  play(() => {
+    ForkAtBo { ann, bo, cy, di, flo } = fork_at_bo()
+    bos = bo.client.open_tab("/")
+    expect bos.is_visible("Nobody is waiting for you.")
+    id = ask_about_law(ann)
+    expect becomes_true(15s, () => bos.texts(css(".received .badge")) == ["Pass it on?"])
+    bos.click(css("a.tile"))
+    expect chain_on(bos) == "Ann asked, You have it now, Cy is next"
+    bos.type("Your note", " ")
+    bos.click("Pass it on")
+    expect bos.is_visible("Write something, in up to 5,000 characters.")
+    bos.type("Your note", "We rowed together.")
+    bos.click("Pass it on")
+    expect chain_on(bos) == "Ann asked, You passed it on"
+
+    cys = cy.client.open_tab("/introductions/{id}")
+    cys.click("Decline")
+    cys.click("Decline it")
+    expect chain_on(cys) == "Ann asked, Bo passed it on, You declined"
+
+    passes_on(di, id, flo, "Bo vouches for her.")
+    flos = flo.client.open_tab("/")
+    expect flos.texts(css(".received .badge")) == ["Your advice?"]
+      and flos.has_text(css("a.tile"), "Through Di")
+    flos.click(css("a.tile"))
+    expect chain_on(flos) == "Ann asked, Bo passed it on, Di passed it on, You have it now"
+    expect flos.texts(css(".prose"))
+      == ["Is it too late?", "We rowed together.", "Bo vouches for her."]
+    flos.type("Your advice", "Never too late.")
+    flos.click("Send advice")
+    expect flos.is_visible("Your advice has been sent.")
+    bos.click("Home")
+    expect becomes_true(15s, () => bos.texts(css(".received .badge")) == ["Led to advice"])
+  })
+}
+
+// Whether both warnings are above the box for the note, and in ordinary type.
+fn warns_above_note(tab: BrowserTab) -> Bool {
+  tab.texts(css("form > p:not([class]):has(~ label textarea)"))
+    .join(" ")
+    .ends_with(
+      "Others may read your note instead, so don't address anyone by name. Once you agree, you can't take it back, even by removing Ann from your circle."
+    )
+}
+
+test "a holder is warned that others may read their note, and that agreeing is final"
+    with test_tabs {
+  play(() => {
+    ForkAtBo { ann, bo, .. } = fork_at_bo()
+    tab = bo.client.open_tab("/introductions/{ask_about_law(ann)}")
+    expect tab.is_visible("Will you pass this on to Cy?") and warns_above_note(tab)
+  })
+}
+
+test "a holder isn't told who is next if the request has to go to someone else first"
+    with test_tabs {
+  play(() => {
+    (ForkAtBo { ann, bo, cy, .. }, fay) = (fork_at_bo(), admitted("Fay"))
+    id = ask_about_law(ann)
+    acquaint([ann, fay, bo])
+    ann.client.send(Server.circle.set_known(bo.id, false))
+
+    tab = bo.client.open_tab("/introductions/{id}")
+    expect chain_on(tab) == "Ann asked, You have it now"
+    expect tab.screen().contains("your note is kept for a later one") and warns_above_note(tab)
+    tab.type("Your note", "We rowed together.")
+    tab.click("Pass it on")
+    expect statuses(fay) == [:waiting] and statuses(cy).is_empty()
+  })
+}
+
+test "a holder is told if their note will go past their friend, who has already agreed"
+    with test_tabs {
+  play(() => {
+    (ForkAtBo { ann, bo, cy, di, .. }, fay) = (fork_at_bo(), admitted("Fay"))
+    id = ask_about_law(ann)
+    passes_on(bo, id, cy)
+    acquaint([ann, fay, bo])
+    ann.client.send(Server.circle.set_known(bo.id, false))
+    cy.client.send(Server.introductions.decline(id))
+
+    tab = fay.client.open_tab("/introductions/{id}")
+    expect chain_on(tab) == "Ann asked, You have it now, Bo has already agreed"
+    expect tab.is_visible("Will you pass this on through Bo?") and warns_above_note(tab)
+    expect tab.screen().contains("won't see your note. It goes straight to someone further along.")
+    tab.type("Your note", "We rowed together.")
+    tab.click("Pass it on")
+    expect statuses(bo) == [:passed_on] and statuses(di) == [:waiting]
+  })
+}
+
+// NOTES.md accepts that they can, so long as the page says so.
+test "people are warned that a refusal, or being willing to advise, can be worked out"
+    with test_tabs {
+  play(() => {
+    ForkAtBo { ann, bo, .. } = fork_at_bo()
+    tab = bo.client.open_tab("/profile")
+    expect tab.screen().contains("though any member may be able to work it out")
+    tab.visit("/introductions/{ask_about_law(ann)}")
+    tab.click("Decline")
+    expect tab.has_text(css("dialog"), "though they may be able to work it out")
+  })
+}
+
+test "a note is sent once, whatever the network does" with test_tabs {
+  play(() => {
+    ForkAtBo { ann, bo, cy, .. } = fork_at_bo()
+    tab = bo.client.open_tab("/introductions/{ask_about_law(ann)}")
+    tab.type("Your note", "We rowed together.")
+    tab.set_network(each(:lost_request(1), :lost_reply(1), :repeat(5s)))
+    tab.click("Pass it on")
+    wait(45s)
+    expect statuses(cy) == [:waiting] and not tab.screen().contains("already replied")
+    expect tab.is_visible("You passed this on, and won't be asked about it again.")
+  })
+}
+
+test "someone whose note is overtaken by a withdrawal is told so" with test_tabs {
+  play(() => {
+    ForkAtBo { ann, bo, cy, .. } = fork_at_bo()
+    id = ask_about_law(ann)
+    tab = bo.client.open_tab("/introductions/{id}")
+    tab.type("Your note", "We rowed together.")
+    tab.set_network(:late_request(2s))
+    tab.click("Pass it on")
+    ann.client.send(Server.requests.withdraw(id))
+    expect becomes_true(15s, () => tab.screen().contains("This request has been withdrawn"))
+    wait(10s)
+    expect statuses(cy).is_empty() and not tab.is_visible("Pass it on")
   })
 }

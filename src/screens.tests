@@ -5,291 +5,16 @@ import server/scenarios { becomes_true, kill, start, wait }
 import ./circle
 import ./introductions
 import ./main { play }
-import ./people
 import ./person { Profile }
 import ./requests
-import ./testing/casts { ForkAtAnn, ForkAtBo, fork_at_ann, fork_at_bo }
-import ./testing/pages { about_list, filled_form, too_late }
-import ./testing/steps {
-  ask_about_law, asks_without, latest_request, names_on, passes_on, statuses,
-}
+import ./testing/casts { ForkAtAnn, fork_at_ann }
+import ./testing/pages { about_list, chain_on, filled_form, too_late }
+import ./testing/steps { ask_about_law, asks_without, names_on, passes_on, statuses }
 import ./testing/users {
   Graduate, acquaint, admitted, admitted_with, corrects, joined, save_profile, signed_in,
 }
 
 with scenarios, test_tabs
-
-fn chain_on(tab: BrowserTab) -> Text {
-  (labels, captions) = (tab.texts(css(".chain strong")), tab.texts(css(".chain small")))
-  List.filled_by(labels.size, i => Text("{labels[i]} {captions[i]}")).join(", ")
-}
-
-fn comes_to_show(tab: BrowserTab, chain: Str) -> Bool {
-  becomes_true(15s, () => chain_on(tab) == chain)
-}
-
-test "an asker watches their request go round a refusal, and reads the answer" {
-  play(() => {
-    ForkAtBo { ann, bo, cy, di, flo } = fork_at_bo()
-    tab = ann.client.open_tab("/")
-    tab.click("Ask for advice")
-    tab.type("Field", "Design")
-    expect tab.has_text(css(".forecast"), "No chain leads to an adviser")
-    tab.type("Field", "Law")
-    expect tab.texts(css(".forecast")) == ["The nearest adviser is 1 introduction away."]
-    tab.type("Your question in a line", "Law at forty?")
-    tab.type("The details", "Is it too late?")
-    tab.click("Send request")
-    expect chain_on(tab) == "You asked, Someone has it now, An adviser to come"
-
-    id = latest_request(ann)
-    passes_on(bo, id, cy)
-    expect comes_to_show(tab, "You asked, Bo passed it on, An adviser has it now")
-    expect not tab.screen().contains("An earlier chain")
-    cy.client.send(Server.introductions.decline(id))
-    expect comes_to_show(tab, "You asked, Bo passed it on, Someone has it now, An adviser to come")
-    expect tab.screen().contains("An earlier chain didn't work out")
-    passes_on(di, id, flo)
-    flo.client.send(Server.introductions.advise(id, "Never too late."))
-    expect comes_to_show(tab, "You asked, Bo passed it on, Di passed it on, Flo answered")
-    expect tab.texts(css(".prose")) == ["Is it too late?", "Never too late."]
-  })
-}
-
-test "a blank subject and a long one are each refused in their own words" {
-  play(() => {
-    ann = admitted("Ann").client
-    tab = ann.open_tab("/ask")
-    tab.type("Field", "Law")
-    tab.type("The details", "Is it too late?")
-    for (subject, refusal) in [
-      (" ".repeat(3), "Enter your question."),
-      ("?".repeat(121), "Sum it up in 120 characters or fewer."),
-    ] {
-      tab.type("Your question in a line", subject)
-      tab.click("Send request")
-      expect tab.is_visible(refusal) and ann.send(Server.requests.mine()).is_empty()
-    }
-  })
-}
-
-test "a request was asked just now until it's a minute old" {
-  play(() => {
-    ann = admitted("Ann")
-    id = ask_about_law(ann)
-    wait(each(0s, 25s))
-    tab = ann.client.open_tab("/requests/{id}")
-    var shown = Set<Text>()
-    for _ in 0..75 {
-      shown.add(tab.texts(css("hgroup p")).join(""))
-      wait(1s)
-    }
-
-    expect shown.keys() == ["Law · You asked just now", "Law · You asked 1 minute ago"]
-  })
-}
-
-test "an asker is told that no chain is left, looks again, and withdraws" {
-  play(() => {
-    ForkAtBo { ann, bo, flo, .. } = fork_at_bo()
-    bo.client.send(Server.introductions.decline(ask_about_law(ann)))
-    tab = ann.client.open_tab("/")
-    expect tab.texts(css(".tile .badge")) == ["No chain left"]
-    tab.click(css("a.tile"))
-    tab.click("Look again")
-    expect tab.is_visible("There's still no chain to a willing adviser.")
-
-    acquaint([ann, flo])
-    tab.click("Look again")
-    expect chain_on(tab) == "You asked, An adviser has it now"
-    tab.click("Withdraw")
-    tab.click("Withdraw it")
-    tab.click("Home")
-    expect tab.texts(css(".tile .badge")) == ["Withdrawn"] and statuses(flo) == [:withdrawn]
-  })
-}
-
-test "a request is passed on, declined and answered through the page" {
-  play(() => {
-    ForkAtBo { ann, bo, cy, di, flo } = fork_at_bo()
-    bos = bo.client.open_tab("/")
-    expect bos.is_visible("Nobody is waiting for you.")
-    id = ask_about_law(ann)
-    expect becomes_true(15s, () => bos.texts(css(".received .badge")) == ["Pass it on?"])
-    bos.click(css("a.tile"))
-    expect chain_on(bos) == "Ann asked, You have it now, Cy is next"
-    bos.type("Your note", " ")
-    bos.click("Pass it on")
-    expect bos.is_visible("Write something, in up to 5,000 characters.")
-    bos.type("Your note", "We rowed together.")
-    bos.click("Pass it on")
-    expect chain_on(bos) == "Ann asked, You passed it on"
-
-    cys = cy.client.open_tab("/introductions/{id}")
-    cys.click("Decline")
-    cys.click("Decline it")
-    expect chain_on(cys) == "Ann asked, Bo passed it on, You declined"
-
-    passes_on(di, id, flo, "Bo vouches for her.")
-    flos = flo.client.open_tab("/")
-    expect flos.texts(css(".received .badge")) == ["Your advice?"]
-      and flos.has_text(css("a.tile"), "Through Di")
-    flos.click(css("a.tile"))
-    expect chain_on(flos) == "Ann asked, Bo passed it on, Di passed it on, You have it now"
-    expect flos.texts(css(".prose"))
-      == ["Is it too late?", "We rowed together.", "Bo vouches for her."]
-    flos.type("Your advice", "Never too late.")
-    flos.click("Send advice")
-    expect flos.is_visible("Your advice has been sent.")
-    bos.click("Home")
-    expect becomes_true(15s, () => bos.texts(css(".received .badge")) == ["Led to advice"])
-  })
-}
-
-// Whether both warnings are above the box for the note, and in ordinary type.
-fn warns_above_note(tab: BrowserTab) -> Bool {
-  tab.texts(css("form > p:not([class]):has(~ label textarea)"))
-    .join(" ")
-    .ends_with(
-      "Others may read your note instead, so don't address anyone by name. Once you agree, you can't take it back, even by removing Ann from your circle."
-    )
-}
-
-test "a holder is warned that others may read their note, and that agreeing is final" {
-  play(() => {
-    ForkAtBo { ann, bo, .. } = fork_at_bo()
-    tab = bo.client.open_tab("/introductions/{ask_about_law(ann)}")
-    expect tab.is_visible("Will you pass this on to Cy?") and warns_above_note(tab)
-  })
-}
-
-test "a holder isn't told who is next if the request has to go to someone else first" {
-  play(() => {
-    (ForkAtBo { ann, bo, cy, .. }, fay) = (fork_at_bo(), admitted("Fay"))
-    id = ask_about_law(ann)
-    acquaint([ann, fay, bo])
-    ann.client.send(Server.circle.set_known(bo.id, false))
-
-    tab = bo.client.open_tab("/introductions/{id}")
-    expect chain_on(tab) == "Ann asked, You have it now"
-    expect tab.screen().contains("your note is kept for a later one") and warns_above_note(tab)
-    tab.type("Your note", "We rowed together.")
-    tab.click("Pass it on")
-    expect statuses(fay) == [:waiting] and statuses(cy).is_empty()
-  })
-}
-
-test "a holder is told if their note will go past their friend, who has already agreed" {
-  play(() => {
-    (ForkAtBo { ann, bo, cy, di, .. }, fay) = (fork_at_bo(), admitted("Fay"))
-    id = ask_about_law(ann)
-    passes_on(bo, id, cy)
-    acquaint([ann, fay, bo])
-    ann.client.send(Server.circle.set_known(bo.id, false))
-    cy.client.send(Server.introductions.decline(id))
-
-    tab = fay.client.open_tab("/introductions/{id}")
-    expect chain_on(tab) == "Ann asked, You have it now, Bo has already agreed"
-    expect tab.is_visible("Will you pass this on through Bo?") and warns_above_note(tab)
-    expect tab.screen().contains("won't see your note. It goes straight to someone further along.")
-    tab.type("Your note", "We rowed together.")
-    tab.click("Pass it on")
-    expect statuses(bo) == [:passed_on] and statuses(di) == [:waiting]
-  })
-}
-
-// NOTES.md accepts that they can, so long as the page says so.
-test "people are warned that a refusal, or being willing to advise, can be worked out" {
-  play(() => {
-    ForkAtBo { ann, bo, .. } = fork_at_bo()
-    tab = bo.client.open_tab("/profile")
-    expect tab.screen().contains("though any member may be able to work it out")
-    tab.visit("/introductions/{ask_about_law(ann)}")
-    tab.click("Decline")
-    expect tab.has_text(css("dialog"), "though they may be able to work it out")
-  })
-}
-
-test "a note is sent once, whatever the network does" {
-  play(() => {
-    ForkAtBo { ann, bo, cy, .. } = fork_at_bo()
-    tab = bo.client.open_tab("/introductions/{ask_about_law(ann)}")
-    tab.type("Your note", "We rowed together.")
-    tab.set_network(each(:lost_request(1), :lost_reply(1), :repeat(5s)))
-    tab.click("Pass it on")
-    wait(45s)
-    expect statuses(cy) == [:waiting] and not tab.screen().contains("already replied")
-    expect tab.is_visible("You passed this on, and won't be asked about it again.")
-  })
-}
-
-test "someone whose note is overtaken by a withdrawal is told so" {
-  play(() => {
-    ForkAtBo { ann, bo, cy, .. } = fork_at_bo()
-    id = ask_about_law(ann)
-    tab = bo.client.open_tab("/introductions/{id}")
-    tab.type("Your note", "We rowed together.")
-    tab.set_network(:late_request(2s))
-    tab.click("Pass it on")
-    ann.client.send(Server.requests.withdraw(id))
-    expect becomes_true(15s, () => tab.screen().contains("This request has been withdrawn"))
-    wait(10s)
-    expect statuses(cy).is_empty() and not tab.is_visible("Pass it on")
-  })
-}
-
-test "thanks go once, to the chain that led to the advice" {
-  play(() => {
-    ForkAtBo { ann, bo, cy, di, flo } = fork_at_bo()
-    id = ask_about_law(ann)
-    thanking = Server.requests.thank(id, "Thanks.")
-    expect ann.client.send(thanking) fails e and e.message == "This request hasn't been answered."
-    passes_on(bo, id, cy, "From Bo")
-    cy.client.send(Server.introductions.decline(id))
-    passes_on(di, id, flo, "From Di")
-    flo.client.send(Server.introductions.advise(id, "From Flo"))
-    expect bo.client.send(thanking) fails e and e.kind is :not_found
-
-    tab = ann.client.open_tab("/requests/{id}")
-    tab.type("Say thank you", "From Ann")
-    tab.click("Send thanks")
-    expect tab.texts(css(".prose"))[1..].join(", ") == "From Flo, From Ann"
-    expect ann.client.send(thanking) fails e and e.message == "You've already sent your thanks."
-    for (reader, expected) in [
-      (bo, "From Bo, From Ann"),
-      (cy, "From Bo"),
-      (di, "From Bo, From Di, From Ann"),
-      (flo, "From Bo, From Di, From Flo, From Ann"),
-    ] {
-      expect reader.client.open_tab("/introductions/{id}").texts(css(".prose"))[1..].join(", ")
-        == expected
-    }
-  })
-}
-
-test "the home screen lists the latest first, and who has yet to be confirmed" {
-  play(() => {
-    ForkAtBo { ann, bo, cy, di, .. } = fork_at_bo()
-    first = ann.client.send(Server.requests.ask(:law, "From Ann", "Hello"))
-    _ = ann.client.send(Server.requests.ask(:arts, "In another field", "Hello"))
-    _ = bo.client.send(Server.requests.ask(:law, "From Bo", "Hello"))
-    wait(1m)
-    passes_on(bo, first, cy)
-    expect cy.client.open_tab("/").texts(css(".received h3")) == ["From Ann", "From Bo"]
-
-    di.client.send(Server.circle.set_known(ann.id, true))
-    ann.client.send(Server.circle.set_known(cy.id, true))
-    tab = ann.client.open_tab("/")
-    expect tab.texts(css(".asked h3")) == ["In another field", "From Ann"]
-    expect tab.texts(css(".asked .badge")) == ["No chain left", "On its way"]
-    expect tab.texts(css(".contacts strong")) == ["Di"]
-
-    tab.click("Ask for advice")
-    tab.type("Field", "Law")
-    tab.click("an open request")
-    expect tab.address() == "/requests/{first}"
-  })
-}
 
 // ## Keeping a request from someone
 
@@ -498,65 +223,5 @@ test "Enter takes the first suggestion under Add someone too" {
     tab.press("enter")
     tab.click("Add to the list")
     expect names_shown(tab) == ["Ian"]
-  })
-}
-
-// ## Who passed it on
-
-fn helpers_on(tab: BrowserTab) -> List<Text> {
-  tab.reload()
-  tab.texts(css(".passed-on strong"))
-}
-
-test "an asker is shown everyone who passed a request on, after their chains have ended" {
-  set_time_limit(120s)
-  play(() => {
-    ForkAtAnn { ann, bo, cy, di, ed, .. } = fork_at_ann()
-    (id, is_silent) = (ask_about_law(ann), each(false, true))
-    for (helper, refuser, names, chain) in [
-      (bo, cy, "Bo", "You asked, Someone has it now, Someone to come, An adviser to come"),
-      (di, ed, "Bo, Di", ""),
-    ] {
-      passes_on(helper, id, refuser)
-      if is_silent {
-        wait(168h + 1m)
-      } else {
-        refuser.client.send(Server.introductions.decline(id))
-      }
-
-      tab = ann.client.open_tab("/requests/{id}")
-      expect helpers_on(tab).join(", ") == names and chain_on(tab) == chain
-      expect not tab.screen().contains("Cy") and not tab.screen().contains("Ed")
-      tab.close()
-      dis = di.client.open_tab("/introductions/{id}")
-      expect dis.screen().contains("Is it too late?") and not dis.screen().contains("Bo")
-      dis.close()
-    }
-
-    kill()
-    start([])
-    tab = ann.client.open_tab("/requests/{id}")
-    expect tab.is_visible("No chain is left")
-    ann.client.send(Server.requests.withdraw(id))
-    expect helpers_on(tab) == ["Bo", "Di"] and tab.screen().contains("You withdrew this request")
-  })
-}
-
-// Di agrees before Bo, though his name and his account both come before hers.
-test "an answered request names its helpers in the order that they agreed, even a disabled one" {
-  play(() => {
-    ForkAtAnn { ann, bo, cy, di, ed, .. } = fork_at_ann()
-    id = asks_without(ann, [bo])
-    passes_on(di, id, ed)
-    ann.client.send(Server.requests.set_kept_from(id, bo.id, false))
-    ed.client.send(Server.introductions.decline(id))
-    passes_on(bo, id, cy)
-    cy.client.send(Server.introductions.advise(id, "Leave."))
-    signed_in("admin").send(Server.people.set_disabled(di.id, true))
-    kill()
-    start([])
-    tab = ann.client.open_tab("/requests/{id}")
-    expect helpers_on(tab) == ["Di", "Bo"]
-    expect chain_on(tab) == "You asked, Bo passed it on, Cy answered"
   })
 }

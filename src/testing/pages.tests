@@ -1,5 +1,5 @@
 // Steps on the page, and words on it, that several files' scenes use.
-import test_tabs { BrowserTab }
+import test_tabs { BrowserTab, css }
 import ./users { Graduate }
 
 pub fn sign_in_by_form(tab: BrowserTab, name: Str, password: Str) {
@@ -15,6 +15,12 @@ pub fn filled_form(asker: Graduate) -> BrowserTab {
   tab.type("Your question in a line", "Leaving?")
   tab.type("The details", "I'm unhappy.")
   tab
+}
+
+// The drawing of a chain, as in "You asked, Bo passed it on".
+pub fn chain_on(tab: BrowserTab) -> Text {
+  (labels, captions) = (tab.texts(css(".chain strong")), tab.texts(css(".chain small")))
+  List.filled_by(labels.size, i => Text("{labels[i]} {captions[i]}")).join(", ")
 }
 
 pub const about_list =
