@@ -1,6 +1,15 @@
+import test_tabs { BrowserTab, css }
+import extra/data_table { Query }
 import server/backend { fake_user }
+import server/scenarios { wait }
+import ./circle
+import ./main { play }
 import ./person { Person, Profile }
+import ./testing/casts { ForkAtAnn, fork_at_ann }
+import ./testing/pages { filled_form, names_shown, sends }
+import ./testing/steps { ask_about_law, names_on, statuses }
 import ./testing/tables { network_of }
+import ./testing/users { Graduate, acquaint, admitted, admitted_with, corrects, signed_in }
 
 // These are parts of one another, of the class years, and of everyone's work and city. `plain` has
 // no capitals or accents.
@@ -109,4 +118,78 @@ test "nobody is offered to a newcomer, or for a search of over 4,000 bytes" {
     == ["b", "c", "d", "e"]
   expect suggest(fake_user("a"), db, "o".repeat(4_001)) fails calls.CallError(e)
     and e.kind is :invalid
+}
+
+// ## On the page
+
+fn offered_for(tab: BrowserTab, box: Str, typed: Str) -> List<Text> {
+  tab.type(box, typed)
+  wait(1s)
+  tab.texts(css("[role=option]"))
+}
+
+// Scenes make an address from a name, so this one joins as `handle`, and the office renames them.
+fn admitted_as(name: Str, handle: Str, profile: Profile) -> Graduate {
+  graduate = admitted_with(handle, profile)
+  corrects(signed_in("admin"), graduate.id, name, profile.class_year)
+  graduate
+}
+
+const more_match = "More members match than are shown. Try adding their class year."
+
+test "typing a boss's name and pressing Enter keeps the request from him, and nobody else"
+    with scenarios, test_tabs {
+  play(() => {
+    ForkAtAnn { ann, bo, .. } = fork_at_ann()
+    _ = admitted_with("Abe", Profile { class_year: 2015, occupation: "Physician", city: "Leeds" })
+    _ = admitted_as("Brian Leeson", "brian", Profile { class_year: 2015 })
+    lawyer = Profile { class_year: 2015, fields: [:law], is_advising: true }
+    ian = admitted_as("Ian Lee", "ian", lawyer)
+    acquaint([ann, ian])
+
+    tab = filled_form(ann)
+    expect offered_for(tab, "Keep it from", "ian lee")
+      == ["Ian Lee · Class of 2015", "Brian Leeson · Class of 2015"]
+    tab.press("enter")
+    expect names_on(ann, sends(tab)) == ["Ian Lee"]
+    expect statuses(bo) == [:waiting] and statuses(ian).is_empty()
+
+    found = ann.client.send(Server.circle.directory(Query { search: "physician Leeds" }))
+    expect found.rows.map(it => it.card.name) == ["Abe"]
+  })
+}
+
+test "both boxes offer a whole name ahead of a crowd, say that more match, and take a year"
+    with scenarios, test_tabs {
+  set_time_limit(120s)
+  play(() => {
+    ann = admitted("Ann")
+    for i in 0..30 {
+      _ = admitted_as("Brian Leeson", "brian{i}", Profile { class_year: 2015 })
+    }
+
+    for year in [1999, 2015] {
+      _ = admitted_as("Ian Lee", "ian{year}", Profile { class_year: year })
+    }
+
+    on_page = ann.client.open_tab("/requests/{ask_about_law(ann)}")
+    for (tab, box) in [(on_page, "Add someone"), (filled_form(ann), "Keep it from")] {
+      offered = offered_for(tab, box, "Ian Lee")
+      expect offered[..2].join(", ") == "Ian Lee · Class of 1999, Ian Lee · Class of 2015"
+      expect offered.size == 25 and tab.is_visible(more_match)
+      expect offered_for(tab, box, "Ian Lee 1999") == ["Ian Lee · Class of 1999"]
+      expect not tab.is_visible(more_match)
+    }
+  })
+}
+
+test "Enter takes the first suggestion under Add someone too" with scenarios, test_tabs {
+  play(() => {
+    (ann, _, _) = (admitted("Ann"), admitted("Brian"), admitted("Ian"))
+    tab = ann.client.open_tab("/requests/{ask_about_law(ann)}")
+    _ = offered_for(tab, "Add someone", "ian")
+    tab.press("enter")
+    tab.click("Add to the list")
+    expect names_shown(tab) == ["Ian"]
+  })
 }

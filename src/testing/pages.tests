@@ -17,6 +17,15 @@ pub fn filled_form(asker: Graduate) -> BrowserTab {
   tab
 }
 
+// Sends that form, and returns the new request's id.
+pub fn sends(tab: BrowserTab) -> Text {
+  tab.click("Send request")
+  tab.address().strip_prefix("/requests/") else panic("it was sent")
+}
+
+// The names on the list, on a request's page.
+pub fn names_shown(tab: BrowserTab) -> List<Text> { tab.texts(css(".kept-from li strong")) }
+
 // The drawing of a chain, as in "You asked, Bo passed it on".
 pub fn chain_on(tab: BrowserTab) -> Text {
   (labels, captions) = (tab.texts(css(".chain strong")), tab.texts(css(".chain small")))
