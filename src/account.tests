@@ -1,10 +1,10 @@
-import test_tabs { BrowserTab, open_tab }
+import test_tabs { BrowserTab, css, open_tab }
 import server/scenarios {
   Checkpoint, Reply, TestClient, anonymous, as_user, becomes_true, checkpoint, last_as_reply,
 }
 import ./main { play }
 import ./testing/pages { sign_in_by_form }
-import ./testing/users { joined, mailed_code, post_join }
+import ./testing/users { joined, mailed_code, post_join, signed_in }
 
 test "signing in takes the right password, which its owner can change" with scenarios, test_tabs {
   play(() => {
@@ -28,5 +28,22 @@ test "nobody joins without the code that was mailed to their address" with scena
     refusal = if anyone_may_join { "That code is wrong" } else { "You need an invitation" }
     expect post_join("bo", code).contains(refusal)
     expect anonymous().send(Server.account.sign_in("bo@example.com", "a-password")) fails _
+  })
+}
+
+test "a visitor joins by the form and a mailed code, and isn't waiting until he has a profile"
+    with scenarios, test_tabs {
+  play(() => {
+    (tab, since) = (open_tab("/"), checkpoint())
+    tab.click("Create an account")
+    tab.type("Name", "Gus")
+    tab.type("Email", "gus@example.com")
+    tab.type("Password", "a-password")
+    tab.click("Join")
+    expect tab.is_visible("We've emailed you a code.")
+    tab.type("Code", mailed_code("gus", since))
+    tab.click("Join")
+    expect tab.is_visible("Welcome, Gus") and tab.texts(css("nav a")) == ["Home", "Profile"]
+    expect signed_in("admin").open_tab("/people").is_visible("Nobody is waiting.")
   })
 }

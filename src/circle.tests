@@ -6,7 +6,7 @@ import ../share/career_fields { CareerField }
 import ./main { play }
 import ./people
 import ./person { Person, Profile }
-import ./testing/casts { ForkAtAnn, fork_at_ann }
+import ./testing/casts { ForkAtAnn, ann_bo_and_cy, fork_at_ann }
 import ./testing/steps { ask_about_law, statuses }
 import ./testing/tables { network_of }
 import ./testing/users {
@@ -47,6 +47,25 @@ test "someone who is ignored isn't told, and can't ask again" {
     expect relations(ann) == [:awaiting_them]
     for is_known in [false, true] { ann.client.send(Server.circle.set_known(bo.id, is_known)) }
     expect relations(bo).is_empty()
+  })
+}
+
+test "someone who was ignored is acquainted as soon as the other says that he knows her"
+    with test_tabs {
+  play(() => {
+    ((_, bo, _), di) = (ann_bo_and_cy(), admitted("Di"))
+    di.client.send(Server.circle.set_known(bo.id, true))
+    bos = bo.client.open_tab("/circle")
+    bos.click("Ignore Di")
+    expect bos.texts(css("section strong")) == ["Ann", "Cy"]
+    dis = di.client.open_tab("/circle")
+    expect dis.texts(css("h2")) == ["Not confirmed yet 1"]
+    expect dis.texts(css("section strong")) == ["Bo"]
+
+    bos.click("Directory")
+    bos.click("I know Di")
+    expect relations(di) == [:acquainted]
+    expect relations(bo) == [:acquainted, :acquainted, :acquainted]
   })
 }
 

@@ -2,10 +2,12 @@
 import test_tabs { css }
 import server/scenarios { wait }
 import ./circle
+import ./introductions
 import ./main { play }
 import ./requests
-import ./testing/casts { ForkAtBo, fork_at_bo }
-import ./testing/steps { passes_on }
+import ./testing/casts { ForkAtBo, ann_bo_and_cy, fork_at_bo }
+import ./testing/steps { ask_about_law, passes_on }
+import ./testing/users { sets_limit }
 
 with scenarios, test_tabs
 
@@ -30,5 +32,25 @@ test "the home screen lists the latest first, and who has yet to be confirmed" {
     tab.type("Field", "Law")
     tab.click("an open request")
     expect tab.address() == "/requests/{first}"
+  })
+}
+
+test "the home screen shows the five latest that came earlier, and the rest when asked" {
+  play(() => {
+    (ann, bo, cy) = ann_bo_and_cy()
+    sets_limit(cy, 10)
+    id = ask_about_law(ann)
+    passes_on(bo, id, cy)
+    cy.client.send(Server.introductions.advise(id, "Never too late."))
+    for _ in 0..5 {
+      wait(1m)
+      bo.client.send(Server.requests.withdraw(ask_about_law(bo)))
+    }
+
+    (tab, badges) = (cy.client.open_tab("/"), css(".received .list .badge"))
+    withdrawn = List.filled(5, Text("Withdrawn"))
+    expect tab.is_visible("Came to you earlier") and tab.texts(badges) == withdrawn
+    tab.click("Show all 6")
+    expect tab.texts(badges) == withdrawn + ["Answered"]
   })
 }

@@ -4,7 +4,7 @@ import server/scenarios { becomes_true, wait }
 import ./circle
 import ./main { play }
 import ./requests
-import ./testing/casts { ForkAtBo, fork_at_bo }
+import ./testing/casts { ForkAtBo, ann_bo_and_cy, fork_at_bo }
 import ./testing/pages { chain_on }
 import ./testing/steps { ask_about_law, passes_on, progress_of, statuses }
 import ./testing/users { Graduate, acquaint, admitted }
@@ -66,6 +66,18 @@ test "only the adviser answers, and an answered request can't be withdrawn" {
     cy.client.send(advising)
     expect ann.client.send(Server.requests.withdraw(id)) fails e
       and e.message.contains("already been answered")
+  })
+}
+
+test "a withdrawn request can still be read by its holder, who can no longer decide" {
+  play(() => {
+    (ann, bo, _) = ann_bo_and_cy()
+    id = ask_about_law(ann)
+    for _ in 0..2 { ann.client.send(Server.requests.withdraw(id)) }
+    thread = bo.client.send(Server.introductions.one(id))
+    expect thread.question.text == "Is it too late?" and thread.introduction.status == :withdrawn
+    expect bo.client.send(Server.introductions.decline(id)) fails e
+      and e.message == "This request has been withdrawn."
   })
 }
 

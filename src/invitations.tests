@@ -20,6 +20,17 @@ fn still_invited(admin: TestClient) -> List<Text> {
 
 const signed_out = "They'll be signed out, and left out of the network until you enable them again."
 
+test "inviting someone again replaces their name and their role" {
+  play(() => {
+    admin = signed_in("admin")
+    admin.send(Server.people.invite("Sam Smiht", "sam@example.com", :staff))
+    admin.send(Server.people.invite("Sam Smith", "sam@example.com", :member))
+    sams = admin.send(Server.people.list()).filter(it => it.email == "sam@example.com")
+    expect sams.size == 1 and sams[0].is_invited
+    expect sams[0].name == "Sam Smith" and sams[0].role == :member
+  })
+}
+
 test "disabling an admin withdraws their invitations for good, and the question lists them"
     with test_tabs {
   play(() => {

@@ -7,7 +7,7 @@ import ./main { play }
 import ./people
 import ./person { Profile }
 import ./requests
-import ./testing/casts { ForkAtAnn, fork_at_ann }
+import ./testing/casts { ForkAtAnn, ann_bo_and_cy, fork_at_ann }
 import ./testing/pages { about_list, chain_on, filled_form, names_shown, sends, too_late }
 import ./testing/steps {
   adds, ask_about_law, asks_without, is_refused_another_look, names_on, passes_on, progress_of,
@@ -136,6 +136,23 @@ test "someone who is added after they've agreed can still open it, and it still 
     expect bo.client.send(Server.introductions.one(id)).introduction.status == :passed_on
     wait(168h + 1m)
     expect gus.client.send(Server.introductions.one(id)).notes.map(it => it.text) == ["From Bo"]
+  })
+}
+
+test "someone who is added after they've agreed still gets the thanks" {
+  play(() => {
+    (ann, bo, cy) = ann_bo_and_cy()
+    id = ask_about_law(ann)
+    passes_on(bo, id, cy)
+    adds(ann, id, bo)
+    cy.client.send(Server.introductions.advise(id, "Leave."))
+    wait(10s)
+
+    since = checkpoint()
+    ann.client.send(Server.requests.thank(id, "Thank you."))
+    expect mail_to("Bo", since)
+      == ["Someone you helped has sent their thanks. https://app.example/introductions/{id}"]
+    expect bo.client.send(Server.introductions.one(id)).thanks?.text == "Thank you."
   })
 }
 

@@ -16,15 +16,10 @@ import ./testing/casts { ann_bo_and_cy }
 import ./testing/pages { about_list, too_late }
 import ./testing/steps { ask_about_law, is_refused_another_look, statuses }
 import ./testing/tables { a_asks, at, choose, network_of, set_limit }
-import ./testing/users { Graduate, acquaint, admitted, mail_to, sets_limit, signed_in }
+import ./testing/users { acquaint, admitted, back_again, mail_to, sets_limit, signed_in }
 
 // A scene starts just after 9:00 on 1 March.
 fn wait_until(when: Str) { wait(Duration.from_ms(at(when).ms() - checkpoint().at)) }
-
-// A session lasts 30 days.
-fn back_again(graduate: Graduate, name: Str) -> Graduate {
-  Graduate { ..graduate, client: signed_in(name) }
-}
 
 test "a request goes out at the first look after room comes back, even across a restart"
     with scenarios {

@@ -5,9 +5,9 @@ import ./introductions
 import ./main { play }
 import ./people
 import ./requests
-import ./testing/casts { ForkAtBo, fork_at_bo }
-import ./testing/steps { ask_about_law, passes_on, progress_of, statuses }
-import ./testing/users { signed_in }
+import ./testing/casts { ForkAtBo, ann_bo_and_cy, fork_at_bo }
+import ./testing/steps { ask_about_law, is_refused_another_look, passes_on, progress_of, statuses }
+import ./testing/users { acquaint, back_again, signed_in }
 
 with scenarios
 
@@ -49,6 +49,23 @@ test "a request goes round someone who is disabled, and stops if its asker is" {
     admin.send(Server.people.set_disabled(ann.id, true))
     wait(2s)
     expect statuses(di) == [:moved_on]
+  })
+}
+
+test "an asker who is enabled again needs a new chain, without whoever had the request" {
+  play(() => {
+    ((ann, bo, cy), admin) = (ann_bo_and_cy(), signed_in("admin"))
+    id = ask_about_law(ann)
+    admin.send(Server.people.set_disabled(ann.id, true))
+    wait(1m)
+    admin.send(Server.people.set_disabled(ann.id, false))
+    back = back_again(ann, "Ann")
+    expect progress_of(back, id) is :stuck and statuses(bo) == [:moved_on]
+    expect is_refused_another_look(back, id)
+
+    acquaint([back, cy])
+    back.client.send(Server.requests.look_again(id))
+    expect statuses(cy) == [:waiting]
   })
 }
 

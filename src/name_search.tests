@@ -5,7 +5,7 @@ import server/scenarios { wait }
 import ./circle
 import ./main { play }
 import ./person { Person, Profile }
-import ./testing/casts { ForkAtAnn, fork_at_ann }
+import ./testing/casts { ForkAtAnn, ann_bo_and_cy, fork_at_ann }
 import ./testing/pages { filled_form, names_shown, sends }
 import ./testing/steps { ask_about_law, names_on, statuses }
 import ./testing/tables { network_of }
@@ -179,6 +179,26 @@ test "both boxes offer a whole name ahead of a crowd, say that more match, and t
       expect offered.size == 25 and tab.is_visible(more_match)
       expect offered_for(tab, box, "Ian Lee 1999") == ["Ian Lee · Class of 1999"]
       expect not tab.is_visible(more_match)
+    }
+  })
+}
+
+test "a name is found without its accents or punctuation, and a year only in full"
+    with scenarios, test_tabs {
+  play(() => {
+    (ann, _, _) = ann_bo_and_cy()
+    _ = admitted_as("Anne-Marie O'Neil", "anne", Profile { class_year: 2015 })
+    _ = admitted_as("Marie Neil", "marie", Profile { class_year: 2015 })
+    _ = admitted_as("Zoë Ray", "zoe", Profile { class_year: 1999 })
+    tab = filled_form(ann)
+    for (typed, expected) in [
+      ("anne marie o’neil", "Anne-Marie O'Neil · Class of 2015"),
+      ("marie neil", "Marie Neil · Class of 2015, Anne-Marie O'Neil · Class of 2015"),
+      ("zoe", "Zoë Ray · Class of 1999"),
+      ("1999", "Zoë Ray · Class of 1999"),
+      ("199", ""),
+    ] {
+      expect offered_for(tab, "Keep it from", typed).join(", ") == expected
     }
   })
 }

@@ -15,9 +15,7 @@ import ./testing/steps {
   progress_of, statuses,
 }
 import ./testing/tables { a_asks, at, choose, network_of }
-import ./testing/users {
-  Graduate, acquaint, admitted, advises_in, mail_to, save_profile, signed_in,
-}
+import ./testing/users { acquaint, admitted, advises_in, back_again, mail_to, save_profile }
 
 test "someone who declined isn't reached by the asker's next request in that field" with scenarios {
   play(() => {
@@ -113,7 +111,7 @@ test "the form gives everyone the rule, and its forecast follows it" with scenar
     wait(719h)
     expect ann.client.send(Server.requests.distance(:law)) is none
     wait(1h)  // Her session ends too.
-    expect forecast_on(filled_form(Graduate { ..ann, client: signed_in("Ann") }))
+    expect forecast_on(filled_form(back_again(ann, "Ann")))
       == "The nearest adviser is 1 introduction away."
   })
 }

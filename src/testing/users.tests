@@ -105,6 +105,11 @@ pub fn save_profile(client: TestClient, profile: Profile) {
   _ = client.send(Server.profiles.save(Edit.of(saved, some(profile))))
 }
 
+// Signs them in again. A session ends after 30 days, or when its user is disabled.
+pub fn back_again(graduate: Graduate, name: Str) -> Graduate {
+  Graduate { ..graduate, client: signed_in(name) }
+}
+
 pub fn advises_in(graduate: Graduate, fields: OwnFields) {
   save_profile(graduate.client, Profile { class_year: 2015, fields, is_advising: true })
 }
