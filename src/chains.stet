@@ -209,7 +209,7 @@ fn approaches<N: Network>(network: N, ring: Ring, searched: Set<Text>) -> Map<Te
     friends = network.contacts_of(person)
     spec earlier = best
     for at, friend in friends {
-      invariant every kept, was in earlier { best.get(kept) is some(now) and now <= was }
+      invariant every kept, was in earlier { best.get(kept) is some(latest) and latest <= was }
       invariant every i in 0..at {
         if network.has_link(person, friends[i]) and not searched.has(friends[i]) {
           best.get(friends[i]) is some(approach) and approach <= route

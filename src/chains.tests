@@ -1,8 +1,8 @@
 // Each word of `pairs` is two people who know each other, and each person is one letter. Their
 // load is how often they're in `loads`.
-type Letters { pairs: Str, advisers: Str, loads: Str }
+type SmallNetwork { pairs: Str, advisers: Str, loads: Str }
 
-Letters is Network {
+SmallNetwork is Network {
   fn has_link(self, from: Str, to: Str) -> Bool { @contacts_of(from).has(to) }
   fn is_adviser(self, person: Str) -> Bool { @advisers.contains(person) }
   fn load_of(self, person: Str) -> Int { @loads.bytes.count(letter => letter == person[0]) }
@@ -16,7 +16,7 @@ Letters is Network {
 }
 
 fn chain_in(pairs: Str, advisers: Str, loads: Str = "") -> Text? {
-  shortest_chain(Letters { pairs, advisers, loads }, "a").map(chain => chain.join(""))
+  shortest_chain(SmallNetwork { pairs, advisers, loads }, "a").map(chain => chain.join(""))
 }
 
 test "the nearest adviser is found, even if a farther one is listed first" {

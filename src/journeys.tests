@@ -12,15 +12,15 @@ import ./requests
 import ./state { State }
 import ./profiles
 import ./testing/slow_search { every_chain, slow_shortest }
-import ./testing/tables { Choice, Letter, add_crowd, choose, network_of, noon, set_limit }
+import ./testing/tables { Choice, Initial, add_crowd, choose, network_of, noon, set_limit }
 
 type Upset =
   | calm
-  | meet(Letter, Letter)
-  | part(Letter, Letter)
-  | offer(Letter, Bool)
-  | leave(Letter)
-  | come_back(Letter)
+  | meet(Initial, Initial)
+  | part(Initial, Initial)
+  | offer(Initial, Bool)
+  | leave(Initial)
+  | come_back(Initial)
 
 fn upset_network(edit db: State, upset: Upset) {
   match upset {
@@ -51,12 +51,14 @@ fn holders(db: State, now: Now) -> List<Text> {
 }
 
 // Replaces everyone's acquaintances, so that a new chain often crosses an old one.
-fn rewire(edit db: State, links: [(Letter, Letter)]) {
+fn rewire(edit db: State, links: [(Initial, Initial)]) {
   for key in db.knows.all().keys() { db.knows.remove(key) }
   for (one, other) in links { upset_network(edit db, :meet(one, other)) }
 }
 
-test "a note goes where its writer was told that it would" (networks: [[(Letter, Letter); 7]; 4]) {
+test "a note goes where its writer was told that it would" (
+  networks: [[(Initial, Initial); 7]; 4],
+) {
   var db = network_of("ab bc cd de ef", "f"), tx = fake_tx("a", noon)
   id = requests.ask(edit db, edit tx, :law, "Law", "How?")
   for links in networks {
@@ -77,7 +79,7 @@ test "a note goes where its writer was told that it would" (networks: [[(Letter,
 }
 
 test "a request travels safely through a network that keeps changing" (
-  links: [(Letter, Letter); 3],
+  links: [(Initial, Initial); 3],
   steps: [(Upset, Choice); 8],
 ) {
   extra = links.map(((one, other)) => "{one.name}{other.name}").join(" ")
@@ -121,8 +123,8 @@ type Round {
   is_by_b: Bool,
   is_in_arts: Bool,
   pause: Pause,
-  picked: Letter?,
-  list_changes: [(Letter, Bool)?; 3],
+  picked: Initial?,
+  list_changes: [(Initial, Bool)?; 3],
   choices: [Choice; 3],
 }
 
@@ -159,8 +161,8 @@ fn Tally.load(self, chain: Str, helpers: Str, now: Moment) -> Int {
 type SmallLimit = Int where 0 <= it <= 3
 
 test "each of a series of requests takes the best chain of those that refusals, limits and lists leave" (
-  links: [(Letter, Letter); 3],
-  lowered: [(Letter, SmallLimit)?; 2],
+  links: [(Initial, Initial); 3],
+  lowered: [(Initial, SmallLimit)?; 2],
   rounds: [Round; 6],
 ) {
   extra = links.map(((one, other)) => "{one.name}{other.name}").join(" ")
@@ -171,7 +173,7 @@ test "each of a series of requests takes the best chain of those that refusals, 
     _ = db.people.update(adviser, it => { it.profile = profile })
   }
 
-  var tally = Tally { limits: Map.of(Letter.all, it => (Text(it.name), 5)) }
+  var tally = Tally { limits: Map.of(Initial.all, it => (Text(it.name), 5)) }
   for (who, limit) in lowered.filter_map(it => it) {
     set_limit(edit db, who.name, limit)
     tally.limits[who.name] = limit

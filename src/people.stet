@@ -100,10 +100,10 @@ export mutation correct(
     and db.people.differs_only_at((old db).people, id)
   claim if succeeds {
     (old db).people.row(id) is some(was)
-      and db.people.row(id) is some(now)
-      and now == Person { ..was, name: result.name, profile: now.profile }
-      and now.class_year() == result.class_year
-      and person.is_same_but_for_year(was.profile, now.profile)
+      and db.people.row(id) is some(saved)
+      and saved == Person { ..was, name: result.name, profile: saved.profile }
+      and saved.class_year() == result.class_year
+      and person.is_same_but_for_year(was.profile, saved.profile)
   }
 
   account = tx.members.get(id) else fail calls.not_found("There's no such person.")

@@ -1,60 +1,61 @@
 // How a saved request may change. `State.rules` applies each of these to every change. They're
-// written apart from routing.stet on purpose, so that one slip can't change both.
+// written apart from routing.stet on purpose, so that one slip can't change both. `was` is a
+// request before the change, and `saved` is what the change saves.
 import ./looks { Look }
 import ./request { Request }
 import ./routing { is_on_plan, is_on_shortest, remains }
 import ./state { State }
 
 // `was` is none for a new request, which is judged as a change to one that has reached nobody.
-pub fn blank_if_new(was: Request?, now: Request) -> Request {
+pub fn blank_if_new(was: Request?, saved: Request) -> Request {
   was else Request {
-    asker: now.asker,
-    field: now.field,
-    asked_at: now.asked_at,
-    left_out: now.left_out,
+    asker: saved.asker,
+    field: saved.field,
+    asked_at: saved.asked_at,
+    left_out: saved.left_out,
     next_look: none,
-    kept_from: now.kept_from,
+    kept_from: saved.kept_from,
   }
 }
 
-pub fn waits_for_agreement(was: Request, now: Request) -> Bool {
-  now.turns.all((id, turn) => {
+pub fn waits_for_agreement(was: Request, saved: Request) -> Bool {
+  saved.turns.all((id, turn) => {
     was.turns.has(id)
-      or (turn.chain[0] == now.asker
+      or (turn.chain[0] == saved.asker
         and turn.chain[turn.place] == id
-        and turn.chain[1..turn.place].all(earlier => now.decisions.get(earlier) is some(:agreed)))
+        and turn.chain[1..turn.place].all(earlier => saved.decisions.get(earlier) is some(:agreed)))
   })
 }
 
 // No turn is forgotten, so a request that only moves to someone who has had none can't come back.
-pub fn asks_nobody_twice(was: Request, now: Request) -> Bool {
-  if not was.turns.all((id, turn) => now.turns.get(id) == turn) { return false }
-  :held(holder) = now.stage else return true
-  now.stage == was.stage
-    or (holder != now.asker and now.turns.has(holder) and not was.turns.has(holder))
+pub fn asks_nobody_twice(was: Request, saved: Request) -> Bool {
+  if not was.turns.all((id, turn) => saved.turns.get(id) == turn) { return false }
+  :held(holder) = saved.stage else return true
+  saved.stage == was.stage
+    or (holder != saved.asker and saved.turns.has(holder) and not was.turns.has(holder))
 }
 
-pub fn avoids_those_left_out(was: Request, now: Request) -> Bool {
-  now.left_out == was.left_out and now.turns.all((id, turn) => {
-    was.turns.has(id) or turn.chain[1..].all(person => not now.left_out.has(person))
+pub fn avoids_those_left_out(was: Request, saved: Request) -> Bool {
+  saved.left_out == was.left_out and saved.turns.all((id, turn) => {
+    was.turns.has(id) or turn.chain[1..].all(person => not saved.left_out.has(person))
   })
 }
 
 // Both lists count, so that no change can take a name off or put it on while it reaches them.
-pub fn avoids_those_listed(was: Request, now: Request) -> Bool {
-  now.turns.all(
-    (id, _) => was.turns.has(id) or not (was.kept_from.has(id) or now.kept_from.has(id))
+pub fn avoids_those_listed(was: Request, saved: Request) -> Bool {
+  saved.turns.all(
+    (id, _) => was.turns.has(id) or not (was.kept_from.has(id) or saved.kept_from.has(id))
   )
 }
 
-pub fn leaves_list_to_asker(was: Request, now: Request, user_id: Str) -> Bool {
-  now.kept_from == was.kept_from
-    or (user_id == was.asker and now == Request { ..was, kept_from: now.kept_from })
+pub fn leaves_list_to_asker(was: Request, saved: Request, user_id: Str) -> Bool {
+  saved.kept_from == was.kept_from
+    or (user_id == was.asker and saved == Request { ..was, kept_from: saved.kept_from })
 }
 
-// Whether a request that's made at `time` leaves out those who have lately declined, and nobody
+// Whether a request that's made at `now` leaves out those who have lately declined, and nobody
 // else. This is proved and never run, since a check would repeat the code that finds them.
-pub spec fn leaves_out_refusers(made: Request, time: Moment, db: State) -> Bool {
+pub spec fn leaves_out_refusers(made: Request, now: Moment, db: State) -> Bool {
   every person: Text {
     made.left_out.has(person) == any id: Text {
       db.requests.row(id) is some(earlier)
@@ -62,7 +63,7 @@ pub spec fn leaves_out_refusers(made: Request, time: Moment, db: State) -> Bool 
         and earlier.field == made.field
         and earlier.decisions.get(person) is some(:declined)
         and earlier.turns.get(person) is some(turn)
-        and time < turn.asked_at + 720h
+        and now < turn.asked_at + 720h
     }
   }
 }
@@ -70,142 +71,142 @@ pub spec fn leaves_out_refusers(made: Request, time: Moment, db: State) -> Bool 
 // Whoever has just got the request is within their limit now that they have it. This counts their
 // requests one by one, so it would notice a slip in `State.count_of`, or several that came
 // together.
-pub fn keeps_within_limit(was: Request, now: Request, time: Moment, db: State) -> Bool {
-  now.turns.all((id, _) => {
+pub fn keeps_within_limit(was: Request, saved: Request, now: Moment, db: State) -> Bool {
+  saved.turns.all((id, _) => {
     if was.turns.has(id) { return true }
     profile = db.people.get(id)?.profile else return false
     received = db.requests.all_with_key(it => it.reached, id).values()
-    received.count(it => time < it.turn_of(id).asked_at + 720h) <= profile.limit
+    received.count(it => now < it.turn_of(id).asked_at + 720h) <= profile.limit
   })
 }
 
 // Whether the request with this id has just reached this person.
 pub spec fn has_arrived(before: State, after: State, id: Text, person: Text) -> Bool {
-  after.requests.row(id) is some(now)
-    and now.turns.has(person)
+  after.requests.row(id) is some(saved)
+    and saved.turns.has(person)
     and not (before.requests.row(id) is some(was) and was.turns.has(person))
 }
 
-pub fn leaves_decision_to_holder(was: Request, now: Request, user_id: Str) -> Bool {
-  was.decisions.all((id, decision) => now.decisions.get(id) == decision)
-    and now.decisions.all((id, _) => {
+pub fn leaves_decision_to_holder(was: Request, saved: Request, user_id: Str) -> Bool {
+  was.decisions.all((id, decision) => saved.decisions.get(id) == decision)
+    and saved.decisions.all((id, _) => {
       was.decisions.has(id) or (id == user_id and was.stage is :held(holder) and holder == id)
     })
 }
 
-pub fn follows_acquaintances(was: Request, now: Request, db: State) -> Bool {
-  now.turns.all((id, turn) => {
+pub fn follows_acquaintances(was: Request, saved: Request, db: State) -> Bool {
+  saved.turns.all((id, turn) => {
     was.turns.has(id)
       or (db.is_line_of_friends(turn.chain)
-        and db.advises(turn.chain[turn.chain.size - 1], now.field))
+        and db.advises(turn.chain[turn.chain.size - 1], saved.field))
   })
 }
 
-pub fn stays_closed(was: Request, now: Request) -> Bool {
-  was.stage is :held(_) | :stuck or now == was
+pub fn stays_closed(was: Request, saved: Request) -> Bool {
+  was.stage is :held(_) | :stuck or saved == was
 }
 
 // A turn lets someone read the question, so nobody gets one without getting the request.
-pub fn shows_only_holder(was: Request, now: Request) -> Bool {
-  now.turns.all((id, _) => was.turns.has(id) or (now.stage is :held(holder) and holder == id))
+pub fn shows_only_holder(was: Request, saved: Request) -> Bool {
+  saved.turns.all((id, _) => was.turns.has(id) or (saved.stage is :held(holder) and holder == id))
 }
 
-pub fn leaves_answer_to_adviser(was: Request, now: Request, user_id: Str) -> Bool {
-  :answered(adviser) = now.stage else return true
-  now.stage == was.stage
+pub fn leaves_answer_to_adviser(was: Request, saved: Request, user_id: Str) -> Bool {
+  :answered(adviser) = saved.stage else return true
+  saved.stage == was.stage
     or (adviser == user_id
       and was.stage is :held(holder)
       and holder == adviser
       and was.turns.get(adviser) is some(turn)
       and turn.place == turn.chain.size - 1
-      and now.decisions.get(adviser) is some(:advised))
+      and saved.decisions.get(adviser) is some(:advised))
 }
 
 // The other rules say that only the holder can decide, and only the asker can withdraw.
-pub fn stays_with_holder(was: Request, now: Request, time: Moment) -> Bool {
+pub fn stays_with_holder(was: Request, saved: Request, now: Moment) -> Bool {
   :held(holder) = was.stage else return true
-  has_decided = now.decisions.has(holder) and not was.decisions.has(holder)
-  is_overdue = was.deadline is some(deadline) and deadline <= time
-  now.stage == was.stage or now.stage is :withdrawn or has_decided or is_overdue
+  has_decided = saved.decisions.has(holder) and not was.decisions.has(holder)
+  is_overdue = was.deadline is some(deadline) and deadline <= now
+  saved.stage == was.stage or saved.stage is :withdrawn or has_decided or is_overdue
 }
 
 // Without this, anyone could take a request from its holder by moving the deadline first.
-pub fn gives_holder_a_week(was: Request, now: Request, time: Moment, db: State) -> Bool {
-  :held(holder) = now.stage else return true
-  has_just_arrived = now.turns.has(holder) and not was.turns.has(holder)
-  if has_just_arrived { return now.deadline == time + 168h }
-  someone_has_left = not db.is_member(holder) or not db.is_member(now.asker)
-  now.deadline == was.deadline or (someone_has_left and now.deadline == time)
+pub fn gives_holder_a_week(was: Request, saved: Request, now: Moment, db: State) -> Bool {
+  :held(holder) = saved.stage else return true
+  has_just_arrived = saved.turns.has(holder) and not was.turns.has(holder)
+  if has_just_arrived { return saved.deadline == now + 168h }
+  someone_has_left = not db.is_member(holder) or not db.is_member(saved.asker)
+  saved.deadline == was.deadline or (someone_has_left and saved.deadline == now)
 }
 
-pub fn belongs_to_asker(was: Request?, now: Request, user_id: Str, db: State) -> Bool {
-  earlier = was else return now.asker == user_id and db.is_member(user_id)
-  is_being_withdrawn = now.stage is :withdrawn and earlier.stage is not :withdrawn
-  now.asker == earlier.asker
-    and now.field == earlier.field
-    and now.asked_at == earlier.asked_at
-    and (now.asker == user_id or not is_being_withdrawn)
+pub fn belongs_to_asker(was: Request?, saved: Request, user_id: Str, db: State) -> Bool {
+  earlier = was else return saved.asker == user_id and db.is_member(user_id)
+  is_being_withdrawn = saved.stage is :withdrawn and earlier.stage is not :withdrawn
+  saved.asker == earlier.asker
+    and saved.field == earlier.field
+    and saved.asked_at == earlier.asked_at
+    and (saved.asker == user_id or not is_being_withdrawn)
 }
 
-pub fn comes_with_words(id: Str, was: Request?, now: Request, db: State) -> Bool {
+pub fn comes_with_words(id: Str, was: Request?, saved: Request, db: State) -> Bool {
   earlier = was else return db.questions.has(id)
-  now.decisions.all((author, decision) => {
+  saved.decisions.all((author, decision) => {
     earlier.decisions.has(author) or decision is :declined or db.messages.has((id, author))
   })
 }
 
 // A move is judged from `before`, since it takes some of its new holder's room.
-pub spec fn all_take_shortest_chains(before: State, after: State, time: Moment) -> Bool {
+pub spec fn all_take_shortest_chains(before: State, after: State, now: Moment) -> Bool {
   every id: Text {
     if after.requests.row(id) is some(saved) {
-      takes_shortest_chain(before.requests.row(id), saved, time, before)
+      takes_shortest_chain(before.requests.row(id), saved, now, before)
     }
   }
 }
 
 // This is proved and never run, since a check would repeat the search. It shares only definitions
 // with routing.stet, and none of its code.
-pub spec fn takes_shortest_chain(was: Request?, now: Request, time: Moment, db: State) -> Bool {
-  if now.stage is :answered(_) | :withdrawn or was?.stage == now.stage { return true }
-  earlier = blank_if_new(was, now)
-  decided = Request { ..earlier, decisions: now.decisions }
+pub spec fn takes_shortest_chain(was: Request?, saved: Request, now: Moment, db: State) -> Bool {
+  if saved.stage is :answered(_) | :withdrawn or was?.stage == saved.stage { return true }
+  earlier = blank_if_new(was, saved)
+  decided = Request { ..earlier, decisions: saved.decisions }
   if earlier.stage is :held(holder)
       and not earlier.decisions.has(holder)
-      and now.decisions.get(holder) is some(:agreed)
+      and saved.decisions.get(holder) is some(:agreed)
       and earlier.turns.get(holder) is some(turn) {
-    is_on_plan(db, decided, now, turn.chain, time)
+    is_on_plan(db, decided, saved, turn.chain, now)
   } else {
-    is_on_shortest(db, decided, now, time)
+    is_on_shortest(db, decided, saved, now)
   }
 }
 
 // Like the rule above, this is proved and never run.
 pub spec fn keeps_looking(
   was: Request?,
-  now: Request,
-  time: Moment,
+  saved: Request,
+  now: Moment,
   user_id: Str,
   db: State,
 ) -> Bool {
   if was is some(earlier) and earlier.stage is :stuck {
-    is_due = earlier.next_look is some(look) and look.since + 24h * look.number <= time
-    if now.stage is not :stuck { return is_due or user_id == now.asker }
-    now.next_look == earlier.next_look
+    is_due = earlier.next_look is some(look) and look.since + 24h * look.number <= now
+    if saved.stage is not :stuck { return is_due or user_id == saved.asker }
+    saved.next_look == earlier.next_look
       or (is_due
-        and (every chain: List<Text> { not remains(db, earlier, chain, time) })
+        and (every chain: List<Text> { not remains(db, earlier, chain, now) })
         and earlier.next_look is some(made)
-        and is_first_look_after(now.next_look, made.since, time))
+        and is_first_look_after(saved.next_look, made.since, now))
   } else {
-    now.stage is not :stuck or is_first_look_after(now.next_look, time, time)
+    saved.stage is not :stuck or is_first_look_after(saved.next_look, now, now)
   }
 }
 
 // The looks come every 24 hours from `since`, and the last is after exactly 30 days.
-pub spec fn is_first_look_after(next: Look?, since: Moment, time: Moment) -> Bool {
-  look = next else return since + 720h <= time
+pub spec fn is_first_look_after(next: Look?, since: Moment, now: Moment) -> Bool {
+  look = next else return since + 720h <= now
   look.since == since
     and look.number <= 30
-    and since + 24h * (look.number - 1) <= time < since + 24h * look.number
+    and since + 24h * (look.number - 1) <= now < since + 24h * look.number
 }
 
 // No test can break a rule that's never run, so this shows that it rules out the harm. If a friend
@@ -214,28 +215,33 @@ pub spec fn is_first_look_after(next: Look?, since: Moment, time: Moment) -> Boo
 pub proof fn refusal_misses_no_near_adviser(
   db: State,
   was: Request,
-  now: Request,
-  time: Moment,
+  saved: Request,
+  now: Moment,
   refuser: Text,
   friend: Text,
   adviser: Text,
 ) {
-  require takes_shortest_chain(was, now, time, db)
-  require was.stage == :held(refuser) and now.decisions.get(refuser) is some(:declined) | none
-  require now.stage != was.stage and now.stage is :held(_) | :stuck
+  require takes_shortest_chain(was, saved, now, db)
+  require was.stage == :held(refuser) and saved.decisions.get(refuser) is some(:declined) | none
+  require saved.stage != was.stage and saved.stage is :held(_) | :stuck
   require db.are_acquainted(was.asker, friend) and db.are_acquainted(friend, adviser)
   require friend != was.asker
     and if was.turns.has(friend) {
-      now.decisions.get(friend) is some(:agreed)
+      saved.decisions.get(friend) is some(:agreed)
     } else {
-      db.has_room(friend, time) and not was.kept_from.has(friend)
+      db.has_room(friend, now) and not was.kept_from.has(friend)
     }
 
-  require db.has_room(adviser, time) and not was.kept_from.has(adviser)
+  require db.has_room(adviser, now) and not was.kept_from.has(adviser)
   require adviser != was.asker and not was.turns.has(adviser) and db.advises(adviser, was.field)
   require not was.left_out.has(friend) and not was.left_out.has(adviser)
 
-  claim now.stage is :held(next) and now.turns.get(next) is some(turn) and turn.chain.size <= 3
+  claim saved.stage is :held(next) and saved.turns.get(next) is some(turn) and turn.chain.size <= 3
 
-  prove remains(db, Request { ..was, decisions: now.decisions }, [was.asker, friend, adviser], time)
+  prove remains(
+    db,
+    Request { ..was, decisions: saved.decisions },
+    [was.asker, friend, adviser],
+    now,
+  )
 }

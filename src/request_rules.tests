@@ -15,7 +15,7 @@ fn broken_by(user_id: Str, stage: Stage = :held("b"), change: fn(edit Request)) 
 fn broken_from(
   start: Request,
   user_id: Str,
-  time: Moment = noon,
+  now: Moment = noon,
   change: fn(edit Request),
 ) -> Text? {
   var before = network(), saved = copy start
@@ -23,8 +23,8 @@ fn broken_from(
   change(edit saved)
   var after = copy before
   after.requests.put("1", saved)
-  after.messages.put(("1", user_id), Private(user_id, Message { text: "Hello", sent_at: time }))
-  broken_rule(before, after, fake_tx(user_id, time))
+  after.messages.put(("1", user_id), Private(user_id, Message { text: "Hello", sent_at: now }))
+  broken_rule(before, after, fake_tx(user_id, now))
 }
 
 fn force_turn(edit saved: Request, people: Str, place: Int) {
@@ -188,10 +188,10 @@ test "a request stays with its holder until they decide, it's withdrawn or their
   expect broken_by_rerouting(user_id, noon + 168h) is none
 }
 
-fn broken_by_rerouting(user_id: Str, time: Moment) -> Text? {
-  broken_from(request_from_a(network()), user_id, time: time, it => {
+fn broken_by_rerouting(user_id: Str, now: Moment) -> Text? {
+  broken_from(request_from_a(network()), user_id, now: now, it => {
     force_turn(edit it, "a e c d", 1)
-    it.deadline = time + 168h
+    it.deadline = now + 168h
   })
 }
 

@@ -25,14 +25,14 @@ fn can_include(db: State, request: Request, id: Str, now: Moment) -> Bool {
 
 // What the spec calls a remaining chain. This doesn't use Request's own helpers, so that a slip in
 // one of those can't hide a chain from the claims too.
-pub spec fn remains(db: State, request: Request, people: [Text], time: Moment) -> Bool {
+pub spec fn remains(db: State, request: Request, people: [Text], now: Moment) -> Bool {
   people.size > 0
     and people[0] == request.asker
     and (every i in 1..people.size {
       db.are_acquainted(people[i - 1], people[i])
         and not request.left_out.has(people[i])
         and if is_new_to(request, people[i]) {
-          not request.kept_from.has(people[i]) and db.is_known_to_have_room(people[i], time)
+          not request.kept_from.has(people[i]) and db.is_known_to_have_room(people[i], now)
         } else {
           request.decisions.get(people[i]) is some(:agreed)
         }
@@ -45,59 +45,60 @@ spec fn is_new_to(request: Request, id: Str) -> Bool {
   id != request.asker and request.turns.get(id) is none
 }
 
-// Whether `now` is on a shortest chain of those that remained for `was`, or is stuck with none.
-pub spec fn is_on_shortest(db: State, was: Request, now: Request, time: Moment) -> Bool {
-  if now.stage is :held(holder) {
-    now.turns.get(holder) is some(turn)
-      and remains(db, was, turn.chain, time)
+// Whether `moved` is on a shortest chain of those that remained for `was`, or is stuck with none.
+pub spec fn is_on_shortest(db: State, was: Request, moved: Request, now: Moment) -> Bool {
+  if moved.stage is :held(holder) {
+    moved.turns.get(holder) is some(turn)
+      and remains(db, was, turn.chain, now)
       and every other: List<Text> {
-        if remains(db, was, other, time) { turn.chain.size <= other.size }
+        if remains(db, was, other, now) { turn.chain.size <= other.size }
       }
   } else {
-    now.stage is :stuck and every other: List<Text> { not remains(db, was, other, time) }
+    moved.stage is :stuck and every other: List<Text> { not remains(db, was, other, now) }
   }
 }
 
-// Whether `now` is still on the `planned` chain if that remained, and otherwise on a shortest one.
+// Whether `moved` is still on the `planned` chain if that remained, and otherwise on a shortest
+// one.
 pub spec fn is_on_plan(
   db: State,
   was: Request,
-  now: Request,
+  moved: Request,
   planned: [Text],
-  time: Moment,
+  now: Moment,
 ) -> Bool {
-  if remains(db, was, planned, time) {
-    now.stage is :held(holder) and now.turns.get(holder) is some(turn) and turn.chain == planned
+  if remains(db, was, planned, now) {
+    moved.stage is :held(holder) and moved.turns.get(holder) is some(turn) and turn.chain == planned
   } else {
-    is_on_shortest(db, was, now, time)
+    is_on_shortest(db, was, moved, now)
   }
 }
 
 // All that a move changes: the next person in a remaining chain gets the request, or else nobody
 // does. The proofs of `State.rules` are far quicker for starting from this.
-spec fn is_one_move(db: State, was: Request, now: Request, time: Moment) -> Bool {
-  is_rest_kept = identical(now, Request {
+spec fn is_one_move(db: State, was: Request, moved: Request, now: Moment) -> Bool {
+  is_rest_kept = identical(moved, Request {
     ..was,
-    stage: now.stage,
-    deadline: now.deadline,
-    turns: now.turns,
-    next_look: now.next_look,
+    stage: moved.stage,
+    deadline: moved.deadline,
+    turns: moved.turns,
+    next_look: moved.next_look,
   })
 
   is_rest_kept
-    and if now.stage is :held(holder) {
+    and if moved.stage is :held(holder) {
       is_new_to(was, holder)
-        and now.deadline == time + 168h
-        and now.turns.get(holder) is some(turn)
-        and remains(db, was, turn.chain, time)
+        and moved.deadline == now + 168h
+        and moved.turns.get(holder) is some(turn)
+        and remains(db, was, turn.chain, now)
         and turn.chain[turn.place] == holder
-        and turn.asked_at == time
+        and turn.asked_at == now
         and (every i in 1..turn.place { was.decisions.get(turn.chain[i]) is some(:agreed) })
-        and every id: Text { id == holder or now.turns.get(id) == was.turns.get(id) }
+        and every id: Text { id == holder or moved.turns.get(id) == was.turns.get(id) }
     } else {
-      now.stage is :stuck
-        and identical(now.turns, was.turns)
-        and now.next_look == Look { since: time }
+      moved.stage is :stuck
+        and identical(moved.turns, was.turns)
+        and moved.next_look == Look { since: now }
     }
 }
 
@@ -175,8 +176,8 @@ pub fn decline(db: State, edit request: Request, holder: Str, now: Moment) {
 }
 
 // The sum of the counts of those in a chain who are still to be asked.
-spec fn load(db: State, request: Request, people: [Text], time: Moment) -> Int {
-  people.sum(id => if is_new_to(request, id) { db.count_of(id, time) } else { 0 })
+spec fn load(db: State, request: Request, people: [Text], now: Moment) -> Int {
+  people.sum(id => if is_new_to(request, id) { db.count_of(id, now) } else { 0 })
 }
 
 pub fn shortest_chain(db: State, request: Request, now: Moment) -> List<Text>? {

@@ -1,6 +1,6 @@
 import tasks
 import ./testing/slow_search { slow_shortest }
-import ./testing/tables { Letter, add_crowd, network_of, noon, request_from_a }
+import ./testing/tables { Initial, add_crowd, network_of, noon, request_from_a }
 
 // Gives the holder and the chain, as in "b of abc".
 fn position(request: Request) -> Text {
@@ -49,8 +49,8 @@ test "a request keeps to its chain if a shorter one appears, and leaves one that
 }
 
 test "a whole journey matches a search of every path" (
-  links: [(Letter, Letter); 9],
-  willing: [Letter; 2],
+  links: [(Initial, Initial); 9],
+  willing: [Initial; 2],
   agrees: [Bool; 6],
 ) {
   pairs = links.map(((one, other)) => "{one.name}{other.name}").join(" ")

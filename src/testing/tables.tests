@@ -14,7 +14,8 @@ import ../state { State }
 
 // ## A network
 
-pub type Letter = a | b | c | d | e | f
+// One of the six people in `network_of`, for a test that draws them.
+pub type Initial = a | b | c | d | e | f
 
 // Each word of `pairs` is two people who know each other. Everyone works in law,
 // and the `advisers` are willing to advise on it.
