@@ -79,7 +79,7 @@ A member can still work out who is willing, who declined or who has no room, fro
 A search reads the network only as far out as the nearest adviser. With 30,000 members who knew 20 people each, and 100,000 requests, finding one who was one introduction away took 10 ms. Finding that there was none took 0.8 s, and other changes wait for a search that's part of a change. Each daily look is such a search. A holder's open page also repeats one every two seconds while their chain is broken, since who is next depends on the time.
 
 ## Reading the code
-- src/request.stet is a request's history, src/refusals.stet finds whom it leaves out, src/keeping.stet says who can be on its list, src/name_search.stet finds names for that, src/routing.stet moves it on, and src/chains.stet is the search. src/moving_on.stet has what happens as time passes, and src/looks.stet times the daily looks.
+- src/request.stet is a request's history, src/refusals.stet finds whom it leaves out, src/kept_from_list.stet says who can be on its list, src/name_search.stet finds names for that, src/routing.stet moves it on, and src/chains.stet is the search. src/moving_on.stet has what happens as time passes, and src/looks.stet times the daily looks.
 - src/state.stet has the tables and, with src/request_rules.stet and src/history.stet, the rules.
 - src/access.stet says who may see what, and src/privacy.stet proves that the queries keep to it.
 - src/requests.stet is what an asker calls, and src/introductions.stet is for the people they reach.

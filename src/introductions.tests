@@ -28,7 +28,7 @@ test "a request goes round a refusal, gathers notes, and is answered" {
 
     answered = ann.client.send(Server.requests.one(id))
     expect answered.progress is :answered(advice) and advice.text == "Never too late."
-    expect answered.helpers.map(it => it.name) == ["Bo", "Di"]
+    expect answered.agreed_on_this_chain.map(it => it.name) == ["Bo", "Di"]
     expect notes_read_by(flo, id) == ["From Bo", "From Di"] and notes_read_by(cy, id) == ["From Bo"]
     expect [bo, cy, di, flo].flat_map(statuses)
       == [:led_to_advice, :declined, :led_to_advice, :advised]

@@ -110,9 +110,9 @@ test "a request travels safely through a network that keeps changing" (
 
     if db.is_member("a") {
       own = requests.one(fake_user("a"), db, id)
-      expect own.helpers.all(card => helpers.has(card.id))
+      expect own.agreed_on_this_chain.all(card => helpers.has(card.id))
       advised_by = if own.progress is :answered(advice) { advice.author.id } else { "" }
-      expect own.passed_on_by.map(card => card.id) == helpers.filter(it => it != advised_by)
+      expect own.agreed_on_any_chain.map(card => card.id) == helpers.filter(it => it != advised_by)
     }
   }
 }

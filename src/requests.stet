@@ -1,11 +1,12 @@
 // A request as its asker sees it, and what they can do with it.
 import calls
+import json { Json }
 import server/backend { Now, Tx, User }
 import server/private_rows { Private }
 import ../share/career_fields { CareerField }
 import ./access { Member }
 import ./cards { Card, Letter, card_of, letter_by }
-import ./keeping
+import ./kept_from_list
 import ./notices
 import ./refusals
 import ./request { Request }
@@ -15,13 +16,13 @@ import ./words { Message, Prose, Question, Subject }
 
 // Each request asks a favor of several people, so nobody may send many.
 const max_per_week = 5
+const week = 24h * 7
 
 // This never says who has the request, since its moving on would then show that they'd declined.
 pub type Progress = traveling(people_left: Int) | answered(advice: Letter) | stuck | withdrawn
 
-// `passed_on_by` is everyone who has passed it on, in the order that they did, and `helpers` are
-// those in its current chain. `is_looking` says whether the app will look again by itself.
-// `kept_from` is its list, in the order that they were added.
+// `agreed_on_any_chain` is in the order that they agreed, and `kept_from` in the order that they
+// were added. `is_looking` says whether the app will look again by itself.
 pub data OwnRequest {
   key id: Text,
   field: CareerField,
@@ -29,12 +30,17 @@ pub data OwnRequest {
   details: Text,
   asked_at: Moment,
   progress: Progress,
-  passed_on_by: List<Card>,
-  helpers: List<Card> = [],
+  agreed_on_any_chain: List<Card>,
+  agreed_on_this_chain: List<Card> = [],
   is_rerouted: Bool = false,
   is_looking: Bool,
   thanks: Letter?,
   kept_from: List<Card>,
+}
+
+// A page that was opened before a deploy still reads these two by their earlier names.
+pub OwnRequest is Json {
+  agreed_on_any_chain as "passed_on_by", agreed_on_this_chain as "helpers"
 }
 
 fn shown(db: State, me: Member, id: Str) -> OwnRequest {
@@ -47,7 +53,7 @@ fn shown(db: State, me: Member, id: Str) -> OwnRequest {
     details,
     asked_at: saved.asked_at,
     progress: if saved.stage is :withdrawn { :withdrawn } else { :stuck },
-    passed_on_by: saved.agreed().map(helper => card_of(db, me, helper)),
+    agreed_on_any_chain: saved.agreed().map(helper => card_of(db, me, helper)),
     is_looking: saved.is_looking(),
     thanks: letter_by(db, me, id, me.id),
     kept_from: saved.kept_from.keys().map(person => card_of(db, me, person)),
@@ -55,7 +61,7 @@ fn shown(db: State, me: Member, id: Str) -> OwnRequest {
 
   if saved.stage is :held(latest) | :answered(latest) {
     turn = saved.turn_of(latest)
-    own.helpers = turn.via().map(helper => card_of(db, me, helper))
+    own.agreed_on_this_chain = turn.via().map(helper => card_of(db, me, helper))
     own.is_rerouted = saved.turns.size > turn.place
     own.progress = if saved.is_open() {
       :traveling(turn.chain.size - turn.place)
@@ -98,7 +104,7 @@ export query one(user: User, db: State, id: Text) -> OwnRequest {
 
   // Whatever has become of it, it names everyone who agreed, once each, and nobody else.
   claim if succeeds {
-    names = result.passed_on_by.map(card => card.id)
+    names = result.agreed_on_any_chain.map(card => card.id)
     db.requests.row(id) is some(asked)
       and (every person: Text {
         names.has(person) == (asked.decisions.get(person) is some(:agreed))
@@ -121,7 +127,7 @@ export query distance(
   kept_from: List<Text> = [],
 ) -> Int? {
   me = access.member(db, user)
-  trial = refusals.new_request(db, me.id, field, keeping.list_of(db, me.id, kept_from), now)
+  trial = refusals.new_request(db, me.id, field, kept_from_list.of(db, me.id, kept_from), now)
   routing.shortest_chain(db, trial, now).map(chain => chain.size - 2)
 }
 
@@ -149,7 +155,8 @@ export mutation ask(
 
   me = access.acting_member(db, tx)
   check_limits(db, me, field, tx.now)
-  var asked = refusals.new_request(db, me.id, field, keeping.list_of(db, me.id, kept_from), tx.now)
+  var asked =
+    refusals.new_request(db, me.id, field, kept_from_list.of(db, me.id, kept_from), tx.now)
   routing.take_shortest(db, edit asked, tx.now)
 
   id = tx.new_id()
@@ -167,7 +174,7 @@ fn check_limits(db: State, me: Member, field: CareerField, now: Moment) {
     )
   }
 
-  if earlier.count(it => now < it.asked_at + 24h * 7) >= max_per_week {
+  if earlier.count(it => now < it.asked_at + week) >= max_per_week {
     fail calls.invalid("You've made {max_per_week} requests in the last week, which is the limit.")
   }
 }
@@ -205,7 +212,7 @@ export mutation set_kept_from(edit db: State, edit tx: Tx, id: Text, person: Tex
       and asked.asker == old tx.user_id
       and (old db).is_member(asked.asker)
       and asked.stage is :held(_) | :stuck
-      and (not is_kept or keeping.may_add(old db, asked.asker, asked.kept_from, person)))
+      and (not is_kept or kept_from_list.may_add(old db, asked.asker, asked.kept_from, person)))
   claim if succeeds {
     (old db).requests.row(id) is some(asked)
       and db.requests.row(id) is some(changed)
@@ -220,7 +227,7 @@ export mutation set_kept_from(edit db: State, edit tx: Tx, id: Text, person: Tex
   var saved = access.own_request(db, me, id)
   if not saved.is_open() { fail calls.invalid("This request is closed.") }
   if is_kept {
-    keeping.add(db, me.id, edit saved.kept_from, person)
+    kept_from_list.add(db, me.id, edit saved.kept_from, person)
   } else {
     saved.kept_from.retain(other => other != person)
   }

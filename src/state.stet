@@ -425,10 +425,12 @@ pub fn State.advises(self, id: Str, field: CareerField) -> Bool {
   @is_member(id) and profile.is_advising and profile.fields.has(field)
 }
 
-// A person's count: how many requests reached them less than 30 days ago, whatever became of those.
-// A search needs it for everyone whom it reaches, so it reads none of their requests.
+// How long a request is in the count of someone whom it has reached, whatever becomes of it.
+const time_counted = 24h * 30
+
+// A search needs the count of everyone whom it reaches, so this reads none of their requests.
 pub fn State.count_of(self, id: Str, now: Moment) -> Int {
-  @requests.all_by(it => it.reached_at).under(id).after((id, now - 24h * 30)).count()
+  @requests.all_by(it => it.reached_at).under(id).after((id, now - time_counted)).count()
 }
 
 pub fn State.has_room(self, id: Str, now: Moment) -> Bool {

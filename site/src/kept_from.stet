@@ -1,7 +1,7 @@
 // The list of people whom a request is kept from.
 import widgets/combobox { MultiSelect, Option, SearchableSelect }
 import widgets/toasts
-import ../../share/list_size { max_kept_from }
+import ../../share/kept_from_limit { max_kept_from }
 import ../../src/name_search { Suggestions }
 import ../../src/requests { OwnRequest }
 import ./person_views { PersonLine, describe }

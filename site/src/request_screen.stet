@@ -41,7 +41,7 @@ view RequestScreen(id: Text) at "/requests/{id}" in Shell {
       :stuck => <NoChain id={id} is_looking={@request.is_looking}/>
       :withdrawn => <p class="alert">"You withdrew this request, so it won't reach anyone else."</p>
     }
-    <PassedOnBy cards={@request.passed_on_by}/>
+    <PassedOnBy cards={@request.agreed_on_any_chain}/>
     <KeptFromList request={@request}/>
   </div>
 }
@@ -146,7 +146,7 @@ view ProgressBadge(progress: Progress) {
 
 fn stops_of(request: OwnRequest, own_name: Str) -> List<Stop> {
   var stops: List<Stop> = [Stop { name: own_name, label: "You", caption: "asked", reach: :passed }]
-  for helper in request.helpers { stops.push(named_stop(helper.name, "passed it on")) }
+  for helper in request.agreed_on_this_chain { stops.push(named_stop(helper.name, "passed it on")) }
   match request.progress {
     :answered(advice) => stops.push(named_stop(advice.author.name, "answered"))
     :traveling(people_left) => for step in 1..=people_left {

@@ -1,10 +1,10 @@
 // Who can be put on the list of people whom a request is kept from. No refusal here depends on
 // where the request has been, or an asker could try names to learn who had it or had declined.
 import calls
-import ../share/list_size { max_kept_from }
+import ../share/kept_from_limit { max_kept_from }
 import ./state { State }
 
-pub fn list_of(db: State, asker: Str, picked: [Text]) -> Set<Text> {
+pub fn of(db: State, asker: Str, picked: [Text]) -> Set<Text> {
   claim if succeeds {
     every person: Text { result.has(person) == picked.has(person) }
   }
