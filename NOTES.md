@@ -4,6 +4,8 @@
 None.
 
 ## Rules that always hold
+src/rules.stet checks rules 1 to 16 under these headings and numbers. Rule 17 is in src/access.stet, 18 in src/requests.stet, 19 in src/privacy.stet and src/access.tests, 20 in src/introductions.tests and src/profiles.tests, and 21 in src/name_search.tests. Search each for "Rule" and the number.
+
 - A **visitor** can only join, sign in or reset a password.
 - A **newcomer** can fill in their own profile, and sees nobody else until they're admitted.
 - A **member** has a profile, has been admitted, and isn't disabled. They see the directory, say whom they know, ask for advice, and decide about the requests that reach them.

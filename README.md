@@ -80,7 +80,7 @@ A search reads the network only as far out as the nearest adviser. With 30,000 m
 
 ## Reading the code
 - src/request.stet is a request's history, src/refusals.stet finds whom it leaves out, src/kept_from_list.stet says who can be on its list, src/name_search.stet finds names for that, src/routing.stet moves it on, and src/chains.stet is the search. src/moving_on.stet has what happens as time passes, and src/looks.stet times the daily looks.
-- src/state.stet has the tables and, with src/request_rules.stet and src/history.stet, the rules.
+- src/state.stet has the tables, and src/rules.stet checks each change to them, by src/people_rules.stet, src/request_rules.stet and src/history.stet.
 - src/access.stet says who may see what, and src/privacy.stet proves that the queries keep to it.
 - src/requests.stet is what an asker calls, and src/introductions.stet is for the people they reach.
 - site/src/ has a file for each screen. Its tables, pickers, menus, dialogs and toasts are Stet's own parts. The chain is drawn by hand, since no part draws one.

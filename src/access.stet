@@ -87,6 +87,7 @@ pub fn held_request(db: State, me: Member, id: Str) -> Request {
   saved
 }
 
+// Rule 17 in NOTES.md says who may read a question or a message.
 pub fn question(db: State, me: Member, id: Str) -> Question {
   claim if succeeds {
     db.requests.row(id) is some(asked) and (asked.asker == me.id or asked.turns.has(me.id))

@@ -39,8 +39,9 @@ test "each route keeps users apart" with scenarios {
   ])
 }
 
-// The test above lets a `:shared` route send anything. This one plays a scene twice, changing only
-// a secret, and fails if any route then sends an outsider something different.
+// Rule 19, and other secrets. The test above lets a `:shared` route send anything. Each of the rest
+// plays a scene twice, changing only a secret, and fails if any route then sends an outsider
+// something different.
 test "only staff can tell what a member's email address is" with scenarios {
   set_time_limit(20m)
   two_worlds.run(play, worlds => {

@@ -221,7 +221,7 @@ test "a holder is told if their note will go past their friend, who has already 
   })
 }
 
-// NOTES.md accepts that they can, so long as the page says so.
+// Rule 20 accepts that they can, so long as the page says so.
 test "people are warned that a refusal, or being willing to advise, can be worked out"
     with test_tabs {
   play(() => {

@@ -84,6 +84,7 @@ test "just those who match each word are offered, or else it's said that more do
   expect found.cards.size >= min(matching, 25) and found.has_more == (found.cards.size < matching)
 }
 
+// Rule 21
 test "a whole name offers all who have it, ahead of anyone who has another" (
   groups: [Namesakes; 4],
 ) {

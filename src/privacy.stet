@@ -1,5 +1,5 @@
-// Proves that the queries about requests give nothing away, even by a refusal. Each proof makes a
-// reply, changes a secret, and makes the reply again. Nothing calls this code.
+// Rule 19: this proves that the queries about requests give nothing away, even by a refusal. Each
+// proof makes a reply, changes a secret, and makes the reply again. Nothing calls this code.
 import server/backend { Now, User }
 import server/private_rows { Private }
 import ./access

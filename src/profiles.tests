@@ -125,6 +125,7 @@ test "nothing that's saved from an open profile undoes a corrected year" with te
 
 const limit_label = "The most requests that may reach you in 30 days"
 
+// Rule 20 needs the warning that this reads.
 test "a limit starts at 5, and is a whole number from 0 to 50" with test_tabs {
   play(() => {
     ann = joined("ann")

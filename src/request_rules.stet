@@ -1,4 +1,4 @@
-// How a saved request may change. `State.rules` applies each of these to every change. They're
+// How a saved request may change. rules.stet applies each of these to every change. They're
 // written apart from routing.stet on purpose, so that one slip can't change both. `was` is a
 // request before the change, and `saved` is what the change saves.
 import ./looks { Look }
@@ -18,6 +18,8 @@ pub fn blank_if_new(was: Request?, saved: Request) -> Request {
   }
 }
 
+// ## Whom a request reaches
+
 pub fn waits_for_agreement(was: Request, saved: Request) -> Bool {
   saved.turns.all((id, turn) => {
     was.turns.has(id)
@@ -25,6 +27,11 @@ pub fn waits_for_agreement(was: Request, saved: Request) -> Bool {
         and turn.chain[turn.place] == id
         and turn.chain[1..turn.place].all(earlier => saved.decisions.get(earlier) is some(:agreed)))
   })
+}
+
+// A turn lets someone read the question, so nobody gets one without getting the request.
+pub fn shows_only_holder(was: Request, saved: Request) -> Bool {
+  saved.turns.all((id, _) => was.turns.has(id) or (saved.stage is :held(holder) and holder == id))
 }
 
 // No turn is forgotten, so a request that only moves to someone who has had none can't come back.
@@ -39,18 +46,6 @@ pub fn avoids_those_left_out(was: Request, saved: Request) -> Bool {
   saved.left_out == was.left_out and saved.turns.all((id, turn) => {
     was.turns.has(id) or turn.chain[1..].all(person => not saved.left_out.has(person))
   })
-}
-
-// Both lists count, so that no change can take a name off or put it on while it reaches them.
-pub fn avoids_those_listed(was: Request, saved: Request) -> Bool {
-  saved.turns.all(
-    (id, _) => was.turns.has(id) or not (was.kept_from.has(id) or saved.kept_from.has(id))
-  )
-}
-
-pub fn leaves_list_to_asker(was: Request, saved: Request, user_id: Str) -> Bool {
-  saved.kept_from == was.kept_from
-    or (user_id == was.asker and saved == Request { ..was, kept_from: saved.kept_from })
 }
 
 // Whether a request that's made at `now` leaves out those who have lately declined, and nobody
@@ -68,6 +63,25 @@ pub spec fn leaves_out_refusers(made: Request, now: Moment, db: State) -> Bool {
   }
 }
 
+// Both lists count, so that no change can take a name off or put it on while it reaches them.
+pub fn avoids_those_listed(was: Request, saved: Request) -> Bool {
+  saved.turns.all(
+    (id, _) => was.turns.has(id) or not (was.kept_from.has(id) or saved.kept_from.has(id))
+  )
+}
+
+pub fn leaves_list_to_asker(was: Request, saved: Request, user_id: Str) -> Bool {
+  saved.kept_from == was.kept_from
+    or (user_id == was.asker and saved == Request { ..was, kept_from: saved.kept_from })
+}
+
+// Whether the request with this id has just reached this person.
+pub spec fn has_arrived(before: State, after: State, id: Text, person: Text) -> Bool {
+  after.requests.row(id) is some(saved)
+    and saved.turns.has(person)
+    and not (before.requests.row(id) is some(was) and was.turns.has(person))
+}
+
 // Whoever has just got the request is within their limit now that they have it. This counts their
 // requests one by one, so it would notice a slip in `State.count_of`, or several that came
 // together.
@@ -80,11 +94,19 @@ pub fn keeps_within_limit(was: Request, saved: Request, now: Moment, db: State) 
   })
 }
 
-// Whether the request with this id has just reached this person.
-pub spec fn has_arrived(before: State, after: State, id: Text, person: Text) -> Bool {
-  after.requests.row(id) is some(saved)
-    and saved.turns.has(person)
-    and not (before.requests.row(id) is some(was) and was.turns.has(person))
+// ## Who decides
+
+pub fn belongs_to_asker(was: Request?, saved: Request, user_id: Str, db: State) -> Bool {
+  earlier = was else return saved.asker == user_id and db.is_member(user_id)
+  is_being_withdrawn = saved.stage is :withdrawn and earlier.stage is not :withdrawn
+  saved.asker == earlier.asker
+    and saved.field == earlier.field
+    and saved.asked_at == earlier.asked_at
+    and (saved.asker == user_id or not is_being_withdrawn)
+}
+
+pub fn stays_closed(was: Request, saved: Request) -> Bool {
+  was.stage is :held(_) | :stuck or saved == was
 }
 
 pub fn leaves_decision_to_holder(was: Request, saved: Request, user_id: Str) -> Bool {
@@ -92,23 +114,6 @@ pub fn leaves_decision_to_holder(was: Request, saved: Request, user_id: Str) -> 
     and saved.decisions.all((id, _) => {
       was.decisions.has(id) or (id == user_id and was.stage is :held(holder) and holder == id)
     })
-}
-
-pub fn follows_acquaintances(was: Request, saved: Request, db: State) -> Bool {
-  saved.turns.all((id, turn) => {
-    was.turns.has(id)
-      or (db.is_line_of_friends(turn.chain)
-        and db.advises(turn.chain[turn.chain.size - 1], saved.field))
-  })
-}
-
-pub fn stays_closed(was: Request, saved: Request) -> Bool {
-  was.stage is :held(_) | :stuck or saved == was
-}
-
-// A turn lets someone read the question, so nobody gets one without getting the request.
-pub fn shows_only_holder(was: Request, saved: Request) -> Bool {
-  saved.turns.all((id, _) => was.turns.has(id) or (saved.stage is :held(holder) and holder == id))
 }
 
 pub fn leaves_answer_to_adviser(was: Request, saved: Request, user_id: Str) -> Bool {
@@ -139,19 +144,13 @@ pub fn gives_holder_a_week(was: Request, saved: Request, now: Moment, db: State)
   saved.deadline == was.deadline or (someone_has_left and saved.deadline == now)
 }
 
-pub fn belongs_to_asker(was: Request?, saved: Request, user_id: Str, db: State) -> Bool {
-  earlier = was else return saved.asker == user_id and db.is_member(user_id)
-  is_being_withdrawn = saved.stage is :withdrawn and earlier.stage is not :withdrawn
-  saved.asker == earlier.asker
-    and saved.field == earlier.field
-    and saved.asked_at == earlier.asked_at
-    and (saved.asker == user_id or not is_being_withdrawn)
-}
+// ## Chains
 
-pub fn comes_with_words(id: Str, was: Request?, saved: Request, db: State) -> Bool {
-  earlier = was else return db.questions.has(id)
-  saved.decisions.all((author, decision) => {
-    earlier.decisions.has(author) or decision is :declined or db.messages.has((id, author))
+pub fn follows_acquaintances(was: Request, saved: Request, db: State) -> Bool {
+  saved.turns.all((id, turn) => {
+    was.turns.has(id)
+      or (db.is_line_of_friends(turn.chain)
+        and db.advises(turn.chain[turn.chain.size - 1], saved.field))
   })
 }
 
@@ -178,35 +177,6 @@ pub spec fn takes_shortest_chain(was: Request?, saved: Request, now: Moment, db:
   } else {
     is_on_shortest(db, decided, saved, now)
   }
-}
-
-// Like the rule above, this is proved and never run.
-pub spec fn keeps_looking(
-  was: Request?,
-  saved: Request,
-  now: Moment,
-  user_id: Str,
-  db: State,
-) -> Bool {
-  if was is some(earlier) and earlier.stage is :stuck {
-    is_due = earlier.next_look is some(look) and look.since + 24h * look.number <= now
-    if saved.stage is not :stuck { return is_due or user_id == saved.asker }
-    saved.next_look == earlier.next_look
-      or (is_due
-        and (every chain: List<Text> { not remains(db, earlier, chain, now) })
-        and earlier.next_look is some(made)
-        and is_first_look_after(saved.next_look, made.since, now))
-  } else {
-    saved.stage is not :stuck or is_first_look_after(saved.next_look, now, now)
-  }
-}
-
-// The looks come every 24 hours from `since`, and the last is after exactly 30 days.
-pub spec fn is_first_look_after(next: Look?, since: Moment, now: Moment) -> Bool {
-  look = next else return since + 720h <= now
-  look.since == since
-    and look.number <= 30
-    and since + 24h * (look.number - 1) <= now < since + 24h * look.number
 }
 
 // No test can break a rule that's never run, so this shows that it rules out the harm. If a friend
@@ -244,4 +214,42 @@ pub proof fn refusal_misses_no_near_adviser(
     [was.asker, friend, adviser],
     now,
   )
+}
+
+// Like `takes_shortest_chain`, this is proved and never run.
+pub spec fn keeps_looking(
+  was: Request?,
+  saved: Request,
+  now: Moment,
+  user_id: Str,
+  db: State,
+) -> Bool {
+  if was is some(earlier) and earlier.stage is :stuck {
+    is_due = earlier.next_look is some(look) and look.since + 24h * look.number <= now
+    if saved.stage is not :stuck { return is_due or user_id == saved.asker }
+    saved.next_look == earlier.next_look
+      or (is_due
+        and (every chain: List<Text> { not remains(db, earlier, chain, now) })
+        and earlier.next_look is some(made)
+        and is_first_look_after(saved.next_look, made.since, now))
+  } else {
+    saved.stage is not :stuck or is_first_look_after(saved.next_look, now, now)
+  }
+}
+
+// The looks come every 24 hours from `since`, and the last is after exactly 30 days.
+pub spec fn is_first_look_after(next: Look?, since: Moment, now: Moment) -> Bool {
+  look = next else return since + 720h <= now
+  look.since == since
+    and look.number <= 30
+    and since + 24h * (look.number - 1) <= now < since + 24h * look.number
+}
+
+// ## Words
+
+pub fn comes_with_words(id: Str, was: Request?, saved: Request, db: State) -> Bool {
+  earlier = was else return db.questions.has(id)
+  saved.decisions.all((author, decision) => {
+    earlier.decisions.has(author) or decision is :declined or db.messages.has((id, author))
+  })
 }

@@ -102,7 +102,7 @@ export query one(user: User, db: State, id: Text) -> OwnRequest {
       and result.kept_from.map(card => card.id) == asked.kept_from.keys()
   }
 
-  // Whatever has become of it, it names everyone who agreed, once each, and nobody else.
+  // Rule 18: whatever has become of it, it names everyone who agreed, once each, and nobody else.
   claim if succeeds {
     names = result.agreed_on_any_chain.map(card => card.id)
     db.requests.row(id) is some(asked)

@@ -1,7 +1,13 @@
-// These tests break each rule in `State.rules` on purpose. The mutations never do, so nothing else
-// would notice if a rule were weakened or removed.
+// These tests break the rules about people, invitations and words on purpose, and those about
+// requests are in request_rules.tests. The mutations never do, so nothing else would notice if a
+// rule were weakened or removed.
+import server/members
 import server/password_reset
+import server/private_rows { Private }
 import ./person { Profile }
+import ./roles { Role }
+import ./state { database }
+import ./words { Message, Question }
 import ./testing/tables { broken_rule }
 
 const cy = Person { name: "Cy", profile: Profile { class_year: 2015 }, is_admitted: true }
