@@ -1,5 +1,6 @@
-// Who may see and do what. Queries and mutations get their rows from these functions, and don't
-// test the user themselves.
+// Who is a member, and who may see or decide a request. A member's queries and mutations get
+// requests and their words from these functions. The office's go by rank instead, as roles.stet
+// says.
 import calls
 import server/backend { Tx, User }
 import server/private_rows

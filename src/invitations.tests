@@ -58,7 +58,7 @@ test "disabling an admin withdraws their invitations for good, and the question 
   })
 }
 
-test "lowering a role withdraws the invitations that its holder could no longer send" {
+test "lowering a role withdraws the invitations that its owner could no longer send" {
   play(() => {
     (admin, (rex, rex_id)) = (signed_in("admin"), invited("rex", :admin))
     (sam, tia, _) = (

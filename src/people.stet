@@ -1,6 +1,4 @@
-// What staff and admins do to other people's accounts. Each can change those of a lower rank, and
-// admins can also demote or disable each other. Nobody can change their own, so an admin is always
-// left, though an admin can correct their own name and class year.
+// What staff and admins do to other people's accounts. roles.stet says who may do which.
 //
 // Nothing here sets a password or an address, since whoever can do that can sign in as anyone, and
 // read what's private to them. People choose their own passwords, by a link that's mailed to them.
@@ -47,18 +45,19 @@ pub Account is fields.Fields
 
 export query list(staff: Staff) -> List<Account> {
   database.members().list().items.map(member => {
-    holder = database.state().people.get(member.id) else panic("each account has a person")
+    owner = database.state().people.get(member.id) else panic("each account has a person")
+    is_own = member.id == staff.id
     Account {
       id: member.id,
-      name: holder.name,
-      class_year: holder.class_year(),
+      name: owner.name,
+      class_year: owner.class_year(),
       email: member.name,
       role: roles.with_rank(member.role),
       is_invited: member.invited,
       invitations_sent: addresses_invited_by(member.id),
-      standing: holder.standing(),
-      may_change: member.id != staff.id and has_say_over(staff.role, member.role),
-      may_correct: may_correct(staff.role, member.role, is_own: member.id == staff.id),
+      standing: owner.standing(),
+      may_change: roles.may_change(staff.role, member.role, is_own),
+      may_correct: roles.may_correct(staff.role, member.role, is_own),
     }
   })
 }
@@ -66,18 +65,6 @@ export query list(staff: Staff) -> List<Account> {
 // This leaves out the invitations that have been accepted.
 pub fn addresses_invited_by(id: Str) -> List<Text> {
   database.state().open_invitations(database.members(), id).map(invitee => invitee.name)
-}
-
-fn has_say_over(rank: Int, their_rank: Int) -> Bool {
-  their_rank < rank or (their_rank == rank and rank >= Role.admin.rank())
-}
-
-fn may_correct(rank: Int, their_rank: Int, is_own: Bool) -> Bool {
-  if is_own { rank >= Role.admin.rank() } else { has_say_over(rank, their_rank) }
-}
-
-fn may_invite(rank: Int, their_rank: Int) -> Bool {
-  rank >= if their_rank == Role.member.rank() { Role.staff.rank() } else { Role.admin.rank() }
 }
 
 // What the office checks against its records. Someone who has no profile has no class year.
@@ -107,20 +94,18 @@ export mutation correct(
   }
 
   account = tx.members.get(id) else fail calls.not_found("There's no such person.")
-  if not may_correct(tx.role, account.role, is_own: id == tx.user_id) {
-    fail calls.forbidden("You aren't allowed to do that.")
-  }
+  roles.refuse_unless(roles.may_correct(tx.role, account.role, id == tx.user_id))
 
-  var holder = db.people.get(id) else panic("each account has a person")
-  corrected = change.over(Particulars { name: holder.name, class_year: holder.class_year() })
-  holder.name = corrected.name
-  if edit holder.profile is some(profile) {
+  var owner = db.people.get(id) else panic("each account has a person")
+  corrected = change.over(Particulars { name: owner.name, class_year: owner.class_year() })
+  owner.name = corrected.name
+  if edit owner.profile is some(profile) {
     profile.class_year = corrected.class_year else fail calls.invalid("Enter their class year.")
   } else if corrected.class_year is not none {
     fail calls.invalid("They have no class year until they've filled in their profile.")
   }
 
-  db.people.put(id, holder)
+  db.people.put(id, owner)
   corrected
 }
 
@@ -136,10 +121,7 @@ data Invitation { name: UserName, email: Text, role: Role }
 
 Invitation is backend.Change {
   fn save(self, staff: Staff, edit db: State, edit tx: Tx) {
-    if not may_invite(staff.role, @role.rank()) {
-      fail calls.forbidden("You aren't allowed to do that.")
-    }
-
+    roles.refuse_unless(roles.may_invite(staff.role, @role.rank()))
     member = password_reset.invite(edit tx, @email, members.as_staff(staff), database)
     members.set_role(edit tx, member.id, @role.rank(), members.as_staff(staff), database)
 
@@ -184,13 +166,14 @@ spec fn has_only_lost_invitees(before: State, after: State) -> Bool {
     }
 }
 
-// Lowering a role withdraws the invitations that its holder could no longer send.
+// Lowering a role withdraws the invitations that its owner could no longer send.
 export mutation set_role(staff: Staff, edit db: State, edit tx: Tx, id: Text, role: Role) {
-  roles.check_at_least(staff.role, :admin)
+  roles.refuse_unless(roles.may_give_roles(staff.role))
   is_lowered = tx.members.get(id) is some(account) and role.rank() < account.role
   members.set_role(edit tx, id, role.rank(), members.as_staff(staff), database)
   if not is_lowered { return }
-  too_high = db.open_invitations(tx.members, id).filter(it => not may_invite(role.rank(), it.role))
+  too_high =
+    db.open_invitations(tx.members, id).filter(it => not roles.may_invite(role.rank(), it.role))
   withdraw_all(staff, edit db, edit tx, too_high)
 }
 
@@ -209,7 +192,7 @@ export mutation set_disabled(
     members.enable(edit tx, id, members.as_staff(staff), database)
   }
 
-  _ = db.people.update(id, holder => { holder.is_disabled = is_disabled })
+  _ = db.people.update(id, owner => { owner.is_disabled = is_disabled })
   if is_disabled {
     moving_on.go_on_without(edit db, id, tx.now)
     withdraw_all(staff, edit db, edit tx, db.open_invitations(tx.members, id))
