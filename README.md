@@ -83,6 +83,7 @@ A search reads the network only as far out as the nearest adviser. With 30,000 m
 - src/state.stet has the tables, and src/rules.stet checks each change to them, by src/people_rules.stet, src/request_rules.stet and src/history.stet.
 - src/access.stet says who may see what, and src/privacy.stet proves that the queries keep to it.
 - src/requests.stet is what an asker calls, and src/introductions.stet is for the people they reach.
+- src/people.stet is the office's, with src/invitations.stet and src/corrections.stet, and src/roles.stet says what each rank allows.
 - site/src/ has a file for each screen. Its tables, pickers, menus, dialogs and toasts are Stet's own parts. The chain is drawn by hand, since no part draws one.
 
 ## Putting it online

@@ -1,4 +1,3 @@
-// An invitation lasts only while whoever sent it could still send it.
 import tasks
 import test_tabs { css }
 import server/scenarios { TestClient, anonymous, checkpoint, kill, set_peer, start, wait }
@@ -19,6 +18,21 @@ fn still_invited(admin: TestClient) -> List<Text> {
 }
 
 const signed_out = "They'll be signed out, and left out of the network until you enable them again."
+
+test "an invitation can be corrected or withdrawn only until it's accepted" {
+  play(() => {
+    (admin, (_, bo_id)) = (signed_in("admin"), invited("bo"))
+    admin.send(Server.people.invite("Ann", "ann@example.com", :member))
+    admin.send(Server.people.invite("Anne", "ann@example.com", :member))
+    expect admin.send(Server.people.invite("Bob", "bo@example.com", :member)) fails e
+      and e.code == "taken"
+    expect admin.send(Server.people.list()).map(it => it.name) == ["Admin", "bo", "Anne"]
+
+    admin.send(Server.people.withdraw(id_of(admin, "ann")))
+    expect admin.send(Server.people.withdraw(bo_id)) fails e and e.code == "in_use"
+    expect admin.send(Server.people.list()).map(it => it.name) == ["Admin", "bo"]
+  })
+}
 
 test "inviting someone again replaces their name and their role" {
   play(() => {

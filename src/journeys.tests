@@ -1,6 +1,6 @@
 // The proofs cover only the calls that return. This follows A's request while the network changes
 // under it, and fails if a fair call is refused or panics.
-import calls { Seen }
+import calls
 import tasks
 import server/backend { Now, fake_user }
 import server/saved_state { fake_tx }

@@ -9,7 +9,7 @@ import ./main { play }
 import ./moving_on
 import ./people
 import ./profiles
-import ./request { Request, Stage }
+import ./request { Stage }
 import ./requests
 import ./state { State }
 import ./testing/casts { ann_bo_and_cy }

@@ -1,5 +1,5 @@
 import tasks
-import test_tabs { css }
+import test_tabs
 import server/scenarios { kill, start, wait }
 import ./introductions
 import ./main { play }

@@ -1,6 +1,6 @@
 import calls
 import test_tabs { BrowserTab, css }
-import server/backend { Now, fake_user }
+import server/backend { fake_user }
 import server/saved_state { fake_tx }
 import server/scenarios { becomes_true, checkpoint, wait }
 import ./introductions

@@ -2,7 +2,7 @@
 // the chain A, B, C, D. A also knows E, who knows C, and D and F are advisers.
 import server/private_rows { Private }
 import server/saved_state { fake_tx }
-import ./request { Decision, Stage, Turn }
+import ./request { Stage, Turn }
 import ./words { Message, Question }
 import ./testing/tables { broken_rule, network_of, noon, request_from_a, set_limit }
 

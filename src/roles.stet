@@ -16,10 +16,9 @@ pub fn with_rank(rank: Int) -> Role {
 }
 
 // ## What a rank allows
-// Stet's sign-in refuses a change to an account by itself, so `may_change` is only for the page.
 
 // Each can change the accounts of a lower rank, and admins can also change each other's. Nobody can
-// change their own, so an admin is always left.
+// change their own, so an admin is always left. Stet's sign-in holds each change to the same rule.
 pub fn may_change(rank: Int, their_rank: Int, is_own: Bool) -> Bool {
   not is_own and (their_rank < rank or (their_rank == rank and rank >= Role.admin.rank()))
 }

@@ -1,6 +1,6 @@
 // Chains go round those who have no room.
 import tasks
-import test_tabs { css }
+import test_tabs
 import server/backend { fake_user }
 import server/saved_state { fake_tx }
 import server/scenarios { becomes_true, checkpoint, wait }

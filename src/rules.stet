@@ -11,6 +11,7 @@
 // Rules 17 to 21 are about what people are shown, which no check of a change can see. NOTES.md says
 // where those are.
 import server/saved_state { Tx }
+import ./people
 import ./people_rules
 import ./person { Person }
 import ./request { Request }
@@ -74,7 +75,7 @@ pub fn check_people(before: State, after: State, edit tx: Tx) {
 pub fn check_invitations(before: State, after: State, edit tx: Tx) {
   // This reads `before`, so that forgetting who sent an invitation doesn't count as ending it.
   leavers_have_none = all_people(before, after, (id, _, saved) => {
-    saved?.is_disabled != true or before.open_invitations(tx.members, id).is_empty()
+    saved?.is_disabled != true or people.open_invitations(before, tx.members, id).is_empty()
   })
 
   senders_are_in = after.inviters.all_changes(before.inviters, (_, _, saved) => {

@@ -129,13 +129,3 @@ pub spec fn State.has_sound_histories(self) -> Bool {
 }
 
 pub proof fn new_state_is_sound() { claim State {}.has_sound_histories() }
-
-// The accounts that `sender` was the last to invite, and whose invitations haven't been accepted.
-pub fn State.open_invitations(
-  self,
-  accounts: members.Members,
-  sender: Str,
-) -> List<members.Member> {
-  invitees = @inviters.all_with_key(it => it.sender, sender).keys()
-  invitees.filter_map(id => accounts.get(id)).filter(account => account.invited)
-}
