@@ -5,19 +5,23 @@ import server/saved_state { Tx }
 import ./person { Person }
 import ./roles { Role }
 
-pub fn is_by_staff(tx: Tx) -> Bool { tx.role >= Role.staff.rank() }
+fn is_by_staff(tx: Tx) -> Bool { tx.role >= Role.staff.rank() }
 
 // Staff can't act as the office for themselves, unless they're an admin.
 fn is_by_office(tx: Tx, about: Str) -> Bool {
   tx.role >= if about == tx.user_id { Role.admin.rank() } else { Role.staff.rank() }
 }
 
-pub fn keeps_disabling(was: Person?, saved: Person?) -> Bool {
-  (was?.is_disabled else false) == (saved?.is_disabled else false)
+pub fn leaves_admitting_to_staff(_id: Str, was: Person?, saved: Person?, tx: Tx) -> Bool {
+  is_by_staff(tx) or saved?.is_admitted != true or was?.is_admitted == true
+}
+
+pub fn leaves_disabling_to_staff(_id: Str, was: Person?, saved: Person?, tx: Tx) -> Bool {
+  is_by_staff(tx) or (was?.is_disabled else false) == (saved?.is_disabled else false)
 }
 
 // Staff can correct or withdraw an invitation, whose person has no profile yet.
-pub fn keeps_place(was: Person?, saved: Person?, tx: Tx) -> Bool {
+pub fn keeps_place(_id: Str, was: Person?, saved: Person?, tx: Tx) -> Bool {
   earlier = was else return true
   if is_by_staff(tx) and earlier.profile is none { return true }
   saved is some(later)

@@ -19,45 +19,29 @@ import ./request_rules
 import ./state { State }
 
 pub fn check_people(before: State, after: State, edit tx: Tx) {
-  is_by_staff = people_rules.is_by_staff(tx)
-
   // Rule 1
-  admissions = is_by_staff
-    or after.people.all_new_values(before.people, it => it.is_admitted, is_in => not is_in)
+  admissions = all_people(before, after, tx, people_rules.leaves_admitting_to_staff)
   kept_admissions = tx.keeps_rule("only staff can admit someone", admissions)
   proved require kept_admissions
 
-  disabling = is_by_staff
-    or all_people(before, after, (_, was, saved) => people_rules.keeps_disabling(was, saved))
+  disabling = all_people(before, after, tx, people_rules.leaves_disabling_to_staff)
   kept_disabling = tx.keeps_rule("only staff can disable or enable someone", disabling)
   proved require kept_disabling
 
-  places = all_people(before, after, (_, was, saved) => people_rules.keeps_place(was, saved, tx))
+  places = all_people(before, after, tx, people_rules.keeps_place)
   kept_places = tx.keeps_rule("a person keeps their admission and a profile", places)
   proved require kept_places
 
   // Rule 2
-  names = all_people(
-    before,
-    after,
-    (id, was, saved) => people_rules.leaves_name_to_office(id, was, saved, tx),
-  )
+  names = all_people(before, after, tx, people_rules.leaves_name_to_office)
   kept_names = tx.keeps_rule("only the office can change a name", names)
   proved require kept_names
 
-  years = all_people(
-    before,
-    after,
-    (id, was, saved) => people_rules.leaves_year_to_office(id, was, saved, tx),
-  )
+  years = all_people(before, after, tx, people_rules.leaves_year_to_office)
   kept_years = tx.keeps_rule("only the office can change a class year after admission", years)
   proved require kept_years
 
-  profiles = all_people(
-    before,
-    after,
-    (id, was, saved) => people_rules.leaves_profile_to_owner(id, was, saved, tx),
-  )
+  profiles = all_people(before, after, tx, people_rules.leaves_profile_to_owner)
   kept_profiles = tx.keeps_rule("only you can change the rest of your profile", profiles)
   proved require kept_profiles
 
@@ -74,7 +58,7 @@ pub fn check_people(before: State, after: State, edit tx: Tx) {
 // Rule 4. A proof can't follow what Stet's sign-in does to the accounts, so this one has none.
 pub fn check_invitations(before: State, after: State, edit tx: Tx) {
   // This reads `before`, so that forgetting who sent an invitation doesn't count as ending it.
-  leavers_have_none = all_people(before, after, (id, _, saved) => {
+  leavers_have_none = after.people.all_changes(before.people, (id, _, saved) => {
     saved?.is_disabled != true or people.open_invitations(before, tx.members, id).is_empty()
   })
 
@@ -262,8 +246,13 @@ pub fn check_words(before: State, after: State, edit tx: Tx) {
 }
 
 // Tests each person whom this change has added, edited or removed.
-fn all_people(before: State, after: State, rule: fn(Str, Person?, Person?) -> Bool) -> Bool {
-  after.people.all_changes(before.people, (id, was, saved) => rule(id, was, saved))
+fn all_people(
+  before: State,
+  after: State,
+  tx: Tx,
+  rule: fn(Str, Person?, Person?, Tx) -> Bool,
+) -> Bool {
+  after.people.all_changes(before.people, (id, was, saved) => rule(id, was, saved, tx))
 }
 
 // Tests each request that this change has added or edited. None may be removed.
