@@ -16,16 +16,29 @@ pub data Contact { card: Card, relation: Relation }
 
 pub Contact is fields.Fields
 
-fn contact_of(db: State, me: Member, id: Str) -> Contact {
-  relation: Relation = match (db.knows.get((me.id, id)), db.knows.get((id, me.id))) {
+fn relation_to(db: State, me: Member, id: Str) -> Relation {
+  match (db.knows.get((me.id, id)), db.knows.get((id, me.id))) {
     (some(true), _) if not db.is_member(id) => :away
     (some(true), some(true)) => :acquainted
     (some(true), _) => :awaiting_them
-    (none, some(true)) => :awaiting_you
+    (none, some(true)) if db.is_member(id) => :awaiting_you
     else => :stranger
   }
+}
 
-  Contact { card: card_of(db, me, id), relation }
+fn contact_of(db: State, me: Member, id: Str) -> Contact {
+  Contact { card: card_of(db, me, id), relation: relation_to(db, me, id) }
+}
+
+// Everyone whom the member has said anything about, or who has said anything about them.
+fn linked_to(db: State, me: Member) -> List<Text> {
+  claim every id: Text {
+    if db.knows.row((me.id, id)) is some(true) { result.has(id) }
+  }
+
+  named_by_me = db.knows.all().under(me.id).keys().map(key => key.1)
+  naming_me = db.knows.all_with_key(it => it.about, me.id).keys().map(key => key.0)
+  named_by_me + naming_me.filter(id => not db.knows.has((me.id, id)))
 }
 
 // Gives everyone who isn't a stranger, by name.
@@ -46,15 +59,7 @@ export query mine(user: User, db: State) -> List<Contact> {
   }
 
   me = access.member(db, user)
-  named_by_me = db.knows.all().under(me.id).keys().map(key => key.1)
-  naming_me = db.knows.all_with_key(it => it.about, me.id).keys().map(key => key.0)
-  ids = named_by_me + naming_me.filter(id => not db.knows.has((me.id, id)))
-  shown = ids.filter(id => db.is_member(id) or db.knows.get((me.id, id)) == true)
-  contacts = shown.map(id => contact_of(db, me, id))
-  prove every id: Text {
-    if db.knows.row((me.id, id)) is some(true) { shown.has(id) }
-  }
-
+  contacts = linked_to(db, me).map(id => contact_of(db, me, id))
   prove every id: Text {
     if db.knows.row((me.id, id)) is some(true) {
       any it in contacts { it.card.id == id and it.relation != :stranger }
