@@ -4,6 +4,7 @@ import json { Json }
 import smtp
 import server/jobs
 import server/mail
+import server/members
 import server/saved_state { Tx }
 import ./mail_settings { Mailer }
 import ./request { Request }
@@ -58,22 +59,33 @@ const time_to_keep_trying = 24h * 31
 pub fn send_all() {
   (mailer, site_url) = (mail_settings.mailer(), mail_settings.site_url()) catch _ { return }
   options = jobs.Options { give_up: :after(time_to_keep_trying) }
-  Notices {}.run_calls(database, :one_peer, job => send(mailer, site_url, job), options: options)
+  Notices {}.run_calls(database, :one_peer, job => attempt(mailer, site_url, job), options: options)
 }
 
-fn send(mailer: Mailer, site_url: Href, job: jobs.Job<Notice>) {
-  notice = job.value
-  account = database.members().get(notice.to) else return
-  if not notice.is_still_true() { return }
-  if account.disabled {
-    // If the relay has held this up, they may be enabled again by the time that it's back.
-    is_held_up = not job.last_error.is_empty() and Clock.now() < job.added_at + time_to_keep_trying
-    if is_held_up { fail jobs.again_in(10m) }
-    return
+fn attempt(mailer: Mailer, site_url: Href, job: jobs.Job<Notice>) {
+  reader = database.members().get(job.value.to) else return
+  match fate_of(job, reader) {
+    :send => send(mailer, site_url, job, reader.name)
+    :wait => fail jobs.again_in(10m)
+    :drop => {}
   }
+}
 
-  address = smtp.Address.parse_international(account.name)
-    else fail jobs.give_up(error.other("bad address"))
+type Fate = send | wait | drop
+
+fn fate_of(job: jobs.Job<Notice>, reader: members.Member) -> Fate {
+  if not job.value.is_still_true() { return :drop }
+  if not reader.disabled { return :send }
+
+  // Nobody is mailed while they're disabled. But if the relay has held this up, they may be enabled
+  // again by the time that it's back.
+  was_held_up = not job.last_error.is_empty()
+  if was_held_up and Clock.now() < job.added_at + time_to_keep_trying { :wait } else { :drop }
+}
+
+fn send(mailer: Mailer, site_url: Href, job: jobs.Job<Notice>, to: Str) {
+  notice = job.value
+  address = smtp.Address.parse_international(to) else fail jobs.give_up(error.other("bad address"))
   email = smtp.Mail {
     sender: smtp.Mailbox { name: "Pass Along", address: mailer.sender },
     to: [smtp.Mailbox { name: "", address }],

@@ -6,7 +6,7 @@ import ./main { play }
 import ./people
 import ./person { Profile }
 import ./requests
-import ./testing/casts { ForkAtBo, fork_at_ann, fork_at_bo }
+import ./testing/casts { ForkAtBo, ann_bo_and_cy, fork_at_ann, fork_at_bo }
 import ./testing/steps { ask_about_law, passes_on, statuses }
 import ./testing/users {
   acquaint, admitted, application_by, joined, mail_to, save_profile, signed_in,
@@ -180,5 +180,23 @@ test "nobody is mailed while they're disabled, even about what happened before" 
     wait(1h)
     signed_in("admin").send(Server.people.set_disabled(ann.id, true))
     expect mail_to("Ann", comes_back_after(1h)).is_empty()
+  })
+}
+
+test "a mail that no outage has held up doesn't wait for a disabled reader" {
+  play(() => {
+    ((ann, bo, cy), admin) = (ann_bo_and_cy(), signed_in("admin"))
+    id = ask_about_law(ann)
+    passes_on(bo, id, cy)
+    cy.client.send(Server.introductions.advise(id, "Never too late."))
+    wait(10s)
+
+    since = checkpoint()
+    admin.send(Server.people.set_disabled(bo.id, true))
+    ann.client.send(Server.requests.thank(id, "Thank you."))
+    wait(1m)
+    admin.send(Server.people.set_disabled(bo.id, false))
+    wait(1h)
+    expect ["Bo", "Cy"].map(name => mail_to(name, since).size) == [0, 1]
   })
 }
