@@ -9,7 +9,7 @@ import ./cards { Card, Letter, card_of, letter_by }
 import ./kept_from_list
 import ./notices
 import ./refusals
-import ./request { Request }
+import ./request { Request, Turn }
 import ./routing
 import ./state { State }
 import ./words { Message, Prose, Question, Subject }
@@ -46,31 +46,45 @@ pub OwnRequest is Json {
 fn shown(db: State, me: Member, id: Str) -> OwnRequest {
   saved = access.own_request(db, me, id)
   Question { subject, details } = access.question(db, me, id)
-  var own = OwnRequest {
+  turn = latest_turn(saved)
+  OwnRequest {
     id,
     field: saved.field,
     subject,
     details,
     asked_at: saved.asked_at,
-    progress: if saved.stage is :withdrawn { :withdrawn } else { :stuck },
+    progress: progress_shown(db, me, id, saved),
     agreed_on_any_chain: saved.agreed().map(helper => card_of(db, me, helper)),
+    agreed_on_this_chain: match turn {
+      some(latest) => latest.via().map(helper => card_of(db, me, helper))
+      none => []
+    },
+    is_rerouted: turn is some(latest) and saved.turns.size > latest.place,
     is_looking: saved.is_looking(),
     thanks: letter_by(db, me, id, me.id),
     kept_from: saved.kept_from.keys().map(person => card_of(db, me, person)),
   }
+}
 
-  if saved.stage is :held(latest) | :answered(latest) {
-    turn = saved.turn_of(latest)
-    own.agreed_on_this_chain = turn.via().map(helper => card_of(db, me, helper))
-    own.is_rerouted = saved.turns.size > turn.place
-    own.progress = if saved.is_open() {
-      :traveling(turn.chain.size - turn.place)
-    } else {
-      :answered(letter_by(db, me, id, latest) else panic("advice is saved with each answer"))
-    }
+// The turn of whoever has the request, or has answered it. It's none if there's no chain to show.
+fn latest_turn(saved: Request) -> Turn? {
+  match saved.stage {
+    :held(person) | :answered(person) => saved.turn_of(person)
+    :stuck | :withdrawn => none
   }
+}
 
-  own
+fn progress_shown(db: State, me: Member, id: Str, saved: Request) -> Progress {
+  match saved.stage {
+    :held(holder) => {
+      turn = saved.turn_of(holder)
+      :traveling(turn.chain.size - turn.place)
+    }
+    :answered(adviser) =>
+      :answered(letter_by(db, me, id, adviser) else panic("advice is saved with each answer"))
+    :stuck => :stuck
+    :withdrawn => :withdrawn
+  }
 }
 
 // Gives the newest first.
