@@ -6,6 +6,7 @@ import extra/data_table { Query, ServerPage }
 import server/backend { Tx, User }
 import ./access { Member }
 import ./cards { Card, card_of }
+import ./searching
 import ./state { State }
 
 // How someone stands with the viewer. A "no" isn't shown to the person whom it's about, so for
@@ -69,18 +70,12 @@ export query mine(user: User, db: State) -> List<Contact> {
   contacts.filter(it => it.relation != :stranger).sorted_by(it => text_search.fold(it.card.name))
 }
 
-// The time to read a Query grows with the square of its size.
-pub const max_query_bytes = 4_000
-
 export query directory(user: User, db: State, query: Query) -> ServerPage<Contact> {
   me = access.member(db, user)
-  if query.search.size + query.filter.size + query.sort.size > max_query_bytes {
-    fail calls.invalid("That search is too long.")
-  }
+  searching.check_size(query.search.size + query.filter.size + query.sort.size)
 
   (words, field_names) = (query.search_words(), query.filter_values("fields"))
-  others = db.people.all().keys().filter(id => id != me.id and db.is_member(id))
-  var found = others.map(id => contact_of(db, me, id))
+  var found = searching.other_members(db, me).map(id => contact_of(db, me, id))
   found.retain(it => words.all(word => mentions(it.card, word)))
   if not field_names.is_empty() {
     found.retain(it => it.card.fields.any(field => field_names.has(field.name)))

@@ -6,7 +6,7 @@ import unicode
 import server/backend { User }
 import ./access
 import ./cards { Card, card_of }
-import ./circle { max_query_bytes }
+import ./searching
 import ./state { State }
 
 const usual_count = 25
@@ -16,11 +16,10 @@ pub data Suggestions { cards: List<Card>, has_more: Bool }
 
 export query suggest(user: User, db: State, typed: Text) -> Suggestions {
   me = access.member(db, user)
-  if typed.size > max_query_bytes { fail calls.invalid("That search is too long.") }
+  searching.check_size(typed.size)
 
   search = Search(typed)
-  others = db.people.all().keys().filter(id => id != me.id and db.is_member(id))
-  var found = others.filter_map(id => search.match_of(card_of(db, me, id)))
+  var found = searching.other_members(db, me).filter_map(id => search.match_of(card_of(db, me, id)))
   found.sort_by(it => (Int(it.fit), it.plain_name[..]))
 
   // Everyone whose whole name was typed is offered, since even a year may not tell them apart.
