@@ -13,22 +13,9 @@ view DirectoryScreen(
   edit page: Int = 1,
   edit page_size: Int = 25,
 ) at "/directory" in Shell {
-  live found = await Server.circle.directory(Query {
-    search: @search,
-    filter: @filter,
-    sort: @sort,
-    page: @page,
-    page_size: @page_size,
-  })
-
-  live query = Query {
-    search: @search,
-    filter: @filter,
-    sort: @sort,
-    page: @page,
-    page_size: @page_size,
-  }
-
+  // An awaited query's arguments can use only the screen's parameters, so it can't take `@query`.
+  live found = await Server.circle.directory(query_of(@search, @filter, @sort, @page, @page_size))
+  live query = query_of(@search, @filter, @sort, @page, @page_size)
   live table = data_table.table(
     @found.rows,
     contact => contact.card.id,
@@ -55,6 +42,10 @@ view DirectoryScreen(
       }
     }
   </DataTable>
+}
+
+fn query_of(search: Str, filter: Str, sort: Str, page: Int, page_size: Int) -> Query {
+  Query { search, filter, sort, page, page_size }
 }
 
 fn columns() -> List<data_table.Column> {
