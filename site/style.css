@@ -13,8 +13,8 @@
 .reading { width: 100%; max-width: 42rem; margin-inline: auto }
 .picker, .hinted { display: grid; grid-template-columns: minmax(0, 1fr); gap: .4rem }
 .picker [role=option] { white-space: normal; overflow-wrap: anywhere }
-.picker:has(.more-match:not(:empty)) [role=listbox]::before {
-  content: "More members match than are shown. Try adding their class year." / "";
+.picker.has-more [role=listbox]::before {
+  content: var(--heading) / "";
   display: block;
   padding: .35rem .55rem;
   font-size: .85rem;

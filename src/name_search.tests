@@ -138,6 +138,16 @@ fn admitted_as(name: Str, handle: Str, profile: Profile) -> Graduate {
 
 const more_match = "More members match than are shown. Try adding their class year."
 
+// The words at the top of the suggestions. style.css draws them and a test can't read what it
+// draws, so this reads what it's given, if there's room for a line above the first suggestion.
+fn heading_of_suggestions(tab: BrowserTab) -> Text? {
+  (list, first) =
+    (tab.bounding_box(css("[role=listbox]")), tab.bounding_boxes(css("[role=option]"))[0])
+  if first.y - list.y < 15.0 { return none }
+  style = try tab.attribute(css(".picker"), "style")
+  Text(style.split('"').list()[1])
+}
+
 test "typing a boss's name and pressing Enter keeps the request from him, and nobody else"
     with scenarios, test_tabs {
   play(() => {
@@ -178,8 +188,9 @@ test "both boxes offer a whole name ahead of a crowd, say that more match, and t
       offered = offered_for(tab, box, "Ian Lee")
       expect offered[..2].join(", ") == "Ian Lee · Class of 1999, Ian Lee · Class of 2015"
       expect offered.size == 25 and tab.is_visible(more_match)
+      expect heading_of_suggestions(tab) == more_match
       expect offered_for(tab, box, "Ian Lee 1999") == ["Ian Lee · Class of 1999"]
-      expect not tab.is_visible(more_match)
+      expect not tab.is_visible(more_match) and heading_of_suggestions(tab) is none
     }
   })
 }

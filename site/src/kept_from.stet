@@ -33,13 +33,19 @@ helper member_search() {
   }
 }
 
-// This is for screen readers. The suggestions can cover either side of their box, so style.css
-// shows the same words at the top of them.
+// This has a CSS string's quotes, since a style can't be given those by interpolation.
+const more_match: Literal = `"More members match than are shown. Try adding their class year."`
+
+// Goes round a box for finding members. The suggestions can cover either side of their box, and
+// Stet's pickers take no heading, so style.css draws `--heading` at the top of them. Screen readers
+// get the same words from MoreMatch.
+view Picker(has_more: Bool, children: view()) {
+  <div class="picker" class.has-more={has_more} style.--heading={more_match}>children()</div>
+}
+
 view MoreMatch(has_more: Bool) {
-  <small class="more-match sr-only" role="status">
-    if has_more {
-      "More members match than are shown. Try adding their class year."
-    }
+  <small class="sr-only" role="status">
+    if has_more { {more_match.replace(`"`, "")} }
   </small>
 }
 
@@ -56,7 +62,7 @@ pub view KeptFromPicker(edit picked: List<Option>) {
     }
   }
 
-  <div class="picker">
+  <Picker has_more={@search.has_more}>
     <label for="kept-from">"Keep it from"</label>
     <MultiSelect
       id="kept-from"
@@ -80,7 +86,7 @@ pub view KeptFromPicker(edit picked: List<Option>) {
     <small id="kept-from-hint" class="muted">
       "Optional. Pick up to {max_kept_from} members whom this mustn't reach, such as your boss. You needn't know them, and nobody else is shown the list."
     </small>
-  </div>
+  </Picker>
 }
 
 // This is part of a request's page. Its warnings never depend on whom the request has reached, or
@@ -143,7 +149,7 @@ view AddNameForm(id: Text) {
       form.reset()
     }
   >
-    <div class="picker">
+    <Picker has_more={@search.has_more}>
       <label for="person">"Add someone"</label>
       <SearchableSelect
         id="person"
@@ -156,7 +162,7 @@ view AddNameForm(id: Text) {
         required
       />
       <MoreMatch has_more={@search.has_more}/>
-    </div>
+    </Picker>
     <div><button>"Add to the list"</button></div>
   </form>
 }
