@@ -102,11 +102,13 @@ pub fn question(db: State, me: Member, id: Str) -> Question {
 
 // Returns what `author` wrote about a request, if they did and this member may read it.
 pub fn message(db: State, me: Member, id: Str, author: Str) -> Message? {
+  // It's never given to the wrong person. Unlike the next claim, this holds even if the request is
+  // missing or its history isn't sound, so it doesn't rest on `State.invariants`.
   claim if result is not none and author != me.id {
     db.requests.row(id) is some(asked) and is_meant_for(asked, me.id, author)
   }
 
-  // It's given to all of its readers, and to nobody else.
+  // If the history is sound, it's given to all of its readers, and to nobody else.
   claim if db.requests.row(id) is some(asked) and history.is_sound(asked) {
     is_written = db.messages.row((id, author)) is some(row) and row.owner == author
     (result is not none) == (is_written and is_reader(asked, me.id, author))

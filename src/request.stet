@@ -2,7 +2,8 @@
 import ../share/career_fields { CareerField }
 import ./looks { Look }
 
-// After this much silence, a request moves on as if its holder had declined.
+// After this much silence, a request moves on. Its holder hasn't declined, so the asker's next
+// request may still reach them.
 const time_to_decide = 24h * 7
 
 // One person's being asked. `chain` is the one that the request was on at the time, from the asker
