@@ -57,8 +57,9 @@ export mutation withdraw(staff: Staff, edit db: State, edit tx: Tx, id: Text) {
 }
 
 fn withdraw_all(staff: Staff, edit db: State, edit tx: Tx, invitees: [members.Member]) {
-  // The rules are proved of `set_role` and `set_disabled`, and a proof only knows of this loop
-  // what's claimed here. It needs to know that no member, and no request, can have changed.
+  // The rules are proved of each change that calls this, and the prover can't work out for itself
+  // that the loop leaves members alone. Without this claim, rules 2 and 13 aren't proved of
+  // disabling someone.
   claim if succeeds { has_only_lost_invitees(old db, db) }
 
   for invitee in invitees {
