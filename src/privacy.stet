@@ -85,9 +85,18 @@ pub fn limit_is_hidden(
 
   saved = db.people.get(id) else return proof_only(true)
   profile = saved.profile else return proof_only(true)
+  spec earlier = db
   before = outcome(() => reply_to(db, user, query))
   db.people.put(id, Person { ..saved, profile: Profile { ..profile, limit } })
   after = outcome(() => reply_to(db, user, query))
+  prove if access.member(db, user) returns me {
+    every about: Text {
+      every writer: Text {
+        identical(access.message(earlier, me, about, writer), access.message(db, me, about, writer))
+      }
+    }
+  }
+
   proof_only(identical(before, after))
 }
 
